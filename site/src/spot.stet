@@ -1,0 +1,40 @@
+// Places on the paper. Ink goes on a fine grid of whole numbers, so that two lines which meet do so
+// exactly, and the arithmetic of swinging is done in vectors of floats.
+import vectors { Vec2 }
+
+// The width and height of a blank sheet, in the grid's units.
+pub const sheet_size = 10_000
+
+// A hand may stray far off the sheet, though no screen reaches this far.
+const reach = 1_000_000
+
+pub type Coordinate = Int where -reach <= it <= reach
+
+// The origin is the sheet's top left corner, and y points down.
+pub data Spot { x: Coordinate, y: Coordinate }
+
+pub type Vector = Vec2<F64>
+
+pub const zero = Vector { x: 0.0, y: 0.0 }
+
+pub fn Spot.nearest(place: Vector) -> Spot {
+  Spot {
+    x: place.x.round().to_int_clamped(-reach, reach),
+    y: place.y.round().to_int_clamped(-reach, reach),
+  }
+}
+
+pub fn Spot.vector(self) -> Vector { Vector { x: F64(@x), y: F64(@y) } }
+
+pub fn Spot.distance_to(self, other: Spot) -> F64 { (other.vector() - @vector()).length() }
+
+pub fn mean(vectors: [Vector]) -> Vector {
+  var total = zero
+  for vector in vectors { total += vector }
+  total / F64(max(vectors.size, 1))
+}
+
+expect Spot.nearest(Vector { x: 2.6, y: -2.6 }) == Spot { x: 3, y: -3 }
+expect Spot.nearest(Vector { x: 1e300, y: -1e300 }) == Spot { x: reach, y: -reach }
+expect Spot { x: 1, y: 1 }.distance_to(Spot { x: 4, y: 5 }) == 5.0
+expect mean([Vector { x: 1.0, y: 4.0 }, Vector { x: 3.0, y: 0.0 }]) == Vector { x: 2.0, y: 2.0 }

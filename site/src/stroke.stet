@@ -1,0 +1,39 @@
+// What the hand drew, from the moment that the pen went down until it was lifted.
+import ./spot { Spot }
+
+// A wait between two moves that's longer than this is a pause, and says nothing about the rhythm.
+pub const longest_gap_ms = 120
+
+pub type Gap = Int where 0 <= it <= longest_gap_ms
+
+// The pen reached `spot` this many milliseconds after the sample before.
+pub data Sample { spot: Spot, gap_ms: Gap }
+
+pub type Stroke { pub readonly samples: List<Sample> }
+  claim @samples.size >= 1
+
+pub fn Stroke.new(start: Spot) -> Stroke { Stroke { samples: [Sample { spot: start, gap_ms: 0 }] } }
+
+// Where the hand stopped.
+pub fn Stroke.end(self) -> Spot { @samples[@samples.size - 1].spot }
+
+pub fn Stroke.spots(self) -> List<Spot> { @samples.map(sample => sample.spot) }
+
+// How long the hand was moving.
+pub fn Stroke.seconds(self) -> F64 { F64(@samples.sum(sample => Int(sample.gap_ms))) / 1000.0 }
+
+// How far the pen ever got from where it went down.
+pub fn Stroke.reach(self) -> F64 {
+  start = @samples[0].spot
+  @samples.map(sample => start.distance_to(sample.spot)).max() else 0.0
+}
+
+// A pen that hasn't moved adds nothing, so resting before letting go doesn't spoil a scribble.
+pub fn Stroke.move_to(edit self, spot: Spot, after_ms: Int) {
+  claim @end() == spot
+  claim @samples.size >= old @samples.size
+  claim @samples[..old @samples.size] == old @samples
+
+  if spot == @end() { return }
+  @samples.push(Sample { spot, gap_ms: after_ms.clamp(0, longest_gap_ms) })
+}

@@ -1,0 +1,22 @@
+test "a stroke records where the pen went, and for how long" {
+  var stroke = Stroke(Spot { x: 0, y: 0 })
+  stroke.move_to(Spot { x: 30, y: 40 }, 20)
+  stroke.move_to(Spot { x: 10, y: 0 }, 30)
+  expect stroke.spots() == [Spot { x: 0, y: 0 }, Spot { x: 30, y: 40 }, Spot { x: 10, y: 0 }]
+  expect stroke.end() == Spot { x: 10, y: 0 }
+  expect stroke.seconds() == 0.05
+  expect stroke.reach() == 50.0
+}
+
+test "a resting pen adds nothing" {
+  var stroke = Stroke(Spot { x: 5, y: 5 })
+  stroke.move_to(Spot { x: 5, y: 5 }, 100)
+  expect stroke.samples.size == 1 and stroke.seconds() == 0.0
+}
+
+test "a long pause is cut short, and time never runs backward" {
+  var stroke = Stroke(Spot { x: 0, y: 0 })
+  stroke.move_to(Spot { x: 1, y: 0 }, 60_000)
+  stroke.move_to(Spot { x: 2, y: 0 }, -40)
+  expect stroke.seconds() == 0.12
+}
