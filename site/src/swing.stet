@@ -1,0 +1,47 @@
+// The motion of one pendulum, seen from above. Its bob goes round an ellipse, which may be as round
+// as a circle or as thin as a line.
+import math { tau }
+import ./spot { Vector }
+
+// The bob is at `start` at time zero, and at `quarter` a quarter of a swing later.
+pub data Swing { hertz: F64, start: Vector, quarter: Vector }
+
+pub type Manner = clockwise | anticlockwise | to_and_fro
+
+pub fn Swing.at(self, seconds: F64) -> Vector { @at_angle(tau * @hertz * seconds) }
+
+pub fn Swing.at_angle(self, angle: F64) -> Vector { @start * angle.cos() + @quarter * angle.sin() }
+
+pub fn Swing.scaled(self, factor: F64) -> Swing {
+  Swing { hertz: @hertz, start: @start * factor, quarter: @quarter * factor }
+}
+
+// An angle at which the bob is farthest out. It's there again half a swing later.
+fn Swing.widest_angle(self) -> F64 {
+  (2.0 * @start.dot(@quarter)).atan2(@start.length_squared() - @quarter.length_squared()) / 2.0
+}
+
+// How far the bob gets from its resting place.
+pub fn Swing.size(self) -> F64 { @at_angle(@widest_angle()).length() }
+
+// How much of the hand's motion this swing stands for. A small, quick swing can outweigh a wide,
+// slow one.
+pub fn Swing.vigor(self) -> F64 {
+  @hertz * (@start.length_squared() + @quarter.length_squared()).sqrt()
+}
+
+// How far through its swing the bob is at time zero, from 0 up to 1. A swing begins at the end of
+// the ellipse that's on the right, or at the top one if the ellipse is upright.
+pub fn Swing.timing(self) -> F64 {
+  angle = @widest_angle()
+  end = @at_angle(angle)
+  is_beginning = if end.x.abs() >= end.y.abs() { end.x > 0.0 } else { end.y < 0.0 }
+  (-angle / tau + (if is_beginning { 0.0 } else { 0.5 })).floor_mod(1.0)
+}
+
+pub fn Swing.manner(self) -> Manner {
+  // The cross product is the ellipse's long radius times its short one.
+  turning = @start.cross(@quarter)
+  if turning.abs() <= 0.2 * @size().powi(2) { return :to_and_fro }
+  if turning > 0.0 { :clockwise } else { :anticlockwise }
+}

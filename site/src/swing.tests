@@ -1,0 +1,25 @@
+import vectors { vec2 }
+
+// An ellipse that's 600 wide and 200 high, on which the bob is this far round from the right.
+fn ellipse(timing: F64) -> Swing {
+  level = Swing { hertz: 2.0, start: vec2(300.0, 0.0), quarter: vec2(0.0, 100.0) }
+  Swing { hertz: 2.0, start: level.at(timing / 2.0), quarter: level.at(timing / 2.0 + 0.125) }
+}
+
+test "a swing's size and timing are read from anywhere on its ellipse" {
+  timing = each(0.05, 0.25, 0.4, 0.5, 0.7, 0.95)
+  expect ellipse(timing).size().is_near(300.0, 1e-6)
+  expect ellipse(timing).timing().is_near(timing, 1e-6)
+}
+
+test "an upright swing begins at the top" {
+  falling = Swing { hertz: 1.0, start: vec2(0.0, 0.0), quarter: vec2(0.0, 50.0) }
+  expect falling.timing().is_near(0.25, 1e-6)
+}
+
+test "going from the right to the bottom is clockwise on a screen" {
+  right = vec2(300.0, 0.0)
+  expect Swing { hertz: 1.0, start: right, quarter: vec2(0.0, 100.0) }.manner() == :clockwise
+  expect Swing { hertz: 1.0, start: right, quarter: vec2(0.0, -100.0) }.manner() == :anticlockwise
+  expect Swing { hertz: 1.0, start: right, quarter: vec2(90.0, 20.0) }.manner() == :to_and_fro
+}
