@@ -1,0 +1,146 @@
+// Finds the few swings that add up most nearly to a track.
+//
+// The search works on the hand's steps and not on its places, so that a hand which wanders slowly
+// across the page counts for little beside the loops that it's making. It takes the swing that
+// explains the most, then the best for what's left, and so on. After each it goes back over them
+// all, since two swings of like speeds pull each other's estimates aside.
+import math { pi, tau }
+import vectors { vec2 }
+import ./spot { Vector, mean, zero }
+import ./swing { Swing }
+import ./track { Track, tick }
+
+const most_swings = 3
+
+// No hand shakes faster than this.
+pub const fastest_hertz = 8.0
+
+// A swing that explains less of the motion than this is only tremor.
+const least_share = 0.002
+
+// `explained` is the share of the hand's motion that the swings account for, from 0 to 1.
+pub data Finding { swings: List<Swing>, explained: F64 }
+
+// The most vigorous swing comes first.
+pub fn find_swings(track: Track) -> Finding {
+  var search = Search { rest: track.steps(), swings: [] }
+  search.remove_drift()
+  whole = energy(search.rest)
+  if whole < 1.0 { return Finding { swings: [], explained: 0.0 } }
+
+  while search.swings.size < most_swings {
+    var wider = copy search
+    wider.add_swing()
+    if energy(search.rest) - energy(wider.rest) < least_share * whole { break }
+    search = wider
+  }
+
+  Finding {
+    swings: search.swings.map(from_steps).sorted_by(swing => -swing.vigor()),
+    explained: 1.0 - energy(search.rest) / whole,
+  }
+}
+
+// The swings that have been found in the steps, and what's left of the steps without them.
+data Search { rest: List<Vector>, swings: List<Swing> }
+
+// Two speeds that differ by much less than this can't be told apart in so short a time.
+fn Search.resolution(self) -> F64 { 1.0 / (F64(@rest.size) * tick) }
+
+fn Search.remove_drift(edit self) {
+  drift = mean(@rest)
+  for edit step in @rest { step -= drift }
+}
+
+fn Search.add_swing(edit self) {
+  spacing = @resolution() / 4.0
+  count = (fastest_hertz / spacing).to_int_clamped(0, 100_000)
+  coarse = @best_of(List.filled_by(count, i => F64(i + 1) * spacing)) else return
+  @take_out(coarse)
+  for round in 0..12 {
+    for _ in 0..@swings.size { @refine_oldest(spacing * F64(0.7).powi(round)) }
+    @remove_drift()
+  }
+}
+
+// Puts the swing that has waited longest back into the steps, and tries it a little slower and a
+// little faster.
+fn Search.refine_oldest(edit self, spacing: F64) {
+  swing = @swings.remove(0)
+  add(edit @rest, swing)
+  @take_out(@best_of([swing.hertz, swing.hertz - spacing, swing.hertz + spacing]) else swing)
+}
+
+fn Search.take_out(edit self, swing: Swing) {
+  add(edit @rest, swing.scaled(-1.0))
+  @swings.push(swing)
+}
+
+fn Search.best_of(self, speeds: [F64]) -> Swing? {
+  fits = speeds.filter(hertz => @has_room_for(hertz)).map(hertz => fit_at(@rest, hertz))
+  fits.max_by(fit => fit.gain)?.swing
+}
+
+// A swing has to come round at least once, and to keep its distance from the others. Otherwise two
+// huge swings could all but cancel during the scribble, and fly apart after it.
+fn Search.has_room_for(self, hertz: F64) -> Bool {
+  @resolution() <= hertz <= fastest_hertz
+    and @swings.all(other => (other.hertz - hertz).abs() >= 0.75 * @resolution())
+}
+
+// `gain` is how much energy the swing would take out of the steps.
+data Trial { swing: Swing, gain: F64 }
+
+// The swing of this speed that's nearest to the steps, by least squares. Time zero is the last
+// step.
+fn fit_at(steps: [Vector], hertz: F64) -> Trial {
+  var with_cos = zero, with_sin = zero
+  var cos_cos = 0.0, cos_sin = 0.0, sin_sin = 0.0
+  var hand = vec2(1.0, 0.0)
+  turn = back_one_tick(hertz)
+  for step in reverse steps {
+    with_cos += step * hand.x
+    with_sin += step * hand.y
+    cos_cos += hand.x * hand.x
+    cos_sin += hand.x * hand.y
+    sin_sin += hand.y * hand.y
+    hand = hand.rotate(turn)
+  }
+
+  determinant = cos_cos * sin_sin - cos_sin * cos_sin
+  start = (with_cos * sin_sin - with_sin * cos_sin) / determinant
+  quarter = (with_sin * cos_cos - with_cos * cos_sin) / determinant
+  Trial {
+    swing: Swing { hertz, start, quarter },
+    gain: start.dot(with_cos) + quarter.dot(with_sin),
+  }
+}
+
+fn add(edit steps: [Vector], swing: Swing) {
+  var hand = vec2(1.0, 0.0)
+  turn = back_one_tick(swing.hertz)
+  for i in reverse 0..steps.size {
+    steps[i] += swing.start * hand.x + swing.quarter * hand.y
+    hand = hand.rotate(turn)
+  }
+}
+
+// Turning a clock's hand by this gives each tick's cosine and sine from the next tick's, which is
+// much quicker than working them out.
+fn back_one_tick(hertz: F64) -> Vector {
+  angle = -tau * hertz * tick
+  vec2(angle.cos(), angle.sin())
+}
+
+fn energy(steps: [Vector]) -> F64 { steps.sum(step => step.length_squared()) }
+
+// The swing of the pen that makes this swing of steps. Steps run a quarter of a swing ahead of
+// places, and the middle of the last one is half a tick before the lift.
+fn from_steps(steps: Swing) -> Swing {
+  half_tick = pi * steps.hertz * tick
+  Swing {
+    hertz: steps.hertz,
+    start: steps.at_angle(half_tick - pi / 2.0),
+    quarter: steps.at_angle(half_tick),
+  }.scaled(0.5 / half_tick.sin())
+}
