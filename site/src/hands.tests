@@ -1,5 +1,6 @@
 // Made-up hands, which draw strokes for the tests.
 import math { tau }
+import random
 import vectors { vec2 }
 import ./spot { Spot, Vector }
 import ./stroke { Stroke }
@@ -24,4 +25,35 @@ pub fn circle(radius: F64, turns: F64) -> Vector {
 // A figure eight on its side, which is 6,000 wide and 3,000 high.
 pub fn eight(turns: F64) -> Vector {
   vec2(3000.0 * (tau * turns).sin(), 1500.0 * (2.0 * tau * turns).sin())
+}
+
+// A value that wanders smoothly, mostly between -1 and 1, and never repeats.
+type Wander { waves: List<(F64, F64)> }
+
+fn Wander.new(edit rng: random.Rng, fastest_hertz: F64) -> Wander {
+  var waves = List<(F64, F64)>()
+  for _ in 0..24 { waves.push((rng.float() * fastest_hertz, rng.float())) }
+  Wander { waves }
+}
+
+fn Wander.at(self, seconds: F64) -> F64 {
+  @waves.sum(((hertz, lead)) => (tau * (hertz * seconds + lead)).sin()) / 5.0
+}
+
+// Follows a path as a person would, with a tempo, a size and a middle that all waver.
+pub fn draw_shakily(seed: Int, seconds: F64, path: fn(F64) -> Vector) -> Stroke {
+  var rng = random.new(seed)
+  lag = Wander(edit rng, 0.4)
+  swell = Wander(edit rng, 0.8)
+  (across, down) = (Wander(edit rng, 0.7), Wander(edit rng, 0.7))
+  draw(seconds, t => {
+    path(t + 0.1 * lag.at(t)) * (1.0 + 0.15 * swell.at(t)) + vec2(across.at(t), down.at(t)) * 350.0
+  })
+}
+
+// Moves about briskly, with no rhythm at all.
+pub fn draw_aimlessly(seed: Int, seconds: F64, fastest_hertz: F64) -> Stroke {
+  var rng = random.new(seed)
+  (across, down) = (Wander(edit rng, fastest_hertz), Wander(edit rng, fastest_hertz))
+  draw(seconds, t => vec2(across.at(t), down.at(t)) * 2500.0)
 }
