@@ -6,7 +6,7 @@
 // all, since two swings of like speeds pull each other's estimates aside.
 import math { pi, tau }
 import vectors { vec2 }
-import ./spot { Vector, mean, zero }
+import ./spot { Vector, energy, mean, zero }
 import ./swing { Swing }
 import ./track { Track, tick }
 
@@ -16,7 +16,7 @@ const most_swings = 3
 pub const fastest_hertz = 8.0
 
 // A swing that explains less of the motion than this is only tremor.
-const least_share = 0.002
+const least_share = 0.01
 
 // `explained` is the share of the hand's motion that the swings account for, from 0 to 1.
 pub data Finding { swings: List<Swing>, explained: F64 }
@@ -131,8 +131,6 @@ fn back_one_tick(hertz: F64) -> Vector {
   angle = -tau * hertz * tick
   vec2(angle.cos(), angle.sin())
 }
-
-fn energy(steps: [Vector]) -> F64 { steps.sum(step => step.length_squared()) }
 
 // The swing of the pen that makes this swing of steps. Steps run a quarter of a swing ahead of
 // places, and the middle of the last one is half a tick before the lift.

@@ -34,6 +34,8 @@ pub fn mean(vectors: [Vector]) -> Vector {
   total / F64(max(vectors.size, 1))
 }
 
+pub fn energy(vectors: [Vector]) -> F64 { vectors.sum(vector => vector.length_squared()) }
+
 expect Spot.nearest(Vector { x: 2.6, y: -2.6 }) == Spot { x: 3, y: -3 }
 expect Spot.nearest(Vector { x: 1e300, y: -1e300 }) == Spot { x: reach, y: -reach }
 expect Spot { x: 1, y: 1 }.distance_to(Spot { x: 4, y: 5 }) == 5.0

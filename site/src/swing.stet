@@ -1,7 +1,7 @@
 // The motion of one pendulum, seen from above. Its bob goes round an ellipse, which may be as round
 // as a circle or as thin as a line.
 import math { tau }
-import ./spot { Vector }
+import ./spot { Vector, zero }
 
 // The bob is at `start` at time zero, and at `quarter` a quarter of a swing later.
 pub data Swing { hertz: F64, start: Vector, quarter: Vector }
@@ -14,6 +14,21 @@ pub fn Swing.at_angle(self, angle: F64) -> Vector { @start * angle.cos() + @quar
 
 pub fn Swing.scaled(self, factor: F64) -> Swing {
   Swing { hertz: @hertz, start: @start * factor, quarter: @quarter * factor }
+}
+
+// The part of this swing that's in one direction, which has a length of 1.
+pub fn Swing.along(self, direction: Vector) -> Swing {
+  Swing {
+    hertz: @hertz,
+    start: direction * @start.dot(direction),
+    quarter: direction * @quarter.dot(direction),
+  }
+}
+
+pub fn sum_at(swings: [Swing], seconds: F64) -> Vector {
+  var total = zero
+  for swing in swings { total += swing.at(seconds) }
+  total
 }
 
 // An angle at which the bob is farthest out. It's there again half a swing later.

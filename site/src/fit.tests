@@ -1,0 +1,71 @@
+import ./hands { circle, draw, draw_aimlessly, draw_shakily, eight }
+import ./spot { Spot }
+
+fn fit_of(stroke: Stroke) -> Fit {
+  :fitted(fit) = judge(stroke) else panic("the stroke was refused")
+  fit
+}
+
+test "steady circles are shared between a sideways pendulum and an upright one" {
+  fit = fit_of(draw(4.0, t => circle(2000.0, 1.5 * t) + vec2(700.0, -300.0)))
+  expect fit.speeds() == [1500, 1500]
+  expect fit.swings.all(swing => swing.size().is_near(2000.0, 15.0))
+  expect fit.swings.all(swing => swing.manner() == :to_and_fro)
+  expect (fit.middle - vec2(5700.0, 4700.0)).length() < 5.0
+}
+
+test "the swings are listed from the slowest, whichever leads" {
+  fit = fit_of(draw(5.0, t => circle(1500.0, 0.5 * t) + circle(1000.0, 2.0 * t)))
+  expect fit.swings.map(swing => swing.hertz.to_fixed(2)) == ["0.50", "2.00"]
+  expect fit.beat.is_near(2.0, 0.01)
+}
+
+test "swings that never come back into step are still fitted" {
+  path = draw(6.0, t => vec2(circle(2500.0, 1.3 * t).x, circle(2500.0, 1.44 * t).y))
+  expect fit_of(path).swings.map(swing => swing.hertz.to_fixed(2)) == ["1.30", "1.44"]
+}
+
+test "shaky circles are fitted near their true speed and size" {
+  fit = fit_of(draw_shakily(each(0..10), each(2.5, 5.0, 12.0), t => circle(2000.0, 1.5 * t)))
+  expect fit.beat.is_near(1.5, 0.2)
+  expect (fit.swings.map(swing => swing.size()).max() else 0.0).is_near(2000.0, 400.0)
+}
+
+test "a shaky figure eight is offered 1 : 2, or a rhythm that has it inside" {
+  fit = fit_of(draw_shakily(each(0..10), 7.0, t => eight(0.9 * t)))
+  strongest = fit.swings.sorted_by(swing => -swing.vigor())[..2].sorted_by(swing => swing.hertz)
+  expect (strongest[1].hertz / strongest[0].hertz).is_near(2.0, 0.05)
+}
+
+test "a stroke that finds its rhythm late is fitted to its end" {
+  var stroke = draw_aimlessly(each(0..5), 5.0, 3.0)
+  for sample in draw(4.0, t => circle(1200.0, 2.0 * t)).samples { stroke.move_to(sample.spot, 16) }
+  expect fit_of(stroke).beat.is_near(2.0, 0.02)
+}
+
+test "a dot, a line, an arc, two loops and a tremble have too few loops" {
+  stroke = each(
+    draw(2.0, _ => vec2(0.0, 0.0)),
+    draw(3.0, t => vec2(1000.0 * t, 500.0 * t)),
+    draw(3.0, t => vec2(500.0 * t * t, 0.0)),
+    draw(3.0, t => circle(3000.0, 0.15 * t)),
+    draw(2.0, t => circle(2000.0, t)),
+    draw(3.0, t => circle(20.0, 5.0 * t)),
+  )
+  expect judge(stroke) == :refused(:too_few_loops)
+}
+
+test "a long, aimless scribble is too irregular" {
+  expect judge(draw_aimlessly(each(0..10), 6.0, 3.0)) == :refused(:too_irregular)
+}
+
+test "any stroke gets a verdict, and any fit is made of real numbers" (moves: List<(Spot, u8)>) {
+  var stroke = Stroke(Spot { x: 0, y: 0 })
+  for _ in 0..4 {
+    for (spot, gap) in moves { stroke.move_to(spot, gap) }
+  }
+
+  :fitted(fit) = judge(stroke) else return
+  expect fit.middle.is_finite()
+  expect fit.swings.all(swing => swing.size().is_finite() and 0.0 < swing.hertz <= 8.0)
+}
