@@ -15,14 +15,18 @@ const shortest_seconds = 0.6
 // A swing that's smaller than this, which is 0.8% of the sheet, is a tremble and not a loop.
 const least_size = 80.0
 
+// How much of a stroke's end is read, and how closely that has to repeat itself.
+data Stretch { seconds: F64, least_repetition: F64 }
+
+const long_stretch = Stretch { seconds: 8.0, least_repetition: 0.78 }
+const short_stretch = Stretch { seconds: 3.5, least_repetition: 0.9 }
+
 // Why a stroke has too little repetition to fit.
 pub type Shortfall = too_few_loops | too_irregular
 
-// The swings run from the slowest to the fastest, and their time zero is the lift. They swing
-// round `middle`. `beat` is the speed of the most vigorous one, and `explained` is the share of
-// the hand's motion that they account for.
-pub data Fit { swings: List<Swing>, middle: Vector, beat: F64, explained: F64 }
-  where 2 <= swings.size <= 3
+// The swings run from the slowest to the fastest, and their time zero is the lift. They swing round
+// `middle`, and `beat` is the speed of the most vigorous one.
+pub data Fit { swings: List<Swing>, middle: Vector, beat: F64 } where 2 <= swings.size <= 3
 
 pub type Verdict = fitted(Fit) | refused(Shortfall)
 
@@ -34,39 +38,54 @@ pub fn Fit.speeds(self) -> List<Speed> {
 // on its last few seconds. Those have to be more regular, since a short stretch of anything may
 // happen to repeat.
 pub fn judge(stroke: Stroke) -> Verdict {
-  verdict = judge_end(stroke, seconds: 8.0, least_repetition: 0.8)
-  if verdict is :fitted(_) or stroke.seconds() <= 4.0 { return verdict }
-  second = judge_end(stroke, seconds: 3.5, least_repetition: 0.9)
+  verdict = judge_end(stroke, long_stretch)
+  if verdict is :fitted(_) or stroke.seconds() <= short_stretch.seconds { return verdict }
+  second = judge_end(stroke, short_stretch)
   if second is :fitted(_) { second } else { verdict }
 }
 
-fn judge_end(stroke: Stroke, seconds: F64 = 8.0, least_repetition: F64 = 0.8) -> Verdict {
+fn judge_end(stroke: Stroke, stretch: Stretch) -> Verdict {
   if stroke.seconds() < shortest_seconds { return :refused(:too_few_loops) }
-  (track, finding) = best_reading(stroke, Track.of(stroke, seconds))
+  (track, finding) = best_reading(stroke, Track.of(stroke, stretch.seconds))
   leader = finding.swings.first() else return :refused(:too_few_loops)
   beats = leader.hertz * track.seconds()
   if beats < fewest_beats or leader.size() < least_size { return :refused(:too_few_loops) }
 
   // Several pendulums may never come back into step, so a close fit to many beats counts too.
   is_close = finding.explained >= 0.95 and beats >= 7.0
-  if not is_close and repetition(track, leader.hertz) < least_repetition {
+  if not is_close and repetition(track, leader.hertz) < stretch.least_repetition {
     return :refused(:too_irregular)
   }
 
-  swings = at_least_two(finding.swings).sorted_by(swing => swing.hertz.ordered_bits())
+  swings =
+    at_least_two(without_wavers(finding.swings)).sorted_by(swing => swing.hertz.ordered_bits())
   middle = recent_middle(track, swings, leader.hertz)
-  :fitted(Fit { swings, middle, beat: leader.hertz, explained: finding.explained })
+  :fitted(Fit { swings, middle, beat: leader.hertz })
 }
 
-// Reads the track as it was drawn, and again with its tempo evened out. Evening can also smear two
-// real swings of like speeds, so it has to do clearly better.
-fn best_reading(stroke: Stroke, track: Track) -> (Track, Finding) {
-  plain = find_swings(track)
-  leader = plain.swings.first() else return (track, plain)
-  even_track = Track.at_times(stroke, even_times(track, leader.hertz))
-  even = find_swings(even_track)
-  is_better = 1.0 - even.explained < 0.8 * (1.0 - plain.explained)
-  if is_better { (even_track, even) } else { (track, plain) }
+// Reads the track as it was drawn, and again with its tempo evened out, loosely and then tightly.
+// Evening can also smear two real swings of like speeds, so it has to do clearly better.
+fn best_reading(stroke: Stroke, drawn: Track) -> (Track, Finding) {
+  var track = drawn, finding = find_swings(drawn)
+  beat = finding.swings.first()?.hertz else return (track, finding)
+  for span in [0.8, 0.4] {
+    even_track = Track.at_times(stroke, even_times(drawn, beat, span))
+    even = find_swings(even_track)
+    if 1.0 - even.explained < 0.8 * (1.0 - finding.explained) {
+      track = even_track
+      finding = even
+    }
+  }
+
+  (track, finding)
+}
+
+// Loops that swell and shrink by accident read as a small swing whose speed is close to theirs.
+// That's the hand wavering, and a pendulum for it would only blur the figure.
+fn without_wavers(swings: [Swing]) -> List<Swing> {
+  swings.filter(swing => not swings.any(other => {
+    (swing.hertz / other.hertz - 1.0).abs() < 0.4 and swing.size() < 0.4 * other.size()
+  }))
 }
 
 // A lone swing is shared between two pendulums that swing at right angles, as in the simplest

@@ -1,4 +1,5 @@
 import ./hands { circle, draw, draw_aimlessly, draw_shakily, eight }
+import ./rhythm
 import ./spot { Spot }
 
 fn fit_of(stroke: Stroke) -> Fit {
@@ -31,10 +32,16 @@ test "shaky circles are fitted near their true speed and size" {
   expect (fit.swings.map(swing => swing.size()).max() else 0.0).is_near(2000.0, 400.0)
 }
 
-test "a shaky figure eight is offered 1 : 2, or a rhythm that has it inside" {
-  fit = fit_of(draw_shakily(each(0..10), 7.0, t => eight(0.9 * t)))
-  strongest = fit.swings.sorted_by(swing => -swing.vigor())[..2].sorted_by(swing => swing.hertz)
-  expect (strongest[1].hertz / strongest[0].hertz).is_near(2.0, 0.05)
+test "a shaky figure eight is offered 1 : 2 first" {
+  fit = fit_of(draw_shakily(each(0..10), each(5.0, 6.0, 7.0), t => eight(0.9 * t)))
+  expect rhythm.offers(fit.speeds())[0].rhythm.text() == "1 : 2"
+}
+
+test "a small swing is kept if its speed is its own, and not if it's only a waver" {
+  cornered = fit_of(draw(5.0, t => circle(2000.0, 1.5 * t) + circle(300.0, -3.0 * t)))
+  expect cornered.swings.map(swing => swing.hertz.to_fixed(2)) == ["1.50", "3.00"]
+  wavering = fit_of(draw(5.0, t => circle(2000.0 + 500.0 * (2.5 * t).sin(), 1.5 * t)))
+  expect wavering.swings.map(swing => swing.hertz.to_fixed(2)) == ["1.50", "1.50"]
 }
 
 test "a stroke that finds its rhythm late is fitted to its end" {

@@ -5,12 +5,10 @@ import vectors { vec2 }
 import ./spot { Vector, mean, zero }
 import ./track { Track, tick }
 
-// How many beats on each side of a moment its tempo is judged from.
-const listening_beats = 0.7
-
-// One time for each of the track's places, from its start to its end. `hertz` is the rough beat.
-pub fn even_times(track: Track, hertz: F64) -> List<F64> {
-  beats = beats_so_far(track, hertz)
+// One time for each of the track's places, from its start to its end. `hertz` is the rough beat,
+// and a moment's tempo is judged from about `span` beats on each side of it.
+pub fn even_times(track: Track, hertz: F64, span: F64) -> List<F64> {
+  beats = beats_so_far(track, hertz, span)
   last = beats.size - 1
   var times = List<F64>(), index = 0
   for i in 0..=last {
@@ -24,8 +22,8 @@ pub fn even_times(track: Track, hertz: F64) -> List<F64> {
 }
 
 // How many beats the hand has made by each of the track's places. The count always rises.
-fn beats_so_far(track: Track, hertz: F64) -> List<F64> {
-  echoes = listen(track.steps(), hertz)
+fn beats_so_far(track: Track, hertz: F64, span: F64) -> List<F64> {
+  echoes = blur(listen(track.steps(), hertz), span / hertz / tick)
   usual = hertz * tick
   var beats: List<F64> = [0.0]
   for i in 0..echoes.size {
@@ -51,13 +49,11 @@ fn Echo.turns_past(self, earlier: Echo) -> F64 {
 
 fn listen(steps: [Vector], hertz: F64) -> List<Echo> {
   drift = mean(steps)
-  echoes = List.filled_by(steps.size, i => {
+  List.filled_by(steps.size, i => {
     angle = -tau * hertz * tick * F64(i)
     beat = vec2(angle.cos(), angle.sin())
     Echo { across: beat * (steps[i].x - drift.x), down: beat * (steps[i].y - drift.y) }
   })
-
-  blur(echoes, listening_beats / hertz / tick)
 }
 
 // Blends each echo with its neighbors, by a bell curve that's `width` ticks wide.
