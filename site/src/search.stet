@@ -57,7 +57,7 @@ fn Search.add_swing(edit self) {
   count = (fastest_hertz / spacing).to_int_clamped(0, 100_000)
   coarse = @best_of(List.filled_by(count, i => F64(i + 1) * spacing)) else return
   @take_out(coarse)
-  for round in 0..12 {
+  for round in 0..18 {
     for _ in 0..@swings.size { @refine_oldest(spacing * F64(0.7).powi(round)) }
     @remove_drift()
   }

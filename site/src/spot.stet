@@ -26,6 +26,14 @@ pub fn Spot.nearest(place: Vector) -> Spot {
 
 pub fn Spot.vector(self) -> Vector { Vector { x: F64(@x), y: F64(@y) } }
 
+// This spot, moved as far and in the same direction as `to` is from `from`.
+pub fn Spot.moved(self, from: Spot, to: Spot) -> Spot {
+  Spot {
+    x: (@x + to.x - from.x).clamp(-reach, reach),
+    y: (@y + to.y - from.y).clamp(-reach, reach),
+  }
+}
+
 pub fn Spot.distance_to(self, other: Spot) -> F64 { (other.vector() - @vector()).length() }
 
 pub fn mean(vectors: [Vector]) -> Vector {

@@ -1,0 +1,135 @@
+// The harmonograph. Its pendulums take the pen over from the hand, and slowly die down.
+//
+// Time is given as `progress`, which runs from 0 at the lift to 1 when the drawing is finished.
+import math { tau }
+import vectors { vec2 }
+import ./fit { Fit }
+import ./rhythm { Tuning }
+import ./spot { Spot, Vector, zero }
+import ./stroke { Stroke }
+import ./swing { Swing }
+import ./track { Track }
+
+// By the end, each swing has shrunk to this share of its size.
+const final_share = 0.1
+
+// With this many, the line's straight pieces are too short to see.
+const spots_per_beat = 64
+
+// How many beats the pendulums swing for.
+pub type Length = Int where 40 <= it <= 300
+
+// How far the figure creeps out of step by the end. At 100 it has come round to its first shape.
+pub type Drift = Int where 0 <= it <= 200
+
+// How many degrees the figure turns clockwise by the end.
+pub type Twist = Int where -180 <= it <= 180
+
+// With no tuning, the pendulums keep the speeds that were drawn.
+pub data Settings {
+  tuning: Tuning? = none,
+  length: Length = 130,
+  drift: Drift = 60,
+  twist: Twist = 20,
+}
+
+// The pen isn't quite where the pendulums would have it, nor going quite their way. This is the
+// difference in place and in velocity, which they take up in their first beat.
+data Handover { gap: Vector = zero, push: Vector = zero }
+
+pub type Machine {
+  // Where the hand stopped.
+  pub readonly lift: Spot,
+  pub readonly swings: List<Swing>,
+  // The beats in a second, as a mean of the swings' speeds.
+  pub readonly pace: F64,
+  settings: Settings,
+  handover: Handover,
+}
+
+pub fn Machine.new(stroke: Stroke, fit: Fit, settings: Settings) -> Machine {
+  claim result.lift == stroke.end()
+
+  swings = tuned(fit.swings, settings.tuning)
+  free = Machine {
+    lift: stroke.end(),
+    swings,
+    pace: pace_of(swings),
+    settings,
+    handover: Handover {},
+  }
+
+  instant = 1e-6
+  free_velocity = (free.reach_at(instant) - free.reach_at(0.0)) / (instant * free.seconds())
+  gap = stroke.end().vector() - fit.middle - free.reach_at(0.0)
+  Machine { ..free, handover: Handover { gap, push: last_velocity(stroke) - free_velocity } }
+}
+
+// The hand's velocity at the very lift, from a parabola through its last three places.
+fn last_velocity(stroke: Stroke) -> Vector {
+  step = 0.016
+  places = Track.at_times(stroke, [-2.0 * step, -step, 0.0]).places
+  (places[0] - places[1] * 4.0 + places[2] * 3.0) / (2.0 * step)
+}
+
+fn tuned(swings: [Swing], tuning: Tuning?) -> List<Swing> {
+  speeds = tuning?.speeds else return swings
+  List.filled_by(swings.size, i => Swing { ..swings[i], hertz: F64(speeds[i]) / 1000.0 })
+}
+
+// Fast swings count for more, since they bend the line more sharply.
+fn pace_of(swings: [Swing]) -> F64 {
+  (
+    swings.sum(swing => swing.size() * swing.hertz.powi(2)) / swings.sum(swing => swing.size())
+  ).sqrt()
+}
+
+// How long the pendulums swing for, at the hand's own speed.
+pub fn Machine.seconds(self) -> F64 { F64(@settings.length) / @pace }
+
+// The whole line. Every spot is placed by how far the pendulums have moved since the lift, so no
+// error in the fit can leave a gap between the hand's line and theirs.
+pub fn Machine.line(self) -> List<Spot> {
+  claim result.size >= 2 and result[0] == @lift
+
+  last = @settings.length * spots_per_beat
+  reaches = List.filled_by(last + 1, i => Spot.nearest(@reach_at(F64(i) / F64(last))))
+  reaches.map(reach => @lift.moved(reaches[0], reach))
+}
+
+// Where a pendulum's bob is, from its resting place.
+pub fn Machine.bob_at(self, index: Int, progress: F64) -> Vector {
+  @swings[index].at_angle(@angle_at(index, progress)) * size_at(progress)
+}
+
+// The fastest pendulum is the one that drifts. In a rhythm such as 3 : 4, a third of a swing brings
+// the figure back to the same shape.
+fn Machine.angle_at(self, index: Int, progress: F64) -> F64 {
+  turns = @swings[index].hertz * @seconds() * progress
+  if index < @swings.size - 1 { return tau * turns }
+  first_term = @settings.tuning?.rhythm.terms[0] else 1
+  tau * (turns + F64(@settings.drift) / 100.0 / F64(first_term) * progress)
+}
+
+// The share of their first size that the swings still have.
+pub fn size_at(progress: F64) -> F64 { (final_share.ln() * progress).exp() }
+
+// Where the pen is, from the middle of the figure.
+fn Machine.reach_at(self, progress: F64) -> Vector {
+  var bobs = zero
+  for index in 0..@swings.size { bobs += @bob_at(index, progress) }
+  bobs.rotate(@twist_at(progress)) + @slack_at(progress)
+}
+
+// The cosine and sine of the angle that the figure has turned through.
+fn Machine.twist_at(self, progress: F64) -> Vector {
+  angle = F64(@settings.twist).to_radians() * progress
+  vec2(angle.cos(), angle.sin())
+}
+
+// What's left of the handover. It closes as a critically damped spring does, without a corner.
+fn Machine.slack_at(self, progress: F64) -> Vector {
+  rate = 5.0 * @pace
+  seconds = progress * @seconds()
+  (@handover.gap + (@handover.push + @handover.gap * rate) * seconds) * (-rate * seconds).exp()
+}

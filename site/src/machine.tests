@@ -1,0 +1,85 @@
+import ./fit { judge }
+import ./hands { circle, draw, draw_shakily, eight, middle }
+import ./rhythm { offers }
+import ./spot { mean }
+
+const exact = Settings { drift: 0, twist: 0, length: 100 }
+
+fn fit_of(stroke: Stroke) -> Fit {
+  :fitted(fit) = judge(stroke) else panic("the stroke was refused")
+  fit
+}
+
+fn machine_for(stroke: Stroke, settings: Settings) -> Machine {
+  Machine(stroke, fit_of(stroke), settings)
+}
+
+fn circles() -> Stroke { draw(4.0, t => circle(2000.0, 1.5 * t)) }
+
+test "the line goes on as the hand would have, shrinking to a tenth" {
+  machine = machine_for(draw(4.0, t => eight(0.9 * t)), exact)
+  line = machine.line()
+  expect line.size == 6401
+  for i in 0..400 {
+    progress = F64(i) / 6400.0
+    wanted = middle + eight(0.9 * (4.0 + progress * machine.seconds())) * F64(0.1).pow(progress)
+    expect (line[i].vector() - wanted).length() < 90.0
+  }
+
+  expect (machine_for(circles(), exact).line()[6400].vector() - middle).length()
+    .is_near(200.0, 10.0)
+}
+
+test "the line leaves the lifted pen at the hand's speed, whatever the rhythm" {
+  seed = each(0..6)
+  stroke = draw_shakily(seed, 4.8, t => eight(0.9 * t))
+  next = draw_shakily(seed, 4.816, t => eight(0.9 * t)).end()
+  hand_velocity = (next.vector() - stroke.end().vector()) / 0.016
+  for tuning in offers(fit_of(stroke).speeds()) {
+    machine = machine_for(stroke, Settings { tuning })
+    line = machine.line()
+    expect line[0] == stroke.end()
+    velocity = (line[1].vector() - line[0].vector()) * F64(line.size - 1) / machine.seconds()
+    expect (velocity - hand_velocity).length() < 0.25 * 17_000.0
+
+    // The hand's top speed is about 24,000, and the pendulums never jump by much more.
+    longest = 1.6 * 24_000.0 * machine.seconds() / F64(line.size)
+    for i in 1..line.size { expect line[i].distance_to(line[i - 1]) < longest }
+  }
+}
+
+test "a hand that slows and strays before it lets go doesn't move the figure" {
+  var stroke = circles()
+  for _ in 0..5 {
+    stroke.move_to(Spot { x: stroke.end().x + 60, y: stroke.end().y }, 16)
+  }
+
+  line = machine_for(stroke, exact).line()
+  expect line[0] == stroke.end()
+  expect line[1].x > line[0].x
+  expect (mean(line[3200..].map(spot => spot.vector())) - middle).length() < 150.0
+}
+
+test "a tidied rhythm closes, and comes back to the same place a little smaller" {
+  stroke = draw(5.0, t => circle(1500.0, 1.0 * t) + circle(1000.0, -1.56 * t))
+  tuning = offers(fit_of(stroke).speeds())[0]
+  expect tuning.rhythm.text() == "2 : 3"
+  machine = machine_for(stroke, Settings { ..exact, tuning })
+  period = 2.0 / machine.swings[0].hertz / machine.seconds()
+  later = machine.reach_at(0.1 + 30.0 * period) / size_at(30.0 * period)
+  expect (later - machine.reach_at(0.1)).length() < 0.01
+}
+
+test "twist turns the figure clockwise" {
+  plain = machine_for(circles(), exact).reach_at(1.0)
+  twisted = machine_for(circles(), Settings { ..exact, twist: 90 }).reach_at(1.0)
+  expect (twisted - vec2(-plain.y, plain.x)).length() < 0.01
+}
+
+test "drift puts the fastest pendulum ahead, and no other" {
+  plain = machine_for(circles(), exact)
+  drifting = machine_for(circles(), Settings { ..exact, drift: 50 })
+  expect drifting.bob_at(0, 1.0) == plain.bob_at(0, 1.0)
+  expect (drifting.bob_at(1, 0.997) + plain.bob_at(1, 0.997)).length() < 5.0
+  expect plain.bob_at(1, 0.997).length() > 100.0
+}
