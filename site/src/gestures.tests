@@ -1,0 +1,51 @@
+// Draws on the page's paper as a person would, and reads the ink back.
+import test_tabs { BrowserTab, css, wait }
+import ./hands { circle, eight, middle }
+import ./spot { Spot, Vector }
+
+pub fn paper() -> Text { css("#paper") }
+
+pub fn point_at(tab: BrowserTab, place: Vector) { tab.point_at(paper(), place.x, place.y) }
+
+// Puts the pen down and follows a path round the middle of the sheet, without letting go.
+pub fn swirl(tab: BrowserTab, seconds: F64, path: fn(F64) -> Vector) {
+  point_at(tab, middle + path(0.0))
+  tab.pointer_down()
+  for i in 1..=(seconds / 0.04).round().to_int_clamped() {
+    wait(40ms)
+    point_at(tab, middle + path(F64(i) * 0.04))
+  }
+}
+
+pub fn scribble(tab: BrowserTab, seconds: F64, path: fn(F64) -> Vector) {
+  swirl(tab, seconds, path)
+  tab.pointer_up()
+}
+
+// A figure eight at one loop a second, which is let go at the far right of the sheet.
+pub fn scribble_eight(tab: BrowserTab) { scribble(tab, 3.24, eight) }
+
+// One loop is too few to fit.
+pub fn scribble_one_loop(tab: BrowserTab) { scribble(tab, 1.0, t => circle(2000.0, t)) }
+
+pub fn headline(tab: BrowserTab) -> Text { tab.texts(css("header [role=status] strong")).join("") }
+
+// The points of an SVG path's data, with its curves' control points among them.
+pub fn spots_in(data: Str) -> List<Spot> {
+  var spots = List<Spot>()
+  for word in data.replace("M", "").replace("Q", "").replace("L", "").split(' ') {
+    (x, some(y)) = word.cut(',') else continue
+    spots.push(Spot { x: x.to_int() else panic("no x"), y: y.to_int() else panic("no y") })
+  }
+
+  spots
+}
+
+pub fn hand_line(tab: BrowserTab) -> List<Spot> {
+  spots_in(tab.attribute(css(".hand"), "d") else "")
+}
+
+// The hand's line is the first path in the dry ink, and the strands follow it.
+pub fn strand(tab: BrowserTab, index: Int) -> List<Spot> {
+  spots_in(tab.attribute(css(".dry path:nth-of-type({index + 2})"), "d") else "")
+}

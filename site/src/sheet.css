@@ -1,0 +1,23 @@
+.sheet {
+  position: relative;
+  aspect-ratio: 1;
+  border-radius: 6px;
+  overflow: hidden;
+  box-shadow: 0 0 0 1px var(--brass-dim), 0 24px 60px -20px #000;
+  transition: background-color 0.3s;
+  user-select: none;
+  -webkit-user-select: none;
+}
+
+.sheet > svg {
+  position: absolute;
+  inset: 0;
+  width: 100%;
+  height: 100%;
+  will-change: transform;
+}
+
+#paper { cursor: crosshair; touch-action: none; }
+
+path { fill: none; stroke-linejoin: round; }
+.hand { stroke-linecap: round; }

@@ -1,0 +1,71 @@
+// The paper, with the ink on it.
+import ./frame { Frame, whole_sheet }
+import ./ink { faded_hand_opacity, hand_width }
+import ./path
+import ./pen
+import ./playback
+import ./studio
+
+// The ink that has dried is a layer of its own, so that it isn't painted again for every frame.
+pub view Sheet() {
+  <div class="sheet" style.background-color="{studio.ink.paper()}">
+    if not pen.is_drawing { <DryInk/> }
+    <svg
+      id="paper"
+      viewBox={whole_sheet.view_box()}
+      role="img"
+      aria-label="The paper. Scribble loops on it, and let go."
+      on.pointerdown={pen.press(event)}
+      on.pointermove={pen.follow(event)}
+      on.pointerup={pen.release(event)}
+      on.pointercancel={pen.interrupt(event)}
+    >
+      if pen.sketch is some(sketch) {
+        <Hand line={path.smooth(sketch.spots())} camera={whole_sheet} opacity={1.0}/>
+      } else if studio.machine is not none and not playback.is_finished {
+        <svg viewBox={playback.camera.view_box()}><WetInk/></svg>
+      }
+    </svg>
+  </div>
+}
+
+view DryInk() {
+  live done = min(path.strands_done(playback.progress), studio.strands.size)
+  live hand_opacity = max(1.0 - 0.05 * F64(@done), faded_hand_opacity)
+
+  <svg class="dry" viewBox={playback.camera.view_box()} aria-hidden="true">
+    <Hand line={studio.hand_path} camera={playback.camera} opacity={@hand_opacity}/>
+    for index in 0..@done { <Strand index={index} line={studio.strands[index]}/> }
+  </svg>
+}
+
+view WetInk() {
+  if studio.artwork is some(artwork) {
+    <Strand
+      index={path.strands_done(playback.progress)}
+      line={path.growing_strand(artwork.web, playback.progress)}
+    />
+  }
+}
+
+view Hand(line: Str, camera: Frame, opacity: F64) {
+  <path
+    class="hand"
+    d={line}
+    stroke="{studio.ink.hand()}"
+    stroke-width={camera.thousandths(hand_width)}
+    stroke-opacity={opacity}
+  />
+}
+
+view Strand(index: Int, line: Str) {
+  live style = studio.ink.strand(index)
+
+  <path
+    class="strand"
+    d={line}
+    stroke="{@style.color}"
+    stroke-width={playback.camera.thousandths(@style.width)}
+    stroke-opacity={@style.opacity}
+  />
+}
