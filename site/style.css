@@ -13,7 +13,8 @@
   --paper: clamp(20rem, min(100dvh - 6.5rem, 100vw - 33rem), 70rem);
 }
 
-body { background: radial-gradient(120% 100% at 30% 30%, #241e17, #110e0b) fixed; }
+html { color-scheme: dark; }
+body { min-height: 100dvh; background: radial-gradient(120% 100% at 30% 30%, #241e17, #110e0b) fixed; }
 
 main {
   display: grid;
@@ -25,9 +26,19 @@ main {
 }
 
 main > header { grid-area: header; display: grid; gap: 0.75rem; }
+.panel { grid-area: panel; display: grid; gap: 1.1rem; align-content: start; }
+.panel section { display: grid; gap: 0.5rem; }
 .table { grid-area: table; align-self: start; position: sticky; top: 1.5rem; }
 
 h1 { margin: 0; font-size: 1.95rem; font-weight: 400; line-height: 1.1; }
+h2 {
+  margin: 0;
+  font: 600 0.75rem var(--font-sans);
+  letter-spacing: 0.09em;
+  text-transform: uppercase;
+  color: var(--muted-foreground);
+}
+
 h1 em { color: var(--brass); }
 
 @media (max-width: 55rem) {

@@ -1,14 +1,17 @@
 // A harmonograph whose pendulums are fitted to a scribble.
+import ./controls { Examples }
 import ./pen
 import ./sheet { Sheet }
 import ./status { Status }
+import ./transport { Transport }
 
 view Page() {
   <main class="dark" on.keydown.escape={pen.abandon()}>
     <header>
       <h1>"Pendulums " <em>"finish"</em> " your scribble"</h1>
       <Status/>
+      <Examples/>
     </header>
-    <div class="table"><Sheet/></div>
+    <div class="table"><Sheet/><Transport/></div>
   </main>
 }

@@ -22,7 +22,7 @@ test "the pendulums carry a scribble on from exactly where it was let go" {
   expect strand(tab, 0)[0] == end
 
   // A quarter of a loop later, the hand would have been back at the crossing.
-  expect strand(tab, 0)[..30].any(spot => spot.distance_to(Spot.nearest(middle)) < 250.0)
+  expect strand(tab, 0)[..45].any(spot => spot.distance_to(Spot.nearest(middle)) < 250.0)
 
   wait(45s)
   expect headline(tab) == "The plate is finished." and tab.count(css(".strand")) == 64

@@ -15,7 +15,7 @@ pub const hand_width = 2.2
 pub const web_width = 1.15
 
 // Under a web, the hand's line stands back a little.
-pub const faded_hand_opacity = 0.6
+pub const faded_hand_opacity = 0.4
 
 fn color(rgb: u32) -> Color {
   colors.rgb(u8.wrap(rgb >> 16), u8.wrap(rgb >> 8), u8.wrap(rgb))

@@ -14,7 +14,7 @@ import ./track { Track }
 const final_share = 0.1
 
 // With this many, the line's straight pieces are too short to see.
-const spots_per_beat = 64
+const spots_per_beat = 96
 
 // How many beats the pendulums swing for.
 pub type Length = Int where 40 <= it <= 300
@@ -29,7 +29,7 @@ pub type Twist = Int where -180 <= it <= 180
 pub data Settings {
   tuning: Tuning? = none,
   length: Length = 130,
-  drift: Drift = 60,
+  drift: Drift = 80,
   twist: Twist = 20,
 }
 

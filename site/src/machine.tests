@@ -19,14 +19,14 @@ fn circles() -> Stroke { draw(4.0, t => circle(2000.0, 1.5 * t)) }
 test "the line goes on as the hand would have, shrinking to a tenth" {
   machine = machine_for(draw(4.0, t => eight(0.9 * t)), exact)
   line = machine.line()
-  expect line.size == 6401
-  for i in 0..400 {
-    progress = F64(i) / 6400.0
+  expect line.size == 9601
+  for i in 0..600 {
+    progress = F64(i) / 9600.0
     wanted = middle + eight(0.9 * (4.0 + progress * machine.seconds())) * F64(0.1).pow(progress)
     expect (line[i].vector() - wanted).length() < 90.0
   }
 
-  expect (machine_for(circles(), exact).line()[6400].vector() - middle).length()
+  expect (machine_for(circles(), exact).line()[9600].vector() - middle).length()
     .is_near(200.0, 10.0)
 }
 
@@ -57,7 +57,7 @@ test "a hand that slows and strays before it lets go doesn't move the figure" {
   line = machine_for(stroke, exact).line()
   expect line[0] == stroke.end()
   expect line[1].x > line[0].x
-  expect (mean(line[3200..].map(spot => spot.vector())) - middle).length() < 150.0
+  expect (mean(line[4800..].map(spot => spot.vector())) - middle).length() < 150.0
 }
 
 test "a tidied rhythm closes, and comes back to the same place a little smaller" {

@@ -51,7 +51,7 @@ pub fn interrupt(event: PointerEvent) {
 }
 
 fn lift() {
-  if @sketch is some(stroke) { studio.lay_down(stroke) }
+  if @sketch is some(stroke) { studio.finish_scribble(stroke) }
   abandon()
 }
 

@@ -1,45 +1,59 @@
-// How far the pendulums have got with the plate that's on the table.
+// How much of the plate that's on the table has been drawn so far.
 import ./frame { whole_sheet }
-import ./machine { Machine }
 import ./pen
+import ./playhead { Playhead, ease, finished }
 import ./studio
 
-// The pendulums start at the hand's own speed, and hurry up to this many beats a second.
-const hurried_pace = 4.0
+// The page opens on a plate that's well under way.
+var playhead = unless_calm(:swinging(0.3))
 
-pub var progress = 0.0
+pub var is_paused = false
 
+pub live progress = @playhead.progress()
 pub live is_finished = @progress >= 1.0
+pub live is_tracing = @playhead is :tracing(_)
+pub live is_playing = not @is_paused and not @is_finished
+
+// The hand's line so far, while it's being played back.
+pub live traced = if @playhead is :tracing(seconds) {
+  some(studio.plate.stroke.spots_until(seconds))
+} else {
+  none
+}
 
 // The view glides from the sheet that was drawn on to the frame of the finished plate.
-pub live camera = {
-  frame = studio.artwork?.frame else whole_sheet
-  if studio.machine is none { frame } else { whole_sheet.toward(frame, ease(@progress / 0.04)) }
+pub live camera = whole_sheet.toward(studio.artwork.frame, ease(@progress / 0.04))
+
+// Someone who has asked for less motion gets the finished plate, and can still press Replay.
+fn unless_calm(start: Playhead) -> Playhead {
+  if Window.matches_media("(prefers-reduced-motion: reduce)") { finished } else { start }
 }
 
-// Rises gently from 0 to 1 as `share` does, and stays there.
-fn ease(share: F64) -> F64 {
-  part = share.clamp(0.0, 1.0)
-  part * part * (3.0 - 2.0 * part)
+pub fn play_from(start: Playhead) {
+  @playhead = unless_calm(start)
+  @is_paused = false
 }
 
-pub fn start() { @progress = 0.0 }
-
-fn advance(machine: Machine, seconds: F64) {
-  hurry = 1.0 + max(hurried_pace / machine.pace - 1.0, 0.0) * ease(@progress / 0.15)
-  @progress = min(@progress + hurry * seconds / machine.seconds(), 1.0)
+pub fn play_or_pause() {
+  @is_paused = @is_playing
+  if @is_finished { @playhead = :tracing(0.0) }
 }
 
-task swing {
-  run while studio.machine is not none and not @is_finished and not pen.is_drawing
+pub fn go_to(share: F64) {
+  @playhead = :swinging(share)
+  @is_paused = true
+}
+
+task play {
+  run while @is_playing and not pen.is_drawing
 
   var last_frame = await Window.next_frame()
   loop {
     now = await Window.next_frame()
-    machine = studio.machine else return
 
     // A hidden tab gets no frames, so a long gap counts as a short one.
-    advance(machine, min(now - last_frame, 250.0) / 1000.0)
+    seconds = min(now - last_frame, 250.0) / 1000.0
+    @playhead = @playhead.after(seconds, studio.plate.stroke, studio.machine)
     last_frame = now
   }
 }

@@ -21,3 +21,17 @@
 
 path { fill: none; stroke-linejoin: round; }
 .hand { stroke-linecap: round; }
+.fingertip { opacity: 0.35; }
+
+.invitation {
+  position: absolute;
+  inset: auto 0 1rem;
+  width: fit-content;
+  margin: 0 auto;
+  padding: 0.4rem 1rem;
+  border-radius: 2rem;
+  background: var(--brass);
+  color: #1c1508;
+  font-weight: 600;
+  pointer-events: none;
+}

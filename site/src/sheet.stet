@@ -9,7 +9,7 @@ import ./studio
 // The ink that has dried is a layer of its own, so that it isn't painted again for every frame.
 pub view Sheet() {
   <div class="sheet" style.background-color="{studio.ink.paper()}">
-    if not pen.is_drawing { <DryInk/> }
+    if not pen.is_drawing and not playback.is_tracing { <DryInk/> }
     <svg
       id="paper"
       viewBox={whole_sheet.view_box()}
@@ -22,10 +22,18 @@ pub view Sheet() {
     >
       if pen.sketch is some(sketch) {
         <Hand line={path.smooth(sketch.spots())} camera={whole_sheet} opacity={1.0}/>
+      } else if playback.traced is some(spots) {
+        <Hand line={path.smooth(spots)} camera={whole_sheet} opacity={1.0}/>
+        if spots.last() is some(tip) {
+          <circle class="fingertip" cx={tip.x} cy={tip.y} r="170" fill="{studio.ink.hand()}"/>
+        }
       } else if studio.machine is not none and not playback.is_finished {
         <svg viewBox={playback.camera.view_box()}><WetInk/></svg>
       }
     </svg>
+    if studio.is_untouched and not pen.is_drawing {
+      <p class="invitation">"Swirl a few loops here, then let go"</p>
+    }
   </div>
 }
 
@@ -40,12 +48,10 @@ view DryInk() {
 }
 
 view WetInk() {
-  if studio.artwork is some(artwork) {
-    <Strand
-      index={path.strands_done(playback.progress)}
-      line={path.growing_strand(artwork.web, playback.progress)}
-    />
-  }
+  <Strand
+    index={path.strands_done(playback.progress)}
+    line={path.growing_strand(studio.artwork.web, playback.progress)}
+  />
 }
 
 view Hand(line: Str, camera: Frame, opacity: F64) {

@@ -4,9 +4,11 @@ import ./playback
 import ./studio
 
 table Stage     | title: Str                        | advice: Str {
-  blank         | "Swirl a few loops on the paper." | "Keep a steady beat for a few seconds, and let go."
+  opening       | "Swirl a few loops on the paper." | "Let go, and pendulums that are fitted to your motion will carry the line on."
   drawing       | "Keep swirling…"                  | "Let go whenever you like, once you've made four or five loops."
-  swinging      | "The pendulums have the pen."     | "They took it just where you let go."
+  tracing       | "First, the hand."                | "Watch for the moment when it lets go."
+  paused        | "The pendulums are waiting."      | "Press Play, or drag the slider to any moment."
+  swinging      | "The pendulums have the pen."     | "They took it just where the hand stopped."
   finished      | "The plate is finished."          | "Try another rhythm, save it, or scribble a new one."
   too_few_loops | "Too little repetition to fit."   | "Your stroke is kept. Go round at least three or four times before you let go."
   too_irregular | "Too little repetition to fit."   | "Your stroke is kept. Try making the same shape again and again, to a steady beat."
@@ -14,11 +16,13 @@ table Stage     | title: Str                        | advice: Str {
 
 fn current_stage() -> Stage {
   if pen.is_drawing { return :drawing }
-  plate = studio.plate else return :blank
-  match plate.verdict {
+  if studio.is_untouched { return :opening }
+  if playback.is_tracing { return :tracing }
+  match studio.plate.verdict {
     :refused(:too_few_loops) => :too_few_loops
     :refused(:too_irregular) => :too_irregular
-    :fitted(_) => if playback.is_finished { :finished } else { :swinging }
+    :fitted(_) if playback.is_finished => :finished
+    :fitted(_) => if playback.is_paused { :paused } else { :swinging }
   }
 }
 

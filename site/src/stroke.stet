@@ -19,6 +19,18 @@ pub fn Stroke.end(self) -> Spot { @samples[@samples.size - 1].spot }
 
 pub fn Stroke.spots(self) -> List<Spot> { @samples.map(sample => sample.spot) }
 
+// The spots that the hand had reached this long after it began.
+pub fn Stroke.spots_until(self, seconds: F64) -> List<Spot> {
+  var spots = List<Spot>(), ms = 0
+  for sample in @samples {
+    ms += sample.gap_ms
+    if F64(ms) > seconds * 1000.0 { break }
+    spots.push(sample.spot)
+  }
+
+  spots
+}
+
 // How long the hand was moving.
 pub fn Stroke.seconds(self) -> F64 { F64(@samples.sum(sample => Int(sample.gap_ms))) / 1000.0 }
 

@@ -5,6 +5,7 @@ test "a stroke records where the pen went, and for how long" {
   expect stroke.spots() == [Spot { x: 0, y: 0 }, Spot { x: 30, y: 40 }, Spot { x: 10, y: 0 }]
   expect stroke.end() == Spot { x: 10, y: 0 }
   expect stroke.seconds() == 0.05
+  expect stroke.spots_until(0.04) == stroke.spots()[..2]
   expect stroke.reach() == 50.0
 }
 

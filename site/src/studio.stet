@@ -1,4 +1,5 @@
 // The plate that's on the table.
+import ./example { Example }
 import ./ink { Ink }
 import ./machine { Settings }
 import ./path
@@ -6,15 +7,28 @@ import ./plate { Artwork, Plate }
 import ./playback
 import ./stroke { Stroke }
 
-pub var plate: Plate? = none
+pub var plate = Plate(Example.pretzel.stroke(), Settings {})
 pub var ink = Ink.midnight
 
-pub live machine = @plate?.machine()
-pub live artwork = @plate.map(it => Artwork.of(it))
-pub live hand_path = @artwork.map(it => path.smooth(it.hand)) else ""
-pub live strands = @artwork.map(it => path.strands(it.web)) else []
+// Whether the plate is still the one that the page opened with.
+pub var is_untouched = true
 
-pub fn lay_down(stroke: Stroke) {
-  @plate = Plate(stroke, @plate?.settings else Settings {})
-  playback.start()
+pub live machine = @plate.machine()
+pub live artwork = Artwork.of(@plate)
+pub live hand_path = path.smooth(@artwork.hand)
+pub live strands = path.strands(@artwork.web)
+
+pub fn finish_scribble(stroke: Stroke) {
+  lay_down(Plate(stroke, @plate.settings))
+  playback.play_from(:swinging(0.0))
+}
+
+pub fn show_example(example: Example) {
+  lay_down(Plate(example.stroke(), @plate.settings))
+  playback.play_from(:tracing(0.0))
+}
+
+fn lay_down(next: Plate) {
+  @plate = next
+  @is_untouched = false
 }

@@ -1,0 +1,64 @@
+import test_tabs { css, open_blank_tab, open_tab, wait }
+import ./example { Example }
+import ./gestures { hand_line, headline, scribble_one_loop, strand }
+
+with test_tabs
+
+test "the page opens on a plate that's being drawn, and invites a scribble" {
+  tab = open_tab("/")
+  expect tab.is_visible("Swirl a few loops here, then let go")
+  expect tab.count(css(".dry .strand")) == 19
+  wait(2s)
+  expect tab.count(css(".dry .strand")) == 23
+  tab.click("Loops")
+  expect not tab.is_visible("Swirl a few loops here, then let go")
+}
+
+test "an example is traced by hand first, and then carried on" {
+  tab = open_tab("/")
+  tab.set_frame_rate(10)
+  tab.click("Eights")
+  wait(2s)
+  expect headline(tab) == "First, the hand." and tab.count(css(".strand")) == 0
+  expect 200 < hand_line(tab).size < 260
+  wait(4s)
+  expect headline(tab) == "The pendulums have the pen."
+  expect strand(tab, 0)[0] == Example.eight.stroke().end()
+}
+
+test "a plate can be paused, wound to any moment, finished and replayed" {
+  tab = open_tab("/")
+  tab.click("Loops")
+  tab.type("Progress", "500")
+  wait(1s)
+  expect headline(tab) == "The pendulums are waiting." and tab.count(css(".dry .strand")) == 32
+  tab.click("Play")
+  wait(1s)
+  tab.click("Pause")
+  paused_at = tab.value("Progress")
+  wait(1s)
+  expect 525 <= (paused_at.to_int() else 0) <= 535 and tab.value("Progress") == paused_at
+  tab.click("Finish")
+  expect tab.count(css(".strand")) == 64 and tab.is_disabled("Finish")
+  tab.click("Replay")
+  wait(1s)
+  expect headline(tab) == "First, the hand." and tab.is_visible("Pause")
+}
+
+test "a refused stroke has nothing to play" {
+  tab = open_tab("/")
+  scribble_one_loop(tab)
+  wait(1s)
+  expect tab.is_disabled("Replay") and tab.is_disabled("Progress") and tab.is_disabled("Finish")
+}
+
+test "someone who wants less motion gets finished plates, until they ask for a replay" {
+  tab = open_blank_tab()
+  tab.set_reduced_motion(true)
+  tab.visit("/")
+  expect tab.count(css(".strand")) == 64
+  tab.click("Petals")
+  expect headline(tab) == "The plate is finished."
+  tab.click("Replay")
+  expect headline(tab) == "First, the hand."
+}
