@@ -1,6 +1,8 @@
 // A harmonograph whose pendulums are fitted to a scribble.
+import widgets/tooltips
 import ./controls { Examples }
 import ./pen
+import ./pendulums { Rack }
 import ./sheet { Sheet }
 import ./status { Status }
 import ./transport { Transport }
@@ -13,5 +15,7 @@ view Page() {
       <Examples/>
     </header>
     <div class="table"><Sheet/><Transport/></div>
+    <div class="panel"><Rack/></div>
+    <tooltips.Tooltips/>
   </main>
 }

@@ -1,7 +1,7 @@
-import test_tabs { css, open_tab, wait }
+import test_tabs { css, wait }
 import vectors { vec2 }
 import ./gestures {
-  hand_line, headline, paper, point_at, scribble, scribble_one_loop, strand, swirl,
+  hand_line, headline, open_page, paper, point_at, scribble, scribble_one_loop, strand, swirl,
 }
 import ./hands { circle, draw_aimlessly, eight, middle }
 import ./spot { Spot }
@@ -9,8 +9,8 @@ import ./spot { Spot }
 with test_tabs
 
 test "the pendulums carry a scribble on from exactly where it was let go" {
-  tab = open_tab("/")
-  tab.set_frame_rate(10)
+  set_time_limit(2m)
+  tab = open_page()
   swirl(tab, 3.24, eight)
   expect headline(tab) == "Keep swirling…"
   tab.pointer_up()
@@ -34,7 +34,8 @@ test "the pendulums carry a scribble on from exactly where it was let go" {
 }
 
 test "a single loop is refused, and stays on the paper" {
-  tab = open_tab("/")
+  set_time_limit(2m)
+  tab = open_page()
   swirl(tab, 1.0, t => circle(2000.0, t))
   drawn = hand_line(tab)
   tab.pointer_up()
@@ -46,12 +47,13 @@ test "a single loop is refused, and stays on the paper" {
 }
 
 test "an aimless scribble is refused with its own advice" {
-  tab = open_tab("/")
+  set_time_limit(2m)
+  tab = open_page()
   point_at(tab, middle)
   tab.pointer_down()
-  for index, spot in draw_aimlessly(1, 5.0, 3.0).spots() {
-    wait(16ms)
-    if index % 2 == 0 { point_at(tab, spot.vector()) }
+  for spots in draw_aimlessly(1, 5.0, 3.0).spots().chunks(2) {
+    wait(32ms)
+    point_at(tab, spots[0].vector())
   }
 
   tab.pointer_up()
@@ -60,7 +62,8 @@ test "an aimless scribble is refused with its own advice" {
 }
 
 test "a tap, a right click and an abandoned stroke all leave the plate alone" {
-  tab = open_tab("/")
+  set_time_limit(2m)
+  tab = open_page()
   scribble_one_loop(tab)
   kept = hand_line(tab)
   scribble(tab, 0.08, t => vec2(500.0 * t, 0.0))
@@ -76,7 +79,8 @@ test "a tap, a right click and an abandoned stroke all leave the plate alone" {
 }
 
 test "a rest before letting go doesn't spoil a scribble" {
-  tab = open_tab("/")
+  set_time_limit(2m)
+  tab = open_page()
   swirl(tab, 3.24, eight)
   wait(5s)
   tab.pointer_up()
@@ -84,7 +88,8 @@ test "a rest before letting go doesn't spoil a scribble" {
 }
 
 test "a second finger is ignored, and an interrupted touch keeps its stroke" {
-  tab = open_tab("/")
+  set_time_limit(2m)
+  tab = open_page()
   tab.finger_down(paper(), 2000.0, 2000.0)
   tab.finger_move(paper(), 4000.0, 2000.0)
   tab.finger_down(paper(), 8000.0, 8000.0, finger: 2)
@@ -99,7 +104,8 @@ test "a second finger is ignored, and an interrupted touch keeps its stroke" {
 }
 
 test "a stroke that runs off the paper is kept whole, and brought into view" {
-  tab = open_tab("/")
+  set_time_limit(2m)
+  tab = open_page()
   scribble(tab, 0.4, t => vec2(20_000.0 * t, 0.0))
   expect ((hand_line(tab).last()?.x else 0) - 13_000).abs() < 20
   view_box = tab.attribute(css(".dry"), "viewBox") else ""

@@ -11,7 +11,7 @@ test "steady circles are shared between a sideways pendulum and an upright one" 
   fit = fit_of(draw(4.0, t => circle(2000.0, 1.5 * t) + vec2(700.0, -300.0)))
   expect fit.speeds() == [1500, 1500]
   expect fit.swings.all(swing => swing.size().is_near(2000.0, 15.0))
-  expect fit.swings.all(swing => swing.manner() == :to_and_fro)
+  expect fit.swings.map(swing => swing.manner()) == [:side_to_side, :up_and_down]
   expect (fit.middle - vec2(5700.0, 4700.0)).length() < 5.0
 }
 

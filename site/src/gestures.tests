@@ -1,7 +1,14 @@
 // Draws on the page's paper as a person would, and reads the ink back.
-import test_tabs { BrowserTab, css, wait }
+import test_tabs { BrowserTab, css, open_tab, wait }
 import ./hands { circle, eight, middle }
 import ./spot { Spot, Vector }
+
+// These tests run in Chromium, where each frame is costly.
+pub fn open_page() -> BrowserTab {
+  tab = open_tab("/")
+  tab.set_frame_rate(5)
+  tab
+}
 
 pub fn paper() -> Text { css("#paper") }
 

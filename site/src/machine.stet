@@ -102,6 +102,24 @@ pub fn Machine.bob_at(self, index: Int, progress: F64) -> Vector {
   @swings[index].at_angle(@angle_at(index, progress)) * size_at(progress)
 }
 
+// One link in the chain from the middle of the figure to the pen. Its tip goes round `orbit`, which
+// is measured from its pivot.
+pub data Arm { pivot: Vector, tip: Vector, orbit: Swing }
+
+// Each pendulum's arm hangs from the tip of the one before, and the last tip is the pen.
+pub fn Machine.arms_at(self, progress: F64) -> List<Arm> {
+  twist = @twist_at(progress)
+  var pivot = @lift.vector() - @reach_at(0.0) + @slack_at(progress)
+  var arms = List<Arm>()
+  for index, swing in @swings {
+    tip = pivot + @bob_at(index, progress).rotate(twist)
+    arms.push(Arm { pivot, tip, orbit: swing.rotated(twist).scaled(size_at(progress)) })
+    pivot = tip
+  }
+
+  arms
+}
+
 // The fastest pendulum is the one that drifts. In a rhythm such as 3 : 4, a third of a swing brings
 // the figure back to the same shape.
 fn Machine.angle_at(self, index: Int, progress: F64) -> F64 {

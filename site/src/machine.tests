@@ -83,3 +83,15 @@ test "drift puts the fastest pendulum ahead, and no other" {
   expect (drifting.bob_at(1, 0.997) + plain.bob_at(1, 0.997)).length() < 5.0
   expect plain.bob_at(1, 0.997).length() > 100.0
 }
+
+test "the arms are joined end to end, each on its orbit, and the last holds the pen" {
+  machine = machine_for(draw_shakily(1, 5.0, eight), Settings { length: 100, twist: 120 })
+  at = each(0, 40, 2400, 9600)
+  [first, second] = machine.arms_at(F64(at) / 9600.0) else panic("there aren't two arms")
+  expect second.pivot == first.tip
+  expect Spot.nearest(second.tip).distance_to(machine.line()[at]) < 2.5
+  for arm in [first, second] {
+    nearest = arm.orbit.outline(arm.pivot).map(spot => (spot.vector() - arm.tip).length()).min()
+    expect (nearest else 1e9) < 0.06 * arm.orbit.size()
+  }
+}

@@ -17,7 +17,7 @@ test "steady circles are one swing, with their speed, size and timing" {
 
 test "a figure eight is two straight swings, one twice as fast as the other" {
   swings = found_in(4.0, t => eight(0.9 * t)).swings.sorted_by(swing => swing.hertz)
-  expect swings.size == 2 and swings.all(swing => swing.manner() == :to_and_fro)
+  expect swings.map(swing => swing.manner()) == [:side_to_side, :up_and_down]
   expect swings[0].hertz.is_near(0.9, 0.003) and swings[0].size().is_near(3000.0, 30.0)
   expect swings[1].hertz.is_near(1.8, 0.003) and swings[1].size().is_near(1500.0, 30.0)
 }

@@ -2,6 +2,7 @@
 import ./frame { Frame, whole_sheet }
 import ./ink { faded_hand_opacity, hand_width }
 import ./path
+import ./pendulums { Linkage }
 import ./pen
 import ./playback
 import ./studio
@@ -28,7 +29,7 @@ pub view Sheet() {
           <circle class="fingertip" cx={tip.x} cy={tip.y} r="170" fill="{studio.ink.hand()}"/>
         }
       } else if studio.machine is not none and not playback.is_finished {
-        <svg viewBox={playback.camera.view_box()}><WetInk/></svg>
+        <svg viewBox={playback.camera.view_box()}><WetInk/><Linkage/></svg>
       }
     </svg>
     if studio.is_untouched and not pen.is_drawing {

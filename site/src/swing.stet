@@ -1,12 +1,12 @@
 // The motion of one pendulum, seen from above. Its bob goes round an ellipse, which may be as round
 // as a circle or as thin as a line.
 import math { tau }
-import ./spot { Vector, zero }
+import ./spot { Spot, Vector, zero }
 
 // The bob is at `start` at time zero, and at `quarter` a quarter of a swing later.
 pub data Swing { hertz: F64, start: Vector, quarter: Vector }
 
-pub type Manner = clockwise | anticlockwise | to_and_fro
+pub type Manner = clockwise | anticlockwise | side_to_side | up_and_down
 
 pub fn Swing.at(self, seconds: F64) -> Vector { @at_angle(tau * @hertz * seconds) }
 
@@ -14,6 +14,16 @@ pub fn Swing.at_angle(self, angle: F64) -> Vector { @start * angle.cos() + @quar
 
 pub fn Swing.scaled(self, factor: F64) -> Swing {
   Swing { hertz: @hertz, start: @start * factor, quarter: @quarter * factor }
+}
+
+// `turn` holds the cosine and sine of the angle.
+pub fn Swing.rotated(self, turn: Vector) -> Swing {
+  Swing { hertz: @hertz, start: @start.rotate(turn), quarter: @quarter.rotate(turn) }
+}
+
+// The ellipse, as a closed line round `middle`.
+pub fn Swing.outline(self, middle: Vector) -> List<Spot> {
+  List.filled_by(61, i => Spot.nearest(middle + @at_angle(tau * F64(i) / 60.0)))
 }
 
 // The part of this swing that's in one direction, which has a length of 1.
@@ -39,6 +49,8 @@ fn Swing.widest_angle(self) -> F64 {
 // How far the bob gets from its resting place.
 pub fn Swing.size(self) -> F64 { @at_angle(@widest_angle()).length() }
 
+fn Swing.is_upright(self) -> Bool { @start.y.hypot(@quarter.y) > @start.x.hypot(@quarter.x) }
+
 // How much of the hand's motion this swing stands for. A small, quick swing can outweigh a wide,
 // slow one.
 pub fn Swing.vigor(self) -> F64 {
@@ -50,13 +62,16 @@ pub fn Swing.vigor(self) -> F64 {
 pub fn Swing.timing(self) -> F64 {
   angle = @widest_angle()
   end = @at_angle(angle)
-  is_beginning = if end.x.abs() >= end.y.abs() { end.x > 0.0 } else { end.y < 0.0 }
+  is_beginning = if @is_upright() { end.y < 0.0 } else { end.x > 0.0 }
   (-angle / tau + (if is_beginning { 0.0 } else { 0.5 })).floor_mod(1.0)
 }
 
 pub fn Swing.manner(self) -> Manner {
   // The cross product is the ellipse's long radius times its short one.
   turning = @start.cross(@quarter)
-  if turning.abs() <= 0.2 * @size().powi(2) { return :to_and_fro }
-  if turning > 0.0 { :clockwise } else { :anticlockwise }
+  if turning.abs() > 0.2 * @size().powi(2) {
+    return if turning > 0.0 { :clockwise } else { :anticlockwise }
+  }
+
+  if @is_upright() { :up_and_down } else { :side_to_side }
 }

@@ -14,6 +14,7 @@ test "a swing's size and timing are read from anywhere on its ellipse" {
 
 test "an upright swing begins at the top" {
   falling = Swing { hertz: 1.0, start: vec2(0.0, 0.0), quarter: vec2(0.0, 50.0) }
+  expect falling.manner() == :up_and_down
   expect falling.timing().is_near(0.25, 1e-6)
 }
 
@@ -21,5 +22,5 @@ test "going from the right to the bottom is clockwise on a screen" {
   right = vec2(300.0, 0.0)
   expect Swing { hertz: 1.0, start: right, quarter: vec2(0.0, 100.0) }.manner() == :clockwise
   expect Swing { hertz: 1.0, start: right, quarter: vec2(0.0, -100.0) }.manner() == :anticlockwise
-  expect Swing { hertz: 1.0, start: right, quarter: vec2(90.0, 20.0) }.manner() == :to_and_fro
+  expect Swing { hertz: 1.0, start: right, quarter: vec2(90.0, 20.0) }.manner() == :side_to_side
 }

@@ -1,6 +1,6 @@
 import test_tabs { css, open_blank_tab, open_tab, wait }
 import ./example { Example }
-import ./gestures { hand_line, headline, scribble_one_loop, strand }
+import ./gestures { hand_line, headline, open_page, scribble_one_loop, strand }
 
 with test_tabs
 
@@ -46,7 +46,8 @@ test "a plate can be paused, wound to any moment, finished and replayed" {
 }
 
 test "a refused stroke has nothing to play" {
-  tab = open_tab("/")
+  set_time_limit(2m)
+  tab = open_page()
   scribble_one_loop(tab)
   wait(1s)
   expect tab.is_disabled("Replay") and tab.is_disabled("Progress") and tab.is_disabled("Finish")

@@ -1,0 +1,118 @@
+// The pendulums at work: hanging from their beam, and as a chain of arms that moves the pen.
+import vectors { vec2 }
+import ./machine { Machine, size_at }
+import ./path
+import ./pen
+import ./playback
+import ./spot { Vector, sheet_size }
+import ./studio
+import ./swing { Manner, Swing }
+
+// On the paper, each pendulum is seen from above.
+pub view Linkage() {
+  live arms = studio.machine?.arms_at(playback.progress) else []
+  live unit = playback.camera.thousandths(1.0)
+
+  <g class="linkage" stroke="{studio.ink.hand()}" stroke-width={@unit * 1.5}>
+    for index, arm in @arms key index {
+      <g class="pendulum-{index}">
+        <path class="orbit" d={path.straight(arm.orbit.outline(arm.pivot))}/>
+        <line
+          class="arm"
+          x1={arm.pivot.x}
+          y1={arm.pivot.y}
+          x2={arm.tip.x}
+          y2={arm.tip.y}
+          stroke-width={@unit * 5.0}
+        />
+        <circle class="joint" cx={arm.pivot.x} cy={arm.pivot.y} r={@unit * 7.0}/>
+      </g>
+    }
+    if @arms.last() is some(arm) {
+      <circle
+        class="nib"
+        cx={arm.tip.x}
+        cy={arm.tip.y}
+        r={@unit * 6.0}
+        stroke-width={@unit * 16.0}
+        fill="{studio.ink.hand()}"
+      />
+    }
+  </g>
+}
+
+pub view Rack() {
+  <section class="rack" aria-label="The pendulums" class.waiting={pen.is_drawing}>
+    if studio.machine is some(machine) {
+      for index, swing in machine.swings key index {
+        <div class="pendulum pendulum-{index}">
+          <Hanging machine={machine} index={index}/>
+          <Readings swing={swing}/>
+        </div>
+      }
+    } else {
+      <p>"No pendulums were found in this stroke."</p>
+    }
+  </section>
+}
+
+// A pendulum's picture is in units of its own, with the hook at the origin.
+const longest_rod = 900.0
+const shortest_rod = 450.0
+const widest_swing = 470.0
+
+// The floor is seen at a slant, and from one side, so that a swing toward the viewer shows too.
+fn slanted(offset: Vector) -> Vector { vec2(offset.x - offset.y * 0.6, offset.y * 0.38) }
+
+// A real pendulum that's four times as long swings half as fast, and so do these, down to the
+// shortest that can be seen. The largest swing fills its picture.
+view Hanging(machine: Machine, index: Int) {
+  live swing = machine.swings[index]
+  live scale = widest_swing / (machine.swings.map(it => it.size()).max() else 1.0)
+  live rest =
+    vec2(0.0, max(longest_rod * (machine.swings[0].hertz / @swing.hertz).powi(2), shortest_rod))
+  live orbit = Swing {
+    ..@swing,
+    start: slanted(@swing.start),
+    quarter: slanted(@swing.quarter),
+  }.scaled(@scale)
+
+  live bob = @rest + slanted(machine.bob_at(index, playback.progress)) * @scale
+
+  <svg viewBox="-660 0 1320 1220" aria-hidden="true">
+    <path class="first-orbit" d={path.straight(@orbit.outline(@rest))}/>
+    <path
+      class="orbit"
+      d={path.straight(@orbit.scaled(size_at(playback.progress)).outline(@rest))}
+    />
+    <line class="rod" x1="0" y1="0" x2={@bob.x} y2={@bob.y}/>
+    <circle class="hook" r="45"/>
+    <circle class="bob" cx={@bob.x} cy={@bob.y} r="100"/>
+    <circle class="glint" cx={@bob.x - 32.0} cy={@bob.y - 34.0} r="26"/>
+  </svg>
+}
+
+table describe(manner: Manner) -> Str {
+  :clockwise     => "Clockwise"
+  :anticlockwise => "Anticlockwise"
+  :side_to_side  => "Side to side"
+  :up_and_down   => "Up and down"
+}
+
+view Readings(swing: Swing) {
+  <h3>{describe(swing.manner())}</h3>
+  <dl>
+    <div data-tip="Swings there and back in a second">
+      <dt>"Speed"</dt>
+      <dd>"{swing.hertz.to_fixed(2)} Hz"</dd>
+    </div>
+    <div data-tip="From end to end, as a share of the paper's width">
+      <dt>"Size"</dt>
+      <dd>"{(200.0 * swing.size() / F64(sheet_size)).to_fixed(0)}%"</dd>
+    </div>
+    <div data-tip="How far through its swing it was when the hand let go">
+      <dt>"Timing"</dt>
+      <dd>"{(swing.timing() * 360.0).round().to_int_clamped() % 360}°"</dd>
+    </div>
+  </dl>
+}
