@@ -3,6 +3,7 @@ import widgets/tooltips
 import ./controls { Examples }
 import ./pen
 import ./pendulums { Rack }
+import ./rhythm_picker { RhythmPicker }
 import ./sheet { Sheet }
 import ./status { Status }
 import ./transport { Transport }
@@ -15,7 +16,7 @@ view Page() {
       <Examples/>
     </header>
     <div class="table"><Sheet/><Transport/></div>
-    <div class="panel"><Rack/></div>
+    <div class="panel"><Rack/><RhythmPicker/></div>
     <tooltips.Tooltips/>
   </main>
 }

@@ -1,9 +1,6 @@
 // The square of paper that's in view.
 import ./spot { Spot, sheet_size }
 
-// A small figure is enlarged, but not so far that the grid would show.
-const least_size = 2500
-
 pub data Frame { left: Int, top: Int, size: Int }
 
 pub const whole_sheet = Frame { left: 0, top: 0, size: sheet_size }
@@ -12,8 +9,9 @@ pub fn Frame.holds(self, spot: Spot) -> Bool {
   @left <= spot.x <= @left + @size and @top <= spot.y <= @top + @size
 }
 
-// Centers the spots, and leaves a margin round them.
-pub fn Frame.around(spots: [Spot]) -> Frame {
+// Centers the spots, and leaves a margin round them. By default a small figure is enlarged, but not
+// so far that the grid would show.
+pub fn Frame.around(spots: [Spot], least_size: Int = 2500) -> Frame {
   claim every spot in spots { result.holds(spot) }
 
   first = spots.first() else return whole_sheet

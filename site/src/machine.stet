@@ -4,10 +4,10 @@
 import math { tau }
 import vectors { vec2 }
 import ./fit { Fit }
-import ./rhythm { Tuning }
+import ./rhythm { Tuning, largest_term }
 import ./spot { Spot, Vector, zero }
 import ./stroke { Stroke }
-import ./swing { Swing }
+import ./swing { Swing, sum_at }
 import ./track { Track }
 
 // By the end, each swing has shrunk to this share of its size.
@@ -95,6 +95,14 @@ pub fn Machine.line(self) -> List<Spot> {
   last = @settings.length * spots_per_beat
   reaches = List.filled_by(last + 1, i => Spot.nearest(@reach_at(F64(i) / F64(last))))
   reaches.map(reach => @lift.moved(reaches[0], reach))
+}
+
+// The figure that the swings would draw if they never died down, drifted or turned. It goes on for
+// long enough that any rhythm closes.
+pub fn Machine.bare_figure(self) -> List<Spot> {
+  spots_per_swing = 24
+  step = 1.0 / (@swings.map(swing => swing.hertz).max() else 1.0) / F64(spots_per_swing)
+  List.filled_by(largest_term * spots_per_swing + 1, i => Spot.nearest(sum_at(@swings, F64(i) * step)))
 }
 
 // Where a pendulum's bob is, from its resting place.

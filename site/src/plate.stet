@@ -26,6 +26,21 @@ pub fn Plate.offers(self) -> List<Tuning> {
   rhythm.offers(fit.speeds())
 }
 
+// A rhythm that can be chosen, with a sketch of its figure. `change` is the largest share by which
+// it changes a pendulum's speed.
+pub data Choice { tuning: Tuning?, figure: List<Spot>, change: F64 }
+
+// The speeds as they were drawn come first, and then the tidy rhythms.
+pub fn Plate.choices(self) -> List<Choice> {
+  :fitted(fit) = @verdict else return []
+  tunings: List<Tuning?> = [none]
+  (tunings + @offers().map(tuning => some(tuning))).map(tuning => Choice {
+    tuning,
+    figure: Machine(@stroke, fit, Settings { tuning }).bare_figure(),
+    change: tuning?.change_from(fit.speeds()) else 0.0,
+  })
+}
+
 pub fn Plate.machine(self) -> Machine? {
   :fitted(fit) = @verdict else return none
   Machine(@stroke, fit, @settings)

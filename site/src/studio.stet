@@ -5,6 +5,7 @@ import ./machine { Settings }
 import ./path
 import ./plate { Artwork, Plate }
 import ./playback
+import ./rhythm { Tuning }
 import ./stroke { Stroke }
 
 pub var plate = Plate(Example.pretzel.stroke(), Settings {})
@@ -27,6 +28,8 @@ pub fn show_example(example: Example) {
   lay_down(Plate(example.stroke(), @plate.settings))
   playback.play_from(:tracing(0.0))
 }
+
+pub fn tune(tuning: Tuning?) { @plate.settings.tuning = tuning }
 
 fn lay_down(next: Plate) {
   @plate = next
