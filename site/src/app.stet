@@ -1,6 +1,6 @@
 // A harmonograph whose pendulums are fitted to a scribble.
 import widgets/tooltips
-import ./controls { Examples }
+import ./controls { Examples, Inks, Sliders }
 import ./pen
 import ./pendulums { Rack }
 import ./rhythm_picker { RhythmPicker }
@@ -16,7 +16,7 @@ view Page() {
       <Examples/>
     </header>
     <div class="table"><Sheet/><Transport/></div>
-    <div class="panel"><Rack/><RhythmPicker/></div>
+    <div class="panel"><Rack/><RhythmPicker/><Sliders/><Inks/></div>
     <tooltips.Tooltips/>
   </main>
 }

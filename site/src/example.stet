@@ -37,7 +37,7 @@ fn Example.figure_at(self, seconds: F64) -> Vector {
     :loops => vec2(3400.0 * wave(1.4 * seconds + 0.27), 2900.0 * wave(1.4 * seconds))
     :eight => vec2(3600.0 * wave(0.9 * seconds), 2500.0 * wave(1.8 * seconds - 0.02))
     :pretzel => vec2(3400.0 * wave(1.0 * seconds), 3100.0 * wave(1.5 * seconds + 0.03))
-    :petals => circle(0.8 * seconds) * 2100.0 + circle(-1.203 * seconds) * 1500.0
+    :petals => circle(0.8 * seconds) * 1600.0 + circle(-1.2 * seconds) * 2100.0
     :trefoil => circle(0.75 * seconds) * 1500.0 + circle(-1.502 * seconds) * 2200.0
   }
 }

@@ -10,7 +10,7 @@ button {
   border-radius: 8px;
   background: #ffffff08;
   color: var(--muted-foreground);
-  font-size: 0.85rem;
+  font-size: 0.82rem;
   white-space: nowrap;
 }
 
@@ -19,4 +19,4 @@ button[aria-pressed="true"] { border-color: var(--brass); background: #e2b45c1c;
 
 svg { width: 4.2rem; max-width: 100%; height: 4.2rem; }
 path { fill: none; stroke: currentColor; stroke-width: 0.7; vector-effect: non-scaling-stroke; }
-span { font-weight: 600; word-spacing: -0.12em; }
+span { font-weight: 600; }

@@ -1,7 +1,7 @@
 // The plate that's on the table.
 import ./example { Example }
 import ./ink { Ink }
-import ./machine { Settings }
+import ./machine { Drift, Length, Settings, Twist }
 import ./path
 import ./plate { Artwork, Plate }
 import ./playback
@@ -30,6 +30,14 @@ pub fn show_example(example: Example) {
 }
 
 pub fn tune(tuning: Tuning?) { @plate.settings.tuning = tuning }
+
+pub fn set_length(length: Length) { @plate.settings.length = length }
+
+pub fn set_drift(drift: Drift) { @plate.settings.drift = drift }
+
+pub fn set_twist(twist: Twist) { @plate.settings.twist = twist }
+
+pub fn use_ink(chosen: Ink) { @ink = chosen }
 
 fn lay_down(next: Plate) {
   @plate = next
