@@ -1,9 +1,11 @@
 // A harmonograph whose pendulums are fitted to a scribble.
+import widgets/toasts
 import widgets/tooltips
 import ./controls { Examples, Inks, Sliders }
 import ./pen
 import ./pendulums { Rack }
 import ./rhythm_picker { RhythmPicker }
+import ./saving { Saving }
 import ./sheet { Sheet }
 import ./status { Status }
 import ./transport { Transport }
@@ -16,7 +18,8 @@ view Page() {
       <Examples/>
     </header>
     <div class="table"><Sheet/><Transport/></div>
-    <div class="panel"><Rack/><RhythmPicker/><Sliders/><Inks/></div>
+    <div class="panel"><Rack/><RhythmPicker/><Sliders/><Inks/><Saving/></div>
+    <toasts.ToastList/>
     <tooltips.Tooltips/>
   </main>
 }

@@ -1,0 +1,63 @@
+// A finished plate, as the lines that go into a saved file.
+import colors { Color }
+import markup
+import ./frame { Frame }
+import ./ink { Ink, faded_hand_opacity, hand_width }
+import ./path
+import ./plate { Artwork, Plate }
+
+pub data Line { path: Text, color: Color, width: F64, opacity: F64 }
+
+// The lines are in the order that they were drawn, so the hand's is first.
+pub data Print { name: Text, frame: Frame, paper: Color, lines: List<Line> }
+
+pub fn Print.of(plate: Plate, ink: Ink) -> Print {
+  artwork = Artwork.of(plate)
+  frame = artwork.frame
+  var lines = List<Line>()
+  lines.push(Line {
+    path: path.smooth(artwork.hand),
+    color: ink.hand(),
+    width: frame.thousandths(hand_width),
+    opacity: if artwork.web.is_empty() { 1.0 } else { faded_hand_opacity },
+  })
+
+  for index, strand in path.strands(artwork.web) {
+    style = ink.strand(index)
+    lines.push(Line { path: strand, color: style.color, width: frame.thousandths(style.width), opacity: style.opacity })
+  }
+
+  Print { name: name_of(plate), frame, paper: ink.paper(), lines }
+}
+
+fn name_of(plate: Plate) -> Text {
+  if plate.verdict is :refused(_) { return "scribble" }
+  tuning = plate.settings.tuning else return "pendulum-plate"
+  "pendulum-plate-" + tuning.rhythm.terms.map(term => "{term}").join("-")
+}
+
+// The file measures 200 mm each way, which suits a printer or a pen plotter.
+pub fn Print.svg(self) -> Text {
+  var paths = List<Html>()
+  for line in @lines {
+    paths.push("""
+      <path d="{line.path}" stroke="{hex(line.color)}" stroke-width="{line.width}" stroke-opacity="{line.opacity}"/>
+
+      """)
+  }
+
+  Frame { left, top, size } = @frame
+  file: Html = """
+    <svg xmlns="http://www.w3.org/2000/svg" width="200mm" height="200mm" viewBox="{@frame.view_box()}">
+    <title>A scribble, finished by pendulums</title>
+    <rect x="{left}" y="{top}" width="{size}" height="{size}" fill="{hex(@paper)}"/>
+    <g fill="none" stroke-linejoin="round">
+    {paths}</g>
+    </svg>
+
+    """
+  file.text()
+}
+
+// Some drawing programs can't read a color that has eight digits, so this always gives six.
+pub fn hex(color: Color) -> Text { "#" + (color.rgba >> 8).hex(6) }

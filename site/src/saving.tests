@@ -1,0 +1,59 @@
+import test_tabs { BrowserTab, becomes_true, css, open_tab }
+import ./gestures { open_page, scribble_one_loop }
+
+with test_tabs
+
+// The values of one attribute in a saved file, in order.
+fn values_in(svg: Str, name: Str) -> List<Text> {
+  svg.split_text(" {name}=\"").list()[1..].map(rest => Text(rest.cut('"').0))
+}
+
+fn values_shown(tab: BrowserTab, name: Str) -> List<Text> {
+  List.filled_by(tab.count(css(".dry path")), i => {
+    tab.attribute(css(".dry path:nth-of-type({i + 1})"), name) else ""
+  })
+}
+
+test "a plate that's saved early is the one that the pendulums go on to finish" {
+  tab = open_tab("/")
+  tab.click("3 : 4")
+  tab.click("Blueprint")
+  tab.click("Save SVG")
+  tab.click("Finish")
+  [file] = tab.downloads() else panic("there isn't one file")
+  svg = file.text()
+  expect file.name == "pendulum-plate-3-4.svg"
+  expect svg.starts_with(`<svg xmlns="http://www.w3.org/2000/svg"`) and svg.ends_with("</svg>\n")
+  expect values_in(svg, "fill") == ["#123a73", "none"]
+  expect values_in(svg, "viewBox")[0] == tab.attribute(css(".dry"), "viewBox")
+  expect values_in(svg, "d").size == 65
+  for name in ["d", "stroke-width", "stroke-opacity"] {
+    expect values_in(svg, name) == values_shown(tab, name)
+  }
+
+  expect values_in(svg, "stroke").map(color => color + "ff") == values_shown(tab, "stroke")
+}
+
+test "a refused stroke can be saved by itself" {
+  set_time_limit(2m)
+  tab = open_page()
+  scribble_one_loop(tab)
+  tab.click("Save SVG")
+  file = tab.downloads()[0]
+  expect file.name == "scribble.svg"
+  expect values_in(file.text(), "d") == values_shown(tab, "d")
+  expect values_in(file.text(), "stroke-opacity").map(text => text.to_float()) == [some(1.0)]
+}
+
+test "a plate is saved as a large PNG" {
+  set_time_limit(2m)
+  tab = open_page()
+  tab.click("Save PNG")
+  expect becomes_true(10s, () => tab.downloads().size == 1)
+  file = tab.downloads()[0]
+  expect file.name == "pendulum-plate.png" and file.body[1..4] == "PNG".bytes
+  expect file.body.be32(16) == 2400 and file.body.be32(20) == 2400
+
+  // Blank paper would pack into far less.
+  expect file.body.size > 500_000
+}
