@@ -2,7 +2,7 @@
 import widgets/toasts
 import widgets/tooltips
 import ./controls { Examples, Inks, Sliders }
-import ./pen
+import ./keys
 import ./pendulums { Rack }
 import ./rhythm_picker { RhythmPicker }
 import ./saving { Saving }
@@ -11,7 +11,7 @@ import ./status { Status }
 import ./transport { Transport }
 
 view Page() {
-  <main class="dark" on.keydown.escape={pen.abandon()}>
+  <main class="dark" on.keydown={keys.press(event)}>
     <header>
       <h1>"Pendulums " <em>"finish"</em> " your scribble"</h1>
       <Status/>

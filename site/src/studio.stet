@@ -1,10 +1,12 @@
 // The plate that's on the table.
+import extra/undo
 import ./example { Example }
 import ./ink { Ink }
 import ./machine { Drift, Length, Settings, Twist }
 import ./path
 import ./plate { Artwork, Plate }
 import ./playback
+import ./playhead { finished }
 import ./rhythm { Tuning }
 import ./stroke { Stroke }
 
@@ -14,6 +16,11 @@ pub var ink = Ink.midnight
 // Whether the plate is still the one that the page opened with.
 pub var is_untouched = true
 
+// Each step is a whole plate that a later one replaced.
+var history = undo.History<Plate>.new(max_steps: 50)
+
+pub live can_undo = @history.can_undo()
+pub live can_redo = @history.can_redo()
 pub live machine = @plate.machine()
 pub live artwork = Artwork.of(@plate)
 pub live hand_path = path.smooth(@artwork.hand)
@@ -39,7 +46,16 @@ pub fn set_twist(twist: Twist) { @plate.settings.twist = twist }
 
 pub fn use_ink(chosen: Ink) { @ink = chosen }
 
+pub fn go_back() {
+  if @history.undo(edit @plate) { playback.play_from(finished) }
+}
+
+pub fn go_forward() {
+  if @history.redo(edit @plate) { playback.play_from(finished) }
+}
+
 fn lay_down(next: Plate) {
+  @history.record(@plate)
   @plate = next
   @is_untouched = false
 }
