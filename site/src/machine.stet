@@ -102,7 +102,10 @@ pub fn Machine.line(self) -> List<Spot> {
 pub fn Machine.bare_figure(self) -> List<Spot> {
   spots_per_swing = 24
   step = 1.0 / (@swings.map(swing => swing.hertz).max() else 1.0) / F64(spots_per_swing)
-  List.filled_by(largest_term * spots_per_swing + 1, i => Spot.nearest(sum_at(@swings, F64(i) * step)))
+  List.filled_by(
+    largest_term * spots_per_swing + 1,
+    i => Spot.nearest(sum_at(@swings, F64(i) * step)),
+  )
 }
 
 // Where a pendulum's bob is, from its resting place.

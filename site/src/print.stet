@@ -24,7 +24,12 @@ pub fn Print.of(plate: Plate, ink: Ink) -> Print {
 
   for index, strand in path.strands(artwork.web) {
     style = ink.strand(index)
-    lines.push(Line { path: strand, color: style.color, width: frame.thousandths(style.width), opacity: style.opacity })
+    lines.push(Line {
+      path: strand,
+      color: style.color,
+      width: frame.thousandths(style.width),
+      opacity: style.opacity,
+    })
   }
 
   Print { name: name_of(plate), frame, paper: ink.paper(), lines }

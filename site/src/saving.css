@@ -1,2 +1,2 @@
 .saving { display: flex; flex-wrap: wrap; gap: 0.5rem; }
-button { flex: 1 0 auto; }
+.saving :global(button) { flex: 1 0 auto; }

@@ -4,6 +4,7 @@ import browser
 import icons { Icon }
 import widgets/toasts
 import ./print { Print, hex }
+import ./sharing { CopyLink }
 import ./studio
 
 const png_pixels = 2400
@@ -12,6 +13,7 @@ pub view Saving() {
   <div class="saving">
     <button class="primary" on.click={save_svg()}><Icon name={icons.download}/>"Save SVG"</button>
     <button on.click={await save_png()}><Icon name={icons.image}/>"Save PNG"</button>
+    <CopyLink/>
   </div>
 }
 

@@ -2,6 +2,7 @@
 import extra/undo
 import ./example { Example }
 import ./ink { Ink }
+import ./link { Shared }
 import ./machine { Drift, Length, Settings, Twist }
 import ./path
 import ./plate { Artwork, Plate }
@@ -33,6 +34,12 @@ pub fn finish_scribble(stroke: Stroke) {
 
 pub fn show_example(example: Example) {
   lay_down(Plate(example.stroke(), @plate.settings))
+  playback.play_from(:tracing(0.0))
+}
+
+pub fn show_shared(shared: Shared) {
+  lay_down(shared.plate)
+  @ink = shared.ink
   playback.play_from(:tracing(0.0))
 }
 

@@ -41,10 +41,24 @@ pub view Transport() {
 }
 
 view History() {
-  <button class="ghost icon" aria-label="Earlier plate" data-tip="Earlier plate" data-tip-keys="Ctrl+Z" disabled={not studio.can_undo} on.click={studio.go_back()}>
+  <button
+    class="ghost icon"
+    aria-label="Earlier plate"
+    data-tip="Earlier plate"
+    data-tip-keys="Ctrl+Z"
+    disabled={not studio.can_undo}
+    on.click={studio.go_back()}
+  >
     <Icon name={icons.undo_2}/>
   </button>
-  <button class="ghost icon" aria-label="Later plate" data-tip="Later plate" data-tip-keys="Ctrl+Shift+Z" disabled={not studio.can_redo} on.click={studio.go_forward()}>
+  <button
+    class="ghost icon"
+    aria-label="Later plate"
+    data-tip="Later plate"
+    data-tip-keys="Ctrl+Shift+Z"
+    disabled={not studio.can_redo}
+    on.click={studio.go_forward()}
+  >
     <Icon name={icons.redo_2}/>
   </button>
 }
