@@ -30,14 +30,15 @@ test "half a turn of twist sends the end of the line the opposite way" {
   expect (last_step(tab) + plain).length() < 0.05 * plain.length()
 }
 
-test "drift redraws the web, and the sliders carry over to the next plate" {
+test "drift redraws the web, and the next plate starts afresh" {
   tab = open_tab("/")
   tab.click("Finish")
   before = strand(tab, 30)
   tab.type("Drift", "200")
   expect strand(tab, 30) != before and strand(tab, 0)[0] == Example.pretzel.stroke().end()
-  tab.click("Loops")
   expect tab.texts(css(".reading")) == ["130 beats", "200%", "20°"]
+  tab.click("Loops")
+  expect tab.texts(css(".reading")) == ["130 beats", "80%", "20°"]
 }
 
 test "another ink recolors the same lines" {

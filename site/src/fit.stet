@@ -3,7 +3,7 @@ import vectors { vec2 }
 import ./repetition { repetition }
 import ./rhythm { Speed }
 import ./search { Finding, find_swings }
-import ./spot { Vector, mean }
+import ./spot { Vector, energy, mean }
 import ./stroke { Stroke }
 import ./swing { Swing, sum_at }
 import ./tempo { even_times }
@@ -32,6 +32,13 @@ pub type Verdict = fitted(Fit) | refused(Shortfall)
 
 pub fn Fit.speeds(self) -> List<Speed> {
   @swings.map(swing => (swing.hertz * 1000.0).round().to_int_clamped(1, 1_000_000))
+}
+
+// Whether the swings all keep close to one line, as a zigzag's do.
+pub fn Fit.is_flat(self) -> Bool {
+  ends = @swings.flat_map(swing => [swing.start, swing.quarter])
+  area = ends.sum(end => ends.sum(other => end.cross(other).powi(2))).sqrt()
+  area < 0.25 * energy(ends)
 }
 
 // People often take a while to find their rhythm, so a stroke that's refused gets a second chance

@@ -49,11 +49,11 @@ pub fn decode(text: Str) -> Shared? {
   var terms = List<Int>()
   for _ in 0..try reader.next() { terms.push(try reader.next()) }
 
-  var plate = Plate(try reader.stroke(), Settings { length, drift, twist })
+  var plate = Plate(try reader.stroke())
 
   // A link can only choose from the rhythms that its stroke is offered.
-  plate.settings.tuning =
-    plate.offers().first_where(tuning => tuning.rhythm.terms.map(term => Int(term)) == terms)
+  tuning = plate.offers().first_where(tuning => tuning.rhythm.terms.map(term => Int(term)) == terms)
+  plate.settings = Settings { tuning, length, drift, twist }
   Shared { plate, ink }
 }
 

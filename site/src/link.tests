@@ -1,8 +1,8 @@
 import ./example { Example }
 
 fn tuned_eight() -> Shared {
-  var plate = Plate(Example.eight.stroke(), Settings { length: 300, drift: 5, twist: -180 })
-  plate.settings.tuning = plate.offers()[1]
+  var plate = Plate(Example.eight.stroke())
+  plate.settings = Settings { tuning: plate.offers()[1], length: 300, drift: 5, twist: -180 }
   Shared { plate, ink: :aurora }
 }
 
@@ -14,7 +14,7 @@ test "a link brings back the stroke, the rhythm, the sliders and the ink" {
 test "any stroke comes back as it was" (start: Spot, moves: List<(Spot, u8)>, ink: Ink) {
   var stroke = Stroke(start)
   for (spot, gap) in moves { stroke.move_to(spot, gap) }
-  shared = Shared { plate: Plate(stroke, Settings {}), ink }
+  shared = Shared { plate: Plate(stroke), ink }
   expect decode(encode(shared)) == shared
 }
 

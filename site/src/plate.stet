@@ -12,13 +12,15 @@ pub type Plate {
   pub settings: Settings,
 }
 
-// The sliders' settings carry over from one plate to the next, but a rhythm belongs to its stroke.
-pub fn Plate.new(take stroke: Stroke, settings: Settings) -> Plate {
+pub fn Plate.new(take stroke: Stroke) -> Plate {
   // The stroke is kept whole, whatever the verdict.
   claim result.stroke == old stroke
 
   verdict = judge(stroke)
-  Plate { stroke, verdict, settings: Settings { ..settings, tuning: none } }
+
+  // A zigzag would only shrink along its own line, so it's given a half turn to fan it out.
+  is_flat = verdict is :fitted(fit) and fit.is_flat()
+  Plate { stroke, verdict, settings: if is_flat { Settings { twist: 180 } } else { Settings {} } }
 }
 
 pub fn Plate.offers(self) -> List<Tuning> {

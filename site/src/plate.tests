@@ -3,7 +3,7 @@ import ./hands { circle, draw, eight }
 
 test "a refused stroke stays as it was drawn, with no web and no rhythms" {
   stroke = draw(1.0, t => circle(2000.0, t))
-  plate = Plate(stroke, Settings {})
+  plate = Plate(stroke)
   artwork = Artwork.of(plate)
   expect artwork.hand == stroke.spots() and artwork.web == [] and artwork.frame == whole_sheet
   expect plate.offers() == []
@@ -11,13 +11,16 @@ test "a refused stroke stays as it was drawn, with no web and no rhythms" {
 
 test "a small figure in a corner is brought to the middle of the frame" {
   stroke = draw(4.0, t => circle(1500.0, 1.5 * t) - vec2(3000.0, 3000.0))
-  frame = Artwork.of(Plate(stroke, Settings { drift: 0 })).frame
+  var plate = Plate(stroke)
+  plate.settings.drift = 0
+  frame = Artwork.of(plate).frame
   expect (frame.size - 3600).abs() < 30
   expect (frame.left - 200).abs() < 30 and (frame.top - 200).abs() < 30
 }
 
-test "a new plate keeps the sliders and drops the rhythm" {
-  tuning = Plate(draw(4.0, eight), Settings {}).offers()[0]
-  plate = Plate(draw(4.0, t => circle(2000.0, t)), Settings { tuning, twist: -40 })
-  expect plate.settings == Settings { twist: -40 }
+test "a zigzag starts with half a turn of twist, and loops and eights with a little" {
+  expect Plate(draw(3.0, t => vec2(circle(2000.0, 3.0 * t).x, 0.0))).settings.twist == 180
+  expect Plate(draw(3.0, t => vec2(0.1, 1.0) * circle(2000.0, 3.0 * t).x)).settings.twist == 180
+  expect Plate(draw(3.0, t => circle(2000.0, 2.0 * t))).settings.twist == 20
+  expect Plate(draw(4.0, eight)).settings.twist == 20
 }

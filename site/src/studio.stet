@@ -3,7 +3,7 @@ import extra/undo
 import ./example { Example }
 import ./ink { Ink }
 import ./link { Shared }
-import ./machine { Drift, Length, Settings, Twist }
+import ./machine { Drift, Length, Twist }
 import ./path
 import ./plate { Artwork, Plate }
 import ./playback
@@ -11,7 +11,7 @@ import ./playhead { finished }
 import ./rhythm { Tuning }
 import ./stroke { Stroke }
 
-pub var plate = Plate(Example.pretzel.stroke(), Settings {})
+pub var plate = Plate(Example.pretzel.stroke())
 pub var ink = Ink.midnight
 
 // Whether the plate is still the one that the page opened with.
@@ -28,12 +28,12 @@ pub live hand_path = path.smooth(@artwork.hand)
 pub live strands = path.strands(@artwork.web)
 
 pub fn finish_scribble(stroke: Stroke) {
-  lay_down(Plate(stroke, @plate.settings))
+  lay_down(Plate(stroke))
   playback.play_from(:swinging(0.0))
 }
 
 pub fn show_example(example: Example) {
-  lay_down(Plate(example.stroke(), @plate.settings))
+  lay_down(Plate(example.stroke()))
   playback.play_from(:tracing(0.0))
 }
 
