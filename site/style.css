@@ -14,7 +14,7 @@
 }
 
 html { color-scheme: dark; }
-body { min-height: 100dvh; background: radial-gradient(120% 100% at 30% 30%, #241e17, #110e0b) fixed; }
+body { min-height: 100dvh; background: radial-gradient(120% 100% at 30% 30%, #241e17, #110e0b); }
 
 main {
   display: grid;
@@ -41,12 +41,16 @@ h2 {
 
 h1 em { color: var(--brass); }
 
-@media (max-width: 55rem) {
+@media (max-width: 55rem), (orientation: portrait) {
   main {
-    grid-template: "header" "table" "panel" / minmax(0, 40rem);
+    grid-template: "header" "table" "panel" / minmax(0, 44rem);
     padding: 1rem 0.75rem 2rem;
   }
 
-  .table { position: static; }
+  /* The paper takes every touch, so it mustn't fill the screen and leave nothing to scroll by. */
+  .table { position: static; justify-self: center; width: min(100%, max(75dvh, 19rem)); }
+
+  /* The rhythms and sliders come right below the paper, where their effect can be seen. */
+  .panel .rack { order: 1; margin-top: 0.5rem; }
   h1 { font-size: 1.6rem; }
 }

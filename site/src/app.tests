@@ -113,3 +113,29 @@ test "a stroke that runs off the paper is kept whole, and brought into view" {
     view_box.split(' ').list().map(word => word.to_int() else 0) else panic("no frame")
   expect left < 5000 and left + size > 13_000
 }
+
+test "the page fits a phone, a tablet and a laptop, with all of the paper on the first screen" {
+  set_time_limit(2m)
+  (width, height) = each((340, 640), (390, 800), (900, 1100), (1366, 650))
+  tab = open_page()
+  tab.resize(width, height)
+  expect not tab.overflows_horizontally(css("html"))
+  box = tab.bounding_box(paper())
+  expect box.width.is_near(box.height, 1.0) and box.y + box.height <= F64(height)
+}
+
+test "the status never moves the paper from under the pen" {
+  set_time_limit(2m)
+  tab = open_page()
+  tab.resize(each(340, 390), 800)
+  box = tab.bounding_box(paper())
+  swirl(tab, 0.4, t => circle(2000.0, t))
+  expect tab.bounding_box(paper()) == box
+  tab.pointer_up()
+  expect tab.bounding_box(paper()) == box
+}
+
+test "the page survives random use" {
+  set_time_limit(3m)
+  open_page().run_random_steps(40)
+}

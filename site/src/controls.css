@@ -23,3 +23,15 @@
 }
 
 .inks button[aria-pressed="true"] { border-color: var(--brass); color: var(--foreground); }
+
+@media (max-width: 28rem) {
+  .examples { justify-content: space-between; gap: 0.2rem; }
+  .examples span { font-size: 0.8rem; margin: 0; }
+  .examples button { padding-inline: 0.45rem; font-size: 0.82rem; }
+  .inks { display: grid; grid-template-columns: repeat(4, 1fr); }
+  .inks button { flex-direction: column; gap: 0.1rem; padding: 0.4rem 0 0.2rem; border-radius: 8px; }
+}
+
+@media (max-width: 23.5rem) {
+  .examples span { display: none; }
+}

@@ -10,8 +10,9 @@ button {
   border-radius: 8px;
   background: #ffffff08;
   color: var(--muted-foreground);
-  font-size: 0.82rem;
-  white-space: nowrap;
+  font-size: min(0.82rem, 3.1vw);
+  text-align: center;
+  white-space: normal;
 }
 
 button:hover { color: var(--foreground); }

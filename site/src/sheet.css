@@ -25,13 +25,14 @@ path { fill: none; stroke-linejoin: round; }
 
 .invitation {
   position: absolute;
-  inset: auto 0 1rem;
+  inset: auto 0 2%;
   width: fit-content;
   margin: 0 auto;
   padding: 0.4rem 1rem;
   border-radius: 2rem;
   background: var(--brass);
   color: #1c1508;
+  font-size: min(1rem, 3.4vw);
   font-weight: 600;
   pointer-events: none;
 }

@@ -8,10 +8,10 @@ table Stage     | title: Str                        | advice: Str {
   drawing       | "Keep swirling…"                  | "Let go whenever you like, once you've made four or five loops."
   tracing       | "First, the hand."                | "Watch for the moment when it lets go."
   paused        | "The pendulums are waiting."      | "Press Play, or drag the slider to any moment."
-  swinging      | "The pendulums have the pen."     | "They took it just where the hand stopped."
+  swinging      | "The pendulums have the pen."     | "Watch them work, or choose a rhythm below for a tidier figure."
   finished      | "The plate is finished."          | "Try another rhythm, save it, or scribble a new one."
-  too_few_loops | "Too little repetition to fit."   | "Your stroke is kept. Go round at least three or four times before you let go."
-  too_irregular | "Too little repetition to fit."   | "Your stroke is kept. Try making the same shape again and again, to a steady beat."
+  too_few_loops | "Too little repetition to fit."   | "Your stroke is kept. Go round at least three or four times."
+  too_irregular | "Too little repetition to fit."   | "Your stroke is kept. Try the same shape again and again, to a beat."
 }
 
 fn current_stage() -> Stage {
