@@ -78,6 +78,16 @@ test "a tap, a right click and an abandoned stroke all leave the plate alone" {
   expect hand_line(tab) == kept
 }
 
+test "a press that opens a menu doesn't leave the pen down" {
+  set_time_limit(2m)
+  tab = open_page()
+  point_at(tab, middle)
+  tab.pointer_down()
+  tab.fire_event(paper(), "contextmenu")
+  point_at(tab, middle + circle(2000.0, 0.0))
+  expect headline(tab) == "Swirl a few loops on the paper."
+}
+
 test "a rest before letting go doesn't spoil a scribble" {
   set_time_limit(2m)
   tab = open_page()

@@ -20,6 +20,7 @@ pub view Sheet() {
       on.pointermove={pen.follow(event)}
       on.pointerup={pen.release(event)}
       on.pointercancel={pen.interrupt(event)}
+      on.contextmenu={pen.open_menu(event)}
     >
       if pen.sketch is some(sketch) {
         <Hand line={path.smooth(sketch.spots())} camera={whole_sheet} opacity={1.0}/>
