@@ -52,7 +52,8 @@ pub fn decode(text: Str) -> Shared? {
   var plate = Plate(try reader.stroke())
 
   // A link can only choose from the rhythms that its stroke is offered.
-  tuning = plate.offers().first_where(tuning => tuning.rhythm.terms.map(term => Int(term)) == terms)
+  tuning =
+    copy plate.offers().first_where(tuning => tuning.rhythm.terms.map(term => Int(term)) == terms)
   plate.settings = Settings { tuning, length, drift, twist }
   Shared { plate, ink }
 }

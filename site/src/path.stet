@@ -9,6 +9,8 @@ fn pair(spot: Spot) -> Text { "{spot.x},{spot.y}" }
 
 // Joins the spots with straight pieces.
 pub fn straight(spots: [Spot]) -> Text {
+  claim if spots.first() is some(start) { result.starts_with("M{start.x},{start.y}") }
+
   first = spots.first() else return ""
   var path = "M{pair(first)}"
   for spot in spots[1..] { path.add(" {pair(spot)}") }
@@ -18,6 +20,8 @@ pub fn straight(spots: [Spot]) -> Text {
 // A pointer is heard from too seldom for straight pieces to look round, so this curves from the
 // middle of each piece to the middle of the next. It still starts and ends exactly on its spots.
 pub fn smooth(spots: [Spot]) -> Text {
+  claim if spots.last() is some(end) { result.ends_with(" L{end.x},{end.y}") }
+
   first = spots.first() else return ""
   var path = "M{pair(first)}"
   for i in 1..spots.size - 1 {
@@ -32,6 +36,8 @@ pub fn smooth(spots: [Spot]) -> Text {
 fn strand_start(web: [Spot], strand: Int) -> Int { (web.size - 1) * strand / strand_count }
 
 pub fn strands(web: [Spot]) -> List<Text> {
+  claim if web.first() is some(start) { result[0].starts_with("M{start.x},{start.y}") }
+
   if web.is_empty() { return [] }
   List.filled_by(
     strand_count,

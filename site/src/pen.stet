@@ -57,8 +57,8 @@ fn lift() {
 
 pub fn abandon() { @grip = none }
 
-// A menu would swallow the release, and leave the pen down with no button held. So none opens during
-// a stroke, and one that opens on a press, as with Ctrl on a Mac, ends that press.
+// A menu would swallow the release, and leave the pen down with no button held. So none opens
+// during a stroke, and one that opens on a press, as with Ctrl on a Mac, ends that press.
 pub fn open_menu(event: PointerEvent) {
   if @is_drawing { event.prevent_default() } else { abandon() }
 }

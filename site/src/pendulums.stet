@@ -42,7 +42,11 @@ pub view Linkage() {
 }
 
 pub view Rack() {
-  <section class="rack" aria-label="The pendulums" class.waiting={pen.is_drawing or playback.is_tracing}>
+  <section
+    class="rack"
+    aria-label="The pendulums"
+    class.waiting={pen.is_drawing or playback.is_tracing}
+  >
     if studio.machine is some(machine) {
       for index, swing in machine.swings key index {
         <div class="pendulum pendulum-{index}">
