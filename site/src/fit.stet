@@ -18,7 +18,7 @@ const least_size = 80.0
 // How much of a stroke's end is read, and how closely that has to repeat itself.
 data Stretch { seconds: F64, least_repetition: F64 }
 
-const long_stretch = Stretch { seconds: 8.0, least_repetition: 0.78 }
+const long_stretch = Stretch { seconds: 8.0, least_repetition: 0.8 }
 const short_stretch = Stretch { seconds: 3.5, least_repetition: 0.9 }
 
 // Why a stroke has too little repetition to fit.
@@ -87,12 +87,21 @@ fn best_reading(stroke: Stroke, drawn: Track) -> (Track, Finding) {
   (track, finding)
 }
 
-// Loops that swell and shrink by accident read as a small swing whose speed is close to theirs.
-// That's the hand wavering, and a pendulum for it would only blur the figure.
+// Loops that swell, shrink or hurry by accident read as further swings. That's the hand wavering,
+// and pendulums for those would only blur the figure.
 fn without_wavers(swings: [Swing]) -> List<Swing> {
-  swings.filter(swing => not swings.any(other => {
-    (swing.hertz / other.hertz - 1.0).abs() < 0.4 and swing.size() < 0.4 * other.size()
-  }))
+  swings.filter(swing => not swings.any(other => is_waver_of(swing, other)))
+}
+
+// A waver is smaller than the swing that it comes from. It's close to that in speed, or has the
+// same shape, and the more of those it has, the larger it can be.
+fn is_waver_of(swing: Swing, other: Swing) -> Bool {
+  speed = swing.hertz / other.hertz
+  size = swing.size() / other.size()
+  is_same_shape = swing.likeness(other) > 0.85
+  if 0.55 < speed < 1.75 and is_same_shape { return size < 1.0 }
+  if 0.6 < speed < 1.4 { return size < 0.4 }
+  size * max(speed, 2.0) < (if is_same_shape { 0.5 } else { 0.2 })
 }
 
 // A lone swing is shared between two pendulums that swing at right angles, as in the simplest

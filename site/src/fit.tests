@@ -44,6 +44,26 @@ test "a small swing is kept if its speed is its own, and not if it's only a wave
   expect wavering.swings.map(swing => swing.hertz.to_fixed(2)) == ["1.50", "1.50"]
 }
 
+// The time along its path of a hand that starts from rest, and coasts to a stop at `end`.
+fn eased(seconds: F64, end: F64) -> F64 {
+  seconds + 0.3 * (-seconds / 0.3).exp() - 0.25 * ((seconds - end) / 0.25).exp()
+}
+
+test "a few circles that start and stop gently are still plain circles" {
+  fit = fit_of(draw_shakily(each(0..10), 3.0, t => circle(2000.0, 1.6 * eased(t, 3.0))))
+  expect fit.swings.map(swing => swing.manner()) == [:side_to_side, :up_and_down]
+}
+
+test "three eights that start and stop gently are enough" {
+  fit = fit_of(draw(4.0, t => eight(0.9 * eased(t, 4.0))))
+  expect rhythm.offers(fit.speeds())[0].rhythm.text() == "1 : 2"
+}
+
+test "small, quick loops round a wide orbit are a swing of their own" {
+  fit = fit_of(draw(6.0, t => circle(3000.0, 0.5 * t) + circle(500.0, 3.0 * t)))
+  expect fit.swings.map(swing => swing.hertz.to_fixed(2)) == ["0.50", "3.00"]
+}
+
 test "a stroke that finds its rhythm late is fitted to its end" {
   var stroke = draw_aimlessly(each(0..5), 5.0, 3.0)
   for sample in draw(4.0, t => circle(1200.0, 2.0 * t)).samples { stroke.move_to(sample.spot, 16) }

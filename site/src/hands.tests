@@ -7,11 +7,15 @@ import ./stroke { Stroke }
 
 pub const middle = Vector { x: 5000.0, y: 5000.0 }
 
-// Follows a path round the middle of the sheet, and is heard from every 16 ms.
+// Follows a path round the middle of the sheet, and is heard from every 16 ms while it moves.
 pub fn draw(seconds: F64, path: fn(F64) -> Vector) -> Stroke {
   var stroke = Stroke(Spot.nearest(middle + path(0.0)))
+  var moved_at = 0
   for i in 1..=(seconds / 0.016).round().to_int_clamped(0, 100_000) {
-    stroke.move_to(Spot.nearest(middle + path(F64(i) * 0.016)), 16)
+    spot = Spot.nearest(middle + path(F64(i) * 0.016))
+    if spot == stroke.end() { continue }
+    stroke.move_to(spot, 16 * (i - moved_at))
+    moved_at = i
   }
 
   stroke

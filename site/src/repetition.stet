@@ -10,6 +10,16 @@ pub fn repetition(track: Track, hertz: F64) -> F64 {
   drift = mean(track.steps())
   steps = track.steps().map(step => step - drift)
   shortest = (0.8 / hertz / tick).to_int_clamped(1, 100_000)
+
+  // A hand starts from rest and often coasts to a stop, which shouldn't count against it.
+  coasting = steps.size / 10
+  max(
+    best_likeness(steps, shortest),
+    best_likeness(steps[coasting..steps.size - coasting], shortest),
+  )
+}
+
+fn best_likeness(steps: [Vector], shortest: Int) -> F64 {
   var best = 0.0
   for lag in shortest..=steps.size / 2 {
     best = max(best, likeness(steps[..steps.size - lag], steps[lag..]))

@@ -51,11 +51,19 @@ pub fn Swing.size(self) -> F64 { @at_angle(@widest_angle()).length() }
 
 fn Swing.is_upright(self) -> Bool { @start.y.hypot(@quarter.y) > @start.x.hypot(@quarter.x) }
 
+// How alike two ellipses are in shape, slant and direction, from 0 to 1, whatever their sizes,
+// speeds and timing.
+pub fn Swing.likeness(self, other: Swing) -> F64 {
+  in_step = @start.dot(other.start) + @quarter.dot(other.quarter)
+  out_of_step = @start.dot(other.quarter) - @quarter.dot(other.start)
+  in_step.hypot(out_of_step) / (@spread() * other.spread())
+}
+
+fn Swing.spread(self) -> F64 { (@start.length_squared() + @quarter.length_squared()).sqrt() }
+
 // How much of the hand's motion this swing stands for. A small, quick swing can outweigh a wide,
 // slow one.
-pub fn Swing.vigor(self) -> F64 {
-  @hertz * (@start.length_squared() + @quarter.length_squared()).sqrt()
-}
+pub fn Swing.vigor(self) -> F64 { @hertz * @spread() }
 
 // How far through its swing the bob is at time zero, from 0 up to 1. A swing begins at the end of
 // the ellipse that's on the right, or at the top one if the ellipse is upright.

@@ -24,3 +24,9 @@ test "going from the right to the bottom is clockwise on a screen" {
   expect Swing { hertz: 1.0, start: right, quarter: vec2(0.0, -100.0) }.manner() == :anticlockwise
   expect Swing { hertz: 1.0, start: right, quarter: vec2(90.0, 20.0) }.manner() == :side_to_side
 }
+
+test "an ellipse is like itself at any timing, and a circle is unlike one that goes the other way" {
+  expect ellipse(0.1).likeness(ellipse(0.45).scaled(0.3)).is_near(1.0, 1e-9)
+  clockwise = Swing { hertz: 1.0, start: vec2(9.0, 0.0), quarter: vec2(0.0, 9.0) }
+  expect clockwise.likeness(Swing { ..clockwise, quarter: vec2(0.0, -9.0) }) == 0.0
+}
