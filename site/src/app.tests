@@ -149,3 +149,15 @@ test "the page survives random use" {
   set_time_limit(3m)
   open_page().run_random_steps(40)
 }
+
+test "a stroke stays where it was drawn as the pen lifts, and then glides to the middle" {
+  set_time_limit(2m)
+  tab = open_page()
+  scribble(tab, 2.0, t => circle(1500.0, 2.0 * t) - vec2(3000.0, 3000.0))
+  expect tab.attribute(css(".dry"), "viewBox") == "0 0 10000 10000"
+  wait(5s)
+  box = tab.bounding_box(paper())
+  line = tab.bounding_box(css(".hand"))
+  expect line.width > 0.7 * box.width
+  expect (line.x + line.width / 2.0).is_near(box.x + box.width / 2.0, 30.0)
+}

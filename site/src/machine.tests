@@ -95,3 +95,13 @@ test "the arms are joined end to end, each on its orbit, and the last holds the 
     expect (nearest else 1e9) < 0.06 * arm.orbit.size()
   }
 }
+
+test "a full drift brings a tidy figure round to its first shape" {
+  stroke = draw(5.0, t => circle(1500.0, 1.0 * t) + circle(1000.0, -1.5 * t))
+  tuning = offers(fit_of(stroke).speeds())[0]
+  plain = machine_for(stroke, Settings { ..exact, tuning })
+  drifting = machine_for(stroke, Settings { ..exact, tuning, drift: 100 })
+
+  // In 2 : 3, that's half a swing of the faster pendulum.
+  expect (drifting.bob_at(1, 1.0) + plain.bob_at(1, 1.0)).length() < 0.01
+}

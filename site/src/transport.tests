@@ -1,6 +1,7 @@
 import test_tabs { css, open_blank_tab, open_tab, wait }
 import ./example { Example }
-import ./gestures { hand_line, headline, open_page, scribble_one_loop, strand }
+import ./gestures { hand_line, headline, open_page, scribble_one_loop, strand, swirl }
+import ./hands { circle }
 
 with test_tabs
 
@@ -62,4 +63,16 @@ test "someone who wants less motion gets finished plates, until they ask for a r
   expect headline(tab) == "The plate is finished."
   tab.click("Replay")
   expect headline(tab) == "First, the hand."
+}
+
+test "the pendulums wait while a new stroke hides them" {
+  set_time_limit(2m)
+  tab = open_page()
+  swirl(tab, 0.2, t => circle(2000.0, t))
+  hidden_at = tab.value("Progress")
+  wait(3s)
+  expect tab.value("Progress") == hidden_at
+  tab.press("escape")
+  wait(1s)
+  expect tab.value("Progress") != hidden_at
 }
