@@ -25,8 +25,8 @@ const short_stretch = Stretch { seconds: 3.5, least_repetition: 0.9 }
 pub type Shortfall = too_few_loops | too_irregular
 
 // The swings run from the slowest to the fastest, and their time zero is the lift. They swing round
-// `middle`, and `beat` is the speed of the most vigorous one.
-pub data Fit { swings: List<Swing>, middle: Vector, beat: F64 } where 2 <= swings.size <= 3
+// `middle`.
+pub data Fit { swings: List<Swing>, middle: Vector } where 2 <= swings.size <= 3
 
 pub type Verdict = fitted(Fit) | refused(Shortfall)
 
@@ -67,7 +67,7 @@ fn judge_end(stroke: Stroke, stretch: Stretch) -> Verdict {
   swings =
     at_least_two(without_wavers(finding.swings)).sorted_by(swing => swing.hertz.ordered_bits())
   middle = recent_middle(track, swings, leader.hertz)
-  :fitted(Fit { swings, middle, beat: leader.hertz })
+  :fitted(Fit { swings, middle })
 }
 
 // Reads the track as it was drawn, and again with its tempo evened out, loosely and then tightly.

@@ -19,6 +19,9 @@
 
 #paper { cursor: crosshair; touch-action: none; }
 
+/* What is on the paper comes and goes, so a press has to land on the paper itself. */
+#paper > * { pointer-events: none; }
+
 path { fill: none; stroke-linejoin: round; }
 .hand { stroke-linecap: round; }
 .fingertip { opacity: 0.35; }
