@@ -1,11 +1,21 @@
 // Draws on the page's paper as a person would, and reads the ink back.
 import test_tabs { BrowserTab, css, open_tab, wait }
 import ./hands { circle, eight, middle }
-import ./spot { Spot, Vector }
+import ./link { Shared }
+import ./plate { Plate }
+import ./spot { Spot, Vector, mean }
+import ./stroke { Stroke }
 
 // These tests run in Chromium, where each frame is costly.
 pub fn open_page() -> BrowserTab {
   tab = open_tab("/")
+  tab.set_frame_rate(5)
+  tab
+}
+
+// A link shows a long stroke's plate much sooner than drawing it would.
+pub fn open_plate(stroke: Stroke) -> BrowserTab {
+  tab = open_tab("/#" + link.encode(Shared { plate: Plate(stroke), ink: :ivory }))
   tab.set_frame_rate(5)
   tab
 }
@@ -55,4 +65,28 @@ pub fn hand_line(tab: BrowserTab) -> List<Spot> {
 // The hand's line is the first path in the dry ink, and the strands follow it.
 pub fn strand(tab: BrowserTab, index: Int) -> List<Spot> {
   spots_in(tab.attribute(css(".dry path:nth-of-type({index + 2})"), "d") else "")
+}
+
+// Finishes the plate, and checks that it has these speeds in hertz and sizes in percent, that this
+// rhythm is offered first, and that the web runs from the lift to the middle of the sheet.
+pub fn expect_figure(tab: BrowserTab, pendulums: [(F64, F64)], rhythm: Str) {
+  expect not tab.is_disabled("Finish")
+  tab.click("Finish")
+  expect tab.count(css(".rack .pendulum")) == pendulums.size
+  for index, (hertz, size) in pendulums {
+    expect readings(tab, index)[0].is_near(hertz, 0.02 * hertz)
+    expect readings(tab, index)[1].is_near(size, 3.0)
+  }
+
+  expect tab.texts(css(".choices button"))[1] == rhythm
+  expect strand(tab, 0)[0] == hand_line(tab).last()
+  core = strand(tab, 62) + strand(tab, 63)
+  expect (mean(core.map(spot => spot.vector())) - middle).length() < 200.0
+}
+
+// The readings of one pendulum, without their units.
+pub fn readings(tab: BrowserTab, index: Int) -> List<F64> {
+  tab.texts(css(".rack .pendulum-{index} dd")).map(text => {
+    text.replace(" Hz", "").replace("%", "").replace("°", "").to_float() else panic("no number")
+  })
 }

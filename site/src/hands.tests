@@ -61,3 +61,14 @@ pub fn draw_aimlessly(seed: Int, seconds: F64, fastest_hertz: F64) -> Stroke {
   (across, down) = (Wander(edit rng, fastest_hertz), Wander(edit rng, fastest_hertz))
   draw(seconds, t => vec2(across.at(t), down.at(t)) * 2500.0)
 }
+
+// Moves the pen `size` to the right and back again, by turns.
+pub fn twitch(edit stroke: Stroke, count: Int, gap_ms: Int, size: Int = 15) {
+  home = copy stroke.end()
+  for i in 1..=count { stroke.move_to(Spot { x: home.x + size * (i % 2), y: home.y }, gap_ms) }
+}
+
+// Goes on to draw the moves of another stroke.
+pub fn carry_on(edit stroke: Stroke, more: Stroke) {
+  for sample in more.samples[1..] { stroke.move_to(sample.spot, sample.gap_ms) }
+}

@@ -1,18 +1,11 @@
 import test_tabs { BrowserTab, css, open_tab, wait }
-import ./gestures { open_page, scribble, scribble_one_loop, spots_in }
+import ./gestures { open_page, readings, scribble, scribble_one_loop, spots_in }
 import ./hands { circle }
 
 with test_tabs
 
 fn number(tab: BrowserTab, selector: Str, name: Str) -> F64 {
   tab.attribute(css(selector), name)?.to_float() else panic("{selector} has no {name}")
-}
-
-// The readings of one pendulum, without their units.
-fn readings(tab: BrowserTab, index: Int) -> List<F64> {
-  tab.texts(css(".rack .pendulum-{index} dd")).map(text => {
-    text.replace(" Hz", "").replace("%", "").replace("°", "").to_float() else panic("no number")
-  })
 }
 
 test "the rack gives each pendulum's manner, speed, size and timing" {
