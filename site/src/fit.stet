@@ -1,6 +1,7 @@
 // Decides whether a stroke has a rhythm, and if so which pendulums would carry it on.
 import vectors { vec2 }
 import ./repetition { repetition }
+import ./rest { without_rests }
 import ./rhythm { Speed }
 import ./search { Finding, find_swings }
 import ./spot { Vector, energy, mean }
@@ -24,8 +25,8 @@ const short_stretch = Stretch { seconds: 3.5, least_repetition: 0.9 }
 // Why a stroke has too little repetition to fit.
 pub type Shortfall = too_few_loops | too_irregular
 
-// The swings run from the slowest to the fastest, and their time zero is the lift. They swing round
-// `middle`.
+// The swings run from the slowest to the fastest, and their time zero is the lift, or the start of
+// a rest before it. They swing round `middle`.
 pub data Fit { swings: List<Swing>, middle: Vector } where 2 <= swings.size <= 3
 
 pub type Verdict = fitted(Fit) | refused(Shortfall)
@@ -41,10 +42,12 @@ pub fn Fit.is_flat(self) -> Bool {
   area < 0.25 * energy(ends)
 }
 
+pub fn judge(stroke: Stroke) -> Verdict { judge_last_seconds(without_rests(stroke)) }
+
 // People often take a while to find their rhythm, so a stroke that's refused gets a second chance
 // on its last few seconds. Those have to be more regular, since a short stretch of anything may
 // happen to repeat.
-pub fn judge(stroke: Stroke) -> Verdict {
+fn judge_last_seconds(stroke: Stroke) -> Verdict {
   verdict = judge_end(stroke, long_stretch)
   if verdict is :fitted(_) or stroke.seconds() <= short_stretch.seconds { return verdict }
   second = judge_end(stroke, short_stretch)

@@ -65,7 +65,9 @@ pub fn draw_aimlessly(seed: Int, seconds: F64, fastest_hertz: F64) -> Stroke {
 // Moves the pen `size` to the right and back again, by turns.
 pub fn twitch(edit stroke: Stroke, count: Int, gap_ms: Int, size: Int = 15) {
   home = copy stroke.end()
-  for i in 1..=count { stroke.move_to(Spot { x: home.x + size * (i % 2), y: home.y }, gap_ms) }
+  for i in 1..=count {
+    stroke.move_to(Spot { x: home.x + size * (i % 2), y: home.y }, gap_ms)
+  }
 }
 
 // Goes on to draw the moves of another stroke.
@@ -99,5 +101,12 @@ pub fn Loops.at(self, turns: F64) -> Vector {
   [first, second] = @figure.swings().map(((swings, share)) => {
     circle(share * @radius(), swings * (turns + F64(@start) / 100.0))
   }) else panic("a figure has two swings")
-  if @figure == :petals { first + vec2(second.x, -second.y) } else if @figure == :circles { first } else { vec2(first.y, second.y) }
+
+  if @figure == :petals {
+    first + vec2(second.x, -second.y)
+  } else if @figure == :circles {
+    first
+  } else {
+    vec2(first.y, second.y)
+  }
 }

@@ -4,6 +4,7 @@
 import math { tau }
 import vectors { vec2 }
 import ./fit { Fit }
+import ./rest { ends_at_rest }
 import ./rhythm { Tuning, largest_term }
 import ./spot { Spot, Vector, zero }
 import ./stroke { Stroke }
@@ -62,7 +63,10 @@ pub fn Machine.new(stroke: Stroke, fit: Fit, settings: Settings) -> Machine {
   instant = 1e-6
   free_velocity = (free.reach_at(instant) - free.reach_at(0.0)) / (instant * free.seconds())
   gap = stroke.end().vector() - fit.middle - free.reach_at(0.0)
-  Machine { ..free, handover: Handover { gap, push: last_velocity(stroke) - free_velocity } }
+
+  // A resting hand has no motion to hand over, and its last twitch would only fling the pen.
+  push = if ends_at_rest(stroke) { zero } else { last_velocity(stroke) - free_velocity }
+  Machine { ..free, handover: Handover { gap, push } }
 }
 
 // The hand's velocity at the very lift, from a parabola through its last three places.

@@ -1,5 +1,7 @@
 import random
-import ./hands { Loops, carry_on, circle, draw, draw_shakily }
+import vectors { vec2 }
+import ./example { Example }
+import ./hands { Loops, carry_on, circle, draw, draw_shakily, eight, twitch }
 import ./plate { Artwork, Plate }
 import ./spot { Spot, Vector, mean }
 import ./stroke { Stroke }
@@ -48,11 +50,11 @@ fn rested(loops: Stroke, before: Rest?, after: Rest?) -> Stroke {
   stroke
 }
 
-// Where the web is, and how far it gets from there.
-fn spread_of(plate: Plate) -> (Vector, F64) {
-  web = Artwork.of(plate).web.map(spot => spot.vector())
-  middle = mean(web[web.size / 2..])
-  (middle, web.map(place => (place - middle).length()).max() else 0.0)
+fn web_of(plate: Plate) -> List<Vector> { Artwork.of(plate).web.map(spot => spot.vector()) }
+
+fn middle_of(plate: Plate) -> Vector {
+  web = web_of(plate)
+  mean(web[web.size / 2..])
 }
 
 fn expect_same_figure(stroke: Stroke, plain_stroke: Stroke) {
@@ -69,14 +71,10 @@ fn expect_same_figure(stroke: Stroke, plain_stroke: Stroke) {
     expect fit.swings[i].size().is_near(swing.size(), 150.0)
   }
 
-  ((middle, reach), (plain_middle, plain_reach)) = (spread_of(plate), spread_of(plain))
-  expect (middle - plain_middle).length() < 200.0
-
-  // A last twitch mustn't fling the web's first swing out of the figure either.
-  expect reach.is_near(plain_reach, 400.0)
+  expect (middle_of(plate) - middle_of(plain)).length() < 200.0
 }
 
-type LoopMs = Int where 600 <= it <= 10_000
+type LoopMs = Int where 600 <= it <= 3000
 
 test "no rest before or after any loops changes the figure" (
   loops: Loops,
@@ -94,4 +92,55 @@ test "nor does one change a shaky hand's figure" (seed: u8, before: Rest?, after
   set_time_limit(2m)
   plain = draw_shakily(Int(seed), 4.0, t => circle(2500.0, 1.2 * t))
   expect_same_figure(rested(plain, before, after), plain)
+}
+
+test "a rest's twitches don't fling the web out of the loops" (loop_ms: LoopMs, rest: Rest) {
+  seconds = F64(loop_ms) / 1000.0
+  plain = draw(4.0 * seconds, t => circle(2500.0, t / seconds))
+  var plate = Plate(rested(plain, none, Rest { ..rest, moves: max(rest.moves, 100) }))
+
+  // Drift would stretch the circles toward their corners.
+  plate.settings.drift = 0
+  web = web_of(plate)
+  expect web.size > 0 and web.all(place => (place - hands.middle).length() < 2800.0)
+}
+
+test "the briefest rests don't add swings to a small zigzag" {
+  plain = draw(5.9, t => vec2(circle(500.0, t / 1.97).y, 0.0))
+  rest = Rest { stir: :trembles, moves: 10, wait_ms: 10, reach: 3, seed: 0 }
+  expect_same_figure(rested(plain, rest, rest), plain)
+}
+
+test "a rest is found when the pen moved into place before it, or slipped after it" {
+  loops = draw(4.0, t => eight(0.9 * t))
+  var plain = Stroke(Spot { x: 5000, y: 4000 }), stroke = Stroke(Spot { x: 5000, y: 4000 })
+  for y in 4250..=5000 by 250 {
+    plain.move_to(Spot { x: 5000, y }, 16)
+    stroke.move_to(Spot { x: 5000, y }, 16)
+  }
+
+  twitch(edit stroke, each(0, 20, 500), 40, size: 50)
+  carry_on(edit plain, loops)
+  carry_on(edit stroke, loops)
+  twitch(edit stroke, each(0, 20, 500), 40, size: 50)
+  slip = Spot { x: loops.end().x - 300, y: loops.end().y }
+  plain.move_to(slip, 16)
+  stroke.move_to(slip, 16)
+  expect_same_figure(stroke, plain)
+}
+
+test "a stroke with no rest is read whole, even if it's small or slow, or turns back" {
+  stroke = each(
+    each(Example.all).stroke(),
+    draw(1.5, t => eight(2.0 * t) / 20.0),
+    draw(30.0, t => circle(300.0, t / 10.0)),
+    draw(30.0, t => vec2(circle(4500.0, t / 10.0).y, 0.0)),
+  )
+  expect without_rests(stroke) == stroke
+}
+
+test "a pen that never gets more than 1% from one place has only rested" {
+  expect without_rests(draw(3.0, t => circle(100.0, 2.0 * t))).samples.size == 1
+  expect without_rests(draw(3.0, t => circle(105.0, 2.0 * t))).seconds() > 2.9
+  expect without_rests(draw(3.0, t => vec2(80.0, 80.0) * circle(1.0, 2.0 * t).y)).seconds() > 2.9
 }

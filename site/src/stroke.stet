@@ -40,7 +40,7 @@ pub fn Stroke.reach(self) -> F64 {
   @samples.map(sample => start.distance_to(sample.spot)).max() else 0.0
 }
 
-// A pen that hasn't moved adds nothing, so resting before letting go doesn't spoil a scribble.
+// A pen that hasn't moved adds nothing.
 pub fn Stroke.move_to(edit self, spot: Spot, after_ms: Int) {
   claim @end() == spot
   claim @samples.size >= old @samples.size
