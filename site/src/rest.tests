@@ -31,19 +31,24 @@ fn Rest.offsets(self) -> List<Vector> {
   offsets
 }
 
+// The hand has stopped before it stirs. One that moved on at once would only be ending its loop.
+fn Rest.wait_before(self, move: Int) -> Int {
+  if move == 0 { max(@wait_ms, 100) } else { @wait_ms }
+}
+
 fn rested(loops: Stroke, before: Rest?, after: Rest?) -> Stroke {
   start = loops.spots()[0]
   var stroke = Stroke(start)
   if before is some(rest) {
     spots = rest.offsets().reversed().map(offset => Spot.nearest(start.vector() + offset)) + [start]
     stroke = Stroke(spots[0])
-    for spot in spots { stroke.move_to(spot, rest.wait_ms) }
+    for i, spot in spots { stroke.move_to(spot, rest.wait_before(spots.size - 1 - i)) }
   }
 
   carry_on(edit stroke, loops)
   if after is some(rest) {
-    for offset in rest.offsets() {
-      stroke.move_to(Spot.nearest(loops.end().vector() + offset), rest.wait_ms)
+    for i, offset in rest.offsets() {
+      stroke.move_to(Spot.nearest(loops.end().vector() + offset), rest.wait_before(i))
     }
   }
 
@@ -85,7 +90,11 @@ test "no rest before or after any loops changes the figure" (
   set_time_limit(2m)
   seconds = F64(loop_ms) / 1000.0
   plain = draw(loops.count() * seconds, t => loops.at(t / seconds))
-  expect_same_figure(rested(plain, before, after), plain)
+
+  // A move that's a good part of a small figure, at the figure's own speed, is more of the figure.
+  most = min(5 * loops.width, 100)
+  rests = [before, after].map(it => it.map(rest => Rest { ..rest, reach: min(rest.reach, most) }))
+  expect_same_figure(rested(plain, rests[0], rests[1]), plain)
 }
 
 test "nor does one change a shaky hand's figure" (seed: u8, before: Rest?, after: Rest?) {
