@@ -1,4 +1,4 @@
-import ./hands { circle, draw, draw_aimlessly, draw_shakily, eight }
+import ./hands { Loops, circle, draw, draw_aimlessly, draw_shakily, eight }
 import ./rhythm
 import ./spot { Spot }
 
@@ -97,4 +97,68 @@ test "any stroke gets a verdict, and any fit is made of real numbers" (moves: Li
   :fitted(fit) = judge(stroke) else return
   expect fit.middle.is_finite()
   expect fit.swings.all(swing => swing.size().is_finite() and 0.0 < swing.hertz <= 8.0)
+}
+
+// A pointer moves a whole pixel at a time, so a slow one is heard from seldom.
+type Pixel = Int where 1 <= it <= 15
+
+fn draw_loops(loops: Loops, seconds_each: F64, pixel: Pixel) -> Stroke {
+  draw(loops.count() * seconds_each, t => {
+    (loops.at(t / seconds_each) / F64(pixel)).map(F64.round) * F64(pixel)
+  })
+}
+
+type LoopMs = Int where 1000 <= it <= 10_000
+
+test "any steady loops of up to ten seconds are fitted at their own speed and size" (
+  loops: Loops,
+  loop_ms: LoopMs,
+  pixel: Pixel,
+) {
+  set_time_limit(2m)
+  seconds = F64(loop_ms) / 1000.0
+  fit = fit_of(draw_loops(loops, seconds, pixel))
+  expect fit.swings.size == 2 and (fit.middle - hands.middle).length() < 200.0
+  for i, (swings, share) in loops.figure.swings() {
+    expect fit.swings[i].hertz.is_near(swings / seconds, 0.02 * swings / seconds)
+    expect fit.swings[i].size().is_near(share * loops.radius(), 150.0)
+  }
+}
+
+// The loops take from an eighth of a second to over a minute each.
+type Doublings = Int where -30 <= it <= 60
+
+fn seconds_of(tenths: Doublings) -> F64 { F64(2.0).pow(F64(tenths) / 10.0) }
+
+test "three steady loops are never too few, at any pace" (
+  loops: Loops,
+  pace: Doublings,
+  pixel: Pixel,
+) {
+  set_time_limit(2m)
+  expect judge(draw_loops(loops, seconds_of(pace), pixel)) != :refused(:too_few_loops)
+}
+
+test "a line, an arc, a tremble and one or two loops are too few, at any pace" (
+  pace: Doublings,
+  shape: u8,
+) {
+  set_time_limit(2m)
+  seconds = seconds_of(pace)
+  stroke = match shape % 6 {
+    0 => draw(3.0 * seconds, t => vec2(1000.0, 500.0) * (t / seconds))
+    1 => draw(3.0 * seconds, t => circle(3000.0, 0.15 * t / seconds))
+    2 => draw(5.0 * seconds, t => circle(60.0, t / seconds))
+    3 => draw(3.0 * seconds, t => circle(30.0, 2.0 * t / seconds) + vec2(200.0 * t / seconds, 0.0))
+    4 => draw(seconds, t => circle(3500.0, t / seconds))
+    else => draw(2.0 * seconds, t => circle(3500.0, t / seconds))
+  }
+
+  expect judge(stroke) == :refused(:too_few_loops)
+}
+
+test "a slow, aimless scribble is refused, however much of it is read" {
+  set_time_limit(2m)
+  (seconds, fastest_hertz) = each((12.0, 0.2), (20.0, 0.2), (40.0, 0.12), (40.0, 0.2))
+  expect judge(draw_aimlessly(each(0..25), seconds, fastest_hertz)) is :refused(_)
 }

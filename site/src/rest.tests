@@ -79,7 +79,7 @@ fn expect_same_figure(stroke: Stroke, plain_stroke: Stroke) {
   expect (middle_of(plate) - middle_of(plain)).length() < 200.0
 }
 
-type LoopMs = Int where 600 <= it <= 3000
+type LoopMs = Int where 600 <= it <= 10_000
 
 test "no rest before or after any loops changes the figure" (
   loops: Loops,
