@@ -2,7 +2,12 @@
 import ./spot { Spot }
 
 // A wait between two moves that's longer than this is a pause, and says nothing about the rhythm.
-pub const longest_gap_ms = 120
+const pause_ms = 120
+
+// But a hand that's heard from less often than this is going slowly, and may take up to
+// `longest_gap_ms` to reach its next pixel.
+const brisk_gap_ms = 40
+const longest_gap_ms = 1000
 
 pub type Gap = Int where 0 <= it <= longest_gap_ms
 
@@ -46,6 +51,17 @@ pub fn Stroke.move_to(edit self, spot: Spot, after_ms: Int) {
   claim @samples.size >= old @samples.size
   claim @samples[..old @samples.size] == old @samples
 
+  // Links that were copied when no gap was longer than this still hold the same stroke.
+  claim if 0 <= after_ms <= 120 and spot != old @end() {
+    @samples == old @samples + [Sample { spot, gap_ms: after_ms }]
+  }
+
   if spot == @end() { return }
-  @samples.push(Sample { spot, gap_ms: after_ms.clamp(0, longest_gap_ms) })
+  @samples.push(Sample { spot, gap_ms: after_ms.clamp(0, @longest_wait_ms()) })
+}
+
+// As a slow hand turns back, one pixel can take five times as long as the one before.
+fn Stroke.longest_wait_ms(self) -> Gap {
+  lately = @samples[max(@samples.size - 3, 0)..].map(sample => Int(sample.gap_ms)).max() else 0
+  if lately <= brisk_gap_ms { pause_ms } else { min(5 * lately, longest_gap_ms) }
 }

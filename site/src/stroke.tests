@@ -21,3 +21,13 @@ test "a long pause is cut short, and time never runs backward" {
   stroke.move_to(Spot { x: 2, y: 0 }, -40)
   expect stroke.seconds() == 0.12
 }
+
+test "a slow hand's waits are kept, though its pauses are still cut short" {
+  var stroke = Stroke(Spot { x: 0, y: 0 })
+  for x, wait in [40, 300, 300, 16, 900, 60_000, 16, 16, 16, 300] {
+    stroke.move_to(Spot { x: x + 1, y: 0 }, wait)
+  }
+
+  expect stroke.samples[1..].map(sample => sample.gap_ms)
+    == [40, 120, 300, 16, 900, 1000, 16, 16, 16, 120]
+}
