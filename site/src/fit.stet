@@ -3,12 +3,12 @@ import vectors { vec2 }
 import ./repetition { repetition }
 import ./rest { without_rests }
 import ./rhythm { Speed }
-import ./search { Finding, find_swings }
+import ./search { Finding, fastest_hertz, find_swings }
 import ./spot { Vector, energy, mean }
 import ./stroke { Stroke }
 import ./swing { Swing, sum_at }
 import ./tempo { even_times }
-import ./track { Track }
+import ./track { Track, retimed, retimed_seconds }
 
 const fewest_beats = 2.4
 const shortest_seconds = 0.6
@@ -22,8 +22,20 @@ data Stretch { seconds: F64, least_repetition: F64 }
 const long_stretch = Stretch { seconds: 8.0, least_repetition: 0.8 }
 const short_stretch = Stretch { seconds: 3.5, least_repetition: 0.9 }
 
-// Why a stroke has too little repetition to fit.
-pub type Shortfall = too_few_loops | too_irregular
+// Loops of ten seconds each are promised, and this leaves room for a hand that drags.
+const longest_loop_seconds = 12.0
+
+// Retiming gives an aimless scribble many more chances to look like loops, so it has to find more
+// of them, and steadier ones. It asks the most of a stretch that leaves out the stroke's beginning.
+const fewest_retimed_loops = 2.7
+const least_whole_repetition = 0.9
+const least_part_repetition = 0.98
+
+// Retiming a stretch of more beats than this would blur them.
+const most_retimed_beats = 16.0
+
+// Why a stroke can't be fitted.
+pub type Shortfall = too_few_loops | too_irregular | too_slow
 
 // The swings run from the slowest to the fastest, and their time zero is the lift, or the start of
 // a rest before it. They swing round `middle`.
@@ -42,7 +54,22 @@ pub fn Fit.is_flat(self) -> Bool {
   area < 0.25 * energy(ends)
 }
 
-pub fn judge(stroke: Stroke) -> Verdict { judge_last_seconds(without_rests(stroke)) }
+// The speed of the slowest swing that's large enough to shape the figure.
+fn Fit.loop_hertz(self) -> F64 {
+  large = @swings.filter(swing => @swings.all(other => swing.size() >= 0.4 * other.size()))
+  large.map(swing => swing.hertz).min() else 0.0
+}
+
+// Most strokes are settled by their last few seconds. But those can't show slow loops, and only
+// give a guess at a swing that doesn't come round twice in them.
+pub fn judge(stroke: Stroke) -> Verdict {
+  moving = without_rests(stroke)
+  first = judge_last_seconds(moving)
+  if first is :fitted(fit) and fit.loop_hertz() * long_stretch.seconds >= 2.0 { return first }
+  second = judge_at_any_pace(moving)
+  if second is :fitted(_) { return second }
+  if first is :fitted(_) or second is :refused(:too_few_loops) { first } else { second }
+}
 
 // People often take a while to find their rhythm, so a stroke that's refused gets a second chance
 // on its last few seconds. Those have to be more regular, since a short stretch of anything may
@@ -57,20 +84,62 @@ fn judge_last_seconds(stroke: Stroke) -> Verdict {
 fn judge_end(stroke: Stroke, stretch: Stretch) -> Verdict {
   if stroke.seconds() < shortest_seconds { return :refused(:too_few_loops) }
   (track, finding) = best_reading(stroke, Track.of(stroke, stretch.seconds))
-  leader = finding.swings.first() else return :refused(:too_few_loops)
-  beats = leader.hertz * track.seconds()
-  if beats < fewest_beats or leader.size() < least_size { return :refused(:too_few_loops) }
+  beat = leading_hertz(finding)
+  beats = beat * track.seconds()
+  if beats < fewest_beats { return :refused(:too_few_loops) }
 
   // Several pendulums may never come back into step, so a close fit to many beats counts too.
   is_close = finding.explained >= 0.95 and beats >= 7.0
-  if not is_close and repetition(track, leader.hertz) < stretch.least_repetition {
+  if not is_close and repetition(track, beat) < stretch.least_repetition {
     return :refused(:too_irregular)
   }
 
+  :fitted(fit_to(track, finding))
+}
+
+// Reads more and more of the stroke's end, each time retimed to a pace that suits the search, until
+// it holds enough steady loops.
+fn judge_at_any_pace(stroke: Stroke) -> Verdict {
+  var seconds = min(long_stretch.seconds, stroke.seconds())
+  loop {
+    redrawn = retimed(stroke, seconds)
+    (track, finding) = best_reading(redrawn, Track.of(redrawn, retimed_seconds))
+    is_last =
+      seconds == stroke.seconds() or leading_hertz(finding) * track.seconds() > most_retimed_beats
+    least_repetition = if is_last { least_whole_repetition } else { least_part_repetition }
+    verdict = judge_retimed(track, finding, Stretch { seconds, least_repetition })
+    if is_last or verdict is :fitted(_) | :refused(:too_slow) { return verdict }
+    seconds = min(1.2 * seconds, stroke.seconds())
+  }
+}
+
+fn judge_retimed(track: Track, finding: Finding, stretch: Stretch) -> Verdict {
+  beat = leading_hertz(finding)
+  if beat * track.seconds() < fewest_beats { return :refused(:too_few_loops) }
+  fit = fit_to(track, finding)
+  if fit.loop_hertz() * track.seconds() < fewest_retimed_loops { return :refused(:too_irregular) }
+
+  // The pendulums swing at the hand's own pace.
+  pace = retimed_seconds / stretch.seconds
+  swings = fit.swings.map(swing => Swing { ..swing, hertz: swing.hertz * pace })
+  if fit.loop_hertz() * pace * longest_loop_seconds < 1.0 { return :refused(:too_slow) }
+  if swings.any(swing => swing.hertz > fastest_hertz)
+      or repetition(track, beat, rounds: 2.5) < stretch.least_repetition {
+    return :refused(:too_irregular)
+  }
+
+  :fitted(Fit { swings, middle: fit.middle })
+}
+
+// The speed of the most vigorous swing that's more than a tremble, or zero if there's none.
+fn leading_hertz(finding: Finding) -> F64 {
+  finding.swings.first_where(swing => swing.size() >= least_size)?.hertz else 0.0
+}
+
+fn fit_to(track: Track, finding: Finding) -> Fit {
   swings =
     at_least_two(without_wavers(finding.swings)).sorted_by(swing => swing.hertz.ordered_bits())
-  middle = recent_middle(track, swings, leader.hertz)
-  :fitted(Fit { swings, middle })
+  Fit { swings, middle: recent_middle(track, swings, leading_hertz(finding)) }
 }
 
 // Reads the track as it was drawn, and again with its tempo evened out, loosely and then tightly.

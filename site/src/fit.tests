@@ -1,4 +1,4 @@
-import ./hands { Loops, circle, draw, draw_aimlessly, draw_shakily, eight }
+import ./hands { Figure, Loops, carry_on, circle, draw, draw_aimlessly, draw_shakily, eight }
 import ./rhythm
 import ./spot { Spot }
 
@@ -159,6 +159,30 @@ test "a line, an arc, a tremble and one or two loops are too few, at any pace" (
 
 test "a slow, aimless scribble is refused, however much of it is read" {
   set_time_limit(2m)
-  (seconds, fastest_hertz) = each((12.0, 0.2), (20.0, 0.2), (40.0, 0.12), (40.0, 0.2))
-  expect judge(draw_aimlessly(each(0..25), seconds, fastest_hertz)) is :refused(_)
+  (seconds, hertz) = each((12.0, 0.2), (20.0, 0.2), (40.0, 0.12), (40.0, 0.2))
+  expect judge(draw_aimlessly(each(0..25), seconds, hertz)) is :refused(_)
+}
+
+test "steady loops of fifteen seconds or more are too slow" {
+  set_time_limit(2m)
+  loops = Loops {
+    figure: each(Figure.circles, :eights, :zigzag),
+    width: each(10, 70),
+    more: 0,
+    start: 10,
+  }
+
+  expect judge(draw_loops(loops, each(15.0, 60.0), 15)) == :refused(:too_slow)
+}
+
+test "a shaky hand's slow circles are fitted near their true speed and size" {
+  set_time_limit(2m)
+  fit = fit_of(draw_shakily(each(0..10), 20.0, t => circle(3500.0, t / 4.0)))
+  expect beat_of(fit).is_near(0.25, 0.01) and fit.swings[0].size().is_near(3500.0, 300.0)
+}
+
+test "slow circles are fitted after an aimless start" {
+  var stroke = draw_aimlessly(each(0..5), 6.0, 1.0)
+  carry_on(edit stroke, draw(24.0, t => circle(3500.0, t / 6.0)))
+  expect beat_of(fit_of(stroke)).is_near(1.0 / 6.0, 0.003)
 }

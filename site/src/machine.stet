@@ -65,13 +65,14 @@ pub fn Machine.new(stroke: Stroke, fit: Fit, settings: Settings) -> Machine {
   gap = stroke.end().vector() - fit.middle - free.reach_at(0.0)
 
   // A resting hand has no motion to hand over, and its last twitch would only fling the pen.
-  push = if ends_at_rest(stroke) { zero } else { last_velocity(stroke) - free_velocity }
+  push = if ends_at_rest(stroke) { zero } else { last_velocity(stroke, free.pace) - free_velocity }
   Machine { ..free, handover: Handover { gap, push } }
 }
 
-// The hand's velocity at the very lift, from a parabola through its last three places.
-fn last_velocity(stroke: Stroke) -> Vector {
-  step = 0.016
+// The hand's velocity at the very lift, from a parabola through its last three places. Those are
+// farther apart for slow pendulums, which would swing wide on the error of a single pixel.
+fn last_velocity(stroke: Stroke, pace: F64) -> Vector {
+  step = 0.016 / min(pace, 1.0)
   places = Track.at_times(stroke, [-2.0 * step, -step, 0.0]).places
   (places[0] - places[1] * 4.0 + places[2] * 3.0) / (2.0 * step)
 }

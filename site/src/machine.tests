@@ -105,3 +105,9 @@ test "a full drift brings a tidy figure round to its first shape" {
   // In 2 : 3, that's half a swing of the faster pendulum.
   expect (drifting.bob_at(1, 1.0) + plain.bob_at(1, 1.0)).length() < 0.01
 }
+
+test "a pixel's error at the lift doesn't swing a slow web out of its circles" {
+  stroke =
+    draw(each(30.0, 31.3, 32.7, 33.9), t => (circle(3500.0, t / 10.0) / 15.0).map(F64.round) * 15.0)
+  expect machine_for(stroke, exact).line().all(spot => (spot.vector() - middle).length() < 3700.0)
+}

@@ -5,8 +5,9 @@ import ./spot { Vector, energy, mean }
 import ./track { Track, tick }
 
 // The best likeness between the hand's steps and those that it made a while before, from 0 to 1.
-// That while is about a beat or more, and short enough for the motion to have come round twice.
-pub fn repetition(track: Track, hertz: F64) -> F64 {
+// That while is about a beat or more, and short enough for the motion to have come round
+// `rounds` times.
+pub fn repetition(track: Track, hertz: F64, rounds: F64 = 2.0) -> F64 {
   drift = mean(track.steps())
   steps = track.steps().map(step => step - drift)
   shortest = (0.8 / hertz / tick).to_int_clamped(1, 100_000)
@@ -14,14 +15,14 @@ pub fn repetition(track: Track, hertz: F64) -> F64 {
   // A hand starts from rest and often coasts to a stop, which shouldn't count against it.
   coasting = steps.size / 10
   max(
-    best_likeness(steps, shortest),
-    best_likeness(steps[coasting..steps.size - coasting], shortest),
+    best_likeness(steps, shortest, rounds),
+    best_likeness(steps[coasting..steps.size - coasting], shortest, rounds),
   )
 }
 
-fn best_likeness(steps: [Vector], shortest: Int) -> F64 {
+fn best_likeness(steps: [Vector], shortest: Int, rounds: F64) -> F64 {
   var best = 0.0
-  for lag in shortest..=steps.size / 2 {
+  for lag in shortest..=(F64(steps.size) / rounds).to_int_clamped(0, steps.size) {
     best = max(best, likeness(steps[..steps.size - lag], steps[lag..]))
   }
 

@@ -12,6 +12,7 @@ table Stage     | title: Str                        | advice: Str {
   finished      | "The plate is finished."          | "Try another rhythm, save it, or scribble a new one."
   too_few_loops | "Too little repetition to fit."   | "Your stroke is kept. Go round at least three or four times."
   too_irregular | "Too little repetition to fit."   | "Your stroke is kept. Try the same shape again and again, to a beat."
+  too_slow | "Too slow to fit." | "Your stroke is kept. Go faster, with ten seconds or less to a loop."
 }
 
 fn current_stage() -> Stage {
@@ -21,6 +22,7 @@ fn current_stage() -> Stage {
   match studio.plate.verdict {
     :refused(:too_few_loops) => :too_few_loops
     :refused(:too_irregular) => :too_irregular
+    :refused(:too_slow) => :too_slow
     :fitted(_) if playback.is_finished => :finished
     :fitted(_) => if playback.is_paused { :paused } else { :swinging }
   }
@@ -29,7 +31,7 @@ fn current_stage() -> Stage {
 pub view Status() {
   live stage = current_stage()
 
-  <p role="status" class.refused={@stage is :too_few_loops | :too_irregular}>
+  <p role="status" class.refused={@stage is :too_few_loops | :too_irregular | :too_slow}>
     <strong>{@stage.title}</strong>
     " "
     <span>{@stage.advice}</span>

@@ -26,3 +26,9 @@ test "a track keeps only the end of a long stroke" {
 test "a dot is a track with no steps" {
   expect Track.of(Stroke(Spot { x: 1, y: 2 }), 10.0).steps() == []
 }
+
+test "a retimed stroke goes the same way in four seconds" {
+  redrawn = retimed(uneven_stroke(), 0.1)
+  expect redrawn.seconds() == 4.0 and redrawn.end() == uneven_stroke().end()
+  expect rounded_x(Track.at_times(redrawn, [-4.0, -3.0, -1.0])) == [330, 405, 555]
+}
