@@ -186,3 +186,8 @@ test "slow circles are fitted after an aimless start" {
   carry_on(edit stroke, draw(24.0, t => circle(3500.0, t / 6.0)))
   expect beat_of(fit_of(stroke)).is_near(1.0 / 6.0, 0.003)
 }
+
+test "a small zigzag that dwells on its last pixel at each turn keeps its speed" {
+  loops = Loops { figure: :zigzag, width: 13, more: 50, start: 47 }
+  expect beat_of(fit_of(draw_loops(loops, 2.973, 12))).is_near(1.0 / 2.973, 0.002)
+}

@@ -4,9 +4,10 @@ import ./spot { Spot }
 // A wait between two moves that's longer than this is a pause, and says nothing about the rhythm.
 const pause_ms = 120
 
-// But a hand that's heard from less often than this is going slowly, and may take up to
-// `longest_gap_ms` to reach its next pixel.
+// But that's for a brisk hand, which is heard from this often and moves this far. A slow one may
+// take up to `longest_gap_ms` to reach its next pixel.
 const brisk_gap_ms = 40
+const brisk_step = 50.0
 const longest_gap_ms = 1000
 
 pub type Gap = Int where 0 <= it <= longest_gap_ms
@@ -57,11 +58,12 @@ pub fn Stroke.move_to(edit self, spot: Spot, after_ms: Int) {
   }
 
   if spot == @end() { return }
-  @samples.push(Sample { spot, gap_ms: after_ms.clamp(0, @longest_wait_ms()) })
+  @samples.push(Sample { spot, gap_ms: after_ms.clamp(0, @longest_wait_for(spot)) })
 }
 
 // As a slow hand turns back, one pixel can take five times as long as the one before.
-fn Stroke.longest_wait_ms(self) -> Gap {
+fn Stroke.longest_wait_for(self, spot: Spot) -> Gap {
   lately = @samples[max(@samples.size - 3, 0)..].map(sample => Int(sample.gap_ms)).max() else 0
-  if lately <= brisk_gap_ms { pause_ms } else { min(5 * lately, longest_gap_ms) }
+  if lately <= brisk_gap_ms and @end().distance_to(spot) >= brisk_step { return pause_ms }
+  (5 * lately).clamp(pause_ms, longest_gap_ms)
 }

@@ -22,12 +22,16 @@ test "a long pause is cut short, and time never runs backward" {
   expect stroke.seconds() == 0.12
 }
 
-test "a slow hand's waits are kept, though its pauses are still cut short" {
+fn gaps_kept(step: Int, waits: [Int]) -> List<Int> {
   var stroke = Stroke(Spot { x: 0, y: 0 })
-  for x, wait in [40, 300, 300, 16, 900, 60_000, 16, 16, 16, 300] {
-    stroke.move_to(Spot { x: x + 1, y: 0 }, wait)
+  for wait in waits {
+    stroke.move_to(Spot { x: stroke.end().x + step, y: 0 }, wait)
   }
 
-  expect stroke.samples[1..].map(sample => sample.gap_ms)
-    == [40, 120, 300, 16, 900, 1000, 16, 16, 16, 120]
+  stroke.samples[1..].map(sample => Int(sample.gap_ms))
+}
+
+test "a slow hand's waits are kept, though its pauses are still cut short" {
+  expect gaps_kept(100, [40, 300, 300, 16, 900, 60_000]) == [40, 120, 300, 16, 900, 1000]
+  expect gaps_kept(15, [40, 190, 16, 16, 16, 300]) == [40, 190, 16, 16, 16, 120]
 }
