@@ -12,7 +12,7 @@ table Stage     | title: Str                        | advice: Str {
   finished      | "The plate is finished."          | "Try another rhythm, save it, or scribble a new one."
   too_few_loops | "Too little repetition to fit."   | "Your stroke is kept. Go round at least three or four times."
   too_irregular | "Too little repetition to fit."   | "Your stroke is kept. Try the same shape again and again, to a beat."
-  too_slow | "Too slow to fit." | "Your stroke is kept. Go faster, with ten seconds or less to a loop."
+  too_slow      | "Too slow to fit."                | "Your stroke is kept. Go faster, with ten seconds or less to a loop."
 }
 
 fn current_stage() -> Stage {
