@@ -1,4 +1,6 @@
-import ./hands { Figure, Loops, carry_on, circle, draw, draw_aimlessly, draw_shakily, eight }
+import ./hands {
+  Figure, Loops, Pixel, carry_on, circle, draw, draw_aimlessly, draw_loops, draw_shakily, eight,
+}
 import ./rhythm
 import ./spot { Spot }
 
@@ -97,15 +99,6 @@ test "any stroke gets a verdict, and any fit is made of real numbers" (moves: Li
   :fitted(fit) = judge(stroke) else return
   expect fit.middle.is_finite()
   expect fit.swings.all(swing => swing.size().is_finite() and 0.0 < swing.hertz <= 8.0)
-}
-
-// A pointer moves a whole pixel at a time, so a slow one is heard from seldom.
-type Pixel = Int where 1 <= it <= 15
-
-fn draw_loops(loops: Loops, seconds_each: F64, pixel: Pixel) -> Stroke {
-  draw(loops.count() * seconds_each, t => {
-    (loops.at(t / seconds_each) / F64(pixel)).map(F64.round) * F64(pixel)
-  })
 }
 
 type LoopMs = Int where 1000 <= it <= 10_000

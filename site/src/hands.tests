@@ -110,3 +110,64 @@ pub fn Loops.at(self, turns: F64) -> Vector {
     vec2(first.y, second.y)
   }
 }
+
+// How long one loop takes.
+pub type LoopMs = Int where 600 <= it <= 10_000
+
+// A pointer moves a whole pixel at a time, so a slow one is heard from seldom.
+pub type Pixel = Int where 1 <= it <= 15
+
+pub fn draw_loops(loops: Loops, seconds_each: F64, pixel: Pixel) -> Stroke {
+  draw(loops.count() * seconds_each, t => {
+    (loops.at(t / seconds_each) / F64(pixel)).map(F64.round) * F64(pixel)
+  })
+}
+
+pub type Stir = trembles | creeps | swings
+type Moves = Int where 1 <= it <= 600
+type Wait = Int where 4 <= it <= 3000
+type Reach = Int where 1 <= it <= 100
+
+// The pen moves this many times, this far apart, and stays within `reach` of one place.
+pub data Rest { stir: Stir, moves: Moves, wait_ms: Wait, reach: Reach, seed: u8 }
+
+// The pen starts on the edge of that place, and ends wherever it happens to.
+fn Rest.offsets(self) -> List<Vector> {
+  var rng = random.new(Int(@seed)), offsets = List<Vector>()
+  edge = circle(F64(@reach), rng.float())
+  for i in 1..=@moves {
+    offsets.push(
+      edge + match @stir {
+        :trembles => circle(F64(@reach) * rng.float(), rng.float())
+        :creeps => edge * (2.0 * F64(i) / F64(@moves) - 1.0)
+        :swings => circle(F64(@reach), F64(i) / 7.0)
+      }
+    )
+  }
+
+  offsets
+}
+
+// The hand has stopped before it stirs. One that moved on at once would only be ending its loop.
+fn Rest.wait_before(self, move: Int) -> Int {
+  if move == 0 { max(@wait_ms, 100) } else { @wait_ms }
+}
+
+pub fn rested(loops: Stroke, before: Rest?, after: Rest?) -> Stroke {
+  start = loops.spots()[0]
+  var stroke = Stroke(start)
+  if before is some(rest) {
+    spots = rest.offsets().reversed().map(offset => Spot.nearest(start.vector() + offset)) + [start]
+    stroke = Stroke(spots[0])
+    for i, spot in spots { stroke.move_to(spot, rest.wait_before(spots.size - 1 - i)) }
+  }
+
+  carry_on(edit stroke, loops)
+  if after is some(rest) {
+    for i, offset in rest.offsets() {
+      stroke.move_to(Spot.nearest(loops.end().vector() + offset), rest.wait_before(i))
+    }
+  }
+
+  stroke
+}

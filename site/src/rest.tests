@@ -1,59 +1,9 @@
-import random
 import vectors { vec2 }
 import ./example { Example }
-import ./hands { Loops, carry_on, circle, draw, draw_shakily, eight, twitch }
+import ./hands { LoopMs, Loops, Rest, carry_on, circle, draw, draw_shakily, eight, rested, twitch }
 import ./plate { Artwork, Plate }
 import ./spot { Spot, Vector, mean }
 import ./stroke { Stroke }
-
-type Stir = trembles | creeps | swings
-type Moves = Int where 1 <= it <= 600
-type Wait = Int where 4 <= it <= 3000
-type Reach = Int where 1 <= it <= 100
-
-// The pen moves this many times, this far apart, and stays within `reach` of one place.
-data Rest { stir: Stir, moves: Moves, wait_ms: Wait, reach: Reach, seed: u8 }
-
-// The pen starts on the edge of that place, and ends wherever it happens to.
-fn Rest.offsets(self) -> List<Vector> {
-  var rng = random.new(Int(@seed)), offsets = List<Vector>()
-  edge = circle(F64(@reach), rng.float())
-  for i in 1..=@moves {
-    offsets.push(
-      edge + match @stir {
-        :trembles => circle(F64(@reach) * rng.float(), rng.float())
-        :creeps => edge * (2.0 * F64(i) / F64(@moves) - 1.0)
-        :swings => circle(F64(@reach), F64(i) / 7.0)
-      }
-    )
-  }
-
-  offsets
-}
-
-// The hand has stopped before it stirs. One that moved on at once would only be ending its loop.
-fn Rest.wait_before(self, move: Int) -> Int {
-  if move == 0 { max(@wait_ms, 100) } else { @wait_ms }
-}
-
-fn rested(loops: Stroke, before: Rest?, after: Rest?) -> Stroke {
-  start = loops.spots()[0]
-  var stroke = Stroke(start)
-  if before is some(rest) {
-    spots = rest.offsets().reversed().map(offset => Spot.nearest(start.vector() + offset)) + [start]
-    stroke = Stroke(spots[0])
-    for i, spot in spots { stroke.move_to(spot, rest.wait_before(spots.size - 1 - i)) }
-  }
-
-  carry_on(edit stroke, loops)
-  if after is some(rest) {
-    for i, offset in rest.offsets() {
-      stroke.move_to(Spot.nearest(loops.end().vector() + offset), rest.wait_before(i))
-    }
-  }
-
-  stroke
-}
 
 fn web_of(plate: Plate) -> List<Vector> { Artwork.of(plate).web.map(spot => spot.vector()) }
 
@@ -78,8 +28,6 @@ fn expect_same_figure(stroke: Stroke, plain_stroke: Stroke) {
 
   expect (middle_of(plate) - middle_of(plain)).length() < 200.0
 }
-
-type LoopMs = Int where 600 <= it <= 10_000
 
 test "no rest before or after any loops changes the figure" (
   loops: Loops,

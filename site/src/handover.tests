@@ -1,0 +1,134 @@
+// Where the pendulums take the pen over. The web's first spot is proved to be the lift, but it's
+// put there, so only the spots that follow can show a jump.
+import ./hands { Figure, LoopMs, Loops, Pixel, Rest, circle, draw_loops, draw_shakily, rested }
+import ./machine { Drift, Length, Machine, Settings, Twist }
+import ./plate { Plate }
+import ./spot { Spot, Vector }
+import ./stroke { Stroke }
+
+type Skid = Int where -400 <= it <= 400
+
+// The hand may rest after its loops, and the pen may then skid as it's lifted.
+data Ending { rest: Rest?, skid: (Skid, Skid)? }
+
+fn Ending.after(self, loops: Stroke) -> Stroke {
+  var stroke = rested(loops, none, @rest)
+  if @skid is some((x, y)) {
+    stroke.move_to(Spot { x: stroke.end().x + x, y: stroke.end().y + y }, 16)
+  }
+
+  stroke
+}
+
+// No move of the ending is longer than this.
+fn Ending.longest_move(self) -> F64 {
+  (x, y) = @skid else (0, 0)
+  2.0 * F64(@rest?.reach else 0) + F64(x).hypot(F64(y))
+}
+
+data Sliders { length: Length, drift: Drift, twist: Twist }
+
+// One machine for the speeds as they were drawn, and one for each rhythm.
+fn machines(stroke: Stroke, sliders: Sliders) -> List<Machine> {
+  plate = Plate(stroke)
+  :fitted(fit) = plate.verdict else return []
+  Sliders { length, drift, twist } = sliders
+  plate.choices().map(choice => {
+    Machine(stroke, fit, Settings { tuning: choice.tuning, length, drift, twist })
+  })
+}
+
+fn pieces(line: [Spot]) -> List<Vector> {
+  List.filled_by(line.size - 1, i => line[i + 1].vector() - line[i].vector())
+}
+
+fn longest(pieces: [Vector]) -> F64 { pieces.map(piece => piece.length()).max() else 0.0 }
+
+// A piece that jumped would be unlike the next one, and so would one that turned a corner.
+fn expect_smooth(machine: Machine) {
+  web = pieces(machine.line())
+  leeway = 0.25 * longest(web[1..200]) + 3.0
+  for i in 1..web.size { expect (web[i] - web[i - 1]).length() < leeway }
+}
+
+// In the grid's units for each second.
+fn Loops.velocity(self, turns: F64, seconds_each: F64) -> Vector {
+  (@at(turns + 1e-4) - @at(turns)) / (1e-4 * seconds_each)
+}
+
+fn Loops.top_speed(self, seconds_each: F64) -> F64 {
+  longest(List.filled_by(200, i => @velocity(F64(i) / 200.0, seconds_each)))
+}
+
+// Whether the hand has got little more than 2% of the sheet from a place where it all but stopped.
+fn Loops.has_just_turned(self, turns: F64) -> Bool {
+  slow = 0.35 * @top_speed(1.0)
+  for step in 0..1000 {
+    earlier = turns - F64(step) / 1000.0
+    if (@at(earlier) - @at(turns)).length() > 230.0 { break }
+    if @velocity(earlier, 1.0).length() < slow { return true }
+  }
+
+  false
+}
+
+test "the web never jumps, however slow the loops are and however they end" (
+  loops: Loops,
+  loop_ms: LoopMs,
+  pixel: Pixel,
+  ending: Ending,
+  sliders: Sliders,
+) {
+  set_time_limit(2m)
+  seconds = F64(loop_ms) / 1000.0
+  stroke = ending.after(draw_loops(loops, seconds, pixel))
+  for machine in machines(stroke, sliders) {
+    expect_smooth(machine)
+
+    // Nor does it run much faster than the hand ever did, even to close a gap. Drift brings a
+    // circle's two pendulums into step, which is 1.4 times as fast, and a rhythm can add a tenth.
+    web = pieces(machine.line())
+    hand_piece = loops.top_speed(seconds) * machine.seconds() / F64(web.size)
+    expect longest(web) < 1.7 * hand_piece + 1.5 * (ending.longest_move() + F64(pixel))
+  }
+}
+
+test "nor does a shaky hand's" (seed: u8, loop_ms: LoopMs, ending: Ending, sliders: Sliders) {
+  set_time_limit(2m)
+  seconds = F64(loop_ms) / 1000.0
+  loops = draw_shakily(Int(seed), 4.5 * seconds, t => circle(3000.0, t / seconds))
+  for machine in machines(ending.after(loops), sliders) { expect_smooth(machine) }
+}
+
+test "slow loops and brisk ones are taken up from the far end of a creeping rest" {
+  loops = Loops { figure: each(Figure.all), width: 20, more: 50, start: 0 }
+  rest = Rest { stir: :creeps, moves: 100, wait_ms: 40, reach: 100, seed: 0 }
+  stroke = rested(draw_loops(loops, each(0.7, 9.0), 1), none, rest)
+  found = machines(stroke, Sliders { length: 40, drift: 0, twist: 0 })
+  expect found.size >= 2
+  for machine in found { expect_smooth(machine) }
+}
+
+test "the web leaves a moving hand at its velocity, at any pace" (
+  loops: Loops,
+  loop_ms: LoopMs,
+  pixel: Pixel,
+  sliders: Sliders,
+) {
+  set_time_limit(2m)
+  seconds = F64(loop_ms) / 1000.0
+  stroke = draw_loops(loops, seconds, pixel)
+  found = machines(stroke, sliders)
+  expect found.size >= 2
+
+  // A pen that's still in the patch where it turned counts as resting there.
+  turns = (loops.count() * seconds / 0.016).round() * 0.016 / seconds
+  if loops.has_just_turned(turns) { return }
+
+  for machine in found {
+    web = pieces(machine.line())
+    piece_seconds = machine.seconds() / F64(web.size)
+    error = (web[0] - loops.velocity(turns, seconds) * piece_seconds).length()
+    expect error < 0.15 * loops.top_speed(seconds) * piece_seconds + 2.0 * F64(pixel)
+  }
+}
