@@ -7,11 +7,12 @@ pub const largest_term = 16
 pub const tolerance_percent = 10
 
 const most_offers = 4
+const top_speed = 1_000_000
 
 pub type Term = Int where 1 <= it <= largest_term
 
 // A pendulum's speed, in swings there and back per thousand seconds.
-pub type Speed = Int where 1 <= it <= 1_000_000
+pub type Speed = Int where 1 <= it <= top_speed
 
 // How many swings each pendulum makes before they're all back in step.
 pub type Rhythm { pub readonly terms: List<Term> }
@@ -39,7 +40,27 @@ pub fn Rhythm.of(terms: [Term]) -> Rhythm? {
   Rhythm { terms }
 }
 
-pub fn Rhythm.text(self) -> Text { @terms.map(term => "{term}").join(" : ") }
+// The numbers that someone would read in a ratio such as "2 : 3".
+pub spec fn numbers_in(ratio: [u8]) -> [Int?] {
+  ratio.text_parts(" : ").map(part => parsed_int(part))
+}
+
+// Whether a text is a ratio of positive whole numbers that have no common divisor.
+pub spec fn is_in_lowest_terms(ratio: [u8]) -> Bool {
+  numbers = numbers_in(ratio)
+  (every number in numbers { number is some(term) and term >= 1 }) and every divisor: Int {
+    if divisor >= 2 {
+      any number in numbers { number is some(term) and term % divisor != 0 }
+    }
+  }
+}
+
+pub fn Rhythm.text(self) -> Text {
+  claim numbers_in(result) == @terms.map(term => some(Int(term)))
+  claim is_in_lowest_terms(result)
+
+  @terms.map(term => "{term}").join(" : ")
+}
 
 // Speeds that keep a rhythm exactly.
 pub type Tuning { pub readonly rhythm: Rhythm, pub readonly speeds: List<Speed> }
@@ -55,20 +76,49 @@ spec fn is_near(tuned: [Speed], drawn: [Speed]) -> Bool {
     and every i in 0..drawn.size { 90 * drawn[i] <= 100 * tuned[i] <= 110 * drawn[i] }
 }
 
+spec fn suits(speed: Int, drawn: Speed) -> Bool {
+  90 * drawn <= 100 * speed <= 110 * drawn and speed <= top_speed
+}
+
+// Whether the rhythm has speeds near the drawn ones, when a term of 1 stands for `unit`.
+spec fn is_in_reach(terms: [Term], unit: Int, drawn: [Speed]) -> Bool {
+  terms.size == drawn.size and every i in 0..drawn.size { suits(unit * terms[i], drawn[i]) }
+}
+
 // Brings the drawn speeds into a rhythm, unless that would change one of them too much.
 fn tune(drawn: [Speed], rhythm: Rhythm) -> Tuning? {
   require drawn.size == rhythm.terms.size
-  claim if result is some(tuning) { is_near(tuning.speeds, drawn) }
-
-  unit = fairest_unit(drawn, rhythm.terms)
-  var speeds = List<Speed>()
-  for i, term in rhythm.terms {
-    speed = try Speed.of(unit * term)
-    if 100 * (speed - drawn[i]).abs() > tolerance_percent * drawn[i] { return none }
-    speeds.push(speed)
+  claim if result is some(tuning) { tuning.rhythm == rhythm and is_near(tuning.speeds, drawn) }
+  claim if result is none {
+    every unit: Speed { not is_in_reach(rhythm.terms, unit, drawn) }
   }
 
-  Tuning { rhythm, speeds }
+  var least = 1, most = top_speed
+  for i, term in rhythm.terms {
+    invariant 1 <= least and most <= top_speed
+    invariant every unit: Speed {
+      (least <= unit <= most) == every j in 0..i { suits(unit * rhythm.terms[j], drawn[j]) }
+    }
+
+    (low, high) = units_for(term, drawn[i])
+    least = max(least, low)
+    most = min(most, high)
+  }
+
+  if least > most { return none }
+
+  // Rounding can take the fairest unit just out of range.
+  unit = fairest_unit(drawn, rhythm.terms).clamp(least, most)
+  Tuning { rhythm, speeds: rhythm.terms.map(term => Speed(unit * term)) }
+}
+
+// The least and the most that a term of 1 may stand for, if this term is to suit the drawn speed.
+fn units_for(term: Term, drawn: Speed) -> (Int, Int) {
+  claim every unit: Speed { (result.0 <= unit <= result.1) == suits(unit * term, drawn) }
+
+  slowest = ((100 - tolerance_percent) * drawn).ceil_div(100)
+  fastest = min((100 + tolerance_percent) * drawn / 100, top_speed)
+  (slowest.ceil_div(term), fastest / term)
 }
 
 // The speed that a term of 1 stands for. With this one, the pendulum that's hurried the most and
@@ -81,7 +131,7 @@ fn fairest_unit(drawn: [Speed], terms: [Term]) -> Speed {
     highest = max(highest, unit)
   }
 
-  (2.0 * lowest * highest / (lowest + highest)).round().to_int_clamped(1, 1_000_000)
+  (2.0 * lowest * highest / (lowest + highest)).round().to_int_clamped(1, top_speed)
 }
 
 // The largest share by which a pendulum's speed differs from the drawn one.
@@ -103,8 +153,26 @@ fn Tuning.untidiness(self, drawn: [Speed]) -> F64 {
 pub fn offers(drawn: [Speed]) -> List<Tuning> {
   claim every tuning in result { is_near(tuning.speeds, drawn) }
 
+  // A rhythm that's within reach is left out only if four others are offered.
+  claim every rhythm: Rhythm {
+    every unit: Speed {
+      if is_rising(rhythm.terms) and is_in_reach(rhythm.terms, unit, drawn) {
+        result.size == 4 or any tuning in result { tuning.rhythm == rhythm }
+      }
+    }
+  }
+
   var tunings = List<Tuning>()
-  for terms in rising_terms(drawn.size) {
+  candidates = rising_terms(drawn.size)
+  for at, terms in candidates {
+    invariant every rhythm: Rhythm {
+      every unit: Speed {
+        if candidates[..at].has(rhythm.terms) and is_in_reach(rhythm.terms, unit, drawn) {
+          any tuning in tunings { tuning.rhythm == rhythm }
+        }
+      }
+    }
+
     rhythm = Rhythm.of(terms) else continue
     if tune(drawn, rhythm) is some(tuning) { tunings.push(tuning) }
   }
@@ -114,16 +182,75 @@ pub fn offers(drawn: [Speed]) -> List<Tuning> {
   tunings
 }
 
+// Two pendulums always have a rhythm, unless one is over 16 times as fast as the other, or takes
+// over 20 seconds to swing.
+pub proof fn two_speeds_have_a_rhythm(slow: Speed, fast: Speed) {
+  require 50 <= slow <= fast <= 16 * slow, fast <= 100_000
+  claim if offers([slow, fast]) returns tunings { tunings.size >= 1 }
+
+  spec (first, second) = ratio_near(slow, fast)
+  spec unit = max((90 * slow).ceil_div(100 * first), (90 * fast).ceil_div(100 * second))
+  prove suits(unit * first, slow) and suits(unit * second, fast) by { cases second }
+  rhythm = Rhythm { terms: [first, second] }
+  prove is_rising(rhythm.terms) and is_in_reach(rhythm.terms, unit, [slow, fast])
+}
+
+// One of the rhythms that are within reach of two speeds.
+spec fn ratio_near(slow: Speed, fast: Speed) -> (Term, Term) {
+  if 10 * fast <= 12 * slow { return (1, 1) }
+  if 10 * fast <= 15 * slow { return (3, 4) }
+  if 10 * fast <= 17 * slow { return (2, 3) }
+  if 10 * fast <= 23 * slow { return (1, 2) }
+  if 10 * fast <= 27 * slow { return (2, 5) }
+  if 10 * fast <= 35 * slow { return (1, 3) }
+  if 10 * fast <= 45 * slow { return (1, 4) }
+  if 10 * fast <= 59 * slow { return (1, 5) }
+  if 10 * fast <= 84 * slow { return (1, 7) }
+  if 10 * fast <= 118 * slow { return (1, 10) }
+  (1, 14)
+}
+
+spec fn is_rising(terms: [Term]) -> Bool {
+  every i in 1..terms.size { terms[i - 1] <= terms[i] }
+}
+
 // Every list of this many terms in which none is less than the one before.
 fn rising_terms(count: Size) -> List<List<Term>> {
-  var lists: List<List<Term>> = [[]]
-  for _ in 0..count {
-    var longer = List<List<Term>>()
-    for terms in lists {
-      for term in (terms.last() else 1)..=largest_term { longer.push(terms + [term]) }
+  claim every terms in result { terms.size == count }
+  claim every terms: List<Term> {
+    if terms.size == count and is_rising(terms) { result.has(terms) }
+  }
+
+  if count == 0 { return [[]] }
+  shorter = rising_terms(count - 1)
+  var lists = List<List<Term>>()
+  for at, terms in shorter {
+    invariant every list in lists { list.size == count }
+    invariant every start in shorter[..at] {
+      every term: Term {
+        if term >= (start.last() else 1) { lists.has(start + [term]) }
+      }
     }
 
-    lists = longer
+    spec before = lists
+    for term in (terms.last() else 1)..largest_term + 1 {
+      invariant every list in lists { list.size == count }
+      invariant every list in before { lists.has(list) }
+      invariant every done: Term {
+        if (terms.last() else 1) <= done < term { lists.has(terms + [done]) }
+      }
+
+      lists.push(terms + [term])
+    }
+  }
+
+  prove every terms: List<Term> {
+    if terms.size == count and is_rising(terms) { lists.has(terms) }
+  } by {
+    spec start = terms[..count - 1]
+    prove is_rising(start)
+    prove shorter.has(start)
+    prove terms == start + [terms[count - 1]]
   }
 
   lists

@@ -40,3 +40,8 @@ test "what's shown reads back in lowest terms" (a: HandSpeed, b: HandSpeed, c: H
     expect divisor == 1
   }
 }
+
+test "a rhythm that's only just within reach is offered" {
+  // The fairest unit rounds to 316, and 315 is the only one that's within 10% of both.
+  expect offers([350, 1436]).any(tuning => tuning.speeds == [315, 1575])
+}
