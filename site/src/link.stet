@@ -53,8 +53,8 @@ pub fn decode(text: Str) -> Shared? {
 
   // A link can only choose from the rhythms that its stroke is offered.
   tuning =
-    copy plate.offers().first_where(tuning => tuning.rhythm.terms.map(term => Int(term)) == terms)
-  plate.settings = Settings { tuning, length, drift, twist }
+    copy plate.offers.first_where(tuning => tuning.rhythm.terms.map(term => Int(term)) == terms)
+  plate.set(Settings { tuning, length, drift, twist })
   Shared { plate, ink }
 }
 

@@ -2,7 +2,7 @@ import ./example { Example }
 
 fn tuned_eight() -> Shared {
   var plate = Plate(Example.eight.stroke())
-  plate.settings = Settings { tuning: plate.offers()[1], length: 300, drift: 5, twist: -180 }
+  plate.set(Settings { tuning: plate.offers[1], length: 300, drift: 5, twist: -180 })
   Shared { plate, ink: :aurora }
 }
 

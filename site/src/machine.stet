@@ -48,8 +48,20 @@ pub type Machine {
   handover: Handover,
 }
 
+// Whether there's one pendulum for each of the tuning's speeds, which swings at just that speed.
+pub spec fn Machine.keeps(self, tuning: Tuning) -> Bool {
+  @swings.size == tuning.speeds.size
+    and every i, swing in @swings { swing.hertz == F64(tuning.speeds[i]) / 1000.0 }
+}
+
 pub fn Machine.new(stroke: Stroke, fit: Fit, settings: Settings) -> Machine {
+  proved require if settings.tuning is some(tuning) { tuning.speeds.size == fit.swings.size }
   claim result.lift == stroke.end()
+  claim if settings.tuning is some(tuning) {
+    result.keeps(tuning)
+  } else {
+    identical(result.swings, fit.swings)
+  }
 
   swings = tuned(fit.swings, settings.tuning)
   free = Machine {

@@ -2,48 +2,80 @@
 import ./fit { Verdict, judge }
 import ./frame { Frame, whole_sheet }
 import ./machine { Machine, Settings }
-import ./rhythm { Tuning }
+import ./rhythm { Tuning, is_in_lowest_terms, is_near, numbers_in }
 import ./spot { Spot }
 import ./stroke { Stroke }
 
 pub type Plate {
   pub readonly stroke: Stroke,
   pub readonly verdict: Verdict,
-  pub settings: Settings,
+  pub readonly offers: List<Tuning>,
+  pub readonly settings: Settings,
 }
+  // The verdict is this stroke's, and the rhythms are that verdict's.
+  claim identical(@verdict, judge(@stroke))
+  claim @offers == offers_for(@verdict)
+  // Each rhythm has one speed for each pendulum, within 10% of the fitted one.
+  claim every tuning in @offers {
+    @verdict is :fitted(fit) and is_near(tuning.speeds, fit.speeds())
+  }
+  // The plate is tuned to one of them, or to none.
+  claim if @settings.tuning is some(tuning) { @offers.has(tuning) }
 
 pub fn Plate.new(take stroke: Stroke) -> Plate {
   // The stroke is kept whole, whatever the verdict.
   claim result.stroke == old stroke
+  claim result.settings.tuning is none
 
   verdict = judge(stroke)
 
   // A zigzag would only shrink along its own line, so it's given a half turn to fan it out.
   is_flat = verdict is :fitted(fit) and fit.is_flat()
-  Plate { stroke, verdict, settings: if is_flat { Settings { twist: 180 } } else { Settings {} } }
+  settings = if is_flat { Settings { twist: 180 } } else { Settings {} }
+  Plate { stroke, offers: offers_for(verdict), verdict, settings }
 }
 
-pub fn Plate.offers(self) -> List<Tuning> {
-  :fitted(fit) = @verdict else return []
+fn offers_for(verdict: Verdict) -> List<Tuning> {
+  :fitted(fit) = verdict else return []
   rhythm.offers(fit.speeds())
 }
 
-// A rhythm that can be chosen, with a sketch of its figure. `change` is the largest share by which
-// it changes a pendulum's speed.
-pub data Choice { tuning: Tuning?, figure: List<Spot>, change: F64 }
+// Does nothing if the settings have a tuning that this plate doesn't offer.
+pub fn Plate.set(edit self, settings: Settings) {
+  spec is_foreign = settings.tuning is some(tuning) and not (old @offers).has(tuning)
+  claim identical(self, if is_foreign { old self } else { Plate { ..old self, settings } })
+
+  if settings.tuning is some(tuning) and not @offers.has(tuning) { return }
+  @settings = settings
+}
+
+// A rhythm that can be chosen, with the text on its button and a sketch of its figure. `change` is
+// the largest share by which it changes a pendulum's speed.
+pub data Choice { tuning: Tuning?, label: Text, figure: List<Spot>, change: F64 }
 
 // The speeds as they were drawn come first, and then the tidy rhythms.
 pub fn Plate.choices(self) -> List<Choice> {
+  claim result.size == if @verdict is :fitted(_) { 1 + @offers.size } else { 0 }
+  claim if result.first() is some(first) { first.tuning is none and first.label == "As drawn" }
+  claim every i, tuning in @offers {
+    result[i + 1].tuning == tuning
+      and numbers_in(result[i + 1].label) == tuning.rhythm.terms.map(term => some(Int(term)))
+      and is_in_lowest_terms(result[i + 1].label)
+  }
+
   :fitted(fit) = @verdict else return []
   tunings: List<Tuning?> = [none]
-  (tunings + @offers().map(tuning => some(tuning))).map(tuning => Choice {
+  (tunings + @offers.map(tuning => some(tuning))).map(tuning => Choice {
     tuning,
+    label: tuning?.rhythm.text() else "As drawn",
     figure: Machine(@stroke, fit, Settings { tuning }).bare_figure(),
     change: tuning?.change_from(fit.speeds()) else 0.0,
   })
 }
 
 pub fn Plate.machine(self) -> Machine? {
+  claim if @settings.tuning is some(tuning) { result is some(machine) and machine.keeps(tuning) }
+
   :fitted(fit) = @verdict else return none
   Machine(@stroke, fit, @settings)
 }

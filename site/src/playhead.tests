@@ -1,3 +1,4 @@
+import ./machine { Settings }
 import ./hands { circle, draw }
 import ./plate { Plate }
 
@@ -5,7 +6,7 @@ test "the pendulums follow the hand, at its speed at first and at four beats a s
   // At two beats a second, 100 beats take 50 seconds.
   stroke = draw(4.0, t => circle(2000.0, 2.0 * t))
   var plate = Plate(stroke)
-  plate.settings.length = 100
+  plate.set(Settings { ..plate.settings, length: 100 })
   machine = plate.machine()
   expect Playhead.tracing(1.0).after(0.5, stroke, machine) == :tracing(1.5)
   expect Playhead.tracing(3.9).after(0.5, stroke, machine) == :swinging(0.0)

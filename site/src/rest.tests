@@ -1,6 +1,7 @@
 import vectors { vec2 }
 import ./example { Example }
 import ./hands { LoopMs, Loops, Rest, carry_on, circle, draw, draw_shakily, eight, rested, twitch }
+import ./machine { Settings }
 import ./plate { Artwork, Plate }
 import ./spot { Spot, Vector, mean }
 import ./stroke { Stroke }
@@ -19,7 +20,7 @@ fn expect_same_figure(stroke: Stroke, plain_stroke: Stroke) {
     return
   }
 
-  expect plate.offers().first()?.rhythm == plain.offers().first()?.rhythm
+  expect plate.offers.first()?.rhythm == plain.offers.first()?.rhythm
   expect fit.swings.size == plain_fit.swings.size
   for i, swing in plain_fit.swings {
     expect fit.swings[i].hertz.is_near(swing.hertz, 0.02 * swing.hertz)
@@ -57,7 +58,7 @@ test "a rest's twitches don't fling the web out of the loops" (loop_ms: LoopMs, 
   var plate = Plate(rested(plain, none, Rest { ..rest, moves: max(rest.moves, 100) }))
 
   // Drift would stretch the circles toward their corners.
-  plate.settings.drift = 0
+  plate.set(Settings { ..plate.settings, drift: 0 })
   web = web_of(plate)
   expect web.size > 0 and web.all(place => (place - hands.middle).length() < 2800.0)
 }

@@ -71,7 +71,7 @@ pub type Tuning { pub readonly rhythm: Rhythm, pub readonly speeds: List<Speed> 
     }
   }
 
-spec fn is_near(tuned: [Speed], drawn: [Speed]) -> Bool {
+pub spec fn is_near(tuned: [Speed], drawn: [Speed]) -> Bool {
   tuned.size == drawn.size
     and every i in 0..drawn.size { 90 * drawn[i] <= 100 * tuned[i] <= 110 * drawn[i] }
 }

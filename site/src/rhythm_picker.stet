@@ -21,8 +21,6 @@ pub view RhythmPicker() {
 }
 
 view ChoiceButton(choice: Choice) {
-  live label = choice.tuning?.rhythm.text() else "As drawn"
-
   <button
     class="plain"
     aria-pressed={choice.tuning == studio.plate.settings.tuning}
@@ -32,7 +30,7 @@ view ChoiceButton(choice: Choice) {
     <svg viewBox={Frame.around(choice.figure, least_size: 1).view_box()} aria-hidden="true">
       <path d={path.straight(choice.figure)}/>
     </svg>
-    <span>{@label}</span>
+    <span>{choice.label}</span>
   </button>
 }
 

@@ -3,7 +3,7 @@ import extra/undo
 import ./example { Example }
 import ./ink { Ink }
 import ./link { Shared }
-import ./machine { Drift, Length, Twist }
+import ./machine { Drift, Length, Settings, Twist }
 import ./path
 import ./plate { Artwork, Plate }
 import ./playback
@@ -43,13 +43,13 @@ pub fn show_shared(shared: Shared) {
   playback.play_from(:tracing(0.0))
 }
 
-pub fn tune(tuning: Tuning?) { @plate.settings.tuning = tuning }
+pub fn tune(tuning: Tuning?) { @plate.set(Settings { ..@plate.settings, tuning }) }
 
-pub fn set_length(length: Length) { @plate.settings.length = length }
+pub fn set_length(length: Length) { @plate.set(Settings { ..@plate.settings, length }) }
 
-pub fn set_drift(drift: Drift) { @plate.settings.drift = drift }
+pub fn set_drift(drift: Drift) { @plate.set(Settings { ..@plate.settings, drift }) }
 
-pub fn set_twist(twist: Twist) { @plate.settings.twist = twist }
+pub fn set_twist(twist: Twist) { @plate.set(Settings { ..@plate.settings, twist }) }
 
 pub fn use_ink(chosen: Ink) { @ink = chosen }
 
