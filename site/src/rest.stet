@@ -4,8 +4,8 @@
 // patch of that size, and a slow one takes a while over it. So only the time that it lingers there
 // is left out, and a stroke with no rest is read whole.
 import vectors { Vec4, vec4 }
-import ./spot { Spot }
-import ./stroke { Stroke }
+import ./spot { Coordinate, Spot }
+import ./stroke { Sample, Stroke }
 
 // That's 1% of the sheet each way, and a little more for rounding to the grid.
 const patch_width = 203.0
@@ -24,27 +24,92 @@ data Mark { spot: Spot, ms: Int }
 // The pen's time in one patch, from `entry`, which is the index of its last mark outside.
 data Stay { entry: Int, ms: Int, speed: F64 }
 
+// The marks from `from` up to, but not including, `to`.
+data Run { from: Int, to: Int }
+
+// Whether the runs are among this many marks, in order, and don't overlap.
+spec fn are_in_order(runs: [Run], count: Int) -> Bool {
+  (every run in runs { 0 <= run.from <= run.to <= count })
+    and every i in 1..runs.size { runs[i - 1].to <= runs[i].from }
+}
+
+// Whether `kept` is what's left of `all` when some samples are left out. The others are in their
+// order and at their spots. No wait has grown, and apart from the first, only a pause has shrunk.
+spec fn is_left_of(kept: [Sample], all: [Sample]) -> Bool {
+  decreases all.size
+
+  last = kept.last() else return true
+  other = all.last() else return false
+  is_same = last.spot == other.spot
+    and last.gap_ms <= other.gap_ms
+    and (kept.size == 1 or last.gap_ms >= min(other.gap_ms, 120))
+  earlier = all[..all.size - 1]
+  is_left_of(kept, earlier) or (is_same and is_left_of(kept[..kept.size - 1], earlier))
+}
+
 pub fn without_rests(stroke: Stroke) -> Stroke {
-  runs = split_at_stops(marks_of(stroke))
-    .map(run => until_rest(until_rest(run).reversed()).reversed())
-    .filter(run => run.size > 1)
-  var joined = Stroke(runs.first()?.first()?.spot else stroke.end())
-  for run in runs {
-    for i in 1..run.size { joined.move_to(run[i].spot, run[i].ms - run[i - 1].ms) }
+  claim is_left_of(result.samples, stroke.samples)
+
+  samples = stroke.samples
+  runs = moving_runs(marks_of(stroke))
+  first = runs.first() else return Stroke(stroke.end())
+  var joined = Stroke(samples[first.from].spot)
+  spec var read_to = first.from + 1
+  for at, run in runs {
+    invariant read_to == if at == 0 { first.from + 1 } else { runs[at - 1].to }
+    invariant is_left_of(joined.samples, samples[..read_to])
+
+    proof stays_left_of(joined.samples, samples, read_to, run.from + 1)
+    for i in run.from + 1..run.to {
+      invariant is_left_of(joined.samples, samples[..i])
+
+      joined.move_to(samples[i].spot, samples[i].gap_ms)
+    }
+
+    spec read_to = run.to
   }
 
+  proof stays_left_of(joined.samples, samples, read_to, samples.size)
   joined
+}
+
+proof fn stays_left_of(kept: [Sample], all: [Sample], fewer: Int, more: Int) {
+  require 0 <= fewer <= more <= all.size, is_left_of(kept, all[..fewer])
+  claim is_left_of(kept, all[..more])
+  decreases more
+
+  if fewer < more { stays_left_of(kept, all, fewer, more - 1) }
+}
+
+// What's between the stops, without the rest at either end of each.
+fn moving_runs(marks: [Mark]) -> List<Run> {
+  claim are_in_order(result, marks.size) and every run in result { run.to - run.from >= 2 }
+
+  var moving = List<Run>()
+  runs = split_at_stops(marks)
+  for at, run in runs {
+    invariant are_in_order(moving, if at == 0 { 0 } else { runs[at - 1].to })
+    invariant every kept in moving { kept.to - kept.from >= 2 }
+
+    to = run.from + count_until_rest(marks[run.from..run.to])
+    from = to - count_until_rest(marks[run.from..to].reversed())
+    if to - from > 1 { moving.push(Run { from, to }) }
+  }
+
+  moving
 }
 
 // Whether the pen had come to rest when it was lifted, and hadn't only slowed down.
 pub fn ends_at_rest(stroke: Stroke) -> Bool {
   marks = marks_of(stroke)
-  arrival = copy until_rest(marks).last() else return true
+  arrival = marks[..count_until_rest(marks)].last() else return true
   lift = marks[marks.size - 1]
   arrival.spot.distance_to(lift.spot) < fastest_creep * F64(arrival.ms_to(lift))
 }
 
 fn marks_of(stroke: Stroke) -> List<Mark> {
+  claim result.size == stroke.samples.size
+
   var marks = List<Mark>(), ms = 0
   for sample in stroke.samples {
     ms += sample.gap_ms
@@ -56,33 +121,46 @@ fn marks_of(stroke: Stroke) -> List<Mark> {
 
 // Cuts the marks halfway through each long stop, so that every rest is at the end of a run. The pen
 // may have moved into place before it rested, or slipped afterward as it was lifted.
-fn split_at_stops(marks: [Mark]) -> List<List<Mark>> {
+fn split_at_stops(marks: [Mark]) -> List<Run> {
+  claim are_in_order(result, marks.size)
+
   stays = stays_in(marks)
-  var runs = List<List<Mark>>(), from = 0
+  var runs = List<Run>(), from = 0
   for i, stay in stays {
     is_stop = stays[max(i - 1, 0)..min(i + 2, stays.size)].any(
       beside => stay.ms >= max(least_stop_ratio * beside.ms, least_stop_ms)
     )
     if not is_stop { continue }
-    cut = marks.partition_point(mark => mark.ms <= marks[stay.entry].ms + stay.ms / 2)
-    runs.push(marks[from..cut])
+    cut = from
+      + marks[from..].partition_point(mark => mark.ms <= marks[stay.entry].ms + stay.ms / 2)
+    runs.push(Run { from, to: cut })
     from = cut
   }
 
-  runs.push(marks[from..])
+  runs.push(Run { from, to: marks.size })
   runs
 }
 
-// Leaves off the time that the pen lingered in its last patch. The marks may run backward in time.
-fn until_rest(marks: [Mark]) -> List<Mark> {
+// Whether the marks are all within about 2% of the sheet of the last, both across and down.
+spec fn are_in_one_place(marks: [Mark]) -> Bool {
+  last = marks.last() else return true
+  every mark in marks {
+    (mark.spot.x - last.spot.x).abs() <= 203 and (mark.spot.y - last.spot.y).abs() <= 203
+  }
+}
+
+// How many marks come before the pen lingered in its last patch. They may run backward in time.
+fn count_until_rest(marks: [Mark]) -> Int {
+  claim 0 <= result <= marks.size and are_in_one_place(marks[result..])
+
   stays = stays_in(marks)
-  last = stays.last() else return []
+  last = stays.last() else return 0
   approach = stays[max(stays.size - 3, 0)..stays.size - 1].max_by(stay => stay.speed)
-    else return marks[..=last.entry]
+    else return last.entry + 1
 
   // A tiny loop can turn right round inside one patch, and make no headway without lingering.
   is_tiny = last_outside(marks, 2.0 * patch_width) is none
-  if is_tiny and 2 * last.ms < 3 * approach.ms { return marks }
+  if is_tiny and 2 * last.ms < 3 * approach.ms { return marks.size }
 
   // The pen had arrived when it was farthest ahead of one that came in at a third of its speed.
   entry = marks[last.entry]
@@ -92,14 +170,23 @@ fn until_rest(marks: [Mark]) -> List<Mark> {
     if lead > best_lead { (arrival, best_lead) = (i, lead) }
   }
 
-  marks[..=arrival]
+  arrival + 1
 }
 
 // The patches that the pen entered, in order. They're laid from the end, so the last holds all of a
 // rest that's there.
 fn stays_in(marks: [Mark]) -> List<Stay> {
+  claim every stay in result { 0 <= stay.entry < marks.size }
+  claim are_in_one_place(marks[(result.last()?.entry else -1) + 1..])
+
   var stays = List<Stay>(), end = marks.size
   while last_outside(marks[..end], patch_width) is some(entry) {
+    invariant if stays.first() is some(first) {
+      0 <= first.entry < marks.size and are_in_one_place(marks[first.entry + 1..])
+    } else {
+      end == marks.size
+    }
+
     (from, to) = (marks[entry], marks[end - 1])
     ms = from.ms_to(to)
     stays.push(Stay {
@@ -118,11 +205,19 @@ fn Mark.ms_to(self, other: Mark) -> Int { (other.ms - @ms).abs() }
 
 // The index of the last mark that won't fit with those after it in a patch of this width.
 fn last_outside(marks: [Mark], width: F64) -> Int? {
-  var low = bearings((try marks.last()).spot), high = low
+  claim if result is some(index) { 0 <= index < marks.size }
+  claim if width == patch_width { are_in_one_place(marks[(result else -1) + 1..]) }
+
+  last = (try marks.last()).spot
+  var low = bearings(last), high = low
   for i, mark in reverse marks {
+    invariant is_bounded(low) and is_bounded(high) and is_between(last, low, high)
+    invariant if width == patch_width { are_in_one_place(marks[i..]) }
+
     low = low.min(bearings(mark.spot))
     high = high.max(bearings(mark.spot))
     if (high - low).max_abs_component() > width { return i }
+    proof are_close(mark.spot, last, low, high)
   }
 
   none
@@ -131,6 +226,38 @@ fn last_outside(marks: [Mark], width: F64) -> Int? {
 // How far a spot is across, down and along each diagonal. A patch is measured in all four ways,
 // which makes it nearly round.
 fn bearings(spot: Spot) -> Vec4<F64> {
+  claim is_bounded(result) and is_between(spot, result, result)
+
   (x, y) = (F64(spot.x), F64(spot.y))
   vec4(x, y, (x + y) / F64(2.0).sqrt(), (x - y) / F64(2.0).sqrt())
+}
+
+spec fn is_bounded(v: Vec4<F64>) -> Bool {
+  -2e6 <= v.x <= 2e6 and -2e6 <= v.y <= 2e6 and -2e6 <= v.z <= 2e6 and -2e6 <= v.w <= 2e6
+}
+
+spec fn is_between(spot: Spot, low: Vec4<F64>, high: Vec4<F64>) -> Bool {
+  low.x <= F64(spot.x) <= high.x and low.y <= F64(spot.y) <= high.y
+}
+
+proof fn are_close(a: Spot, b: Spot, low: Vec4<F64>, high: Vec4<F64>) {
+  require is_bounded(low), is_bounded(high), is_between(a, low, high), is_between(b, low, high)
+  claim (high - low).max_abs_component() > patch_width
+    or (a.x - b.x).abs() <= 203 and (a.y - b.y).abs() <= 203
+
+  spread = high - low
+  prove spread.x.abs() <= 5e6
+    and spread.y.abs() <= 5e6
+    and spread.z.abs() <= 5e6
+    and spread.w.abs() <= 5e6
+  if spread.max_abs_component() > patch_width { return }
+  prove high.x - low.x <= 203.0
+  prove high.y - low.y <= 203.0
+  within(a.x, b.x, low.x, high.x)
+  within(a.y, b.y, low.y, high.y)
+}
+
+proof fn within(a: Coordinate, b: Coordinate, low: F64, high: F64) {
+  require -2e6 <= low <= F64(a) <= high <= 2e6, low <= F64(b) <= high, high - low <= 203.0
+  claim (a - b).abs() <= 203
 }

@@ -102,3 +102,29 @@ test "a pen that never gets more than 1% from one place has only rested" {
   expect without_rests(draw(3.0, t => circle(105.0, 2.0 * t))).seconds() > 2.9
   expect without_rests(draw(3.0, t => vec2(80.0, 80.0) * circle(1.0, 2.0 * t).y)).seconds() > 2.9
 }
+
+test "rests before, among and after any loops take nothing that's far from them" (
+  loops: Loops,
+  loop_ms: LoopMs,
+  before: Rest?,
+  among: Rest?,
+  after: Rest?,
+) {
+  seconds = F64(loop_ms) / 1000.0
+  first = draw(1.3 * seconds, t => loops.at(t / seconds))
+  second = draw(loops.count() * seconds, t => loops.at(1.3 + t / seconds))
+  var stroke = rested(first, before, among)
+  carry_on(edit stroke, rested(second, none, after))
+
+  // A rest strays up to 200 from where it began, and its patch may reach as far again.
+  places = [first.spots()[0], first.end(), second.end()]
+
+  // In mid-stroke, the one move that gets away from a rest may be left out with it.
+  getaway = second.spots().first_where(spot => spot.distance_to(first.end()) > 450.0)
+  [kept, drawn] = [without_rests(stroke), stroke].map(it => {
+    it.spots()
+      .filter(spot => spot != getaway and places.all(place => spot.distance_to(place) > 450.0))
+  }) else panic("there aren't two strokes")
+
+  expect kept == drawn
+}
