@@ -1,4 +1,7 @@
 import ./example { Example }
+import ./hands { LoopMs, Loops, Pixel, Rest, circle, draw_loops, middle, rested }
+import ./spot { Vector }
+import ./stroke { Sample }
 
 fn tuned_eight() -> Shared {
   var plate = Plate(Example.eight.stroke())
@@ -18,6 +21,34 @@ test "any stroke comes back as it was" (start: Spot, moves: List<(Spot, u8)>, in
   expect decode(encode(shared)) == shared
 }
 
+type Step = Int where -80 <= it <= 80
+type Wait = Int where -10 <= it <= 1500
+
+// How long a gap may be depends on the step's length, and on the gaps before it.
+test "so does one of small steps and long waits" (moves: List<(Step, Step, Wait)>) {
+  var stroke = Stroke(Spot { x: 0, y: 0 })
+  for (x, y, wait) in moves {
+    stroke.move_to(Spot { x: stroke.end().x + x, y: stroke.end().y + y }, wait)
+  }
+
+  shared = Shared { plate: Plate(stroke), ink: :ivory }
+  expect decode(encode(shared)) == shared
+}
+
+test "so do slow loops and their rests, with each of their rhythms" (
+  loops: Loops,
+  loop_ms: LoopMs,
+  pixel: Pixel,
+  rests: (Rest?, Rest?),
+  choice: u8,
+) {
+  set_time_limit(2m)
+  var plate = Plate(rested(draw_loops(loops, F64(loop_ms) / 1000.0, pixel), rests.0, rests.1))
+  plate.set(Settings { tuning: plate.offers.get(Int(choice % 5)) })
+  shared = Shared { plate, ink: :aurora }
+  expect decode(encode(shared)) == shared
+}
+
 test "a link that was cut short is refused" {
   text = encode(tuned_eight())
   for size in 0..text.size by 7 { expect decode(text[..size]) is none }
@@ -30,6 +61,64 @@ test "links that have been sent stay readable" {
     and shared.plate.settings == Settings { length: 130, drift: 80, twist: 20 }
   expect shared.plate.stroke.spots() == [Spot { x: 3, y: 4 }, Spot { x: 2, y: 4 }]
   expect shared.plate.stroke.seconds() == 0.016
+}
+
+// These were written by earlier versions of the page, so never write them again. The first two are
+// from before any gap was over 120 ms.
+const two_pendulums: Str = embed "sent_links/two_pendulums.txt"
+const three_pendulums: Str = embed "sent_links/three_pendulums.txt"
+const slow_circles: Str = embed "sent_links/slow_circles.txt"
+
+// Doesn't use a Stroke, which would cut these gaps short just as it would the link's.
+fn samples_along(gaps: [Int], path: fn(F64) -> Vector) -> List<Sample> {
+  var samples = List<Sample>(), ms = 0
+  for gap_ms in [0] + gaps {
+    ms += gap_ms
+    samples.push(Sample { spot: Spot.nearest(middle + path(F64(ms) / 1000.0)), gap_ms })
+  }
+
+  samples
+}
+
+fn expect_sent(link: Str, samples: [Sample], ink: Ink, rhythm: Str, speeds: [Int]) {
+  shared = decode(link) else panic("it was refused")
+  Settings { tuning, length, drift, twist } = shared.plate.settings
+  expect shared.plate.stroke.samples == samples
+  expect (shared.ink, length, drift, twist) == (ink, 205, 35, -65)
+  expect tuning?.rhythm.text() == rhythm
+  expect (tuning?.speeds else []).map(speed => Int(speed)) == speeds
+}
+
+test "a link that was sent keeps its rhythm, though that isn't the first on offer" {
+  samples = samples_along(List.filled(75, 50), t => circle(2000.0, t) + circle(1200.0, -2.2 * t))
+  expect_sent(two_pendulums, samples, :ivory, "3 : 7", [969, 2261])
+}
+
+test "so does one of three pendulums" {
+  samples = samples_along(List.filled(80, 50), t => {
+    circle(2000.0, t) + circle(900.0, -2.0 * t) + circle(600.0, 3.0 * t)
+  })
+
+  expect_sent(three_pendulums, samples, :aurora, "1 : 2 : 3", [997, 1994, 2991])
+}
+
+test "a link that was sent keeps a slow hand's gaps, each as long as it could be" {
+  gaps = List.filled_by(80, i => [120, 600, 1000, 200, 16, 16, 1000, 300, 256, 700][i % 10])
+  samples = samples_along(gaps, t => circle(3500.0, t / 9.0))
+  expect_sent(slow_circles, samples, :midnight, "1 : 1", [111, 111])
+
+  // These steps are of 49, which is just too short for a brisk hand.
+  creeping = decode("AgCEAqABKAAMAAAAYgBQYgCQA2IAIGIAIGIA0A8") else panic("it was refused")
+  expect creeping.plate.stroke.samples.map(it => Int(it.gap_ms)) == [0, 40, 200, 16, 16, 1000]
+}
+
+test "a link whose rhythm isn't offered opens as it was drawn" {
+  // The terms are 3 and 7, and this makes them 1 and 7.
+  var bytes = codec.from_base64(two_pendulums) else []
+  expect bytes[7..10] == [4, 6, 14]
+  bytes[8] = 2
+  expect decode(codec.base64_url(bytes))?.plate.settings
+    == Settings { tuning: none, length: 205, drift: 35, twist: -65 }
 }
 
 test "a damaged link is refused, or gives a plate that can be drawn" (at: u16, byte: u8) {
