@@ -7,102 +7,140 @@
 import codec
 import ./ink { Ink }
 import ./machine { Drift, Length, Settings, Twist }
+import ./packing { is_packable, pack, unpack }
 import ./plate { Plate }
+import ./rhythm { Tuning }
 import ./spot { Coordinate, Spot }
-import ./stroke { Stroke }
+import ./stroke { Sample, Stroke }
 
 const version = 1
 
 pub data Shared { plate: Plate, ink: Ink }
 
-pub fn encode(shared: Shared) -> Text {
-  Settings { tuning, length, drift, twist } = shared.plate.settings
-  terms = tuning?.rhythm.terms else []
-  samples = shared.plate.stroke.samples
-  var bytes = List<u8>()
-  for number in [version, Int(shared.ink), length, drift, twist, terms.size] {
-    put(edit bytes, number)
+pub fn encode(shared: Shared) -> Text { codec.base64_url(pack(numbers_for(shared))) }
+
+// Gives none for text that isn't a whole link.
+pub fn decode(text: Str) -> Shared? { read_shared(unpack(try codec.from_base64(text))) }
+
+// A link brings back the very plate that it was copied from, and its ink.
+pub proof fn comes_back(shared: Shared) {
+  require shared.plate.stroke.samples.size <= 100_000_000
+  claim if encode(shared) returns text and decode(text) returns opened {
+    identical(opened, some(shared))
   }
 
-  for term in terms { put(edit bytes, term) }
-  put(edit bytes, samples.size)
+  if numbers_for(shared) returns numbers { packing.numbers_come_back(numbers) }
+}
 
+fn numbers_for(shared: Shared) -> List<Int> {
+  claim spells(result, shared)
+  claim if shared.plate.stroke.samples.size <= 100_000_000 {
+    every number in result { is_packable(number) }
+  }
+
+  Settings { tuning, length, drift, twist } = shared.plate.settings
+  terms = terms_of(tuning)
+  var numbers: List<Int> = [version, Int(shared.ink), length, drift, twist, terms.size]
+  numbers.extend(terms)
+  numbers.extend(numbers_for_stroke(shared.plate.stroke))
+  numbers
+}
+
+fn terms_of(tuning: read Tuning?) -> List<Int> {
+  (tuning?.rhythm.terms else []).map(term => Int(term))
+}
+
+fn numbers_for_stroke(stroke: Stroke) -> List<Int> {
+  claim spells_samples(result, stroke.samples)
+  claim result[0] == stroke.samples.size and every number in result[1..] { is_packable(number) }
+
+  var numbers: List<Int> = [stroke.samples.size]
   var last = Spot { x: 0, y: 0 }
-  for sample in samples {
-    put(edit bytes, sample.spot.x - last.x)
-    put(edit bytes, sample.spot.y - last.y)
-    put(edit bytes, sample.gap_ms)
+  for at, sample in stroke.samples {
+    invariant numbers.size == 1 + 3 * at and numbers[0] == stroke.samples.size
+    invariant last == spot_before(stroke.samples, at)
+    invariant every i in 0..at { spells_sample(numbers, stroke.samples, i) }
+    invariant every number in numbers[1..] { is_packable(number) }
+
+    numbers.push(sample.spot.x - last.x)
+    numbers.push(sample.spot.y - last.y)
+    numbers.push(sample.gap_ms)
     last = sample.spot
   }
 
-  codec.base64_url(bytes)
+  numbers
 }
 
-// Gives none for text that isn't a whole link.
-pub fn decode(text: Str) -> Shared? {
-  var reader = Reader { bytes: try codec.from_base64(text) }
-  if reader.next() != version { return none }
-  ink = try Ink.all.get(try reader.next())
-  length = try Length.of(try reader.next())
-  drift = try Drift.of(try reader.next())
-  twist = try Twist.of(try reader.next())
-  var terms = List<Int>()
-  for _ in 0..try reader.next() { terms.push(try reader.next()) }
+fn read_shared(numbers: [Int]) -> Shared? {
+  claim every shared: Shared {
+    if spells(numbers, shared) { identical(result, some(shared)) }
+  }
 
-  var plate = Plate(try reader.stroke())
+  if numbers.size < 6 or numbers[0] != version { return none }
+  ink = try Ink.all.get(numbers[1])
+  length = try Length.of(numbers[2])
+  drift = try Drift.of(numbers[3])
+  twist = try Twist.of(numbers[4])
+  if not (0 <= numbers[5] <= numbers.size - 6) { return none }
+  terms = numbers[6..6 + numbers[5]]
+  var plate = Plate(try read_stroke(numbers[6 + terms.size..]))
 
   // A link can only choose from the rhythms that its stroke is offered.
-  tuning =
-    copy plate.offers.first_where(tuning => tuning.rhythm.terms.map(term => Int(term)) == terms)
+  tuning = copy plate.offers.first_where(tuning => terms_of(tuning) == terms)
   plate.set(Settings { tuning, length, drift, twist })
   Shared { plate, ink }
 }
 
-// A number's sign goes in its lowest bit, and then it's written seven bits to a byte, from the low
-// end. Every byte but the last has its top bit set.
-fn put(edit bytes: List<u8>, number: Int) {
-  var rest = if number < 0 { -2 * number - 1 } else { 2 * number }
-  while rest >= 128 {
-    bytes.push(u8(rest % 128 + 128))
-    rest /= 128
+fn read_stroke(numbers: [Int]) -> Stroke? {
+  claim every sent: Stroke {
+    if spells_samples(numbers, sent.samples) { result == sent }
   }
 
-  bytes.push(u8(rest))
-}
-
-data Reader { bytes: List<u8>, at: Int = 0 }
-
-// Four bytes are enough for any number that a plate has.
-fn Reader.next(edit self) -> Int? {
-  var folded = 0
-  for place in 0..4 {
-    byte = try @bytes.get(@at)
-    @at += 1
-    folded += Int(byte % 128) << (7 * place)
-    if byte < 128 {
-      return if folded % 2 == 0 { folded / 2 } else { -(folded + 1) / 2 }
-    }
-  }
-
-  none
-}
-
-fn Reader.stroke(edit self) -> Stroke? {
-  count = try @next()
-  var stroke = Stroke(try @spot_after(Spot { x: 0, y: 0 }))
+  count = try numbers.first()
+  if not (1 <= count <= (numbers.size - 1) / 3) { return none }
 
   // The first sample's gap is always zero.
-  _ = try @next()
-  for _ in 1..count {
-    spot = try @spot_after(stroke.end())
-    stroke.move_to(spot, try @next())
+  var stroke = Stroke(try spot_after(Spot { x: 0, y: 0 }, numbers[1], numbers[2]))
+  for i in 1..count {
+    invariant every sent: Stroke {
+      if spells_samples(numbers, sent.samples) { stroke.samples == sent.samples[..i] }
+    }
+
+    at = 1 + 3 * i
+    stroke.move_to(try spot_after(stroke.end(), numbers[at], numbers[at + 1]), numbers[at + 2])
   }
 
   stroke
 }
 
-fn Reader.spot_after(edit self, last: Spot) -> Spot? {
-  x = try Coordinate.of(last.x + try @next())
-  y = try Coordinate.of(last.y + try @next())
-  Spot { x, y }
+fn spot_after(last: Spot, right: Int, down: Int) -> Spot? {
+  Spot { x: try Coordinate.of(last.x + right), y: try Coordinate.of(last.y + down) }
+}
+
+// Whether these are the numbers in the link to a plate.
+spec fn spells(numbers: [Int], shared: Shared) -> Bool {
+  Settings { tuning, length, drift, twist } = shared.plate.settings
+  terms = (tuning?.rhythm.terms else []).map(term => Int(term))
+  numbers.size >= 6 + terms.size
+    and numbers[..6] == [1, Int(shared.ink), length, drift, twist, terms.size]
+    and numbers[6..6 + terms.size] == terms
+    and spells_samples(numbers[6 + terms.size..], shared.plate.stroke.samples)
+}
+
+spec fn spells_samples(numbers: [Int], samples: [Sample]) -> Bool {
+  numbers.size == 1 + 3 * samples.size
+    and numbers[0] == samples.size
+    and every i in 0..samples.size { spells_sample(numbers, samples, i) }
+}
+
+spec fn spells_sample(numbers: [Int], samples: [Sample], i: Int) -> Bool {
+  0 <= i < samples.size
+    and 3 * i + 3 < numbers.size
+    and numbers[3 * i + 1] == samples[i].spot.x - spot_before(samples, i).x
+    and numbers[3 * i + 2] == samples[i].spot.y - spot_before(samples, i).y
+    and numbers[3 * i + 3] == samples[i].gap_ms
+}
+
+spec fn spot_before(samples: [Sample], i: Int) -> Spot {
+  samples.get(i - 1)?.spot else Spot { x: 0, y: 0 }
 }

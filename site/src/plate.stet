@@ -19,6 +19,7 @@ pub type Plate {
   claim every tuning in @offers {
     @verdict is :fitted(fit) and is_near(tuning.speeds, fit.speeds())
   }
+  claim rhythm.has_one_tuning_each(@offers)
   // The plate is tuned to one of them, or to none.
   claim if @settings.tuning is some(tuning) { @offers.has(tuning) }
 

@@ -149,9 +149,18 @@ fn Tuning.untidiness(self, drawn: [Speed]) -> F64 {
   F64(@rhythm.terms.max() else 1) * 0.015 + @change_from(drawn)
 }
 
+// Whether a rhythm is enough to tell which of these tunings is meant.
+pub spec fn has_one_tuning_each(tunings: [Tuning]) -> Bool {
+  every a in tunings {
+    every b in tunings { a.rhythm != b.rhythm or a == b }
+  }
+}
+
 // The best few rhythms near these speeds, which run from the slowest to the fastest.
 pub fn offers(drawn: [Speed]) -> List<Tuning> {
   claim every tuning in result { is_near(tuning.speeds, drawn) }
+
+  claim has_one_tuning_each(result)
 
   // A rhythm that's within reach is left out only if four others are offered.
   claim every rhythm: Rhythm {
@@ -165,6 +174,10 @@ pub fn offers(drawn: [Speed]) -> List<Tuning> {
   var tunings = List<Tuning>()
   candidates = rising_terms(drawn.size)
   for at, terms in candidates {
+    invariant every tuning in tunings {
+      is_near(tuning.speeds, drawn) and tune(drawn, tuning.rhythm) == tuning
+    }
+
     invariant every rhythm: Rhythm {
       every unit: Speed {
         if candidates[..at].has(rhythm.terms) and is_in_reach(rhythm.terms, unit, drawn) {

@@ -16,7 +16,16 @@ pub type Gap = Int where 0 <= it <= longest_gap_ms
 pub data Sample { spot: Spot, gap_ms: Gap }
 
 pub type Stroke { pub readonly samples: List<Sample> }
-  claim @samples.size >= 1
+  claim @samples.size >= 1 and @samples[0].gap_ms == 0
+  // So drawing the same samples again gives the same stroke, which is how a link is opened.
+  claim every i in 1..@samples.size { may_follow(@samples[..i], @samples[i]) }
+
+// Whether the pen has moved, after a wait that needn't be cut short.
+pub spec fn may_follow(earlier: [Sample], next: Sample) -> Bool {
+  earlier.last() is some(last)
+    and next.spot != last.spot
+    and next.gap_ms <= longest_wait(earlier, next.spot)
+}
 
 pub fn Stroke.new(start: Spot) -> Stroke { Stroke { samples: [Sample { spot: start, gap_ms: 0 }] } }
 
@@ -57,13 +66,21 @@ pub fn Stroke.move_to(edit self, spot: Spot, after_ms: Int) {
     @samples == old @samples + [Sample { spot, gap_ms: after_ms }]
   }
 
+  claim if Gap.of(after_ms) is some(gap_ms) and may_follow(old @samples, Sample { spot, gap_ms }) {
+    @samples == old @samples + [Sample { spot, gap_ms }]
+  }
+
   if spot == @end() { return }
-  @samples.push(Sample { spot, gap_ms: after_ms.clamp(0, @longest_wait_for(spot)) })
+  @samples.push(Sample { spot, gap_ms: after_ms.clamp(0, longest_wait(@samples, spot)) })
 }
 
 // As a slow hand turns back, one pixel can take five times as long as the one before.
-fn Stroke.longest_wait_for(self, spot: Spot) -> Gap {
-  lately = @samples[max(@samples.size - 3, 0)..].map(sample => Int(sample.gap_ms)).max() else 0
-  if lately <= brisk_gap_ms and @end().distance_to(spot) >= brisk_step { return pause_ms }
+fn longest_wait(earlier: [Sample], spot: Spot) -> Gap {
+  require earlier.size >= 1
+  claim result >= 120
+
+  lately = earlier[max(earlier.size - 3, 0)..].map(sample => Int(sample.gap_ms)).max() else 0
+  step = earlier[earlier.size - 1].spot.distance_to(spot)
+  if lately <= brisk_gap_ms and step >= brisk_step { return pause_ms }
   (5 * lately).clamp(pause_ms, longest_gap_ms)
 }
