@@ -113,6 +113,41 @@ test "a second finger is ignored, and an interrupted touch keeps its stroke" {
   expect ((hand_line(tab).last()?.x else 0) - 6000).abs() < 20
 }
 
+test "a stroke ends where it was when the window lost the focus, and the pen stays up" {
+  set_time_limit(2m)
+  tab = open_page()
+  swirl(tab, 3.24, eight)
+  drawn = hand_line(tab)
+  tab.hide()
+  tab.show()
+  expect headline(tab) == "The pendulums have the pen."
+
+  // The button was never let go, as far as the page knows.
+  point_at(tab, middle)
+  tab.pointer_up()
+  tab.click("Finish")
+  expect hand_line(tab) == drawn and strand(tab, 0)[0] == drawn.last()
+
+  // It happens each time, and a stroke that's refused is kept too.
+  swirl(tab, 0.4, t => circle(2000.0, t))
+  arc = hand_line(tab)
+  tab.hide()
+  tab.show()
+  expect headline(tab) == "Too little repetition to fit." and hand_line(tab) == arc
+}
+
+test "losing the focus with the pen up, or only pressed, leaves the plate alone" {
+  set_time_limit(2m)
+  tab = open_page()
+  opening = hand_line(tab)
+  point_at(tab, middle)
+  if each(false, true) { tab.pointer_down() }
+  tab.hide()
+  tab.show()
+  point_at(tab, middle + circle(2000.0, 0.0))
+  expect headline(tab) == "Swirl a few loops on the paper." and hand_line(tab) == opening
+}
+
 test "a stroke that runs off the paper is kept whole, and brought into view" {
   set_time_limit(2m)
   tab = open_page()
