@@ -54,3 +54,10 @@ expect Frame.around([Spot { x: 2000, y: 3000 }]).view_box() == "750 1750 2500 25
 
 expect whole_sheet.toward(Frame { left: 400, top: -800, size: 2000 }, 0.25).view_box()
   == "100 -200 8000 8000"
+
+// The claims that nothing is cut off rest on `holds`.
+test "a frame holds what's on its edges, and nothing past them" {
+  frame = Frame { left: 10, top: -20, size: 5 }
+  (x, y) = (each(9, 10, 15, 16), each(-21, -20, -15, -14))
+  expect frame.holds(Spot { x, y }) == (x is 10 | 15 and y is -20 | -15)
+}

@@ -37,6 +37,7 @@ fn strand_start(web: [Spot], strand: Int) -> Int { (web.size - 1) * strand / str
 
 pub fn strands(web: [Spot]) -> List<Text> {
   claim if web.first() is some(start) { result[0].starts_with("M{start.x},{start.y}") }
+  claim result.size == if web.is_empty() { 0 } else { strand_count }
 
   if web.is_empty() { return [] }
   List.filled_by(

@@ -12,6 +12,15 @@ pub data Line { path: Text, color: Color, width: F64, opacity: F64 }
 pub data Print { name: Text, frame: Frame, paper: Color, lines: List<Line> }
 
 pub fn Print.of(plate: Plate, ink: Ink) -> Print {
+  // The hand's line ends at the lift. The web's starts there, unless the stroke was refused.
+  spec lift = plate.stroke.end()
+  claim result.lines.size == if plate.verdict is :refused(_) { 1 } else { 1 + path.strand_count }
+  claim result.lines[0].path.ends_with(" L{lift.x},{lift.y}")
+  claim if plate.verdict is :fitted(_) { result.lines[1].path.starts_with("M{lift.x},{lift.y}") }
+
+  // The frame is the one that holds all of the ink.
+  claim if Artwork.of(plate) returns artwork { result.frame == artwork.frame }
+
   artwork = Artwork.of(plate)
   frame = artwork.frame
   var lines = List<Line>()
