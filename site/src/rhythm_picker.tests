@@ -60,3 +60,11 @@ test "speeds that no rhythm is near are left as drawn, and the page says so" {
   expect labels(tab) == ["As drawn"] and speeds(tab) == ["0.20 Hz", "5.00 Hz"]
   expect tab.is_visible("No whole-number rhythm is near these speeds.")
 }
+
+test "three pendulums each take up their own term of a rhythm" {
+  stroke = draw(6.0, t => circle(2000.0, t) + circle(900.0, -2.1 * t) + circle(600.0, 2.9 * t))
+  tab = gestures.open_plate(stroke)
+  expect speeds(tab) == ["1.00 Hz", "2.10 Hz", "2.90 Hz"]
+  tab.click("1 : 2 : 3")
+  expect chosen(tab) == ["1 : 2 : 3"] and speeds(tab) == ["1.01 Hz", "2.01 Hz", "3.02 Hz"]
+}
