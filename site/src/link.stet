@@ -57,10 +57,7 @@ fn numbers_for_stroke(stroke: Stroke) -> List<Int> {
   var numbers: List<Int> = [stroke.samples.size]
   var last = Spot { x: 0, y: 0 }
   for at, sample in stroke.samples {
-    invariant numbers.size == 1 + 3 * at and numbers[0] == stroke.samples.size
     invariant last == spot_before(stroke.samples, at)
-    invariant every i in 0..at { spells_sample(numbers, stroke.samples, i) }
-    invariant every number in numbers[1..] { is_packable(number) }
 
     numbers.push(sample.spot.x - last.x)
     numbers.push(sample.spot.y - last.y)

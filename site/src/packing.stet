@@ -3,6 +3,8 @@
 // A number's sign goes in its lowest bit, and then it's written seven bits to a byte, from the low
 // end. Every byte but the last has its top bit set.
 
+part proofs/packing
+
 // Four bytes are enough for any number that a plate has.
 pub spec fn is_packable(number: Int) -> Bool { -(1 << 27) <= number < 1 << 27 }
 
@@ -10,12 +12,7 @@ pub fn pack(numbers: [Int]) -> List<u8> {
   claim result == packed(numbers)
 
   var bytes = List<u8>()
-  for at, number in numbers {
-    invariant bytes == packed(numbers[..at])
-
-    put(edit bytes, number)
-  }
-
+  for number in numbers { put(edit bytes, number) }
   bytes
 }
 
@@ -24,6 +21,7 @@ fn put(edit bytes: List<u8>, number: Int) {
 
   var rest = if number < 0 { -2 * number - 1 } else { 2 * number }
   while rest >= 128 {
+    // What's been written and what's left make up the whole number.
     invariant rest >= 0 and bytes + bytes_of(rest) == old bytes + bytes_of(folded(number))
 
     bytes.push(u8(rest % 128 + 128))
@@ -82,25 +80,6 @@ spec fn numbers_of(bytes: [u8]) -> [Int] {
 
   (number, size) = first_number(bytes) else return []
   [number] + numbers_of(bytes[size..])
-}
-
-proof fn one_comes_back(number: Int, later: [u8]) {
-  require is_packable(number), (bytes_of(folded(number)) + later).size <= Size.max_items()
-  claim first_number(bytes_of(folded(number)) + later)
-    == some((number, bytes_of(folded(number)).size))
-}
-
-proof fn all_come_back(numbers: [Int]) {
-  require every number in numbers { is_packable(number) }
-  require packed(numbers).size <= Size.max_items()
-  claim numbers_of(packed(numbers)) == numbers
-  decreases numbers.size
-
-  if numbers.size > 0 {
-    prove packed(numbers) == bytes_of(folded(numbers[0])) + packed(numbers[1..])
-    all_come_back(numbers[1..])
-    one_comes_back(numbers[0], packed(numbers[1..]))
-  }
 }
 
 pub proof fn numbers_come_back(numbers: [Int]) {

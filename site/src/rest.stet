@@ -7,6 +7,8 @@ import vectors { Vec4, vec4 }
 import ./spot { Coordinate, Spot }
 import ./stroke { Sample, Stroke }
 
+part proofs/rest
+
 // That's 1% of the sheet each way, and a little more for rounding to the grid.
 const patch_width = 203.0
 
@@ -55,8 +57,8 @@ pub fn without_rests(stroke: Stroke) -> Stroke {
   first = runs.first() else return Stroke(stroke.end())
   var joined = Stroke(samples[first.from].spot)
   spec var read_to = first.from + 1
-  for at, run in runs {
-    invariant read_to == if at == 0 { first.from + 1 } else { runs[at - 1].to }
+  for run in runs {
+    // All that's joined so far came from the samples before this run.
     invariant is_left_of(joined.samples, samples[..read_to])
 
     proof stays_left_of(joined.samples, samples, read_to, run.from + 1)
@@ -69,16 +71,7 @@ pub fn without_rests(stroke: Stroke) -> Stroke {
     spec read_to = run.to
   }
 
-  proof stays_left_of(joined.samples, samples, read_to, samples.size)
   joined
-}
-
-proof fn stays_left_of(kept: [Sample], all: [Sample], fewer: Int, more: Int) {
-  require 0 <= fewer <= more <= all.size, is_left_of(kept, all[..fewer])
-  claim is_left_of(kept, all[..more])
-  decreases more
-
-  if fewer < more { stays_left_of(kept, all, fewer, more - 1) }
 }
 
 // What's between the stops, without the rest at either end of each.
@@ -89,7 +82,6 @@ fn moving_runs(marks: [Mark]) -> List<Run> {
   runs = split_at_stops(marks)
   for at, run in runs {
     invariant are_in_order(moving, if at == 0 { 0 } else { runs[at - 1].to })
-    invariant every kept in moving { kept.to - kept.from >= 2 }
 
     to = run.from + count_until_rest(marks[run.from..run.to])
     from = to - count_until_rest(marks[run.from..to].reversed())
@@ -212,7 +204,6 @@ fn last_outside(marks: [Mark], width: F64) -> Int? {
   var low = bearings(last), high = low
   for i, mark in reverse marks {
     invariant is_bounded(low) and is_bounded(high) and is_between(last, low, high)
-    invariant if width == patch_width { are_in_one_place(marks[i..]) }
 
     low = low.min(bearings(mark.spot))
     high = high.max(bearings(mark.spot))
@@ -230,34 +221,4 @@ fn bearings(spot: Spot) -> Vec4<F64> {
 
   (x, y) = (F64(spot.x), F64(spot.y))
   vec4(x, y, (x + y) / F64(2.0).sqrt(), (x - y) / F64(2.0).sqrt())
-}
-
-spec fn is_bounded(v: Vec4<F64>) -> Bool {
-  -2e6 <= v.x <= 2e6 and -2e6 <= v.y <= 2e6 and -2e6 <= v.z <= 2e6 and -2e6 <= v.w <= 2e6
-}
-
-spec fn is_between(spot: Spot, low: Vec4<F64>, high: Vec4<F64>) -> Bool {
-  low.x <= F64(spot.x) <= high.x and low.y <= F64(spot.y) <= high.y
-}
-
-proof fn are_close(a: Spot, b: Spot, low: Vec4<F64>, high: Vec4<F64>) {
-  require is_bounded(low), is_bounded(high), is_between(a, low, high), is_between(b, low, high)
-  claim (high - low).max_abs_component() > patch_width
-    or (a.x - b.x).abs() <= 203 and (a.y - b.y).abs() <= 203
-
-  spread = high - low
-  prove spread.x.abs() <= 5e6
-    and spread.y.abs() <= 5e6
-    and spread.z.abs() <= 5e6
-    and spread.w.abs() <= 5e6
-  if spread.max_abs_component() > patch_width { return }
-  prove high.x - low.x <= 203.0
-  prove high.y - low.y <= 203.0
-  within(a.x, b.x, low.x, high.x)
-  within(a.y, b.y, low.y, high.y)
-}
-
-proof fn within(a: Coordinate, b: Coordinate, low: F64, high: F64) {
-  require -2e6 <= low <= F64(a) <= high <= 2e6, low <= F64(b) <= high, high - low <= 203.0
-  claim (a - b).abs() <= 203
 }

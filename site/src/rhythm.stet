@@ -203,7 +203,8 @@ pub proof fn two_speeds_have_a_rhythm(slow: Speed, fast: Speed) {
 
   spec (first, second) = ratio_near(slow, fast)
   spec unit = max((90 * slow).ceil_div(100 * first), (90 * fast).ceil_div(100 * second))
-  prove suits(unit * first, slow) and suits(unit * second, fast) by { cases second }
+
+  // This rhythm is within reach, so either it's offered or four others are.
   rhythm = Rhythm { terms: [first, second] }
   prove is_rising(rhythm.terms) and is_in_reach(rhythm.terms, unit, [slow, fast])
 }
@@ -238,7 +239,6 @@ fn rising_terms(count: Size) -> List<List<Term>> {
   shorter = rising_terms(count - 1)
   var lists = List<List<Term>>()
   for at, terms in shorter {
-    invariant every list in lists { list.size == count }
     invariant every start in shorter[..at] {
       every term: Term {
         if term >= (start.last() else 1) { lists.has(start + [term]) }
@@ -261,9 +261,7 @@ fn rising_terms(count: Size) -> List<List<Term>> {
     if terms.size == count and is_rising(terms) { lists.has(terms) }
   } by {
     spec start = terms[..count - 1]
-    prove is_rising(start)
     prove shorter.has(start)
-    prove terms == start + [terms[count - 1]]
   }
 
   lists
