@@ -1,6 +1,9 @@
 // Where the pendulums take the pen over. The web's first spot is proved to be the lift, but it's
 // put there, so only the spots that follow can show a jump.
-import ./hands { Figure, LoopMs, Loops, Pixel, Rest, circle, draw_loops, draw_shakily, rested }
+import math { tau }
+import ./hands {
+  Figure, LoopMs, Loops, Pixel, Rest, circle, draw, draw_loops, draw_shakily, rested,
+}
 import ./machine { Drift, Length, Machine, Settings, Twist }
 import ./plate { Plate }
 import ./spot { Spot, Vector }
@@ -131,4 +134,21 @@ test "the web leaves a moving hand at its velocity, at any pace" (
     error = (web[0] - loops.velocity(turns, seconds) * piece_seconds).length()
     expect error < 0.15 * loops.top_speed(seconds) * piece_seconds + 2.0 * F64(pixel)
   }
+}
+
+// Steady loops would pass the test above even if the pendulums took no notice of the hand.
+test "it follows a hand that veers off its loops, at any pace" (loop_ms: LoopMs, start: u8) {
+  seconds = F64(loop_ms) / 1000.0
+  last_turn = 4.0 + F64(start) / 256.0
+  veer = circle(9000.0, last_turn + 0.5)
+
+  // The last tenth of a loop also heads for the middle, at over half of the hand's speed.
+  stroke = draw(last_turn * seconds, t => {
+    circle(2500.0, t / seconds) + veer * max(t / seconds - last_turn + 0.1, 0.0)
+  })
+
+  machine = Plate(stroke).machine() else panic("the stroke was refused")
+  web = pieces(machine.line())
+  per_loop = web[0] * F64(web.size) / machine.seconds() * seconds
+  expect (per_loop - circle(tau * 2500.0, last_turn + 0.25) - veer).length() < 3000.0
 }
