@@ -45,3 +45,15 @@ test "the keys leave the plates alone while a stroke is being drawn" {
   tab.pointer_up()
   expect tab.is_enabled("Earlier plate") and tab.is_disabled("Later plate")
 }
+
+test "a scribble can still be found after going back from it and watching an example" {
+  set_time_limit(2m)
+  tab = open_page()
+  scribble_one_loop(tab)
+  scribbled = hand_line(tab)
+  tab.click("Earlier plate")
+  tab.click("Loops")
+  expect tab.is_enabled("Later plate")
+  tab.click("Later plate")
+  expect hand_line(tab) == scribbled
+}
