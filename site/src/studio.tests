@@ -1,4 +1,4 @@
-import test_tabs { css, open_tab }
+import test_tabs { BrowserTab, css, open_tab }
 import ./gestures { hand_line, headline, open_page, scribble_one_loop, strand, swirl }
 import ./hands { circle }
 
@@ -56,4 +56,56 @@ test "a scribble can still be found after going back from it and watching an exa
   expect tab.is_enabled("Later plate")
   tab.click("Later plate")
   expect hand_line(tab) == scribbled
+}
+
+type Step = make | go_back | go_forward
+
+// Each plate is marked with a length of its own, so the slider tells which is on the table.
+fn make_plate(tab: BrowserTab, length: Text) {
+  tab.click("Loops")
+  tab.type("Length", length)
+}
+
+fn length_of_plate(number: Int) -> Text { "{40 + 5 * number}" }
+
+// Goes through the plates from the earliest to the latest.
+fn lengths_kept(tab: BrowserTab) -> List<Text> {
+  while tab.is_enabled("Earlier plate") { tab.click("Earlier plate") }
+  var lengths: List<Text> = [tab.value("Length")]
+  while tab.is_enabled("Later plate") {
+    tab.click("Later plate")
+    lengths.push(tab.value("Length"))
+  }
+
+  lengths
+}
+
+test "no plate is lost, in whatever order they're made and gone through" (steps: [Step; 7]) {
+  set_time_limit(2m)
+  tab = open_tab("/")
+  var made: List<Text> = [tab.value("Length")]
+  for number, step in steps {
+    match step {
+      :make => {
+        drawn_over = tab.value("Length")
+        make_plate(tab, length_of_plate(number))
+        made.push(length_of_plate(number))
+        tab.press("ctrl+z")
+        expect tab.value("Length") == drawn_over
+        tab.press("ctrl+shift+z")
+      }
+      :go_back => tab.press("ctrl+z")
+      :go_forward => tab.press("ctrl+shift+z")
+    }
+  }
+
+  expect lengths_kept(tab).sorted() == made.sorted()
+}
+
+test "nor however many are made after it" {
+  set_time_limit(2m)
+  tab = open_tab("/")
+  make_plate(tab, "45")
+  for _ in 0..60 { tab.click("Eights") }
+  expect lengths_kept(tab)[..2] == ["130", "45"]
 }
