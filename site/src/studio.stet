@@ -1,5 +1,5 @@
 // The plate that's on the table.
-import extra/undo
+import ./album { Album }
 import ./example { Example }
 import ./ink { Ink }
 import ./link { Shared }
@@ -11,17 +11,15 @@ import ./playhead { finished }
 import ./rhythm { Tuning }
 import ./stroke { Stroke }
 
-pub var plate = Plate(Example.pretzel.stroke())
+var album = Album(Plate(Example.pretzel.stroke()))
 pub var ink = Ink.midnight
 
 // Whether the plate is still the one that the page opened with.
 pub var is_untouched = true
 
-// Each step is a whole plate that a later one replaced.
-var history = undo.History<Plate>.new(max_steps: 50)
-
-pub live can_undo = @history.can_undo()
-pub live can_redo = @history.can_redo()
+pub live plate = @album.plate()
+pub live can_undo = @album.has_earlier()
+pub live can_redo = @album.has_later()
 pub live machine = @plate.machine()
 pub live artwork = Artwork.of(@plate)
 pub live hand_path = path.smooth(@artwork.hand)
@@ -43,26 +41,25 @@ pub fn show_shared(shared: Shared) {
   playback.play_from(:tracing(0.0))
 }
 
-pub fn tune(tuning: Tuning?) { @plate.set(Settings { ..@plate.settings, tuning }) }
+pub fn tune(tuning: Tuning?) { @album.set(Settings { ..@plate.settings, tuning }) }
 
-pub fn set_length(length: Length) { @plate.set(Settings { ..@plate.settings, length }) }
+pub fn set_length(length: Length) { @album.set(Settings { ..@plate.settings, length }) }
 
-pub fn set_drift(drift: Drift) { @plate.set(Settings { ..@plate.settings, drift }) }
+pub fn set_drift(drift: Drift) { @album.set(Settings { ..@plate.settings, drift }) }
 
-pub fn set_twist(twist: Twist) { @plate.set(Settings { ..@plate.settings, twist }) }
+pub fn set_twist(twist: Twist) { @album.set(Settings { ..@plate.settings, twist }) }
 
 pub fn use_ink(chosen: Ink) { @ink = chosen }
 
 pub fn go_back() {
-  if @history.undo(edit @plate) { playback.play_from(finished) }
+  if @album.go_back() { playback.play_from(finished) }
 }
 
 pub fn go_forward() {
-  if @history.redo(edit @plate) { playback.play_from(finished) }
+  if @album.go_forward() { playback.play_from(finished) }
 }
 
 fn lay_down(next: Plate) {
-  @history.record(@plate)
-  @plate = next
+  @album.add(next)
   @is_untouched = false
 }

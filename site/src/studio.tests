@@ -1,3 +1,4 @@
+import random
 import test_tabs { BrowserTab, css, open_tab }
 import ./gestures { hand_line, headline, open_page, scribble_one_loop, strand, swirl }
 import ./hands { circle }
@@ -66,8 +67,6 @@ fn make_plate(tab: BrowserTab, length: Text) {
   tab.type("Length", length)
 }
 
-fn length_of_plate(number: Int) -> Text { "{40 + 5 * number}" }
-
 // Goes through the plates from the earliest to the latest.
 fn lengths_kept(tab: BrowserTab) -> List<Text> {
   while tab.is_enabled("Earlier plate") { tab.click("Earlier plate") }
@@ -80,16 +79,18 @@ fn lengths_kept(tab: BrowserTab) -> List<Text> {
   lengths
 }
 
-test "no plate is lost, in whatever order they're made and gone through" (steps: [Step; 7]) {
+test "no plate is lost, in whatever order they're made and gone through" {
   set_time_limit(2m)
+  var rng = random.new(each(0..3))
   tab = open_tab("/")
   var made: List<Text> = [tab.value("Length")]
-  for number, step in steps {
-    match step {
+  for number in 0..40 {
+    match Step.all[rng.below(3)] {
       :make => {
         drawn_over = tab.value("Length")
-        make_plate(tab, length_of_plate(number))
-        made.push(length_of_plate(number))
+        length = "{40 + 5 * number}"
+        make_plate(tab, length)
+        made.push(length)
         tab.press("ctrl+z")
         expect tab.value("Length") == drawn_over
         tab.press("ctrl+shift+z")

@@ -1,0 +1,51 @@
+// Every plate that has been on the table since the page opened. None is ever thrown away.
+import ./machine { Settings }
+import ./plate { Plate }
+
+// The plate at `place` is the one that's on the table.
+pub type Album { plates: List<Plate>, place: Int }
+  claim 0 <= @place < @plates.size
+
+pub fn Album.new(take first: Plate) -> Album { Album { plates: [first], place: 0 } }
+
+pub fn Album.plate(self) -> read Plate { @plates[@place] }
+
+pub fn Album.has_earlier(self) -> Bool { @place > 0 }
+
+pub fn Album.has_later(self) -> Bool { @place < @plates.size - 1 }
+
+// A new plate goes just after the one that it covers, and any later ones move along.
+pub fn Album.add(edit self, plate: Plate) {
+  claim @place == old @place + 1
+  claim identical(@plates, (old @plates)[..@place] + [plate] + (old @plates)[@place..])
+
+  @place += 1
+  @plates.insert(@place, plate)
+}
+
+// Returns false if there's no earlier plate.
+pub fn Album.go_back(edit self) -> Bool {
+  claim identical(@plates, old @plates) and @place == max(old @place - 1, 0)
+
+  if not @has_earlier() { return false }
+  @place -= 1
+  true
+}
+
+// Returns false if there's no later plate.
+pub fn Album.go_forward(edit self) -> Bool {
+  claim identical(@plates, old @plates) and @place == min(old @place + 1, @plates.size - 1)
+
+  if not @has_later() { return false }
+  @place += 1
+  true
+}
+
+// Changes the rhythm or the sliders of the plate that's on the table.
+pub fn Album.set(edit self, settings: Settings) {
+  claim @place == old @place and @plates.size == old @plates.size
+  claim @plate().stroke == old @plate().stroke
+  claim every i, plate in @plates { i == @place or identical(plate, (old @plates)[i]) }
+
+  @plates[@place].set(settings)
+}
