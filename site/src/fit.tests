@@ -184,3 +184,8 @@ test "a small zigzag that dwells on its last pixel at each turn keeps its speed"
   loops = Loops { figure: :zigzag, width: 13, more: 50, start: 47 }
   expect beat_of(fit_of(draw_loops(loops, 2.973, 12))).is_near(1.0 / 2.973, 0.002)
 }
+
+test "a frantic zigzag isn't fitted at the wrong speed, or called too few loops" {
+  verdict = judge(draw(each(1.3, 4.5), t => vec2(circle(2000.0, 9.0 * t).x, 0.0)))
+  expect verdict is :refused(_) and verdict != :refused(:too_few_loops)
+}
