@@ -189,3 +189,37 @@ test "a frantic zigzag isn't fitted at the wrong speed, or called too few loops"
   verdict = judge(draw(each(1.3, 4.5), t => vec2(circle(2000.0, 9.0 * t).x, 0.0)))
   expect verdict is :refused(_) and verdict != :refused(:too_few_loops)
 }
+
+type QuickTenths = Int where 20 <= it <= 135
+type ManyLoops = Int where 3 <= it <= 80
+
+test "quick loops are fitted at their own speed and size, unless a swing is too fast" (
+  loops: Loops,
+  tenths: QuickTenths,
+  count: ManyLoops,
+) {
+  set_time_limit(2m)
+  swings = loops.figure.swings()
+  fastest = F64(tenths) / 10.0
+  hertz = fastest / swings[1].0
+  verdict = judge(draw(F64(count) / hertz, t => loops.at(hertz * t)))
+  :fitted(fit) = verdict else {
+    expect fastest > 7.8 and verdict != :refused(:too_few_loops)
+    return
+  }
+
+  // A pointer is heard from too seldom to show all of a quick swing's width.
+  expect fit.swings.size == 2
+  for i, (turns, share) in swings {
+    expect fit.swings[i].hertz.is_near(turns * hertz, 0.02 * turns * hertz)
+    expect fit.swings[i].size().is_near(share * loops.radius(), 0.15 * loops.radius())
+  }
+}
+
+test "a tremor that's too fast to fit doesn't spoil the loops that it rides on" {
+  (seconds, size) = (each(1.0, 4.0, 9.0), each(50.0, 200.0))
+  fit = fit_of(
+    draw(4.0 * seconds, t => circle(3000.0, t / seconds) + vec2(circle(size, 9.5 * t).x, 0.0))
+  )
+  expect fit.swings.all(swing => swing.hertz.is_near(1.0 / seconds, 0.02 / seconds))
+}
