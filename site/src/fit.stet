@@ -34,8 +34,11 @@ const least_part_repetition = 0.98
 // Retiming a stretch of more beats than this would blur them.
 const most_retimed_beats = 16.0
 
+// A track can't show a swing of 15 Hz, which takes just two of its ticks.
+const fastest_seen_hertz = 14.0
+
 // Why a stroke can't be fitted.
-pub type Shortfall = too_few_loops | too_irregular | too_slow
+pub type Shortfall = too_few_loops | too_irregular | too_slow | too_fast
 
 // The swings run from the slowest to the fastest, and their time zero is the lift, or the start of
 // a rest before it. They swing round `middle`.
@@ -56,8 +59,11 @@ pub fn Fit.is_flat(self) -> Bool {
 
 // The speed of the slowest swing that's large enough to shape the figure.
 fn Fit.loop_hertz(self) -> F64 {
-  large = @swings.filter(swing => @swings.all(other => swing.size() >= 0.4 * other.size()))
-  large.map(swing => swing.hertz).min() else 0.0
+  large_among(@swings).map(swing => swing.hertz).min() else 0.0
+}
+
+fn large_among(swings: [Swing]) -> List<Swing> {
+  swings.filter(swing => swings.all(other => swing.size() >= 0.4 * other.size()))
 }
 
 // Most strokes are settled by their last few seconds. But those can't show slow loops, and only
@@ -65,6 +71,7 @@ fn Fit.loop_hertz(self) -> F64 {
 pub fn judge(stroke: Stroke) -> Verdict {
   moving = without_rests(stroke)
   first = judge_last_seconds(moving)
+  if first is :refused(:too_fast) { return first }
   if first is :fitted(fit) and fit.loop_hertz() * long_stretch.seconds >= 2.0 { return first }
   second = judge_at_any_pace(moving)
   if second is :fitted(_) { return second }
@@ -82,8 +89,10 @@ fn judge_last_seconds(stroke: Stroke) -> Verdict {
 }
 
 fn judge_end(stroke: Stroke, stretch: Stretch) -> Verdict {
+  drawn = Track.of(stroke, stretch.seconds)
+  if is_too_fast(drawn) { return :refused(:too_fast) }
   if stroke.seconds() < shortest_seconds { return :refused(:too_few_loops) }
-  (track, finding) = best_reading(stroke, Track.of(stroke, stretch.seconds))
+  (track, finding) = best_reading(stroke, drawn)
   beat = leading_hertz(finding)
   beats = beat * track.seconds()
   if beats < fewest_beats { return :refused(:too_few_loops) }
@@ -95,6 +104,17 @@ fn judge_end(stroke: Stroke, stretch: Stretch) -> Verdict {
   }
 
   :fitted(fit_to(track, finding))
+}
+
+// Whether a swing that shapes the figure is faster than any pendulum. The search would otherwise
+// settle for a slower one that hardly fits.
+fn is_too_fast(track: Track) -> Bool {
+  swings = without_wavers(find_swings(track, top_hertz: fastest_seen_hertz).swings)
+  large_among(swings).any(swing => {
+    swing.hertz > fastest_hertz
+      and swing.size() >= least_size
+      and swing.hertz * track.seconds() >= fewest_beats
+  })
 }
 
 // Reads more and more of the stroke's end, each time retimed to a pace that suits the search, until
@@ -123,10 +143,11 @@ fn judge_retimed(track: Track, finding: Finding, stretch: Stretch) -> Verdict {
   pace = retimed_seconds / stretch.seconds
   swings = fit.swings.map(swing => Swing { ..swing, hertz: swing.hertz * pace })
   if fit.loop_hertz() * pace * longest_loop_seconds < 1.0 { return :refused(:too_slow) }
-  if swings.any(swing => swing.hertz > fastest_hertz)
-      or repetition(track, beat, rounds: 2.5) < stretch.least_repetition {
+  if repetition(track, beat, rounds: 2.5) < stretch.least_repetition {
     return :refused(:too_irregular)
   }
+
+  if swings.any(swing => swing.hertz > fastest_hertz) { return :refused(:too_fast) }
 
   :fitted(Fit { swings, middle: fit.middle })
 }

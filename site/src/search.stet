@@ -12,7 +12,7 @@ import ./track { Track, tick }
 
 const most_swings = 3
 
-// No hand shakes faster than this.
+// No pendulum swings faster than this, so that a hand's tremor isn't taken for one.
 pub const fastest_hertz = 8.0
 
 // A swing that explains less of the motion than this is only tremor.
@@ -22,8 +22,8 @@ const least_share = 0.01
 pub data Finding { swings: List<Swing>, explained: F64 }
 
 // The most vigorous swing comes first.
-pub fn find_swings(track: Track) -> Finding {
-  var search = Search { rest: track.steps(), swings: [] }
+pub fn find_swings(track: Track, top_hertz: F64 = fastest_hertz) -> Finding {
+  var search = Search { rest: track.steps(), swings: [], top_hertz }
   search.remove_drift()
   whole = energy(search.rest)
   if whole < 1.0 { return Finding { swings: [], explained: 0.0 } }
@@ -42,7 +42,7 @@ pub fn find_swings(track: Track) -> Finding {
 }
 
 // The swings that have been found in the steps, and what's left of the steps without them.
-data Search { rest: List<Vector>, swings: List<Swing> }
+data Search { rest: List<Vector>, swings: List<Swing>, top_hertz: F64 }
 
 // Two speeds that differ by much less than this can't be told apart in so short a time.
 fn Search.resolution(self) -> F64 { 1.0 / (F64(@rest.size) * tick) }
@@ -54,7 +54,7 @@ fn Search.remove_drift(edit self) {
 
 fn Search.add_swing(edit self) {
   spacing = @resolution() / 4.0
-  count = (fastest_hertz / spacing).to_int_clamped(0, 100_000)
+  count = (@top_hertz / spacing).to_int_clamped(0, 100_000)
   coarse = @best_of(List.filled_by(count, i => F64(i + 1) * spacing)) else return
   @take_out(coarse)
   for round in 0..18 {
@@ -84,7 +84,7 @@ fn Search.best_of(self, speeds: [F64]) -> Swing? {
 // A swing has to come round at least once, and to keep its distance from the others. Otherwise two
 // huge swings could all but cancel during the scribble, and fly apart after it.
 fn Search.has_room_for(self, hertz: F64) -> Bool {
-  @resolution() <= hertz <= fastest_hertz
+  @resolution() <= hertz <= @top_hertz
     and @swings.all(other => (other.hertz - hertz).abs() >= 0.75 * @resolution())
 }
 

@@ -1,4 +1,4 @@
-// What the page shows for loops that are drawn slowly.
+// What the page shows for loops that are drawn slowly, or too fast.
 import test_tabs { BrowserTab, css, wait }
 import ./gestures { expect_figure, hand_line, open_page, open_plate, point_at, spots_in }
 import ./hands { circle, draw, eight, middle, twitch }
@@ -54,4 +54,8 @@ test "two slow circles, or one and a long rest, are kept with the advice to go r
 test "circles of twenty seconds each are kept with the advice to go faster" {
   set_time_limit(2m)
   expect_refusal(circles(4.0, 20.0), "Go faster")
+}
+
+test "ten circles a second are kept with the advice to go slower" {
+  expect_refusal(circles(20.0, 0.1), "Go slower")
 }

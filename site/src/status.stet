@@ -13,6 +13,7 @@ table Stage     | title: Str                        | advice: Str {
   too_few_loops | "Too little repetition to fit."   | "Your stroke is kept. Go round at least three or four times."
   too_irregular | "Too little repetition to fit."   | "Your stroke is kept. Try the same shape again and again, to a beat."
   too_slow      | "Too slow to fit."                | "Your stroke is kept. Go faster, with ten seconds or less to a loop."
+  too_fast      | "Too fast to fit."                | "Your stroke is kept. Go slower, with fewer than eight swings a second."
 }
 
 fn current_stage() -> Stage {
@@ -23,6 +24,7 @@ fn current_stage() -> Stage {
     :refused(:too_few_loops) => :too_few_loops
     :refused(:too_irregular) => :too_irregular
     :refused(:too_slow) => :too_slow
+    :refused(:too_fast) => :too_fast
     :fitted(_) if playback.is_finished => :finished
     :fitted(_) => if playback.is_paused { :paused } else { :swinging }
   }
@@ -31,7 +33,7 @@ fn current_stage() -> Stage {
 pub view Status() {
   live stage = current_stage()
 
-  <p role="status" class.refused={@stage is :too_few_loops | :too_irregular | :too_slow}>
+  <p role="status" class.refused={@stage is :too_few_loops | :too_irregular | :too_slow | :too_fast}>
     <strong>{@stage.title}</strong>
     " "
     <span>{@stage.advice}</span>
