@@ -1,7 +1,8 @@
 // Strokes that do something else before their loops, or after them.
 import vectors { vec2 }
 import ./fit { Fit, judge }
-import ./hands { circle, draw }
+import ./hands { LoopMs, Loops, circle, draw, middle }
+import ./spot { Vector, zero }
 import ./stroke { Stroke }
 
 fn fit_of(stroke: Stroke) -> Fit {
@@ -17,5 +18,49 @@ test "circles that begin with a move out from their middle keep their speed and 
   expect fit.swings.size == 2
   for swing in fit.swings {
     expect swing.size().is_near(2000.0, 150.0) and swing.hertz.is_near(1.667, 0.033)
+  }
+}
+
+type Percent = Int where 0 <= it <= 100
+
+// A straight move of up to the figure's width, which takes up to two loops' time, and is no faster
+// than the loops.
+data Stray { heading: Percent, length: Percent, slowness: Percent }
+
+fn Stray.share(self) -> F64 { 0.25 + 0.0075 * F64(@length) }
+
+fn Stray.turns(self) -> F64 { @share() / 3.0 * (1.0 + 0.05 * F64(@slowness)) }
+
+// How far from the loops the pen is, this many loops' time away from them.
+fn Stray.offset(self, loops: Loops, turns: F64) -> Vector {
+  circle(2.0 * loops.radius() * @share(), F64(@heading) / 100.0) * max(turns, 0.0) / @turns()
+}
+
+test "no straight move into any loops or out of them changes their pendulums" (
+  loops: Loops,
+  loop_ms: LoopMs,
+  before: Stray?,
+  after: Stray?,
+) {
+  set_time_limit(2m)
+  seconds = F64(loop_ms) / 1000.0
+  (lead, count) = (before?.turns() else 0.0, loops.count() + 1.0)
+  stroke = draw((lead + count + (after?.turns() else 0.0)) * seconds, t => {
+    turns = t / seconds - lead
+    loops.at(turns.clamp(0.0, count))
+      + (before?.offset(loops, -turns) else zero)
+      + (after?.offset(loops, turns - count) else zero)
+  })
+
+  // The move may be so much of the stroke that it's refused, but the answer mustn't be wrong.
+  :fitted(fit) = judge(stroke) else {
+    expect before is not none or after is not none
+    return
+  }
+
+  expect fit.swings.size == 2 and (fit.middle - middle).length() < 200.0
+  for i, (swings, share) in loops.figure.swings() {
+    expect fit.swings[i].hertz.is_near(swings / seconds, 0.02 * swings / seconds)
+    expect fit.swings[i].size().is_near(share * loops.radius(), 150.0)
   }
 }
