@@ -5,6 +5,7 @@ import ./rest { without_rests }
 import ./rhythm { Speed }
 import ./search { Finding, fastest_hertz, find_swings }
 import ./spot { Vector, energy, mean }
+import ./stray { loops_in }
 import ./stroke { Stroke }
 import ./swing { Swing, sum_at }
 import ./tempo { even_times }
@@ -66,14 +67,49 @@ fn large_among(swings: [Swing]) -> List<Swing> {
   swings.filter(swing => swings.all(other => swing.size() >= 0.4 * other.size()))
 }
 
-// Most strokes are settled by their last few seconds. But those can't show slow loops, and only
-// give a guess at a swing that doesn't come round twice in them.
+// The speed of the most vigorous swing.
+fn Fit.beat(self) -> F64 { @swings.max_by(swing => swing.vigor())?.hertz else 0.0 }
+
+// Once a stroke is known to have loops, they're read again without any strays at their ends.
 pub fn judge(stroke: Stroke) -> Verdict {
   moving = without_rests(stroke)
-  first = judge_last_seconds(moving)
+  whole = judge_whole(moving)
+  :fitted(rough) = whole else return whole
+  span = loops_in(moving, rough.beat()) else return whole
+  :fitted(fit) = judge_whole(moving.between(span.from, span.to)) else return whole
+
+  // A shorter stroke may take a wandering middle for a slow swing, which it's too short to confirm.
+  if fit.loop_hertz() * (span.to - span.from) < 2.0 <= rough.loop_hertz() * (span.to - span.from) {
+    return whole
+  }
+
+  :fitted(fit.wound_to_lift(stroke, -span.to))
+}
+
+// The pen went on for `unread_seconds` after the part that was fitted. This winds the swings on by
+// as much of that as brings them nearest to the lift, so that the web needn't cut across its loops.
+fn Fit.wound_to_lift(self, stroke: Stroke, unread_seconds: F64) -> Fit {
+  if unread_seconds == 0.0 { return self }
+  most = min(unread_seconds, 1.0 / @beat())
+
+  // Where the pen had just been tells which way it was going.
+  just = 0.125 / @beat()
+  places = Track.at_times(stroke, [-just, 0.0]).places.map(place => place - @middle)
+  nearest = List.filled_by(65, i => most * F64(i) / 64.0).min_by(time => {
+    (sum_at(@swings, time) - places[1]).length_squared()
+      + 0.1 * (sum_at(@swings, time - just) - places[0]).length_squared()
+  })
+
+  Fit { swings: @swings.map(swing => swing.wound_on(nearest else 0.0)), middle: @middle }
+}
+
+// Most strokes are settled by their last few seconds. But those can't show slow loops, and only
+// give a guess at a swing that doesn't come round twice in them.
+fn judge_whole(stroke: Stroke) -> Verdict {
+  first = judge_last_seconds(stroke)
   if first is :refused(:too_fast) { return first }
   if first is :fitted(fit) and fit.loop_hertz() * long_stretch.seconds >= 2.0 { return first }
-  second = judge_at_any_pace(moving)
+  second = judge_at_any_pace(stroke)
   if second is :fitted(_) { return second }
   if first is :fitted(_) or second is :refused(:too_few_loops) { first } else { second }
 }

@@ -33,7 +33,10 @@ fn current_stage() -> Stage {
 pub view Status() {
   live stage = current_stage()
 
-  <p role="status" class.refused={@stage is :too_few_loops | :too_irregular | :too_slow | :too_fast}>
+  <p
+    role="status"
+    class.refused={@stage is :too_few_loops | :too_irregular | :too_slow | :too_fast}
+  >
     <strong>{@stage.title}</strong>
     " "
     <span>{@stage.advice}</span>

@@ -4,6 +4,7 @@ import ./fit { Fit, judge }
 import ./hands { LoopMs, Loops, circle, draw, middle }
 import ./spot { Vector, zero }
 import ./stroke { Stroke }
+import ./swing { sum_at }
 
 fn fit_of(stroke: Stroke) -> Fit {
   :fitted(fit) = judge(stroke) else panic("the stroke was refused")
@@ -54,13 +55,30 @@ test "no straight move into any loops or out of them changes their pendulums" (
 
   // The move may be so much of the stroke that it's refused, but the answer mustn't be wrong.
   :fitted(fit) = judge(stroke) else {
-    expect before is not none or after is not none
+    expect lead + (after?.turns() else 0.0) > 0.25
     return
   }
 
+  // A move that runs along the loops is partly read as more of them.
   expect fit.swings.size == 2 and (fit.middle - middle).length() < 200.0
   for i, (swings, share) in loops.figure.swings() {
-    expect fit.swings[i].hertz.is_near(swings / seconds, 0.02 * swings / seconds)
-    expect fit.swings[i].size().is_near(share * loops.radius(), 150.0)
+    expect fit.swings[i].hertz.is_near(swings / seconds, 0.04 * swings / seconds)
+    expect fit.swings[i].size().is_near(share * loops.radius(), 250.0)
   }
+}
+
+test "a hand that coasts to a stop keeps its circles, and the pendulums start from that stop" {
+  (seconds, coast) = (each(0.6, 4.0), each(0.2, 0.4))
+  stroke = draw(5.0 * seconds, t => {
+    circle(2000.0, t / seconds - coast * ((t / seconds - 5.0) / coast).exp())
+  })
+
+  fit = fit_of(stroke)
+  expect fit.swings.all(swing => swing.size().is_near(2000.0, 150.0))
+  expect (fit.middle + sum_at(fit.swings, 0.0) - stroke.end().vector()).length() < 200.0
+}
+
+test "a hand that goes on to other loops is fitted to those" {
+  fit = fit_of(draw(12.0, t => circle(1000.0, t) + vec2(700.0 * max(t - 7.0, 0.0), 0.0)))
+  expect fit.middle.x > middle.x + 2000.0
 }

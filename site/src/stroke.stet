@@ -46,6 +46,20 @@ pub fn Stroke.spots_until(self, seconds: F64) -> List<Spot> {
   spots
 }
 
+// The part between two times, which are in seconds from the lift, and so negative.
+pub fn Stroke.between(self, from: F64, to: F64) -> Stroke {
+  var part = Stroke(@samples[0].spot), ms = 0
+  start = -@seconds()
+  for sample in @samples {
+    ms += sample.gap_ms
+    time = start + F64(ms) / 1000.0
+    if time > to { break }
+    if time <= from { part = Stroke(sample.spot) } else { part.move_to(sample.spot, sample.gap_ms) }
+  }
+
+  part
+}
+
 // How long the hand was moving.
 pub fn Stroke.seconds(self) -> F64 { F64(@samples.sum(sample => Int(sample.gap_ms))) / 1000.0 }
 

@@ -12,6 +12,11 @@ pub fn Swing.at(self, seconds: F64) -> Vector { @at_angle(tau * @hertz * seconds
 
 pub fn Swing.at_angle(self, angle: F64) -> Vector { @start * angle.cos() + @quarter * angle.sin() }
 
+// The same swing, with its time zero this much later.
+pub fn Swing.wound_on(self, seconds: F64) -> Swing {
+  Swing { hertz: @hertz, start: @at(seconds), quarter: @at(seconds + 0.25 / @hertz) }
+}
+
 pub fn Swing.scaled(self, factor: F64) -> Swing {
   Swing { hertz: @hertz, start: @start * factor, quarter: @quarter * factor }
 }
