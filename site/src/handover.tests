@@ -1,6 +1,7 @@
 // Where the pendulums take the pen over. The web's first spot is proved to be the lift, but it's
 // put there, so only the spots that follow can show a jump.
 import math { tau }
+import vectors { vec2 }
 import ./hands {
   Figure, LoopMs, Loops, Pixel, Rest, circle, draw, draw_loops, draw_shakily, rested,
 }
@@ -151,4 +152,11 @@ test "it follows a hand that veers off its loops, at any pace" (loop_ms: LoopMs,
   web = pieces(machine.line())
   per_loop = web[0] * F64(web.size) / machine.seconds() * seconds
   expect (per_loop - circle(tau * 2500.0, last_turn + 0.25) - veer).length() < 3000.0
+}
+
+test "a zigzag that's let go just after a turn doesn't turn back" {
+  // The hand has come 1.5% of the sheet from the right end, and is at 70% of its top speed.
+  stroke = draw(4.128, t => vec2(circle(500.0, t).x, 0.0))
+  line = Plate(stroke).machine()?.line() else panic("the stroke was refused")
+  expect line[1].x < line[0].x
 }
