@@ -64,18 +64,6 @@ fn Loops.top_speed(self, seconds_each: F64) -> F64 {
   longest(List.filled_by(200, i => @velocity(F64(i) / 200.0, seconds_each)))
 }
 
-// Whether the hand has got little more than 2% of the sheet from a place where it all but stopped.
-fn Loops.has_just_turned(self, turns: F64) -> Bool {
-  slow = 0.35 * @top_speed(1.0)
-  for step in 0..1000 {
-    earlier = turns - F64(step) / 1000.0
-    if (@at(earlier) - @at(turns)).length() > 230.0 { break }
-    if @velocity(earlier, 1.0).length() < slow { return true }
-  }
-
-  false
-}
-
 test "the web never jumps, however slow the loops are and however they end" (
   loops: Loops,
   loop_ms: LoopMs,
@@ -113,7 +101,7 @@ test "slow loops and brisk ones are taken up from the far end of a creeping rest
   for machine in found { expect_smooth(machine) }
 }
 
-test "the web leaves a moving hand at its velocity, at any pace" (
+test "the web leaves a moving hand at its velocity, at any pace and any point of its loops" (
   loops: Loops,
   loop_ms: LoopMs,
   pixel: Pixel,
@@ -125,10 +113,7 @@ test "the web leaves a moving hand at its velocity, at any pace" (
   found = machines(stroke, sliders)
   expect found.size >= 2
 
-  // A pen that's still in the patch where it turned counts as resting there.
   turns = (loops.count() * seconds / 0.016).round() * 0.016 / seconds
-  if loops.has_just_turned(turns) { return }
-
   for machine in found {
     web = pieces(machine.line())
     piece_seconds = machine.seconds() / F64(web.size)
