@@ -1,7 +1,7 @@
 // Decides whether a stroke has a rhythm, and if so which pendulums would carry it on.
 import vectors { vec2 }
 import ./repetition { repetition }
-import ./rest { without_rests }
+import ./rest { seconds_left_at_end, without_rests }
 import ./rhythm { Speed }
 import ./search { Finding, fastest_hertz, find_swings }
 import ./spot { Vector, energy, mean }
@@ -70,20 +70,28 @@ fn large_among(swings: [Swing]) -> List<Swing> {
 // The speed of the most vigorous swing.
 fn Fit.beat(self) -> F64 { @swings.max_by(swing => swing.vigor())?.hertz else 0.0 }
 
-// Once a stroke is known to have loops, they're read again without any strays at their ends.
 pub fn judge(stroke: Stroke) -> Verdict {
   moving = without_rests(stroke)
   whole = judge_whole(moving)
   :fitted(rough) = whole else return whole
-  span = loops_in(moving, rough.beat()) else return whole
-  :fitted(fit) = judge_whole(moving.between(span.from, span.to)) else return whole
+  (fit, strayed) = fit_without_strays(moving, rough) else (rough, 0.0)
+
+  // What's left out as a rest may only be the turn of a zigzag, unless it took longer than that.
+  lingered = seconds_left_at_end(stroke)
+  turned = if lingered * fit.beat() <= 0.5 { lingered } else { 0.0 }
+  :fitted(fit.wound_to_lift(stroke, strayed + turned))
+}
+
+// Reads a stroke's loops again, if the pen strayed at either end. Also gives the seconds for which
+// it strayed after them.
+fn fit_without_strays(stroke: Stroke, rough: Fit) -> (Fit, F64)? {
+  span = try loops_in(stroke, rough.beat())
+  :fitted(fit) = judge_whole(stroke.between(span.from, span.to)) else return none
 
   // A shorter stroke may take a wandering middle for a slow swing, which it's too short to confirm.
-  if fit.loop_hertz() * (span.to - span.from) < 2.0 <= rough.loop_hertz() * (span.to - span.from) {
-    return whole
-  }
-
-  :fitted(fit.wound_to_lift(stroke, -span.to))
+  seconds = span.to - span.from
+  if fit.loop_hertz() * seconds < 2.0 <= rough.loop_hertz() * seconds { return none }
+  (fit, -span.to)
 }
 
 // The pen went on for `unread_seconds` after the part that was fitted. This winds the swings on by

@@ -91,6 +91,13 @@ fn moving_runs(marks: [Mark]) -> List<Run> {
   moving
 }
 
+// How much time `without_rests` leaves out just before the lift.
+pub fn seconds_left_at_end(stroke: Stroke) -> F64 {
+  marks = marks_of(stroke)
+  last_kept = (moving_runs(marks).last()?.to else marks.size) - 1
+  F64(marks[last_kept].ms_to(marks[marks.size - 1])) / 1000.0
+}
+
 // Whether the pen had come to rest when it was lifted, and hadn't only slowed down.
 pub fn ends_at_rest(stroke: Stroke) -> Bool {
   marks = marks_of(stroke)
