@@ -223,3 +223,8 @@ test "a tremor that's too fast to fit doesn't spoil the loops that it rides on" 
   )
   expect fit.swings.all(swing => swing.hertz.is_near(1.0 / seconds, 0.02 / seconds))
 }
+
+test "small, quick loops round an orbit of ten seconds keep that orbit's speed and size" {
+  fit = fit_of(draw(35.0, t => circle(3000.0, t / 10.0) + circle(700.0, 1.5 * t)))
+  expect fit.speeds() == [100, 1500] and fit.swings[0].size().is_near(3000.0, 150.0)
+}
