@@ -228,3 +228,23 @@ test "small, quick loops round an orbit of ten seconds keep that orbit's speed a
   fit = fit_of(draw(35.0, t => circle(3000.0, t / 10.0) + circle(700.0, 1.5 * t)))
   expect fit.speeds() == [100, 1500] and fit.swings[0].size().is_near(3000.0, 150.0)
 }
+
+type Curls = Int where 2 <= it <= 20
+
+test "any orbit of up to ten seconds is fitted, however many curls go round it" (
+  loop_ms: LoopMs,
+  curls: Curls,
+  more: u8,
+  is_against: Bool,
+) {
+  set_time_limit(2m)
+  seconds = F64(loop_ms) / 1000.0
+  hertz = min(F64(curls) / seconds, 5.0)
+  stroke = draw((3.0 + F64(more) / 100.0) * seconds, t => {
+    circle(3000.0, t / seconds) + circle(800.0, if is_against { -hertz * t } else { hertz * t })
+  })
+
+  [orbit, curl] = fit_of(stroke).swings else panic("there aren't two swings")
+  expect orbit.hertz.is_near(1.0 / seconds, 0.02 / seconds) and orbit.size().is_near(3000.0, 150.0)
+  expect curl.hertz.is_near(hertz, 0.02 * hertz) and curl.size().is_near(800.0, 150.0)
+}
