@@ -20,6 +20,7 @@ const least_size = 80.0
 // How much of a stroke's end is read, and how closely that has to repeat itself.
 data Stretch { seconds: F64, least_repetition: F64 }
 
+const orbit_stretch = Stretch { seconds: 25.0, least_repetition: 0.8 }
 const long_stretch = Stretch { seconds: 8.0, least_repetition: 0.8 }
 const short_stretch = Stretch { seconds: 3.5, least_repetition: 0.9 }
 
@@ -115,11 +116,27 @@ fn Fit.wound_to_lift(self, stroke: Stroke, unread_seconds: F64) -> Fit {
 // give a guess at a swing that doesn't come round twice in them.
 fn judge_whole(stroke: Stroke) -> Verdict {
   first = judge_last_seconds(stroke)
-  if first is :refused(:too_fast) { return first }
-  if first is :fitted(fit) and fit.loop_hertz() * long_stretch.seconds >= 2.0 { return first }
-  second = judge_at_any_pace(stroke)
-  if second is :fitted(_) { return second }
-  if first is :fitted(_) or second is :refused(:too_few_loops) { first } else { second }
+  match first {
+    :refused(:too_fast) => first
+    :refused(_) => {
+      second = judge_at_any_pace(stroke)
+      if second is :refused(:too_few_loops) { first } else { second }
+    }
+    :fitted(fit) if fit.loop_hertz() * long_stretch.seconds >= 2.0 => first
+    :fitted(guess) => :fitted(better_than_guess(stroke, guess) else guess)
+  }
+}
+
+fn better_than_guess(stroke: Stroke, guess: Fit) -> Fit? {
+  can_retime = guess.beat() * long_stretch.seconds <= most_retimed_beats
+  if can_retime and judge_at_any_pace(stroke) is :fitted(fit) { return fit }
+
+  // Retiming blurs quick curls, so an orbit that they go round is looked for at their own pace. It
+  // has to be too slow for the long stretch, and to have come round twice.
+  :fitted(fit) = judge_end(stroke, orbit_stretch) else return none
+  orbit_seconds = 1.0 / fit.loop_hertz()
+  seconds = min(orbit_stretch.seconds, stroke.seconds())
+  if long_stretch.seconds < orbit_seconds <= seconds / 2.0 { fit } else { none }
 }
 
 // People often take a while to find their rhythm, so a stroke that's refused gets a second chance
