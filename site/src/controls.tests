@@ -1,4 +1,4 @@
-import test_tabs { BrowserTab, css, open_tab }
+import test_tabs { BrowserTab, css, open_tab, role, wait }
 import ./gestures { strand }
 import ./spot { Vector }
 
@@ -49,4 +49,12 @@ test "another ink recolors the same lines" {
   expect tab.attribute(css(".hand"), "stroke") == "#c2452dff"
   expect tab.attribute(css(".dry path:nth-of-type(2)"), "stroke") == "#1c2f6bff"
   expect strand(tab, 0) == before
+}
+
+test "a slider's tip is shown to someone who tabs to it" {
+  tab = open_tab("/")
+  tab.focus("Drift")
+  tab.press("tab")
+  wait(1s)
+  expect tab.texts(role(:tooltip)) == ["How far the figure turns while it's drawn."]
 }
