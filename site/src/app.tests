@@ -196,3 +196,11 @@ test "a stroke stays where it was drawn as the pen lifts, and then glides to the
   expect line.width > 0.7 * box.width
   expect (line.x + line.width / 2.0).is_near(box.x + box.width / 2.0, 30.0)
 }
+
+test "every tip can be reached by the keyboard" {
+  set_time_limit(2m)
+  tab = open_page()
+  tips = tab.count(css("[data-tip]"))
+  focusable = ":is(button, input, [tabindex='0'])[data-tip]"
+  expect tips > 10 and tab.count(css("{focusable}, [data-tip]:has(> {focusable})")) == tips
+}
