@@ -54,6 +54,7 @@ view Slider(label: Str, tip: Str, reading: Str, amount: Int, on.slide: Int, ...i
       step="5"
       aria-label={label}
       aria-valuetext={reading}
+      data-tip={tip}
       value={amount}
       on.input={on.slide(value)}
       ...

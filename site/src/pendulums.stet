@@ -106,15 +106,15 @@ table describe(manner: Manner) -> Str {
 view Readings(swing: Swing) {
   <h3>{describe(swing.manner())}</h3>
   <dl>
-    <div data-tip="Swings there and back in a second">
+    <div tabindex="0" data-tip="Swings there and back in a second">
       <dt>"Speed"</dt>
       <dd>"{swing.hertz.to_fixed(2)} Hz"</dd>
     </div>
-    <div data-tip="From end to end, as a share of the paper's width">
+    <div tabindex="0" data-tip="From end to end, as a share of the paper's width">
       <dt>"Size"</dt>
       <dd>"{(200.0 * swing.size() / F64(sheet_size)).to_fixed(0)}%"</dd>
     </div>
-    <div data-tip="How far through its swing it was when the hand let go">
+    <div tabindex="0" data-tip="How far through its swing it was when the hand let go">
       <dt>"Timing"</dt>
       <dd>"{(swing.timing() * 360.0).round().to_int_clamped() % 360}°"</dd>
     </div>
