@@ -71,6 +71,8 @@ fn large_among(swings: [Swing]) -> List<Swing> {
 // The speed of the most vigorous swing.
 fn Fit.beat(self) -> F64 { @swings.max_by(swing => swing.vigor())?.hertz else 0.0 }
 
+// Whether a stroke is fitted is settled before its strays are looked for, so that cutting an
+// aimless scribble can't give it another chance.
 pub fn judge(stroke: Stroke) -> Verdict {
   moving = without_rests(stroke)
   whole = judge_whole(moving)
@@ -127,6 +129,7 @@ fn judge_whole(stroke: Stroke) -> Verdict {
   }
 }
 
+// Reads more of the stroke, for a slow swing that its last few seconds could only guess at.
 fn better_than_guess(stroke: Stroke, guess: Fit) -> Fit? {
   can_retime = guess.beat() * long_stretch.seconds <= most_retimed_beats
   if can_retime and judge_at_any_pace(stroke) is :fitted(fit) { return fit }

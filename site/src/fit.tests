@@ -9,8 +9,6 @@ fn fit_of(stroke: Stroke) -> Fit {
   fit
 }
 
-fn beat_of(fit: Fit) -> F64 { fit.swings.max_by(swing => swing.vigor())?.hertz else 0.0 }
-
 test "steady circles are shared between a sideways pendulum and an upright one" {
   fit = fit_of(draw(4.0, t => circle(2000.0, 1.5 * t) + vec2(700.0, -300.0)))
   expect fit.speeds() == [1500, 1500]
@@ -22,7 +20,7 @@ test "steady circles are shared between a sideways pendulum and an upright one" 
 test "the swings are listed from the slowest, whichever leads" {
   fit = fit_of(draw(5.0, t => circle(1500.0, 0.5 * t) + circle(1000.0, 2.0 * t)))
   expect fit.swings.map(swing => swing.hertz.to_fixed(2)) == ["0.50", "2.00"]
-  expect beat_of(fit).is_near(2.0, 0.01)
+  expect fit.beat().is_near(2.0, 0.01)
 }
 
 test "swings that never come back into step are still fitted" {
@@ -32,7 +30,7 @@ test "swings that never come back into step are still fitted" {
 
 test "shaky circles are fitted near their true speed and size" {
   fit = fit_of(draw_shakily(each(0..10), each(2.5, 5.0, 12.0), t => circle(2000.0, 1.5 * t)))
-  expect beat_of(fit).is_near(1.5, 0.2)
+  expect fit.beat().is_near(1.5, 0.2)
   expect (fit.swings.map(swing => swing.size()).max() else 0.0).is_near(2000.0, 400.0)
 }
 
@@ -71,7 +69,7 @@ test "small, quick loops round a wide orbit are a swing of their own" {
 test "a stroke that finds its rhythm late is fitted to its end" {
   var stroke = draw_aimlessly(each(0..5), 5.0, 3.0)
   for sample in draw(4.0, t => circle(1200.0, 2.0 * t)).samples { stroke.move_to(sample.spot, 16) }
-  expect beat_of(fit_of(stroke)).is_near(2.0, 0.02)
+  expect fit_of(stroke).beat().is_near(2.0, 0.02)
 }
 
 test "a dot, a line, an arc, two loops and a tremble have too few loops" {
@@ -171,18 +169,18 @@ test "steady loops of fifteen seconds or more are too slow" {
 test "a shaky hand's slow circles are fitted near their true speed and size" {
   set_time_limit(2m)
   fit = fit_of(draw_shakily(each(0..10), 20.0, t => circle(3500.0, t / 4.0)))
-  expect beat_of(fit).is_near(0.25, 0.01) and fit.swings[0].size().is_near(3500.0, 300.0)
+  expect fit.beat().is_near(0.25, 0.01) and fit.swings[0].size().is_near(3500.0, 300.0)
 }
 
 test "slow circles are fitted after an aimless start" {
   var stroke = draw_aimlessly(each(0..5), 6.0, 1.0)
   carry_on(edit stroke, draw(24.0, t => circle(3500.0, t / 6.0)))
-  expect beat_of(fit_of(stroke)).is_near(1.0 / 6.0, 0.003)
+  expect fit_of(stroke).beat().is_near(1.0 / 6.0, 0.003)
 }
 
 test "a small zigzag that dwells on its last pixel at each turn keeps its speed" {
   loops = Loops { figure: :zigzag, width: 13, more: 50, start: 47 }
-  expect beat_of(fit_of(draw_loops(loops, 2.973, 12))).is_near(1.0 / 2.973, 0.002)
+  expect fit_of(draw_loops(loops, 2.973, 12)).beat().is_near(1.0 / 2.973, 0.002)
 }
 
 test "a frantic zigzag isn't fitted at the wrong speed, or called too few loops" {
