@@ -1,0 +1,150 @@
+// Two swings that are drawn steadily, and the wavering hands that mustn't be taken for them.
+import vectors { vec2 }
+import ./fit { Fit, judge }
+import ./hands { Pixel, carry_on, circle, draw, draw_aimlessly, draw_shakily, eight, middle }
+import ./rhythm
+import ./spot { Vector }
+import ./stroke { Stroke }
+import ./swing { sum_at }
+
+fn fit_of(stroke: Stroke) -> Fit {
+  :fitted(fit) = judge(stroke) else panic("the stroke was refused")
+  fit
+}
+
+// Checks the speeds in hertz to 2%, and the widths in percent to 3 points.
+fn expect_swings(fit: Fit, swings: [(F64, F64)]) {
+  expect fit.swings.size == swings.size
+  for i, (hertz, width) in swings {
+    expect fit.swings[i].hertz.is_near(hertz, 0.02 * hertz)
+    expect fit.swings[i].size().is_near(50.0 * width, 150.0)
+  }
+}
+
+type Percent = Int where 0 <= it <= 100
+type Width = Int where 10 <= it <= 55
+
+// An ellipse, which goes from an anticlockwise circle through a line to a clockwise circle.
+data Shape { roundness: Percent, slant: Percent }
+
+fn Shape.at(self, width: F64, turns: F64) -> Vector {
+  round = circle(50.0 * width, turns)
+  flattened = vec2(round.x, round.y * (F64(@roundness) / 50.0 - 1.0))
+  flattened.rotate(circle(1.0, F64(@slant) / 100.0))
+}
+
+// The swings that each makes in a whole figure.
+const rhythms = [
+  (2, 3), (3, 4), (3, 5), (10, 13), (5, 7), (5, 8), (4, 7), (1, 2), (4, 9), (1, 3), (1, 6), (1, 12),
+]
+
+// With no `other_shape`, the two go the same way round the same ellipse.
+data Swings {
+  rhythm: u8,
+  pace: Percent,
+  larger_width: Width,
+  smaller_share: Percent,
+  is_slower_larger: Bool,
+  shape: Shape,
+  other_shape: Shape?,
+  starts: (Percent, Percent),
+}
+
+test "any two large, steady swings are both pendulums" (swings: Swings, more: u8, pixel: Pixel) {
+  set_time_limit(3m)
+  (slow_turns, fast_turns) = rhythms[Int(swings.rhythm) % rhythms.size]
+  ratio = F64(fast_turns) / F64(slow_turns)
+
+  // From ten seconds for the slower swing, up to five a second for the faster.
+  slow = 0.1 * (50.0 / ratio).pow(F64(swings.pace) / 100.0)
+  larger = F64(swings.larger_width)
+  smaller = larger * (0.5 + F64(swings.smaller_share) / 200.0)
+  widths = if swings.is_slower_larger { (larger, smaller) } else { (smaller, larger) }
+  other_shape = swings.other_shape else swings.shape
+  stroke = draw((3.0 + F64(more) / 100.0) * F64(slow_turns) / slow, t => {
+    place = swings.shape.at(widths.0, slow * t + F64(swings.starts.0) / 100.0)
+      + other_shape.at(widths.1, ratio * slow * t + F64(swings.starts.1) / 100.0)
+    (place / F64(pixel)).map(F64.round) * F64(pixel)
+  })
+
+  fit = fit_of(stroke)
+  expect_swings(fit, [(slow, widths.0), (ratio * slow, widths.1)])
+  expect (fit.middle - middle).length() < 200.0
+
+  // The pendulums go on as the hand would have.
+  expect (fit.middle + sum_at(fit.swings, 0.0) - stroke.end().vector()).length() < 300.0
+}
+
+test "a wide, slow swing isn't lost beside one that's ten times as fast" {
+  fit = fit_of(draw(7.5, t => circle(1500.0, 0.4 * t) + circle(2000.0, -4.0 * t)))
+  expect_swings(fit, [(0.4, 30.0), (4.0, 40.0)])
+}
+
+test "two swings along one line keep their beat, though they all but stop the pen in each figure" {
+  fit = fit_of(draw(13.5, t => vec2(circle(1150.0, 0.75 * t).x - circle(580.0, 1.25 * t).x, 0.0)))
+  expect_swings(fit, [(0.75, 23.0), (1.25, 11.6)])
+}
+
+fn nested(seconds: F64) -> Vector { circle(2000.0, seconds) + circle(1500.0, 1.5 * seconds) }
+
+test "loops within loops keep both swings after a move, a rest, a scribble or a journey" {
+  set_time_limit(2m)
+  var rested = draw(8.0, nested), late = draw_aimlessly(1, 5.0, 3.0)
+  hands.twitch(edit rested, 50, 40)
+  carry_on(edit late, draw(6.0, nested))
+  stroke = each(
+    rested,
+    late,
+    draw(6.8, t => nested(max(t - 0.8, 0.0)) * min(t / 0.8, 1.0)),
+    draw(6.8, t => nested(min(t, 6.0)) * min((6.8 - t) / 0.8, 1.0)),
+    draw(8.0, t => nested(t) + vec2(600.0 * t, 0.0)),
+    draw(8.0, t => nested(t + 0.02 * (2.0 * t).sin()) * (1.0 + 0.04 * (1.3 * t).sin())),
+  )
+
+  expect_swings(fit_of(stroke), [(1.0, 40.0), (1.5, 30.0)])
+}
+
+test "they keep both beside a third swing too" {
+  fit = fit_of(draw(8.0, t => nested(t) + circle(700.0, -3.5 * t)))
+  expect_swings(fit, [(1.0, 40.0), (1.5, 30.0), (3.5, 14.0)])
+}
+
+test "loops within loops that give way to plain circles are fitted to those" {
+  fit = fit_of(draw(16.0, t => if t < 8.0 { nested(t) } else { circle(3500.0, t) }))
+  expect_swings(fit, [(1.0, 70.0), (1.0, 70.0)])
+}
+
+type Tenths = Int where 3 <= it <= 25
+
+test "a spiral is never taken for two swings" (tenths: Tenths, more: Percent, start: Percent) {
+  set_time_limit(2m)
+  hertz = F64(tenths) / 10.0
+  seconds = (4.0 + F64(more) / 10.0) / hertz
+  first = 1000.0 + 30.0 * F64(start)
+  fit = fit_of(draw(seconds, t => circle(first + (2500.0 - first) * t / seconds, hertz * t)))
+  expect fit.swings.all(swing => swing.hertz.is_near(hertz, 0.02 * hertz))
+}
+
+// How many of forty hands are refused, and how many of the rest are offered 1 : 1 first.
+fn tally(stroke_of: fn(Int) -> Stroke) -> (Int, Int) {
+  var refused = 0, plain = 0
+  for seed in 0..40 {
+    match judge(stroke_of(seed)) {
+      :refused(_) => refused += 1
+      :fitted(fit) => if rhythm.offers(fit.speeds())[0].rhythm.text() == "1 : 1" { plain += 1 }
+    }
+  }
+
+  (refused, plain)
+}
+
+// These were counted before the page looked for two steady swings.
+test "the line between aimless scribbles and shaky loops stays where it is" {
+  set_time_limit(2m)
+  expect [
+    tally(seed => draw_shakily(seed, 6.0, t => circle(2500.0, 1.3 * t))),
+    tally(seed => draw_shakily(seed, 20.0, t => circle(2500.0, t / 5.0))),
+    tally(seed => draw_shakily(seed, 20.0, t => eight(t / 5.0))),
+    tally(seed => draw_aimlessly(seed, 3.0, 1.5)),
+  ] == [(0, 40), (9, 15), (19, 0), (33, 0)]
+}
