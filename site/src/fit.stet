@@ -1,21 +1,19 @@
 // Decides whether a stroke has a rhythm, and if so which pendulums would carry it on.
 import vectors { vec2 }
+import ./pair { steady_pair }
 import ./repetition { repetition }
-import ./rest { seconds_left_at_end, without_rests }
+import ./rest { seconds_left_at_end, without_end_rests, without_rests }
 import ./rhythm { Speed }
 import ./search { Finding, fastest_hertz, find_swings }
 import ./spot { Vector, energy, mean }
 import ./stray { loops_in }
 import ./stroke { Stroke }
-import ./swing { Swing, sum_at }
+import ./swing { Swing, least_size, sum_at }
 import ./tempo { even_times }
 import ./track { Track, retimed, retimed_seconds }
 
 const fewest_beats = 2.4
 const shortest_seconds = 0.6
-
-// A swing that's smaller than this, which is 0.8% of the sheet, is a tremble and not a loop.
-const least_size = 80.0
 
 // How much of a stroke's end is read, and how closely that has to repeat itself.
 data Stretch { seconds: F64, least_repetition: F64 }
@@ -74,7 +72,7 @@ fn Fit.beat(self) -> F64 { @swings.max_by(swing => swing.vigor())?.hertz else 0.
 // Whether a stroke is fitted is settled before its strays are looked for, so that cutting an
 // aimless scribble can't give it another chance.
 pub fn judge(stroke: Stroke) -> Verdict {
-  moving = without_rests(stroke)
+  moving = moving_part(stroke)
   whole = judge_whole(moving)
   :fitted(rough) = whole else return whole
   (fit, strayed) = fit_without_strays(moving, rough) else (rough, 0.0)
@@ -83,6 +81,16 @@ pub fn judge(stroke: Stroke) -> Verdict {
   lingered = seconds_left_at_end(stroke)
   turned = if lingered * fit.beat() <= 0.5 { lingered } else { 0.0 }
   :fitted(fit.wound_to_lift(stroke, strayed + turned))
+}
+
+// Two swings can all but cancel for a while. That looks like a stop, but leaving it out would break
+// their beat.
+fn moving_part(stroke: Stroke) -> Stroke {
+  (moving, unbroken) = (without_rests(stroke), without_end_rests(stroke))
+  if moving == unbroken { return moving }
+  pair = steady_pair(unbroken) else return moving
+  is_steadier = pair.is_exact() or pair.misfit < (steady_pair(moving)?.misfit else 1.0)
+  if is_steadier { unbroken } else { moving }
 }
 
 // Reads a stroke's loops again, if the pen strayed at either end. Also gives the seconds for which
@@ -114,9 +122,21 @@ fn Fit.wound_to_lift(self, stroke: Stroke, unread_seconds: F64) -> Fit {
   Fit { swings: @swings.map(swing => swing.wound_on(nearest else 0.0)), middle: @middle }
 }
 
+// A hand that wavers gives a second swing too, so the usual reading is wary of those, and can lose
+// a real one. Two steady swings overrule it if it has.
+fn judge_whole(stroke: Stroke) -> Verdict {
+  usual = judge_by_beat(stroke)
+  if usual is :refused(:too_fast) { return usual }
+  pair = steady_pair(stroke) else return usual
+  stands = if usual is :fitted(fit) { pair.is_among(fit.swings) } else { not pair.is_exact() }
+  swings = pair.swings()
+  if stands or swings[0].hertz * longest_loop_seconds < 1.0 { return usual }
+  :fitted(Fit { swings, middle: recent_middle(pair.track, swings, pair.slow.hertz) })
+}
+
 // Most strokes are settled by their last few seconds. But those can't show slow loops, and only
 // give a guess at a swing that doesn't come round twice in them.
-fn judge_whole(stroke: Stroke) -> Verdict {
+fn judge_by_beat(stroke: Stroke) -> Verdict {
   first = judge_last_seconds(stroke)
   match first {
     :refused(:too_fast) => first
@@ -247,18 +267,7 @@ fn best_reading(stroke: Stroke, drawn: Track) -> (Track, Finding) {
 // Loops that swell, shrink or hurry by accident read as further swings. That's the hand wavering,
 // and pendulums for those would only blur the figure.
 fn without_wavers(swings: [Swing]) -> List<Swing> {
-  swings.filter(swing => not swings.any(other => is_waver_of(swing, other)))
-}
-
-// A waver is smaller than the swing that it comes from. It's close to that in speed, or has the
-// same shape, and the more of those it has, the larger it can be.
-fn is_waver_of(swing: Swing, other: Swing) -> Bool {
-  speed = swing.hertz / other.hertz
-  size = swing.size() / other.size()
-  is_same_shape = swing.likeness(other) > 0.85
-  if 0.55 < speed < 1.75 and is_same_shape { return size < 1.0 }
-  if 0.6 < speed < 1.4 { return size < 0.4 }
-  size * max(speed, 2.0) < (if is_same_shape { 0.5 } else { 0.2 })
+  swings.filter(swing => not swings.any(other => swing.is_waver_of(other)))
 }
 
 // A lone swing is shared between two pendulums that swing at right angles, as in the simplest

@@ -74,6 +74,18 @@ pub fn without_rests(stroke: Stroke) -> Stroke {
   joined
 }
 
+// Leaves out the rests at either end, and keeps any stops between them.
+pub fn without_end_rests(stroke: Stroke) -> Stroke {
+  runs = moving_runs(marks_of(stroke))
+  first = runs.first() else return Stroke(stroke.end())
+  var kept = Stroke(stroke.samples[first.from].spot)
+  for sample in stroke.samples[first.from + 1..runs[runs.size - 1].to] {
+    kept.move_to(sample.spot, sample.gap_ms)
+  }
+
+  kept
+}
+
 // What's between the stops, without the rest at either end of each.
 fn moving_runs(marks: [Mark]) -> List<Run> {
   claim are_in_order(result, marks.size) and every run in result { run.to - run.from >= 2 }

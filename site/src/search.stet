@@ -6,7 +6,7 @@
 // all, since two swings of like speeds pull each other's estimates aside.
 import math { pi, tau }
 import vectors { vec2 }
-import ./spot { Vector, energy, mean, zero }
+import ./spot { Vector, energy, level, mean, zero }
 import ./swing { Swing }
 import ./track { Track, tick }
 
@@ -23,7 +23,18 @@ pub data Finding { swings: List<Swing>, explained: F64 }
 
 // The most vigorous swing comes first.
 pub fn find_swings(track: Track, top_hertz: F64 = fastest_hertz) -> Finding {
-  var search = Search { rest: track.steps(), swings: [], top_hertz }
+  found = find_in(Search { rest: track.steps(), is_of_places: false, top_hertz })
+  Finding { ..found, swings: found.swings.map(from_steps).sorted_by(swing => -swing.vigor()) }
+}
+
+// Searches the places and not the steps, so that a wide, slow swing counts for as much as a
+// wide, quick one. The largest comes first.
+pub fn find_largest_swings(track: Track, top_hertz: F64) -> List<Swing> {
+  found = find_in(Search { rest: track.places, is_of_places: true, top_hertz })
+  found.swings.sorted_by(swing => -swing.size())
+}
+
+fn find_in(take search: Search) -> Finding {
   search.remove_drift()
   whole = energy(search.rest)
   if whole < 1.0 { return Finding { swings: [], explained: 0.0 } }
@@ -35,19 +46,17 @@ pub fn find_swings(track: Track, top_hertz: F64 = fastest_hertz) -> Finding {
     search = wider
   }
 
-  Finding {
-    swings: search.swings.map(from_steps).sorted_by(swing => -swing.vigor()),
-    explained: 1.0 - energy(search.rest) / whole,
-  }
+  Finding { swings: search.swings, explained: 1.0 - energy(search.rest) / whole }
 }
 
-// The swings that have been found in the steps, and what's left of the steps without them.
-data Search { rest: List<Vector>, swings: List<Swing>, top_hertz: F64 }
+// The swings that have been found in a track's steps or its places, and what's left without them.
+data Search { rest: List<Vector>, is_of_places: Bool, top_hertz: F64, swings: List<Swing> = [] }
 
 // Two speeds that differ by much less than this can't be told apart in so short a time.
 fn Search.resolution(self) -> F64 { 1.0 / (F64(@rest.size) * tick) }
 
 fn Search.remove_drift(edit self) {
+  if @is_of_places { return level(edit @rest) }
   drift = mean(@rest)
   for edit step in @rest { step -= drift }
 }

@@ -42,9 +42,34 @@ pub fn mean(vectors: [Vector]) -> Vector {
   total / F64(max(vectors.size, 1))
 }
 
+// Takes the nearest steady drift out of places that are evenly spaced in time, which leaves them
+// round the origin.
+pub fn level(edit places: [Vector]) {
+  (middle, halfway) = (mean(places), F64(places.size - 1) / 2.0)
+  var lean = zero, weight = 0.0
+  for i, place in places {
+    lean += place * (F64(i) - halfway)
+    weight += (F64(i) - halfway).powi(2)
+  }
+
+  step = if weight > 0.0 { lean / weight } else { zero }
+  for i in 0..places.size { places[i] -= middle + step * (F64(i) - halfway) }
+}
+
 pub fn energy(vectors: [Vector]) -> F64 { vectors.sum(vector => vector.length_squared()) }
 
 expect Spot.nearest(Vector { x: 2.6, y: -2.6 }) == Spot { x: 3, y: -3 }
 expect Spot.nearest(Vector { x: 1e300, y: -1e300 }) == Spot { x: reach, y: -reach }
 expect Spot { x: 1, y: 1 }.distance_to(Spot { x: 4, y: 5 }) == 5.0
 expect mean([Vector { x: 1.0, y: 4.0 }, Vector { x: 3.0, y: 0.0 }]) == Vector { x: 2.0, y: 2.0 }
+
+test "leveling takes out a steady drift, and leaves the rest" {
+  var places = [1.0, -1.0, -1.0, 1.0].map(x => Vector { x, y: 0.0 })
+  kept = copy places
+  for i in 0..4 {
+    places[i] += Vector { x: 7.0 + 2.0 * F64(i), y: -3.0 * F64(i) }
+  }
+
+  level(edit places)
+  expect places == kept
+}

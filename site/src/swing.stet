@@ -3,6 +3,9 @@
 import math { tau }
 import ./spot { Spot, Vector, zero }
 
+// A swing that's smaller than this, which is 0.8% of the sheet, is a tremble and not a loop.
+pub const least_size = 80.0
+
 // The bob is at `start` at time zero, and at `quarter` a quarter of a swing later.
 pub data Swing { hertz: F64, start: Vector, quarter: Vector }
 
@@ -62,6 +65,17 @@ pub fn Swing.likeness(self, other: Swing) -> F64 {
   in_step = @start.dot(other.start) + @quarter.dot(other.quarter)
   out_of_step = @start.dot(other.quarter) - @quarter.dot(other.start)
   in_step.hypot(out_of_step) / (@spread() * other.spread())
+}
+
+// A waver is smaller than the swing that it comes from. It's close to that in speed, or has the
+// same shape, and the more of those it has, the larger it can be.
+pub fn Swing.is_waver_of(self, other: Swing) -> Bool {
+  speed = @hertz / other.hertz
+  size = @size() / other.size()
+  is_same_shape = @likeness(other) > 0.85
+  if 0.55 < speed < 1.75 and is_same_shape { return size < 1.0 }
+  if 0.6 < speed < 1.4 { return size < 0.4 }
+  size * max(speed, 2.0) < (if is_same_shape { 0.5 } else { 0.2 })
 }
 
 fn Swing.spread(self) -> F64 { (@start.length_squared() + @quarter.length_squared()).sqrt() }
