@@ -1,7 +1,9 @@
 // Draws on the page's paper as a person would, and reads the ink back.
 import test_tabs { BrowserTab, css, open_tab, wait }
 import ./hands { circle, eight, middle }
+import ./ink { Ink }
 import ./link { Shared }
+import ./machine { Settings }
 import ./plate { Plate }
 import ./spot { Spot, Vector, mean }
 import ./stroke { Stroke }
@@ -13,9 +15,15 @@ pub fn open_page() -> BrowserTab {
   tab
 }
 
+pub fn link_to(stroke: Stroke, ink: Ink = :ivory, settings: Settings? = none) -> Text {
+  var plate = Plate(stroke)
+  plate.set(settings else plate.settings)
+  "/#" + link.encode(Shared { plate, ink })
+}
+
 // A link shows a long stroke's plate much sooner than drawing it would.
 pub fn open_plate(stroke: Stroke) -> BrowserTab {
-  tab = open_tab("/#" + link.encode(Shared { plate: Plate(stroke), ink: :ivory }))
+  tab = open_tab(link_to(stroke))
   tab.set_frame_rate(5)
   tab
 }
@@ -42,10 +50,15 @@ pub fn scribble(tab: BrowserTab, seconds: F64, path: fn(F64) -> Vector) {
 // A figure eight at one loop a second, which is let go at the far right of the sheet.
 pub fn scribble_eight(tab: BrowserTab) { scribble(tab, 3.24, eight) }
 
+// Five circles, 50% wide, at 1.3 a second.
+pub fn scribble_circles(tab: BrowserTab) { scribble(tab, 5.0 / 1.3, t => circle(2500.0, 1.3 * t)) }
+
 // One loop is too few to fit.
 pub fn scribble_one_loop(tab: BrowserTab) { scribble(tab, 1.0, t => circle(2000.0, t)) }
 
 pub fn headline(tab: BrowserTab) -> Text { tab.texts(css("header [role=status] strong")).join("") }
+
+pub fn chosen_ink(tab: BrowserTab) -> Text { tab.texts(css(".inks [aria-pressed=true]")).join("") }
 
 // The points of an SVG path's data, with its curves' control points among them.
 pub fn spots_in(data: Str) -> List<Spot> {

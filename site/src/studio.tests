@@ -1,7 +1,10 @@
 import random
 import test_tabs { BrowserTab, css, open_tab }
-import ./gestures { hand_line, headline, open_page, scribble_one_loop, strand, swirl }
-import ./hands { circle }
+import ./gestures {
+  chosen_ink, hand_line, headline, link_to, open_page, scribble_circles, scribble_one_loop, strand,
+  swirl,
+}
+import ./hands { circle, draw, eight }
 
 with test_tabs
 
@@ -109,4 +112,27 @@ test "nor however many are made after it" {
   make_plate(tab, "45")
   for _ in 0..60 { tab.click("Eights") }
   expect lengths_kept(tab)[..2] == ["130", "45"]
+}
+
+test "each plate comes back in its own ink, on the screen and in a saved file" {
+  set_time_limit(2m)
+  tab = open_page()
+  tab.click("Aurora")
+  scribble_circles(tab)
+  circles = hand_line(tab)
+  tab.visit(link_to(draw(4.0, eight), ink: :ivory))
+  tab.click("Earlier plate")
+  expect hand_line(tab) == circles and chosen_ink(tab) == "Aurora"
+  expect tab.attribute(css(".hand"), "stroke") == "#ffb3d1ff"
+  tab.click("Later plate")
+  eights = hand_line(tab)
+  expect eights != circles and chosen_ink(tab) == "Ivory"
+
+  tab.click("Knots")
+  expect chosen_ink(tab) == "Ivory"
+  tab.click("Blueprint")
+  tab.click("Earlier plate")
+  expect hand_line(tab) == eights and chosen_ink(tab) == "Ivory"
+  tab.click("Save SVG")
+  expect tab.downloads()[0].text().contains(`fill="#f6efdf"`)
 }
