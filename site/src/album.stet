@@ -1,6 +1,8 @@
 // Every plate that has been on the table since the page opened. None is ever thrown away.
+import ./ink { Ink }
 import ./machine { Settings }
 import ./plate { Plate }
+import ./stroke { Stroke }
 
 // The plate at `place` is the one that's on the table.
 pub type Album { plates: List<Plate>, place: Int }
@@ -21,6 +23,15 @@ pub fn Album.add(edit self, plate: Plate) {
 
   @place += 1
   @plates.insert(@place, plate)
+}
+
+// A new scribble or example starts in the ink of the plate that it covers.
+pub fn Album.add_stroke(edit self, stroke: Stroke) {
+  claim @place == old @place + 1
+  claim identical(@plates, (old @plates)[..@place] + [@plate()] + (old @plates)[@place..])
+  claim @plate().stroke == stroke and @plate().ink == old @plate().ink
+
+  @add(Plate(stroke, ink: @plate().ink))
 }
 
 // Returns false if there's no earlier plate.
@@ -44,8 +55,18 @@ pub fn Album.go_forward(edit self) -> Bool {
 // Changes the rhythm or the sliders of the plate that's on the table.
 pub fn Album.set(edit self, settings: Settings) {
   claim @place == old @place and @plates.size == old @plates.size
-  claim @plate().stroke == old @plate().stroke
+  claim @plate().stroke == old @plate().stroke and @plate().ink == old @plate().ink
   claim every i, plate in @plates { i == @place or identical(plate, (old @plates)[i]) }
 
   @plates[@place].set(settings)
+}
+
+// Changes the ink of the plate that's on the table.
+pub fn Album.use_ink(edit self, ink: Ink) {
+  claim @place == old @place and @plates.size == old @plates.size
+  claim @plate().ink == ink
+  claim @plate().stroke == old @plate().stroke and @plate().settings == old @plate().settings
+  claim every i, plate in @plates { i == @place or identical(plate, (old @plates)[i]) }
+
+  @plates[@place].use_ink(ink)
 }

@@ -2,7 +2,7 @@
 import test_tabs { BrowserTab, css, open_tab, wait }
 import ./hands { circle, eight, middle }
 import ./ink { Ink }
-import ./link { Shared }
+import ./link
 import ./machine { Settings }
 import ./plate { Plate }
 import ./spot { Spot, Vector, mean }
@@ -16,9 +16,9 @@ pub fn open_page() -> BrowserTab {
 }
 
 pub fn link_to(stroke: Stroke, ink: Ink = :ivory, settings: Settings? = none) -> Text {
-  var plate = Plate(stroke)
+  var plate = Plate(stroke, ink: ink)
   plate.set(settings else plate.settings)
-  "/#" + link.encode(Shared { plate, ink })
+  "/#" + link.encode(plate)
 }
 
 // A link shows a long stroke's plate much sooner than drawing it would.

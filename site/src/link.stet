@@ -15,34 +15,32 @@ import ./stroke { Sample, Stroke }
 
 const version = 1
 
-pub data Shared { plate: Plate, ink: Ink }
-
-pub fn encode(shared: Shared) -> Text { codec.base64_url(pack(numbers_for(shared))) }
+pub fn encode(plate: Plate) -> Text { codec.base64_url(pack(numbers_for(plate))) }
 
 // Gives none for text that isn't a whole link.
-pub fn decode(text: Str) -> Shared? { read_shared(unpack(try codec.from_base64(text))) }
+pub fn decode(text: Str) -> Plate? { read_plate(unpack(try codec.from_base64(text))) }
 
-// A link brings back the very plate that it was copied from, and its ink.
-pub proof fn comes_back(shared: Shared) {
-  require shared.plate.stroke.samples.size <= 100_000_000
-  claim if encode(shared) returns text and decode(text) returns opened {
-    identical(opened, some(shared))
+// A link brings back the very plate that it was copied from.
+pub proof fn comes_back(plate: Plate) {
+  require plate.stroke.samples.size <= 100_000_000
+  claim if encode(plate) returns text and decode(text) returns opened {
+    identical(opened, some(plate))
   }
 
-  if numbers_for(shared) returns numbers { packing.numbers_come_back(numbers) }
+  if numbers_for(plate) returns numbers { packing.numbers_come_back(numbers) }
 }
 
-fn numbers_for(shared: Shared) -> List<Int> {
-  claim spells(result, shared)
-  claim if shared.plate.stroke.samples.size <= 100_000_000 {
+fn numbers_for(plate: Plate) -> List<Int> {
+  claim spells(result, plate)
+  claim if plate.stroke.samples.size <= 100_000_000 {
     every number in result { is_packable(number) }
   }
 
-  Settings { tuning, length, drift, twist } = shared.plate.settings
+  Settings { tuning, length, drift, twist } = plate.settings
   terms = terms_of(tuning)
-  var numbers: List<Int> = [version, Int(shared.ink), length, drift, twist, terms.size]
+  var numbers: List<Int> = [version, Int(plate.ink), length, drift, twist, terms.size]
   numbers.extend(terms)
-  numbers.extend(numbers_for_stroke(shared.plate.stroke))
+  numbers.extend(numbers_for_stroke(plate.stroke))
   numbers
 }
 
@@ -68,9 +66,9 @@ fn numbers_for_stroke(stroke: Stroke) -> List<Int> {
   numbers
 }
 
-fn read_shared(numbers: [Int]) -> Shared? {
-  claim every shared: Shared {
-    if spells(numbers, shared) { identical(result, some(shared)) }
+fn read_plate(numbers: [Int]) -> Plate? {
+  claim every sent: Plate {
+    if spells(numbers, sent) { identical(result, some(sent)) }
   }
 
   if numbers.size < 6 or numbers[0] != version { return none }
@@ -80,12 +78,12 @@ fn read_shared(numbers: [Int]) -> Shared? {
   twist = try Twist.of(numbers[4])
   if not (0 <= numbers[5] <= numbers.size - 6) { return none }
   terms = numbers[6..6 + numbers[5]]
-  var plate = Plate(try read_stroke(numbers[6 + terms.size..]))
+  var plate = Plate(try read_stroke(numbers[6 + terms.size..]), ink: ink)
 
   // A link can only choose from the rhythms that its stroke is offered.
   tuning = copy plate.offers.first_where(tuning => terms_of(tuning) == terms)
   plate.set(Settings { tuning, length, drift, twist })
-  Shared { plate, ink }
+  plate
 }
 
 fn read_stroke(numbers: [Int]) -> Stroke? {
@@ -115,13 +113,13 @@ fn spot_after(last: Spot, right: Int, down: Int) -> Spot? {
 }
 
 // Whether these are the numbers in the link to a plate.
-spec fn spells(numbers: [Int], shared: Shared) -> Bool {
-  Settings { tuning, length, drift, twist } = shared.plate.settings
+spec fn spells(numbers: [Int], plate: Plate) -> Bool {
+  Settings { tuning, length, drift, twist } = plate.settings
   terms = (tuning?.rhythm.terms else []).map(term => Int(term))
   numbers.size >= 6 + terms.size
-    and numbers[..6] == [1, Int(shared.ink), length, drift, twist, terms.size]
+    and numbers[..6] == [1, Int(plate.ink), length, drift, twist, terms.size]
     and numbers[6..6 + terms.size] == terms
-    and spells_samples(numbers[6 + terms.size..], shared.plate.stroke.samples)
+    and spells_samples(numbers[6 + terms.size..], plate.stroke.samples)
 }
 
 spec fn spells_samples(numbers: [Int], samples: [Sample]) -> Bool {

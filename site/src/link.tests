@@ -3,10 +3,10 @@ import ./hands { LoopMs, Loops, Pixel, Rest, circle, draw_loops, middle, rested 
 import ./spot { Vector }
 import ./stroke { Sample }
 
-fn tuned_eight() -> Shared {
-  var plate = Plate(Example.eight.stroke())
+fn tuned_eight() -> Plate {
+  var plate = Plate(Example.eight.stroke(), ink: :aurora)
   plate.set(Settings { tuning: plate.offers[1], length: 300, drift: 5, twist: -180 })
-  Shared { plate, ink: :aurora }
+  plate
 }
 
 test "a link brings back the stroke, the rhythm, the sliders and the ink" {
@@ -17,7 +17,7 @@ test "a link brings back the stroke, the rhythm, the sliders and the ink" {
 test "any stroke comes back as it was" (start: Spot, moves: List<(Spot, u8)>, ink: Ink) {
   var stroke = Stroke(start)
   for (spot, gap) in moves { stroke.move_to(spot, gap) }
-  shared = Shared { plate: Plate(stroke), ink }
+  shared = Plate(stroke, ink: ink)
   expect decode(encode(shared)) == shared
 }
 
@@ -31,7 +31,7 @@ test "so does one of small steps and long waits" (moves: List<(Step, Step, Wait)
     stroke.move_to(Spot { x: stroke.end().x + x, y: stroke.end().y + y }, wait)
   }
 
-  shared = Shared { plate: Plate(stroke), ink: :ivory }
+  shared = Plate(stroke, ink: :ivory)
   expect decode(encode(shared)) == shared
 }
 
@@ -45,8 +45,8 @@ test "so do slow loops and their rests, with each of their rhythms" (
   set_time_limit(2m)
   var plate = Plate(rested(draw_loops(loops, F64(loop_ms) / 1000.0, pixel), rests.0, rests.1))
   plate.set(Settings { tuning: plate.offers.get(Int(choice % 5)) })
-  shared = Shared { plate, ink: :aurora }
-  expect decode(encode(shared)) == shared
+  plate.use_ink(:aurora)
+  expect decode(encode(plate)) == plate
 }
 
 test "a link that was cut short is refused" {
@@ -58,9 +58,9 @@ test "links that have been sent stay readable" {
   // The numbers are 1, 2, 130, 80, 20, 0 and 2, and then the samples 3, 4, 0 and -1, 0, 16.
   shared = decode("AgSEAqABKAAEBggAAQAg") else panic("it was refused")
   expect shared.ink == :blueprint
-    and shared.plate.settings == Settings { length: 130, drift: 80, twist: 20 }
-  expect shared.plate.stroke.spots() == [Spot { x: 3, y: 4 }, Spot { x: 2, y: 4 }]
-  expect shared.plate.stroke.seconds() == 0.016
+    and shared.settings == Settings { length: 130, drift: 80, twist: 20 }
+  expect shared.stroke.spots() == [Spot { x: 3, y: 4 }, Spot { x: 2, y: 4 }]
+  expect shared.stroke.seconds() == 0.016
 }
 
 // These were written by earlier versions of the page, so never write them again. The first two are
@@ -82,8 +82,8 @@ fn samples_along(gaps: [Int], path: fn(F64) -> Vector) -> List<Sample> {
 
 fn expect_sent(link: Str, samples: [Sample], ink: Ink, rhythm: Str, speeds: [Int]) {
   shared = decode(link) else panic("it was refused")
-  Settings { tuning, length, drift, twist } = shared.plate.settings
-  expect shared.plate.stroke.samples == samples
+  Settings { tuning, length, drift, twist } = shared.settings
+  expect shared.stroke.samples == samples
   expect (shared.ink, length, drift, twist) == (ink, 205, 35, -65)
   expect tuning?.rhythm.text() == rhythm
   expect (tuning?.speeds else []).map(speed => Int(speed)) == speeds
@@ -109,7 +109,7 @@ test "a link that was sent keeps a slow hand's gaps, each as long as it could be
 
   // These steps are of 49, which is just too short for a brisk hand.
   creeping = decode("AgCEAqABKAAMAAAAYgBQYgCQA2IAIGIAIGIA0A8") else panic("it was refused")
-  expect creeping.plate.stroke.samples.map(it => Int(it.gap_ms)) == [0, 40, 200, 16, 16, 1000]
+  expect creeping.stroke.samples.map(it => Int(it.gap_ms)) == [0, 40, 200, 16, 16, 1000]
 }
 
 test "a link whose rhythm isn't offered opens as it was drawn" {
@@ -117,7 +117,7 @@ test "a link whose rhythm isn't offered opens as it was drawn" {
   var bytes = codec.from_base64(two_pendulums) else []
   expect bytes[7..10] == [4, 6, 14]
   bytes[8] = 2
-  expect decode(codec.base64_url(bytes))?.plate.settings
+  expect decode(codec.base64_url(bytes))?.settings
     == Settings { tuning: none, length: 205, drift: 35, twist: -65 }
 }
 
@@ -125,5 +125,5 @@ test "a damaged link is refused, or gives a plate that can be drawn" (at: u16, b
   var bytes = codec.from_base64(encode(tuned_eight())) else []
   bytes[Int(at) % bytes.size] = byte
   shared = decode(codec.base64_url(bytes)) else return
-  expect shared.plate.machine()?.bare_figure().size != 0
+  expect shared.machine()?.bare_figure().size != 0
 }

@@ -1,6 +1,7 @@
-// One drawing: the hand's stroke, what was found in it, and how the machine is set.
+// One drawing: the hand's stroke, what was found in it, how the machine is set, and its ink.
 import ./fit { Verdict, judge }
 import ./frame { Frame, whole_sheet }
+import ./ink { Ink }
 import ./machine { Machine, Settings }
 import ./rhythm { Tuning, is_in_lowest_terms, is_near, numbers_in }
 import ./spot { Spot }
@@ -11,6 +12,7 @@ pub type Plate {
   pub readonly verdict: Verdict,
   pub readonly offers: List<Tuning>,
   pub readonly settings: Settings,
+  pub readonly ink: Ink,
 }
   // The verdict is this stroke's, and the rhythms are that verdict's.
   claim identical(@verdict, judge(@stroke))
@@ -23,17 +25,17 @@ pub type Plate {
   // The plate is tuned to one of them, or to none.
   claim if @settings.tuning is some(tuning) { @offers.has(tuning) }
 
-pub fn Plate.new(take stroke: Stroke) -> Plate {
+pub fn Plate.new(take stroke: Stroke, ink: Ink = :midnight) -> Plate {
   // The stroke is kept whole, whatever the verdict.
   claim result.stroke == old stroke
-  claim result.settings.tuning is none
+  claim result.settings.tuning is none and result.ink == ink
 
   verdict = judge(stroke)
 
   // A zigzag would only shrink along its own line, so it's given a half turn to fan it out.
   is_flat = verdict is :fitted(fit) and fit.is_flat()
   settings = if is_flat { Settings { twist: 180 } } else { Settings {} }
-  Plate { stroke, offers: offers_for(verdict), verdict, settings }
+  Plate { stroke, offers: offers_for(verdict), verdict, settings, ink }
 }
 
 fn offers_for(verdict: Verdict) -> List<Tuning> {
@@ -48,6 +50,12 @@ pub fn Plate.set(edit self, settings: Settings) {
 
   if settings.tuning is some(tuning) and not @offers.has(tuning) { return }
   @settings = settings
+}
+
+pub fn Plate.use_ink(edit self, ink: Ink) {
+  claim identical(self, Plate { ..old self, ink })
+
+  @ink = ink
 }
 
 // A rhythm that can be chosen, with the text on its button and a sketch of its figure. `change` is

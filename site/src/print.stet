@@ -2,7 +2,7 @@
 import colors { Color }
 import markup
 import ./frame { Frame }
-import ./ink { Ink, faded_hand_opacity, hand_width }
+import ./ink { faded_hand_opacity, hand_width }
 import ./path
 import ./plate { Artwork, Plate }
 
@@ -11,7 +11,7 @@ pub data Line { path: Text, color: Color, width: F64, opacity: F64 }
 // The lines are in the order that they were drawn, so the hand's is first.
 pub data Print { name: Text, frame: Frame, paper: Color, lines: List<Line> }
 
-pub fn Print.of(plate: Plate, ink: Ink) -> Print {
+pub fn Print.of(plate: Plate) -> Print {
   // The hand's line ends at the lift. The web's starts there, unless the stroke was refused.
   spec lift = plate.stroke.end()
   claim result.lines.size == if plate.verdict is :refused(_) { 1 } else { 1 + path.strand_count }
@@ -22,7 +22,7 @@ pub fn Print.of(plate: Plate, ink: Ink) -> Print {
   claim if Artwork.of(plate) returns artwork { result.frame == artwork.frame }
 
   artwork = Artwork.of(plate)
-  frame = artwork.frame
+  (frame, ink) = (artwork.frame, plate.ink)
   var lines = List<Line>()
   lines.push(Line {
     path: path.smooth(artwork.hand),

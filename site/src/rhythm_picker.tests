@@ -1,8 +1,6 @@
 import test_tabs { BrowserTab, css, open_tab }
 import ./gestures { hand_line, open_page, scribble, scribble_one_loop, spots_in, strand }
 import ./hands { circle, draw }
-import ./link { Shared }
-import ./plate { Plate }
 
 with test_tabs
 
@@ -56,7 +54,7 @@ test "a refused stroke is offered no rhythms" {
 
 test "speeds that no rhythm is near are left as drawn, and the page says so" {
   stroke = draw(8.0, t => circle(3000.0, 0.2 * t) + circle(500.0, 5.0 * t))
-  tab = open_tab("/#" + link.encode(Shared { plate: Plate(stroke), ink: :ivory }))
+  tab = open_tab(gestures.link_to(stroke))
   expect labels(tab) == ["As drawn"] and speeds(tab) == ["0.20 Hz", "5.00 Hz"]
   expect tab.is_visible("No whole-number rhythm is near these speeds.")
 }

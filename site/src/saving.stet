@@ -18,12 +18,12 @@ pub view Saving() {
 }
 
 fn save_svg() {
-  print = Print.of(studio.plate, studio.ink)
+  print = Print.of(studio.plate)
   Files.download(File([print.svg()], "{print.name}.svg", type: "image/svg+xml"))
 }
 
 fn save_png() {
-  print = Print.of(studio.plate, studio.ink)
+  print = Print.of(studio.plate)
   canvas = OffscreenCanvas(png_pixels, png_pixels)
   brush = canvas.get_context("2d") else return report_no_png()
   paint(brush, print)

@@ -3,7 +3,7 @@ import browser
 import icons { Icon }
 import router
 import widgets/toasts
-import ./link { Shared }
+import ./link
 import ./studio
 
 pub view CopyLink() {
@@ -13,7 +13,7 @@ pub view CopyLink() {
 // The plate goes after the #, which a browser never sends to a server.
 fn copy_link() {
   (page, _) = window.location.href.cut('#')
-  plate = link.encode(Shared { plate: studio.plate, ink: studio.ink })
+  plate = link.encode(studio.plate)
   if await Clipboard.write("{page}#{plate}") {
     toasts.show("Copied. The link replays your scribble, and then the pendulums.", kind: :success)
   } else {

@@ -2,22 +2,21 @@
 import ./album { Album }
 import ./example { Example }
 import ./ink { Ink }
-import ./link { Shared }
 import ./machine { Drift, Length, Settings, Twist }
 import ./path
 import ./plate { Artwork, Plate }
 import ./playback
-import ./playhead { finished }
+import ./playhead { Playhead, finished }
 import ./rhythm { Tuning }
 import ./stroke { Stroke }
 
 var album = Album(Plate(Example.pretzel.stroke()))
-pub var ink = Ink.midnight
 
 // Whether the plate is still the one that the page opened with.
 pub var is_untouched = true
 
 pub live plate = @album.plate()
+pub live ink = @plate.ink
 pub live can_undo = @album.has_earlier()
 pub live can_redo = @album.has_later()
 pub live machine = @plate.machine()
@@ -26,19 +25,18 @@ pub live hand_path = path.smooth(@artwork.hand)
 pub live strands = path.strands(@artwork.web)
 
 pub fn finish_scribble(stroke: Stroke) {
-  lay_down(Plate(stroke))
-  playback.play_from(:swinging(0.0))
+  @album.add_stroke(stroke)
+  begin(:swinging(0.0))
 }
 
 pub fn show_example(example: Example) {
-  lay_down(Plate(example.stroke()))
-  playback.play_from(:tracing(0.0))
+  @album.add_stroke(example.stroke())
+  begin(:tracing(0.0))
 }
 
-pub fn show_shared(shared: Shared) {
-  lay_down(shared.plate)
-  @ink = shared.ink
-  playback.play_from(:tracing(0.0))
+pub fn show_shared(shared: Plate) {
+  @album.add(shared)
+  begin(:tracing(0.0))
 }
 
 pub fn tune(tuning: Tuning?) { @album.set(Settings { ..@plate.settings, tuning }) }
@@ -49,7 +47,7 @@ pub fn set_drift(drift: Drift) { @album.set(Settings { ..@plate.settings, drift 
 
 pub fn set_twist(twist: Twist) { @album.set(Settings { ..@plate.settings, twist }) }
 
-pub fn use_ink(chosen: Ink) { @ink = chosen }
+pub fn use_ink(chosen: Ink) { @album.use_ink(chosen) }
 
 pub fn go_back() {
   if @album.go_back() { playback.play_from(finished) }
@@ -59,7 +57,8 @@ pub fn go_forward() {
   if @album.go_forward() { playback.play_from(finished) }
 }
 
-fn lay_down(next: Plate) {
-  @album.add(next)
+// Plays a plate that has just been laid on the table.
+fn begin(start: Playhead) {
   @is_untouched = false
+  playback.play_from(start)
 }
