@@ -1,5 +1,10 @@
-import test_tabs { css, open_tab, wait }
-import ./gestures { headline, strand }
+import codec
+import test_tabs { BrowserTab, css, open_tab, wait }
+import ./gestures { chosen_ink, headline, link_to, strand }
+import ./hands { draw, eight }
+import ./machine { Settings }
+import ./packing { pack, unpack }
+import ./stroke { Stroke }
 
 with test_tabs
 
@@ -26,4 +31,30 @@ test "a broken link says so, and the page opens as usual" {
   tab = open_tab("/#AgSEAqAB")
   expect tab.has_text(css(".toasts"), "That link's plate couldn't be read.")
   expect headline(tab) == "Swirl a few loops on the paper."
+}
+
+// A link with Drift 15 and Ivory, which names a rhythm whether or not its stroke is offered it.
+fn link_naming(terms: [Int], stroke: Stroke) -> Text {
+  plain = link_to(stroke, ink: :ivory, settings: Settings { drift: 15 })
+  numbers = unpack(codec.from_base64(plain[2..]) else panic("it isn't base64"))
+  "/#" + codec.base64_url(pack(numbers[..5] + [terms.size] + terms + numbers[6..]))
+}
+
+fn chosen_rhythm(tab: BrowserTab) -> Text {
+  tab.texts(css(".choices [aria-pressed=true]")).join("")
+}
+
+fn says_rhythm_is_lost(tab: BrowserTab) -> Bool {
+  tab.has_text(css("main"), "The link's rhythm isn't offered for this stroke")
+}
+
+test "a link whose rhythm isn't offered opens as drawn, and says so" {
+  tab = open_tab(link_naming([2, 7], draw(4.0, eight)))
+  expect (chosen_rhythm(tab), tab.value("Drift"), chosen_ink(tab)) == ("As drawn", "15", "Ivory")
+  expect says_rhythm_is_lost(tab)
+
+  tab.visit(link_naming([1, 2], draw(4.0, eight)))
+  expect chosen_rhythm(tab) == "1 : 2" and not says_rhythm_is_lost(tab)
+  tab.visit(link_naming([], draw(4.0, eight)))
+  expect chosen_rhythm(tab) == "As drawn" and not says_rhythm_is_lost(tab)
 }
