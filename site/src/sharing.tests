@@ -1,7 +1,7 @@
 import codec
 import test_tabs { BrowserTab, css, open_tab, wait }
 import ./gestures { chosen_ink, headline, link_to, strand }
-import ./hands { draw, eight }
+import ./hands { circle, draw, eight }
 import ./machine { Settings }
 import ./packing { pack, unpack }
 import ./stroke { Stroke }
@@ -57,4 +57,26 @@ test "a link whose rhythm isn't offered opens as drawn, and says so" {
   expect chosen_rhythm(tab) == "1 : 2" and not says_rhythm_is_lost(tab)
   tab.visit(link_naming([], draw(4.0, eight)))
   expect chosen_rhythm(tab) == "As drawn" and not says_rhythm_is_lost(tab)
+}
+
+test "any link either opens in the rhythm that it names, or says that it hasn't" {
+  set_time_limit(2m)
+  stroke = each(draw(4.0, eight), draw(4.0, t => circle(2000.0, t)), draw(1.0, eight))
+  tab = open_tab("/")
+  rhythms: List<List<Int>> = [[2, 7], [1, 1], [2, 4], [1, 2], [2, 1], [], [1], [1, 2, 3], [0, 99]]
+  for terms in rhythms {
+    tab.visit(link_naming(terms, stroke))
+    named = terms.map(term => "{term}").join(" : ")
+    expect says_rhythm_is_lost(tab) == (not terms.is_empty() and chosen_rhythm(tab) != named)
+  }
+}
+
+test "that notice stays with its plate, until a rhythm is chosen or another plate is shown" {
+  tab = open_tab(link_naming([2, 7], draw(4.0, eight)))
+  tab.click("Finish")
+  tab.click("Aurora")
+  wait(1m)
+  expect says_rhythm_is_lost(tab)
+  tab.click(each("1 : 2", "As drawn", "Loops", "Earlier plate"))
+  expect not says_rhythm_is_lost(tab)
 }
