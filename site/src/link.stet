@@ -15,16 +15,20 @@ import ./stroke { Sample, Stroke }
 
 const version = 1
 
+// A link may name a rhythm that its stroke isn't offered, since the fit can change between
+// versions.
+pub data Opened { plate: Plate, has_lost_rhythm: Bool }
+
 pub fn encode(plate: Plate) -> Text { codec.base64_url(pack(numbers_for(plate))) }
 
 // Gives none for text that isn't a whole link.
-pub fn decode(text: Str) -> Plate? { read_plate(unpack(try codec.from_base64(text))) }
+pub fn decode(text: Str) -> Opened? { read_plate(unpack(try codec.from_base64(text))) }
 
 // A link brings back the very plate that it was copied from.
 pub proof fn comes_back(plate: Plate) {
   require plate.stroke.samples.size <= 100_000_000
   claim if encode(plate) returns text and decode(text) returns opened {
-    identical(opened, some(plate))
+    identical(opened, some(Opened { plate, has_lost_rhythm: false }))
   }
 
   if numbers_for(plate) returns numbers { packing.numbers_come_back(numbers) }
@@ -66,9 +70,19 @@ fn numbers_for_stroke(stroke: Stroke) -> List<Int> {
   numbers
 }
 
-fn read_plate(numbers: [Int]) -> Plate? {
+fn read_plate(numbers: [Int]) -> Opened? {
   claim every sent: Plate {
-    if spells(numbers, sent) { identical(result, some(sent)) }
+    if spells(numbers, sent) {
+      identical(result, some(Opened { plate: sent, has_lost_rhythm: false }))
+    }
+  }
+
+  // The plate has the rhythm that the link names, unless that's said to be lost. Then it has none.
+  claim if result is some(opened) {
+    named = numbers[6..6 + numbers[5]]
+    tuning = opened.plate.settings.tuning
+    opened.has_lost_rhythm == ((tuning?.rhythm.terms else []).map(term => Int(term)) != named)
+      and (not opened.has_lost_rhythm or tuning is none)
   }
 
   if numbers.size < 6 or numbers[0] != version { return none }
@@ -82,8 +96,18 @@ fn read_plate(numbers: [Int]) -> Plate? {
 
   // A link can only choose from the rhythms that its stroke is offered.
   tuning = copy plate.offers.first_where(tuning => terms_of(tuning) == terms)
+  prove every sent: Plate {
+    if spells(numbers, sent) { plate.stroke == sent.stroke and plate.offers == sent.offers }
+  }
+
+  prove every sent: Plate {
+    if spells(numbers, sent) {
+      terms == terms_of(sent.settings.tuning) and tuning == sent.settings.tuning
+    }
+  }
+
   plate.set(Settings { tuning, length, drift, twist })
-  plate
+  Opened { plate, has_lost_rhythm: tuning is none and not terms.is_empty() }
 }
 
 fn read_stroke(numbers: [Int]) -> Stroke? {

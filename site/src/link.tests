@@ -3,6 +3,10 @@ import ./hands { LoopMs, Loops, Pixel, Rest, circle, draw_loops, middle, rested 
 import ./spot { Vector }
 import ./stroke { Sample }
 
+fn expect_to_come_back(plate: Plate) {
+  expect decode(encode(plate)) == Opened { plate, has_lost_rhythm: false }
+}
+
 fn tuned_eight() -> Plate {
   var plate = Plate(Example.eight.stroke(), ink: :aurora)
   plate.set(Settings { tuning: plate.offers[1], length: 300, drift: 5, twist: -180 })
@@ -10,15 +14,14 @@ fn tuned_eight() -> Plate {
 }
 
 test "a link brings back the stroke, the rhythm, the sliders and the ink" {
-  expect decode(encode(tuned_eight())) == tuned_eight()
+  expect_to_come_back(tuned_eight())
   expect encode(tuned_eight()).size < 1600
 }
 
 test "any stroke comes back as it was" (start: Spot, moves: List<(Spot, u8)>, ink: Ink) {
   var stroke = Stroke(start)
   for (spot, gap) in moves { stroke.move_to(spot, gap) }
-  shared = Plate(stroke, ink: ink)
-  expect decode(encode(shared)) == shared
+  expect_to_come_back(Plate(stroke, ink: ink))
 }
 
 type Step = Int where -80 <= it <= 80
@@ -31,8 +34,7 @@ test "so does one of small steps and long waits" (moves: List<(Step, Step, Wait)
     stroke.move_to(Spot { x: stroke.end().x + x, y: stroke.end().y + y }, wait)
   }
 
-  shared = Plate(stroke, ink: :ivory)
-  expect decode(encode(shared)) == shared
+  expect_to_come_back(Plate(stroke, ink: :ivory))
 }
 
 test "so do slow loops and their rests, with each of their rhythms" (
@@ -46,7 +48,7 @@ test "so do slow loops and their rests, with each of their rhythms" (
   var plate = Plate(rested(draw_loops(loops, F64(loop_ms) / 1000.0, pixel), rests.0, rests.1))
   plate.set(Settings { tuning: plate.offers.get(Int(choice % 5)) })
   plate.use_ink(:aurora)
-  expect decode(encode(plate)) == plate
+  expect_to_come_back(plate)
 }
 
 test "a link that was cut short is refused" {
@@ -56,7 +58,7 @@ test "a link that was cut short is refused" {
 
 test "links that have been sent stay readable" {
   // The numbers are 1, 2, 130, 80, 20, 0 and 2, and then the samples 3, 4, 0 and -1, 0, 16.
-  shared = decode("AgSEAqABKAAEBggAAQAg") else panic("it was refused")
+  shared = decode("AgSEAqABKAAEBggAAQAg")?.plate else panic("it was refused")
   expect shared.ink == :blueprint
     and shared.settings == Settings { length: 130, drift: 80, twist: 20 }
   expect shared.stroke.spots() == [Spot { x: 3, y: 4 }, Spot { x: 2, y: 4 }]
@@ -81,7 +83,7 @@ fn samples_along(gaps: [Int], path: fn(F64) -> Vector) -> List<Sample> {
 }
 
 fn expect_sent(link: Str, samples: [Sample], ink: Ink, rhythm: Str, speeds: [Int]) {
-  shared = decode(link) else panic("it was refused")
+  shared = decode(link)?.plate else panic("it was refused")
   Settings { tuning, length, drift, twist } = shared.settings
   expect shared.stroke.samples == samples
   expect (shared.ink, length, drift, twist) == (ink, 205, 35, -65)
@@ -108,7 +110,7 @@ test "a link that was sent keeps a slow hand's gaps, each as long as it could be
   expect_sent(slow_circles, samples, :midnight, "1 : 1", [111, 111])
 
   // These steps are of 49, which is just too short for a brisk hand.
-  creeping = decode("AgCEAqABKAAMAAAAYgBQYgCQA2IAIGIAIGIA0A8") else panic("it was refused")
+  creeping = decode("AgCEAqABKAAMAAAAYgBQYgCQA2IAIGIAIGIA0A8")?.plate else panic("it was refused")
   expect creeping.stroke.samples.map(it => Int(it.gap_ms)) == [0, 40, 200, 16, 16, 1000]
 }
 
@@ -117,13 +119,14 @@ test "a link whose rhythm isn't offered opens as it was drawn" {
   var bytes = codec.from_base64(two_pendulums) else []
   expect bytes[7..10] == [4, 6, 14]
   bytes[8] = 2
-  expect decode(codec.base64_url(bytes))?.settings
-    == Settings { tuning: none, length: 205, drift: 35, twist: -65 }
+  opened = decode(codec.base64_url(bytes)) else panic("it was refused")
+  expect opened.has_lost_rhythm
+  expect opened.plate.settings == Settings { tuning: none, length: 205, drift: 35, twist: -65 }
 }
 
 test "a damaged link is refused, or gives a plate that can be drawn" (at: u16, byte: u8) {
   var bytes = codec.from_base64(encode(tuned_eight())) else []
   bytes[Int(at) % bytes.size] = byte
-  shared = decode(codec.base64_url(bytes)) else return
+  shared = decode(codec.base64_url(bytes))?.plate else return
   expect shared.machine()?.bare_figure().size != 0
 }

@@ -25,8 +25,8 @@ task open_link {
   restart on router.fragment()
 
   if router.fragment().is_empty() { return }
-  if link.decode(router.fragment()) is some(shared) {
-    studio.show_shared(shared)
+  if link.decode(router.fragment()) is some(opened) {
+    studio.show_link(opened)
   } else {
     toasts.show("That link's plate couldn't be read. It may have been cut short.", kind: :error)
   }

@@ -26,7 +26,7 @@ path { fill: none; stroke-linejoin: round; }
 .hand { stroke-linecap: round; }
 .fingertip { opacity: 0.35; }
 
-.invitation {
+.label {
   position: absolute;
   inset: auto 0 2%;
   width: fit-content;
@@ -39,3 +39,5 @@ path { fill: none; stroke-linejoin: round; }
   font-weight: 600;
   pointer-events: none;
 }
+
+.label.warning { max-width: 96%; background: var(--coral); text-align: center; }

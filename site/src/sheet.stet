@@ -34,7 +34,11 @@ pub view Sheet() {
       }
     </svg>
     if studio.is_untouched and not pen.is_drawing {
-      <p class="invitation">"Swirl a few loops here, then let go"</p>
+      <p class="label">"Swirl a few loops here, then let go"</p>
+    } else if studio.has_lost_rhythm and not pen.is_drawing {
+      <p class="label warning" role="alert">
+        "The link's rhythm isn't offered for this stroke, so it's shown as drawn."
+      </p>
     }
   </div>
 }

@@ -2,6 +2,7 @@
 import ./album { Album }
 import ./example { Example }
 import ./ink { Ink }
+import ./link { Opened }
 import ./machine { Drift, Length, Settings, Twist }
 import ./path
 import ./plate { Artwork, Plate }
@@ -14,6 +15,9 @@ var album = Album(Plate(Example.pretzel.stroke()))
 
 // Whether the plate is still the one that the page opened with.
 pub var is_untouched = true
+
+// Whether the plate came from a link that named a rhythm which isn't offered, and is still untuned.
+pub var has_lost_rhythm = false
 
 pub live plate = @album.plate()
 pub live ink = @plate.ink
@@ -34,12 +38,16 @@ pub fn show_example(example: Example) {
   begin(:tracing(0.0))
 }
 
-pub fn show_shared(shared: Plate) {
-  @album.add(shared)
+pub fn show_link(opened: Opened) {
+  @album.add(opened.plate)
   begin(:tracing(0.0))
+  @has_lost_rhythm = opened.has_lost_rhythm
 }
 
-pub fn tune(tuning: Tuning?) { @album.set(Settings { ..@plate.settings, tuning }) }
+pub fn tune(tuning: Tuning?) {
+  @album.set(Settings { ..@plate.settings, tuning })
+  @has_lost_rhythm = false
+}
 
 pub fn set_length(length: Length) { @album.set(Settings { ..@plate.settings, length }) }
 
@@ -50,15 +58,16 @@ pub fn set_twist(twist: Twist) { @album.set(Settings { ..@plate.settings, twist 
 pub fn use_ink(chosen: Ink) { @album.use_ink(chosen) }
 
 pub fn go_back() {
-  if @album.go_back() { playback.play_from(finished) }
+  if @album.go_back() { begin(finished) }
 }
 
 pub fn go_forward() {
-  if @album.go_forward() { playback.play_from(finished) }
+  if @album.go_forward() { begin(finished) }
 }
 
-// Plays a plate that has just been laid on the table.
+// Plays the plate that has just come to the table.
 fn begin(start: Playhead) {
   @is_untouched = false
+  @has_lost_rhythm = false
   playback.play_from(start)
 }
