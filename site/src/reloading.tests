@@ -1,0 +1,53 @@
+// What a reload brings back, and what the address holds.
+import test_tabs { css, open_tab, wait }
+import ./gestures {
+  chosen_ink, hand_line, headline, link_to, open_page, open_plate, scribble, scribble_circles,
+  scribble_one_loop, strand,
+}
+import ./hands { draw, eight }
+
+with test_tabs
+
+test "a reload brings back the plate with its rhythm, sliders and ink, or a refused stroke" {
+  set_time_limit(2m)
+  tab = open_page()
+  scribble(tab, 4.0, eight)
+  tab.click("1 : 2")
+  tab.type("Drift", "15")
+  tab.click("Aurora")
+  tab.click("Finish")
+  (hand, web) = (hand_line(tab), [0, 30, 63].map(index => strand(tab, index)))
+  tab.reload()
+  tab.click("Finish")
+  expect hand_line(tab) == hand and [0, 30, 63].map(index => strand(tab, index)) == web
+  expect tab.texts(css("[aria-pressed=true]")) == ["1 : 2", "Aurora"] and tab.value("Drift") == "15"
+
+  scribble_one_loop(tab)
+  circle = hand_line(tab)
+  tab.reload()
+  wait(3s)
+  expect hand_line(tab) == circle and tab.count(css(".strand")) == 0
+  expect headline(tab) == "Too little repetition to fit."
+}
+
+test "a scribble over a link's plate takes its place in the address, and adds no step for Back" {
+  set_time_limit(2m)
+  tab = open_plate(draw(1.0, eight))
+  earlier_address = tab.address()
+  tab.visit(link_to(draw(4.0, eight)))
+  scribble_circles(tab)
+  tab.click("1 : 1")
+  tab.type("Twist", "90")
+  tab.click("Blueprint")
+  tab.click("Finish")
+  circles = hand_line(tab)
+
+  friend = open_tab(tab.address(), browser: "friend")
+  friend.click("Finish")
+  expect hand_line(friend) == circles and chosen_ink(friend) == "Blueprint"
+  tab.reload()
+  tab.click("Finish")
+  expect hand_line(tab) == circles
+  tab.back()
+  expect tab.address() == earlier_address
+}
