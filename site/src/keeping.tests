@@ -1,4 +1,5 @@
-// Uses the page at random, beside a plain list of the plates as they were left.
+// Uses the page at random, and checks that no plate comes back or is shared other than as it was
+// left.
 import random
 import test_tabs { BrowserTab, css, open_tab }
 import ./example { Example }
@@ -63,5 +64,33 @@ test "every plate stays as it was left, whatever is done to the others" {
     }
 
     expect look_of(tab) == looks[place]
+  }
+}
+
+test "whatever is done, the address holds the plate on the table, and a reload brings that back" {
+  set_time_limit(3m)
+  var rng = random.new(each(0..3))
+  tab = open_tab("/")
+  for number in 0..30 {
+    (example, ink) = (Example.all[rng.below(5)], Ink.all[rng.below(4)])
+    match rng.below(9) {
+      0 => tab.click(example.label)
+      1 => tab.visit(link_to(example.stroke(), ink: ink))
+      2 => tab.visit("/#AgSEAqAB")
+      3 => tab.click(ink.label)
+      4 => tab.click(css(".choices button:nth-of-type({1 + rng.below(2)})"))
+      5 => tab.type("Length", "{40 + 5 * number}")
+      6 => tab.press("ctrl+z")
+      7 => tab.press("ctrl+shift+z")
+      else => {
+        left = look_of(tab)
+        tab.reload()
+        expect look_of(tab) == left
+      }
+    }
+
+    friend = open_tab(tab.address(), browser: "friend")
+    expect look_of(friend) == look_of(tab)
+    friend.close()
   }
 }

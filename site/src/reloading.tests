@@ -1,5 +1,6 @@
 // What a reload brings back, and what the address holds.
 import test_tabs { css, open_tab, wait }
+import ./example { Example }
 import ./gestures {
   chosen_ink, hand_line, headline, link_to, open_page, open_plate, scribble, scribble_circles,
   scribble_one_loop, strand,
@@ -50,4 +51,51 @@ test "a scribble over a link's plate takes its place in the address, and adds no
   expect hand_line(tab) == circles
   tab.back()
   expect tab.address() == earlier_address
+}
+
+test "each tab keeps its own plate, and a fresh visit opens as ever" {
+  (first, second) = (open_tab("/"), open_tab("/"))
+  first.click("Ivory")
+  second.click("Knots")
+  second.click("Aurora")
+  first.reload()
+  second.reload()
+  expect (chosen_ink(first), chosen_ink(second)) == ("Ivory", "Aurora")
+
+  fresh = open_tab("/")
+  wait(1s)
+  expect fresh.address() == "/"
+  fresh.reload()
+  expect headline(fresh) == "Swirl a few loops on the paper." and chosen_ink(fresh) == "Midnight"
+}
+
+test "the browser's Back and Forward show each plate as it was left" {
+  tab = open_tab("/")
+  tab.click("Knots")
+  tab.click("Aurora")
+  tab.visit(link_to(Example.eight.stroke(), ink: :ivory))
+  tab.click("1 : 2")
+  tab.back()
+  expect tab.texts(css("[aria-pressed=true]")) == ["As drawn", "Aurora"]
+  tab.forward()
+  expect tab.texts(css("[aria-pressed=true]")) == ["1 : 2", "Ivory"]
+}
+
+test "going back to an address with no link doesn't cost the plate at the next reload" {
+  tab = open_tab("/")
+  tab.visit(link_to(Example.eight.stroke(), ink: :ivory))
+  tab.back()
+  tab.reload()
+  expect chosen_ink(tab) == "Ivory"
+}
+
+test "keeping the address doesn't replay the plate, copy it or move the focus" {
+  tab = open_tab("/")
+  tab.click("Loops")
+  tab.click("Finish")
+  tab.focus("Drift")
+  tab.type("Drift", "15")
+  expect headline(tab) == "The plate is finished." and tab.is_focused("Drift")
+  tab.click("Earlier plate")
+  expect tab.is_disabled("Earlier plate")
 }
