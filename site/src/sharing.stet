@@ -1,9 +1,11 @@
-// Copies a link to the plate, and opens one that's in the page's address.
+// Copies a link to the plate, keeps that link in the page's address, and opens any other that's put
+// there.
 import browser
 import icons { Icon }
 import router
 import widgets/toasts
 import ./link
+import ./plate { Plate }
 import ./studio
 
 pub view CopyLink() {
@@ -21,13 +23,34 @@ fn copy_link() {
   }
 }
 
-task open_link {
-  restart on router.fragment()
+// The fragment that was last read or written, and the plate that a visit to it would show.
+var known_fragment = ""
+var addressed_plate = studio.opening_plate
 
-  if router.fragment().is_empty() { return }
-  if link.decode(router.fragment()) is some(opened) {
-    studio.show_link(opened)
-  } else {
-    toasts.show("That link's plate couldn't be read. It may have been cut short.", kind: :error)
+// The address is all that outlasts a reload. One task both reads and writes it, so that a link is
+// always opened before it's written over.
+task keep_address {
+  restart on router.fragment(), studio.plate
+
+  if router.fragment() != @known_fragment {
+    @known_fragment = router.fragment()
+    @addressed_plate = open_link(@known_fragment) else studio.opening_plate
   }
+
+  if @addressed_plate == studio.plate { return }
+  @addressed_plate = studio.plate
+  @known_fragment = link.encode(studio.plate)
+  router.replace("#{@known_fragment}")
+}
+
+// Puts a link's plate on the table, and gives it back.
+fn open_link(fragment: Str) -> Plate? {
+  if fragment.is_empty() { return none }
+  opened = link.decode(fragment) else {
+    toasts.show("That link's plate couldn't be read. It may have been cut short.", kind: :error)
+    return none
+  }
+
+  studio.show_link(opened)
+  opened.plate
 }

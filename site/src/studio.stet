@@ -11,7 +11,8 @@ import ./playhead { Playhead, finished }
 import ./rhythm { Tuning }
 import ./stroke { Stroke }
 
-var album = Album(Plate(Example.pretzel.stroke()))
+pub var opening_plate = Plate(Example.pretzel.stroke())
+var album = Album(@opening_plate)
 
 // Whether the plate is still the one that the page opened with.
 pub var is_untouched = true
