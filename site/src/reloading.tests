@@ -99,3 +99,16 @@ test "keeping the address doesn't replay the plate, copy it or move the focus" {
   tab.click("Earlier plate")
   expect tab.is_disabled("Earlier plate")
 }
+
+test "a reload just after a long drag of a slider has its last step" {
+  set_time_limit(2m)
+  tab = open_tab("/")
+  tab.click("Finish")
+  for step in 0..70 { tab.type("Twist", "{5 * step - 180}") }
+  tab.reload()
+  expect tab.value("Twist") == "165"
+
+  // Nothing of that is left for the next visit.
+  tab.visit("/")
+  expect tab.value("Twist") == "20"
+}

@@ -8,6 +8,8 @@ import ./link
 import ./plate { Plate }
 import ./studio
 
+const last_fragment_key = "last fragment"
+
 pub view CopyLink() {
   <button on.click={await copy_link()}><Icon name={icons.link}/>"Copy link"</button>
 }
@@ -21,6 +23,28 @@ fn copy_link() {
   } else {
     toasts.show("This browser wouldn't copy the link.", kind: :error)
   }
+}
+
+// A browser limits how often its address changes, so after a long drag of a slider the router holds
+// one back for a moment. A reload meanwhile starts from the address before, and this corrects it.
+task catch_up_after_reload {
+  last = Storage.get(:tab, last_fragment_key)
+  if last is some(fragment) and fragment != router.fragment() and was_reloaded() {
+    router.replace("#{fragment}")
+  }
+
+  // It's stored only while the page is away, so that it can't go stale.
+  loop {
+    _ = Storage.set(:tab, last_fragment_key, none)
+    await Window.wait_for(["pagehide"])
+    _ = Storage.set(:tab, last_fragment_key, router.fragment())
+    await Window.wait_for(["pageshow"])
+  }
+}
+
+fn was_reloaded() -> Bool {
+  visit = window.performance.get_entries_by_type("navigation").first() else return false
+  visit.as<PerformanceNavigationTiming>()?.type == :reload
 }
 
 // The fragment that was last read or written, and the plate that a visit to it would show.
