@@ -47,9 +47,9 @@ pub fn steady_pair(stroke: Stroke) -> Pair? {
     has_seen_all = seconds >= min(max(most_slow_swings / slowest, slowest_swing_seconds), longest)
     if has_seen_all or (is_long and found is not none) { return found }
 
-    // A longer track is costly to search, and holds nothing much faster than these. A small swing
-    // only matters beside two large ones.
-    wanted = if large.size >= 2 { swings } else { large }
+    // A longer track is costly to search, and holds nothing much faster than these. Small swings
+    // don't matter beside a lone large one.
+    wanted = if is_long and large.size == 1 { large } else { swings }
     top_hertz = min(2.0 * (wanted.map(swing => swing.hertz).max() else slowest), fastest_hertz)
     seconds = min(1.25 * seconds, longest)
   }
