@@ -52,8 +52,24 @@ spec fn is_left_of(kept: [Sample], all: [Sample]) -> Bool {
 pub fn without_rests(stroke: Stroke) -> Stroke {
   claim is_left_of(result.samples, stroke.samples)
 
-  samples = stroke.samples
+  join(stroke, moving_runs(marks_of(stroke)))
+}
+
+// Leaves out the rests at either end, and keeps any stops between them.
+pub fn without_end_rests(stroke: Stroke) -> Stroke {
+  claim is_left_of(result.samples, stroke.samples)
+
   runs = moving_runs(marks_of(stroke))
+  if runs.size < 2 { return join(stroke, runs) }
+  join(stroke, [Run { from: runs[0].from, to: runs[runs.size - 1].to }])
+}
+
+fn join(stroke: Stroke, runs: [Run]) -> Stroke {
+  proved require are_in_order(runs, stroke.samples.size)
+  proved require every run in runs { run.to - run.from >= 2 }
+  claim is_left_of(result.samples, stroke.samples)
+
+  samples = stroke.samples
   first = runs.first() else return Stroke(stroke.end())
   var joined = Stroke(samples[first.from].spot)
   spec var read_to = first.from + 1
@@ -72,18 +88,6 @@ pub fn without_rests(stroke: Stroke) -> Stroke {
   }
 
   joined
-}
-
-// Leaves out the rests at either end, and keeps any stops between them.
-pub fn without_end_rests(stroke: Stroke) -> Stroke {
-  runs = moving_runs(marks_of(stroke))
-  first = runs.first() else return Stroke(stroke.end())
-  var kept = Stroke(stroke.samples[first.from].spot)
-  for sample in stroke.samples[first.from + 1..runs[runs.size - 1].to] {
-    kept.move_to(sample.spot, sample.gap_ms)
-  }
-
-  kept
 }
 
 // What's between the stops, without the rest at either end of each.

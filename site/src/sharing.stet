@@ -51,8 +51,8 @@ fn was_reloaded() -> Bool {
 var known_fragment = ""
 var addressed_plate = studio.opening_plate
 
-// The address is all that outlasts a reload. One task both reads and writes it, so that a link is
-// always opened before it's written over.
+// A reload opens the address like any other link. One task both reads and writes it, so that a link
+// is always opened before it's written over.
 task keep_address {
   restart on router.fragment(), studio.plate
 
