@@ -1,5 +1,6 @@
 import ./example { Example }
 import ./hands { LoopMs, Loops, Pixel, Rest, circle, draw_loops, middle, rested }
+import ./plate { Artwork }
 import ./spot { Vector }
 import ./stroke { Sample }
 
@@ -112,6 +113,15 @@ test "a link that was sent keeps a slow hand's gaps, each as long as it could be
   // These steps are of 49, which is just too short for a brisk hand.
   creeping = decode("AgCEAqABKAAMAAAAYgBQYgCQA2IAIGIAIGIA0A8")?.plate else panic("it was refused")
   expect creeping.stroke.samples.map(it => Int(it.gap_ms)) == [0, 40, 200, 16, 16, 1000]
+}
+
+test "each of those links keeps its web, as far as the sum of its spots can tell" {
+  webs = [two_pendulums, three_pendulums, slow_circles].map(link => {
+    Artwork.of(decode(link)?.plate else panic("it was refused")).web
+  })
+
+  expect webs.map(web => (web.sum(spot => Int(spot.x)), web.sum(spot => Int(spot.y))))
+    == [(98_561_053, 98_006_460), (98_643_206, 98_511_292), (98_448_811, 98_242_240)]
 }
 
 test "a link whose rhythm isn't offered opens as it was drawn" {
