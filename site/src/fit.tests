@@ -1,7 +1,7 @@
 import ./hands {
   Figure, Loops, Pixel, carry_on, circle, draw, draw_aimlessly, draw_loops, draw_shakily, eight,
+  first_rhythm,
 }
-import ./rhythm
 import ./spot { Spot }
 
 fn fit_of(stroke: Stroke) -> Fit {
@@ -36,7 +36,7 @@ test "shaky circles are fitted near their true speed and size" {
 
 test "a shaky figure eight is offered 1 : 2 first" {
   fit = fit_of(draw_shakily(each(0..10), each(5.0, 6.0, 7.0), t => eight(0.9 * t)))
-  expect rhythm.offers(fit.speeds())[0].rhythm.text() == "1 : 2"
+  expect first_rhythm(fit) == "1 : 2"
 }
 
 test "a small swing is kept if its speed is its own, and not if it's only a waver" {
@@ -58,7 +58,7 @@ test "a few circles that start and stop gently are still plain circles" {
 
 test "three eights that start and stop gently are enough" {
   fit = fit_of(draw(4.0, t => eight(0.9 * eased(t, 4.0))))
-  expect rhythm.offers(fit.speeds())[0].rhythm.text() == "1 : 2"
+  expect first_rhythm(fit) == "1 : 2"
 }
 
 test "small, quick loops round a wide orbit are a swing of their own" {

@@ -2,6 +2,8 @@
 import math { tau }
 import random
 import vectors { vec2 }
+import ./fit { Fit }
+import ./rhythm
 import ./spot { Spot, Vector }
 import ./stroke { Stroke }
 
@@ -170,4 +172,9 @@ pub fn rested(loops: Stroke, before: Rest?, after: Rest?) -> Stroke {
   }
 
   stroke
+}
+
+// A fit's pendulums run from the slowest to the fastest.
+pub fn first_rhythm(fit: Fit) -> Text {
+  rhythm.offers(fit.speeds(), List.filled_by(fit.swings.size, i => i))[0].rhythm.text()
 }

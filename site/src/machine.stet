@@ -8,7 +8,7 @@ import ./rest { ends_at_rest }
 import ./rhythm { Tuning, largest_term }
 import ./spot { Spot, Vector, zero }
 import ./stroke { Stroke }
-import ./swing { Swing, sum_at }
+import ./swing { Swing, hundredths_in, sum_at }
 import ./track { Track }
 
 // By the end, each swing has shrunk to this share of its size.
@@ -44,6 +44,8 @@ pub type Machine {
   pub readonly swings: List<Swing>,
   // The beats in a second, as a mean of the swings' speeds.
   pub readonly pace: F64,
+  // The index of the pendulum that drifts.
+  fastest: Int,
   settings: Settings,
   handover: Handover,
 }
@@ -68,6 +70,7 @@ pub fn Machine.new(stroke: Stroke, fit: Fit, settings: Settings) -> Machine {
     lift: stroke.end(),
     swings,
     pace: pace_of(swings),
+    fastest: fastest_of(swings, settings.tuning),
     settings,
     handover: Handover {},
   }
@@ -99,6 +102,18 @@ fn pace_of(swings: [Swing]) -> F64 {
   (
     swings.sum(swing => swing.size() * swing.hertz.powi(2)) / swings.sum(swing => swing.size())
   ).sqrt()
+}
+
+// Without a rhythm, this goes by the speeds as they're shown. Of two that are equal, the later
+// counts as faster.
+fn fastest_of(swings: [Swing], tuning: Tuning?) -> Int {
+  speeds = if tuning is some(tidy) {
+    tidy.speeds.map(speed => Int(speed))
+  } else {
+    swings.map(swing => hundredths_in(swing.hertz))
+  }
+
+  speeds.find_last_where(speed => speed == speeds.max()) else panic("there are no pendulums")
 }
 
 // How long the pendulums swing for, at the hand's own speed.
@@ -152,9 +167,9 @@ pub fn Machine.arms_at(self, progress: F64) -> List<Arm> {
 // the figure back to the same shape.
 fn Machine.angle_at(self, index: Int, progress: F64) -> F64 {
   turns = @swings[index].hertz * @seconds() * progress
-  if index < @swings.size - 1 { return tau * turns }
-  first_term = @settings.tuning?.rhythm.terms[0] else 1
-  tau * (turns + F64(@settings.drift) / 100.0 / F64(first_term) * progress)
+  if index != @fastest { return tau * turns }
+  least_term = @settings.tuning?.rhythm.terms.min() else 1
+  tau * (turns + F64(@settings.drift) / 100.0 / F64(least_term) * progress)
 }
 
 // The share of their first size that the swings still have.

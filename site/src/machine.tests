@@ -1,6 +1,7 @@
 import ./fit { judge }
 import ./hands { circle, draw, draw_shakily, eight, middle }
-import ./rhythm { offers }
+import ./plate { Plate }
+import ./rhythm
 import ./spot { mean }
 
 const exact = Settings { drift: 0, twist: 0, length: 100 }
@@ -35,7 +36,7 @@ test "the line leaves the lifted pen at the hand's speed, whatever the rhythm" {
   stroke = draw_shakily(seed, 4.8, t => eight(0.9 * t))
   next = draw_shakily(seed, 4.816, t => eight(0.9 * t)).end()
   hand_velocity = (next.vector() - stroke.end().vector()) / 0.016
-  for tuning in offers(fit_of(stroke).speeds()) {
+  for tuning in Plate(stroke).offers {
     machine = machine_for(stroke, Settings { tuning })
     line = machine.line()
     expect line[0] == stroke.end()
@@ -62,7 +63,7 @@ test "a hand that slows and strays before it lets go doesn't move the figure" {
 
 test "a tidied rhythm closes, and comes back to the same place a little smaller" {
   stroke = draw(5.0, t => circle(1500.0, 1.0 * t) + circle(1000.0, -1.56 * t))
-  tuning = offers(fit_of(stroke).speeds())[0]
+  tuning = Plate(stroke).offers[0]
   expect tuning.rhythm.text() == "2 : 3"
   machine = machine_for(stroke, Settings { ..exact, tuning })
   period = 2.0 / machine.swings[0].hertz / machine.seconds()
@@ -84,6 +85,22 @@ test "drift puts the fastest pendulum ahead, and no other" {
   expect plain.bob_at(1, 0.997).length() > 100.0
 }
 
+// Which pendulums end up elsewhere with drift than without it.
+fn drifters(hertz: [F64]) -> List<Bool> {
+  swing = fit_of(circles()).swings[0]
+  fit = Fit { swings: hertz.map(speed => Swing { ..swing, hertz: speed }), middle }
+  plain = Machine(circles(), fit, exact)
+  drifting = Machine(circles(), fit, Settings { ..exact, drift: 50 })
+  List.filled_by(hertz.size, i => drifting.bob_at(i, 0.9) != plain.bob_at(i, 0.9))
+}
+
+test "it does so wherever the fastest hangs, and takes the later of two that read the same" {
+  expect drifters([1.5, 1.0]) == [true, false]
+  expect drifters([1.0, 3.0, 2.0]) == [false, true, false]
+  expect drifters([2.0, 2.0, 1.0]) == [false, true, false]
+  expect drifters([1.004, 1.0]) == [false, true]
+}
+
 test "the arms are joined end to end, each on its orbit, and the last holds the pen" {
   machine = machine_for(draw_shakily(1, 5.0, eight), Settings { length: 100, twist: 120 })
   at = each(0, 40, 2400, 9600)
@@ -98,12 +115,22 @@ test "the arms are joined end to end, each on its orbit, and the last holds the 
 
 test "a full drift brings a tidy figure round to its first shape" {
   stroke = draw(5.0, t => circle(1500.0, 1.0 * t) + circle(1000.0, -1.5 * t))
-  tuning = offers(fit_of(stroke).speeds())[0]
+  tuning = Plate(stroke).offers[0]
   plain = machine_for(stroke, Settings { ..exact, tuning })
   drifting = machine_for(stroke, Settings { ..exact, tuning, drift: 100 })
 
   // In 2 : 3, that's half a swing of the faster pendulum.
   expect (drifting.bob_at(1, 1.0) + plain.bob_at(1, 1.0)).length() < 0.01
+}
+
+test "so it does if the faster pendulum hangs first" {
+  stroke = draw(5.0, t => circle(1500.0, 1.0 * t) + circle(1000.0, -1.5 * t))
+  fit = Fit { swings: fit_of(stroke).swings.reversed(), middle }
+  tuning = rhythm.offers(fit.speeds(), [150, 100])[0]
+  expect tuning.rhythm.text() == "3 : 2"
+  plain = Machine(stroke, fit, Settings { ..exact, tuning })
+  drifting = Machine(stroke, fit, Settings { ..exact, tuning, drift: 100 })
+  expect (drifting.bob_at(0, 1.0) + plain.bob_at(0, 1.0)).length() < 0.01
 }
 
 test "a pixel's error at the lift doesn't swing a slow web out of its circles" {

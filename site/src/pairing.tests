@@ -1,8 +1,9 @@
 // Two swings that are drawn steadily, and the wavering hands that mustn't be taken for them.
 import vectors { vec2 }
 import ./fit { Fit, judge }
-import ./hands { Pixel, carry_on, circle, draw, draw_aimlessly, draw_shakily, eight, middle }
-import ./rhythm
+import ./hands {
+  Pixel, carry_on, circle, draw, draw_aimlessly, draw_shakily, eight, first_rhythm, middle,
+}
 import ./spot { Vector }
 import ./stroke { Stroke }
 import ./swing { sum_at }
@@ -131,7 +132,7 @@ fn tally(stroke_of: fn(Int) -> Stroke) -> (Int, Int) {
   for seed in 0..40 {
     match judge(stroke_of(seed)) {
       :refused(_) => refused += 1
-      :fitted(fit) => if rhythm.offers(fit.speeds())[0].rhythm.text() == "1 : 1" { plain += 1 }
+      :fitted(fit) => if first_rhythm(fit) == "1 : 1" { plain += 1 }
     }
   }
 

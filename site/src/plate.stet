@@ -6,6 +6,7 @@ import ./machine { Machine, Settings }
 import ./rhythm { Tuning, is_in_lowest_terms, is_near, numbers_in }
 import ./spot { Spot }
 import ./stroke { Stroke }
+import ./swing { hundredths_in }
 
 pub type Plate {
   pub readonly stroke: Stroke,
@@ -40,7 +41,7 @@ pub fn Plate.new(take stroke: Stroke, ink: Ink = :midnight) -> Plate {
 
 fn offers_for(verdict: Verdict) -> List<Tuning> {
   :fitted(fit) = verdict else return []
-  rhythm.offers(fit.speeds())
+  rhythm.offers(fit.speeds(), fit.swings.map(swing => hundredths_in(swing.hertz)))
 }
 
 // Does nothing if the settings have a tuning that this plate doesn't offer.

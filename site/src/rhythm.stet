@@ -156,26 +156,31 @@ pub spec fn has_one_tuning_each(tunings: [Tuning]) -> Bool {
   }
 }
 
-// The best few rhythms near these speeds, which run from the slowest to the fastest.
-pub fn offers(drawn: [Speed]) -> List<Tuning> {
+// The best few rhythms near these speeds. Which of two is the faster goes by how they're `shown`,
+// so that a difference which can't be seen doesn't turn a rhythm round.
+pub fn offers(drawn: [Speed], shown: [Int]) -> List<Tuning> {
+  require shown.size == drawn.size
   claim every tuning in result { is_near(tuning.speeds, drawn) }
+  claim every tuning in result { is_in_order(tuning.rhythm.terms, shown) }
 
   claim has_one_tuning_each(result)
 
   // A rhythm that's within reach is left out only if four others are offered.
   claim every rhythm: Rhythm {
     every unit: Speed {
-      if is_rising(rhythm.terms) and is_in_reach(rhythm.terms, unit, drawn) {
+      if is_in_order(rhythm.terms, shown) and is_in_reach(rhythm.terms, unit, drawn) {
         result.size == 4 or any tuning in result { tuning.rhythm == rhythm }
       }
     }
   }
 
   var tunings = List<Tuning>()
-  candidates = rising_terms(drawn.size)
+  candidates = terms_in_order(shown)
   for at, terms in candidates {
     invariant every tuning in tunings {
-      is_near(tuning.speeds, drawn) and tune(drawn, tuning.rhythm) == tuning
+      is_near(tuning.speeds, drawn)
+        and is_in_order(tuning.rhythm.terms, shown)
+        and tune(drawn, tuning.rhythm) == tuning
     }
 
     invariant every rhythm: Rhythm {
@@ -190,23 +195,28 @@ pub fn offers(drawn: [Speed]) -> List<Tuning> {
     if tune(drawn, rhythm) is some(tuning) { tunings.push(tuning) }
   }
 
-  tunings.sort_by(tuning => tuning.untidiness(drawn).ordered_bits())
+  // A tie is settled in the same way, whatever order the pendulums hang in.
+  tunings.sort_by(tuning => (tuning.untidiness(drawn).ordered_bits(), tuning.rhythm.terms.sorted()))
   tunings.truncate(most_offers)
   tunings
 }
 
 // Two pendulums always have a rhythm, unless one is over 16 times as fast as the other, or takes
 // over 20 seconds to swing.
-pub proof fn two_speeds_have_a_rhythm(slow: Speed, fast: Speed) {
-  require 50 <= slow <= fast <= 16 * slow, fast <= 100_000
-  claim if offers([slow, fast]) returns tunings { tunings.size >= 1 }
+pub proof fn two_speeds_have_a_rhythm(slow: Speed, fast: Speed, low: Int, high: Int) {
+  require 50 <= slow <= fast <= 16 * slow, fast <= 100_000, low <= high
+  claim if offers([slow, fast], [low, high]) returns tunings { tunings.size >= 1 }
+  claim if low < high and offers([fast, slow], [high, low]) returns tunings { tunings.size >= 1 }
 
   spec (first, second) = ratio_near(slow, fast)
   spec unit = max((90 * slow).ceil_div(100 * first), (90 * fast).ceil_div(100 * second))
 
   // This rhythm is within reach, so either it's offered or four others are.
   rhythm = Rhythm { terms: [first, second] }
-  prove is_rising(rhythm.terms) and is_in_reach(rhythm.terms, unit, [slow, fast])
+  prove is_in_order(rhythm.terms, [low, high]) and is_in_reach(rhythm.terms, unit, [slow, fast])
+  turned = Rhythm { terms: [second, first] }
+  prove low == high or is_in_order(turned.terms, [high, low])
+  prove is_in_reach(turned.terms, unit, [fast, slow])
 }
 
 // One of the rhythms that are within reach of two speeds.
@@ -224,45 +234,65 @@ spec fn ratio_near(slow: Speed, fast: Speed) -> (Term, Term) {
   (1, 14)
 }
 
-spec fn is_rising(terms: [Term]) -> Bool {
-  every i in 1..terms.size { terms[i - 1] <= terms[i] }
+// Whether no pendulum has a smaller term than a slower one. Of two equal speeds, the later counts
+// as faster.
+pub spec fn is_in_order(terms: [Term], speeds: [Int]) -> Bool {
+  terms.size == speeds.size and every later in 0..terms.size {
+    every i in 0..later {
+      if speeds[i] <= speeds[later] { terms[i] <= terms[later] } else { terms[i] >= terms[later] }
+    }
+  }
 }
 
-// Every list of this many terms in which none is less than the one before.
-fn rising_terms(count: Size) -> List<List<Term>> {
-  claim every terms in result { terms.size == count }
+// Every list of terms that's in the same order as these speeds.
+fn terms_in_order(speeds: [Int]) -> List<List<Term>> {
+  claim every terms in result { is_in_order(terms, speeds) }
   claim every terms: List<Term> {
-    if terms.size == count and is_rising(terms) { result.has(terms) }
+    if is_in_order(terms, speeds) { result.has(terms) }
   }
 
-  if count == 0 { return [[]] }
-  shorter = rising_terms(count - 1)
+  if speeds.is_empty() { return [[]] }
+  last = speeds.size - 1
+  shorter = terms_in_order(speeds[..last])
   var lists = List<List<Term>>()
   for at, terms in shorter {
+    invariant every list in lists { is_in_order(list, speeds) }
     invariant every start in shorter[..at] {
       every term: Term {
-        if term >= (start.last() else 1) { lists.has(start + [term]) }
+        if may_follow(start, term, speeds) { lists.has(start + [term]) }
       }
     }
 
     spec before = lists
-    for term in (terms.last() else 1)..largest_term + 1 {
-      invariant every list in lists { list.size == count }
+    for term in 1..largest_term + 1 {
+      invariant every list in lists { is_in_order(list, speeds) }
       invariant every list in before { lists.has(list) }
       invariant every done: Term {
-        if (terms.last() else 1) <= done < term { lists.has(terms + [done]) }
+        if done < term and may_follow(terms, done, speeds) { lists.has(terms + [done]) }
       }
 
-      lists.push(terms + [term])
+      if may_follow(terms, term, speeds) { lists.push(terms + [term]) }
     }
   }
 
   prove every terms: List<Term> {
-    if terms.size == count and is_rising(terms) { lists.has(terms) }
+    if is_in_order(terms, speeds) { lists.has(terms) }
   } by {
-    spec start = terms[..count - 1]
+    spec start = terms[..last]
     prove shorter.has(start)
   }
 
   lists
+}
+
+// Whether the next pendulum can have this term, when those before it have these.
+fn may_follow(terms: [Term], term: Int, speeds: [Int]) -> Bool {
+  require terms.size < speeds.size
+
+  for i, earlier in terms {
+    is_faster = speeds[i] <= speeds[terms.size]
+    if (if is_faster { term < earlier } else { term > earlier }) { return false }
+  }
+
+  true
 }

@@ -1,4 +1,6 @@
-fn offered(drawn: [Speed]) -> List<Text> { offers(drawn).map(tuning => tuning.rhythm.text()) }
+fn tunings(drawn: [Speed]) -> List<Tuning> { offers(drawn, drawn.map(speed => Int(speed))) }
+
+fn offered(drawn: [Speed]) -> List<Text> { tunings(drawn).map(tuning => tuning.rhythm.text()) }
 
 expect Rhythm.of([2, 4]) is none
 expect Rhythm.of([6, 9, 15]) is none
@@ -17,7 +19,7 @@ test "the simplest near rhythm comes first" {
 
 test "the change is shared between the pendulums" {
   // A unit of 1,048 hurries the first by 4.8%, and slows the second by 4.7%.
-  tuning = offers([1000, 2200])[0]
+  tuning = tunings([1000, 2200])[0]
   expect tuning.speeds == [1048, 2096]
   expect tuning.change_from([1000, 2200]).is_near(0.048, 1e-9)
 }
@@ -43,5 +45,29 @@ test "what's shown reads back in lowest terms" (a: HandSpeed, b: HandSpeed, c: H
 
 test "a rhythm that's only just within reach is offered" {
   // The fairest unit rounds to 316, and 315 is the only one that's within 10% of both.
-  expect offers([350, 1436]).any(tuning => tuning.speeds == [315, 1575])
+  expect tunings([350, 1436]).any(tuning => tuning.speeds == [315, 1575])
+}
+
+test "a rhythm's terms are in the pendulums' order" {
+  expect offered([1500, 1000]) == ["3 : 2", "4 : 3", "5 : 3", "7 : 5"]
+  expect offered([1490, 2520, 510])[0] == "3 : 5 : 1"
+}
+
+test "of two speeds that are shown alike, the later counts as faster" {
+  texts = offers([each(998, 1000, 1002), 1000], [100, 100]).map(tuning => tuning.rhythm.text())
+  expect texts == ["1 : 1", "5 : 6", "6 : 7", "7 : 8"]
+}
+
+// With so few speeds, there are many ties.
+type Quarters = Int where 1 <= it <= 12
+
+test "the same rhythms are offered wherever the pendulums hang" (
+  a: Quarters,
+  b: Quarters,
+  c: Quarters,
+) {
+  drawn = [a, b, c].map(quarters => Speed(250 * quarters))
+  slowest_first = [0, 1, 2].sorted_by(i => drawn[i])
+  expect tunings(drawn).map(tuning => slowest_first.map(i => tuning.speeds[i]))
+    == tunings(drawn.sorted()).map(tuning => tuning.speeds)
 }

@@ -15,6 +15,11 @@ pub fn Swing.at(self, seconds: F64) -> Vector { @at_angle(tau * @hertz * seconds
 
 pub fn Swing.at_angle(self, angle: F64) -> Vector { @start * angle.cos() + @quarter * angle.sin() }
 
+// A speed as it's shown, in hundredths of a hertz. Multiplying first could tip a tie the other way.
+pub fn hundredths_in(hertz: F64) -> Int {
+  hertz.to_fixed(2).replace(".", "").to_int() else panic("a speed is finite")
+}
+
 // The same swing, with its time zero this much later.
 pub fn Swing.wound_on(self, seconds: F64) -> Swing {
   Swing { hertz: @hertz, start: @at(seconds), quarter: @at(seconds + 0.25 / @hertz) }

@@ -30,3 +30,5 @@ test "an ellipse is like itself at any timing, and a circle is unlike one that g
   clockwise = Swing { hertz: 1.0, start: vec2(9.0, 0.0), quarter: vec2(0.0, 9.0) }
   expect clockwise.likeness(Swing { ..clockwise, quarter: vec2(0.0, -9.0) }) == 0.0
 }
+
+expect [0.083, 0.985, 1.476, 8.0].map(hundredths_in) == [8, 98, 148, 800]
