@@ -1,6 +1,7 @@
 // The motion of one pendulum, seen from above. Its bob goes round an ellipse, which may be as round
 // as a circle or as thin as a line.
 import math { tau }
+import vectors { vec2 }
 import ./spot { Spot, Vector, zero }
 
 // A swing that's smaller than this, which is 0.8% of the sheet, is a tremble and not a loop.
@@ -10,6 +11,18 @@ pub const least_size = 80.0
 pub data Swing { hertz: F64, start: Vector, quarter: Vector }
 
 pub type Manner = clockwise | anticlockwise | side_to_side | up_and_down
+
+// A true circle or line that reaches 1 from its middle, at the beginning of its swing.
+pub fn Swing.plain(manner: Manner, hertz: F64) -> Swing {
+  (start, quarter) = match manner {
+    :clockwise => (vec2(1.0, 0.0), vec2(0.0, 1.0))
+    :anticlockwise => (vec2(1.0, 0.0), vec2(0.0, -1.0))
+    :side_to_side => (vec2(1.0, 0.0), zero)
+    :up_and_down => (vec2(0.0, -1.0), zero)
+  }
+
+  Swing { hertz, start, quarter }
+}
 
 pub fn Swing.at(self, seconds: F64) -> Vector { @at_angle(tau * @hertz * seconds) }
 

@@ -1,0 +1,71 @@
+import vectors { vec2 }
+import ./hands { circle, middle }
+import ./spot { Vector, zero }
+
+// A slanted ellipse that's 40% long and a quarter as wide, and a pendulum that has no size.
+fn ellipse_and_nothing() -> Fit {
+  ellipse = Swing { hertz: 0.087, start: vec2(1600.0, 1200.0), quarter: vec2(-300.0, 400.0) }
+  nothing = Swing { hertz: 1.2, start: zero, quarter: zero }
+  Fit { swings: [ellipse.wound_on(0.1 / 0.087), nothing], middle }
+}
+
+fn after(index: Int, changes: [Change]) -> Pendulum {
+  var pendulum = as_fitted(ellipse_and_nothing())[index]
+  for change in changes { pendulum = pendulum.changed(change) }
+  pendulum
+}
+
+// Checks where the bob is at several points of its first few swings.
+fn expect_path(pendulum: Pendulum, hertz: F64, path: fn(F64) -> Vector) {
+  swing = pendulum.swing(ellipse_and_nothing())
+  for turns in [0.0, 0.1, 0.25, 0.6, 3.3] {
+    expect (swing.at(turns / hertz) - path(turns)).length() < 1e-6
+  }
+}
+
+fn on_ellipse(turns: F64) -> Vector {
+  vec2(1600.0, 1200.0) * circle(1.0, turns).x + vec2(-300.0, 400.0) * circle(1.0, turns).y
+}
+
+test "a pendulum that isn't set swings and reads as it was fitted, even out of range" {
+  fit = ellipse_and_nothing()
+  expect as_fitted(fit).map(pendulum => pendulum.swing(fit)) == fit.swings
+  expect as_fitted(fit).map(pendulum => pendulum.reading(fit)) == [
+    Reading { speed: 9, size: 40, timing: 36, manner: :clockwise },
+    Reading { speed: 120, size: 0, timing: 180, manner: :side_to_side },
+  ]
+}
+
+test "a pendulum swings just as it's set, in whatever order that's done" (
+  speed: Hundredths,
+  size: Percent,
+  timing: Degrees,
+  manner: Manner,
+) {
+  var changes: List<Change> = [:speed(speed), :size(size), :timing(timing), :manner(manner)]
+  changes.swap(0, each(0..4))
+  expect_path(after(each(0, 1), changes), F64(speed) / 100.0, turns => {
+    Vector { x, y } = circle(50.0 * F64(size), turns + F64(timing) / 360.0)
+    match manner {
+      :clockwise => vec2(x, y)
+      :anticlockwise => vec2(x, -y)
+      :side_to_side => vec2(x, 0.0)
+      :up_and_down => vec2(0.0, -x)
+    }
+  })
+}
+
+test "an ellipse keeps its shape and slant, whichever number is set" {
+  expect_path(after(0, [:speed(250)]), 2.5, turns => on_ellipse(turns + 0.1))
+  expect_path(after(0, [:size(10)]), 0.087, turns => on_ellipse(turns + 0.1) / 4.0)
+  expect_path(after(0, [:timing(270)]), 0.087, turns => on_ellipse(turns + 0.75))
+}
+
+test "choosing the manner that it already reads makes it a true circle" {
+  expect_path(after(0, [:manner(:clockwise)]), 0.087, turns => circle(2000.0, turns + 0.1))
+}
+
+test "a pendulum with no size grows in the manner that it reads" {
+  expect_path(after(1, [:timing(90), :manner(:clockwise)]), 1.2, _ => zero)
+  expect_path(after(1, [:size(20)]), 1.2, turns => vec2(circle(1000.0, turns + 0.5).x, 0.0))
+}
