@@ -46,9 +46,7 @@ pub data Fit { swings: List<Swing>, middle: Vector } where 2 <= swings.size <= 3
 
 pub type Verdict = fitted(Fit) | refused(Shortfall)
 
-pub fn Fit.speeds(self) -> List<Speed> {
-  @swings.map(swing => (swing.hertz * 1000.0).round().to_int_clamped(1, 1_000_000))
-}
+pub fn Fit.speeds(self) -> List<Speed> { @swings.map(swing => swing.speed()) }
 
 // Whether the swings all keep close to one line, as a zigzag's do.
 pub fn Fit.is_flat(self) -> Bool {

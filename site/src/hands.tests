@@ -3,6 +3,7 @@ import math { tau }
 import random
 import vectors { vec2 }
 import ./fit { Fit }
+import ./plate { Adjustment, Plate }
 import ./rhythm
 import ./spot { Spot, Vector }
 import ./stroke { Stroke }
@@ -177,4 +178,13 @@ pub fn rested(loops: Stroke, before: Rest?, after: Rest?) -> Stroke {
 // A fit's pendulums run from the slowest to the fastest.
 pub fn first_rhythm(fit: Fit) -> Text {
   rhythm.offers(fit.speeds(), List.filled_by(fit.swings.size, i => i))[0].rhythm.text()
+}
+
+// Five clockwise circles, 50% wide, at one a second, which are let go at the far right.
+pub fn steady_circles() -> Stroke { draw(4.992, t => circle(2500.0, t - 4.992)) }
+
+pub fn adjusted(stroke: Stroke, adjustments: [Adjustment]) -> Plate {
+  var plate = Plate(stroke)
+  for adjustment in adjustments { plate.adjust(adjustment) }
+  plate
 }

@@ -6,6 +6,7 @@ import vectors { vec2 }
 import ./fit { Fit }
 import ./rest { ends_at_rest }
 import ./rhythm { Tuning, largest_term }
+import ./setup { Pendulum }
 import ./spot { Spot, Vector, zero }
 import ./stroke { Stroke }
 import ./swing { Swing, hundredths_in, sum_at }
@@ -26,7 +27,7 @@ pub type Drift = Int where 0 <= it <= 200
 // How many degrees the figure turns clockwise by the end.
 pub type Twist = Int where -180 <= it <= 180
 
-// With no tuning, the pendulums keep the speeds that were drawn.
+// With no tuning, the pendulums keep the speeds that were drawn or set.
 pub data Settings {
   tuning: Tuning? = none,
   length: Length = 130,
@@ -56,16 +57,26 @@ pub spec fn Machine.keeps(self, tuning: Tuning) -> Bool {
     and every i, swing in @swings { swing.hertz == F64(tuning.speeds[i]) / 1000.0 }
 }
 
-pub fn Machine.new(stroke: Stroke, fit: Fit, settings: Settings) -> Machine {
-  proved require if settings.tuning is some(tuning) { tuning.speeds.size == fit.swings.size }
+// With no setup, the pendulums are the fitted ones.
+pub fn Machine.new(
+  stroke: Stroke,
+  fit: Fit,
+  settings: Settings,
+  setup: List<Pendulum>? = none,
+) -> Machine {
+  proved require if settings.tuning is some(tuning) {
+    tuning.speeds.size == (setup?.size else fit.swings.size)
+  }
+
   claim result.lift == stroke.end()
   claim if settings.tuning is some(tuning) {
     result.keeps(tuning)
   } else {
-    identical(result.swings, fit.swings)
+    setup is not none or identical(result.swings, fit.swings)
   }
 
-  swings = tuned(fit.swings, settings.tuning)
+  untuned = setup?.map(pendulum => pendulum.swing(fit)) else fit.swings
+  swings = tuned(untuned, settings.tuning)
   free = Machine {
     lift: stroke.end(),
     swings,

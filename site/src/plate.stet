@@ -1,26 +1,32 @@
 // One drawing: the hand's stroke, what was found in it, how the machine is set, and its ink.
-import ./fit { Verdict, judge }
+import ./fit { Fit, Verdict, judge }
 import ./frame { Frame, whole_sheet }
 import ./ink { Ink }
 import ./machine { Machine, Settings }
-import ./rhythm { Tuning, is_in_lowest_terms, is_near, numbers_in }
+import ./rhythm { Speed, Tuning, is_in_lowest_terms, is_in_order, is_near, numbers_in }
+import ./setup { Change, Pendulum, Reading, as_fitted, is_possible, third, tidied }
 import ./spot { Spot }
 import ./stroke { Stroke }
-import ./swing { hundredths_in }
 
 pub type Plate {
   pub readonly stroke: Stroke,
   pub readonly verdict: Verdict,
+  // This is none until a pendulum has been set, added or removed.
+  pub readonly setup: List<Pendulum>?,
   pub readonly offers: List<Tuning>,
   pub readonly settings: Settings,
   pub readonly ink: Ink,
 }
-  // The verdict is this stroke's, and the rhythms are that verdict's.
+  // The verdict is this stroke's, and a refused stroke has nothing set.
   claim identical(@verdict, judge(@stroke))
-  claim @offers == offers_for(@verdict)
-  // Each rhythm has one speed for each pendulum, within 10% of the fitted one.
+  claim if @setup is some(pendulums) { @verdict is :fitted(fit) and is_possible(pendulums, fit) }
+  // The rhythms are those pendulums'. Each has one speed for each pendulum, within 10% of the one
+  // that was set or fitted, and its terms are in the pendulums' order.
+  claim @offers == offers_for(@verdict, @setup)
   claim every tuning in @offers {
-    @verdict is :fitted(fit) and is_near(tuning.speeds, fit.speeds())
+    @verdict is :fitted(fit)
+      and is_near(tuning.speeds, speeds_of(fit, @setup))
+      and is_in_order(tuning.rhythm.terms, shown_speeds_of(fit, @setup))
   }
   claim rhythm.has_one_tuning_each(@offers)
   // The plate is tuned to one of them, or to none.
@@ -29,19 +35,27 @@ pub type Plate {
 pub fn Plate.new(take stroke: Stroke, ink: Ink = :midnight) -> Plate {
   // The stroke is kept whole, whatever the verdict.
   claim result.stroke == old stroke
-  claim result.settings.tuning is none and result.ink == ink
+  claim result.setup is none and result.settings.tuning is none and result.ink == ink
 
   verdict = judge(stroke)
 
   // A zigzag would only shrink along its own line, so it's given a half turn to fan it out.
   is_flat = verdict is :fitted(fit) and fit.is_flat()
   settings = if is_flat { Settings { twist: 180 } } else { Settings {} }
-  Plate { stroke, offers: offers_for(verdict), verdict, settings, ink }
+  Plate { stroke, setup: none, offers: offers_for(verdict, none), verdict, settings, ink }
 }
 
-fn offers_for(verdict: Verdict) -> List<Tuning> {
+fn offers_for(verdict: Verdict, setup: List<Pendulum>?) -> List<Tuning> {
   :fitted(fit) = verdict else return []
-  rhythm.offers(fit.speeds(), fit.swings.map(swing => hundredths_in(swing.hertz)))
+  rhythm.offers(speeds_of(fit, setup), shown_speeds_of(fit, setup))
+}
+
+fn speeds_of(fit: Fit, setup: List<Pendulum>?) -> List<Speed> {
+  (setup else as_fitted(fit)).map(pendulum => pendulum.thousandths(fit))
+}
+
+fn shown_speeds_of(fit: Fit, setup: List<Pendulum>?) -> List<Int> {
+  (setup else as_fitted(fit)).map(pendulum => pendulum.reading(fit).speed)
 }
 
 // Does nothing if the settings have a tuning that this plate doesn't offer.
@@ -51,6 +65,98 @@ pub fn Plate.set(edit self, settings: Settings) {
 
   if settings.tuning is some(tuning) and not @offers.has(tuning) { return }
   @settings = settings
+}
+
+// Takes these pendulums in place of its own, with no rhythm. Returns false if they aren't possible.
+pub fn Plate.set_up(edit self, pendulums: [Pendulum]) -> Bool {
+  claim result == (@verdict is :fitted(fit) and is_possible(pendulums, fit))
+  claim if result {
+    settings = Settings { ..old @settings, tuning: none }
+    @setup == pendulums
+      and identical(self, Plate { ..old self, setup: @setup, offers: @offers, settings })
+  } else {
+    identical(self, old self)
+  }
+
+  if not (@verdict is :fitted(fit) and is_possible(pendulums, fit)) { return false }
+  @setup = pendulums
+  @offers = offers_for(@verdict, @setup)
+  @settings.tuning = none
+  true
+}
+
+// The pendulums at the speeds that they're swinging at, tidied or not.
+fn Plate.swinging(self, fit: Fit) -> List<Pendulum> {
+  tidied(@setup else as_fitted(fit), @settings.tuning)
+}
+
+// What each pendulum reads, in the order that they hang.
+pub fn Plate.readings(self) -> List<Reading> {
+  claim if @verdict is :fitted(_) { 2 <= result.size <= 3 } else { result.is_empty() }
+
+  :fitted(fit) = @verdict else return []
+  @swinging(fit).map(pendulum => pendulum.reading(fit))
+}
+
+pub type Adjustment = change(index: Int, change: Change) | add | remove(index: Int)
+
+// Does nothing if there's no such pendulum, or if that wouldn't leave two or three.
+pub fn Plate.adjust(edit self, adjustment: Adjustment) {
+  claim @readings() == readings_after(old @readings(), adjustment)
+  claim @stroke == old @stroke and @ink == old @ink
+  claim @settings == Settings { ..old @settings, tuning: @settings.tuning }
+  claim if can_take((old @readings()).size, adjustment) {
+    @setup is not none
+      and @settings.tuning == if adjustment.keeps_rhythm() { old @settings.tuning } else { none }
+  } else {
+    identical(self, old self)
+  }
+
+  :fitted(fit) = @verdict else return
+  var pendulums = if adjustment.keeps_rhythm() {
+    @setup else as_fitted(fit)
+  } else {
+    @swinging(fit)
+  }
+
+  match adjustment {
+    :change(index, change) if 0 <= index < pendulums.size =>
+      pendulums[index] = pendulums[index].changed(change)
+    :add if pendulums.size == 2 =>
+      pendulums.push(third(pendulums[0].reading(fit), pendulums[1].reading(fit)))
+    :remove(index) if 0 <= index < pendulums.size and pendulums.size == 3 => pendulums.remove(index)
+    else => return
+  }
+
+  if adjustment.keeps_rhythm() { @setup = pendulums } else { _ = @set_up(pendulums) }
+}
+
+pub fn Adjustment.keeps_rhythm(self) -> Bool {
+  self is :change(_, :size(_) | :timing(_) | :manner(_))
+}
+
+spec fn can_take(count: Int, adjustment: Adjustment) -> Bool {
+  match adjustment {
+    :change(index, _) => 0 <= index < count
+    :add => count == 2
+    :remove(index) => count == 3 and 0 <= index < count
+  }
+}
+
+// A pendulum reads just what was set, and no other reading changes or moves.
+pub spec fn readings_after(before: [Reading], adjustment: Adjustment) -> [Reading] {
+  if not can_take(before.size, adjustment) { return before }
+  match adjustment {
+    :change(i, :speed(speed)) => before.with_item_at(i, Reading { ..before[i], speed })
+    :change(i, :size(size)) => before.with_item_at(i, Reading { ..before[i], size })
+    :change(i, :timing(timing)) => before.with_item_at(i, Reading { ..before[i], timing })
+    :change(i, :manner(manner)) => before.with_item_at(i, Reading { ..before[i], manner })
+    :add => {
+      speed = max(10, min(2 * max(before[0].speed, before[1].speed), 800))
+      before + [Reading { speed, size: 15, timing: 0, manner: :anticlockwise }]
+    }
+    :remove(i) => before.without(i)
+  }
 }
 
 pub fn Plate.use_ink(edit self, ink: Ink) {
@@ -63,10 +169,13 @@ pub fn Plate.use_ink(edit self, ink: Ink) {
 // the largest share by which it changes a pendulum's speed.
 pub data Choice { tuning: Tuning?, label: Text, figure: List<Spot>, change: F64 }
 
-// The speeds as they were drawn come first, and then the tidy rhythms.
+// The speeds as they were drawn or set come first, and then the tidy rhythms.
 pub fn Plate.choices(self) -> List<Choice> {
   claim result.size == if @verdict is :fitted(_) { 1 + @offers.size } else { 0 }
-  claim if result.first() is some(first) { first.tuning is none and first.label == "As drawn" }
+  claim if result.first() is some(first) {
+    first.tuning is none and first.label == if @setup is none { "As drawn" } else { "As set" }
+  }
+
   claim every i, tuning in @offers {
     result[i + 1].tuning == tuning
       and numbers_in(result[i + 1].label) == tuning.rhythm.terms.map(term => some(Int(term)))
@@ -74,12 +183,13 @@ pub fn Plate.choices(self) -> List<Choice> {
   }
 
   :fitted(fit) = @verdict else return []
+  untidied = if @setup is none { "As drawn" } else { "As set" }
   tunings: List<Tuning?> = [none]
   (tunings + @offers.map(tuning => some(tuning))).map(tuning => Choice {
     tuning,
-    label: tuning?.rhythm.text() else "As drawn",
-    figure: Machine(@stroke, fit, Settings { tuning }).bare_figure(),
-    change: tuning?.change_from(fit.speeds()) else 0.0,
+    label: tuning?.rhythm.text() else untidied,
+    figure: Machine(@stroke, fit, Settings { tuning }, setup: @setup).bare_figure(),
+    change: tuning?.change_from(speeds_of(fit, @setup)) else 0.0,
   })
 }
 
@@ -87,7 +197,7 @@ pub fn Plate.machine(self) -> Machine? {
   claim if @settings.tuning is some(tuning) { result is some(machine) and machine.keeps(tuning) }
 
   :fitted(fit) = @verdict else return none
-  Machine(@stroke, fit, @settings)
+  Machine(@stroke, fit, @settings, setup: @setup)
 }
 
 // All the ink on a finished plate. The screen and the saved files are both drawn from this.

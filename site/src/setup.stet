@@ -1,6 +1,6 @@
 // Pendulums that are set by hand. Whatever hasn't been set stays as it was fitted.
 import ./fit { Fit }
-import ./rhythm { Speed }
+import ./rhythm { Speed, Tuning }
 import ./spot { sheet_size }
 import ./swing { Manner, Swing, hundredths_in }
 
@@ -37,6 +37,38 @@ pub fn as_fitted(fit: Fit) -> List<Pendulum> {
   List.filled_by(fit.swings.size, i => Pendulum { origin: i })
 }
 
+// Whether these can be reached by setting, adding and removing. So there are two or three, the
+// fitted ones come first and in their own order, and an added one has everything set.
+pub fn is_possible(pendulums: [Pendulum], fit: Fit) -> Bool {
+  match pendulums {
+    [a, b] => a.suits(fit) and b.suits(fit) and b.may_follow(a)
+    [a, b, c] => a.suits(fit) and b.suits(fit) and c.suits(fit) and b.may_follow(a) and c.may_follow(b)
+    else => false
+  }
+}
+
+fn Pendulum.suits(self, fit: Fit) -> Bool {
+  if @origin is some(index) { return 0 <= index < fit.swings.size }
+  @speed is not none and @size is not none and @timing is not none and @manner is not none
+}
+
+fn Pendulum.may_follow(self, earlier: Pendulum) -> Bool {
+  index = @origin else return true
+  earlier.origin is some(earlier_index) and earlier_index < index
+}
+
+// The same pendulums, with the speeds that a rhythm gives them for their own.
+pub fn tidied(pendulums: [Pendulum], tuning: Tuning?) -> List<Pendulum> {
+  speeds = tuning?.speeds else return pendulums
+  List.filled_by(pendulums.size, i => Pendulum { ..pendulums[i], speed: SetSpeed.tidied(speeds[i]) })
+}
+
+// The pendulum that's added to two which read like this.
+pub fn third(first: Reading, second: Reading) -> Pendulum {
+  speed = SetSpeed.chosen((2 * max(first.speed, second.speed)).clamp(10, 800))
+  Pendulum { origin: none, speed, size: 15, timing: 0, manner: Manner.anticlockwise }
+}
+
 pub fn Pendulum.changed(self, change: Change) -> Pendulum {
   match change {
     :speed(speed) => Pendulum { ..self, speed: SetSpeed.chosen(speed) }
@@ -56,6 +88,15 @@ fn Pendulum.hertz(self, fit: Fit) -> F64 {
     some(:chosen(speed)) => F64(speed) / 100.0
     some(:tidied(speed)) => F64(speed) / 1000.0
     none => @drawn(fit).hertz
+  }
+}
+
+// The speed that rhythms are looked for near.
+pub fn Pendulum.thousandths(self, fit: Fit) -> Speed {
+  match @speed {
+    some(:chosen(speed)) => 10 * speed
+    some(:tidied(speed)) => speed
+    none => @drawn(fit).speed()
   }
 }
 

@@ -2,6 +2,7 @@
 // as a circle or as thin as a line.
 import math { tau }
 import vectors { vec2 }
+import ./rhythm { Speed }
 import ./spot { Spot, Vector, zero }
 
 // A swing that's smaller than this, which is 0.8% of the sheet, is a tremble and not a loop.
@@ -27,6 +28,8 @@ pub fn Swing.plain(manner: Manner, hertz: F64) -> Swing {
 pub fn Swing.at(self, seconds: F64) -> Vector { @at_angle(tau * @hertz * seconds) }
 
 pub fn Swing.at_angle(self, angle: F64) -> Vector { @start * angle.cos() + @quarter * angle.sin() }
+
+pub fn Swing.speed(self) -> Speed { (@hertz * 1000.0).round().to_int_clamped(1, 1_000_000) }
 
 // A speed as it's shown, in hundredths of a hertz. Multiplying first could tip a tie the other way.
 pub fn hundredths_in(hertz: F64) -> Int {
