@@ -3,12 +3,15 @@
 import math { tau }
 import vectors { vec2 }
 import ./hands {
-  Figure, LoopMs, Loops, Pixel, Rest, circle, draw, draw_loops, draw_shakily, rested,
+  Figure, LoopMs, Loops, Pixel, Rest, adjusted, circle, draw, draw_loops, draw_shakily, middle,
+  rested, steady_circles,
 }
 import ./machine { Drift, Length, Machine, Settings, Twist }
 import ./plate { Plate }
+import ./setup { Degrees, Hundredths, Percent }
 import ./spot { Spot, Vector }
 import ./stroke { Stroke }
+import ./swing { Manner, sum_at }
 
 type Skid = Int where -400 <= it <= 400
 
@@ -144,4 +147,87 @@ test "a zigzag that's let go just after a turn doesn't turn back" {
   stroke = draw(4.128, t => vec2(circle(500.0, t).x, 0.0))
   line = Plate(stroke).machine()?.line() else panic("the stroke was refused")
   expect line[1].x < line[0].x
+}
+
+data Setting { speed: Hundredths, size: Percent, timing: Degrees, manner: Manner }
+type Setup = List<Setting> where 2 <= it.size <= 3
+
+// With no drift or twist, so that the figure is just the sum of its swings.
+fn set_machine(stroke: Stroke, setup: [Setting]) -> Machine {
+  var plate = Plate(stroke)
+  plate.adjust(if setup.size == 3 { :add } else { :remove(2) })
+  for i, setting in setup {
+    plate.adjust(:change(i, :speed(setting.speed)))
+    plate.adjust(:change(i, :size(setting.size)))
+    plate.adjust(:change(i, :timing(setting.timing)))
+    plate.adjust(:change(i, :manner(setting.manner)))
+  }
+
+  plate.set(Settings { length: 40, drift: 0, twist: 0 })
+  plate.machine() else panic("the stroke was refused")
+}
+
+fn expect_taken_up(loops: Loops, seconds: F64, setup: [Setting]) {
+  stroke = draw_loops(loops, seconds, 1)
+  machine = set_machine(stroke, setup)
+  line = machine.line()
+  web = pieces(line)
+  :fitted(fit) = Plate(stroke).verdict else panic("the stroke was refused")
+
+  // It sets off within 30° of the hand's direction, unless the hand was all but turning back.
+  hand = loops.velocity((loops.count() * seconds / 0.016).round() * 0.016 / seconds, seconds)
+  if hand.length() > 0.3 * loops.top_speed(seconds) {
+    expect web[0].dot(hand) > 0.866 * web[0].length() * hand.length()
+  }
+
+  // A piece that jumped would differ from the next far more than the later ones do from theirs.
+  bends = List.filled_by(200, i => web[i + 1] - web[i])
+  expect bends[0].length() < 1.5 * longest(bends[1..]) + 3.0
+
+  // Nor is the pen flung far outside both the stroke and the figure.
+  span = max(50.0 * F64(setup.sum(setting => Int(setting.size))), 2.0 * loops.radius())
+  expect web[0].length() < 0.14 * span
+  expect line.all(spot => (spot.vector() - middle).length() < 2.0 * span)
+
+  // From the second beat's end, it's the new figure, round the old middle.
+  for i in 192..line.size by 37 {
+    progress = F64(i) / F64(web.size)
+    figure = sum_at(machine.swings, progress * machine.seconds()) * F64(0.1).pow(progress)
+    expect (line[i].vector() - fit.middle - figure).length() < 0.003 * span + 2.0
+  }
+}
+
+test "however the pendulums are set, the web goes the hand's way and settles in two beats" (
+  loops: Loops,
+  loop_ms: LoopMs,
+  setup: Setup,
+) {
+  set_time_limit(2m)
+  expect_taken_up(loops, F64(loop_ms) / 1000.0, setup)
+}
+
+test "so it does at the ends of their ranges" {
+  set_time_limit(2m)
+  loops = Loops { figure: :circles, width: each(10, 90), more: 50, start: 0 }
+  setting = Setting { speed: each(10, 800), size: each(1, 100), timing: 90, manner: :anticlockwise }
+  last = Setting { ..setting, speed: each(10, 800) }
+  expect_taken_up(loops, each(0.25, 9.0), [setting, setting, last])
+}
+
+test "a figure that's set to be much like the hand's is entered at the hand's own speed" {
+  machine =
+    adjusted(steady_circles(), [:change(1, :speed(150))]).machine() else panic("it was refused")
+  web = pieces(machine.line())
+  velocity = web[0] * F64(web.size) / machine.seconds()
+  expect (velocity - vec2(0.0, tau * 2500.0)).length() < 0.05 * tau * 2500.0
+}
+
+test "a set web goes on the way that the hand was going before it rested, or all but stopped" {
+  slow = Setting { speed: 10, size: 1, timing: 0, manner: :anticlockwise }
+  expect_taken_up(Loops { figure: :zigzag, width: 10, more: 0, start: 32 }, 0.6, [slow, slow])
+
+  rest = Rest { stir: :trembles, moves: 40, wait_ms: 40, reach: 20, seed: 0 }
+  wide = Setting { ..slow, size: 30 }
+  first = pieces(set_machine(rested(steady_circles(), none, rest), [wide, wide]).line())[0]
+  expect first.y > 0.866 * first.length()
 }

@@ -91,8 +91,39 @@ pub fn Machine.new(
   gap = stroke.end().vector() - fit.middle - free.reach_at(0.0)
 
   // A resting hand has no motion to hand over, and its last twitch would only fling the pen.
-  push = if ends_at_rest(stroke) { zero } else { last_velocity(stroke, free.pace) - free_velocity }
-  Machine { ..free, handover: Handover { gap, push } }
+  is_resting = ends_at_rest(stroke)
+  velocity = if setup is none {
+    if is_resting { free_velocity } else { last_velocity(stroke, free.pace) }
+  } else {
+    // The fitted pendulums still know which way it had been going.
+    hand = if is_resting {
+      velocity_of(fit.swings)
+    } else {
+      last_velocity(stroke, pace_of(fit.swings))
+    }
+
+    span = max(max(reach_of(swings), reach_of(fit.swings)), gap.length())
+    in_keeping(hand, tau * free.pace * span)
+  }
+
+  Machine { ..free, handover: Handover { gap, push: velocity - free_velocity } }
+}
+
+fn velocity_of(swings: [Swing]) -> Vector {
+  var total = zero
+  for swing in swings { total += swing.quarter * (tau * swing.hertz) }
+  total
+}
+
+fn reach_of(swings: [Swing]) -> F64 { swings.sum(swing => swing.size()) }
+
+// Pendulums that are set may be nothing like the hand. Its own speed would fling the pen far out of
+// a much slower figure, and be lost at once in a much faster one. So this keeps the hand's
+// direction, at no more than the figure's top speed and no less than a quarter of it.
+fn in_keeping(velocity: Vector, top_speed: F64) -> Vector {
+  speed = velocity.length()
+  if speed == 0.0 { return zero }
+  velocity * (speed.clamp(top_speed / 4.0, top_speed) / speed)
 }
 
 // The hand's velocity at the very lift, from a parabola through its last three places. Those are
