@@ -1,28 +1,37 @@
-// Packs a plate into text for an address. Only the stroke and the settings are sent, and whoever
+// Packs a plate into text for an address. Only the stroke and what was set are sent, and whoever
 // opens the link fits the pendulums again.
 //
 // The text is a list of whole numbers, in base64. They are the format's version, the ink, the three
 // sliders, the rhythm's terms, and then each sample as a move from the one before. Each list has
 // its size in front, so that a link which was cut short is noticed.
+//
+// If any pendulum is set, all of that comes after a second version, the count of the pendulums, and
+// six numbers for each.
 import codec
 import ./ink { Ink }
 import ./machine { Drift, Length, Settings, Twist }
 import ./packing { is_packable, pack, unpack }
 import ./plate { Plate }
-import ./rhythm { Tuning }
+import ./rhythm { Speed, Tuning }
+import ./setup { Degrees, Hundredths, Pendulum, Percent, SetSpeed }
 import ./spot { Coordinate, Spot }
 import ./stroke { Sample, Stroke }
+import ./swing { Manner }
 
 const version = 1
+const version_with_setup = 2
+
+// Stands for something that a pendulum doesn't have, or that isn't set.
+const blank = -1
 
 // A link may name a rhythm that its stroke isn't offered, since the fit can change between
 // versions.
 pub data Opened { plate: Plate, has_lost_rhythm: Bool }
 
-pub fn encode(plate: Plate) -> Text { codec.base64_url(pack(numbers_for(plate))) }
+pub fn encode(plate: Plate) -> Text { codec.base64_url(pack(numbers_for_link(plate))) }
 
-// Gives none for text that isn't a whole link.
-pub fn decode(text: Str) -> Opened? { read_plate(unpack(try codec.from_base64(text))) }
+// Gives none for text that isn't a whole link, or that sets something impossible.
+pub fn decode(text: Str) -> Opened? { read_link(unpack(try codec.from_base64(text))) }
 
 // A link brings back the very plate that it was copied from.
 pub proof fn comes_back(plate: Plate) {
@@ -31,7 +40,30 @@ pub proof fn comes_back(plate: Plate) {
     identical(opened, some(Opened { plate, has_lost_rhythm: false }))
   }
 
-  if numbers_for(plate) returns numbers { packing.numbers_come_back(numbers) }
+  if numbers_for_link(plate) returns numbers { packing.numbers_come_back(numbers) }
+}
+
+fn numbers_for_link(plate: Plate) -> List<Int> {
+  claim spells_link(result, plate)
+  claim if plate.stroke.samples.size <= 100_000_000 {
+    every number in result { is_packable(number) }
+  }
+
+  pendulums = plate.setup else return numbers_for(plate)
+  var numbers: List<Int> = [version_with_setup, pendulums.size]
+  for pendulum in pendulums { numbers.extend(numbers_for_pendulum(pendulum)) }
+  numbers + numbers_for(plate)
+}
+
+fn numbers_for_pendulum(pendulum: Pendulum) -> [Int; 6] {
+  [
+    pendulum.origin else blank,
+    if pendulum.speed is some(:chosen(speed)) { speed } else { blank },
+    if pendulum.speed is some(:tidied(speed)) { speed } else { blank },
+    if pendulum.size is some(size) { size } else { blank },
+    if pendulum.timing is some(timing) { timing } else { blank },
+    if pendulum.manner is some(manner) { Int(manner) } else { blank },
+  ]
 }
 
 fn numbers_for(plate: Plate) -> List<Int> {
@@ -70,9 +102,48 @@ fn numbers_for_stroke(stroke: Stroke) -> List<Int> {
   numbers
 }
 
-fn read_plate(numbers: [Int]) -> Opened? {
+fn read_link(numbers: [Int]) -> Opened? {
   claim every sent: Plate {
-    if spells(numbers, sent) {
+    if spells_link(numbers, sent) {
+      identical(result, some(Opened { plate: sent, has_lost_rhythm: false }))
+    }
+  }
+
+  if numbers.first() != version_with_setup { return read_plate(numbers, none) }
+  count = try numbers.get(1)
+  if not (0 <= count <= (numbers.size - 2) / 6) { return none }
+  var pendulums = List<Pendulum>()
+  for i in 0..count {
+    invariant every sent: Plate {
+      if spells_link(numbers, sent) { sent.setup is some(all) and pendulums == all[..i] }
+    }
+
+    pendulums.push(try read_pendulum(numbers[2 + 6 * i..8 + 6 * i]))
+  }
+
+  read_plate(numbers[2 + 6 * count..], pendulums)
+}
+
+fn read_pendulum(numbers: [Int]) -> Pendulum? {
+  claim every sent: Pendulum {
+    (result == sent) == (numbers == numbers_for_pendulum(sent)[..] and sent.origin != blank)
+  }
+
+  [origin, chosen, tidied, size, timing, manner] = numbers else return none
+  var pendulum = Pendulum { origin: none }
+  if origin != blank { pendulum.origin = origin }
+  if chosen != blank and tidied != blank { return none }
+  if chosen != blank { pendulum.speed = SetSpeed.chosen(try Hundredths.of(chosen)) }
+  if tidied != blank { pendulum.speed = SetSpeed.tidied(try Speed.of(tidied)) }
+  if size != blank { pendulum.size = try Percent.of(size) }
+  if timing != blank { pendulum.timing = try Degrees.of(timing) }
+  if manner != blank { pendulum.manner = try Manner.all.get(manner) }
+  pendulum
+}
+
+fn read_plate(numbers: [Int], setup: List<Pendulum>?) -> Opened? {
+  claim every sent: Plate {
+    if spells(numbers, sent) and sent.setup == setup {
       identical(result, some(Opened { plate: sent, has_lost_rhythm: false }))
     }
   }
@@ -93,15 +164,18 @@ fn read_plate(numbers: [Int]) -> Opened? {
   if not (0 <= numbers[5] <= numbers.size - 6) { return none }
   terms = numbers[6..6 + numbers[5]]
   var plate = Plate(try read_stroke(numbers[6 + terms.size..]), ink: ink)
+  if setup is some(pendulums) and not plate.set_up(pendulums) { return none }
 
-  // A link can only choose from the rhythms that its stroke is offered.
+  // A link can only choose from the rhythms that its pendulums are offered.
   tuning = copy plate.offers.first_where(tuning => terms_of(tuning) == terms)
   prove every sent: Plate {
-    if spells(numbers, sent) { plate.stroke == sent.stroke and plate.offers == sent.offers }
+    if spells(numbers, sent) and sent.setup == setup {
+      plate.stroke == sent.stroke and plate.offers == sent.offers
+    }
   }
 
   prove every sent: Plate {
-    if spells(numbers, sent) {
+    if spells(numbers, sent) and sent.setup == setup {
       terms == terms_of(sent.settings.tuning) and tuning == sent.settings.tuning
     }
   }
@@ -137,6 +211,17 @@ fn spot_after(last: Spot, right: Int, down: Int) -> Spot? {
 }
 
 // Whether these are the numbers in the link to a plate.
+spec fn spells_link(numbers: [Int], plate: Plate) -> Bool {
+  pendulums = plate.setup else return spells(numbers, plate)
+  numbers.size >= 2 + 6 * pendulums.size
+    and numbers[..2] == [2, pendulums.size]
+    and (every i, pendulum in pendulums {
+      numbers[2 + 6 * i..8 + 6 * i] == numbers_for_pendulum(pendulum)[..]
+    })
+    and spells(numbers[2 + 6 * pendulums.size..], plate)
+}
+
+// The same, for all but its pendulums.
 spec fn spells(numbers: [Int], plate: Plate) -> Bool {
   Settings { tuning, length, drift, twist } = plate.settings
   terms = (tuning?.rhythm.terms else []).map(term => Int(term))

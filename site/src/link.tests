@@ -1,6 +1,7 @@
 import ./example { Example }
 import ./hands { LoopMs, Loops, Pixel, Rest, circle, draw_loops, middle, rested }
 import ./plate { Artwork }
+import ./setup { Change, Reading }
 import ./spot { Vector }
 import ./stroke { Sample }
 
@@ -11,6 +12,17 @@ fn expect_to_come_back(plate: Plate) {
 fn tuned_eight() -> Plate {
   var plate = Plate(Example.eight.stroke(), ink: :aurora)
   plate.set(Settings { tuning: plate.offers[1], length: 300, drift: 5, twist: -180 })
+  plate
+}
+
+// Its first pendulum is the second that was fitted, and keeps the speed that a rhythm gave it.
+fn set_eight() -> Plate {
+  var plate = tuned_eight()
+  plate.adjust(:add)
+  plate.adjust(:remove(0))
+  plate.adjust(:change(1, :speed(60)))
+  plate.adjust(:change(0, :timing(359)))
+  plate.set(Settings { ..plate.settings, tuning: plate.offers[1] })
   plate
 }
 
@@ -53,7 +65,7 @@ test "so do slow loops and their rests, with each of their rhythms" (
 }
 
 test "a link that was cut short is refused" {
-  text = encode(tuned_eight())
+  text = encode(each(tuned_eight(), set_eight()))
   for size in 0..text.size by 7 { expect decode(text[..size]) is none }
 }
 
@@ -135,8 +147,94 @@ test "a link whose rhythm isn't offered opens as it was drawn" {
 }
 
 test "a damaged link is refused, or gives a plate that can be drawn" (at: u16, byte: u8) {
-  var bytes = codec.from_base64(encode(tuned_eight())) else []
+  var bytes = codec.from_base64(encode(each(tuned_eight(), set_eight()))) else []
   bytes[Int(at) % bytes.size] = byte
   shared = decode(codec.base64_url(bytes))?.plate else return
   expect shared.machine()?.bare_figure().size != 0
+}
+
+type Index = Int where 0 <= it <= 2
+
+test "a link brings back whatever was set, with any rhythm" (
+  steps: List<(Index, Change?, Bool, Index?)>,
+) {
+  set_time_limit(2m)
+  var plate = tuned_eight()
+  for (index, change, is_adding, offer) in steps {
+    if change is some(made) { plate.adjust(:change(index, made)) }
+    plate.adjust(if is_adding { :add } else { :remove(index) })
+    if offer is some(choice) { plate.set(Settings { tuning: plate.offers.get(choice) }) }
+  }
+
+  expect_to_come_back(plate)
+}
+
+fn link_setting(pendulums: [[Int; 6]], stroke: Stroke) -> Text {
+  var numbers: List<Int> = [2, pendulums.size]
+  for pendulum in pendulums { numbers.extend(pendulum) }
+  codec.base64_url(pack(numbers + numbers_for(Plate(stroke))))
+}
+
+const first = [0, -1, -1, -1, -1, -1]
+const second = [1, -1, -1, -1, -1, -1]
+const added = [-1, 800, -1, 100, 359, 3]
+
+test "the numbers of a link that sets pendulums keep their meaning" {
+  link = link_setting([[1, -1, 1476, 1, 0, 1], added], Example.eight.stroke())
+  expect decode(link)?.plate.readings() == [
+    Reading { speed: 148, size: 1, timing: 0, manner: :anticlockwise },
+    Reading { speed: 800, size: 100, timing: 359, manner: :up_and_down },
+  ]
+}
+
+test "a link is refused if a pendulum's number is impossible" {
+  var pendulum = added
+  (at, number) = each(
+    (0, -2),
+    (0, 2),
+    (1, 9),
+    (1, 801),
+    (2, 1000),
+    (3, 0),
+    (3, 101),
+    (4, -2),
+    (4, 360),
+    (5, 4),
+    (1, -1),
+    (3, -1),
+    (4, -1),
+    (5, -1),
+  )
+
+  expect decode(link_setting([first, pendulum], Example.eight.stroke())) is not none
+  pendulum[at] = number
+  expect decode(link_setting([first, pendulum], Example.eight.stroke())) is none
+}
+
+test "so is one with too few pendulums or too many, swapped ones, or any for a refused stroke" {
+  impossible: List<List<[Int; 6]>> = [
+    [],
+    [first],
+    [first, second, added, added],
+    [second, first],
+    [first, first],
+    [added, second],
+    [first, [1, -1, 0, -1, -1, -1]],
+  ]
+
+  for pendulums in impossible {
+    expect decode(link_setting(pendulums, Example.eight.stroke())) is none
+  }
+
+  expect decode(link_setting([added, added], Example.eight.stroke())) is not none
+  expect decode(link_setting([added, added], Stroke(Spot { x: 0, y: 0 }))) is none
+}
+
+test "a link whose pendulums were tidied as far as they could be can still be drawn" {
+  link = link_setting(
+    [[0, -1, each(1, 1_000_000), -1, -1, -1], [1, -1, each(1, 1_000_000), -1, -1, -1]],
+    Example.eight.stroke(),
+  )
+  artwork = Artwork.of(decode(link)?.plate else panic("it was refused"))
+  expect artwork.frame.size < 15_000
 }
