@@ -1,11 +1,11 @@
 // Every plate that has been on the table since the page opened. None is ever thrown away.
 import ./ink { Ink }
 import ./machine { Settings }
-import ./plate { Plate }
+import ./plate { Adjustment, Plate, readings_after }
 import ./stroke { Stroke }
 
 // The plate at `place` is the one that's on the table.
-pub type Album { plates: List<Plate>, place: Int }
+pub type Album { plates: List<Plate>, pub readonly place: Int }
   claim 0 <= @place < @plates.size
 
 pub fn Album.new(take first: Plate) -> Album { Album { plates: [first], place: 0 } }
@@ -29,7 +29,7 @@ pub fn Album.add(edit self, plate: Plate) {
 pub fn Album.add_stroke(edit self, stroke: Stroke) {
   claim @place == old @place + 1
   claim identical(@plates, (old @plates)[..@place] + [@plate()] + (old @plates)[@place..])
-  claim @plate().stroke == stroke and @plate().ink == old @plate().ink
+  claim @plate().stroke == stroke and @plate().ink == old @plate().ink and @plate().setup is none
 
   @add(Plate(stroke, ink: @plate().ink))
 }
@@ -59,6 +59,16 @@ pub fn Album.set(edit self, settings: Settings) {
   claim every i, plate in @plates { i == @place or identical(plate, (old @plates)[i]) }
 
   @plates[@place].set(settings)
+}
+
+// Sets, adds or removes a pendulum of the plate that's on the table.
+pub fn Album.adjust(edit self, adjustment: Adjustment) {
+  claim @place == old @place and @plates.size == old @plates.size
+  claim @plate().readings() == readings_after(old @plate().readings(), adjustment)
+  claim @plate().stroke == old @plate().stroke and @plate().ink == old @plate().ink
+  claim every i, plate in @plates { i == @place or identical(plate, (old @plates)[i]) }
+
+  @plates[@place].adjust(adjustment)
 }
 
 // Changes the ink of the plate that's on the table.

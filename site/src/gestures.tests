@@ -1,5 +1,5 @@
 // Draws on the page's paper as a person would, and reads the ink back.
-import test_tabs { BrowserTab, css, open_tab, wait }
+import test_tabs { BrowserTab, css, open_tab, role, wait }
 import ./hands { circle, eight, middle }
 import ./ink { Ink }
 import ./link
@@ -97,9 +97,45 @@ pub fn expect_figure(tab: BrowserTab, pendulums: [(F64, F64)], rhythm: Str) {
   expect (mean(core.map(spot => spot.vector())) - middle).length() < 200.0
 }
 
+pub fn manners(tab: BrowserTab) -> List<Text> { tab.texts(css(".rack .manner")) }
+
+// What the pendulums show for one of their numbers, such as "speed".
+pub fn numbers(tab: BrowserTab, name: Str) -> List<Text> {
+  List.filled_by(manners(tab).size, index => tab.value("Pendulum {index + 1} {name}"))
+}
+
+// All that each pendulum shows, as in "Clockwise, 1.00 Hz, 50%, 0°".
+pub fn rack(tab: BrowserTab) -> List<Text> {
+  columns = [manners(tab), numbers(tab, "speed"), numbers(tab, "size"), numbers(tab, "timing")]
+  List.filled_by(columns[0].size, index => columns.map(column => column[index]).join(", "))
+}
+
 // The readings of one pendulum, without their units.
 pub fn readings(tab: BrowserTab, index: Int) -> List<F64> {
-  tab.texts(css(".rack .pendulum-{index} dd")).map(text => {
+  ["speed", "size", "timing"].map(name => {
+    text = tab.value("Pendulum {index + 1} {name}")
     text.replace(" Hz", "").replace("%", "").replace("°", "").to_float() else panic("no number")
   })
+}
+
+// Types into a field such as "1 speed", which is the first pendulum's.
+pub fn set(tab: BrowserTab, field: Str, text: Str) {
+  tab.type("Pendulum {field}", text)
+  tab.press("enter")
+}
+
+pub fn set_manner(tab: BrowserTab, number: Int, manner: Str) {
+  tab.click("Pendulum {number} manner")
+  tab.click(role(:option, manner))
+}
+
+pub fn rhythms(tab: BrowserTab) -> List<Text> { tab.texts(css(".choices button")) }
+
+pub fn chosen_rhythm(tab: BrowserTab) -> Text {
+  tab.texts(css(".choices [aria-pressed=true]")).join("")
+}
+
+// Every spot of the finished web.
+pub fn whole_web(tab: BrowserTab) -> List<Spot> {
+  List.filled_by(64, index => strand(tab, index)).flat_map(spots => spots)
 }

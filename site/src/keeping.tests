@@ -3,7 +3,7 @@
 import random
 import test_tabs { BrowserTab, css, open_tab }
 import ./example { Example }
-import ./gestures { chosen_ink, link_to }
+import ./gestures { chosen_ink, link_to, rack }
 import ./ink { Ink }
 import ./machine { Settings }
 
@@ -14,7 +14,7 @@ data Look { pendulums: List<Text>, rhythm: Text, sliders: List<Text>, ink: Text 
 
 fn look_of(tab: BrowserTab) -> Look {
   Look {
-    pendulums: tab.texts(css(".rack dd")),
+    pendulums: rack(tab),
     rhythm: tab.texts(css(".choices [aria-pressed=true]")).join(""),
     sliders: tab.texts(css(".reading")),
     ink: chosen_ink(tab),

@@ -1,7 +1,7 @@
 // What the page shows for loops within loops, and for the wavering loops that look like them.
 import math { tau }
 import test_tabs { css }
-import ./gestures { expect_figure, open_page, open_plate, scribble }
+import ./gestures { expect_figure, manners, numbers, open_page, open_plate, scribble }
 import ./hands { circle, draw }
 
 with test_tabs
@@ -11,19 +11,19 @@ test "a big loop with a small one inside it is two pendulums at 2 : 3" {
   tab = open_page()
   scribble(tab, 8.0, t => circle(2000.0, t) + circle(1500.0, 1.5 * t))
   expect_figure(tab, [(1.0, 40.0), (1.5, 30.0)], "2 : 3")
-  expect tab.texts(css(".rack h3")) == ["Clockwise", "Clockwise"]
+  expect manners(tab) == ["Clockwise", "Clockwise"]
 }
 
 test "two clockwise circles at 3 : 4 are both pendulums" {
   tab = open_plate(draw(10.0, t => circle(2000.0, 0.9 * t) + circle(1200.0, 1.2 * t)))
   expect_figure(tab, [(0.9, 40.0), (1.2, 24.0)], "3 : 4")
-  expect tab.texts(css(".rack h3")) == ["Clockwise", "Clockwise"]
+  expect manners(tab) == ["Clockwise", "Clockwise"]
 }
 
 test "so are two anticlockwise ones at 3 : 5, of which the faster is the larger" {
   tab = open_plate(draw(15.0, t => circle(1500.0, -0.6 * t) + circle(2000.0, -t)))
   expect_figure(tab, [(0.6, 30.0), (1.0, 40.0)], "3 : 5")
-  expect tab.texts(css(".rack h3")) == ["Anticlockwise", "Anticlockwise"]
+  expect manners(tab) == ["Anticlockwise", "Anticlockwise"]
 }
 
 test "circles that swell and shrink by a tenth are still plain circles" {
@@ -33,6 +33,6 @@ test "circles that swell and shrink by a tenth are still plain circles" {
 
 test "so is a spiral" {
   tab = open_plate(draw(6.0, t => circle(1000.0 + 250.0 * t, 1.5 * t)))
-  expect tab.texts(css(".rack dl > div:first-child dd")) == ["1.50 Hz", "1.50 Hz"]
+  expect numbers(tab, "speed") == ["1.50 Hz", "1.50 Hz"]
   expect tab.texts(css(".choices button"))[1] == "1 : 1"
 }

@@ -11,29 +11,22 @@ path { fill: none; stroke-linejoin: round; }
 
 /* The top border is the beam that the pendulums hang from. */
 section.rack {
-  grid-auto-flow: column;
-  grid-auto-columns: minmax(0, 1fr);
-  gap: 1rem;
-  min-height: 13.5rem;
+  min-height: 16rem;
   border-top: 5px solid #8a6c35;
   border-radius: 3px;
   transition: opacity 0.3s;
 }
 
-.rack.waiting { opacity: 0.3; }
+.rack.waiting:not(:focus-within) { opacity: 0.3; }
 .rack > p { place-self: center; color: var(--muted-foreground); }
 
-.pendulum { display: grid; justify-items: center; align-content: start; }
-.pendulum svg { display: block; height: 7.75rem; max-width: 100%; }
+.hooks { display: grid; grid-template-columns: repeat(3, minmax(0, 1fr)); gap: 0.5rem; }
+
+.pendulum { display: grid; grid-template-columns: minmax(0, 1fr); justify-items: center; gap: 3px; }
+.pendulum svg { display: block; height: 6rem; max-width: 100%; }
 .pendulum .first-orbit { stroke: var(--metal); stroke-width: 8; stroke-opacity: 0.25; }
 .pendulum .orbit { stroke: var(--metal); stroke-width: 12; stroke-opacity: 0.7; }
 .rod { stroke: #d8cdb8; stroke-width: 14; }
 .hook { fill: #8a6c35; }
 .bob { fill: var(--metal); }
 .glint { fill: #fff; opacity: 0.55; }
-
-h3 { margin: 0.1rem 0 0.15rem; font: 600 0.9rem var(--font-sans); color: var(--metal); }
-dl { display: block; width: min(100%, 7.25rem); margin: 0; font-size: 0.87rem; line-height: 1.4; }
-dl > div { display: flex; justify-content: space-between; }
-dt { color: var(--muted-foreground); font-weight: 400; }
-dd { margin: 0; font-variant-numeric: tabular-nums; }

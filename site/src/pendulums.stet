@@ -4,9 +4,10 @@ import ./machine { Machine, size_at }
 import ./path
 import ./pen
 import ./playback
-import ./spot { Vector, sheet_size }
+import ./readings { Hint, Readings }
+import ./spot { Vector }
 import ./studio
-import ./swing { Manner, Swing }
+import ./swing { Swing }
 
 // On the paper, each pendulum is seen from above.
 pub view Linkage() {
@@ -41,6 +42,7 @@ pub view Linkage() {
   </g>
 }
 
+// It starts over for each plate, so that a number which is half typed can't be set on another.
 pub view Rack() {
   <section
     class="rack"
@@ -48,12 +50,15 @@ pub view Rack() {
     class.waiting={pen.is_drawing or playback.is_tracing}
   >
     if studio.machine is some(machine) {
-      for index, swing in machine.swings key index {
-        <div class="pendulum pendulum-{index}">
-          <Hanging machine={machine} index={index}/>
-          <Readings swing={swing}/>
-        </div>
-      }
+      <div class="hooks" key={studio.place}>
+        for index, reading in studio.readings key index {
+          <div class="pendulum pendulum-{index}">
+            <Hanging machine={machine} index={index}/>
+            <Readings index={index} reading={reading}/>
+          </div>
+        }
+      </div>
+      <footer><Hint/></footer>
     } else {
       <p>"No pendulums were found in this stroke."</p>
     }
@@ -73,8 +78,8 @@ fn slanted(offset: Vector) -> Vector { vec2(offset.x - offset.y * 0.6, offset.y 
 view Hanging(machine: Machine, index: Int) {
   live swing = machine.swings[index]
   live scale = widest_swing / (machine.swings.map(it => it.size()).max() else 1.0)
-  live rest =
-    vec2(0.0, max(longest_rod * (machine.swings[0].hertz / @swing.hertz).powi(2), shortest_rod))
+  live slowest = machine.swings.map(it => it.hertz).min() else 1.0
+  live rest = vec2(0.0, max(longest_rod * (@slowest / @swing.hertz).powi(2), shortest_rod))
   live orbit = Swing {
     ..@swing,
     start: slanted(@swing.start),
@@ -94,29 +99,4 @@ view Hanging(machine: Machine, index: Int) {
     <circle class="bob" cx={@bob.x} cy={@bob.y} r="100"/>
     <circle class="glint" cx={@bob.x - 32.0} cy={@bob.y - 34.0} r="26"/>
   </svg>
-}
-
-table describe(manner: Manner) -> Str {
-  :clockwise     => "Clockwise"
-  :anticlockwise => "Anticlockwise"
-  :side_to_side  => "Side to side"
-  :up_and_down   => "Up and down"
-}
-
-view Readings(swing: Swing) {
-  <h3>{describe(swing.manner())}</h3>
-  <dl>
-    <div tabindex="0" data-tip="Swings there and back in a second">
-      <dt>"Speed"</dt>
-      <dd>"{swing.hertz.to_fixed(2)} Hz"</dd>
-    </div>
-    <div tabindex="0" data-tip="From end to end, as a share of the paper's width">
-      <dt>"Size"</dt>
-      <dd>"{(200.0 * swing.size() / F64(sheet_size)).to_fixed(0)}%"</dd>
-    </div>
-    <div tabindex="0" data-tip="How far through its swing it was when the hand let go">
-      <dt>"Timing"</dt>
-      <dd>"{(swing.timing() * 360.0).round().to_int_clamped() % 360}°"</dd>
-    </div>
-  </dl>
 }

@@ -1,5 +1,5 @@
 import test_tabs { BrowserTab, css, open_tab, wait }
-import ./gestures { open_page, readings, scribble, scribble_one_loop, spots_in }
+import ./gestures { manners, open_page, readings, scribble, scribble_one_loop, spots_in }
 import ./hands { circle }
 
 with test_tabs
@@ -20,7 +20,7 @@ test "the rack gives each pendulum's manner, speed, size and timing" {
     vec2(slow.x + 0.5 * fast.x, 0.5 * slow.y + fast.y)
   })
 
-  expect tab.texts(css(".rack h3")) == ["Clockwise", "Anticlockwise"]
+  expect manners(tab) == ["Clockwise", "Anticlockwise"]
   (slow, fast) = (readings(tab, 0), readings(tab, 1))
   expect slow[0] == 0.81 and slow[1] == 50.0 and slow[2].is_near(90.0, 4.0)
   expect fast[0].is_near(1.94, 0.011) and fast[1].is_near(20.0, 1.0) and fast[2].is_near(270.0, 6.0)

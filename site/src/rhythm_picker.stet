@@ -35,7 +35,14 @@ view ChoiceButton(choice: Choice) {
 }
 
 fn explain(choice: Choice) -> Text {
-  if choice.tuning is none { return "The speeds that your hand had" }
+  if choice.tuning is none {
+    return if studio.is_set {
+      "The speeds as you set them"
+    } else {
+      "The speeds that your hand had"
+    }
+  }
+
   percent = max((choice.change * 100.0).round_to(6).ceil(), 1.0)
   "Changes no speed by more than {percent.to_fixed(0)}%"
 }

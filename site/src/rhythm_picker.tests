@@ -1,5 +1,5 @@
 import test_tabs { BrowserTab, css, open_tab }
-import ./gestures { hand_line, open_page, scribble, scribble_one_loop, spots_in, strand }
+import ./gestures { hand_line, numbers, open_page, scribble, scribble_one_loop, spots_in, strand }
 import ./hands { circle, draw }
 
 with test_tabs
@@ -8,7 +8,7 @@ fn labels(tab: BrowserTab) -> List<Text> { tab.texts(css(".choices button")) }
 
 fn chosen(tab: BrowserTab) -> List<Text> { tab.texts(css(".choices [aria-pressed=true]")) }
 
-fn speeds(tab: BrowserTab) -> List<Text> { tab.texts(css(".rack dl > div:first-child dd")) }
+fn speeds(tab: BrowserTab) -> List<Text> { numbers(tab, "speed") }
 
 test "tidying retunes the pendulums and redraws the web, from the same pen" {
   set_time_limit(2m)

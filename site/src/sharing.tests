@@ -1,6 +1,6 @@
 import codec
 import test_tabs { BrowserTab, css, open_tab, wait }
-import ./gestures { chosen_ink, headline, link_to, strand }
+import ./gestures { chosen_ink, chosen_rhythm, headline, link_to, strand }
 import ./hands { circle, draw, eight }
 import ./machine { Settings }
 import ./packing { pack, unpack }
@@ -38,10 +38,6 @@ fn link_naming(terms: [Int], stroke: Stroke) -> Text {
   plain = link_to(stroke, ink: :ivory, settings: Settings { drift: 15 })
   numbers = unpack(codec.from_base64(plain[2..]) else panic("it isn't base64"))
   "/#" + codec.base64_url(pack(numbers[..5] + [terms.size] + terms + numbers[6..]))
-}
-
-fn chosen_rhythm(tab: BrowserTab) -> Text {
-  tab.texts(css(".choices [aria-pressed=true]")).join("")
 }
 
 fn says_rhythm_is_lost(tab: BrowserTab) -> Bool {

@@ -37,7 +37,8 @@ pub view Sheet() {
       <p class="label">"Swirl a few loops here, then let go"</p>
     } else if studio.has_lost_rhythm and not pen.is_drawing {
       <p class="label warning" role="alert">
-        "The link's rhythm isn't offered for this stroke, so it's shown as drawn."
+        "The link's rhythm isn't offered for this stroke, so it's shown "
+        if studio.is_set { "as set." } else { "as drawn." }
       </p>
     }
   </div>

@@ -5,7 +5,7 @@ import ./ink { Ink }
 import ./link { Opened }
 import ./machine { Drift, Length, Settings, Twist }
 import ./path
-import ./plate { Artwork, Plate }
+import ./plate { Adjustment, Artwork, Plate }
 import ./playback
 import ./playhead { Playhead, finished }
 import ./rhythm { Tuning }
@@ -21,6 +21,9 @@ pub var is_untouched = true
 pub var has_lost_rhythm = false
 
 pub live plate = @album.plate()
+pub live place = @album.place
+pub live readings = @plate.readings()
+pub live is_set = @plate.setup is not none
 pub live ink = @plate.ink
 pub live can_undo = @album.has_earlier()
 pub live can_redo = @album.has_later()
@@ -48,6 +51,11 @@ pub fn show_link(opened: Opened) {
 pub fn tune(tuning: Tuning?) {
   @album.set(Settings { ..@plate.settings, tuning })
   @has_lost_rhythm = false
+}
+
+pub fn adjust(adjustment: Adjustment) {
+  @album.adjust(adjustment)
+  if not adjustment.keeps_rhythm() { @has_lost_rhythm = false }
 }
 
 pub fn set_length(length: Length) { @album.set(Settings { ..@plate.settings, length }) }

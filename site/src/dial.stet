@@ -1,0 +1,47 @@
+// A pendulum's three numbers, as they're shown and typed.
+import ./setup { Change, Degrees, Hundredths, Percent, Reading }
+
+type TwoPlaces = Decimal(2)
+
+pub table Dial | label: Str | unit: Str | least: Int | most: Int | steps: Str {
+  speed        | "Speed"    | " Hz"     | 10         | 800       | "hundredths"
+  size         | "Size"     | "%"       | 1          | 100       | "whole numbers"
+  timing       | "Timing"   | "°"       | 0          | 359       | "whole numbers"
+}
+
+pub table Dial.amount_in(self, reading: Reading) -> Int {
+  :speed  | _ => reading.speed
+  :size   | _ => reading.size
+  :timing | _ => reading.timing
+}
+
+pub fn Dial.text(self, amount: Int) -> Text {
+  if self == :speed { "{TwoPlaces.units(amount)}{@unit}" } else { "{amount}{@unit}" }
+}
+
+pub fn Dial.range(self) -> Text {
+  "{@label} goes from {@text(@least)} to {@text(@most)}, in {@steps}."
+}
+
+pub fn Dial.change_to(self, amount: Int) -> Change? {
+  claim (result is not none) == (@least <= amount <= @most)
+
+  match self {
+    :speed => Change.speed(try Hundredths.of(amount))
+    :size => Change.size(try Percent.of(amount))
+    :timing => Change.timing(try Degrees.of(amount))
+  }
+}
+
+// Gives none unless it's a number that's in range and on a step. Its unit may be left off.
+pub fn Dial.read(self, typed: Str) -> Change? {
+  text = typed.trim().lower_ascii()
+  number = (text.strip_suffix(@unit.trim().lower_ascii()) else text).trim()
+
+  // Many phones' keypads have only a comma. Three digits after one would be a thousand.
+  is_decimal_comma = number.cut(',').1 is some(places) and places.size <= 2
+  hundredths =
+    (try TwoPlaces.read(if is_decimal_comma { number.replace(",", ".") } else { number })).units
+  if self == :speed { return @change_to(hundredths) }
+  if hundredths % 100 == 0 { @change_to(hundredths / 100) } else { none }
+}
