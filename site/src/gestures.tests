@@ -1,6 +1,6 @@
 // Draws on the page's paper as a person would, and reads the ink back.
 import test_tabs { BrowserTab, css, open_tab, role, wait }
-import ./hands { circle, eight, middle }
+import ./hands { circle, eight, middle, steady_circles }
 import ./ink { Ink }
 import ./link
 import ./machine { Settings }
@@ -127,6 +127,18 @@ pub fn set(tab: BrowserTab, field: Str, text: Str) {
 pub fn set_manner(tab: BrowserTab, number: Int, manner: Str) {
   tab.click("Pendulum {number} manner")
   tab.click(role(:option, manner))
+}
+
+// Sets all of a pendulum, from its manner, speed, size and timing.
+pub fn set_whole(tab: BrowserTab, number: Int, texts: [Str; 4]) {
+  set_manner(tab, number, texts[0])
+  for i, name in ["speed", "size", "timing"] { set(tab, "{number} {name}", texts[i + 1]) }
+}
+
+pub fn finished_circles() -> BrowserTab {
+  tab = open_plate(steady_circles())
+  tab.click("Finish")
+  tab
 }
 
 pub fn rhythms(tab: BrowserTab) -> List<Text> { tab.texts(css(".choices button")) }

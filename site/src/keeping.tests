@@ -3,7 +3,7 @@
 import random
 import test_tabs { BrowserTab, css, open_tab }
 import ./example { Example }
-import ./gestures { chosen_ink, link_to, rack }
+import ./gestures { chosen_ink, link_to, rack, set }
 import ./ink { Ink }
 import ./machine { Settings }
 
@@ -19,6 +19,53 @@ fn look_of(tab: BrowserTab) -> Look {
     sliders: tab.texts(css(".reading")),
     ink: chosen_ink(tab),
   }
+}
+
+// Sets, adds or removes a pendulum.
+fn adjust(tab: BrowserTab, edit rng: random.Rng) {
+  count = rack(tab).size
+  number = 1 + rng.below(count)
+  match rng.below(3) {
+    0 => set(tab, "{number} speed", "{1 + rng.below(3)}")
+    1 => set(tab, "{number} size", "{1 + rng.below(100)}")
+    else => tab.click(if count == 2 { "Add a pendulum" } else { "Remove pendulum {number}" })
+  }
+}
+
+test "what's set stays with its own plate, in the album, the address and a reload" {
+  set_time_limit(3m)
+  var rng = random.new(each(0..2))
+  tab = open_tab("/")
+  var looks: List<Look> = [look_of(tab)], place = 0
+  for _ in 0..12 {
+    adjust(tab, edit rng)
+    if rng.below(2) == 0 { tab.click(css(".choices button:last-of-type")) }
+    looks[place] = look_of(tab)
+    friend = open_tab(tab.address(), browser: "friend")
+    expect look_of(friend) == looks[place]
+    friend.close()
+
+    if rng.below(3) == 0 {
+      tab.click(if rng.below(2) == 0 { "Back to my hand" } else { "Knots" })
+      expect look_of(tab).rhythm == "As drawn"
+      place += 1
+      looks.insert(place, look_of(tab))
+    }
+
+    if place > 0 and rng.below(3) == 0 {
+      tab.click("Earlier plate")
+      place -= 1
+      expect look_of(tab) == looks[place]
+    }
+  }
+
+  for look in looks[place + 1..] {
+    tab.click("Later plate")
+    expect look_of(tab) == look
+  }
+
+  tab.reload()
+  expect look_of(tab) == looks.last()
 }
 
 type Step = watch | open_link | choose_ink | tune | slide | go_back | go_forward

@@ -1,4 +1,5 @@
 // The pendulums at work: hanging from their beam, and as a chain of arms that moves the pen.
+import icons { Icon }
 import vectors { vec2 }
 import ./machine { Machine, size_at }
 import ./path
@@ -55,14 +56,54 @@ pub view Rack() {
           <div class="pendulum pendulum-{index}">
             <Hanging machine={machine} index={index}/>
             <Readings index={index} reading={reading}/>
+            if studio.readings.size == 3 { <Remove index={index}/> }
           </div>
         }
+        if studio.readings.size == 2 { <Add/> }
       </div>
-      <footer><Hint/></footer>
+      <footer>
+        <Hint/>
+        <button class="ghost small" disabled={not studio.is_set} on.click={go_back_to_hand()}>
+          <Icon name={icons.hand}/>"Back to my hand"
+        </button>
+      </footer>
     } else {
       <p>"No pendulums were found in this stroke."</p>
     }
   </section>
+}
+
+// Each of these buttons goes or is disabled once it's pressed, so it hands the focus on.
+view Add() {
+  <button
+    class="plain add"
+    id="add-pendulum"
+    on.click={
+      studio.adjust(:add)
+      Window.focus("manner-2")
+    }
+  >
+    <Icon name={icons.plus}/>"Add a pendulum"
+  </button>
+}
+
+view Remove(index: Int) {
+  <button
+    class="ghost icon small remove"
+    aria-label="Remove pendulum {index + 1}"
+    data-tip="Remove this pendulum"
+    on.click={
+      studio.adjust(:remove(index))
+      Window.focus("add-pendulum")
+    }
+  >
+    <Icon name={icons.x}/>
+  </button>
+}
+
+fn go_back_to_hand() {
+  studio.go_back_to_hand()
+  Window.focus("manner-0")
 }
 
 // A pendulum's picture is in units of its own, with the hook at the origin.

@@ -1,5 +1,8 @@
 import test_tabs { BrowserTab, css, open_tab, wait }
-import ./gestures { manners, open_page, readings, scribble, scribble_one_loop, spots_in }
+import ./gestures {
+  chosen_ink, chosen_rhythm, finished_circles, manners, open_page, rack, readings, rhythms,
+  scribble, scribble_one_loop, set, set_whole, spots_in, whole_web,
+}
 import ./hands { circle }
 
 with test_tabs
@@ -57,4 +60,65 @@ test "the rack is empty for a stroke that was refused" {
   expect tab.count(css(".bob")) == 2
   scribble_one_loop(tab)
   expect tab.count(css(".bob")) == 0 and tab.is_visible("No pendulums were found in this stroke.")
+  expect tab.count(css(".rack :is(button, input)")) == 0
+}
+
+test "a third pendulum is added last, and any of three can be removed" {
+  tab = finished_circles()
+  circles = rack(tab)
+  expect tab.count(css(".remove")) == 0
+  tab.press_in("Add a pendulum", "enter")
+  three = rack(tab)
+  expect three[..2] == circles and three[2] == "Anticlockwise, 2.00 Hz, 15%, 0°"
+  expect rhythms(tab)[..2] == ["As set", "1 : 1 : 2"] and tab.count(css(".add")) == 0
+  expect tab.is_focused("Pendulum 3 manner") and tab.count(css(".bob")) == 3
+
+  (index, rhythm) = each((0, "1 : 2"), (1, "1 : 2"), (2, "1 : 1"))
+  tab.press_in("Remove pendulum {index + 1}", "enter")
+  expect rack(tab) == three[..index] + three[index + 1..] and rhythms(tab)[1] == rhythm
+  expect tab.count(css(".remove")) == 0 and tab.is_focused("Add a pendulum")
+}
+
+test "the slowest pendulum has the longest rod, wherever it hangs" {
+  tab = finished_circles()
+  set(tab, "1 speed", "8")
+  expect number(tab, ".pendulum-0 .bob", "cy").is_near(shortest_rod, 30.0)
+  expect number(tab, ".pendulum-1 .bob", "cy").is_near(longest_rod, 30.0)
+}
+
+test "a reload and a link bring back what was set, and Back to my hand covers it" {
+  set_time_limit(2m)
+  tab = finished_circles()
+  circles = rack(tab)
+  expect tab.is_disabled("Back to my hand")
+  set_whole(tab, 1, ["Clockwise", "1.00", "50", "0"])
+  set_whole(tab, 2, ["Anticlockwise", "2.00", "20", "90"])
+  tab.type("Drift", "0")
+  tab.type("Twist", "0")
+  tab.click("1 : 2")
+  tab.click("Aurora")
+  triangle = (rack(tab), "1 : 2", whole_web(tab))
+
+  tab.click("Copy link")
+  (_, some(plate)) = (tab.copied() else "").cut('#') else panic("no link was copied")
+  tab.reload()
+  for other in [tab, open_tab("/#{plate}", browser: "friend")] {
+    other.click("Finish")
+    expect (rack(other), chosen_rhythm(other), whole_web(other)) == triangle
+  }
+
+  tab.click("Back to my hand")
+  expect rack(tab) == circles and chosen_rhythm(tab) == "As drawn"
+  expect (tab.value("Drift"), tab.value("Twist"), chosen_ink(tab)) == ("0", "0", "Aurora")
+  expect tab.is_disabled("Back to my hand") and tab.is_focused("Pendulum 1 manner")
+  tab.click("Earlier plate")
+  expect (rack(tab), chosen_rhythm(tab), whole_web(tab)) == triangle
+}
+
+test "a new example starts with its own pendulums" {
+  tab = open_tab("/")
+  pretzel = rack(tab)
+  tab.click("Add a pendulum")
+  tab.click("Pretzels")
+  expect rack(tab) == pretzel and chosen_rhythm(tab) == "As drawn"
 }

@@ -85,6 +85,15 @@ pub fn Plate.set_up(edit self, pendulums: [Pendulum]) -> Bool {
   true
 }
 
+// The same stroke, sliders and ink, with the fitted pendulums as they were drawn.
+pub fn Plate.as_drawn(self) -> Plate {
+  claim result.stroke == @stroke and result.ink == @ink and result.setup is none
+  claim result.settings == Settings { ..@settings, tuning: none }
+
+  settings = Settings { ..@settings, tuning: none }
+  Plate { ..self, setup: none, offers: offers_for(@verdict, none), settings }
+}
+
 // The pendulums at the speeds that they're swinging at, tidied or not.
 fn Plate.swinging(self, fit: Fit) -> List<Pendulum> {
   tidied(@setup else as_fitted(fit), @settings.tuning)

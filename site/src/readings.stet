@@ -25,7 +25,7 @@ pub view Hint() {
       <span class="refused">{dial.range()}</span>
     } else {
       <Icon name={icons.move_horizontal}/>
-      <span>"Drag a number, or type it, to set a pendulum."</span>
+      <span>"Drag or type a number to set it."</span>
     }
   </p>
 }

@@ -2,26 +2,20 @@
 import test_tabs { BrowserTab, css }
 import vectors { vec2 }
 import ./gestures {
-  chosen_rhythm, hand_line, headline, manners, numbers, open_plate, rack, rhythms, set, set_manner,
-  strand, whole_web,
+  chosen_rhythm, finished_circles, hand_line, headline, link_to, manners, numbers, open_plate, rack,
+  rhythms, set, set_manner, strand, whole_web,
 }
 import ./hands { circle, draw, middle, steady_circles }
 import ./spot { mean }
 
 with test_tabs
 
-fn finished_circles() -> BrowserTab {
-  tab = open_plate(steady_circles())
-  tab.click("Finish")
-  tab
-}
-
 fn hint(tab: BrowserTab) -> Text { tab.texts(css(".hint")).join("") }
 
 test "setting a speed changes no other reading, and redraws the finished web from the lift" {
   tab = finished_circles()
   expect rack(tab) == ["Side to side, 1.00 Hz, 50%, 0°", "Up and down, 1.00 Hz, 50%, 90°"]
-  expect hint(tab) == "Drag a number, or type it, to set a pendulum."
+  expect hint(tab) == "Drag or type a number to set it."
   (hand, before) = (hand_line(tab), strand(tab, 20))
   set(tab, "2 speed", "1.50")
   expect rack(tab) == ["Side to side, 1.00 Hz, 50%, 0°", "Up and down, 1.50 Hz, 50%, 90°"]
@@ -115,7 +109,7 @@ test "what can't be set leaves the plate and the address alone, and the page giv
   }
 
   set(tab, "1 size", "30")
-  expect hint(tab).starts_with("Drag a number")
+  expect hint(tab).starts_with("Drag or type")
 }
 
 test "typing or choosing what's already shown sets it, and only passing through doesn't" {
@@ -149,7 +143,7 @@ test "what's typed counts on leaving the field, Escape takes it back, and the ar
 test "a number that's half typed isn't set on the next plate" {
   tab = finished_circles()
   tab.type("Pendulum 1 size", "3")
-  tab.visit(gestures.link_to(steady_circles(), ink: :aurora))
+  tab.visit(link_to(steady_circles(), ink: :aurora))
   tab.focus("Drift")
   expect numbers(tab, "size") == ["50%", "50%"] and chosen_rhythm(tab) == "As drawn"
 }

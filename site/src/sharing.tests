@@ -1,6 +1,6 @@
 import codec
 import test_tabs { BrowserTab, css, open_tab, wait }
-import ./gestures { chosen_ink, chosen_rhythm, headline, link_to, strand }
+import ./gestures { chosen_ink, chosen_rhythm, headline, link_to, set, strand }
 import ./hands { circle, draw, eight }
 import ./machine { Settings }
 import ./packing { pack, unpack }
@@ -74,5 +74,22 @@ test "that notice stays with its plate, until a rhythm is chosen or another plat
   wait(1m)
   expect says_rhythm_is_lost(tab)
   tab.click(each("1 : 2", "As drawn", "Loops", "Earlier plate"))
+  expect not says_rhythm_is_lost(tab)
+}
+
+test "a link that sets something impossible is refused as unreadable" {
+  numbers = unpack(codec.from_base64(link_to(draw(4.0, eight))[2..]) else panic("it isn't base64"))
+  size = each(100, 101)
+  pendulums = [2, 2, 0, -1, -1, size, -1, -1, 1, -1, -1, -1, -1, -1]
+  tab = open_tab("/#" + codec.base64_url(pack(pendulums + numbers)))
+  expect tab.has_text(css("main"), "That link's plate couldn't be read.") == (size == 101)
+  expect chosen_rhythm(tab) == if size == 101 { "As drawn" } else { "As set" }
+}
+
+test "the notice of a lost rhythm follows what's set, until that chooses As set" {
+  tab = open_tab(link_naming([2, 7], draw(4.0, eight)))
+  set(tab, "1 size", "30")
+  expect says_rhythm_is_lost(tab) and tab.has_text(css(".label"), "so it's shown as set.")
+  set(tab, "1 speed", "2")
   expect not says_rhythm_is_lost(tab)
 }

@@ -48,6 +48,11 @@ pub fn show_link(opened: Opened) {
   @has_lost_rhythm = opened.has_lost_rhythm
 }
 
+pub fn go_back_to_hand() {
+  @album.add(@plate.as_drawn())
+  begin(:swinging(0.0))
+}
+
 pub fn tune(tuning: Tuning?) {
   @album.set(Settings { ..@plate.settings, tuning })
   @has_lost_rhythm = false
