@@ -39,6 +39,13 @@ h2 {
   color: var(--muted-foreground);
 }
 
+/* A number's tip hangs over the next one, and mustn't take its presses or reach the paper. */
+main:has(.rack:hover, .rack:focus-within) .tip {
+  pointer-events: none;
+
+  [role="tooltip"] { max-width: 14rem; }
+}
+
 h1 em { color: var(--brass); }
 
 @media (max-width: 55rem), (orientation: portrait) {
@@ -49,8 +56,16 @@ h1 em { color: var(--brass); }
 
   /* The paper takes every touch, so it mustn't fill the screen and leave nothing to scroll by. */
   .table { position: static; justify-self: center; width: min(100%, max(75dvh, 19rem)); }
-
-  /* The rhythms and sliders come right below the paper, where their effect can be seen. */
-  .panel .rack { order: 1; margin-top: 0.5rem; }
   h1 { font-size: 1.6rem; }
+}
+
+/* On a tall screen the panel scrolls under the paper, so that what's set can be seen at work. */
+@media (max-aspect-ratio: 2 / 3) {
+  main { display: flex; flex-direction: column; justify-content: start; max-width: 45.5rem; margin-inline: auto; }
+  .table { display: contents; }
+  .table .sheet { position: sticky; top: 0; z-index: 1; }
+  .table .transport { margin-top: -0.25rem; }
+
+  /* Whatever gets the focus is brought out from under it. */
+  .panel :is(button, input), .transport :is(button, input) { scroll-margin-top: min(100vw, 45.5rem); }
 }

@@ -20,6 +20,6 @@ view Page() {
     <div class="table"><Sheet/><Transport/></div>
     <div class="panel"><Rack/><RhythmPicker/><Sliders/><Inks/><Saving/></div>
     <toasts.ToastList/>
-    <tooltips.Tooltips/>
+    <tooltips.Tooltips popup_class="tip"/>
   </main>
 }

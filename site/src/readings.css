@@ -5,9 +5,10 @@
   min-height: 1.7rem;
   height: auto;
   padding-block: 0;
-  padding-left: 0.4rem;
+  padding-inline: 0.4rem 0.2rem;
+  gap: 0;
   border: 0;
-  background-color: transparent;
+  background: none;
   box-shadow: none;
   color: var(--metal);
   font-size: min(0.9rem, 3.5vw);
@@ -59,7 +60,16 @@
 .hint :global(svg) { flex: none; }
 .refused { color: var(--coral); }
 
+/* The hint comes into view with a number that gets the focus. */
+.dial input { scroll-margin-bottom: 7rem; }
+
 @media (pointer: coarse) {
   .manner { min-height: 2.2rem; }
   .dial input { height: 2.1rem; }
+}
+
+/* Some phones zoom in on a field with smaller text, and the paper would go out of view. */
+@media (pointer: coarse) and (min-width: 370px) {
+  .dial { gap: 0; padding-inline: 0.3rem; }
+  .dial input { font-size: 16px; }
 }

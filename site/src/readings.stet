@@ -47,7 +47,7 @@ table describe(manner: Manner) -> Str {
 // A plain select wouldn't report a pick of the manner that a fitted ellipse already reads.
 view MannerPicker(index: Int, manner: Manner) {
   <menus.Select class="manner" id="manner-{index}" aria-label="Pendulum {index + 1} manner">
-    view label() { {describe(manner)} }
+    view label() { {describe(manner)}<Icon name={icons.chevron_down}/> }
     for choice in Manner.all {
       <menus.Option
         selected={choice == manner}

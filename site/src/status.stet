@@ -32,11 +32,16 @@ fn current_stage() -> Stage {
 
 pub view Status() {
   live stage = current_stage()
+  live is_refused = @stage is :too_few_loops | :too_irregular | :too_slow | :too_fast
 
-  <p
-    role="status"
-    class.refused={@stage is :too_few_loops | :too_irregular | :too_slow | :too_fast}
-  >
+  // The paper stays in view as the page scrolls, so a stroke may be drawn with this out of sight.
+  task show_refusal {
+    run while @is_refused
+
+    Window.scroll_into_view("status")
+  }
+
+  <p id="status" role="status" class.refused={@is_refused}>
     <strong>{@stage.title}</strong>
     " "
     <span>{@stage.advice}</span>
