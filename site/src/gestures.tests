@@ -1,5 +1,6 @@
 // Draws on the page's paper as a person would, and reads the ink back.
 import test_tabs { BrowserTab, css, open_tab, role, wait }
+import ./frame { Frame }
 import ./hands { circle, eight, middle, steady_circles }
 import ./ink { Ink }
 import ./link
@@ -139,6 +140,18 @@ pub fn finished_circles() -> BrowserTab {
   tab = open_plate(steady_circles())
   tab.click("Finish")
   tab
+}
+
+// The largest figure that there is, with its speeds as far apart as they can be.
+pub fn set_largest(tab: BrowserTab) {
+  tab.click("Add a pendulum")
+  for i, speed in ["0.10", "0.10", "8.00"] { set_whole(tab, i + 1, ["Clockwise", speed, "100", "0"]) }
+}
+
+pub fn frame_shown(tab: BrowserTab) -> Frame {
+  view_box = tab.attribute(css(".dry"), "viewBox") else ""
+  [left, top, size, _] = view_box.split(' ').list().map(word => word.to_int() else 0) else panic("no frame")
+  Frame { left, top, size }
 }
 
 pub fn rhythms(tab: BrowserTab) -> List<Text> { tab.texts(css(".choices button")) }

@@ -2,7 +2,11 @@
 import ./frame { whole_sheet }
 import ./pen
 import ./playhead { Playhead, ease, finished }
+import ./spot { Spot }
 import ./studio
+
+// The share of the web that's drawn while the view glides to its frame.
+const full_glide = 0.04
 
 // The page opens on a plate that's well under way.
 var playhead = unless_calm(:swinging(0.3))
@@ -22,7 +26,15 @@ pub live traced = if @playhead is :tracing(seconds) {
 }
 
 // The view glides from the sheet that was drawn on to the frame of the finished plate.
-pub live camera = whole_sheet.toward(studio.artwork.frame, ease(@progress / 0.04))
+pub live camera = whole_sheet.toward(studio.artwork.frame, ease(@progress / @glide))
+
+// A figure that's set may be far larger than the sheet, so the glide is over before it leaves that.
+live glide = if studio.is_set { min(share_on_sheet(studio.artwork.web), full_glide) } else { full_glide }
+
+fn share_on_sheet(web: [Spot]) -> F64 {
+  first_off = web.find_where(spot => not whole_sheet.holds(spot)) else web.size
+  F64(max(first_off, 1)) / F64(web.size)
+}
 
 // Someone who has asked for less motion gets the finished plate, and can still press Replay.
 fn unless_calm(start: Playhead) -> Playhead {

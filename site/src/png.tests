@@ -1,7 +1,7 @@
 // Compares a saved PNG's pixels with the lines on the screen.
 import test_tabs { BrowserTab, becomes_true, css, wait }
 import vectors { vec2 }
-import ./gestures { hand_line, open_plate, strand }
+import ./gestures { finished_circles, hand_line, open_plate, set_largest, strand }
 import ./hands { circle, draw }
 import ./pictures { Color, Picture }
 import ./spot { Spot, Vector }
@@ -81,6 +81,15 @@ test "a PNG that's saved early has the finished plate's lines, in its frame and 
   web = List.filled_by(64, index => in_pixels(tab, strand(tab, index)))
   expect_only(picture, [hand] + web)
   expect is_mostly(picture, hand, red, 0.4) and is_mostly(picture, web[0], navy, 0.92)
+}
+
+test "a PNG has all of the largest figure that can be set" {
+  set_time_limit(3m)
+  tab = finished_circles()
+  set_largest(tab)
+  tab.type("Length", "40")
+  web = List.filled_by(64, index => in_pixels(tab, strand(tab, index)))
+  expect_only(save_png(tab), [in_pixels(tab, hand_line(tab))] + web)
 }
 
 test "a refused stroke's PNG has that stroke alone, at full strength and its own width" {

@@ -1,5 +1,7 @@
 import test_tabs { BrowserTab, becomes_true, css, open_tab }
-import ./gestures { open_page, scribble_one_loop }
+import ./gestures {
+  finished_circles, frame_shown, hand_line, open_page, scribble_one_loop, set_largest, whole_web,
+}
 
 with test_tabs
 
@@ -56,4 +58,19 @@ test "a plate is saved as a large PNG" {
 
   // Blank paper would pack into far less.
   expect file.body.size > 500_000
+}
+
+test "the largest figure begins at the lift, and is whole on the screen and in a saved SVG" {
+  set_time_limit(2m)
+  tab = finished_circles()
+  set_largest(tab)
+  expect tab.is_visible("No whole-number rhythm is near these speeds.")
+  (web, frame) = (whole_web(tab), frame_shown(tab))
+  expect web[0] == hand_line(tab).last() and web.any(spot => spot.x > 18_000)
+  expect web.all(spot => frame.holds(spot))
+
+  tab.click("Save SVG")
+  svg = tab.downloads()[0].text()
+  expect values_in(svg, "viewBox")[0] == frame.view_box()
+  expect values_in(svg, "d") == values_shown(tab, "d")
 }

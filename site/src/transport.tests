@@ -1,6 +1,9 @@
 import test_tabs { css, open_blank_tab, open_tab, wait }
 import ./example { Example }
-import ./gestures { hand_line, headline, open_page, scribble_one_loop, strand, swirl }
+import ./gestures {
+  finished_circles, frame_shown, hand_line, headline, open_page, scribble_one_loop, set_largest,
+  spots_in, strand, swirl,
+}
 import ./hands { circle }
 
 with test_tabs
@@ -75,4 +78,16 @@ test "the pendulums wait while a new stroke hides them" {
   tab.press("escape")
   wait(1s)
   expect tab.value("Progress") != hidden_at
+}
+
+test "a figure that's set larger than the sheet is in view from its first moments" {
+  set_time_limit(2m)
+  tab = finished_circles()
+  set_largest(tab)
+  for progress in [0, 1, 2, 5, 15] {
+    tab.type("Progress", "{progress}")
+    frame = frame_shown(tab)
+    expect spots_in(tab.attribute(css("#paper .strand"), "d") else "")
+      .all(spot => frame.holds(spot))
+  }
 }
