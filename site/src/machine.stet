@@ -102,7 +102,8 @@ pub fn Machine.new(
       last_velocity(stroke, pace_of(fit.swings))
     }
 
-    span = max(max(reach_of(swings), reach_of(fit.swings)), gap.length())
+    drawn_size = fit.swings.map(swing => swing.size()).max() else 0.0
+    span = max(swings.sum(swing => swing.size()), max(drawn_size, gap.length()))
     in_keeping(hand, tau * free.pace * span)
   }
 
@@ -114,8 +115,6 @@ fn velocity_of(swings: [Swing]) -> Vector {
   for swing in swings { total += swing.quarter * (tau * swing.hertz) }
   total
 }
-
-fn reach_of(swings: [Swing]) -> F64 { swings.sum(swing => swing.size()) }
 
 // Pendulums that are set may be nothing like the hand. Its own speed would fling the pen far out of
 // a much slower figure, and be lost at once in a much faster one. So this keeps the hand's
