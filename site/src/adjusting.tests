@@ -1,9 +1,9 @@
 // Setting, adding and removing a plate's pendulums.
 import ./example { Example }
 import ./hands { adjusted, circle, draw, steady_circles }
-import ./plate { Adjustment, Artwork, Plate }
+import ./plate { Artwork, Plate }
 import ./machine { Settings }
-import ./setup { Change }
+import ./setup { Adjustment, Change }
 import ./swing { hundredths_in }
 
 fn labels(plate: Plate) -> List<Text> { plate.choices().map(choice => choice.label) }

@@ -3,7 +3,6 @@ import vectors { vec2 }
 import ./pair { steady_pair }
 import ./repetition { repetition }
 import ./rest { seconds_left_at_end, without_end_rests, without_rests }
-import ./rhythm { Speed }
 import ./search { Finding, fastest_hertz, find_swings }
 import ./spot { Vector, energy, mean }
 import ./stray { loops_in }
@@ -45,8 +44,6 @@ pub type Shortfall = too_few_loops | too_irregular | too_slow | too_fast
 pub data Fit { swings: List<Swing>, middle: Vector } where 2 <= swings.size <= 3
 
 pub type Verdict = fitted(Fit) | refused(Shortfall)
-
-pub fn Fit.speeds(self) -> List<Speed> { @swings.map(swing => swing.speed()) }
 
 // Whether the swings all keep close to one line, as a zigzag's do.
 pub fn Fit.is_flat(self) -> Bool {

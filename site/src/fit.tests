@@ -1,6 +1,6 @@
 import ./hands {
   Figure, Loops, Pixel, carry_on, circle, draw, draw_aimlessly, draw_loops, draw_shakily, eight,
-  first_rhythm,
+  first_rhythm, speeds_of,
 }
 import ./spot { Spot }
 
@@ -11,7 +11,7 @@ fn fit_of(stroke: Stroke) -> Fit {
 
 test "steady circles are shared between a sideways pendulum and an upright one" {
   fit = fit_of(draw(4.0, t => circle(2000.0, 1.5 * t) + vec2(700.0, -300.0)))
-  expect fit.speeds() == [1500, 1500]
+  expect speeds_of(fit) == [1500, 1500]
   expect fit.swings.all(swing => swing.size().is_near(2000.0, 15.0))
   expect fit.swings.map(swing => swing.manner()) == [:side_to_side, :up_and_down]
   expect (fit.middle - vec2(5700.0, 4700.0)).length() < 5.0
@@ -224,7 +224,7 @@ test "a tremor that's too fast to fit doesn't spoil the loops that it rides on" 
 
 test "small, quick loops round an orbit of ten seconds keep that orbit's speed and size" {
   fit = fit_of(draw(35.0, t => circle(3000.0, t / 10.0) + circle(700.0, 1.5 * t)))
-  expect fit.speeds() == [100, 1500] and fit.swings[0].size().is_near(3000.0, 150.0)
+  expect speeds_of(fit) == [100, 1500] and fit.swings[0].size().is_near(3000.0, 150.0)
 }
 
 type Curls = Int where 2 <= it <= 20

@@ -145,12 +145,15 @@ pub fn finished_circles() -> BrowserTab {
 // The largest figure that there is, with its speeds as far apart as they can be.
 pub fn set_largest(tab: BrowserTab) {
   tab.click("Add a pendulum")
-  for i, speed in ["0.10", "0.10", "8.00"] { set_whole(tab, i + 1, ["Clockwise", speed, "100", "0"]) }
+  for i, speed in ["0.10", "0.10", "8.00"] {
+    set_whole(tab, i + 1, ["Clockwise", speed, "100", "0"])
+  }
 }
 
 pub fn frame_shown(tab: BrowserTab) -> Frame {
   view_box = tab.attribute(css(".dry"), "viewBox") else ""
-  [left, top, size, _] = view_box.split(' ').list().map(word => word.to_int() else 0) else panic("no frame")
+  [left, top, size, _] =
+    view_box.split(' ').list().map(word => word.to_int() else 0) else panic("no frame")
   Frame { left, top, size }
 }
 

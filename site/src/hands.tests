@@ -3,8 +3,9 @@ import math { tau }
 import random
 import vectors { vec2 }
 import ./fit { Fit }
-import ./plate { Adjustment, Plate }
-import ./rhythm
+import ./plate { Plate }
+import ./rhythm { Speed }
+import ./setup { Adjustment }
 import ./spot { Spot, Vector }
 import ./stroke { Stroke }
 
@@ -175,9 +176,11 @@ pub fn rested(loops: Stroke, before: Rest?, after: Rest?) -> Stroke {
   stroke
 }
 
+pub fn speeds_of(fit: Fit) -> List<Speed> { fit.swings.map(swing => swing.speed()) }
+
 // A fit's pendulums run from the slowest to the fastest.
 pub fn first_rhythm(fit: Fit) -> Text {
-  rhythm.offers(fit.speeds(), List.filled_by(fit.swings.size, i => i))[0].rhythm.text()
+  rhythm.offers(speeds_of(fit), List.filled_by(fit.swings.size, i => i))[0].rhythm.text()
 }
 
 // Five clockwise circles, 50% wide, at one a second, which are let go at the far right.

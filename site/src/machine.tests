@@ -126,7 +126,7 @@ test "a full drift brings a tidy figure round to its first shape" {
 test "so it does if the faster pendulum hangs first" {
   stroke = draw(5.0, t => circle(1500.0, 1.0 * t) + circle(1000.0, -1.5 * t))
   fit = Fit { swings: fit_of(stroke).swings.reversed(), middle }
-  tuning = rhythm.offers(fit.speeds(), [150, 100])[0]
+  tuning = rhythm.offers([1500, 1000], [150, 100])[0]
   expect tuning.rhythm.text() == "3 : 2"
   plain = Machine(stroke, fit, Settings { ..exact, tuning })
   drifting = Machine(stroke, fit, Settings { ..exact, tuning, drift: 100 })

@@ -3,8 +3,11 @@ import ./fit { Fit, Verdict, judge }
 import ./frame { Frame, whole_sheet }
 import ./ink { Ink }
 import ./machine { Machine, Settings }
-import ./rhythm { Speed, Tuning, is_in_lowest_terms, is_in_order, is_near, numbers_in }
-import ./setup { Change, Pendulum, Reading, as_fitted, is_possible, third, tidied }
+import ./rhythm { Tuning, is_in_lowest_terms, is_in_order, is_near, numbers_in }
+import ./setup {
+  Adjustment, Pendulum, Reading, adjusted, as_fitted, can_take, is_possible, readings_after,
+  readings_of, shown_speeds_of, speeds_of, tidied, adjusts_when_tidied,
+}
 import ./spot { Spot }
 import ./stroke { Stroke }
 
@@ -25,8 +28,8 @@ pub type Plate {
   claim @offers == offers_for(@verdict, @setup)
   claim every tuning in @offers {
     @verdict is :fitted(fit)
-      and is_near(tuning.speeds, speeds_of(fit, @setup))
-      and is_in_order(tuning.rhythm.terms, shown_speeds_of(fit, @setup))
+      and is_near(tuning.speeds, speeds_of(@setup else as_fitted(fit), fit))
+      and is_in_order(tuning.rhythm.terms, shown_speeds_of(@setup else as_fitted(fit), fit))
   }
   claim rhythm.has_one_tuning_each(@offers)
   // The plate is tuned to one of them, or to none.
@@ -47,15 +50,8 @@ pub fn Plate.new(take stroke: Stroke, ink: Ink = :midnight) -> Plate {
 
 fn offers_for(verdict: Verdict, setup: List<Pendulum>?) -> List<Tuning> {
   :fitted(fit) = verdict else return []
-  rhythm.offers(speeds_of(fit, setup), shown_speeds_of(fit, setup))
-}
-
-fn speeds_of(fit: Fit, setup: List<Pendulum>?) -> List<Speed> {
-  (setup else as_fitted(fit)).map(pendulum => pendulum.thousandths(fit))
-}
-
-fn shown_speeds_of(fit: Fit, setup: List<Pendulum>?) -> List<Int> {
-  (setup else as_fitted(fit)).map(pendulum => pendulum.reading(fit).speed)
+  pendulums = setup else as_fitted(fit)
+  rhythm.offers(speeds_of(pendulums, fit), shown_speeds_of(pendulums, fit))
 }
 
 // Does nothing if the settings have a tuning that this plate doesn't offer.
@@ -104,10 +100,8 @@ pub fn Plate.readings(self) -> List<Reading> {
   claim if @verdict is :fitted(_) { 2 <= result.size <= 3 } else { result.is_empty() }
 
   :fitted(fit) = @verdict else return []
-  @swinging(fit).map(pendulum => pendulum.reading(fit))
+  readings_of(@swinging(fit), fit)
 }
-
-pub type Adjustment = change(index: Int, change: Change) | add | remove(index: Int)
 
 // Does nothing if there's no such pendulum, or if that wouldn't leave two or three.
 pub fn Plate.adjust(edit self, adjustment: Adjustment) {
@@ -122,50 +116,30 @@ pub fn Plate.adjust(edit self, adjustment: Adjustment) {
   }
 
   :fitted(fit) = @verdict else return
-  var pendulums = if adjustment.keeps_rhythm() {
-    @setup else as_fitted(fit)
+  if adjustment.keeps_rhythm() {
+    @reshape(fit, adjustment)
+  } else if adjusted(@swinging(fit), fit, adjustment) is some(pendulums) {
+    _ = @set_up(pendulums)
+  }
+}
+
+// Sets a size, a timing or a manner, none of which has any bearing on the rhythms.
+fn Plate.reshape(edit self, fit: Fit, adjustment: Adjustment) {
+  proved require identical(@verdict, Verdict.fitted(fit)), adjustment.keeps_rhythm()
+  claim identical(self, Plate { ..old self, setup: @setup })
+  claim @readings() == readings_after(old @readings(), adjustment)
+  claim if can_take((old @readings()).size, adjustment) {
+    @setup is not none
   } else {
-    @swinging(fit)
+    @setup == old @setup
   }
 
-  match adjustment {
-    :change(index, change) if 0 <= index < pendulums.size =>
-      pendulums[index] = pendulums[index].changed(change)
-    :add if pendulums.size == 2 =>
-      pendulums.push(third(pendulums[0].reading(fit), pendulums[1].reading(fit)))
-    :remove(index) if 0 <= index < pendulums.size and pendulums.size == 3 => pendulums.remove(index)
-    else => return
+  before = copy (@setup else as_fitted(fit))
+  proof {
+    if @settings.tuning is some(tuning) { adjusts_when_tidied(before, fit, adjustment, tuning) }
   }
 
-  if adjustment.keeps_rhythm() { @setup = pendulums } else { _ = @set_up(pendulums) }
-}
-
-pub fn Adjustment.keeps_rhythm(self) -> Bool {
-  self is :change(_, :size(_) | :timing(_) | :manner(_))
-}
-
-spec fn can_take(count: Int, adjustment: Adjustment) -> Bool {
-  match adjustment {
-    :change(index, _) => 0 <= index < count
-    :add => count == 2
-    :remove(index) => count == 3 and 0 <= index < count
-  }
-}
-
-// A pendulum reads just what was set, and no other reading changes or moves.
-pub spec fn readings_after(before: [Reading], adjustment: Adjustment) -> [Reading] {
-  if not can_take(before.size, adjustment) { return before }
-  match adjustment {
-    :change(i, :speed(speed)) => before.with_item_at(i, Reading { ..before[i], speed })
-    :change(i, :size(size)) => before.with_item_at(i, Reading { ..before[i], size })
-    :change(i, :timing(timing)) => before.with_item_at(i, Reading { ..before[i], timing })
-    :change(i, :manner(manner)) => before.with_item_at(i, Reading { ..before[i], manner })
-    :add => {
-      speed = max(10, min(2 * max(before[0].speed, before[1].speed), 800))
-      before + [Reading { speed, size: 15, timing: 0, manner: :anticlockwise }]
-    }
-    :remove(i) => before.without(i)
-  }
+  @setup = adjusted(before, fit, adjustment) else return
 }
 
 pub fn Plate.use_ink(edit self, ink: Ink) {
@@ -198,7 +172,7 @@ pub fn Plate.choices(self) -> List<Choice> {
     tuning,
     label: tuning?.rhythm.text() else untidied,
     figure: Machine(@stroke, fit, Settings { tuning }, setup: @setup).bare_figure(),
-    change: tuning?.change_from(speeds_of(fit, @setup)) else 0.0,
+    change: tuning?.change_from(speeds_of(@setup else as_fitted(fit), fit)) else 0.0,
   })
 }
 

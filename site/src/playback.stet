@@ -29,7 +29,11 @@ pub live traced = if @playhead is :tracing(seconds) {
 pub live camera = whole_sheet.toward(studio.artwork.frame, ease(@progress / @glide))
 
 // A figure that's set may be far larger than the sheet, so the glide is over before it leaves that.
-live glide = if studio.is_set { min(share_on_sheet(studio.artwork.web), full_glide) } else { full_glide }
+live glide = if studio.is_set {
+  min(share_on_sheet(studio.artwork.web), full_glide)
+} else {
+  full_glide
+}
 
 fn share_on_sheet(web: [Spot]) -> F64 {
   first_off = web.find_where(spot => not whole_sheet.holds(spot)) else web.size

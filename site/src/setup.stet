@@ -33,16 +33,25 @@ pub data Pendulum {
 // What the page shows of a pendulum, in the units above. A fitted number may be out of range.
 pub data Reading { speed: Int, size: Int, timing: Int, manner: Manner }
 
+pub type Adjustment = change(index: Int, change: Change) | add | remove(index: Int)
+
 pub fn as_fitted(fit: Fit) -> List<Pendulum> {
+  claim is_possible(result, fit)
+
   List.filled_by(fit.swings.size, i => Pendulum { origin: i })
 }
 
 // Whether these can be reached by setting, adding and removing. So there are two or three, the
 // fitted ones come first and in their own order, and an added one has everything set.
 pub fn is_possible(pendulums: [Pendulum], fit: Fit) -> Bool {
+  claim if result {
+    2 <= pendulums.size <= 3 and every pendulum in pendulums { pendulum.suits(fit) }
+  }
+
   match pendulums {
     [a, b] => a.suits(fit) and b.suits(fit) and b.may_follow(a)
-    [a, b, c] => a.suits(fit) and b.suits(fit) and c.suits(fit) and b.may_follow(a) and c.may_follow(b)
+    [a, b, c] =>
+      a.suits(fit) and b.suits(fit) and c.suits(fit) and b.may_follow(a) and c.may_follow(b)
     else => false
   }
 }
@@ -59,17 +68,35 @@ fn Pendulum.may_follow(self, earlier: Pendulum) -> Bool {
 
 // The same pendulums, with the speeds that a rhythm gives them for their own.
 pub fn tidied(pendulums: [Pendulum], tuning: Tuning?) -> List<Pendulum> {
+  require if tuning is some(tidy) { tidy.speeds.size == pendulums.size }
+  claim never panics
+  claim result.size == pendulums.size
+
   speeds = tuning?.speeds else return pendulums
-  List.filled_by(pendulums.size, i => Pendulum { ..pendulums[i], speed: SetSpeed.tidied(speeds[i]) })
+  List.filled_by(pendulums.size, i => Pendulum {
+    ..pendulums[i],
+    speed: SetSpeed.tidied(speeds[i]),
+  })
+}
+
+// A rhythm changes no reading but the speeds.
+proof fn tidying_keeps_the_rest(pendulums: [Pendulum], fit: Fit, tuning: Tuning) {
+  require is_possible(pendulums, fit), tuning.speeds.size == pendulums.size
+  claim if tidied(pendulums, tuning) returns after {
+    is_possible(after, fit) and after.size == pendulums.size and every i, speed in tuning.speeds {
+      readings_of(after, fit)[i]
+        == Reading { ..readings_of(pendulums, fit)[i], speed: hundredths_in(F64(speed) / 1000.0) }
+    }
+  }
 }
 
 // The pendulum that's added to two which read like this.
-pub fn third(first: Reading, second: Reading) -> Pendulum {
+fn third(first: Reading, second: Reading) -> Pendulum {
   speed = SetSpeed.chosen((2 * max(first.speed, second.speed)).clamp(10, 800))
   Pendulum { origin: none, speed, size: 15, timing: 0, manner: Manner.anticlockwise }
 }
 
-pub fn Pendulum.changed(self, change: Change) -> Pendulum {
+fn Pendulum.changed(self, change: Change) -> Pendulum {
   match change {
     :speed(speed) => Pendulum { ..self, speed: SetSpeed.chosen(speed) }
     :size(size) => Pendulum { ..self, size }
@@ -92,7 +119,7 @@ fn Pendulum.hertz(self, fit: Fit) -> F64 {
 }
 
 // The speed that rhythms are looked for near.
-pub fn Pendulum.thousandths(self, fit: Fit) -> Speed {
+fn Pendulum.thousandths(self, fit: Fit) -> Speed {
   match @speed {
     some(:chosen(speed)) => 10 * speed
     some(:tidied(speed)) => speed
@@ -100,7 +127,7 @@ pub fn Pendulum.thousandths(self, fit: Fit) -> Speed {
   }
 }
 
-pub fn Pendulum.reading(self, fit: Fit) -> Reading {
+fn Pendulum.reading(self, fit: Fit) -> Reading {
   drawn = @drawn(fit)
   Reading {
     speed: if @speed is some(:chosen(speed)) { speed } else { hundredths_in(@hertz(fit)) },
@@ -128,4 +155,100 @@ pub fn Pendulum.swing(self, fit: Fit) -> Swing {
   turns = @timing.map(timing => F64(timing) / 360.0) else drawn.timing()
   reach = @size.map(size => F64(size) * reach_per_percent) else drawn.size()
   shape.wound_on(turns / drawn.hertz).scaled(reach)
+}
+
+pub fn readings_of(pendulums: [Pendulum], fit: Fit) -> List<Reading> {
+  require is_possible(pendulums, fit)
+  claim never panics
+
+  pendulums.map(pendulum => pendulum.reading(fit))
+}
+
+pub fn speeds_of(pendulums: [Pendulum], fit: Fit) -> List<Speed> {
+  require is_possible(pendulums, fit)
+  claim never panics
+
+  pendulums.map(pendulum => pendulum.thousandths(fit))
+}
+
+pub fn shown_speeds_of(pendulums: [Pendulum], fit: Fit) -> List<Int> {
+  require is_possible(pendulums, fit)
+  claim never panics
+
+  readings_of(pendulums, fit).map(reading => reading.speed)
+}
+
+// Gives none if there's no such pendulum, or if that wouldn't leave two or three.
+pub fn adjusted(before: [Pendulum], fit: Fit, adjustment: Adjustment) -> List<Pendulum>? {
+  proved require is_possible(before, fit)
+  claim (result is not none) == can_take(before.size, adjustment)
+  claim if result is some(after) {
+    is_possible(after, fit)
+      and readings_of(after, fit) == readings_after(readings_of(before, fit), adjustment)
+  }
+
+  claim if result is some(after) and adjustment.keeps_rhythm() {
+    speeds_of(after, fit) == speeds_of(before, fit)
+      and shown_speeds_of(after, fit) == shown_speeds_of(before, fit)
+  }
+
+  var pendulums: List<Pendulum> = before
+  match adjustment {
+    :change(index, change) if 0 <= index < before.size =>
+      pendulums[index] = before[index].changed(change)
+    :add if before.size == 2 =>
+      pendulums.push(third(before[0].reading(fit), before[1].reading(fit)))
+    :remove(index) if 0 <= index < before.size and before.size == 3 => pendulums.remove(index)
+    else => return none
+  }
+
+  prove is_possible(pendulums, fit)
+  pendulums
+}
+
+// What keeps the rhythm does the same to the readings under that rhythm.
+pub proof fn adjusts_when_tidied(
+  before: [Pendulum],
+  fit: Fit,
+  adjustment: Adjustment,
+  tuning: Tuning,
+) {
+  require is_possible(before, fit), tuning.speeds.size == before.size, adjustment.keeps_rhythm()
+  claim if adjusted(before, fit, adjustment) returns outcome and outcome is some(after) {
+    readings_of(tidied(after, tuning), fit)
+      == readings_after(readings_of(tidied(before, tuning), fit), adjustment)
+  }
+
+  tidying_keeps_the_rest(before, fit, tuning)
+  if adjusted(before, fit, adjustment) returns outcome and outcome is some(after) {
+    tidying_keeps_the_rest(after, fit, tuning)
+  }
+}
+
+pub fn Adjustment.keeps_rhythm(self) -> Bool {
+  self is :change(_, :size(_) | :timing(_) | :manner(_))
+}
+
+pub spec fn can_take(count: Int, adjustment: Adjustment) -> Bool {
+  match adjustment {
+    :change(index, _) => 0 <= index < count
+    :add => count == 2
+    :remove(index) => count == 3 and 0 <= index < count
+  }
+}
+
+// A pendulum reads just what was set, and no other reading changes or moves.
+pub spec fn readings_after(before: [Reading], adjustment: Adjustment) -> [Reading] {
+  if not can_take(before.size, adjustment) { return before }
+  match adjustment {
+    :change(i, :speed(speed)) => before.with_item_at(i, Reading { ..before[i], speed })
+    :change(i, :size(size)) => before.with_item_at(i, Reading { ..before[i], size })
+    :change(i, :timing(timing)) => before.with_item_at(i, Reading { ..before[i], timing })
+    :change(i, :manner(manner)) => before.with_item_at(i, Reading { ..before[i], manner })
+    :add => {
+      speed = max(10, min(2 * max(before[0].speed, before[1].speed), 800))
+      before + [Reading { speed, size: 15, timing: 0, manner: :anticlockwise }]
+    }
+    :remove(i) => before.without(i)
+  }
 }

@@ -5,10 +5,11 @@ import ./ink { Ink }
 import ./link { Opened }
 import ./machine { Drift, Length, Settings, Twist }
 import ./path
-import ./plate { Adjustment, Artwork, Plate }
+import ./plate { Artwork, Plate }
 import ./playback
 import ./playhead { Playhead, finished }
 import ./rhythm { Tuning }
+import ./setup { Adjustment }
 import ./stroke { Stroke }
 
 pub var opening_plate = Plate(Example.pretzel.stroke())

@@ -31,9 +31,13 @@ pub fn Swing.at_angle(self, angle: F64) -> Vector { @start * angle.cos() + @quar
 
 pub fn Swing.speed(self) -> Speed { (@hertz * 1000.0).round().to_int_clamped(1, 1_000_000) }
 
-// A speed as it's shown, in hundredths of a hertz. Multiplying first could tip a tie the other way.
+// A speed as it's shown, in hundredths of a hertz.
 pub fn hundredths_in(hertz: F64) -> Int {
-  hertz.to_fixed(2).replace(".", "").to_int() else panic("a speed is finite")
+  nearest = (100.0 * hertz).round()
+
+  // The product's own rounding can make a tie of a speed that's just short of one.
+  is_short = hertz.mul_add(100.0, 0.5 - nearest) < 0.0
+  (if is_short { nearest - 1.0 } else { nearest }).to_int_clamped()
 }
 
 // The same swing, with its time zero this much later.

@@ -32,3 +32,10 @@ test "an ellipse is like itself at any timing, and a circle is unlike one that g
 }
 
 expect [0.083, 0.985, 1.476, 8.0].map(hundredths_in) == [8, 98, 148, 800]
+
+test "a tidied speed is rounded just as its text would be" {
+  for thousandths in 1..=20_000 {
+    hertz = F64(thousandths) / 1000.0
+    expect hundredths_in(hertz) == hertz.to_fixed(2).replace(".", "").to_int()
+  }
+}
