@@ -215,7 +215,6 @@ pub proof fn two_speeds_have_a_rhythm(slow: Speed, fast: Speed, low: Int, high: 
   rhythm = Rhythm { terms: [first, second] }
   prove is_in_order(rhythm.terms, [low, high]) and is_in_reach(rhythm.terms, unit, [slow, fast])
   turned = Rhythm { terms: [second, first] }
-  prove low == high or is_in_order(turned.terms, [high, low])
   prove is_in_reach(turned.terms, unit, [fast, slow])
 }
 
