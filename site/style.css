@@ -46,6 +46,9 @@ main:has(.rack:hover, .rack:focus-within) .tip {
   [role="tooltip"] { max-width: 14rem; }
 }
 
+/* Nor may it hide the range of a number that was just refused. */
+main:has(.rack:focus-within .refused) .tip { display: none; }
+
 h1 em { color: var(--brass); }
 
 @media (max-width: 55rem), (orientation: portrait) {

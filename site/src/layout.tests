@@ -1,5 +1,5 @@
 // The paper stays in view while the pendulums are set.
-import test_tabs { BrowserTab, css, open_blank_tab, role, wait }
+import test_tabs { BrowserTab, css, open_blank_tab, open_tab, role, wait }
 import ./gestures { hand_line, headline, link_to, paper, scribble_one_loop, strand }
 import ./hands { steady_circles }
 
@@ -84,6 +84,9 @@ test "the keyboard reaches all that can be set, and nothing covers the paper mea
       for key in ["x", "enter"] { tab.press(key) }
       expect_in_view(tab, css(".hint .refused"))
       expect not tab.is_visible(role(:tooltip))
+
+      // Tips come back once something has been set.
+      tab.press("up")
     }
 
     tab.press("enter")
@@ -111,4 +114,21 @@ test "one number's tip doesn't keep the mouse from the next" {
   tab.pointer_down()
   tab.pointer_up()
   expect tab.is_focused("Pendulum 1 size")
+}
+
+test "nor does it hide the range, when Tab leaves a number that was refused" {
+  set_time_limit(2m)
+  tab = open_circles(1280)
+  size = each("30", "0")
+  tab.type("Pendulum 1 size", size)
+  tab.press("tab")
+  wait(1s)
+  expect tab.is_visible(role(:tooltip)) == (size == "30")
+}
+
+test "the invitation to scribble leaves the paper once a pendulum is set" {
+  tab = open_tab("/")
+  expect tab.count(css(".sheet .label")) == 1
+  tab.press_in("Pendulum 1 size", "up")
+  expect tab.count(css(".sheet .label")) == 0
 }

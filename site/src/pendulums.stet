@@ -43,7 +43,8 @@ pub view Linkage() {
   </g>
 }
 
-// It starts over for each plate, so that a number which is half typed can't be set on another.
+// It starts over for each plate, and when a pendulum comes or goes, so that a number which is half
+// typed can't be set on another.
 pub view Rack() {
   <section
     class="rack"
@@ -51,7 +52,7 @@ pub view Rack() {
     class.waiting={pen.is_drawing or playback.is_tracing}
   >
     if studio.machine is some(machine) {
-      <div class="hooks" key={studio.place}>
+      <div class="hooks" key={(studio.place, studio.readings.size)}>
         for index, reading in studio.readings key index {
           <div class="pendulum pendulum-{index}">
             <Hanging machine={machine} index={index}/>

@@ -140,6 +140,7 @@ view Number(index: Int, dial: Dial, amount: Int) {
     on.pointermove={follow(event)}
     on.pointerup={@grip = none}
     on.pointercancel={@grip = none}
+    on.contextmenu={@grip = none}
     on.click={if not @has_dragged { start_typing("field-{@id}") }}
     on.keydown={press_key(event)}
   >

@@ -177,3 +177,13 @@ test "the web, the bobs and the arms follow a drag, and playback keeps its place
   for key in ["7", "enter"] { tab.press(key) }
   expect tab.value(field) == "7%"
 }
+
+test "a press that opens a menu doesn't leave a number held" {
+  set_time_limit(2m)
+  tab = finished_circles()
+  tab.point_at("Pendulum 1 size", 30.0, 10.0)
+  tab.pointer_down()
+  tab.fire_event("Pendulum 1 size", "contextmenu")
+  tab.point_at("Pendulum 1 size", 10.0, 10.0)
+  expect tab.value("Pendulum 1 size") == "50%"
+}

@@ -61,6 +61,7 @@ pub fn tune(tuning: Tuning?) {
 
 pub fn adjust(adjustment: Adjustment) {
   @album.adjust(adjustment)
+  @is_untouched = false
   if not adjustment.keeps_rhythm() { @has_lost_rhythm = false }
 }
 
