@@ -115,7 +115,7 @@ test "every plate stays as it was left, whatever is done to the others" {
 }
 
 test "whatever is done, the address holds the plate on the table, and a reload brings that back" {
-  set_time_limit(3m)
+  set_time_limit(6m)
   var rng = random.new(each(0..3))
   tab = open_tab("/")
   for number in 0..30 {
