@@ -83,6 +83,7 @@ test "links that have been sent stay readable" {
 const two_pendulums: Str = embed "sent_links/two_pendulums.txt"
 const three_pendulums: Str = embed "sent_links/three_pendulums.txt"
 const slow_circles: Str = embed "sent_links/slow_circles.txt"
+const set_pendulums: Str = embed "sent_links/set_pendulums.txt"
 
 // Doesn't use a Stroke, which would cut these gaps short just as it would the link's.
 fn samples_along(gaps: [Int], path: fn(F64) -> Vector) -> List<Sample> {
@@ -127,13 +128,18 @@ test "a link that was sent keeps a slow hand's gaps, each as long as it could be
   expect creeping.stroke.samples.map(it => Int(it.gap_ms)) == [0, 40, 200, 16, 16, 1000]
 }
 
-test "each of those links keeps its web, as far as the sum of its spots can tell" {
-  webs = [two_pendulums, three_pendulums, slow_circles].map(link => {
-    Artwork.of(decode(link)?.plate else panic("it was refused")).web
-  })
+test "each link that was sent keeps its picture, as far as its frame and its web's sum can tell" {
+  (link, view_box, sums) = each(
+    (two_pendulums, "1118 1083 7764 7764", (98_561_053, 98_006_460)),
+    (three_pendulums, "2748 1808 6402 6402", (98_643_206, 98_511_292)),
+    (slow_circles, "743 681 8522 8522", (98_448_811, 98_242_240)),
+    (set_pendulums, "1044 947 7912 7912", (98_510_555, 97_994_617)),
+  )
 
-  expect webs.map(web => (web.sum(spot => Int(spot.x)), web.sum(spot => Int(spot.y))))
-    == [(98_561_053, 98_006_460), (98_643_206, 98_511_292), (98_448_811, 98_242_240)]
+  plate = decode(link)?.plate else panic("it was refused")
+  artwork = Artwork.of(plate)
+  expect artwork.hand == plate.stroke.spots() and artwork.frame.view_box() == view_box
+  expect (artwork.web.sum(spot => Int(spot.x)), artwork.web.sum(spot => Int(spot.y))) == sums
 }
 
 test "a link whose rhythm isn't offered opens as it was drawn" {
