@@ -1,4 +1,4 @@
-// One drawing: the hand's stroke, what was found in it, how the machine is set, and its ink.
+// One drawing: the hand's stroke, what was found in it, how the machine is set, and how it's inked.
 import ./fit { Fit, Verdict, judge }
 import ./frame { Frame, whole_sheet }
 import ./ink { Ink }
@@ -19,6 +19,8 @@ pub type Plate {
   pub readonly offers: List<Tuning>,
   pub readonly settings: Settings,
   pub readonly ink: Ink,
+  // Whether the web is shown without the stroke that it came from.
+  pub readonly is_web_only: Bool,
 }
   // The verdict is this stroke's, and a refused stroke has nothing set.
   claim identical(@verdict, judge(@stroke))
@@ -35,17 +37,26 @@ pub type Plate {
   // The plate is tuned to one of them, or to none.
   claim if @settings.tuning is some(tuning) { @offers.has(tuning) }
 
-pub fn Plate.new(take stroke: Stroke, ink: Ink = :midnight) -> Plate {
+pub fn Plate.new(take stroke: Stroke, ink: Ink = :midnight, is_web_only: Bool = false) -> Plate {
   // The stroke is kept whole, whatever the verdict.
   claim result.stroke == old stroke
   claim result.setup is none and result.settings.tuning is none and result.ink == ink
+  claim result.is_web_only == is_web_only
 
   verdict = judge(stroke)
 
   // A zigzag would only shrink along its own line, so it's given a half turn to fan it out.
   is_flat = verdict is :fitted(fit) and fit.is_flat()
   settings = if is_flat { Settings { twist: 180 } } else { Settings {} }
-  Plate { stroke, setup: none, offers: offers_for(verdict, none), verdict, settings, ink }
+  Plate {
+    stroke,
+    setup: none,
+    offers: offers_for(verdict, none),
+    verdict,
+    settings,
+    ink,
+    is_web_only,
+  }
 }
 
 fn offers_for(verdict: Verdict, setup: List<Pendulum>?) -> List<Tuning> {
@@ -81,10 +92,11 @@ pub fn Plate.set_up(edit self, pendulums: [Pendulum]) -> Bool {
   true
 }
 
-// The same stroke, sliders and ink, with the fitted pendulums as they were drawn.
+// The same stroke, sliders, ink and switch, with the fitted pendulums as they were drawn.
 pub fn Plate.as_drawn(self) -> Plate {
   claim result.stroke == @stroke and result.ink == @ink and result.setup is none
   claim result.settings == Settings { ..@settings, tuning: none }
+  claim result.is_web_only == @is_web_only
 
   settings = Settings { ..@settings, tuning: none }
   Plate { ..self, setup: none, offers: offers_for(@verdict, none), settings }
@@ -106,7 +118,7 @@ pub fn Plate.readings(self) -> List<Reading> {
 // Does nothing if there's no such pendulum, or if that wouldn't leave two or three.
 pub fn Plate.adjust(edit self, adjustment: Adjustment) {
   claim @readings() == readings_after(old @readings(), adjustment)
-  claim @stroke == old @stroke and @ink == old @ink
+  claim @stroke == old @stroke and @ink == old @ink and @is_web_only == old @is_web_only
   claim @settings == Settings { ..old @settings, tuning: @settings.tuning }
   claim if can_take((old @readings()).size, adjustment) {
     @setup is not none
@@ -148,6 +160,12 @@ pub fn Plate.use_ink(edit self, ink: Ink) {
   @ink = ink
 }
 
+pub fn Plate.set_web_only(edit self, is_web_only: Bool) {
+  claim identical(self, Plate { ..old self, is_web_only })
+
+  @is_web_only = is_web_only
+}
+
 // A rhythm that can be chosen, with the text on its button and a sketch of its figure. `change` is
 // the largest share by which it changes a pendulum's speed.
 pub data Choice { tuning: Tuning?, label: Text, figure: List<Spot>, change: F64 }
@@ -185,23 +203,37 @@ pub fn Plate.machine(self) -> Machine? {
 
 // All the ink on a finished plate. The screen and the saved files are both drawn from this.
 pub type Artwork {
+  // This is empty if the web is shown alone.
   pub readonly hand: List<Spot>,
   pub readonly web: List<Spot>,
   pub readonly frame: Frame,
 }
+  // The paper is never blank.
+  claim @hand.size >= 1 or @web.size >= 1
   // The pendulums' line begins exactly where the hand's ends.
-  claim @hand.size >= 1 and (@web.is_empty() or @web[0] == @hand[@hand.size - 1])
+  claim @hand.is_empty() or @web.is_empty() or @web[0] == @hand[@hand.size - 1]
   // No ink is cut off.
   claim every spot in @hand { @frame.holds(spot) }
   claim every spot in @web { @frame.holds(spot) }
 
 pub fn Artwork.of(plate: Plate) -> Artwork {
-  // The whole stroke is there, and it's there alone just when it was refused.
-  claim result.hand == plate.stroke.samples.map(sample => sample.spot)
+  // The whole stroke is there, unless its web is shown alone, which is then all that's framed.
+  claim if plate.is_web_only and plate.verdict is :fitted(_) {
+    result.hand.is_empty() and result.frame == Frame.around(result.web)
+  } else {
+    result.hand == plate.stroke.samples.map(sample => sample.spot)
+  }
+
+  // There's no web just when the stroke was refused, and otherwise it begins at the lift.
   claim result.web.is_empty() == (plate.verdict is :refused(_))
+  claim result.web.is_empty() or result.web[0] == plate.stroke.end()
+
+  web = plate.machine()?.line() else []
+  if plate.is_web_only and not web.is_empty() {
+    return Artwork { frame: Frame.around(web), hand: [], web }
+  }
 
   hand = plate.stroke.spots()
-  web = plate.machine()?.line() else []
 
   // A refused stroke stays where it was drawn, unless it ran off the sheet.
   stays = web.is_empty() and hand.all(spot => whole_sheet.holds(spot))

@@ -1,5 +1,7 @@
 import vectors { vec2 }
+import ./example { Example }
 import ./hands { circle, draw, eight }
+import ./print { Print }
 
 test "a refused stroke stays as it was drawn, with no web and no rhythms" {
   stroke = draw(1.0, t => circle(2000.0, t))
@@ -37,4 +39,37 @@ test "a plate takes its own rhythms, and not another plate's" {
   expect slower.offers[0].rhythm.text() == "1 : 2" and three.offers[0].rhythm.text() == "1 : 2 : 3"
   plate.set(Settings { tuning: each(slower, three).offers[0] })
   expect plate == tuned
+}
+
+test "Web only takes the hand's line out of a file, and leaves the web's as they were" (
+  example: Example,
+  adjustment: Adjustment?,
+) {
+  set_time_limit(2m)
+  var plate = Plate(example.stroke())
+  if adjustment is some(made) { plate.adjust(made) }
+  whole = Print.of(plate)
+  plate.set_web_only(true)
+  expect Print.of(plate).lines.map(line => (line.path, line.color, line.opacity))
+    == whole.lines[1..].map(line => (line.path, line.color, line.opacity))
+
+  plate.set_web_only(false)
+  expect Print.of(plate) == whole
+}
+
+test "a tiny web that's shown alone is enlarged no further than any other" {
+  var plate = hands.adjusted(
+    draw(5.0, t => circle(if t < 1.0 { 2500.0 } else { 400.0 }, t * 2.0)),
+    [:change(0, :size(1)), :change(1, :size(1))],
+  )
+
+  expect Artwork.of(plate).frame.size > 5000
+  plate.set_web_only(true)
+  expect Artwork.of(plate).frame.size == 2500
+}
+
+test "Web only leaves a refused stroke as it is, on the sheet or off it" {
+  radius = each(2000.0, 7000.0)
+  stroke = draw(1.0, t => circle(radius, t))
+  expect Print.of(Plate(stroke, is_web_only: true)) == Print.of(Plate(stroke))
 }

@@ -8,15 +8,18 @@ import ./plate { Artwork, Plate }
 
 pub data Line { path: Text, color: Color, width: F64, opacity: F64 }
 
-// The lines are in the order that they were drawn, so the hand's is first.
+// The lines are in the order that they were drawn, so the hand's is first if it's there.
 pub data Print { name: Text, frame: Frame, paper: Color, lines: List<Line> }
 
 pub fn Print.of(plate: Plate) -> Print {
-  // The hand's line ends at the lift. The web's starts there, unless the stroke was refused.
+  // The hand's line ends at the lift, unless the web is shown alone. The web's starts there, unless
+  // the stroke was refused.
   spec lift = plate.stroke.end()
-  claim result.lines.size == if plate.verdict is :refused(_) { 1 } else { 1 + path.strand_count }
-  claim result.lines[0].path.ends_with(" L{lift.x},{lift.y}")
-  claim if plate.verdict is :fitted(_) { result.lines[1].path.starts_with("M{lift.x},{lift.y}") }
+  spec has_web = plate.verdict is :fitted(_)
+  spec hand_lines = if has_web and plate.is_web_only { 0 } else { 1 }
+  claim result.lines.size == hand_lines + if has_web { path.strand_count } else { 0 }
+  claim if hand_lines == 1 { result.lines[0].path.ends_with(" L{lift.x},{lift.y}") }
+  claim if has_web { result.lines[hand_lines].path.starts_with("M{lift.x},{lift.y}") }
 
   // The frame is the one that holds all of the ink.
   claim if Artwork.of(plate) returns artwork { result.frame == artwork.frame }
@@ -24,12 +27,14 @@ pub fn Print.of(plate: Plate) -> Print {
   artwork = Artwork.of(plate)
   (frame, ink) = (artwork.frame, plate.ink)
   var lines = List<Line>()
-  lines.push(Line {
-    path: path.smooth(artwork.hand),
-    color: ink.hand(),
-    width: frame.thousandths(hand_width),
-    opacity: if artwork.web.is_empty() { 1.0 } else { faded_hand_opacity },
-  })
+  if not artwork.hand.is_empty() {
+    lines.push(Line {
+      path: path.smooth(artwork.hand),
+      color: ink.hand(),
+      width: frame.thousandths(hand_width),
+      opacity: if artwork.web.is_empty() { 1.0 } else { faded_hand_opacity },
+    })
+  }
 
   for index, strand in path.strands(artwork.web) {
     style = ink.strand(index)
