@@ -3,7 +3,8 @@
 //
 // The text is a list of whole numbers, in base64. They are the format's version, the ink, the three
 // sliders, the rhythm's terms, and then each sample as a move from the one before. Each list has
-// its size in front, so that a link which was cut short is noticed.
+// its size in front, so that a link which was cut short is noticed. A plate with Web only on has a
+// version of its own, and is otherwise written in the same way.
 //
 // If any pendulum is set, all of that comes after a second version, the count of the pendulums, and
 // six numbers for each.
@@ -20,6 +21,7 @@ import ./swing { Manner }
 
 const version = 1
 const version_with_setup = 2
+const version_web_only = 3
 
 // Stands for something that a pendulum doesn't have, or that isn't set.
 const blank = -1
@@ -74,7 +76,8 @@ fn numbers_for(plate: Plate) -> List<Int> {
 
   Settings { tuning, length, drift, twist } = plate.settings
   terms = terms_of(tuning)
-  var numbers: List<Int> = [version, Int(plate.ink), length, drift, twist, terms.size]
+  format = if plate.is_web_only { version_web_only } else { version }
+  var numbers: List<Int> = [format, Int(plate.ink), length, drift, twist, terms.size]
   numbers.extend(terms)
   numbers.extend(numbers_for_stroke(plate.stroke))
   numbers
@@ -156,14 +159,16 @@ fn read_plate(numbers: [Int], setup: List<Pendulum>?) -> Opened? {
       and (not opened.has_lost_rhythm or tuning is none)
   }
 
-  if numbers.size < 6 or numbers[0] != version { return none }
+  if numbers.size < 6 { return none }
+  is_web_only = numbers[0] == version_web_only
+  if numbers[0] != version and not is_web_only { return none }
   ink = try Ink.all.get(numbers[1])
   length = try Length.of(numbers[2])
   drift = try Drift.of(numbers[3])
   twist = try Twist.of(numbers[4])
   if not (0 <= numbers[5] <= numbers.size - 6) { return none }
   terms = numbers[6..6 + numbers[5]]
-  var plate = Plate(try read_stroke(numbers[6 + terms.size..]), ink: ink)
+  var plate = Plate(try read_stroke(numbers[6 + terms.size..]), ink: ink, is_web_only: is_web_only)
   if setup is some(pendulums) and not plate.set_up(pendulums) { return none }
 
   // A link can only choose from the rhythms that its pendulums are offered.
@@ -225,8 +230,9 @@ spec fn spells_link(numbers: [Int], plate: Plate) -> Bool {
 spec fn spells(numbers: [Int], plate: Plate) -> Bool {
   Settings { tuning, length, drift, twist } = plate.settings
   terms = (tuning?.rhythm.terms else []).map(term => Int(term))
+  format = if plate.is_web_only { 3 } else { 1 }
   numbers.size >= 6 + terms.size
-    and numbers[..6] == [1, Int(plate.ink), length, drift, twist, terms.size]
+    and numbers[..6] == [format, Int(plate.ink), length, drift, twist, terms.size]
     and numbers[6..6 + terms.size] == terms
     and spells_samples(numbers[6 + terms.size..], plate.stroke.samples)
 }

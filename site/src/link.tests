@@ -31,6 +31,17 @@ test "a link brings back the stroke, the rhythm, the sliders and the ink" {
   expect encode(tuned_eight()).size < 1600
 }
 
+fn web_only(take plate: Plate) -> Plate {
+  plate.set_web_only(true)
+  plate
+}
+
+test "it brings back Web only too, with pendulums set or not, or on a refused stroke" {
+  expect_to_come_back(
+    web_only(each(tuned_eight(), set_eight(), Plate(Stroke(Spot { x: 3, y: 4 }))))
+  )
+}
+
 test "any stroke comes back as it was" (start: Spot, moves: List<(Spot, u8)>, ink: Ink) {
   var stroke = Stroke(start)
   for (spot, gap) in moves { stroke.move_to(spot, gap) }
@@ -65,7 +76,7 @@ test "so do slow loops and their rests, with each of their rhythms" (
 }
 
 test "a link that was cut short is refused" {
-  text = encode(each(tuned_eight(), set_eight()))
+  text = encode(each(tuned_eight(), set_eight(), web_only(tuned_eight()), web_only(set_eight())))
   for size in 0..text.size by 7 { expect decode(text[..size]) is none }
 }
 
@@ -76,6 +87,12 @@ test "links that have been sent stay readable" {
     and shared.settings == Settings { length: 130, drift: 80, twist: 20 }
   expect shared.stroke.spots() == [Spot { x: 3, y: 4 }, Spot { x: 2, y: 4 }]
   expect shared.stroke.seconds() == 0.016
+}
+
+test "a link's version says whether Web only is on, and one that's unknown is refused" {
+  (format, is_web_only) = each((0, none), (1, some(false)), (3, some(true)), (4, none))
+  link = codec.base64_url(pack([format, 2, 130, 80, 20, 0, 2, 3, 4, 0, -1, 0, 16]))
+  expect decode(link)?.plate.is_web_only == is_web_only
 }
 
 // These were written by earlier versions of the page, so never write them again. The first two are
@@ -137,6 +154,7 @@ test "each link that was sent keeps its picture, as far as its frame and its web
   )
 
   plate = decode(link)?.plate else panic("it was refused")
+  expect not plate.is_web_only
   artwork = Artwork.of(plate)
   expect artwork.hand == plate.stroke.spots() and artwork.frame.view_box() == view_box
   expect (artwork.web.sum(spot => Int(spot.x)), artwork.web.sum(spot => Int(spot.y))) == sums
