@@ -26,7 +26,7 @@ main {
 }
 
 main > header { grid-area: header; display: grid; gap: 0.75rem; }
-.panel { grid-area: panel; display: grid; gap: 0.8rem; align-content: start; }
+.panel { grid-area: panel; display: grid; gap: 0.6rem; align-content: start; }
 .panel section { display: grid; gap: 0.5rem; }
 .table { grid-area: table; align-self: start; position: sticky; top: 1.5rem; }
 

@@ -26,13 +26,14 @@ pub fn Album.add(edit self, plate: Plate) {
   @plates.insert(@place, plate)
 }
 
-// A new scribble or example starts in the ink of the plate that it covers.
+// A new scribble or example starts with the ink and the Web only of the plate that it covers.
 pub fn Album.add_stroke(edit self, stroke: Stroke) {
   claim @place == old @place + 1
   claim identical(@plates, (old @plates)[..@place] + [@plate()] + (old @plates)[@place..])
   claim @plate().stroke == stroke and @plate().ink == old @plate().ink and @plate().setup is none
+  claim @plate().is_web_only == old @plate().is_web_only
 
-  @add(Plate(stroke, ink: @plate().ink))
+  @add(Plate(stroke, ink: @plate().ink, is_web_only: @plate().is_web_only))
 }
 
 // Returns false if there's no earlier plate.
@@ -57,6 +58,7 @@ pub fn Album.go_forward(edit self) -> Bool {
 pub fn Album.set(edit self, settings: Settings) {
   claim @place == old @place and @plates.size == old @plates.size
   claim @plate().stroke == old @plate().stroke and @plate().ink == old @plate().ink
+  claim @plate().is_web_only == old @plate().is_web_only
   claim every i, plate in @plates { i == @place or identical(plate, (old @plates)[i]) }
 
   @plates[@place].set(settings)
@@ -67,6 +69,7 @@ pub fn Album.adjust(edit self, adjustment: Adjustment) {
   claim @place == old @place and @plates.size == old @plates.size
   claim @plate().readings() == readings_after(old @plate().readings(), adjustment)
   claim @plate().stroke == old @plate().stroke and @plate().ink == old @plate().ink
+  claim @plate().is_web_only == old @plate().is_web_only
   claim every i, plate in @plates { i == @place or identical(plate, (old @plates)[i]) }
 
   @plates[@place].adjust(adjustment)
@@ -77,7 +80,19 @@ pub fn Album.use_ink(edit self, ink: Ink) {
   claim @place == old @place and @plates.size == old @plates.size
   claim @plate().ink == ink
   claim @plate().stroke == old @plate().stroke and @plate().settings == old @plate().settings
+  claim @plate().is_web_only == old @plate().is_web_only
   claim every i, plate in @plates { i == @place or identical(plate, (old @plates)[i]) }
 
   @plates[@place].use_ink(ink)
+}
+
+// Switches Web only on or off for the plate that's on the table.
+pub fn Album.set_web_only(edit self, is_web_only: Bool) {
+  claim @place == old @place and @plates.size == old @plates.size
+  claim @plate().is_web_only == is_web_only
+  claim @plate().stroke == old @plate().stroke and @plate().settings == old @plate().settings
+  claim @plate().setup == old @plate().setup and @plate().ink == old @plate().ink
+  claim every i, plate in @plates { i == @place or identical(plate, (old @plates)[i]) }
+
+  @plates[@place].set_web_only(is_web_only)
 }

@@ -75,5 +75,14 @@ pub view Inks() {
         {ink.label}
       </button>
     }
+    <label>
+      <input
+        type="checkbox"
+        role="switch"
+        checked={studio.plate.is_web_only}
+        on.change={studio.set_web_only(checked)}
+      />
+      "Web only"
+    </label>
   </div>
 }

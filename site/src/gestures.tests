@@ -76,9 +76,12 @@ pub fn hand_line(tab: BrowserTab) -> List<Spot> {
   spots_in(tab.attribute(css(".hand"), "d") else "")
 }
 
-// The hand's line is the first path in the dry ink, and the strands follow it.
+pub fn shows_hand(tab: BrowserTab) -> Bool { tab.count(css(".hand")) > 0 }
+
+// The hand's line, if it's there, is the first path in the dry ink, and the strands follow it.
 pub fn strand(tab: BrowserTab, index: Int) -> List<Spot> {
-  spots_in(tab.attribute(css(".dry path:nth-of-type({index + 2})"), "d") else "")
+  first = if shows_hand(tab) { 2 } else { 1 }
+  spots_in(tab.attribute(css(".dry path:nth-of-type({first + index})"), "d") else "")
 }
 
 // Finishes the plate, and checks that it has these speeds in hertz and sizes in percent, that this
@@ -139,6 +142,13 @@ pub fn set_whole(tab: BrowserTab, number: Int, texts: [Str; 4]) {
 pub fn finished_circles() -> BrowserTab {
   tab = open_plate(steady_circles())
   tab.click("Finish")
+  tab
+}
+
+// The circles reach far outside this web.
+pub fn shrunken_circles() -> BrowserTab {
+  tab = finished_circles()
+  for number in 1..=2 { set(tab, "{number} size", "20") }
   tab
 }
 

@@ -19,7 +19,9 @@ pub fn Print.of(plate: Plate) -> Print {
   spec hand_lines = if has_web and plate.is_web_only { 0 } else { 1 }
   claim result.lines.size == hand_lines + if has_web { path.strand_count } else { 0 }
   claim if hand_lines == 1 { result.lines[0].path.ends_with(" L{lift.x},{lift.y}") }
-  claim if has_web { result.lines[hand_lines].path.starts_with("M{lift.x},{lift.y}") }
+  claim if has_web {
+    result.lines[hand_lines].path.starts_with("M{lift.x},{lift.y}")
+  }
 
   // The frame is the one that holds all of the ink.
   claim if Artwork.of(plate) returns artwork { result.frame == artwork.frame }

@@ -49,7 +49,9 @@ view DryInk() {
   live hand_opacity = max(1.0 - 0.05 * F64(@done), faded_hand_opacity)
 
   <svg class="dry" viewBox={playback.camera.view_box()} aria-hidden="true">
-    <Hand line={studio.hand_path} camera={playback.camera} opacity={@hand_opacity}/>
+    if not studio.artwork.hand.is_empty() {
+      <Hand line={studio.hand_path} camera={playback.camera} opacity={@hand_opacity}/>
+    }
     for index in 0..@done { <Strand index={index} line={studio.strands[index]}/> }
   </svg>
 }

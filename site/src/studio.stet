@@ -73,6 +73,8 @@ pub fn set_twist(twist: Twist) { @album.set(Settings { ..@plate.settings, twist 
 
 pub fn use_ink(chosen: Ink) { @album.use_ink(chosen) }
 
+pub fn set_web_only(is_on: Bool) { @album.set_web_only(is_on) }
+
 pub fn go_back() {
   if @album.go_back() { begin(finished) }
 }
