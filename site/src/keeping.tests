@@ -10,7 +10,7 @@ import ./machine { Settings }
 with test_tabs
 
 // What the page shows of a plate. The examples all have different readings.
-data Look { pendulums: List<Text>, rhythm: Text, sliders: List<Text>, ink: Text }
+data Look { pendulums: List<Text>, rhythm: Text, sliders: List<Text>, ink: Text, is_web_only: Bool }
 
 fn look_of(tab: BrowserTab) -> Look {
   Look {
@@ -18,7 +18,12 @@ fn look_of(tab: BrowserTab) -> Look {
     rhythm: tab.texts(css(".choices [aria-pressed=true]")).join(""),
     sliders: tab.texts(css(".reading")),
     ink: chosen_ink(tab),
+    is_web_only: tab.is_checked("Web only"),
   }
+}
+
+fn look_inked_as(tab: BrowserTab, other: Look) -> Look {
+  Look { ..look_of(tab), ink: other.ink, is_web_only: other.is_web_only }
 }
 
 // Sets, adds or removes a pendulum.
@@ -68,7 +73,7 @@ test "what's set stays with its own plate, in the album, the address and a reloa
   expect look_of(tab) == looks.last()
 }
 
-type Step = watch | open_link | choose_ink | tune | slide | go_back | go_forward
+type Step = watch | open_link | choose_ink | switch | tune | slide | go_back | go_forward
 
 test "every plate stays as it was left, whatever is done to the others" {
   set_time_limit(3m)
@@ -80,21 +85,25 @@ test "every plate stays as it was left, whatever is done to the others" {
     match Step.all[rng.below(Step.all.size)] {
       :watch => {
         tab.click(example.label)
-        looks.insert(place + 1, Look { ..look_of(tab), ink: looks[place].ink })
+        looks.insert(place + 1, look_inked_as(tab, looks[place]))
         place += 1
       }
       :open_link => {
         tab.visit(link_to(example.stroke(), ink: ink, settings: Settings { drift: 5 * number }))
-        looks.insert(place + 1, Look { ..look_of(tab), ink: ink.label })
+        looks.insert(place + 1, Look { ..look_of(tab), ink: ink.label, is_web_only: false })
         place += 1
       }
       :choose_ink => {
         tab.click(ink.label)
         looks[place].ink = ink.label
       }
+      :switch => {
+        tab.click("Web only")
+        looks[place].is_web_only = not looks[place].is_web_only
+      }
       :tune => {
         tab.click(css(".choices button:nth-of-type({1 + rng.below(2)})"))
-        looks[place] = Look { ..look_of(tab), ink: looks[place].ink }
+        looks[place] = look_inked_as(tab, looks[place])
       }
       :slide => {
         tab.type("Length", "{40 + 5 * number}")
@@ -120,7 +129,7 @@ test "whatever is done, the address holds the plate on the table, and a reload b
   tab = open_tab("/")
   for number in 0..30 {
     (example, ink) = (Example.all[rng.below(5)], Ink.all[rng.below(4)])
-    match rng.below(9) {
+    match rng.below(10) {
       0 => tab.click(example.label)
       1 => tab.visit(link_to(example.stroke(), ink: ink))
       2 => tab.visit("/#AgSEAqAB")
@@ -129,6 +138,7 @@ test "whatever is done, the address holds the plate on the table, and a reload b
       5 => tab.type("Length", "{40 + 5 * number}")
       6 => tab.press("ctrl+z")
       7 => tab.press("ctrl+shift+z")
+      8 => tab.click("Web only")
       else => {
         left = look_of(tab)
         tab.reload()

@@ -1,6 +1,6 @@
-// The paper stays in view while the pendulums are set.
+// The paper stays in view while the pendulums are set, and the controls stay within reach.
 import test_tabs { BrowserTab, css, open_blank_tab, open_tab, role, wait }
-import ./gestures { hand_line, headline, link_to, paper, scribble_one_loop, strand }
+import ./gestures { hand_line, headline, link_to, paper, scribble_one_loop, shows_hand, strand }
 import ./hands { steady_circles }
 
 with test_tabs
@@ -131,4 +131,34 @@ test "the invitation to scribble leaves the paper once a pendulum is set" {
   expect tab.count(css(".sheet .label")) == 1
   tab.press_in("Pendulum 1 size", "up")
   expect tab.count(css(".sheet .label")) == 0
+}
+
+test "on a phone, a tap or the space bar switches Web only once, and does nothing else" {
+  set_time_limit(2m)
+  tab = open_circles(390)
+  tab.scroll_by(css(".transport"), 0.0, 1000.0)
+  (box, screen) = (tab.bounding_box("Web only"), tab.texts(css("main")))
+  tab.tap(each("Web only", css(".inks label")))
+  expect tab.is_checked("Web only") and not shows_hand(tab)
+  expect tab.bounding_box("Web only") == box and tab.texts(css("main")) == screen
+  expect not tab.overflows_horizontally(css("html"))
+
+  tab.focus("Aurora")
+  tab.press("tab")
+  expect tab.is_focused("Web only")
+  tab.press("space")
+  expect not tab.is_checked("Web only") and shows_hand(tab)
+  expect tab.bounding_box("Web only") == box and tab.texts(css("main")) == screen
+  expect_in_view(tab, "Web only")
+}
+
+test "at 1280 by 800, the switch and the buttons that save are in view without scrolling" {
+  set_time_limit(2m)
+  tab = open_tab("/")
+  tab.set_frame_rate(5)
+  for button in ["Finish", "Web only", "Add a pendulum", "Loops"] {
+    tab.click(button)
+    expect tab.bounding_box(css("main")).y == 0.0
+    for target in ["Web only", "Save SVG", "Save PNG", "Copy link"] { expect_in_view(tab, target) }
+  }
 }

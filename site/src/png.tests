@@ -1,7 +1,7 @@
 // Compares a saved PNG's pixels with the lines on the screen.
 import test_tabs { BrowserTab, becomes_true, css, wait }
 import vectors { vec2 }
-import ./gestures { finished_circles, hand_line, open_plate, set_largest, strand }
+import ./gestures { finished_circles, hand_line, open_plate, set_largest, shrunken_circles, strand }
 import ./hands { circle, draw }
 import ./pictures { Color, Picture }
 import ./spot { Spot, Vector }
@@ -90,6 +90,14 @@ test "a PNG has all of the largest figure that can be set" {
   tab.type("Length", "40")
   web = List.filled_by(64, index => in_pixels(tab, strand(tab, index)))
   expect_only(save_png(tab), [in_pixels(tab, hand_line(tab))] + web)
+}
+
+test "with Web only, a PNG has the web in its own frame, and no part of the scribble" {
+  set_time_limit(3m)
+  tab = shrunken_circles()
+  tab.type("Length", "40")
+  tab.click("Web only")
+  expect_only(save_png(tab), List.filled_by(64, index => in_pixels(tab, strand(tab, index))))
 }
 
 test "a refused stroke's PNG has that stroke alone, at full strength and its own width" {

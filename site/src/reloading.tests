@@ -3,7 +3,7 @@ import test_tabs { css, open_tab, wait }
 import ./example { Example }
 import ./gestures {
   chosen_ink, hand_line, headline, link_to, open_page, open_plate, scribble, scribble_circles,
-  scribble_one_loop, strand,
+  scribble_one_loop, shows_hand, strand,
 }
 import ./hands { draw, eight }
 
@@ -79,6 +79,27 @@ test "the browser's Back and Forward show each plate as it was left" {
   expect tab.texts(css("[aria-pressed=true]")) == ["As drawn", "Aurora"]
   tab.forward()
   expect tab.texts(css("[aria-pressed=true]")) == ["1 : 2", "Ivory"]
+}
+
+// A browser may put a checkbox back as it was, which mustn't switch the plate that's being left.
+test "nor do they carry Web only from one plate to another" {
+  set_time_limit(2m)
+  tab = open_page()
+  tab.click("Web only")
+  tab.visit(link_to(Example.eight.stroke()))
+  tab.back()
+  wait(1s)
+  tab.click("Finish")
+  expect tab.is_checked("Web only") and not shows_hand(tab)
+  tab.click("Earlier plate")
+  expect chosen_ink(tab) == "Ivory" and not tab.is_checked("Web only") and shows_hand(tab)
+  tab.click("Later plate")
+  tab.forward()
+  wait(1s)
+  tab.click("Finish")
+  expect not tab.is_checked("Web only") and shows_hand(tab)
+  tab.click("Earlier plate")
+  expect tab.is_checked("Web only") and not shows_hand(tab)
 }
 
 test "going back to an address with no link doesn't cost the plate at the next reload" {

@@ -1,6 +1,7 @@
 import test_tabs { BrowserTab, becomes_true, css, open_tab }
 import ./gestures {
-  finished_circles, frame_shown, hand_line, open_page, scribble_one_loop, set_largest, whole_web,
+  finished_circles, frame_shown, hand_line, open_page, scribble_one_loop, set_largest,
+  shrunken_circles, whole_web,
 }
 
 with test_tabs
@@ -36,9 +37,29 @@ test "a plate that's saved early is the one that the pendulums go on to finish" 
   expect values_in(svg, "stroke").map(color => color + "ff") == values_shown(tab, "stroke")
 }
 
-test "a refused stroke can be saved by itself" {
+test "with Web only, an SVG that's saved halfway has the finished web's lines and no other" {
+  set_time_limit(2m)
+  tab = shrunken_circles()
+  tab.click("Save SVG")
+  tab.type("Progress", "500")
+  tab.click("Web only")
+  tab.click("Save SVG")
+  tab.click("Finish")
+  [whole, alone] = tab.downloads().map(file => file.text()) else panic("there aren't two files")
+  expect values_in(alone, "d").size == 64 and values_in(alone, "d") == values_in(whole, "d")[1..]
+  expect values_in(alone, "viewBox")[0] == frame_shown(tab).view_box()
+  expect values_in(alone, "viewBox") != values_in(whole, "viewBox")
+  for name in ["d", "stroke-width", "stroke-opacity"] {
+    expect values_in(alone, name) == values_shown(tab, name)
+  }
+
+  expect values_in(alone, "stroke").map(color => color + "ff") == values_shown(tab, "stroke")
+}
+
+test "a refused stroke can be saved by itself, even with Web only on" {
   set_time_limit(2m)
   tab = open_page()
+  if each(false, true) { tab.click("Web only") }
   scribble_one_loop(tab)
   tab.click("Save SVG")
   file = tab.downloads()[0]
@@ -64,9 +85,11 @@ test "the largest figure begins at the lift, and is whole on the screen and in a
   set_time_limit(2m)
   tab = finished_circles()
   set_largest(tab)
+  lift = hand_line(tab).last()
+  if each(false, true) { tab.click("Web only") }
   expect tab.is_visible("No whole-number rhythm is near these speeds.")
   (web, frame) = (whole_web(tab), frame_shown(tab))
-  expect web[0] == hand_line(tab).last() and web.any(spot => spot.x > 18_000)
+  expect web[0] == lift and web.any(spot => spot.x > 18_000)
   expect web.all(spot => frame.holds(spot))
 
   tab.click("Save SVG")
