@@ -239,3 +239,11 @@ pub fn Artwork.of(plate: Plate) -> Artwork {
   stays = web.is_empty() and hand.all(spot => whole_sheet.holds(spot))
   Artwork { frame: if stays { whole_sheet } else { Frame.around(hand + web) }, hand, web }
 }
+
+// The web is the same, spot for spot, with Web only on or off.
+pub proof fn keeps_its_web(plate: Plate, is_web_only: Bool) {
+  claim if Artwork.of(plate) returns before
+      and Artwork.of(Plate { ..plate, is_web_only }) returns after {
+    after.web == before.web
+  }
+}

@@ -26,6 +26,11 @@ pub fn Print.of(plate: Plate) -> Print {
   // The frame is the one that holds all of the ink.
   claim if Artwork.of(plate) returns artwork { result.frame == artwork.frame }
 
+  // The rest of the lines are just the strands of the web.
+  claim if Artwork.of(plate) returns artwork and path.strands(artwork.web) returns strands {
+    every i, strand in strands { result.lines[hand_lines + i].path == strand }
+  }
+
   artwork = Artwork.of(plate)
   (frame, ink) = (artwork.frame, plate.ink)
   var lines = List<Line>()
