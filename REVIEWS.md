@@ -58,3 +58,81 @@ again in `stet eval site/src/straying.tests`.
 - **What should happen to a number that's typed but not entered?** Scribbling with the mouse sets it
   on the plate that's covered, but scribbling with a finger drops it. And on the circles, typing a
   first speed of 2 and then clicking *1 : 1* chooses 2 : 1, since the offers change under the press.
+
+## 2027-01-09, again, at 9e1d6b5
+
+The code is as it was above, and both of those bugs are still open. I looked where that review didn't,
+in Chromium, by mouse and with about 3,000 made-up strokes opened as links: the timing that's read,
+three swings at once, two swings with a rest or a move, flicks, coils, and loops that change midway.
+
+I found nothing wrong in 13 saved PNGs, whose pixels matched their SVGs, or in 571 pairs of swings
+with rests. Nor did I with a processor slowed twelve times, blocked storage, a refused clipboard,
+double clicks, Ctrl+Z during a drag, or leaving the page and coming back.
+
+### Bugs
+
+Each was seen with the mouse, and a `judge` line shows it again in `stet eval site/src/straying.tests`.
+
+**3. A round pendulum's timing is read wrongly, and choosing the manner that it reads turns the figure.**
+
+- *Input:* For six seconds, draw petals that are a 40% clockwise circle at one a second plus a 30%
+  anticlockwise one at 1.5 a second. Start and let go with both at the far right.
+- *Right answer:* 0° and 0°. README.md says that for a circle "0° is the far right", and SPEC.md that
+  the page estimates the swings' timing.
+- *What it did:* 82° and 270°, with the right speeds and sizes. The web itself is right until a manner
+  is chosen.
+- *The examples show it.* Press Petals. Its circles are let go at 100° and 329°, and read 155° and
+  280°. Now choose Clockwise for the first and Anticlockwise for the second, as they already read. No
+  reading changes and both were all but round, yet the web's petals now lie between the hand's.
+- Of 400 steady pairs with a circle in them, about three quarters had a timing over 30° out. Of 129
+  pairs of straight swings, one did.
+
+**4. A short, slow drag after loops within loops loses one of the two swings, without warning.**
+
+- *Input:* For eight seconds, draw two 50% clockwise circles added together, at 1.2 and 1.8 a second.
+  Then take two seconds to drag 10% straight down, and let go.
+- *Right answer:* 1.20 Hz and 1.80 Hz at 50% each, and 2 : 3 offered, as without the drag. README.md
+  says that moving out of the loops doesn't change the figure. Unlike the move in bug 1, this one is a
+  tenth of the figure's width, well within what README.md calls tested.
+- *What it did:* A plain circle at 1.21 Hz and 40%, with 1 : 1 offered and no 2 : 3.
+- It depends on where the loops end, so use the line below. Of 579 pairs with a move of 10% to 30%, in
+  or out, 10 had a speed over 4% out or a size over 5 points out. In another 672, none did.
+
+      judge(draw(10.0, t => circle(2500.0, 1.2 * min(t - 8.0, 0.0) + 0.625) + circle(2500.0, 1.8 * min(t - 8.0, 0.0)) + vec2(0.0, 500.0) * max(t - 8.0, 0.0)))
+
+**5. Three large, steady swings can be carried on as one small circle, without warning.**
+
+- *Input:* For eight seconds, draw three clockwise circles added together: 25% at one a second, 30% at
+  1.5 and 25% at two. That's four whole figures, 80% high.
+- *Right answer:* Those three pendulums. README.md says that the page "finds two or three pendulums
+  hidden in your motion". Its Limits are only about two swings, but any two of these meet them.
+- *What it did:* A plain circle at 1.50 Hz and 30%, so the web is nothing like the scribble.
+- Of 500 sets of three swings, each from 20% to 32% and in a simple rhythm, 73 lost one swing or two.
+
+      judge(draw(8.0, t => circle(1250.0, t) + circle(1500.0, 1.5 * t) + circle(1250.0, 2.0 * t)))
+
+**6. In a high-contrast theme the paper vanishes, and the line can hardly be seen.**
+
+- *Input:* Emulate `forced-colors: active` with a light scheme, and scribble in the first ink, Midnight.
+- *Right answer:* A line that stands out, on paper whose edges show.
+- *What it did:* The paper is white and has no edge, and the line on it is #f4f1e8. In a dark scheme
+  the line shows, but the paper still has no edge. I didn't try a real Windows theme.
+
+**7. An arrow key moves a reading that's out of range the wrong way.**
+
+- *Input:* Draw five circles 130% wide, starting in a corner of the paper. Click the first size, which
+  reads 130%, and press the up arrow.
+- *Right answer:* No change. README.md says "Anything that isn't in the table changes nothing".
+- *What it did:* The size fell to 100%. Likewise the down arrow raises a level zigzag's 0% to 1%.
+
+### For the owner to decide
+
+- **Should a flick at the lift fling the pen so far?** After four 50% circles at five seconds each, a
+  20% flick in a tenth of a second sends the web most of the paper's width farther out. The pen is out
+  of sight for two seconds, and the figure ends up a quarter of the picture wide, at its edge. It does
+  leave at the hand's speed, as README.md says, but only set pendulums have that speed limited.
+- **Should the last loops count for more when a hand changes them?** Four clockwise circles and then
+  five anticlockwise ones, all 50% at one a second, read 0.97 Hz at 50% and 1.07 Hz at 37%. Four 60%
+  circles and then five 20% ones read 38%. Neither figure was drawn.
+- **Should a link survive a full stop or a bracket after it,** as when it's copied from a sentence?
+  It's refused, with the advice that it may have been cut short.
