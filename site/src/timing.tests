@@ -1,9 +1,12 @@
 // A pendulum's timing says where its bob is at the lift.
 import test_tabs { BrowserTab, css, open_tab }
 import vectors { vec2 }
+import ./fit { Fit }
 import ./gestures { hand_line, manners, open_plate, rack, readings, set, set_manner, strand }
-import ./hands { circle, draw }
+import ./hands { circle, draw, middle }
+import ./setup { Change, Degrees, Percent, adjusted, as_fitted, readings_of }
 import ./spot { Spot, Vector }
+import ./swing { Swing }
 
 // A timing is right within 10°, either way round.
 fn is_about(degrees: F64, wanted: F64) -> Bool {
@@ -61,4 +64,34 @@ test "an upright ellipse is timed from its far right too, whether it's read or s
   expect (first_bob(tab) - vec2(1000.0, 0.0)).length() < 30.0
   set(tab, "1 timing", "90")
   expect (first_bob(tab) - vec2(0.0, 2000.0)).length() < 30.0
+}
+
+// From just too round to read as a line, up to a circle.
+type Roundness = Int where 21 <= it <= 100
+
+data Ellipse { size: Percent, roundness: Roundness, slant: Degrees, is_clockwise: Bool }
+
+fn Ellipse.swing(self) -> Swing {
+  long = circle(50.0 * F64(@size), F64(@slant) / 360.0)
+  short = vec2(-long.y, long.x) * F64(@roundness) / 100.0
+  Swing { hertz: 1.0, start: long, quarter: if @is_clockwise { short } else { -short } }
+}
+
+test "any round pendulum was at its far right as long ago as it reads, whatever has been set" (
+  ellipse: Ellipse,
+  lift: Degrees,
+  changes: List<Change>,
+) {
+  swing = ellipse.swing().wound_on(F64(lift) / 360.0)
+  fit = Fit { swings: [swing, swing], middle }
+  var pendulums = as_fitted(fit)
+  for change in [Change.speed(100)] + changes {
+    pendulums = adjusted(pendulums, fit, :change(0, change)) else panic("there's no pendulum")
+    reading = readings_of(pendulums, fit)[0]
+    if reading.manner is :side_to_side | :up_and_down { continue }
+    swinging = pendulums[0].swing(fit)
+    across = List.filled_by(360, ago => swinging.at(-F64(ago) / 360.0 / swinging.hertz).x)
+    far_right = across.find(across.max() else 0.0) else panic("it has no far right")
+    expect (far_right - reading.timing + 1).floor_mod(360) <= 2
+  }
 }
