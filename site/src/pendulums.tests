@@ -15,8 +15,8 @@ test "the rack gives each pendulum's manner, speed, size and timing" {
   set_time_limit(2m)
   tab = open_page()
 
-  // The two swings are let go after 3.25 and 7.75 turns. The first goes from the right to the
-  // bottom, and the second from the top to the left, so each is as far through as that says.
+  // The two swings are let go after 3.25 and 7.75 turns. The first starts at its far right, and
+  // the second a quarter of a turn past it, so they end a quarter of a turn past it, and on it.
   scribble(tab, 4.0, t => {
     slow = circle(2500.0, 0.8125 * t)
     fast = circle(1000.0, -1.9375 * t - 0.25)
@@ -26,7 +26,8 @@ test "the rack gives each pendulum's manner, speed, size and timing" {
   expect manners(tab) == ["Clockwise", "Anticlockwise"]
   (slow, fast) = (readings(tab, 0), readings(tab, 1))
   expect slow[0] == 0.81 and slow[1] == 50.0 and slow[2].is_near(90.0, 4.0)
-  expect fast[0].is_near(1.94, 0.011) and fast[1].is_near(20.0, 1.0) and fast[2].is_near(270.0, 6.0)
+  expect fast[0].is_near(1.94, 0.011) and fast[1].is_near(20.0, 1.0)
+  expect fast[2] <= 6.0 or fast[2] >= 354.0
 }
 
 test "the nib is at the end of the wet ink, and goes when the plate is finished" {

@@ -1,3 +1,4 @@
+import math { tau }
 import vectors { vec2 }
 import ./hands { circle, middle }
 import ./spot { Vector, zero }
@@ -27,11 +28,14 @@ fn on_ellipse(turns: F64) -> Vector {
   vec2(1600.0, 1200.0) * circle(1.0, turns).x + vec2(-300.0, 400.0) * circle(1.0, turns).y
 }
 
+// The ellipse is at its far right this many turns before its long end, which is about 11°.
+fn far_right_lead() -> F64 { F64(300.0).atan2(1600.0) / tau }
+
 test "a pendulum that isn't set swings and reads as it was fitted, even out of range" {
   fit = ellipse_and_nothing()
   expect as_fitted(fit).map(pendulum => pendulum.swing(fit)) == fit.swings
   expect as_fitted(fit).map(pendulum => pendulum.reading(fit)) == [
-    Reading { speed: 9, size: 40, timing: 36, manner: :clockwise },
+    Reading { speed: 9, size: 40, timing: 47, manner: :clockwise },
     Reading { speed: 120, size: 0, timing: 180, manner: :side_to_side },
   ]
 }
@@ -58,11 +62,15 @@ test "a pendulum swings just as it's set, in whatever order that's done" (
 test "an ellipse keeps its shape and slant, whichever number is set" {
   expect_path(after(0, [:speed(250)]), 2.5, turns => on_ellipse(turns + 0.1))
   expect_path(after(0, [:size(10)]), 0.087, turns => on_ellipse(turns + 0.1) / 4.0)
-  expect_path(after(0, [:timing(270)]), 0.087, turns => on_ellipse(turns + 0.75))
+  expect_path(after(0, [:timing(270)]), 0.087, turns => on_ellipse(turns + 0.75 - far_right_lead()))
 }
 
 test "choosing the manner that it already reads makes it a true circle" {
-  expect_path(after(0, [:manner(:clockwise)]), 0.087, turns => circle(2000.0, turns + 0.1))
+  expect_path(
+    after(0, [:manner(:clockwise)]),
+    0.087,
+    turns => circle(2000.0, turns + 0.1 + far_right_lead()),
+  )
 }
 
 test "a pendulum with no size grows in the manner that it reads" {

@@ -109,9 +109,13 @@ fn Swing.spread(self) -> F64 { (@start.length_squared() + @quarter.length_square
 // slow one.
 pub fn Swing.vigor(self) -> F64 { @hertz * @spread() }
 
-// How far through its swing the bob is at time zero, from 0 up to 1. A swing begins at the end of
-// the ellipse that's on the right, or at the top one if the ellipse is upright.
+// How far through its swing the bob is at time zero, from 0 up to 1. A round swing begins at its
+// far right. A straight one begins at its right end, or at its top one if it's upright.
 pub fn Swing.timing(self) -> F64 {
+  if @manner() is :clockwise | :anticlockwise {
+    return (-@quarter.x.atan2(@start.x) / tau).floor_mod(1.0)
+  }
+
   angle = @widest_angle()
   end = @at_angle(angle)
   is_beginning = if @is_upright() { end.y < 0.0 } else { end.x > 0.0 }
