@@ -6,7 +6,7 @@ import ./fit { Fit }
 import ./plate { Plate }
 import ./rhythm { Speed }
 import ./setup { Adjustment }
-import ./spot { Spot, Vector }
+import ./spot { Spot, Vector, zero }
 import ./stroke { Stroke }
 
 pub const middle = Vector { x: 5000.0, y: 5000.0 }
@@ -124,6 +124,29 @@ pub type Pixel = Int where 1 <= it <= 15
 pub fn draw_loops(loops: Loops, seconds_each: F64, pixel: Pixel) -> Stroke {
   draw(loops.count() * seconds_each, t => {
     (loops.at(t / seconds_each) / F64(pixel)).map(F64.round) * F64(pixel)
+  })
+}
+
+// A straight move from 1% of the paper up to its diagonal, which takes from a twentieth of a second
+// to fifteen, at one speed or starting and stopping gently.
+pub data Trip { heading: Percent, length: Percent, slowness: Percent, is_eased: Bool }
+
+fn Trip.seconds(self) -> F64 { 0.05 * F64(300.0).pow(F64(@slowness) / 100.0) }
+
+// How far from the loops the pen is, this long away from them.
+fn Trip.offset(self, seconds: F64) -> Vector {
+  share = (seconds / @seconds()).clamp(0.0, 1.0)
+  circle(100.0 + 140.0 * F64(@length), F64(@heading) / 100.0)
+    * if @is_eased { share * share * (3.0 - 2.0 * share) } else { share }
+}
+
+pub fn draw_between(trips: (Trip?, Trip?), seconds: F64, path: fn(F64) -> Vector) -> Stroke {
+  (before, after) = trips
+  lead = before?.seconds() else 0.0
+  draw(lead + seconds + (after?.seconds() else 0.0), t => {
+    path((t - lead).clamp(0.0, seconds))
+      + (before?.offset(lead - t) else zero)
+      + (after?.offset(t - lead - seconds) else zero)
   })
 }
 

@@ -2,9 +2,10 @@
 import vectors { vec2 }
 import ./fit { Fit, judge }
 import ./hands {
-  Pixel, carry_on, circle, draw, draw_aimlessly, draw_shakily, eight, first_rhythm, middle,
+  Pixel, Trip, carry_on, circle, draw, draw_aimlessly, draw_between, draw_shakily, eight,
+  first_rhythm, middle,
 }
-import ./spot { Vector }
+import ./spot { Vector, zero }
 import ./stroke { Stroke }
 import ./swing { sum_at }
 
@@ -51,29 +52,76 @@ data Swings {
   starts: (Percent, Percent),
 }
 
-test "any two large, steady swings are both pendulums" (swings: Swings, more: u8, pixel: Pixel) {
-  set_time_limit(3m)
-  (slow_turns, fast_turns) = rhythms[Int(swings.rhythm) % rhythms.size]
+// One swing of a drawing. `start` is in turns.
+data Part { hertz: F64, width: F64, shape: Shape, start: F64 }
+
+// The parts run from the slowest, and are all back where they began after `figure_seconds`.
+data Drawing { parts: List<Part>, figure_seconds: F64 }
+
+fn Swings.drawing(self) -> Drawing {
+  (slow_turns, fast_turns) = rhythms[Int(@rhythm) % rhythms.size]
   ratio = F64(fast_turns) / F64(slow_turns)
 
   // From ten seconds for the slower swing, up to five a second for the faster.
-  slow = 0.1 * (50.0 / ratio).pow(F64(swings.pace) / 100.0)
-  larger = F64(swings.larger_width)
-  smaller = larger * (0.5 + F64(swings.smaller_share) / 200.0)
-  widths = if swings.is_slower_larger { (larger, smaller) } else { (smaller, larger) }
-  other_shape = swings.other_shape else swings.shape
-  stroke = draw((3.0 + F64(more) / 100.0) * F64(slow_turns) / slow, t => {
-    place = swings.shape.at(widths.0, slow * t + F64(swings.starts.0) / 100.0)
-      + other_shape.at(widths.1, ratio * slow * t + F64(swings.starts.1) / 100.0)
-    (place / F64(pixel)).map(F64.round) * F64(pixel)
-  })
+  slow = 0.1 * (50.0 / ratio).pow(F64(@pace) / 100.0)
+  larger = F64(@larger_width)
+  smaller = larger * (0.5 + F64(@smaller_share) / 200.0)
+  widths = if @is_slower_larger { (larger, smaller) } else { (smaller, larger) }
+  other_shape = @other_shape else @shape
+  Drawing {
+    parts: [
+      Part { hertz: slow, width: widths.0, shape: @shape, start: F64(@starts.0) / 100.0 },
+      Part {
+        hertz: ratio * slow,
+        width: widths.1,
+        shape: other_shape,
+        start: F64(@starts.1) / 100.0,
+      },
+    ],
+    figure_seconds: F64(slow_turns) / slow,
+  }
+}
 
+fn Drawing.at(self, seconds: F64) -> Vector {
+  var place = zero
+  for part in @parts {
+    place += part.shape.at(part.width, part.hertz * seconds + part.start)
+  }
+
+  place
+}
+
+// Three figures, and this many hundredths more.
+fn Drawing.seconds(self, more: u8) -> F64 { (3.0 + F64(more) / 100.0) * @figure_seconds }
+
+fn expect_all_found(drawing: Drawing, more: u8, pixel: Pixel) {
+  stroke =
+    draw(drawing.seconds(more), t => (drawing.at(t) / F64(pixel)).map(F64.round) * F64(pixel))
   fit = fit_of(stroke)
-  expect_swings(fit, [(slow, widths.0), (ratio * slow, widths.1)])
+  expect_swings(fit, drawing.parts.map(part => (part.hertz, part.width)))
   expect (fit.middle - middle).length() < 200.0
 
   // The pendulums go on as the hand would have.
   expect (fit.middle + sum_at(fit.swings, 0.0) - stroke.end().vector()).length() < 300.0
+}
+
+fn expect_to_outlast(trips: (Trip?, Trip?), drawing: Drawing, more: u8) {
+  fit = fit_of(draw_between(trips, drawing.seconds(more), t => drawing.at(t)))
+  expect fit.swings.size == drawing.parts.size and (fit.middle - middle).length() < 200.0
+  for i, part in drawing.parts {
+    expect fit.swings[i].hertz.is_near(part.hertz, 0.04 * part.hertz)
+    expect fit.swings[i].size().is_near(50.0 * part.width, 250.0)
+  }
+}
+
+test "any two large, steady swings are both pendulums" (swings: Swings, more: u8, pixel: Pixel) {
+  set_time_limit(3m)
+  expect_all_found(swings.drawing(), more, pixel)
+}
+
+test "so they are between any straight moves" (swings: Swings, more: u8, trips: (Trip?, Trip?)) {
+  set_time_limit(5m)
+  expect_to_outlast(trips, swings.drawing(), more)
 }
 
 test "a wide, slow swing isn't lost beside one that's ten times as fast" {

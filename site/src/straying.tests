@@ -3,7 +3,7 @@ import test_tabs
 import vectors { vec2 }
 import ./fit { Fit, judge }
 import ./gestures { expect_figure, open_plate }
-import ./hands { LoopMs, Loops, circle, draw, eight, middle }
+import ./hands { LoopMs, Loops, Trip, circle, draw, draw_between, eight, middle }
 import ./spot { Vector, zero }
 import ./stroke { Stroke }
 import ./swing { sum_at }
@@ -39,6 +39,15 @@ fn Stray.offset(self, loops: Loops, turns: F64) -> Vector {
   circle(2.0 * loops.radius() * @share(), F64(@heading) / 100.0) * max(turns, 0.0) / @turns()
 }
 
+// A move that runs along the loops is partly read as more of them.
+fn expect_loops(fit: Fit, loops: Loops, seconds_each: F64) {
+  expect fit.swings.size == 2 and (fit.middle - middle).length() < 200.0
+  for i, (swings, share) in loops.figure.swings() {
+    expect fit.swings[i].hertz.is_near(swings / seconds_each, 0.04 * swings / seconds_each)
+    expect fit.swings[i].size().is_near(share * loops.radius(), 250.0)
+  }
+}
+
 test "no straight move into any loops or out of them changes their pendulums" (
   loops: Loops,
   loop_ms: LoopMs,
@@ -61,12 +70,18 @@ test "no straight move into any loops or out of them changes their pendulums" (
     return
   }
 
-  // A move that runs along the loops is partly read as more of them.
-  expect fit.swings.size == 2 and (fit.middle - middle).length() < 200.0
-  for i, (swings, share) in loops.figure.swings() {
-    expect fit.swings[i].hertz.is_near(swings / seconds, 0.04 * swings / seconds)
-    expect fit.swings[i].size().is_near(share * loops.radius(), 250.0)
-  }
+  expect_loops(fit, loops, seconds)
+}
+
+test "nor does a move of any length and speed, and steady loops aren't refused for it" (
+  loops: Loops,
+  loop_ms: LoopMs,
+  trips: (Trip?, Trip?),
+) {
+  set_time_limit(2m)
+  seconds = F64(loop_ms) / 1000.0
+  stroke = draw_between(trips, loops.count() * seconds, t => loops.at(t / seconds))
+  expect_loops(fit_of(stroke), loops, seconds)
 }
 
 test "a hand that coasts to a stop keeps its circles, and the pendulums start from that stop" {
