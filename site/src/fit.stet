@@ -1,11 +1,12 @@
 // Decides whether a stroke has a rhythm, and if so which pendulums would carry it on.
 import vectors { vec2 }
+import ./ends { Ends, ends_of }
 import ./pair { steady_pair }
 import ./repetition { repetition }
 import ./rest { seconds_left_at_end, without_end_rests, without_rests }
 import ./search { Finding, fastest_hertz, find_swings }
 import ./spot { Vector, energy, mean }
-import ./stray { loops_in }
+import ./stray { Span, loops_in }
 import ./stroke { Stroke }
 import ./swing { Swing, least_size, sum_at }
 import ./tempo { even_times }
@@ -64,18 +65,77 @@ fn large_among(swings: [Swing]) -> List<Swing> {
 // The speed of the most vigorous swing.
 fn Fit.beat(self) -> F64 { @swings.max_by(swing => swing.vigor())?.hertz else 0.0 }
 
-// Whether a stroke is fitted is settled before its strays are looked for, so that cutting an
-// aimless scribble can't give it another chance.
+// The pen went on for `strayed` seconds after the part of the stroke that was judged.
+data Judgment { verdict: Verdict, strayed: F64 }
+
 pub fn judge(stroke: Stroke) -> Verdict {
-  moving = moving_part(stroke)
-  whole = judge_whole(moving)
-  :fitted(rough) = whole else return whole
-  (fit, strayed) = fit_without_strays(moving, rough) else (rough, 0.0)
+  Judgment { verdict, strayed } = judge_between_moves(stroke)
+  :fitted(fit) = verdict else return verdict
 
   // What's left out as a rest may only be the turn of a zigzag, unless it took longer than that.
   lingered = seconds_left_at_end(stroke)
   turned = if lingered * fit.beat() <= 0.5 { lingered } else { 0.0 }
   :fitted(fit.wound_to_lift(stroke, strayed + turned))
+}
+
+// A move can spoil the very fit that strays are found by. So the loops between any moves are read
+// alone too, and overrule a reading that differs. Only exact ones overrule a refusal, so that
+// cutting an aimless scribble can't give it another chance.
+fn judge_between_moves(stroke: Stroke) -> Judgment {
+  unbroken = without_end_rests(stroke)
+  Ends { span, is_exact } = ends_of(unbroken)
+  Span { from, to } = span else return judge_loops(stroke, may_stray: not is_exact)
+  whole = judge_loops(stroke, may_stray: true)
+  if whole.verdict is :refused(_) and not is_exact { return whole }
+
+  loops = unbroken.between(from, to)
+  Judgment { verdict, strayed } = judge_loops(loops, may_stray: not is_exact)
+  :fitted(fit) = verdict else return whole
+
+  // With no move after the loops, their timing at the lift has to be right too.
+  stands = whole.verdict is :fitted(rough)
+    and rough.is_like(fit)
+    and (to < 0.0 or rough.is_in_step(fit, whole.strayed - strayed))
+  if stands {
+    whole
+  } else {
+    Judgment { verdict, strayed: strayed + seconds_left_at_end(loops) - to }
+  }
+}
+
+// Whether both are the same figure, within half of what a move may change it by.
+fn Fit.is_like(self, other: Fit) -> Bool {
+  if @swings.size != other.swings.size or (@middle - other.middle).length() > 100.0 { return false }
+  for i, wanted in other.swings {
+    if not @swings[i].hertz.is_near(wanted.hertz, 0.02 * wanted.hertz) { return false }
+    if not @swings[i].size().is_near(wanted.size(), 125.0) { return false }
+  }
+
+  true
+}
+
+// Whether each bob will be within 9° of where a like fit's is now, this many seconds on.
+fn Fit.is_in_step(self, other: Fit, seconds: F64) -> Bool {
+  for i, wanted in other.swings {
+    gap = (@swings[i].at(seconds) - wanted.start).length()
+    if gap > 0.15 * max(wanted.size(), least_size) { return false }
+  }
+
+  true
+}
+
+// Whether a stroke is fitted is settled before its strays are looked for. An exact hand has none,
+// though a figure that's slow to come round again can look as if it had.
+fn judge_loops(stroke: Stroke, may_stray: Bool) -> Judgment {
+  moving = moving_part(stroke)
+  verdict = judge_whole(moving)
+  if may_stray
+      and verdict is :fitted(rough)
+      and fit_without_strays(moving, rough) is some((fit, strayed)) {
+    return Judgment { verdict: :fitted(fit), strayed }
+  }
+
+  Judgment { verdict, strayed: 0.0 }
 }
 
 // Two swings can all but cancel for a while. That looks like a stop, but leaving it out would break

@@ -6,7 +6,7 @@
 import ./search { fastest_hertz, find_largest_swings }
 import ./spot { Vector, energy, level }
 import ./stroke { Stroke }
-import ./swing { Swing, least_size, sum_at }
+import ./swing { Swing, least_size }
 import ./track { Track }
 
 // Half the size, 1.3 times the speed and three figures are promised, and these leave some room.
@@ -16,28 +16,29 @@ const fewest_figures = 2.4
 
 // The most misfit that a steady hand has, and the most that an exact one has.
 const steady_misfit = 0.05
-const exact_misfit = 0.005
+pub const exact_misfit = 0.005
 
 // How much of a stroke's end is read. Even a shaky hand can be steady for less than the usual time.
 const least_seconds = 3.3
-const usual_seconds = 8.0
+pub const usual_seconds = 8.0
 
 // At 1.3 times the speed, three figures take ten of the slower swings, of up to ten seconds each.
 const most_slow_swings = 10.0
 const slowest_swing_seconds = 10.0
+pub const longest_seconds = most_slow_swings * slowest_swing_seconds
 
 // `misfit` is the share of the track that the swings don't account for, from 0 to 1.
 pub data Pair { slow: Swing, fast: Swing, third: Swing?, track: Track, misfit: F64 }
 
 // Reads more and more of the stroke's end, until it holds a pair, or would have if there were one.
 pub fn steady_pair(stroke: Stroke) -> Pair? {
-  longest = min(stroke.seconds(), most_slow_swings * slowest_swing_seconds)
+  longest = min(stroke.seconds(), longest_seconds)
   var seconds = min(least_seconds, longest), top_hertz = fastest_hertz
   var found: Pair? = none
   loop {
     track = Track.of(stroke, seconds)
     swings = find_largest_swings(track, top_hertz)
-    large = swings.filter(swing => swing.size() >= least_size_share * swings[0].size())
+    large = swings.filter(swing => is_large(swing, swings))
     is_long = seconds >= min(usual_seconds, longest)
     if large.size >= 2 and pair_of(swings, track) is some(pair) and (is_long or pair.is_exact()) {
       found = pair
@@ -80,9 +81,13 @@ fn pair_of(swings: [Swing], track: Track) -> Pair? {
   Pair { slow, fast, third, track, misfit }
 }
 
+// The largest swing has to come first.
+pub fn is_large(swing: Swing, swings: [Swing]) -> Bool {
+  swing.size() >= least_size_share * swings[0].size()
+}
+
 fn misfit_of(track: Track, swings: [Swing]) -> F64 {
-  left = List.filled_by(track.places.size, i => track.places[i] - sum_at(swings, track.time_of(i)))
-  spread(left) / spread(track.places)
+  spread(track.without(swings)) / spread(track.places)
 }
 
 fn spread(take places: List<Vector>) -> F64 {

@@ -10,7 +10,7 @@ import ./stroke { Sample, Stroke }
 part proofs/rest
 
 // That's 1% of the sheet each way, and a little more for rounding to the grid.
-const patch_width = 203.0
+pub const patch_width = 203.0
 
 // A rest in mid-stroke has to be told from the turn of a zigzag, which can take five times as long
 // as the patch beside it, and from the short stops that are part of a rhythm.

@@ -56,6 +56,12 @@ pub fn level(edit places: [Vector]) {
   for i in 0..places.size { places[i] -= middle + step * (F64(i) - halfway) }
 }
 
+// How far the places usually are from their middle.
+pub fn scatter(places: [Vector]) -> F64 {
+  middle = mean(places)
+  (places.sum(place => (place - middle).length_squared()) / F64(max(places.size, 1))).sqrt()
+}
+
 pub fn energy(vectors: [Vector]) -> F64 { vectors.sum(vector => vector.length_squared()) }
 
 expect Spot.nearest(Vector { x: 2.6, y: -2.6 }) == Spot { x: 3, y: -3 }

@@ -64,16 +64,10 @@ test "no straight move into any loops or out of them changes their pendulums" (
       + (after?.offset(loops, turns - count) else zero)
   })
 
-  // The move may be so much of the stroke that it's refused, but the answer mustn't be wrong.
-  :fitted(fit) = judge(stroke) else {
-    expect lead + (after?.turns() else 0.0) > 0.25
-    return
-  }
-
-  expect_loops(fit, loops, seconds)
+  expect_loops(fit_of(stroke), loops, seconds)
 }
 
-test "nor does a move of any length and speed, and steady loops aren't refused for it" (
+test "nor does a move of any length and speed" (
   loops: Loops,
   loop_ms: LoopMs,
   trips: (Trip?, Trip?),

@@ -1,6 +1,7 @@
 // The end of a stroke, sampled at an even rate, which is the form that the search for swings needs.
 import ./spot { Spot, Vector, mean }
 import ./stroke { Stroke }
+import ./swing { Swing, sum_at }
 
 // The seconds between one place and the next.
 pub const tick = 1.0 / 30.0
@@ -37,6 +38,11 @@ pub fn Track.at_times(stroke: Stroke, times: [F64]) -> Track {
 pub fn Track.time_of(self, index: Int) -> F64 { F64(index + 1 - @places.size) * tick }
 
 pub fn Track.seconds(self) -> F64 { -@time_of(0) }
+
+// What's left of each place when these swings are taken out.
+pub fn Track.without(self, swings: [Swing]) -> List<Vector> {
+  List.filled_by(@places.size, i => @places[i] - sum_at(swings, @time_of(i)))
+}
 
 // How far the hand moved in each tick.
 pub fn Track.steps(self) -> List<Vector> {

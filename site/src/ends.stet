@@ -1,0 +1,114 @@
+// Finds a move at either end of a stroke, however long or slow, before anything is known of its
+// loops.
+//
+// A pen that moves straight never turns back. So whatever lies between its first turn and its last
+// is all loops, and shows their figure. They go on each way for as long as the pen keeps to that.
+import vectors { vec2 }
+import ./pair { exact_misfit, is_large, longest_seconds, usual_seconds }
+import ./rest { patch_width }
+import ./search { fastest_hertz, find_largest_swings }
+import ./spot { Vector, mean, scatter }
+import ./stray { Span }
+import ./stroke { Stroke }
+import ./swing { Swing, sum_at }
+import ./track { Track }
+
+// A pen has left its figure when it's this many times as far off as it usually is. But a shaky hand
+// does that now and then, so it's only a move if the pen goes on to be much farther off.
+const leaving_errors = 4.0
+const moving_errors = 10.0
+
+// A pen is usually off by this much for moving in whole pixels.
+const pixel_error = 5.0
+
+// The pen was at `place` at this time, which is in seconds from the lift.
+data Mark { place: Vector, time: F64 }
+
+// The swings' time zero is `until` on the stroke's own clock. `error` is how far off them the pen
+// usually was.
+data Figure { swings: List<Swing>, middle: Vector, until: F64, error: F64, is_exact: Bool }
+
+// `span` holds the loops, and is none if there's no move at either end. `is_exact` says that the
+// hand kept exactly to one figure.
+pub data Ends { span: Span?, is_exact: Bool }
+
+pub fn ends_of(stroke: Stroke) -> Ends {
+  marks = marks_of(stroke)
+  first = count_until_turn(marks)
+  last = marks.size - 1 - count_until_turn(marks.reversed())
+  if first >= last { return Ends { span: none, is_exact: false } }
+
+  figure = figure_in(stroke, Span { from: marks[first].time, to: marks[last].time })
+  from = first - figure.count_until_move(marks[..first].reversed())
+  to = last + figure.count_until_move(marks[last + 1..])
+  span = Span { from: marks[from].time, to: marks[to].time }
+  Ends { span: if to - from + 1 < marks.size { span } else { none }, is_exact: figure.is_exact }
+}
+
+fn marks_of(stroke: Stroke) -> List<Mark> {
+  var marks = List<Mark>(), ms = 0
+  start = -stroke.seconds()
+  for sample in stroke.samples {
+    ms += sample.gap_ms
+    marks.push(Mark { place: sample.spot.vector(), time: start + F64(ms) / 1000.0 })
+  }
+
+  marks
+}
+
+// How many marks come before the pen has turned back, across the sheet or down it.
+fn count_until_turn(marks: [Mark]) -> Int {
+  ways = [vec2(1.0, 0.0), vec2(-1.0, 0.0), vec2(0.0, 1.0), vec2(0.0, -1.0)]
+  ways.filter_map(way => first_turn_from(way, marks)).min() else marks.size
+}
+
+// A rest doesn't count as turning back, and nor does a move that's a little bowed.
+fn first_turn_from(way: Vector, marks: [Mark]) -> Int? {
+  var peak = marks[0].place, least = peak.dot(way), rise = 0.0
+  for i, mark in marks {
+    least = min(least, mark.place.dot(way))
+    back = peak - mark.place
+    if back.dot(way) < 0.0 { (peak, rise) = (mark.place, mark.place.dot(way) - least) }
+    if rise > patch_width and back.dot(way) > max(patch_width, back.length() / 2.0) { return i }
+  }
+
+  none
+}
+
+// Reads more and more of the span's end, until its slowest swing has come round three times.
+fn figure_in(stroke: Stroke, span: Span) -> Figure {
+  loops = stroke.between(span.from, span.to)
+  longest = min(loops.seconds(), longest_seconds)
+  var seconds = min(usual_seconds, longest), top_hertz = fastest_hertz
+  loop {
+    track = Track.of(loops, seconds)
+    found = find_largest_swings(track, top_hertz)
+    swings = without_small_wavers(found)
+    if seconds == longest or swings.all(swing => swing.hertz * seconds >= 3.0) {
+      left = track.without(swings)
+      is_exact = scatter(left) <= exact_misfit.sqrt() * scatter(track.places)
+      error = scatter(left) + pixel_error
+      return Figure { swings, middle: mean(left), until: span.to, error, is_exact }
+    }
+
+    top_hertz = min(2.0 * (found.map(swing => swing.hertz).max() else 0.0), fastest_hertz)
+    seconds = min(1.5 * seconds, longest)
+  }
+}
+
+// Wavers can follow a shaky hand closely, but can't tell where it will go next.
+fn without_small_wavers(swings: [Swing]) -> List<Swing> {
+  swings.filter(swing => {
+    is_large(swing, swings) or not swings.any(other => swing.is_waver_of(other))
+  })
+}
+
+// How many of these marks, which lead away from the loops, are still part of them.
+fn Figure.count_until_move(self, marks: [Mark]) -> Int {
+  errors = marks.map(mark => {
+    (mark.place - @middle - sum_at(@swings, mark.time - @until)).length() / @error
+  })
+
+  farthest = errors.find_where(error => error > moving_errors) else return marks.size
+  errors.find_where(error => error > leaving_errors) else farthest
+}
