@@ -1,6 +1,7 @@
 // What the page shows for loops within loops, and for the wavering loops that look like them.
 import math { tau }
 import test_tabs { css }
+import vectors { vec2 }
 import ./gestures { expect_figure, manners, numbers, open_page, open_plate, scribble }
 import ./hands { circle, draw }
 
@@ -24,6 +25,24 @@ test "so are two anticlockwise ones at 3 : 5, of which the faster is the larger"
   tab = open_plate(draw(15.0, t => circle(1500.0, -0.6 * t) + circle(2000.0, -t)))
   expect_figure(tab, [(0.6, 30.0), (1.0, 40.0)], "3 : 5")
   expect manners(tab) == ["Anticlockwise", "Anticlockwise"]
+}
+
+test "three clockwise circles at 2 : 3 : 4 are all pendulums" {
+  tab = open_plate(
+    draw(8.0, t => circle(1250.0, t) + circle(1500.0, 1.5 * t) + circle(1250.0, 2.0 * t))
+  )
+
+  expect_figure(tab, [(1.0, 25.0), (1.5, 30.0), (2.0, 25.0)], "2 : 3 : 4")
+  expect manners(tab) == ["Clockwise", "Clockwise", "Clockwise"]
+}
+
+test "so are three level swings at 2 : 3 : 5" {
+  tab = open_plate(draw(8.0, t => {
+    vec2((circle(1150.0, t) + circle(1000.0, 1.5 * t) + circle(1150.0, 2.5 * t)).x, 0.0)
+  }))
+
+  expect_figure(tab, [(1.0, 23.0), (1.5, 20.0), (2.5, 23.0)], "2 : 3 : 5")
+  expect manners(tab) == ["Side to side", "Side to side", "Side to side"]
 }
 
 test "circles that swell and shrink by a tenth are still plain circles" {
