@@ -1,10 +1,11 @@
-// Two swings that are drawn steadily, and the wavering hands that mustn't be taken for them.
+// Two or three swings that are drawn steadily, and wavering hands that mustn't be taken for them.
 import vectors { vec2 }
 import ./fit { Fit, judge }
 import ./hands {
   Pixel, Trip, carry_on, circle, draw, draw_aimlessly, draw_between, draw_shakily, eight,
   first_rhythm, middle,
 }
+import ./rest
 import ./spot { Vector, zero }
 import ./stroke { Stroke }
 import ./swing { sum_at }
@@ -103,6 +104,14 @@ fn expect_all_found(drawing: Drawing, more: u8, pixel: Pixel) {
 
   // The pendulums go on as the hand would have.
   expect (fit.middle + sum_at(fit.swings, 0.0) - stroke.end().vector()).length() < 300.0
+
+  // Each bob is within 10° of its own place too, unless the pen ended so slowly as to be resting.
+  if rest.seconds_left_at_end(stroke) > 0.0 { return }
+  lift = (drawing.seconds(more) / 0.016).round() * 0.016
+  for i, part in drawing.parts {
+    place = part.shape.at(part.width, part.hertz * lift + part.start)
+    expect (fit.swings[i].start - place).length() < 0.175 * 50.0 * part.width
+  }
 }
 
 fn expect_to_outlast(trips: (Trip?, Trip?), drawing: Drawing, more: u8) {
@@ -122,6 +131,42 @@ test "any two large, steady swings are both pendulums" (swings: Swings, more: u8
 test "so they are between any straight moves" (swings: Swings, more: u8, trips: (Trip?, Trip?)) {
   set_time_limit(5m)
   expect_to_outlast(trips, swings.drawing(), more)
+}
+
+// The swings that each of three makes in a whole figure, from 1.3 times the last to twelve times
+// the first.
+const triple_rhythms = [
+  (2, 3, 4), (2, 3, 5), (1, 2, 3), (3, 4, 6), (3, 5, 7), (4, 6, 9), (10, 13, 17), (1, 2, 4),
+  (1, 3, 9), (1, 2, 12), (1, 9, 12), (2, 3, 24), (3, 4, 33),
+]
+
+type TripleWidth = Int where 10 <= it <= 33
+
+// With no shape of its own, a swing goes the same way round the same ellipse as the others.
+data Member { share: Percent, shape: Shape?, start: Percent }
+data Triple { rhythm: u8, pace: Percent, width: TripleWidth, shape: Shape, members: [Member; 3] }
+
+fn Triple.drawing(self) -> Drawing {
+  (slowest, second, fastest) = triple_rhythms[Int(@rhythm) % triple_rhythms.size]
+  slow = 0.1 * (50.0 * F64(slowest) / F64(fastest)).pow(F64(@pace) / 100.0)
+  parts = List.filled_by(3, i => Part {
+    hertz: slow * F64([slowest, second, fastest][i]) / F64(slowest),
+    width: F64(@width) * (1.0 - F64(@members[i].share) / 200.0),
+    shape: @members[i].shape else @shape,
+    start: F64(@members[i].start) / 100.0,
+  })
+
+  Drawing { parts, figure_seconds: F64(slowest) / slow }
+}
+
+test "any three large, steady swings are all pendulums" (triple: Triple, more: u8, pixel: Pixel) {
+  set_time_limit(5m)
+  expect_all_found(triple.drawing(), more, pixel)
+}
+
+test "so are three between any straight moves" (triple: Triple, more: u8, trips: (Trip?, Trip?)) {
+  set_time_limit(5m)
+  expect_to_outlast(trips, triple.drawing(), more)
 }
 
 test "a wide, slow swing isn't lost beside one that's ten times as fast" {
