@@ -4,10 +4,10 @@
 // A pen that moves straight never turns back. So whatever lies between its first turn and its last
 // is all loops, and shows their figure. They go on each way for as long as the pen keeps to that.
 import vectors { vec2 }
-import ./pair { exact_misfit, is_large, longest_seconds, usual_seconds }
 import ./rest { patch_width }
 import ./search { fastest_hertz, find_largest_swings }
 import ./spot { Vector, mean, scatter }
+import ./steady { exact_misfit, is_large, longest_seconds, usual_seconds }
 import ./stray { Span }
 import ./stroke { Stroke }
 import ./swing { Swing, sum_at }

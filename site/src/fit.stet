@@ -1,11 +1,11 @@
 // Decides whether a stroke has a rhythm, and if so which pendulums would carry it on.
 import vectors { vec2 }
 import ./ends { Ends, ends_of }
-import ./pair { steady_pair }
 import ./repetition { repetition }
 import ./rest { seconds_left_at_end, without_end_rests, without_rests }
 import ./search { Finding, fastest_hertz, find_swings }
 import ./spot { Vector, energy, mean }
+import ./steady { steady_swings }
 import ./stray { Span, loops_in }
 import ./stroke { Stroke }
 import ./swing { Swing, least_size, sum_at }
@@ -138,13 +138,13 @@ fn judge_loops(stroke: Stroke, may_stray: Bool) -> Judgment {
   Judgment { verdict, strayed: 0.0 }
 }
 
-// Two swings can all but cancel for a while. That looks like a stop, but leaving it out would break
-// their beat.
+// Steady swings can all but cancel for a while. That looks like a stop, but leaving it out would
+// break their beat.
 fn moving_part(stroke: Stroke) -> Stroke {
   (moving, unbroken) = (without_rests(stroke), without_end_rests(stroke))
   if moving == unbroken { return moving }
-  pair = steady_pair(unbroken) else return moving
-  is_steadier = pair.is_exact() or pair.misfit < (steady_pair(moving)?.misfit else 1.0)
+  steady = steady_swings(unbroken) else return moving
+  is_steadier = steady.is_exact() or steady.misfit < (steady_swings(moving)?.misfit else 1.0)
   if is_steadier { unbroken } else { moving }
 }
 
@@ -178,15 +178,15 @@ fn Fit.wound_to_lift(self, stroke: Stroke, unread_seconds: F64) -> Fit {
 }
 
 // A hand that wavers gives a second swing too, so the usual reading is wary of those, and can lose
-// a real one. Two steady swings overrule it if it has.
+// a real one. Steady swings overrule it if it has.
 fn judge_whole(stroke: Stroke) -> Verdict {
   usual = judge_by_beat(stroke)
   if usual is :refused(:too_fast) { return usual }
-  pair = steady_pair(stroke) else return usual
-  stands = if usual is :fitted(fit) { pair.is_among(fit.swings) } else { not pair.is_exact() }
-  swings = pair.swings()
+  steady = steady_swings(stroke) else return usual
+  stands = if usual is :fitted(fit) { steady.is_among(fit.swings) } else { not steady.is_exact() }
+  swings = steady.swings()
   if stands or swings[0].hertz * longest_loop_seconds < 1.0 { return usual }
-  :fitted(Fit { swings, middle: recent_middle(pair.track, swings, pair.slow.hertz) })
+  :fitted(Fit { swings, middle: recent_middle(steady.track, swings, steady.slowest_hertz()) })
 }
 
 // Most strokes are settled by their last few seconds. But those can't show slow loops, and only

@@ -10,7 +10,7 @@ import ./spot { Vector, energy, level, mean, zero }
 import ./swing { Swing }
 import ./track { Track, tick }
 
-const most_swings = 3
+pub const most_swings = 3
 
 // No pendulum swings faster than this, so that a hand's tremor isn't taken for one.
 pub const fastest_hertz = 8.0
