@@ -7,7 +7,7 @@ import ./hands {
   rested, steady_circles,
 }
 import ./machine { Drift, Length, Machine, Settings, Twist }
-import ./plate { Plate }
+import ./plate { Artwork, Plate }
 import ./setup { Degrees, Hundredths, Percent }
 import ./spot { Spot, Vector }
 import ./stroke { Stroke }
@@ -230,4 +230,24 @@ test "a set web goes on the way that the hand was going before it rested, or all
   wide = Setting { ..slow, size: 30 }
   first = pieces(set_machine(rested(steady_circles(), none, rest), [wide, wide]).line())[0]
   expect first.y > 0.866 * first.length()
+}
+
+test "a flick after slow circles doesn't fling the web out beyond the lift" {
+  plate = Plate(draw(20.096, t => {
+    circle(2500.0, min(t, 20.0) / 5.0) + vec2(2000.0, 0.0) * max(t - 20.0, 0.0) / 0.096
+  }))
+
+  expect plate.readings().all(reading => reading.speed == 20 and reading.size == 50)
+  web = Artwork.of(plate).web
+  expect web[0] == Spot { x: 9500, y: 5000 } and web.all(spot => spot.x <= 9900)
+  expect pieces(web)[0].x > 0.98 * pieces(web)[0].length()
+}
+
+test "a pendulum that's added leaves no stray loop, with Web only on or off" {
+  var plate = adjusted(steady_circles(), [:add, :change(2, :size(35))])
+  web = Artwork.of(plate).web
+  expect web[0] == steady_circles().end() and web.all(spot => spot.y <= 9100)
+  expect pieces(web)[0].y > 0.98 * pieces(web)[0].length()
+  plate.set_web_only(true)
+  expect Artwork.of(plate).web == web
 }
