@@ -3,13 +3,13 @@
 import math { tau }
 import vectors { vec2 }
 import ./hands {
-  Figure, LoopMs, Loops, Pixel, Rest, adjusted, circle, draw, draw_loops, draw_shakily, middle,
-  rested, steady_circles,
+  Figure, LoopMs, Loops, Pixel, Rest, Trip, adjusted, circle, draw, draw_between, draw_loops,
+  draw_shakily, middle, rested, steady_circles,
 }
 import ./machine { Drift, Length, Machine, Settings, Twist }
 import ./plate { Artwork, Plate }
 import ./setup { Degrees, Hundredths, Percent }
-import ./spot { Spot, Vector }
+import ./spot { Spot, Vector, zero }
 import ./stroke { Stroke }
 import ./swing { Manner, sum_at }
 
@@ -152,8 +152,7 @@ test "a zigzag that's let go just after a turn doesn't turn back" {
 data Setting { speed: Hundredths, size: Percent, timing: Degrees, manner: Manner }
 type Setup = List<Setting> where 2 <= it.size <= 3
 
-// With no drift or twist, so that the figure is just the sum of its swings.
-fn set_machine(stroke: Stroke, setup: [Setting]) -> Machine {
+fn set_plate(stroke: Stroke, setup: [Setting]) -> Plate {
   var plate = Plate(stroke)
   plate.adjust(if setup.size == 3 { :add } else { :remove(2) })
   for i, setting in setup {
@@ -163,6 +162,12 @@ fn set_machine(stroke: Stroke, setup: [Setting]) -> Machine {
     plate.adjust(:change(i, :manner(setting.manner)))
   }
 
+  plate
+}
+
+// With no drift or twist, so that the figure is just the sum of its swings.
+fn set_machine(stroke: Stroke, setup: [Setting]) -> Machine {
+  var plate = set_plate(stroke, setup)
   plate.set(Settings { length: 40, drift: 0, twist: 0 })
   plate.machine() else panic("the stroke was refused")
 }
@@ -250,4 +255,77 @@ test "a pendulum that's added leaves no stray loop, with Web only on or off" {
   expect pieces(web)[0].y > 0.98 * pieces(web)[0].length()
   plate.set_web_only(true)
   expect Artwork.of(plate).web == web
+}
+
+// Where the pendulums would have the pen by themselves, at each of the web's spots.
+fn own_figure(plate: Plate, count: Int) -> List<Vector> {
+  (:fitted(fit), some(machine)) = (plate.verdict, plate.machine()) else panic("it was refused")
+  List.filled_by(count, i => {
+    var place = fit.middle
+    for arm in machine.arms_at(F64(i) / F64(count - 1)) { place += arm.tip - arm.pivot }
+    place
+  })
+}
+
+fn expect_near_its_figure(plate: Plate) {
+  web = Artwork.of(plate).web
+  figure = own_figure(plate, web.size)
+  var low = figure[0], high = figure[0]
+  for place in figure + plate.stroke.spots().map(spot => spot.vector()) {
+    (low, high) = (low.min(place), high.max(place))
+  }
+
+  side = (high - low).max_abs_component()
+  for i, spot in web {
+    outside = (low - spot.vector()).max(spot.vector() - high).max(zero)
+    expect outside.max_abs_component() <= 0.05 * side
+    if i >= 192 {
+      expect (spot.vector() - figure[i]).length() < 0.003 * side + 2.0
+    }
+  }
+
+  // A piece that jumped would differ from the next far more than the later ones do from theirs.
+  steps = pieces(web)
+  bends = List.filled_by(200, i => steps[i + 1] - steps[i])
+  expect bends[0].length() < 1.5 * longest(bends[1..]) + 3.0
+}
+
+test "on any plate, the web stays within 5% of the box round the stroke and its own figure" (
+  loops: Loops,
+  loop_ms: LoopMs,
+  trip: Trip?,
+  setup: Setup?,
+  offer: u8,
+  sliders: Sliders,
+) {
+  set_time_limit(5m)
+  seconds = F64(loop_ms) / 1000.0
+  stroke = draw_between((none, trip), loops.count() * seconds, t => loops.at(t / seconds))
+  var plate = if setup is some(settings) { set_plate(stroke, settings) } else { Plate(stroke) }
+  Sliders { length, drift, twist } = sliders
+  plate.set(Settings { tuning: plate.offers.get(Int(offer % 5)), length, drift, twist })
+  expect_near_its_figure(plate)
+}
+
+type FlickLength = Int where 1000 <= it <= 5000
+
+test "a web that's held in still leaves the way that any flick was going" (
+  loops: Loops,
+  loop_ms: LoopMs,
+  heading: Degrees,
+  length: FlickLength,
+  setup: Setup?,
+) {
+  set_time_limit(5m)
+  seconds = F64(loop_ms) / 1000.0
+  var stroke = draw_loops(loops, seconds, 1)
+  (from, way) = (stroke.end().vector(), circle(1.0, F64(heading) / 360.0))
+  for i in 1..=6 {
+    stroke.move_to(Spot.nearest(from + way * F64(length * i) / 6.0), 16)
+  }
+
+  plate = if setup is some(settings) { set_plate(stroke, settings) } else { Plate(stroke) }
+  expect_near_its_figure(plate)
+  first = pieces(Artwork.of(plate).web)[0]
+  expect first.dot(way) > 0.866 * first.length()
 }
