@@ -6,6 +6,7 @@ import vectors { vec2 }
 import ./fit { Fit }
 import ./rest { ends_at_rest }
 import ./rhythm { Tuning, largest_term }
+import ./room { Room }
 import ./setup { Pendulum }
 import ./spot { Spot, Vector, zero }
 import ./stroke { Stroke }
@@ -35,9 +36,23 @@ pub data Settings {
   twist: Twist = 20,
 }
 
-// The pen isn't quite where the pendulums would have it, nor going quite their way. This is the
-// difference in place and in velocity, which they take up in their first beat.
-data Handover { gap: Vector = zero, push: Vector = zero }
+// The pen isn't quite where the pendulums would have it, nor going quite their way. They would
+// `start` at their `free_velocity`, and it's `gap` away, at its own `velocity`. They take up the
+// difference in their first beats.
+//
+// `restraint` keeps that from carrying the pen far outside the figure. From 0 to 1, it swings less
+// and less with the pendulums while it's off their line. From 1 to 2, it also leaves more slowly.
+// At 2 it's always between the lift and the figure, so that's sure to be enough.
+data Handover {
+  start: Vector = zero,
+  free_velocity: Vector = zero,
+  gap: Vector = zero,
+  velocity: Vector = zero,
+  restraint: F64 = 0.0,
+}
+
+const full_restraint = 2.0
+const settling_beats = 2
 
 pub type Machine {
   // Where the hand stopped.
@@ -57,7 +72,32 @@ pub spec fn Machine.keeps(self, tuning: Tuning) -> Bool {
     and every i, swing in @swings { swing.hertz == F64(tuning.speeds[i]) / 1000.0 }
 }
 
-// With no setup, the pendulums are the fitted ones.
+// The pendulums by themselves, as if no hand had held the pen. With no setup, they're the fitted
+// ones.
+pub fn Machine.free(lift: Spot, fit: Fit, settings: Settings, setup: List<Pendulum>?) -> Machine {
+  proved require if settings.tuning is some(tuning) {
+    tuning.speeds.size == (setup?.size else fit.swings.size)
+  }
+
+  claim result.lift == lift
+  claim if settings.tuning is some(tuning) {
+    result.keeps(tuning)
+  } else {
+    setup is not none or identical(result.swings, fit.swings)
+  }
+
+  untuned = setup?.map(pendulum => pendulum.swing(fit)) else fit.swings
+  swings = tuned(untuned, settings.tuning)
+  Machine {
+    lift,
+    swings,
+    pace: pace_of(swings),
+    fastest: fastest_of(swings, settings.tuning),
+    settings,
+    handover: Handover {},
+  }
+}
+
 pub fn Machine.new(
   stroke: Stroke,
   fit: Fit,
@@ -75,20 +115,11 @@ pub fn Machine.new(
     setup is not none or identical(result.swings, fit.swings)
   }
 
-  untuned = setup?.map(pendulum => pendulum.swing(fit)) else fit.swings
-  swings = tuned(untuned, settings.tuning)
-  free = Machine {
-    lift: stroke.end(),
-    swings,
-    pace: pace_of(swings),
-    fastest: fastest_of(swings, settings.tuning),
-    settings,
-    handover: Handover {},
-  }
-
+  free = Machine.free(stroke.end(), fit, settings, setup)
+  start = free.figure_at(0.0)
   instant = 1e-6
-  free_velocity = (free.reach_at(instant) - free.reach_at(0.0)) / (instant * free.seconds())
-  gap = stroke.end().vector() - fit.middle - free.reach_at(0.0)
+  free_velocity = (free.figure_at(instant) - start) / (instant * free.seconds())
+  gap = stroke.end().vector() - fit.middle - start
 
   // A resting hand has no motion to hand over, and its last twitch would only fling the pen.
   is_resting = ends_at_rest(stroke)
@@ -103,11 +134,50 @@ pub fn Machine.new(
     }
 
     drawn_size = fit.swings.map(swing => swing.size()).max() else 0.0
-    span = max(swings.sum(swing => swing.size()), max(drawn_size, gap.length()))
+    span = max(free.swings.sum(swing => swing.size()), max(drawn_size, gap.length()))
     in_keeping(hand, tau * free.pace * span)
   }
 
-  Machine { ..free, handover: Handover { gap, push: velocity - free_velocity } }
+  drawn = stroke.spots().map(spot => spot.vector() - fit.middle)
+  handover = free.held_in(Handover { gap, start, velocity, free_velocity }, drawn)
+  Machine { ..free, handover }
+}
+
+// The handover with the least restraint that keeps the pen near the figure and what was drawn,
+// which is measured from the figure's middle.
+fn Machine.held_in(self, handover: Handover, drawn: [Vector]) -> Handover {
+  // The first beats usually leave room enough, which saves working out the whole figure.
+  if @stays_in(Room.around(drawn + @figure(settling_beats)), handover) { return handover }
+  room = Room.around(drawn + @figure(@settings.length))
+  if @stays_in(room, handover) { return handover }
+
+  var too_little = 0.0, enough = full_restraint
+  for _ in 0..16 {
+    restraint = (too_little + enough) / 2.0
+    if @stays_in(room, Handover { ..handover, restraint }) {
+      enough = restraint
+    } else {
+      too_little = restraint
+    }
+  }
+
+  Handover { ..handover, restraint: enough }
+}
+
+fn Machine.stays_in(self, room: Room, handover: Handover) -> Bool {
+  trial = Machine { ..self, handover }
+  @moments(settling_beats).all(progress => room.holds(trial.reach_at(progress)))
+}
+
+// The figure's own place at each spot of its first beats.
+fn Machine.figure(self, beats: Int) -> List<Vector> {
+  @moments(beats).map(progress => @figure_at(progress))
+}
+
+// The progress at each spot of the first beats.
+fn Machine.moments(self, beats: Int) -> List<F64> {
+  last = @settings.length * spots_per_beat
+  List.filled_by(beats * spots_per_beat + 1, i => F64(i) / F64(last))
 }
 
 fn velocity_of(swings: [Swing]) -> Vector {
@@ -193,7 +263,7 @@ pub data Arm { pivot: Vector, tip: Vector, orbit: Swing }
 // Each pendulum's arm hangs from the tip of the one before, and the last tip is the pen.
 pub fn Machine.arms_at(self, progress: F64) -> List<Arm> {
   twist = @twist_at(progress)
-  var pivot = @lift.vector() - @reach_at(0.0) + @slack_at(progress)
+  var pivot = @lift.vector() - @reach_at(0.0) + @slack_at(progress, @figure_at(progress))
   var arms = List<Arm>()
   for index, swing in @swings {
     tip = pivot + @bob_at(index, progress).rotate(twist)
@@ -218,9 +288,15 @@ pub fn size_at(progress: F64) -> F64 { (final_share.ln() * progress).exp() }
 
 // Where the pen is, from the middle of the figure.
 fn Machine.reach_at(self, progress: F64) -> Vector {
+  figure = @figure_at(progress)
+  figure + @slack_at(progress, figure)
+}
+
+// Where the pendulums would have it by themselves.
+fn Machine.figure_at(self, progress: F64) -> Vector {
   var bobs = zero
   for index in 0..@swings.size { bobs += @bob_at(index, progress) }
-  bobs.rotate(@twist_at(progress)) + @slack_at(progress)
+  bobs.rotate(@twist_at(progress))
 }
 
 // The cosine and sine of the angle that the figure has turned through.
@@ -229,9 +305,14 @@ fn Machine.twist_at(self, progress: F64) -> Vector {
   vec2(angle.cos(), angle.sin())
 }
 
-// What's left of the handover. It closes as a critically damped spring does, without a corner.
-fn Machine.slack_at(self, progress: F64) -> Vector {
+// What's left of the handover, when the pendulums would have the pen at `figure`. It closes as a
+// critically damped spring does, without a corner.
+fn Machine.slack_at(self, progress: F64, figure: Vector) -> Vector {
+  Handover { start, free_velocity, gap, velocity, restraint } = @handover
+  held = min(restraint, 1.0)
+  offset = gap - (figure - start) * held
+  push = velocity * min(full_restraint - restraint, 1.0) - free_velocity * (1.0 - held)
   rate = 5.0 * @pace
   seconds = progress * @seconds()
-  (@handover.gap + (@handover.push + @handover.gap * rate) * seconds) * (-rate * seconds).exp()
+  (offset + (push + offset * rate) * seconds) * (-rate * seconds).exp()
 }

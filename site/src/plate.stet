@@ -189,7 +189,7 @@ pub fn Plate.choices(self) -> List<Choice> {
   (tunings + @offers.map(tuning => some(tuning))).map(tuning => Choice {
     tuning,
     label: tuning?.rhythm.text() else untidied,
-    figure: Machine(@stroke, fit, Settings { tuning }, setup: @setup).bare_figure(),
+    figure: Machine.free(@stroke.end(), fit, Settings { tuning }, @setup).bare_figure(),
     change: tuning?.change_from(speeds_of(@setup else as_fitted(fit), fit)) else 0.0,
   })
 }
