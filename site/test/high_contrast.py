@@ -121,9 +121,15 @@ def contrast(*colors):
     return max(map(lightness, colors)) / min(map(lightness, colors))
 
 
-def faults_of_paper(tab, paper, left, top):
+def faults_of_paper(tab, paper, left, top, size):
+    tab.set_theme(None)
+    inside = (left + 10, top + 10, size - 20, size - 20)
+    plain = tab.picture(*inside)
     for theme in ["light", "dark"]:
         tab.set_theme(theme)
+        if tab.picture(*inside) != plain:
+            yield f"a {theme} theme changes what's on the paper"
+
         shown = tab.color_at(left + 20, top + 20)
         if shown != paper:
             yield f"in a {theme} theme the paper is #{shown}, and not #{paper}"
@@ -135,18 +141,18 @@ def faults_of_paper(tab, paper, left, top):
 
 def faults_of_page(tab):
     tab.click("Loops")
-    left, top = tab.run(
-        "(({x, y}) => [x, y].map(Math.round))(document.querySelector('.sheet').getBoundingClientRect())")
+    left, top, size = tab.run(
+        "(({x, y, width}) => [x, y, width].map(Math.round))(document.querySelector('.sheet').getBoundingClientRect())")
     for ink, paper in PAPERS.items():
         tab.click(ink)
         tab.wait_for("document.querySelectorAll('.strand').length == 64")
-        for fault in faults_of_paper(tab, paper, left, top):
+        for fault in faults_of_paper(tab, paper, left, top, size):
             yield f"{ink}, finished: {fault}"
 
         tab.mouse("mousePressed", left + 200, top + 200)
         tab.mouse("mouseMoved", left + 400, top + 300)
         tab.wait_for("!!document.querySelector('#paper .hand')")
-        for fault in faults_of_paper(tab, paper, left, top):
+        for fault in faults_of_paper(tab, paper, left, top, size):
             yield f"{ink}, while drawing: {fault}"
 
         tab.mouse("mouseReleased", left + 400, top + 300)
