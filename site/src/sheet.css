@@ -41,3 +41,9 @@ path { fill: none; stroke-linejoin: round; }
 }
 
 .label.warning { max-width: 96%; background: var(--coral); text-align: center; }
+
+/* A high-contrast theme would paint over the paper and not its ink. It may still color a label. */
+@media (forced-colors: active) {
+  .sheet { forced-color-adjust: none; box-shadow: none; outline: 2px solid CanvasText; }
+  .label { forced-color-adjust: auto; }
+}
