@@ -7,7 +7,7 @@ import vectors { vec2 }
 import ./rest { patch_width }
 import ./search { fastest_hertz, find_largest_swings }
 import ./spot { Vector, mean, scatter }
-import ./steady { exact_misfit, is_large, longest_seconds, usual_seconds }
+import ./steady { exact_misfit, is_large, longest_seconds, may_hide_more, usual_seconds }
 import ./stray { Span }
 import ./stroke { Stroke }
 import ./swing { Swing, sum_at }
@@ -84,7 +84,8 @@ fn figure_in(stroke: Stroke, span: Span) -> Figure {
     track = Track.of(loops, seconds)
     found = find_largest_swings(track, top_hertz)
     swings = without_small_wavers(found)
-    if seconds == longest or swings.all(swing => swing.hertz * seconds >= 3.0) {
+    watched = if may_hide_more(found, track) { found } else { swings }
+    if seconds == longest or watched.all(swing => swing.hertz * seconds >= 3.0) {
       left = track.without(swings)
       is_exact = scatter(left) <= exact_misfit.sqrt() * scatter(track.places)
       error = scatter(left) + pixel_error

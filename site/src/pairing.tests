@@ -169,6 +169,28 @@ test "so are three between any straight moves" (triple: Triple, more: u8, trips:
   expect_to_outlast(trips, triple.drawing(), more)
 }
 
+test "two slow swings that all but cancel at the end outlast a short move from a third" {
+  set_time_limit(2m)
+  (lead, heading) = (each(-0.03, 0.0, 0.03), each(0.25, 0.75))
+  fit = fit_of(draw(66.0, t => {
+    looped = min(t - 64.0, 0.0) + 4.0
+    circle(650.0, 0.141 * looped + lead)
+      - circle(620.0, 0.188 * looped)
+      + circle(1230.0, 0.893 * looped)
+      + circle(270.0, heading) * max(t - 64.0, 0.0)
+  }))
+
+  expect_swings(fit, [(0.141, 13.0), (0.188, 12.4), (0.893, 24.6)])
+}
+
+test "a slow swing that looks small at first isn't lost beside one that's fifteen times as fast" {
+  start = F64(each(0..8)) / 16.0
+  fit = fit_of(
+    draw(32.0, t => vec2(circle(560.0, 0.109 * t + start).x + circle(1120.0, 1.635 * t).x, 0.0))
+  )
+  expect_swings(fit, [(0.109, 11.2), (1.635, 22.4)])
+}
+
 test "a wide, slow swing isn't lost beside one that's ten times as fast" {
   fit = fit_of(draw(7.5, t => circle(1500.0, 0.4 * t) + circle(2000.0, -4.0 * t)))
   expect_swings(fit, [(0.4, 30.0), (4.0, 40.0)])

@@ -14,6 +14,9 @@ const least_size_share = 0.45
 const least_speed_ratio = 1.25
 const fewest_figures = 2.4
 
+// Three swings are promised up to twelve times apart in speed. Looking further would be slow.
+const most_speed_ratio = 13.0
+
 // A large swing can look this small, in a track that's too short for it.
 const least_seen_share = 0.15
 
@@ -52,13 +55,11 @@ pub fn steady_swings(stroke: Stroke) -> Steady? {
     // Once the usual time has been read, reading more can only add a swing.
     if is_long { settled_count = found?.large.size else 0 }
 
-    // While the hand keeps steady, a swing that looks small may yet prove large, or to be two.
-    is_steady = misfit_of(track, swings) <= steady_misfit
-    least_share = if is_steady { least_seen_share } else { least_size_share }
-    watched = swings.filter(swing => swing.size() >= least_share * swings[0].size())
+    is_unsure = may_hide_more(swings, track)
+    watched = if is_unsure { seen_among(swings) } else { large }
     slowest = watched.map(swing => swing.hertz).min() else return found
     has_seen_all = seconds >= min(max(most_slow_swings / slowest, slowest_swing_seconds), longest)
-    is_settled = settled_count == most_swings or (settled_count > 0 and not is_steady)
+    is_settled = settled_count == most_swings or (settled_count > 0 and not is_unsure)
     if has_seen_all or is_settled { return found }
 
     // A longer track is costly to search, and holds nothing much faster than these. Small swings
@@ -96,6 +97,18 @@ fn are_distinct(swings: [Swing], track: Track) -> Bool {
   }
 
   true
+}
+
+// While the hand keeps steady, a swing that looks small may yet prove large, or to be two. But not
+// if two that have come round are too far apart in speed to be two of three.
+pub fn may_hide_more(swings: [Swing], track: Track) -> Bool {
+  known = seen_among(swings).filter(swing => are_distinct([swing], track))
+  misfit_of(track, swings) <= steady_misfit
+    and known.all(swing => known.all(other => swing.hertz <= most_speed_ratio * other.hertz))
+}
+
+fn seen_among(swings: [Swing]) -> List<Swing> {
+  swings.filter(swing => swing.size() >= least_seen_share * swings[0].size())
 }
 
 // The largest swing has to come first.
