@@ -9,12 +9,15 @@
 // If any pendulum is set, all of that comes after a second version, the count of the pendulums, and
 // six numbers for each.
 import codec
+import ./ends { ends_of }
+import ./fit { Fit }
 import ./ink { Ink }
 import ./machine { Drift, Length, Settings, Twist }
 import ./packing { is_packable, pack, unpack }
 import ./plate { Plate }
+import ./rest { without_end_rests }
 import ./rhythm { Speed, Tuning }
-import ./setup { Degrees, Hundredths, Pendulum, Percent, SetSpeed }
+import ./setup { Degrees, Hundredths, Pendulum, Percent, SetSpeed, is_possible }
 import ./spot { Coordinate, Spot }
 import ./stroke { Sample, Stroke }
 import ./swing { Manner }
@@ -169,7 +172,12 @@ fn read_plate(numbers: [Int], setup: List<Pendulum>?) -> Opened? {
   if not (0 <= numbers[5] <= numbers.size - 6) { return none }
   terms = numbers[6..6 + numbers[5]]
   var plate = Plate(try read_stroke(numbers[6 + terms.size..]), ink: ink, is_web_only: is_web_only)
-  if setup is some(pendulums) and not plate.set_up(pendulums) { return none }
+  if setup is some(pendulums) and not plate.set_up(pendulums) {
+    if not has_false_third(plate, pendulums) { return none }
+
+    // If that leaves only one, the plate stays as it was drawn.
+    _ = plate.set_up(pendulums.filter(pendulum => pendulum.origin != 2))
+  }
 
   // A link can only choose from the rhythms that its pendulums are offered.
   tuning = copy plate.offers.first_where(tuning => terms_of(tuning) == terms)
@@ -187,6 +195,14 @@ fn read_plate(numbers: [Int], setup: List<Pendulum>?) -> Opened? {
 
   plate.set(Settings { tuning, length, drift, twist })
   Opened { plate, has_lost_rhythm: tuning is none and not terms.is_empty() }
+}
+
+// An earlier version could take a move at either end for a third pendulum, and its links still
+// open.
+fn has_false_third(plate: Plate, pendulums: [Pendulum]) -> Bool {
+  :fitted(fit) = plate.verdict else return false
+  of_three = Fit { ..fit, swings: List.filled(3, fit.swings[0]) }
+  is_possible(pendulums, of_three) and ends_of(without_end_rests(plate.stroke)).span is not none
 }
 
 fn read_stroke(numbers: [Int]) -> Stroke? {

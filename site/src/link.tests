@@ -102,6 +102,9 @@ const three_pendulums: Str = embed "sent_links/three_pendulums.txt"
 const slow_circles: Str = embed "sent_links/slow_circles.txt"
 const set_pendulums: Str = embed "sent_links/set_pendulums.txt"
 
+// This is of eights and a drag, which were fitted with three pendulums. The second's size is set.
+const false_third: Str = embed "sent_links/false_third.txt"
+
 // Doesn't use a Stroke, which would cut these gaps short just as it would the link's.
 fn samples_along(gaps: [Int], path: fn(F64) -> Vector) -> List<Sample> {
   var samples = List<Sample>(), ms = 0
@@ -252,6 +255,16 @@ test "so is one with too few pendulums or too many, swapped ones, or any for a r
 
   expect decode(link_setting([added, added], Example.eight.stroke())) is not none
   expect decode(link_setting([added, added], Stroke(Spot { x: 0, y: 0 }))) is none
+}
+
+test "a link that was sent with a move for its third pendulum opens without that" {
+  plate = decode(false_third)?.plate else panic("it was refused")
+  expect plate.readings().map(reading => (reading.speed, reading.size)) == [(150, 20), (300, 30)]
+
+  third = [2, -1, -1, -1, -1, -1]
+  expect decode(link_setting([first, third], plate.stroke))?.plate == Plate(plate.stroke)
+  expect decode(link_setting([third, first], plate.stroke)) is none
+  expect decode(link_setting([first, second, [3, -1, -1, -1, -1, -1]], plate.stroke)) is none
 }
 
 test "a link whose pendulums were tidied as far as they could be can still be drawn" {
