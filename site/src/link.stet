@@ -180,7 +180,7 @@ fn read_plate(numbers: [Int], setup: List<Pendulum>?) -> Opened? {
   }
 
   // A link can only choose from the rhythms that its pendulums are offered.
-  tuning = copy plate.offers.first_where(tuning => terms_of(tuning) == terms)
+  tuning = offer_named(plate, terms)
   prove every sent: Plate {
     if spells(numbers, sent) and sent.setup == setup {
       plate.stroke == sent.stroke and plate.offers == sent.offers
@@ -195,6 +195,17 @@ fn read_plate(numbers: [Int], setup: List<Pendulum>?) -> Opened? {
 
   plate.set(Settings { tuning, length, drift, twist })
   Opened { plate, has_lost_rhythm: tuning is none and not terms.is_empty() }
+}
+
+fn offer_named(plate: Plate, terms: [Int]) -> Tuning? {
+  claim if result is some(tuning) { plate.offers.has(tuning) and terms_of(tuning) == terms }
+  claim every sent: Plate {
+    if sent.offers == plate.offers and terms_of(sent.settings.tuning) == terms {
+      result == sent.settings.tuning
+    }
+  }
+
+  plate.offers.first_where(tuning => terms_of(tuning) == terms)
 }
 
 // An earlier version could take a move at either end for a third pendulum, and its links still
