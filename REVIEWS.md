@@ -136,3 +136,8 @@ Each was seen with the mouse, and a `judge` line shows it again in `stet eval si
   circles and then five 20% ones read 38%. Neither figure was drawn.
 - **Should a link survive a full stop or a bracket after it,** as when it's copied from a sentence?
   It's refused, with the advice that it may have been cut short.
+
+## Since then
+
+Bugs 1 to 6 have been mended, and so has the flung pen. Bug 7 is still open. To the other questions,
+the owner's answer is that the page stays as it is.
