@@ -9,6 +9,13 @@ fn last_step(tab: BrowserTab) -> Vector {
   spots[spots.size - 1].vector() - spots[spots.size - 12].vector()
 }
 
+test "each slider has its range" {
+  tab = open_tab("/")
+  (slider, ends) =
+    each(("Length", ["40", "300"]), ("Drift", ["0", "200"]), ("Twist", ["-180", "180"]))
+  expect [tab.attribute(slider, "min") else "", tab.attribute(slider, "max") else ""] == ends
+}
+
 test "length sets how many beats are drawn" {
   tab = open_tab("/")
   tab.click("Finish")

@@ -1,9 +1,9 @@
 import test_tabs { BrowserTab, css, open_tab, wait }
 import ./gestures {
-  chosen_ink, chosen_rhythm, finished_circles, manners, open_page, rack, readings, rhythms,
-  scribble, scribble_one_loop, set, set_whole, spots_in, whole_web,
+  chosen_ink, chosen_rhythm, finished_circles, manners, numbers, open_page, open_plate, rack,
+  readings, rhythms, scribble, scribble_one_loop, set, set_whole, spots_in, strand, whole_web,
 }
-import ./hands { circle }
+import ./hands { circle, draw }
 
 with test_tabs
 
@@ -28,6 +28,22 @@ test "the rack gives each pendulum's manner, speed, size and timing" {
   expect slow[0] == 0.81 and slow[1] == 50.0 and slow[2].is_near(90.0, 4.0)
   expect fast[0].is_near(1.94, 0.011) and fast[1].is_near(20.0, 1.0)
   expect fast[2] <= 6.0 or fast[2] >= 354.0
+}
+
+test "anticlockwise circles read 0° and 270°, and their web leaves upwards" {
+  tab = open_plate(draw(4.992, t => circle(2500.0, 4.992 - t)))
+  tab.click("Finish")
+  expect rack(tab) == ["Side to side, 1.00 Hz, 50%, 0°", "Up and down, 1.00 Hz, 50%, 270°"]
+  expect rhythms(tab)[1] == "1 : 1"
+  first_piece = strand(tab, 0)[1].vector() - strand(tab, 0)[0].vector()
+  expect -first_piece.y > 0.98 * first_piece.length()
+}
+
+test "an upright zigzag has a sideways pendulum of no size, and half a turn of twist" {
+  tab = open_plate(draw(4.992, t => vec2(0.0, circle(2000.0, 2.0 * (t - 4.992)).y)))
+  expect rack(tab)[0].starts_with("Side to side, 2.00 Hz, 0%,")
+  expect rack(tab)[1..] == ["Up and down, 2.00 Hz, 40%, 90°"]
+  expect tab.value("Twist") == "180"
 }
 
 test "the nib is at the end of the wet ink, and goes when the plate is finished" {
@@ -78,6 +94,25 @@ test "a third pendulum is added last, and any of three can be removed" {
   tab.press_in("Remove pendulum {index + 1}", "enter")
   expect rack(tab) == three[..index] + three[index + 1..] and rhythms(tab)[1] == rhythm
   expect tab.count(css(".remove")) == 0 and tab.is_focused("Add a pendulum")
+}
+
+test "a fitted pendulum that's removed stays away after a reload, until Back to my hand" {
+  tab = open_plate(
+    draw(8.0, t => circle(1250.0, t) + circle(1500.0, 1.5 * t) + circle(1250.0, 2.0 * t))
+  )
+
+  three = rack(tab)
+  tab.click("Remove pendulum 2")
+  for is_reloaded in [false, true] {
+    if is_reloaded { tab.reload() }
+    expect rack(tab) == [three[0], three[2]] and manners(tab) == ["Clockwise", "Clockwise"]
+    expect numbers(tab, "speed") == ["1.00 Hz", "2.00 Hz"]
+      and numbers(tab, "size") == ["25%", "25%"]
+    expect chosen_rhythm(tab) == "As set" and rhythms(tab)[1] == "1 : 2"
+  }
+
+  tab.click("Back to my hand")
+  expect rack(tab) == three and rhythms(tab)[1] == "2 : 3 : 4"
 }
 
 test "the slowest pendulum has the longest rod, wherever it hangs" {

@@ -178,6 +178,38 @@ test "the web, the bobs and the arms follow a drag, and playback keeps its place
   expect tab.value(field) == "7%"
 }
 
+test "a dragged speed or timing stops at the end of its range, and doesn't go round" {
+  set_time_limit(2m)
+  tab = finished_circles()
+  for (field, first, stops) in [
+    ("Pendulum 1 speed", "1.00 Hz", [(50.0, "1.50 Hz"), (-200.0, "0.10 Hz")]),
+    ("Pendulum 2 timing", "90°", [(45.0, "135°"), (-100.0, "0°")]),
+  ] {
+    expect tab.value(field) == first
+    tab.point_at(field, 30.0, 10.0)
+    tab.pointer_down()
+    for (pixels, text) in stops {
+      tab.point_at(field, 30.0 + pixels, 10.0)
+      expect tab.value(field) == text
+    }
+
+    tab.pointer_up()
+  }
+}
+
+test "a fitted size that's out of range is kept, though it can't be typed" {
+  tab = open_plate(draw(4.992, t => circle(6500.0, t - 4.992 + 0.625)))
+  expect numbers(tab, "size") == ["130%", "130%"] and numbers(tab, "timing") == ["225°", "315°"]
+  set(tab, "1 timing", "0")
+  expect numbers(tab, "size") == ["130%", "130%"]
+  (shown, address) = (rack(tab), tab.address())
+  set(tab, "2 size", "130")
+  expect hint(tab) == "Size goes from 1% to 100%, in whole numbers."
+  expect (rack(tab), tab.address()) == (shown, address)
+  tab.reload()
+  expect numbers(tab, "size") == ["130%", "130%"] and numbers(tab, "timing") == ["0°", "315°"]
+}
+
 test "a press that opens a menu doesn't leave a number held" {
   set_time_limit(2m)
   tab = finished_circles()

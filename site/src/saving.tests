@@ -37,6 +37,14 @@ test "a plate that's saved early is the one that the pendulums go on to finish" 
   expect values_in(svg, "stroke").map(color => color + "ff") == values_shown(tab, "stroke")
 }
 
+test "an SVG is named for its rhythm, and measures 200 mm each way" {
+  tab = finished_circles()
+  for button in ["Add a pendulum", "1 : 1 : 2", "Save SVG"] { tab.click(button) }
+  [file] = tab.downloads() else panic("there isn't one file")
+  expect file.name == "pendulum-plate-1-1-2.svg"
+  expect ["width", "height"].all(name => values_in(file.text(), name)[0] == "200mm")
+}
+
 test "with Web only, an SVG that's saved halfway has the finished web's lines and no other" {
   set_time_limit(2m)
   tab = shrunken_circles()

@@ -1,7 +1,8 @@
 import codec
 import test_tabs { BrowserTab, css, open_tab, wait }
-import ./gestures { chosen_ink, chosen_rhythm, headline, link_to, set, strand }
-import ./hands { circle, draw, eight }
+import ./example { Example }
+import ./gestures { chosen_ink, chosen_rhythm, headline, hand_line, link_to, set, strand }
+import ./hands { circle, draw, eight, steady_circles }
 import ./machine { Settings }
 import ./packing { pack, unpack }
 import ./stroke { Stroke }
@@ -31,6 +32,13 @@ test "a broken link says so, and the page opens as usual" {
   tab = open_tab("/#AgSEAqAB")
   expect tab.has_text(css(".toasts"), "That link's plate couldn't be read.")
   expect headline(tab) == "Swirl a few loops on the paper."
+}
+
+test "a link with a full stop or a bracket after it is unreadable, and the pretzel opens" {
+  tab = open_tab(link_to(steady_circles()) + each(".", ")", "]"))
+  expect tab.has_text(css(".toasts"), "That link's plate couldn't be read.")
+  expect hand_line(tab) == hand_line(open_tab("/"))
+  expect strand(tab, 0)[0] == Example.pretzel.stroke().end()
 }
 
 // A link with Drift 15 and Ivory, which names a rhythm whether or not its stroke is offered it.

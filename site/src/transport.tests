@@ -1,10 +1,10 @@
 import test_tabs { css, open_blank_tab, open_tab, wait }
 import ./example { Example }
 import ./gestures {
-  finished_circles, frame_shown, hand_line, headline, open_page, scribble_one_loop, set_largest,
-  spots_in, strand, swirl,
+  finished_circles, frame_shown, hand_line, headline, open_page, open_plate, scribble_one_loop,
+  set_largest, spots_in, strand, swirl,
 }
-import ./hands { circle }
+import ./hands { circle, steady_circles }
 
 with test_tabs
 
@@ -47,6 +47,19 @@ test "a plate can be paused, wound to any moment, finished and replayed" {
   tab.click("Replay")
   wait(1s)
   expect headline(tab) == "First, the hand." and tab.is_visible("Pause")
+}
+
+test "the tracing of the hand can be paused, and goes on from there" {
+  tab = open_plate(steady_circles())
+  wait(2s)
+  tab.click("Pause")
+  traced = hand_line(tab)
+  wait(10s)
+  expect 200 < traced.size < 260 and hand_line(tab) == traced
+  expect headline(tab) == "First, the hand." and tab.count(css(".strand")) == 0
+  tab.click("Play")
+  wait(4s)
+  expect headline(tab) == "The pendulums have the pen."
 }
 
 test "a refused stroke has nothing to play" {
