@@ -7,11 +7,11 @@ import vectors { vec2 }
 import ./rest { patch_width }
 import ./search { fastest_hertz, find_largest_swings }
 import ./spot { Vector, mean, scatter }
-import ./steady { exact_misfit, is_large, longest_seconds, may_hide_more, usual_seconds }
+import ./steady { exact_misfit, is_large, longest_seconds, may_hide_more }
 import ./stray { Span }
-import ./stroke { Stroke }
+import ./stroke { Mark, Stroke }
 import ./swing { Swing, sum_at }
-import ./track { Track }
+import ./track { Track, usual_seconds }
 
 // A pen has left its figure when it's this many times as far off as it usually is. But a shaky hand
 // does that now and then, so it's only a move if the pen goes on to be much farther off.
@@ -20,9 +20,6 @@ const moving_errors = 10.0
 
 // A pen is usually off by this much for moving in whole pixels.
 const pixel_error = 5.0
-
-// The pen was at `place` at this time, which is in seconds from the lift.
-data Mark { place: Vector, time: F64 }
 
 // The swings' time zero is `until` on the stroke's own clock. `error` is how far off them the pen
 // usually was.
@@ -33,27 +30,18 @@ data Figure { swings: List<Swing>, middle: Vector, until: F64, error: F64, is_ex
 pub data Ends { span: Span?, is_exact: Bool }
 
 pub fn ends_of(stroke: Stroke) -> Ends {
-  marks = marks_of(stroke)
+  marks = stroke.marks()
+  lift = marks[marks.size - 1]
   first = count_until_turn(marks)
   last = marks.size - 1 - count_until_turn(marks.reversed())
   if first >= last { return Ends { span: none, is_exact: false } }
 
-  figure = figure_in(stroke, Span { from: marks[first].time, to: marks[last].time })
-  from = first - figure.count_until_move(marks[..first].reversed())
-  to = last + figure.count_until_move(marks[last + 1..])
-  span = Span { from: marks[from].time, to: marks[to].time }
+  figure =
+    figure_in(stroke, Span { from: marks[first].time_from(lift), to: marks[last].time_from(lift) })
+  from = first - figure.count_until_move(marks[..first].reversed(), lift)
+  to = last + figure.count_until_move(marks[last + 1..], lift)
+  span = Span { from: marks[from].time_from(lift), to: marks[to].time_from(lift) }
   Ends { span: if to - from + 1 < marks.size { span } else { none }, is_exact: figure.is_exact }
-}
-
-fn marks_of(stroke: Stroke) -> List<Mark> {
-  var marks = List<Mark>(), ms = 0
-  start = -stroke.seconds()
-  for sample in stroke.samples {
-    ms += sample.gap_ms
-    marks.push(Mark { place: sample.spot.vector(), time: start + F64(ms) / 1000.0 })
-  }
-
-  marks
 }
 
 // How many marks come before the pen has turned back, across the sheet or down it.
@@ -64,11 +52,12 @@ fn count_until_turn(marks: [Mark]) -> Int {
 
 // A rest doesn't count as turning back, and nor does a move that's a little bowed.
 fn first_turn_from(way: Vector, marks: [Mark]) -> Int? {
-  var peak = marks[0].place, least = peak.dot(way), rise = 0.0
+  var peak = marks[0].spot.vector(), least = peak.dot(way), rise = 0.0
   for i, mark in marks {
-    least = min(least, mark.place.dot(way))
-    back = peak - mark.place
-    if back.dot(way) < 0.0 { (peak, rise) = (mark.place, mark.place.dot(way) - least) }
+    place = mark.spot.vector()
+    least = min(least, place.dot(way))
+    back = peak - place
+    if back.dot(way) < 0.0 { (peak, rise) = (place, place.dot(way) - least) }
     if rise > patch_width and back.dot(way) > max(patch_width, back.length() / 2.0) { return i }
   }
 
@@ -105,9 +94,10 @@ fn without_small_wavers(swings: [Swing]) -> List<Swing> {
 }
 
 // How many of these marks, which lead away from the loops, are still part of them.
-fn Figure.count_until_move(self, marks: [Mark]) -> Int {
+fn Figure.count_until_move(self, marks: [Mark], lift: Mark) -> Int {
   errors = marks.map(mark => {
-    (mark.place - @middle - sum_at(@swings, mark.time - @until)).length() / @error
+    (mark.spot.vector() - @middle - sum_at(@swings, mark.time_from(lift) - @until)).length()
+      / @error
   })
 
   farthest = errors.find_where(error => error > moving_errors) else return marks.size

@@ -10,7 +10,7 @@ import ./stray { Span, loops_in }
 import ./stroke { Stroke }
 import ./swing { Swing, least_size, sum_at }
 import ./tempo { even_times }
-import ./track { Track, retimed, retimed_seconds }
+import ./track { Track, retimed, retimed_seconds, usual_seconds }
 
 const fewest_beats = 2.4
 const shortest_seconds = 0.6
@@ -19,7 +19,7 @@ const shortest_seconds = 0.6
 data Stretch { seconds: F64, least_repetition: F64 }
 
 const orbit_stretch = Stretch { seconds: 25.0, least_repetition: 0.8 }
-const long_stretch = Stretch { seconds: 8.0, least_repetition: 0.8 }
+const usual_stretch = Stretch { seconds: usual_seconds, least_repetition: 0.8 }
 const short_stretch = Stretch { seconds: 3.5, least_repetition: 0.9 }
 
 // Loops of ten seconds each are promised, and this leaves room for a hand that drags.
@@ -199,29 +199,29 @@ fn judge_by_beat(stroke: Stroke) -> Verdict {
       second = judge_at_any_pace(stroke)
       if second is :refused(:too_few_loops) { first } else { second }
     }
-    :fitted(fit) if fit.loop_hertz() * long_stretch.seconds >= 2.0 => first
+    :fitted(fit) if fit.loop_hertz() * usual_seconds >= 2.0 => first
     :fitted(guess) => :fitted(better_than_guess(stroke, guess) else guess)
   }
 }
 
 // Reads more of the stroke, for a slow swing that its last few seconds could only guess at.
 fn better_than_guess(stroke: Stroke, guess: Fit) -> Fit? {
-  can_retime = guess.beat() * long_stretch.seconds <= most_retimed_beats
+  can_retime = guess.beat() * usual_seconds <= most_retimed_beats
   if can_retime and judge_at_any_pace(stroke) is :fitted(fit) { return fit }
 
   // Retiming blurs quick curls, so an orbit that they go round is looked for at their own pace. It
-  // has to be too slow for the long stretch, and to have come round twice.
+  // has to be too slow for the usual stretch, and to have come round twice.
   :fitted(fit) = judge_end(stroke, orbit_stretch) else return none
   orbit_seconds = 1.0 / fit.loop_hertz()
   seconds = min(orbit_stretch.seconds, stroke.seconds())
-  if long_stretch.seconds < orbit_seconds <= seconds / 2.0 { fit } else { none }
+  if usual_seconds < orbit_seconds <= seconds / 2.0 { fit } else { none }
 }
 
 // People often take a while to find their rhythm, so a stroke that's refused gets a second chance
 // on its last few seconds. Those have to be more regular, since a short stretch of anything may
 // happen to repeat.
 fn judge_last_seconds(stroke: Stroke) -> Verdict {
-  verdict = judge_end(stroke, long_stretch)
+  verdict = judge_end(stroke, usual_stretch)
   if verdict is :fitted(_) or stroke.seconds() <= short_stretch.seconds { return verdict }
   second = judge_end(stroke, short_stretch)
   if second is :fitted(_) { second } else { verdict }
@@ -259,7 +259,7 @@ fn is_too_fast(track: Track) -> Bool {
 // Reads more and more of the stroke's end, each time retimed to a pace that suits the search, until
 // it holds enough steady loops.
 fn judge_at_any_pace(stroke: Stroke) -> Verdict {
-  var seconds = min(long_stretch.seconds, stroke.seconds())
+  var seconds = min(usual_seconds, stroke.seconds())
   loop {
     redrawn = retimed(stroke, seconds)
     (track, finding) = best_reading(redrawn, Track.of(redrawn, retimed_seconds))

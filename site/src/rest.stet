@@ -5,7 +5,7 @@
 // is left out, and a stroke with no rest is read whole.
 import vectors { Vec4, vec4 }
 import ./spot { Coordinate, Spot }
-import ./stroke { Sample, Stroke }
+import ./stroke { Mark, Sample, Stroke }
 
 part proofs/rest
 
@@ -19,9 +19,6 @@ const least_stop_ms = 400
 
 // A resting pen gets on by fewer of the grid's units than this in a millisecond.
 const fastest_creep = 2.0
-
-// The pen was at `spot` this long after it went down.
-data Mark { spot: Spot, ms: Int }
 
 // The pen's time in one patch, from `entry`, which is the index of its last mark outside.
 data Stay { entry: Int, ms: Int, speed: F64 }
@@ -52,14 +49,14 @@ spec fn is_left_of(kept: [Sample], all: [Sample]) -> Bool {
 pub fn without_rests(stroke: Stroke) -> Stroke {
   claim is_left_of(result.samples, stroke.samples)
 
-  join(stroke, moving_runs(marks_of(stroke)))
+  join(stroke, moving_runs(stroke.marks()))
 }
 
 // Leaves out the rests at either end, and keeps any stops between them.
 pub fn without_end_rests(stroke: Stroke) -> Stroke {
   claim is_left_of(result.samples, stroke.samples)
 
-  runs = moving_runs(marks_of(stroke))
+  runs = moving_runs(stroke.marks())
   if runs.size < 2 { return join(stroke, runs) }
   join(stroke, [Run { from: runs[0].from, to: runs[runs.size - 1].to }])
 }
@@ -109,29 +106,17 @@ fn moving_runs(marks: [Mark]) -> List<Run> {
 
 // How much time `without_rests` leaves out just before the lift.
 pub fn seconds_left_at_end(stroke: Stroke) -> F64 {
-  marks = marks_of(stroke)
+  marks = stroke.marks()
   last_kept = (moving_runs(marks).last()?.to else marks.size) - 1
   F64(marks[last_kept].ms_to(marks[marks.size - 1])) / 1000.0
 }
 
 // Whether the pen had come to rest when it was lifted, and hadn't only slowed down.
 pub fn ends_at_rest(stroke: Stroke) -> Bool {
-  marks = marks_of(stroke)
+  marks = stroke.marks()
   arrival = marks[..count_until_rest(marks)].last() else return true
   lift = marks[marks.size - 1]
   arrival.spot.distance_to(lift.spot) < fastest_creep * F64(arrival.ms_to(lift))
-}
-
-fn marks_of(stroke: Stroke) -> List<Mark> {
-  claim result.size == stroke.samples.size
-
-  var marks = List<Mark>(), ms = 0
-  for sample in stroke.samples {
-    ms += sample.gap_ms
-    marks.push(Mark { spot: sample.spot, ms })
-  }
-
-  marks
 }
 
 // Cuts the marks halfway through each long stop, so that every rest is at the end of a run. The pen
@@ -215,8 +200,6 @@ fn stays_in(marks: [Mark]) -> List<Stay> {
 
   stays.reversed()
 }
-
-fn Mark.ms_to(self, other: Mark) -> Int { (other.ms - @ms).abs() }
 
 // The index of the last mark that won't fit with those after it in a patch of this width.
 fn last_outside(marks: [Mark], width: F64) -> Int? {

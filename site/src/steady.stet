@@ -7,7 +7,7 @@ import ./search { fastest_hertz, find_largest_swings, most_swings }
 import ./spot { Vector, energy, level }
 import ./stroke { Stroke }
 import ./swing { Swing, least_size }
-import ./track { Track }
+import ./track { Track, usual_seconds }
 
 // Half the size, 1.3 times the speed and three figures are promised, and these leave some room.
 const least_size_share = 0.45
@@ -26,7 +26,6 @@ pub const exact_misfit = 0.005
 
 // How much of a stroke's end is read. Even a shaky hand can be steady for less than the usual time.
 const least_seconds = 3.3
-pub const usual_seconds = 8.0
 
 // At 1.3 times the speed, three figures take ten of the slower swings, of up to ten seconds each.
 const most_slow_swings = 10.0

@@ -6,14 +6,13 @@
 import math { tau }
 import ./spot { Vector, energy }
 import ./stroke { Stroke }
-import ./track { Track }
+import ./track { Track, usual_seconds }
 
 const steps_per_beat = 16
 const steps_per_move = 8
 
-// Strays are looked for in this many beats at a stroke's end, or this many seconds if that's more.
+// Strays are looked for in this many beats at a stroke's end, or in the usual time if that's more.
 const beats_read = 32.0
-const seconds_read = 8.0
 
 // A slow stray looks like the loops until it has got some way from them, so this much more is cut.
 const margin_steps = 4
@@ -29,7 +28,7 @@ pub data Span { from: F64, to: F64 }
 
 // The loops of a stroke whose beat is about `hertz`. Gives none if the pen didn't stray.
 pub fn loops_in(stroke: Stroke, hertz: F64) -> Span? {
-  seconds = min(max(seconds_read, beats_read / hertz), stroke.seconds())
+  seconds = min(max(usual_seconds, beats_read / hertz), stroke.seconds())
   last = (seconds * hertz * F64(steps_per_beat)).to_int_clamped(steps_per_move, 100_000)
   times = List.filled_by(last + 1, i => seconds * F64(i - last) / F64(last))
   moves = moves_along(Track.at_times(stroke, times))

@@ -34,6 +34,26 @@ pub fn Stroke.end(self) -> Spot { @samples[@samples.size - 1].spot }
 
 pub fn Stroke.spots(self) -> List<Spot> { @samples.map(sample => sample.spot) }
 
+// The pen was at `spot` this long after it went down.
+pub data Mark { spot: Spot, ms: Int }
+
+pub fn Stroke.marks(self) -> List<Mark> {
+  claim result.size == @samples.size
+
+  var marks = List<Mark>(), ms = 0
+  for sample in @samples {
+    ms += sample.gap_ms
+    marks.push(Mark { spot: sample.spot, ms })
+  }
+
+  marks
+}
+
+pub fn Mark.ms_to(self, other: Mark) -> Int { (other.ms - @ms).abs() }
+
+// In seconds from the lift, which is the stroke's last mark, and so negative.
+pub fn Mark.time_from(self, lift: Mark) -> F64 { F64(@ms) / 1000.0 - F64(lift.ms) / 1000.0 }
+
 // The spots that the hand had reached this long after it began.
 pub fn Stroke.spots_until(self, seconds: F64) -> List<Spot> {
   var spots = List<Spot>(), ms = 0

@@ -6,6 +6,9 @@ import ./swing { Swing, sum_at }
 // The seconds between one place and the next.
 pub const tick = 1.0 / 30.0
 
+// How much of a stroke's end is usually read. That holds several brisk loops, and is quick to search.
+pub const usual_seconds = 8.0
+
 // The last place is where the pen was lifted, at time zero, so the other times are negative.
 pub data Track { places: List<Vector> }
 
