@@ -5,13 +5,12 @@
 // is all loops, and shows their figure. They go on each way for as long as the pen keeps to that.
 import vectors { vec2 }
 import ./rest { patch_width }
-import ./search { fastest_hertz, find_largest_swings }
+import ./scan { Scan, exact_misfit }
 import ./spot { Vector, mean, scatter }
-import ./steady { exact_misfit, is_large, longest_seconds, may_hide_more }
 import ./stray { Span }
 import ./stroke { Mark, Stroke }
 import ./swing { Swing, sum_at }
-import ./track { Track, usual_seconds }
+import ./track { usual_seconds }
 
 // A pen has left its figure when it's this many times as far off as it usually is. But a shaky hand
 // does that now and then, so it's only a move if the pen goes on to be much farther off.
@@ -20,6 +19,11 @@ const moving_errors = 10.0
 
 // A pen is usually off by this much for moving in whole pixels.
 const pixel_error = 5.0
+
+// The figure is known once its swings have come round this many times. Until then, this much more
+// of the loops is read each time.
+const fewest_rounds = 3.0
+const growth = 1.5
 
 // The swings' time zero is `until` on the stroke's own clock. `error` is how far off them the pen
 // usually was.
@@ -64,32 +68,33 @@ fn first_turn_from(way: Vector, marks: [Mark]) -> Int? {
   none
 }
 
-// Reads more and more of the span's end, until its slowest swing has come round three times.
+// Reads more and more of the span's end, until its slowest swing has come round often enough.
 fn figure_in(stroke: Stroke, span: Span) -> Figure {
   loops = stroke.between(span.from, span.to)
-  longest = min(loops.seconds(), longest_seconds)
-  var seconds = min(usual_seconds, longest), top_hertz = fastest_hertz
-  loop {
-    track = Track.of(loops, seconds)
-    found = find_largest_swings(track, top_hertz)
-    swings = without_small_wavers(found)
-    watched = if may_hide_more(found, track) { found } else { swings }
-    if seconds == longest or watched.all(swing => swing.hertz * seconds >= 3.0) {
-      left = track.without(swings)
-      is_exact = scatter(left) <= exact_misfit.sqrt() * scatter(track.places)
-      error = scatter(left) + pixel_error
-      return Figure { swings, middle: mean(left), until: span.to, error, is_exact }
-    }
+  var scan = Scan(loops, usual_seconds)
+  while not has_shown_figure(scan) { scan = scan.widened(loops, growth, scan.swings) }
 
-    top_hertz = min(2.0 * (found.map(swing => swing.hertz).max() else 0.0), fastest_hertz)
-    seconds = min(1.5 * seconds, longest)
+  swings = without_small_wavers(scan)
+  left = scan.track.without(swings)
+  is_exact = scatter(left) <= exact_misfit.sqrt() * scatter(scan.track.places)
+  Figure {
+    swings,
+    middle: mean(left),
+    until: span.to,
+    error: scatter(left) + pixel_error,
+    is_exact,
   }
 }
 
+fn has_shown_figure(scan: Scan) -> Bool {
+  watched = if scan.may_hide_more() { scan.swings } else { without_small_wavers(scan) }
+  scan.has_read_rounds(watched, fewest_rounds)
+}
+
 // Wavers can follow a shaky hand closely, but can't tell where it will go next.
-fn without_small_wavers(swings: [Swing]) -> List<Swing> {
-  swings.filter(swing => {
-    is_large(swing, swings) or not swings.any(other => swing.is_waver_of(other))
+fn without_small_wavers(scan: Scan) -> List<Swing> {
+  scan.swings.filter(swing => {
+    scan.is_large(swing) or not scan.swings.any(other => swing.is_waver_of(other))
   })
 }
 

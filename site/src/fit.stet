@@ -8,7 +8,7 @@ import ./spot { Vector, energy, mean }
 import ./steady { steady_swings }
 import ./stray { Span, loops_in }
 import ./stroke { Stroke }
-import ./swing { Swing, least_size, sum_at }
+import ./swing { Swing, from_slowest, least_size, sum_at }
 import ./tempo { even_times }
 import ./track { Track, retimed, retimed_seconds, usual_seconds }
 
@@ -297,8 +297,7 @@ fn leading_hertz(finding: Finding) -> F64 {
 }
 
 fn fit_to(track: Track, finding: Finding) -> Fit {
-  swings =
-    at_least_two(without_wavers(finding.swings)).sorted_by(swing => swing.hertz.ordered_bits())
+  swings = from_slowest(at_least_two(without_wavers(finding.swings)))
   Fit { swings, middle: recent_middle(track, swings, leading_hertz(finding)) }
 }
 

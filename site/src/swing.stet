@@ -74,6 +74,10 @@ pub fn sum_at(swings: [Swing], seconds: F64) -> Vector {
   total
 }
 
+pub fn from_slowest(swings: [Swing]) -> List<Swing> {
+  swings.sorted_by(swing => swing.hertz.ordered_bits())
+}
+
 // An angle at which the bob is farthest out. It's there again half a swing later.
 fn Swing.widest_angle(self) -> F64 {
   (2.0 * @start.dot(@quarter)).atan2(@start.length_squared() - @quarter.length_squared()) / 2.0
