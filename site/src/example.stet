@@ -24,12 +24,12 @@ pub fn Example.stroke(self) -> Stroke {
   stroke
 }
 
-// The figure swells and strays a little, so that it looks drawn by hand.
+// The figure swells and wanders a little, so that it looks drawn by hand.
 fn Example.spot_at(self, ms: Int) -> Spot {
   seconds = F64(ms) / 1000.0
   swell = 1.0 + 0.06 * wave(0.37 * seconds) + 0.03 * wave(0.83 * seconds + 0.2)
-  stray = vec2(wave(0.23 * seconds + 0.6), wave(0.31 * seconds)) * 170.0
-  Spot.nearest(@figure_at(seconds) * swell + stray + F64(sheet_size) / 2.0)
+  wander = vec2(wave(0.23 * seconds + 0.6), wave(0.31 * seconds)) * 170.0
+  Spot.nearest(@figure_at(seconds) * swell + wander + F64(sheet_size) / 2.0)
 }
 
 fn Example.figure_at(self, seconds: F64) -> Vector {

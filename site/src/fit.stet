@@ -1,12 +1,12 @@
 // Decides whether a stroke has a rhythm, and if so which pendulums would carry it on.
 import vectors { vec2 }
-import ./ends { Ends, ends_of }
+import ./move_by_likeness { cut_by_likeness }
+import ./move_by_turns { ByTurns, cut_by_turns }
 import ./repetition { repetition }
 import ./rest { seconds_left_at_end, without_end_rests, without_rests }
 import ./search { Finding, fastest_hertz, find_swings }
 import ./spot { Vector, energy, mean }
 import ./steady { steady_swings }
-import ./stray { Span, loops_in }
 import ./stroke { Stroke }
 import ./swing { Swing, from_slowest, least_size, sum_at }
 import ./tempo { even_times }
@@ -65,41 +65,39 @@ fn large_among(swings: [Swing]) -> List<Swing> {
 // The speed of the most vigorous swing.
 fn Fit.beat(self) -> F64 { @swings.max_by(swing => swing.vigor())?.hertz else 0.0 }
 
-// The pen went on for `strayed` seconds after the part of the stroke that was judged.
-data Judgment { verdict: Verdict, strayed: F64 }
+// The pen went on for `unread` seconds after the part of the stroke that was judged.
+data Judgment { verdict: Verdict, unread: F64 }
 
 pub fn judge(stroke: Stroke) -> Verdict {
-  Judgment { verdict, strayed } = judge_between_moves(stroke)
+  Judgment { verdict, unread } = judge_between_moves(stroke)
   :fitted(fit) = verdict else return verdict
 
   // What's left out as a rest may only be the turn of a zigzag, unless it took longer than that.
   lingered = seconds_left_at_end(stroke)
   turned = if lingered * fit.beat() <= 0.5 { lingered } else { 0.0 }
-  :fitted(fit.wound_to_lift(stroke, strayed + turned))
+  :fitted(fit.wound_to_lift(stroke, unread + turned))
 }
 
-// A move can spoil the very fit that strays are found by. So the loops between any moves are read
+// A move can spoil the very fit that moves are found by. So the loops between any moves are read
 // alone too, and overrule a reading that differs. Only exact ones overrule a refusal, so that
 // cutting an aimless scribble can't give it another chance.
 fn judge_between_moves(stroke: Stroke) -> Judgment {
-  unbroken = without_end_rests(stroke)
-  Ends { span, is_exact } = ends_of(unbroken)
-  Span { from, to } = span else return judge_loops(stroke, may_stray: not is_exact)
-  whole = judge_loops(stroke, may_stray: true)
+  ByTurns { cut: found, is_exact } = cut_by_turns(stroke)
+  cut = found else return judge_loops(stroke, may_have_move: not is_exact)
+  whole = judge_loops(stroke, may_have_move: true)
   if whole.verdict is :refused(_) and not is_exact { return whole }
 
-  loops = unbroken.between(from, to)
-  Judgment { verdict, strayed } = judge_loops(loops, may_stray: not is_exact)
+  Judgment { verdict, unread } = judge_loops(cut.loops, may_have_move: not is_exact)
   :fitted(fit) = verdict else return whole
 
   // With no move after the loops, their timing at the lift has to be right too.
   stands = whole.verdict is :fitted(rough)
     and rough.is_like(fit)
-    and (to < 0.0 or rough.is_in_step(fit, whole.strayed - strayed))
+    and (cut.seconds_after() > 0.0 or rough.is_in_step(fit, whole.unread - unread))
   if stands {
     whole
   } else {
-    Judgment { verdict, strayed: strayed + seconds_left_at_end(loops) - to }
+    Judgment { verdict, unread: unread + seconds_left_at_end(cut.loops) + cut.seconds_after() }
   }
 }
 
@@ -124,18 +122,18 @@ fn Fit.is_in_step(self, other: Fit, seconds: F64) -> Bool {
   true
 }
 
-// Whether a stroke is fitted is settled before its strays are looked for. An exact hand has none,
+// Whether a stroke is fitted is settled before its moves are looked for. An exact hand has none,
 // though a figure that's slow to come round again can look as if it had.
-fn judge_loops(stroke: Stroke, may_stray: Bool) -> Judgment {
+fn judge_loops(stroke: Stroke, may_have_move: Bool) -> Judgment {
   moving = moving_part(stroke)
   verdict = judge_whole(moving)
-  if may_stray
+  if may_have_move
       and verdict is :fitted(rough)
-      and fit_without_strays(moving, rough) is some((fit, strayed)) {
-    return Judgment { verdict: :fitted(fit), strayed }
+      and fit_without_moves(moving, rough) is some((fit, unread)) {
+    return Judgment { verdict: :fitted(fit), unread }
   }
 
-  Judgment { verdict, strayed: 0.0 }
+  Judgment { verdict, unread: 0.0 }
 }
 
 // Steady swings can all but cancel for a while. That looks like a stop, but leaving it out would
@@ -148,16 +146,16 @@ fn moving_part(stroke: Stroke) -> Stroke {
   if is_steadier { unbroken } else { moving }
 }
 
-// Reads a stroke's loops again, if the pen strayed at either end. Also gives the seconds for which
-// it strayed after them.
-fn fit_without_strays(stroke: Stroke, rough: Fit) -> (Fit, F64)? {
-  span = try loops_in(stroke, rough.beat())
-  :fitted(fit) = judge_whole(stroke.between(span.from, span.to)) else return none
+// Reads a stroke's loops again, if there's a move at either end. Also gives the seconds that the move
+// after them took.
+fn fit_without_moves(stroke: Stroke, rough: Fit) -> (Fit, F64)? {
+  cut = try cut_by_likeness(stroke, rough.beat())
+  :fitted(fit) = judge_whole(cut.loops) else return none
 
   // A shorter stroke may take a wandering middle for a slow swing, which it's too short to confirm.
-  seconds = span.to - span.from
+  seconds = cut.seconds()
   if fit.loop_hertz() * seconds < 2.0 <= rough.loop_hertz() * seconds { return none }
-  (fit, -span.to)
+  (fit, cut.seconds_after())
 }
 
 // The pen went on for `unread_seconds` after the part that was fitted. This winds the swings on by

@@ -9,13 +9,12 @@
 // If any pendulum is set, all of that comes after a second version, the count of the pendulums, and
 // six numbers for each.
 import codec
-import ./ends { ends_of }
 import ./fit { Fit }
 import ./ink { Ink }
 import ./machine { Drift, Length, Settings, Twist }
+import ./move_by_turns { cut_by_turns }
 import ./packing { is_packable, pack, unpack }
 import ./plate { Plate }
-import ./rest { without_end_rests }
 import ./rhythm { Speed, Tuning }
 import ./setup { Degrees, Hundredths, Pendulum, Percent, SetSpeed, is_possible }
 import ./spot { Coordinate, Spot }
@@ -213,7 +212,7 @@ fn offer_named(plate: Plate, terms: [Int]) -> Tuning? {
 fn has_false_third(plate: Plate, pendulums: [Pendulum]) -> Bool {
   :fitted(fit) = plate.verdict else return false
   of_three = Fit { ..fit, swings: List.filled(3, fit.swings[0]) }
-  is_possible(pendulums, of_three) and ends_of(without_end_rests(plate.stroke)).span is not none
+  is_possible(pendulums, of_three) and cut_by_turns(plate.stroke).cut is not none
 }
 
 fn read_stroke(numbers: [Int]) -> Stroke? {

@@ -1,7 +1,7 @@
 // What the hand drew, from the moment that the pen went down until it was lifted.
 import ./spot { Spot }
 
-// A wait between two moves that's longer than this is a pause, and says nothing about the rhythm.
+// A wait between two samples that's longer than this is a pause, and says nothing about the rhythm.
 const pause_ms = 120
 
 // But that's for a brisk hand, which is heard from this often and moves this far. A slow one may

@@ -53,24 +53,24 @@ pub fn Track.steps(self) -> List<Vector> {
 }
 
 const retimed_gap_ms = 16
-const retimed_moves = 250
-pub const retimed_seconds = F64(retimed_gap_ms * retimed_moves) / 1000.0
+const retimed_steps = 250
+pub const retimed_seconds = F64(retimed_gap_ms * retimed_steps) / 1000.0
 
 // The last `seconds` of a stroke, as if they had been drawn in `retimed_seconds`. Each spot is the
 // mean of the path round it, since a slow hand's steps may be no larger than its jitter.
 pub fn retimed(stroke: Stroke, seconds: F64) -> Stroke {
   parts = 8
-  last = retimed_moves * parts
+  last = retimed_steps * parts
   times = List.filled_by(last + 1, i => seconds * F64(i - last) / F64(last))
   places = Track.at_times(stroke, times).places
   var redrawn = Stroke(Spot.nearest(places[0])), moved_at = 0
-  for move in 1..=retimed_moves {
-    at = move * parts
+  for step in 1..=retimed_steps {
+    at = step * parts
     reach = min(parts, last - at)
     spot = Spot.nearest(mean(places[at - reach..=at + reach]))
     if spot == redrawn.end() { continue }
-    redrawn.move_to(spot, (move - moved_at) * retimed_gap_ms)
-    moved_at = move
+    redrawn.move_to(spot, (step - moved_at) * retimed_gap_ms)
+    moved_at = step
   }
 
   redrawn

@@ -115,7 +115,7 @@ test "loops within loops outlast a short, slow drag" with test_tabs {
   expect_figure(open_plate(stroke), [(1.2, 50.0), (1.8, 50.0)], "2 : 3")
 }
 
-test "a slow swing isn't cut away as a stray, beside one that's thirty times as fast" {
+test "a slow swing isn't cut away as a move, beside one that's thirty times as fast" {
   fit = fit_of(draw(29.17, t => {
     vec2(0.0, circle(1500.0, 0.12 * t + 0.125).y + circle(1500.0, 3.6 * t + 0.625).y)
   }))

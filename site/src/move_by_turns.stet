@@ -1,13 +1,13 @@
-// Finds a move at either end of a stroke, however long or slow, before anything is known of its
-// loops.
+// Finds a move at either end of a stroke, however long or slow, by where the pen first and last
+// turns back.
 //
 // A pen that moves straight never turns back. So whatever lies between its first turn and its last
 // is all loops, and shows their figure. They go on each way for as long as the pen keeps to that.
 import vectors { vec2 }
-import ./rest { patch_width }
+import ./moves { Cut }
+import ./rest { patch_width, without_end_rests }
 import ./scan { Scan, exact_misfit }
 import ./spot { Vector, mean, scatter }
-import ./stray { Span }
 import ./stroke { Mark, Stroke }
 import ./swing { Swing, sum_at }
 import ./track { usual_seconds }
@@ -25,27 +25,29 @@ const pixel_error = 5.0
 const fewest_rounds = 3.0
 const growth = 1.5
 
-// The swings' time zero is `until` on the stroke's own clock. `error` is how far off them the pen
-// usually was.
-data Figure { swings: List<Swing>, middle: Vector, until: F64, error: F64, is_exact: Bool }
+// Where the loops would have the pen at any time. The swings' time zero is `until` on the stroke's
+// own clock, and `error` is how far off them the pen usually was.
+data Course { swings: List<Swing>, middle: Vector, until: F64, error: F64, is_exact: Bool }
 
-// `span` holds the loops, and is none if there's no move at either end. `is_exact` says that the
-// hand kept exactly to one figure.
-pub data Ends { span: Span?, is_exact: Bool }
+// `cut` is none if there's no move at either end. `is_exact` says that the hand kept exactly to one
+// figure.
+pub data ByTurns { cut: Cut?, is_exact: Bool }
 
-pub fn ends_of(stroke: Stroke) -> Ends {
+// Any rests at the ends are left out first, so the cut's times are from the start of the last rest.
+pub fn cut_by_turns(drawn: Stroke) -> ByTurns {
+  stroke = without_end_rests(drawn)
   marks = stroke.marks()
   lift = marks[marks.size - 1]
   first = count_until_turn(marks)
   last = marks.size - 1 - count_until_turn(marks.reversed())
-  if first >= last { return Ends { span: none, is_exact: false } }
+  if first >= last { return ByTurns { cut: none, is_exact: false } }
 
-  figure =
-    figure_in(stroke, Span { from: marks[first].time_from(lift), to: marks[last].time_from(lift) })
-  from = first - figure.count_until_move(marks[..first].reversed(), lift)
-  to = last + figure.count_until_move(marks[last + 1..], lift)
-  span = Span { from: marks[from].time_from(lift), to: marks[to].time_from(lift) }
-  Ends { span: if to - from + 1 < marks.size { span } else { none }, is_exact: figure.is_exact }
+  course = course_of(Cut(stroke, marks[first].time_from(lift), marks[last].time_from(lift)))
+  from = first - course.count_until_move(marks[..first].reversed(), lift)
+  to = last + course.count_until_move(marks[last + 1..], lift)
+  if to - from + 1 == marks.size { return ByTurns { cut: none, is_exact: course.is_exact } }
+  cut = Cut(stroke, marks[from].time_from(lift), marks[to].time_from(lift))
+  ByTurns { cut, is_exact: course.is_exact }
 }
 
 // How many marks come before the pen has turned back, across the sheet or down it.
@@ -68,22 +70,15 @@ fn first_turn_from(way: Vector, marks: [Mark]) -> Int? {
   none
 }
 
-// Reads more and more of the span's end, until its slowest swing has come round often enough.
-fn figure_in(stroke: Stroke, span: Span) -> Figure {
-  loops = stroke.between(span.from, span.to)
-  var scan = Scan(loops, usual_seconds)
-  while not has_shown_figure(scan) { scan = scan.widened(loops, growth, scan.swings) }
+// Reads more and more of the loops' end, until their slowest swing has come round often enough.
+fn course_of(cut: Cut) -> Course {
+  var scan = Scan(cut.loops, usual_seconds)
+  while not has_shown_figure(scan) { scan = scan.widened(cut.loops, growth, scan.swings) }
 
   swings = without_small_wavers(scan)
   left = scan.track.without(swings)
   is_exact = scatter(left) <= exact_misfit.sqrt() * scatter(scan.track.places)
-  Figure {
-    swings,
-    middle: mean(left),
-    until: span.to,
-    error: scatter(left) + pixel_error,
-    is_exact,
-  }
+  Course { swings, middle: mean(left), until: cut.to, error: scatter(left) + pixel_error, is_exact }
 }
 
 fn has_shown_figure(scan: Scan) -> Bool {
@@ -99,7 +94,7 @@ fn without_small_wavers(scan: Scan) -> List<Swing> {
 }
 
 // How many of these marks, which lead away from the loops, are still part of them.
-fn Figure.count_until_move(self, marks: [Mark], lift: Mark) -> Int {
+fn Course.count_until_move(self, marks: [Mark], lift: Mark) -> Int {
   errors = marks.map(mark => {
     (mark.spot.vector() - @middle - sum_at(@swings, mark.time_from(lift) - @until)).length()
       / @error
