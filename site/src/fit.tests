@@ -1,3 +1,4 @@
+import vectors { vec2 }
 import ./hands {
   Figure, Loops, Pixel, carry_on, circle, draw, draw_aimlessly, draw_loops, draw_shakily, eight,
   first_rhythm, speeds_of,

@@ -2,12 +2,12 @@
 import math { tau }
 import random
 import vectors { vec2 }
-import ./fit { Fit }
 import ./plate { Plate }
 import ./rhythm { Speed }
 import ./setup { Adjustment }
 import ./spot { Spot, Vector, zero }
 import ./stroke { Stroke }
+import ./verdict { Fit }
 
 pub const middle = Vector { x: 5000.0, y: 5000.0 }
 
@@ -64,6 +64,16 @@ pub fn draw_aimlessly(seed: Int, seconds: F64, fastest_hertz: F64) -> Stroke {
   var rng = random.new(seed)
   (across, down) = (Wander(edit rng, fastest_hertz), Wander(edit rng, fastest_hertz))
   draw(seconds, t => vec2(across.at(t), down.at(t)) * 2500.0)
+}
+
+// The pen goes right at 3 units a millisecond, and is heard from at uneven times.
+pub fn uneven_line() -> Stroke {
+  var stroke = Stroke(Spot { x: 0, y: 7 })
+  for gap in [10, 90, 5, 45, 0, 60] {
+    stroke.move_to(Spot { x: stroke.end().x + 3 * gap, y: 7 }, gap)
+  }
+
+  stroke
 }
 
 // Moves the pen `size` to the right and back again, by turns.

@@ -9,7 +9,6 @@
 // If any pendulum is set, all of that comes after a second version, the count of the pendulums, and
 // six numbers for each.
 import codec
-import ./fit { Fit }
 import ./ink { Ink }
 import ./machine { Drift, Length, Settings, Twist }
 import ./move_by_turns { cut_by_turns }
@@ -20,6 +19,7 @@ import ./setup { Degrees, Hundredths, Pendulum, Percent, SetSpeed, is_possible }
 import ./spot { Coordinate, Spot }
 import ./stroke { Sample, Stroke }
 import ./swing { Manner }
+import ./verdict { Fit }
 
 const version = 1
 const version_with_setup = 2

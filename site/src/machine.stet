@@ -3,7 +3,6 @@
 // Time is given as `progress`, which runs from 0 at the lift to 1 when the drawing is finished.
 import math { tau }
 import vectors { vec2 }
-import ./fit { Fit }
 import ./rest { ends_at_rest }
 import ./rhythm { Tuning, largest_term }
 import ./room { Room }
@@ -12,6 +11,7 @@ import ./spot { Spot, Vector, zero }
 import ./stroke { Stroke }
 import ./swing { Swing, hundredths_in, sum_at }
 import ./track { Track }
+import ./verdict { Fit }
 
 // By the end, each swing has shrunk to this share of its size.
 const final_share = 0.1

@@ -1,12 +1,13 @@
 // Strokes that do something else before their loops, or after them.
 import test_tabs
 import vectors { vec2 }
-import ./fit { Fit, judge }
+import ./fit { judge }
 import ./gestures { expect_figure, open_plate }
 import ./hands { LoopMs, Loops, Trip, circle, draw, draw_between, eight, middle }
 import ./spot { Vector, zero }
 import ./stroke { Stroke }
 import ./swing { sum_at }
+import ./verdict { Fit }
 
 fn fit_of(stroke: Stroke) -> Fit {
   :fitted(fit) = judge(stroke) else panic("the stroke was refused")

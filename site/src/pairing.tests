@@ -1,6 +1,6 @@
 // Two or three swings that are drawn steadily, and wavering hands that mustn't be taken for them.
 import vectors { vec2 }
-import ./fit { Fit, judge }
+import ./fit { judge }
 import ./hands {
   Pixel, Trip, carry_on, circle, draw, draw_aimlessly, draw_between, draw_shakily, eight,
   first_rhythm, middle,
@@ -9,6 +9,7 @@ import ./rest
 import ./spot { Vector, zero }
 import ./stroke { Stroke }
 import ./swing { sum_at }
+import ./verdict { Fit }
 
 fn fit_of(stroke: Stroke) -> Fit {
   :fitted(fit) = judge(stroke) else panic("the stroke was refused")

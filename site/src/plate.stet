@@ -1,5 +1,5 @@
 // One drawing: the hand's stroke, what was found in it, how the machine is set, and how it's inked.
-import ./fit { Fit, Verdict, judge }
+import ./fit { judge }
 import ./frame { Frame, whole_sheet }
 import ./ink { Ink }
 import ./machine { Machine, Settings }
@@ -10,6 +10,7 @@ import ./setup {
 }
 import ./spot { Spot }
 import ./stroke { Stroke }
+import ./verdict { Fit, Verdict }
 
 pub type Plate {
   pub readonly stroke: Stroke,

@@ -1,8 +1,8 @@
 // Pendulums that are set by hand. Whatever hasn't been set stays as it was fitted.
-import ./fit { Fit }
 import ./rhythm { Speed, Tuning }
 import ./spot { sheet_size }
 import ./swing { Manner, Swing, hundredths_in }
+import ./verdict { Fit }
 
 // A speed, in hundredths of a hertz.
 pub type Hundredths = Int where 10 <= it <= 800

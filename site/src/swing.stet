@@ -74,6 +74,11 @@ pub fn sum_at(swings: [Swing], seconds: F64) -> Vector {
   total
 }
 
+// The swings that are large enough to shape the figure.
+pub fn shaping_among(swings: [Swing]) -> List<Swing> {
+  swings.filter(swing => swings.all(other => swing.size() >= 0.4 * other.size()))
+}
+
 pub fn from_slowest(swings: [Swing]) -> List<Swing> {
   swings.sorted_by(swing => swing.hertz.ordered_bits())
 }

@@ -1,12 +1,12 @@
 // A pendulum's timing says where its bob is at the lift.
 import test_tabs { BrowserTab, css, open_tab }
 import vectors { vec2 }
-import ./fit { Fit }
 import ./gestures { hand_line, manners, open_plate, rack, readings, set, set_manner, strand }
 import ./hands { circle, draw, middle }
 import ./setup { Change, Degrees, Percent, adjusted, as_fitted, readings_of }
 import ./spot { Spot, Vector }
 import ./swing { Swing }
+import ./verdict { Fit }
 
 // A timing is right within 10°, either way round.
 fn is_about(degrees: F64, wanted: F64) -> Bool {

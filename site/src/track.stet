@@ -1,12 +1,13 @@
 // The end of a stroke, sampled at an even rate, which is the form that the search for swings needs.
-import ./spot { Spot, Vector, mean }
+import ./spot { Vector }
 import ./stroke { Stroke }
 import ./swing { Swing, sum_at }
 
 // The seconds between one place and the next.
 pub const tick = 1.0 / 30.0
 
-// How much of a stroke's end is usually read. That holds several brisk loops, and is quick to search.
+// How much of a stroke's end is usually read. That holds several brisk loops, and is quick to
+// search.
 pub const usual_seconds = 8.0
 
 // The last place is where the pen was lifted, at time zero, so the other times are negative.
@@ -50,28 +51,4 @@ pub fn Track.without(self, swings: [Swing]) -> List<Vector> {
 // How far the hand moved in each tick.
 pub fn Track.steps(self) -> List<Vector> {
   List.filled_by(max(@places.size - 1, 0), i => @places[i + 1] - @places[i])
-}
-
-const retimed_gap_ms = 16
-const retimed_steps = 250
-pub const retimed_seconds = F64(retimed_gap_ms * retimed_steps) / 1000.0
-
-// The last `seconds` of a stroke, as if they had been drawn in `retimed_seconds`. Each spot is the
-// mean of the path round it, since a slow hand's steps may be no larger than its jitter.
-pub fn retimed(stroke: Stroke, seconds: F64) -> Stroke {
-  parts = 8
-  last = retimed_steps * parts
-  times = List.filled_by(last + 1, i => seconds * F64(i - last) / F64(last))
-  places = Track.at_times(stroke, times).places
-  var redrawn = Stroke(Spot.nearest(places[0])), moved_at = 0
-  for step in 1..=retimed_steps {
-    at = step * parts
-    reach = min(parts, last - at)
-    spot = Spot.nearest(mean(places[at - reach..=at + reach]))
-    if spot == redrawn.end() { continue }
-    redrawn.move_to(spot, (step - moved_at) * retimed_gap_ms)
-    moved_at = step
-  }
-
-  redrawn
 }
