@@ -1,91 +1,82 @@
 // Decides whether a stroke has a rhythm, and if so which pendulums would carry it on.
+//
+// No one reading suits every hand, so this file has the order in which they're tried, and the rules
+// for when a later one overrules an earlier. `judge` estimates the whole stroke, then the loops
+// between its moves, and winds the better of the two to the lift. Each `estimate` leaves out the
+// rests, reads the swings, and reads them again without any short move. Each time that the swings
+// are read, it's by the beat and then as steady ones.
 import ./beat { read_by_beat }
 import ./move_by_likeness { cut_by_likeness }
 import ./move_by_turns { ByTurns, cut_by_turns }
+import ./moves { Cut }
 import ./rest { seconds_left_at_end, without_end_rests, without_rests }
-import ./steady { steady_swings }
+import ./steady { Steady, steady_swings }
 import ./stroke { Stroke }
-import ./survey { recent_middle }
-import ./swing { least_size, sum_at }
-import ./track { Track }
+import ./swing { least_size }
 import ./verdict { Fit, Verdict, is_too_slow }
+import ./winding { wound_to_lift }
 
-// The pen went on for `unread` seconds after the part of the stroke that was judged.
-data Judgment { verdict: Verdict, unread: F64 }
+// Two fits are the same figure within half of what a move may change one by. That's 2% in speed,
+// 2.5 points of the paper's width in size from end to end, and 1% of it for the middle.
+const like_speed_share = 0.02
+const like_size_gap = 125.0
+const like_middle_gap = 100.0
+
+// Two bobs are in step if they're this share of their size apart. On a circle that's under 9°, and
+// timings are promised within 10°.
+const in_step_share = 0.15
+
+// After the part of the stroke that was fitted, the pen went on for `unread_seconds` until its last
+// rest, or until the lift if there's none.
+data Estimate { verdict: Verdict, unread_seconds: F64 = 0.0 }
 
 pub fn judge(stroke: Stroke) -> Verdict {
-  Judgment { verdict, unread } = judge_between_moves(stroke)
-  :fitted(fit) = verdict else return verdict
-
-  // What's left out as a rest may only be the turn of a zigzag, unless it took longer than that.
-  lingered = seconds_left_at_end(stroke)
-  turned = if lingered * fit.beat() <= 0.5 { lingered } else { 0.0 }
-  :fitted(wound_to_lift(fit, stroke, unread + turned))
-}
-
-// A move can spoil the very fit that moves are found by. So the loops between any moves are read
-// alone too, and overrule a reading that differs. Only exact ones overrule a refusal, so that
-// cutting an aimless scribble can't give it another chance.
-fn judge_between_moves(stroke: Stroke) -> Judgment {
+  // 1. Estimate the whole stroke. If an exact hand has no move by its turns, none is looked for by
+  // likeness, since a figure that's slow to come round again can look as if it had one.
   ByTurns { cut: found, is_exact } = cut_by_turns(stroke)
-  cut = found else return judge_loops(stroke, may_have_move: not is_exact)
-  whole = judge_loops(stroke, may_have_move: true)
-  if whole.verdict is :refused(_) and not is_exact { return whole }
+  var best = estimate(stroke, may_have_move: found is not none or not is_exact)
 
-  Judgment { verdict, unread } = judge_loops(cut.loops, may_have_move: not is_exact)
-  :fitted(fit) = verdict else return whole
-
-  // With no move after the loops, their timing at the lift has to be right too.
-  stands = whole.verdict is :fitted(rough)
-    and is_like(rough, fit)
-    and (cut.seconds_after() > 0.0 or is_in_step(rough, fit, whole.unread - unread))
-  if stands {
-    whole
-  } else {
-    Judgment { verdict, unread: unread + seconds_left_at_end(cut.loops) + cut.seconds_after() }
+  // 2. Estimate the loops between the moves, which may have spoiled that. Only exact loops overrule
+  // a refusal, so that cutting an aimless scribble can't give it another chance.
+  if found is some(cut) and (is_exact or best.verdict is :fitted(_)) {
+    loops = estimate(cut.loops, may_have_move: not is_exact)
+    if loops_overrule(best, loops, cut) { best = loops.in_whole_stroke(cut) }
   }
+
+  // 3. Wind the swings on to the lift.
+  :fitted(fit) = best.verdict else return best.verdict
+  :fitted(wound_to_lift(fit, stroke, best.unread_seconds))
 }
 
-// Whether both are the same figure, within half of what a move may change it by.
-fn is_like(fit: Fit, other: Fit) -> Bool {
-  if fit.swings.size != other.swings.size or (fit.middle - other.middle).length() > 100.0 {
-    return false
-  }
-
-  for i, wanted in other.swings {
-    if not fit.swings[i].hertz.is_near(wanted.hertz, 0.02 * wanted.hertz) { return false }
-    if not fit.swings[i].size().is_near(wanted.size(), 125.0) { return false }
-  }
-
-  true
-}
-
-// Whether each bob will be within 9° of where a like fit's is now, this many seconds on.
-fn is_in_step(fit: Fit, other: Fit, seconds: F64) -> Bool {
-  for i, wanted in other.swings {
-    gap = (fit.swings[i].at(seconds) - wanted.start).length()
-    if gap > 0.15 * max(wanted.size(), least_size) { return false }
-  }
-
-  true
-}
-
-// Whether a stroke is fitted is settled before its moves are looked for. An exact hand has none,
-// though a figure that's slow to come round again can look as if it had.
-fn judge_loops(stroke: Stroke, may_have_move: Bool) -> Judgment {
+fn estimate(stroke: Stroke, may_have_move: Bool) -> Estimate {
+  // Leave out the rests, and read the swings. That settles whether the stroke is fitted.
   moving = moving_part(stroke)
-  verdict = judge_whole(moving)
-  if may_have_move
-      and verdict is :fitted(rough)
-      and fit_without_moves(moving, rough) is some((fit, unread)) {
-    return Judgment { verdict: :fitted(fit), unread }
+  first = Estimate { verdict: read_swings(moving) }
+  :fitted(rough) = first.verdict else return first
+
+  // Cut off any short move, now that the beat is known, and read them again.
+  if not may_have_move { return first }
+  cut = cut_by_likeness(moving, rough.beat()) else return first
+  :fitted(fit) = read_swings(cut.loops) else return first
+
+  // That overrules the first reading, unless it has taken a wandering middle for a slow swing,
+  // which the shorter stroke can't confirm.
+  if rough.is_confirmed_by(cut.seconds()) and not fit.is_confirmed_by(cut.seconds()) {
+    return first
   }
 
-  Judgment { verdict, unread: 0.0 }
+  Estimate { verdict: :fitted(fit), unread_seconds: cut.seconds_after() }
 }
 
-// Steady swings can all but cancel for a while. That looks like a stop, but leaving it out would
-// break their beat.
+fn read_swings(stroke: Stroke) -> Verdict {
+  by_beat = read_by_beat(stroke)
+  if by_beat is :refused(:too_fast) { return by_beat }
+  steady = steady_swings(stroke) else return by_beat
+  if steady_overrules(by_beat, steady) { :fitted(steady.fit()) } else { by_beat }
+}
+
+// The stroke without its rests. But steady swings can all but cancel for a while. That looks like a
+// stop, and leaving it out would break their beat, so it's kept if they're steadier with it.
 fn moving_part(stroke: Stroke) -> Stroke {
   (moving, unbroken) = (without_rests(stroke), without_end_rests(stroke))
   if moving == unbroken { return moving }
@@ -94,43 +85,48 @@ fn moving_part(stroke: Stroke) -> Stroke {
   if is_steadier { unbroken } else { moving }
 }
 
-// Reads a stroke's loops again, if there's a move at either end. Also gives the seconds that the
-// move after them took.
-fn fit_without_moves(stroke: Stroke, rough: Fit) -> (Fit, F64)? {
-  cut = try cut_by_likeness(stroke, rough.beat())
-  :fitted(fit) = judge_whole(cut.loops) else return none
-
-  // A shorter stroke may take a wandering middle for a slow swing, which it's too short to confirm.
-  seconds = cut.seconds()
-  if rough.is_confirmed_by(seconds) and not fit.is_confirmed_by(seconds) { return none }
-  (fit, cut.seconds_after())
+// A hand that wavers gives a second swing too, so the reading by the beat is wary of those, and can
+// lose a real one. Steady swings overrule it if it has, and exact ones overrule its refusal.
+fn steady_overrules(by_beat: Verdict, steady: Steady) -> Bool {
+  if is_too_slow(steady.swings()[0].hertz) { return false }
+  if by_beat is :fitted(fit) { not steady.is_among(fit.swings) } else { steady.is_exact() }
 }
 
-// The pen went on for `unread_seconds` after the part that was fitted. This winds the swings on by
-// as much of that as brings them nearest to the lift, so that the web needn't cut across its loops.
-fn wound_to_lift(fit: Fit, stroke: Stroke, unread_seconds: F64) -> Fit {
-  if unread_seconds == 0.0 { return fit }
-  most = min(unread_seconds, 1.0 / fit.beat())
-
-  // Where the pen had just been tells which way it was going.
-  just = 0.125 / fit.beat()
-  places = Track.at_times(stroke, [-just, 0.0]).places.map(place => place - fit.middle)
-  nearest = List.filled_by(65, i => most * F64(i) / 64.0).min_by(time => {
-    (sum_at(fit.swings, time) - places[1]).length_squared()
-      + 0.1 * (sum_at(fit.swings, time - just) - places[0]).length_squared()
-  })
-
-  Fit { swings: fit.swings.map(swing => swing.wound_on(nearest else 0.0)), middle: fit.middle }
+// Loops that are fitted overrule the whole stroke if it's refused, or gives another figure. With no
+// move after them, it has to have their timing at the lift too.
+fn loops_overrule(whole: Estimate, loops: Estimate, cut: Cut) -> Bool {
+  :fitted(fit) = loops.verdict else return false
+  :fitted(rough) = whole.verdict else return true
+  lead = whole.unread_seconds - loops.unread_seconds
+  not are_alike(rough, fit) or (cut.seconds_after() == 0.0 and not are_in_step(rough, lead, fit))
 }
 
-// A hand that wavers gives a second swing too, so the usual reading is wary of those, and can lose
-// a real one. Steady swings overrule it if it has.
-fn judge_whole(stroke: Stroke) -> Verdict {
-  usual = read_by_beat(stroke)
-  if usual is :refused(:too_fast) { return usual }
-  steady = steady_swings(stroke) else return usual
-  stands = if usual is :fitted(fit) { steady.is_among(fit.swings) } else { not steady.is_exact() }
-  swings = steady.swings()
-  if stands or is_too_slow(swings[0].hertz) { return usual }
-  :fitted(Fit { swings, middle: recent_middle(steady.track, swings, steady.slowest_hertz()) })
+// An estimate of a cut's loops counts its unread time only up to where they seem to rest, as they
+// may at a slow turn. In the whole stroke the pen went on, through that time and then the move.
+fn Estimate.in_whole_stroke(self, cut: Cut) -> Estimate {
+  unread_seconds = @unread_seconds + seconds_left_at_end(cut.loops) + cut.seconds_after()
+  Estimate { ..self, unread_seconds }
+}
+
+fn are_alike(rough: Fit, fit: Fit) -> Bool {
+  if rough.swings.size != fit.swings.size { return false }
+  if (rough.middle - fit.middle).length() > like_middle_gap { return false }
+  for i, wanted in fit.swings {
+    swing = rough.swings[i]
+    if not swing.hertz.is_near(wanted.hertz, like_speed_share * wanted.hertz) { return false }
+    if not swing.size().is_near(wanted.size(), like_size_gap) { return false }
+  }
+
+  true
+}
+
+// Whether each of the rough fit's bobs will be where the other's is now, `lead` seconds on. The two
+// have to be alike.
+fn are_in_step(rough: Fit, lead: F64, fit: Fit) -> Bool {
+  for i, wanted in fit.swings {
+    gap = (rough.swings[i].at(lead) - wanted.start).length()
+    if gap > in_step_share * max(wanted.size(), least_size) { return false }
+  }
+
+  true
 }

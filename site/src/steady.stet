@@ -6,8 +6,10 @@
 import ./scan { Scan, exact_misfit, steady_misfit }
 import ./search { most_swings }
 import ./stroke { Stroke }
+import ./survey { recent_middle }
 import ./swing { Swing, from_slowest }
 import ./track { Track, usual_seconds }
+import ./verdict { Fit }
 
 // How much of a stroke's end is read first, and how much more each time after that. Even a shaky
 // hand can be steady for less than the usual time.
@@ -60,13 +62,15 @@ fn steady_in(scan: Scan, large: [Swing]) -> Steady? {
   Steady { large: kept, small, track: scan.track, misfit }
 }
 
-pub fn Steady.slowest_hertz(self) -> F64 { from_slowest(@large)[0].hertz }
-
 pub fn Steady.is_exact(self) -> Bool { @misfit <= exact_misfit }
 
 // From the slowest to the fastest.
 pub fn Steady.swings(self) -> List<Swing> {
   from_slowest(if @small is some(small) { @large + [small] } else { @large })
+}
+
+pub fn Steady.fit(self) -> Fit {
+  Fit { swings: @swings(), middle: recent_middle(@track, @swings(), from_slowest(@large)[0].hertz) }
 }
 
 // Whether another reading has each large swing. The shakier the hand, the more two may differ.
