@@ -2,8 +2,8 @@
 import ./example { Example }
 import ./hands { adjusted, circle, draw, steady_circles }
 import ./plate { Artwork, Plate }
-import ./machine { Settings }
 import ./setup { Adjustment, Change }
+import ./sliders { Settings }
 import ./swing { hundredths_in }
 
 fn labels(plate: Plate) -> List<Text> { plate.choices().map(choice => choice.label) }

@@ -1,8 +1,8 @@
 // Every plate that has been on the table since the page opened. None is ever thrown away.
 import ./ink { Ink }
-import ./machine { Settings }
 import ./plate { Plate }
 import ./setup { Adjustment, readings_after }
+import ./sliders { Settings }
 import ./stroke { Stroke }
 
 // The plate at `place` is the one that's on the table.

@@ -1,6 +1,7 @@
 // The small controls in the panel beside the paper.
 import ./example { Example }
 import ./ink { Ink }
+import ./sliders { least_length, most_drift, most_length, most_twist }
 import ./studio
 
 pub view Examples() {
@@ -20,8 +21,8 @@ pub view Sliders() {
       label="Length"
       tip="How long the pendulums swing. More beats make a finer web."
       reading="{@settings.length} beats"
-      min="40"
-      max="300"
+      min={least_length}
+      max={most_length}
       amount={@settings.length}
       on.slide={studio.set_length(value)}
     />
@@ -30,7 +31,7 @@ pub view Sliders() {
       tip="How far the fastest pendulum creeps out of step. With none, a tidy figure keeps its shape."
       reading="{@settings.drift}%"
       min="0"
-      max="200"
+      max={most_drift}
       amount={@settings.drift}
       on.slide={studio.set_drift(value)}
     />
@@ -38,8 +39,8 @@ pub view Sliders() {
       label="Twist"
       tip="How far the figure turns while it's drawn."
       reading="{@settings.twist}°"
-      min="-180"
-      max="180"
+      min={-most_twist}
+      max={most_twist}
       amount={@settings.twist}
       on.slide={studio.set_twist(value)}
     />

@@ -1,12 +1,15 @@
 // A pendulum's three numbers, as they're shown and typed.
-import ./setup { Change, Degrees, Hundredths, Percent, Reading }
+import ./setup {
+  Change, Degrees, Hundredths, Percent, Reading, least_hundredths, most_degrees, most_hundredths,
+  most_percent,
+}
 
 type TwoPlaces = Decimal(2)
 
-pub table Dial | label: Str | unit: Str | least: Int | most: Int | steps: Str {
-  speed        | "Speed"    | " Hz"     | 10         | 800       | "hundredths"
-  size         | "Size"     | "%"       | 1          | 100       | "whole numbers"
-  timing       | "Timing"   | "°"       | 0          | 359       | "whole numbers"
+pub table Dial | label: Str | unit: Str | least: Int       | most: Int       | steps: Str {
+  speed        | "Speed"    | " Hz"     | least_hundredths | most_hundredths | "hundredths"
+  size         | "Size"     | "%"       | 1                | most_percent    | "whole numbers"
+  timing       | "Timing"   | "°"       | 0                | most_degrees    | "whole numbers"
 }
 
 pub table Dial.amount_in(self, reading: Reading) -> Int {

@@ -4,8 +4,8 @@ import ./frame { Frame }
 import ./hands { circle, eight, middle, steady_circles }
 import ./ink { Ink }
 import ./link
-import ./machine { Settings }
 import ./plate { Plate }
+import ./sliders { Settings }
 import ./spot { Spot, Vector, mean }
 import ./stroke { Stroke }
 

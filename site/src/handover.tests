@@ -6,9 +6,10 @@ import ./hands {
   Figure, LoopMs, Loops, Pixel, Rest, Trip, adjusted, circle, draw, draw_between, draw_loops,
   draw_shakily, middle, rested, steady_circles,
 }
-import ./machine { Drift, Length, Machine, Settings, Twist }
+import ./machine { Machine }
 import ./plate { Artwork, Plate }
 import ./setup { Degrees, Hundredths, Percent }
+import ./sliders { Drift, Length, Settings, Twist }
 import ./spot { Spot, Vector, zero }
 import ./stroke { Stroke }
 import ./swing { Manner, sum_at }

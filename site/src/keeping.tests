@@ -5,7 +5,7 @@ import test_tabs { BrowserTab, css, open_tab }
 import ./example { Example }
 import ./gestures { chosen_ink, link_to, rack, set }
 import ./ink { Ink }
-import ./machine { Settings }
+import ./sliders { Settings }
 
 with test_tabs
 

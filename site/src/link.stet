@@ -10,12 +10,12 @@
 // six numbers for each.
 import codec
 import ./ink { Ink }
-import ./machine { Drift, Length, Settings, Twist }
 import ./move_by_turns { cut_by_turns }
 import ./packing { is_packable, pack, unpack }
 import ./plate { Plate }
 import ./rhythm { Speed, Tuning }
 import ./setup { Degrees, Hundredths, Pendulum, Percent, SetSpeed, is_possible }
+import ./sliders { Drift, Length, Settings, Twist }
 import ./spot { Coordinate, Spot }
 import ./stroke { Sample, Stroke }
 import ./swing { Manner }

@@ -7,6 +7,7 @@ import ./rest { ends_at_rest }
 import ./rhythm { Tuning, largest_term }
 import ./room { Room }
 import ./setup { Pendulum }
+import ./sliders { Settings }
 import ./spot { Spot, Vector, zero }
 import ./stroke { Stroke }
 import ./swing { Swing, hundredths_in, sum_at }
@@ -18,23 +19,6 @@ const final_share = 0.1
 
 // With this many, the line's straight pieces are too short to see.
 const spots_per_beat = 96
-
-// How many beats the pendulums swing for.
-pub type Length = Int where 40 <= it <= 300
-
-// How far the figure creeps out of step by the end. At 100 it has come round to its first shape.
-pub type Drift = Int where 0 <= it <= 200
-
-// How many degrees the figure turns clockwise by the end.
-pub type Twist = Int where -180 <= it <= 180
-
-// With no tuning, the pendulums keep the speeds that were drawn or set.
-pub data Settings {
-  tuning: Tuning? = none,
-  length: Length = 130,
-  drift: Drift = 80,
-  twist: Twist = 20,
-}
 
 // The pen isn't quite where the pendulums would have it, nor going quite their way. They would
 // `start` at their `free_velocity`, and it's `gap` away, at its own `velocity`. They take up the

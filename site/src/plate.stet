@@ -2,12 +2,13 @@
 import ./fit { judge }
 import ./frame { Frame, whole_sheet }
 import ./ink { Ink }
-import ./machine { Machine, Settings }
+import ./machine { Machine }
 import ./rhythm { Tuning, is_in_lowest_terms, is_in_order, is_near, numbers_in }
 import ./setup {
   Adjustment, Pendulum, Reading, adjusted, as_fitted, can_take, is_possible, readings_after,
   readings_of, shown_speeds_of, speeds_of, tidied, adjusts_when_tidied,
 }
+import ./sliders { Settings }
 import ./spot { Spot }
 import ./stroke { Stroke }
 import ./verdict { Fit, Verdict }

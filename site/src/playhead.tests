@@ -1,6 +1,6 @@
-import ./machine { Settings }
 import ./hands { circle, draw }
 import ./plate { Plate }
+import ./sliders { Settings }
 
 test "the pendulums follow the hand, at its speed at first and at four beats a second later" {
   // At two beats a second, 100 beats take 50 seconds.

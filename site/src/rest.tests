@@ -1,8 +1,8 @@
 import vectors { vec2 }
 import ./example { Example }
 import ./hands { LoopMs, Loops, Rest, carry_on, circle, draw, draw_shakily, eight, rested, twitch }
-import ./machine { Settings }
 import ./plate { Artwork, Plate }
+import ./sliders { Settings }
 import ./spot { Spot, Vector, mean }
 import ./stroke { Stroke }
 

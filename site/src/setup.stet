@@ -4,14 +4,19 @@ import ./spot { sheet_size }
 import ./swing { Manner, Swing, hundredths_in }
 import ./verdict { Fit }
 
+pub const least_hundredths = 10
+pub const most_hundredths = 800
+pub const most_percent = 100
+pub const most_degrees = 359
+
 // A speed, in hundredths of a hertz.
-pub type Hundredths = Int where 10 <= it <= 800
+pub type Hundredths = Int where least_hundredths <= it <= most_hundredths
 
 // A size from end to end, as a share of the paper's width.
-pub type Percent = Int where 1 <= it <= 100
+pub type Percent = Int where 1 <= it <= most_percent
 
 // How far through its swing a pendulum is at the lift.
-pub type Degrees = Int where 0 <= it <= 359
+pub type Degrees = Int where 0 <= it <= most_degrees
 
 // How far a bob gets from its resting place, for each percent of its size.
 const reach_per_percent = F64(sheet_size) / 200.0
@@ -92,7 +97,8 @@ proof fn tidying_keeps_the_rest(pendulums: [Pendulum], fit: Fit, tuning: Tuning)
 
 // The pendulum that's added to two which read like this.
 fn third(first: Reading, second: Reading) -> Pendulum {
-  speed = SetSpeed.chosen((2 * max(first.speed, second.speed)).clamp(10, 800))
+  twice = 2 * max(first.speed, second.speed)
+  speed = SetSpeed.chosen(twice.clamp(least_hundredths, most_hundredths))
   Pendulum { origin: none, speed, size: 15, timing: 0, manner: Manner.anticlockwise }
 }
 

@@ -3,8 +3,8 @@ import test_tabs { BrowserTab, css, open_tab, wait }
 import ./example { Example }
 import ./gestures { chosen_ink, chosen_rhythm, headline, hand_line, link_to, set, strand }
 import ./hands { circle, draw, eight, steady_circles }
-import ./machine { Settings }
 import ./packing { pack, unpack }
+import ./sliders { Settings }
 import ./stroke { Stroke }
 
 with test_tabs

@@ -3,13 +3,13 @@ import ./album { Album }
 import ./example { Example }
 import ./ink { Ink }
 import ./link { Opened }
-import ./machine { Drift, Length, Settings, Twist }
 import ./path
 import ./plate { Artwork, Plate }
 import ./playback
 import ./playhead { Playhead, finished }
 import ./rhythm { Tuning }
 import ./setup { Adjustment }
+import ./sliders { Drift, Length, Settings, Twist }
 import ./stroke { Stroke }
 
 pub var opening_plate = Plate(Example.pretzel.stroke())
