@@ -54,45 +54,55 @@ pub fn Album.go_forward(edit self) -> Bool {
   true
 }
 
-// Changes the rhythm or the sliders of the plate that's on the table.
+// The parts of a plate that can be changed. Its stroke can't, and its verdict and its offers follow
+// from the rest.
+type Part = settings | pendulums | ink | web_only
+
+// Whether nothing has changed but this part of the plate that's on the table. Changing a pendulum
+// may drop the rhythm too.
+spec fn Album.has_changed_only(self, part: Part, before: Album) -> Bool {
+  (now, was) = (@plate(), before.plate())
+  is_dropped = part == :pendulums and now.settings == Settings { ..was.settings, tuning: none }
+  @place == before.place
+    and @plates.size == before.plates.size
+    and (every i, plate in @plates { i == @place or identical(plate, before.plates[i]) })
+    and now.stroke == was.stroke
+    and (part == :settings or now.settings == was.settings or is_dropped)
+    and (part == :pendulums or now.setup == was.setup)
+    and (part == :ink or now.ink == was.ink)
+    and (part == :web_only or now.is_web_only == was.is_web_only)
+}
+
+// Changes the rhythm or the sliders of the plate that's on the table, unless that rhythm isn't one
+// of its own.
 pub fn Album.set(edit self, settings: Settings) {
-  claim @place == old @place and @plates.size == old @plates.size
-  claim @plate().stroke == old @plate().stroke and @plate().ink == old @plate().ink
-  claim @plate().is_web_only == old @plate().is_web_only
-  claim every i, plate in @plates { i == @place or identical(plate, (old @plates)[i]) }
+  spec is_foreign = settings.tuning is some(tuning) and not (old @plate()).offers.has(tuning)
+  claim @has_changed_only(:settings, old self)
+  claim @plate().settings == if is_foreign { old @plate().settings } else { settings }
 
   @plates[@place].set(settings)
 }
 
 // Sets, adds or removes a pendulum of the plate that's on the table.
 pub fn Album.adjust(edit self, adjustment: Adjustment) {
-  claim @place == old @place and @plates.size == old @plates.size
+  claim @has_changed_only(:pendulums, old self)
   claim @plate().readings() == readings_after(old @plate().readings(), adjustment)
-  claim @plate().stroke == old @plate().stroke and @plate().ink == old @plate().ink
-  claim @plate().is_web_only == old @plate().is_web_only
-  claim every i, plate in @plates { i == @place or identical(plate, (old @plates)[i]) }
 
   @plates[@place].adjust(adjustment)
 }
 
 // Changes the ink of the plate that's on the table.
 pub fn Album.use_ink(edit self, ink: Ink) {
-  claim @place == old @place and @plates.size == old @plates.size
+  claim @has_changed_only(:ink, old self)
   claim @plate().ink == ink
-  claim @plate().stroke == old @plate().stroke and @plate().settings == old @plate().settings
-  claim @plate().is_web_only == old @plate().is_web_only
-  claim every i, plate in @plates { i == @place or identical(plate, (old @plates)[i]) }
 
   @plates[@place].use_ink(ink)
 }
 
 // Switches Web only on or off for the plate that's on the table.
 pub fn Album.set_web_only(edit self, is_web_only: Bool) {
-  claim @place == old @place and @plates.size == old @plates.size
+  claim @has_changed_only(:web_only, old self)
   claim @plate().is_web_only == is_web_only
-  claim @plate().stroke == old @plate().stroke and @plate().settings == old @plate().settings
-  claim @plate().setup == old @plate().setup and @plate().ink == old @plate().ink
-  claim every i, plate in @plates { i == @place or identical(plate, (old @plates)[i]) }
 
   @plates[@place].set_web_only(is_web_only)
 }

@@ -6,7 +6,7 @@ import vectors { vec2 }
 import ./rest { ends_at_rest }
 import ./rhythm { Tuning, largest_term }
 import ./room { Room }
-import ./setup { Pendulum }
+import ./setup { Pendulum, pendulums_of }
 import ./sliders { Settings }
 import ./spot { Spot, Vector, zero }
 import ./stroke { Stroke }
@@ -70,7 +70,7 @@ pub fn Machine.free(lift: Spot, fit: Fit, settings: Settings, setup: List<Pendul
     setup is not none or identical(result.swings, fit.swings)
   }
 
-  untuned = setup?.map(pendulum => pendulum.swing(fit)) else fit.swings
+  untuned = pendulums_of(setup, fit).map(pendulum => pendulum.swing(fit))
   swings = tuned(untuned, settings.tuning)
   Machine {
     lift,

@@ -5,8 +5,8 @@ import ./ink { Ink }
 import ./machine { Machine }
 import ./rhythm { Tuning, is_in_lowest_terms, is_in_order, is_near, numbers_in }
 import ./setup {
-  Adjustment, Pendulum, Reading, adjusted, as_fitted, can_take, is_possible, readings_after,
-  readings_of, shown_speeds_of, speeds_of, tidied, adjusts_when_tidied,
+  Adjustment, Pendulum, Reading, adjusted, adjusts_when_tidied, can_take, is_possible, pendulums_of,
+  readings_after, readings_of, shown_speeds_of, speeds_of, tidied,
 }
 import ./sliders { Settings }
 import ./spot { Spot }
@@ -32,8 +32,8 @@ pub type Plate {
   claim @offers == offers_for(@verdict, @setup)
   claim every tuning in @offers {
     @verdict is :fitted(fit)
-      and is_near(tuning.speeds, speeds_of(@setup else as_fitted(fit), fit))
-      and is_in_order(tuning.rhythm.terms, shown_speeds_of(@setup else as_fitted(fit), fit))
+      and is_near(tuning.speeds, speeds_of(pendulums_of(@setup, fit), fit))
+      and is_in_order(tuning.rhythm.terms, shown_speeds_of(pendulums_of(@setup, fit), fit))
   }
   claim rhythm.has_one_tuning_each(@offers)
   // The plate is tuned to one of them, or to none.
@@ -63,7 +63,7 @@ pub fn Plate.new(take stroke: Stroke, ink: Ink = :midnight, is_web_only: Bool = 
 
 fn offers_for(verdict: Verdict, setup: List<Pendulum>?) -> List<Tuning> {
   :fitted(fit) = verdict else return []
-  pendulums = setup else as_fitted(fit)
+  pendulums = pendulums_of(setup, fit)
   rhythm.offers(speeds_of(pendulums, fit), shown_speeds_of(pendulums, fit))
 }
 
@@ -106,7 +106,7 @@ pub fn Plate.as_drawn(self) -> Plate {
 
 // The pendulums at the speeds that they're swinging at, tidied or not.
 fn Plate.swinging(self, fit: Fit) -> List<Pendulum> {
-  tidied(@setup else as_fitted(fit), @settings.tuning)
+  tidied(pendulums_of(@setup, fit), @settings.tuning)
 }
 
 // What each pendulum reads, in the order that they hang.
@@ -148,7 +148,7 @@ fn Plate.reshape(edit self, fit: Fit, adjustment: Adjustment) {
     @setup == old @setup
   }
 
-  before = copy (@setup else as_fitted(fit))
+  before = pendulums_of(@setup, fit)
   proof {
     if @settings.tuning is some(tuning) { adjusts_when_tidied(before, fit, adjustment, tuning) }
   }
@@ -192,7 +192,7 @@ pub fn Plate.choices(self) -> List<Choice> {
     tuning,
     label: tuning?.rhythm.text() else untidied,
     figure: Machine.free(@stroke.end(), fit, Settings { tuning }, @setup).bare_figure(),
-    change: tuning?.change_from(speeds_of(@setup else as_fitted(fit), fit)) else 0.0,
+    change: tuning?.change_from(speeds_of(pendulums_of(@setup, fit), fit)) else 0.0,
   })
 }
 

@@ -46,6 +46,13 @@ pub fn as_fitted(fit: Fit) -> List<Pendulum> {
   List.filled_by(fit.swings.size, i => Pendulum { origin: i })
 }
 
+// A plate's pendulums are the fitted ones, until it has a setup of its own.
+pub fn pendulums_of(setup: List<Pendulum>?, fit: Fit) -> List<Pendulum> {
+  claim if setup is some(own) { result == own } else { result == as_fitted(fit) }
+
+  setup else as_fitted(fit)
+}
+
 // Whether these can be reached by setting, adding and removing. So there are two or three, the
 // fitted ones come first and in their own order, and an added one has everything set.
 pub fn is_possible(pendulums: [Pendulum], fit: Fit) -> Bool {
