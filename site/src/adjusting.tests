@@ -23,7 +23,7 @@ test "a size keeps the rhythm, and a speed leaves the other pendulum as it was t
   expect plate.settings.tuning?.rhythm.text() == "2 : 3" and speeds(plate) == [98, 148]
   plate.adjust(:change(0, :speed(74)))
   expect plate.settings.tuning is none and labels(plate)[..2] == ["As set", "1 : 2"]
-  expect (plate.machine()?.swings else []).map(swing => swing.hertz) == [0.74, 1.476]
+  expect (plate.machine()?.figure.swings else []).map(swing => swing.hertz) == [0.74, 1.476]
 }
 
 test "As set goes back to the speeds that were set, after a rhythm and a size" {
@@ -74,7 +74,7 @@ test "whatever is done, each pendulum swings as it reads" (example: Example, ste
       :tune(index) => plate.set(Settings { tuning: plate.offers.get(index) })
     }
 
-    swings = plate.machine()?.swings else []
+    swings = plate.machine()?.figure.swings else []
     expect swings.size == plate.readings().size
     for i, reading in plate.readings() {
       expect hundredths_in(swings[i].hertz) == reading.speed

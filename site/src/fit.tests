@@ -1,6 +1,6 @@
 import vectors { vec2 }
 import ./hands {
-  Figure, Loops, Pixel, carry_on, circle, draw, draw_aimlessly, draw_loops, draw_shakily, eight,
+  Pattern, Loops, Pixel, carry_on, circle, draw, draw_aimlessly, draw_loops, draw_shakily, eight,
   first_rhythm, speeds_of,
 }
 import ./spot { Spot }
@@ -111,7 +111,7 @@ test "any steady loops of up to ten seconds are fitted at their own speed and si
   seconds = F64(loop_ms) / 1000.0
   fit = fit_of(draw_loops(loops, seconds, pixel))
   expect fit.swings.size == 2 and (fit.middle - hands.middle).length() < 200.0
-  for i, (swings, share) in loops.figure.swings() {
+  for i, (swings, share) in loops.pattern.swings() {
     expect fit.swings[i].hertz.is_near(swings / seconds, 0.02 * swings / seconds)
     expect fit.swings[i].size().is_near(share * loops.radius(), 150.0)
   }
@@ -158,7 +158,7 @@ test "a slow, aimless scribble is refused, however much of it is read" {
 test "steady loops of fifteen seconds or more are too slow" {
   set_time_limit(2m)
   loops = Loops {
-    figure: each(Figure.circles, :eights, :zigzag),
+    pattern: each(Pattern.circles, :eights, :zigzag),
     width: each(10, 70),
     more: 0,
     start: 10,
@@ -180,7 +180,7 @@ test "slow circles are fitted after an aimless start" {
 }
 
 test "a small zigzag that dwells on its last pixel at each turn keeps its speed" {
-  loops = Loops { figure: :zigzag, width: 13, more: 50, start: 47 }
+  loops = Loops { pattern: :zigzag, width: 13, more: 50, start: 47 }
   expect fit_of(draw_loops(loops, 2.973, 12)).beat().is_near(1.0 / 2.973, 0.002)
 }
 
@@ -198,7 +198,7 @@ test "quick loops are fitted at their own speed and size, unless a swing is too 
   count: ManyLoops,
 ) {
   set_time_limit(2m)
-  swings = loops.figure.swings()
+  swings = loops.pattern.swings()
   fastest = F64(tenths) / 10.0
   hertz = fastest / swings[1].0
   verdict = judge(draw(F64(count) / hertz, t => loops.at(hertz * t)))

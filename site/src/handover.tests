@@ -3,7 +3,7 @@
 import math { tau }
 import vectors { vec2 }
 import ./hands {
-  Figure, LoopMs, Loops, Pixel, Rest, Trip, adjusted, circle, draw, draw_between, draw_loops,
+  Pattern, LoopMs, Loops, Pixel, Rest, Trip, adjusted, circle, draw, draw_between, draw_loops,
   draw_shakily, middle, rested, steady_circles,
 }
 import ./machine { Machine }
@@ -84,7 +84,7 @@ test "the web never jumps, however slow the loops are and however they end" (
     // Nor does it run much faster than the hand ever did, even to close a gap. Drift brings a
     // circle's two pendulums into step, which is 1.4 times as fast, and a rhythm can add a tenth.
     web = pieces(machine.line())
-    hand_piece = loops.top_speed(seconds) * machine.seconds() / F64(web.size)
+    hand_piece = loops.top_speed(seconds) * machine.figure.seconds() / F64(web.size)
     expect longest(web) < 1.7 * hand_piece + 1.5 * (ending.longest_move() + F64(pixel))
   }
 }
@@ -97,7 +97,7 @@ test "nor does a shaky hand's" (seed: u8, loop_ms: LoopMs, ending: Ending, slide
 }
 
 test "slow loops and brisk ones are taken up from the far end of a creeping rest" {
-  loops = Loops { figure: each(Figure.all), width: 20, more: 50, start: 0 }
+  loops = Loops { pattern: each(Pattern.all), width: 20, more: 50, start: 0 }
   rest = Rest { stir: :creeps, moves: 100, wait_ms: 40, reach: 100, seed: 0 }
   stroke = rested(draw_loops(loops, each(0.7, 9.0), 1), none, rest)
   found = machines(stroke, Sliders { length: 40, drift: 0, twist: 0 })
@@ -120,7 +120,7 @@ test "the web leaves a moving hand at its velocity, at any pace and any point of
   turns = (loops.count() * seconds / 0.016).round() * 0.016 / seconds
   for machine in found {
     web = pieces(machine.line())
-    piece_seconds = machine.seconds() / F64(web.size)
+    piece_seconds = machine.figure.seconds() / F64(web.size)
     error = (web[0] - loops.velocity(turns, seconds) * piece_seconds).length()
     expect error < 0.15 * loops.top_speed(seconds) * piece_seconds + 2.0 * F64(pixel)
   }
@@ -139,7 +139,7 @@ test "it follows a hand that veers off its loops, at any pace" (loop_ms: LoopMs,
 
   machine = Plate(stroke).machine() else panic("the stroke was refused")
   web = pieces(machine.line())
-  per_loop = web[0] * F64(web.size) / machine.seconds() * seconds
+  per_loop = web[0] * F64(web.size) / machine.figure.seconds() * seconds
   expect (per_loop - circle(tau * 2500.0, last_turn + 0.25) - veer).length() < 3000.0
 }
 
@@ -198,7 +198,8 @@ fn expect_taken_up(loops: Loops, seconds: F64, setup: [Setting]) {
   // From the second beat's end, it's the new figure, round the old middle.
   for i in 192..line.size by 37 {
     progress = F64(i) / F64(web.size)
-    figure = sum_at(machine.swings, progress * machine.seconds()) * F64(0.1).pow(progress)
+    figure =
+      sum_at(machine.figure.swings, progress * machine.figure.seconds()) * F64(0.1).pow(progress)
     expect (line[i].vector() - fit.middle - figure).length() < 0.003 * span + 2.0
   }
 }
@@ -214,7 +215,7 @@ test "however the pendulums are set, the web goes the hand's way and settles in 
 
 test "so it does at the ends of their ranges" {
   set_time_limit(2m)
-  loops = Loops { figure: :circles, width: each(10, 90), more: 50, start: 0 }
+  loops = Loops { pattern: :circles, width: each(10, 90), more: 50, start: 0 }
   setting = Setting { speed: each(10, 800), size: each(1, 100), timing: 90, manner: :anticlockwise }
   last = Setting { ..setting, speed: each(10, 800) }
   expect_taken_up(loops, each(0.25, 9.0), [setting, setting, last])
@@ -224,13 +225,13 @@ test "a figure that's set to be much like the hand's is entered at the hand's ow
   machine =
     adjusted(steady_circles(), [:change(1, :speed(150))]).machine() else panic("it was refused")
   web = pieces(machine.line())
-  velocity = web[0] * F64(web.size) / machine.seconds()
+  velocity = web[0] * F64(web.size) / machine.figure.seconds()
   expect (velocity - vec2(0.0, tau * 2500.0)).length() < 0.05 * tau * 2500.0
 }
 
 test "a set web goes on the way that the hand was going before it rested, or all but stopped" {
   slow = Setting { speed: 10, size: 1, timing: 0, manner: :anticlockwise }
-  expect_taken_up(Loops { figure: :zigzag, width: 10, more: 0, start: 32 }, 0.6, [slow, slow])
+  expect_taken_up(Loops { pattern: :zigzag, width: 10, more: 0, start: 32 }, 0.6, [slow, slow])
 
   rest = Rest { stir: :trembles, moves: 40, wait_ms: 40, reach: 20, seed: 0 }
   wide = Setting { ..slow, size: 30 }

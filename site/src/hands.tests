@@ -89,11 +89,11 @@ pub fn carry_on(edit stroke: Stroke, more: Stroke) {
   for sample in more.samples[1..] { stroke.move_to(sample.spot, sample.gap_ms) }
 }
 
-pub type Figure = circles | eights | zigzag | pretzels | petals
+pub type Pattern = circles | eights | zigzag | pretzels | petals
 
 // The sideways swing and the upright one, or for petals the two round ones. Each has its swings in
 // one loop, and its size as a share of the figure's.
-pub table Figure.swings(self) -> [(F64, F64)] {
+pub table Pattern.swings(self) -> [(F64, F64)] {
   :circles  => [(1.0, 1.0), (1.0, 1.0)]
   :eights   => [(1.0, 1.0), (2.0, 0.5)]
   :zigzag   => [(1.0, 1.0), (1.0, 0.0)]
@@ -105,20 +105,20 @@ type Percent = Int where 0 <= it <= 100
 type Width = Int where 10 <= it <= 90
 
 // From three to six steady loops, which may start anywhere in the figure. `width` is in percent.
-pub data Loops { figure: Figure, width: Width, more: Percent, start: Percent }
+pub data Loops { pattern: Pattern, width: Width, more: Percent, start: Percent }
 
 pub fn Loops.count(self) -> F64 { 3.0 + 0.03 * F64(@more) }
 
 pub fn Loops.radius(self) -> F64 { 50.0 * F64(@width) }
 
 pub fn Loops.at(self, turns: F64) -> Vector {
-  [first, second] = @figure.swings().map(((swings, share)) => {
+  [first, second] = @pattern.swings().map(((swings, share)) => {
     circle(share * @radius(), swings * (turns + F64(@start) / 100.0))
   }) else panic("a figure has two swings")
 
-  if @figure == :petals {
+  if @pattern == :petals {
     first + vec2(second.x, -second.y)
-  } else if @figure == :circles {
+  } else if @pattern == :circles {
     first
   } else {
     vec2(first.y, second.y)

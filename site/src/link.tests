@@ -177,7 +177,7 @@ test "a damaged link is refused, or gives a plate that can be drawn" (at: u16, b
   var bytes = codec.from_base64(encode(each(tuned_eight(), set_eight()))) else []
   bytes[Int(at) % bytes.size] = byte
   shared = decode(codec.base64_url(bytes))?.plate else return
-  expect shared.machine()?.bare_figure().size != 0
+  expect shared.machine()?.figure.bare_line().size != 0
 }
 
 type Index = Int where 0 <= it <= 2

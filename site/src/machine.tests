@@ -1,3 +1,4 @@
+import vectors { vec2 }
 import ./fit { judge }
 import ./hands { circle, draw, draw_shakily, eight, middle }
 import ./plate { Plate }
@@ -23,7 +24,8 @@ test "the line goes on as the hand would have, shrinking to a tenth" {
   expect line.size == 9601
   for i in 0..600 {
     progress = F64(i) / 9600.0
-    wanted = middle + eight(0.9 * (4.0 + progress * machine.seconds())) * F64(0.1).pow(progress)
+    wanted =
+      middle + eight(0.9 * (4.0 + progress * machine.figure.seconds())) * F64(0.1).pow(progress)
     expect (line[i].vector() - wanted).length() < 90.0
   }
 
@@ -40,11 +42,11 @@ test "the line leaves the lifted pen at the hand's speed, whatever the rhythm" {
     machine = machine_for(stroke, Settings { tuning })
     line = machine.line()
     expect line[0] == stroke.end()
-    velocity = (line[1].vector() - line[0].vector()) * F64(line.size - 1) / machine.seconds()
+    velocity = (line[1].vector() - line[0].vector()) * F64(line.size - 1) / machine.figure.seconds()
     expect (velocity - hand_velocity).length() < 0.25 * 17_000.0
 
     // The hand's top speed is about 24,000, and the pendulums never jump by much more.
-    longest = 1.6 * 24_000.0 * machine.seconds() / F64(line.size)
+    longest = 1.6 * 24_000.0 * machine.figure.seconds() / F64(line.size)
     for i in 1..line.size { expect line[i].distance_to(line[i - 1]) < longest }
   }
 }
@@ -66,7 +68,7 @@ test "a tidied rhythm closes, and comes back to the same place a little smaller"
   tuning = Plate(stroke).offers[0]
   expect tuning.rhythm.text() == "2 : 3"
   machine = machine_for(stroke, Settings { ..exact, tuning })
-  period = 2.0 / machine.swings[0].hertz / machine.seconds()
+  period = 2.0 / machine.figure.swings[0].hertz / machine.figure.seconds()
   later = machine.reach_at(0.1 + 30.0 * period) / size_at(30.0 * period)
   expect (later - machine.reach_at(0.1)).length() < 0.01
 }
@@ -80,9 +82,9 @@ test "twist turns the figure clockwise" {
 test "drift puts the fastest pendulum ahead, and no other" {
   plain = machine_for(circles(), exact)
   drifting = machine_for(circles(), Settings { ..exact, drift: 50 })
-  expect drifting.bob_at(0, 1.0) == plain.bob_at(0, 1.0)
-  expect (drifting.bob_at(1, 0.997) + plain.bob_at(1, 0.997)).length() < 5.0
-  expect plain.bob_at(1, 0.997).length() > 100.0
+  expect drifting.figure.bob_at(0, 1.0) == plain.figure.bob_at(0, 1.0)
+  expect (drifting.figure.bob_at(1, 0.997) + plain.figure.bob_at(1, 0.997)).length() < 5.0
+  expect plain.figure.bob_at(1, 0.997).length() > 100.0
 }
 
 // Which pendulums end up elsewhere with drift than without it.
@@ -91,7 +93,7 @@ fn drifters(hertz: [F64]) -> List<Bool> {
   fit = Fit { swings: hertz.map(speed => Swing { ..swing, hertz: speed }), middle }
   plain = Machine(circles(), fit, exact)
   drifting = Machine(circles(), fit, Settings { ..exact, drift: 50 })
-  List.filled_by(hertz.size, i => drifting.bob_at(i, 0.9) != plain.bob_at(i, 0.9))
+  List.filled_by(hertz.size, i => drifting.figure.bob_at(i, 0.9) != plain.figure.bob_at(i, 0.9))
 }
 
 test "it does so wherever the fastest hangs, and takes the later of two that read the same" {
@@ -120,7 +122,7 @@ test "a full drift brings a tidy figure round to its first shape" {
   drifting = machine_for(stroke, Settings { ..exact, tuning, drift: 100 })
 
   // In 2 : 3, that's half a swing of the faster pendulum.
-  expect (drifting.bob_at(1, 1.0) + plain.bob_at(1, 1.0)).length() < 0.01
+  expect (drifting.figure.bob_at(1, 1.0) + plain.figure.bob_at(1, 1.0)).length() < 0.01
 }
 
 test "so it does if the faster pendulum hangs first" {
@@ -130,7 +132,7 @@ test "so it does if the faster pendulum hangs first" {
   expect tuning.rhythm.text() == "3 : 2"
   plain = Machine(stroke, fit, Settings { ..exact, tuning })
   drifting = Machine(stroke, fit, Settings { ..exact, tuning, drift: 100 })
-  expect (drifting.bob_at(0, 1.0) + plain.bob_at(0, 1.0)).length() < 0.01
+  expect (drifting.figure.bob_at(0, 1.0) + plain.figure.bob_at(0, 1.0)).length() < 0.01
 }
 
 test "a pixel's error at the lift doesn't swing a slow web out of its circles" {

@@ -43,7 +43,7 @@ fn Stray.offset(self, loops: Loops, turns: F64) -> Vector {
 // A move that runs along the loops is partly read as more of them.
 fn expect_loops(fit: Fit, loops: Loops, seconds_each: F64) {
   expect fit.swings.size == 2 and (fit.middle - middle).length() < 200.0
-  for i, (swings, share) in loops.figure.swings() {
+  for i, (swings, share) in loops.pattern.swings() {
     expect fit.swings[i].hertz.is_near(swings / seconds_each, 0.04 * swings / seconds_each)
     expect fit.swings[i].size().is_near(share * loops.radius(), 250.0)
   }

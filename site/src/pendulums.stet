@@ -1,7 +1,7 @@
 // The pendulums at work: hanging from their beam, and as a chain of arms that moves the pen.
 import icons { Icon }
 import vectors { vec2 }
-import ./machine { Machine, size_at }
+import ./figure { Figure, size_at }
 import ./path
 import ./pen
 import ./playback
@@ -55,7 +55,7 @@ pub view Rack() {
       <div class="hooks" key={(studio.place, studio.readings.size)}>
         for index, reading in studio.readings key index {
           <div class="pendulum pendulum-{index}">
-            <Hanging machine={machine} index={index}/>
+            <Hanging figure={machine.figure} index={index}/>
             <Readings index={index} reading={reading}/>
             if studio.readings.size == 3 { <Remove index={index}/> }
           </div>
@@ -117,10 +117,10 @@ fn slanted(offset: Vector) -> Vector { vec2(offset.x - offset.y * 0.6, offset.y 
 
 // A real pendulum that's four times as long swings half as fast, and so do these, down to the
 // shortest that can be seen. The largest swing fills its picture.
-view Hanging(machine: Machine, index: Int) {
-  live swing = machine.swings[index]
-  live scale = widest_swing / (machine.swings.map(it => it.size()).max() else 1.0)
-  live slowest = machine.swings.map(it => it.hertz).min() else 1.0
+view Hanging(figure: Figure, index: Int) {
+  live swing = figure.swings[index]
+  live scale = widest_swing / (figure.swings.map(it => it.size()).max() else 1.0)
+  live slowest = figure.swings.map(it => it.hertz).min() else 1.0
   live rest = vec2(0.0, max(longest_rod * (@slowest / @swing.hertz).powi(2), shortest_rod))
   live orbit = Swing {
     ..@swing,
@@ -128,7 +128,7 @@ view Hanging(machine: Machine, index: Int) {
     quarter: slanted(@swing.quarter),
   }.scaled(@scale)
 
-  live bob = @rest + slanted(machine.bob_at(index, playback.progress)) * @scale
+  live bob = @rest + slanted(figure.bob_at(index, playback.progress)) * @scale
 
   <svg viewBox="-660 0 1320 1220" aria-hidden="true">
     <path class="first-orbit" d={path.straight(@orbit.outline(@rest))}/>

@@ -1,4 +1,5 @@
 // One drawing: the hand's stroke, what was found in it, how the machine is set, and how it's inked.
+import ./figure { Figure }
 import ./fit { judge }
 import ./frame { Frame, whole_sheet }
 import ./ink { Ink }
@@ -191,13 +192,13 @@ pub fn Plate.choices(self) -> List<Choice> {
   (tunings + @offers.map(tuning => some(tuning))).map(tuning => Choice {
     tuning,
     label: tuning?.rhythm.text() else untidied,
-    figure: Machine.free(@stroke.end(), fit, Settings { tuning }, @setup).bare_figure(),
+    figure: Figure(fit, Settings { tuning }, @setup).bare_line(),
     change: tuning?.change_from(speeds_of(pendulums_of(@setup, fit), fit)) else 0.0,
   })
 }
 
 pub fn Plate.machine(self) -> Machine? {
-  claim if @settings.tuning is some(tuning) { result is some(machine) and machine.keeps(tuning) }
+  claim if @settings.tuning is some(tuning) { result is some(machine) and machine.figure.keeps(tuning) }
 
   :fitted(fit) = @verdict else return none
   Machine(@stroke, fit, @settings, setup: @setup)

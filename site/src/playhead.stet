@@ -24,7 +24,7 @@ pub fn Playhead.after(self, seconds: F64, stroke: Stroke, machine: Machine?) -> 
     }
   }
 
-  swinging = machine else return finished
+  swinging = machine?.figure else return finished
   hurry = 1.0 + max(hurried_pace / swinging.pace - 1.0, 0.0) * ease(@progress() / 0.15)
   :swinging(min(@progress() + hurry * seconds / swinging.seconds(), 1.0))
 }
