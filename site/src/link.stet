@@ -1,29 +1,33 @@
 // Packs a plate into text for an address. Only the stroke and what was set are sent, and whoever
 // opens the link fits the pendulums again.
 //
-// The text is a list of whole numbers, in base64. They are the format's version, the ink, the three
-// sliders, the rhythm's terms, and then each sample as a move from the one before. Each list has
-// its size in front, so that a link which was cut short is noticed. A plate with Web only on has a
-// version of its own, and is otherwise written in the same way.
-//
-// If any pendulum is set, all of that comes after a second version, the count of the pendulums, and
-// six numbers for each.
+// The text is these whole numbers, in base64. Each list has its size in front, so that a link which
+// was cut short is noticed.
+// - If any pendulum is set, `setup_tag` and then a list of the pendulums, with six numbers for
+//   each.
+// - A tag that says whether Web only is on.
+// - The ink, and the three sliders.
+// - A list of the rhythm's terms.
+// - A list of the stroke's samples, each as a step from the one before and its gap.
 import codec
 import ./ink { Ink }
-import ./move_by_turns { cut_by_turns }
+import ./old_links { without_false_third }
 import ./packing { is_packable, pack, unpack }
 import ./plate { Plate }
 import ./rhythm { Speed, Tuning }
-import ./setup { Degrees, Hundredths, Pendulum, Percent, SetSpeed, is_possible }
+import ./setup { Degrees, Hundredths, Pendulum, Percent, SetSpeed }
 import ./sliders { Drift, Length, Settings, Twist }
 import ./spot { Coordinate, Spot }
 import ./stroke { Sample, Stroke }
 import ./swing { Manner }
-import ./verdict { Fit }
 
-const version = 1
-const version_with_setup = 2
-const version_web_only = 3
+// Links that have been sent hold these, so they can't change. No two are alike, so a link's first
+// number shows whether it has a setup.
+const setup_tag = 2
+const with_scribble_tag = 1
+const web_only_tag = 3
+
+const numbers_per_pendulum = 6
 
 // Stands for something that a pendulum doesn't have, or that isn't set.
 const blank = -1
@@ -54,12 +58,12 @@ fn numbers_for_link(plate: Plate) -> List<Int> {
   }
 
   pendulums = plate.setup else return numbers_for(plate)
-  var numbers: List<Int> = [version_with_setup, pendulums.size]
+  var numbers: List<Int> = [setup_tag, pendulums.size]
   for pendulum in pendulums { numbers.extend(numbers_for_pendulum(pendulum)) }
   numbers + numbers_for(plate)
 }
 
-fn numbers_for_pendulum(pendulum: Pendulum) -> [Int; 6] {
+fn numbers_for_pendulum(pendulum: Pendulum) -> [Int; numbers_per_pendulum] {
   [
     pendulum.origin else blank,
     if pendulum.speed is some(:chosen(speed)) { speed } else { blank },
@@ -78,8 +82,8 @@ fn numbers_for(plate: Plate) -> List<Int> {
 
   Settings { tuning, length, drift, twist } = plate.settings
   terms = terms_of(tuning)
-  format = if plate.is_web_only { version_web_only } else { version }
-  var numbers: List<Int> = [format, Int(plate.ink), length, drift, twist, terms.size]
+  tag = if plate.is_web_only { web_only_tag } else { with_scribble_tag }
+  var numbers: List<Int> = [tag, Int(plate.ink), length, drift, twist, terms.size]
   numbers.extend(terms)
   numbers.extend(numbers_for_stroke(plate.stroke))
   numbers
@@ -107,6 +111,16 @@ fn numbers_for_stroke(stroke: Stroke) -> List<Int> {
   numbers
 }
 
+// What a link says, before its stroke has been fitted. The `settings` have no tuning yet.
+data Contents {
+  stroke: Stroke,
+  setup: List<Pendulum>?,
+  terms: List<Int>,
+  settings: Settings,
+  ink: Ink,
+  is_web_only: Bool,
+}
+
 fn read_link(numbers: [Int]) -> Opened? {
   claim every sent: Plate {
     if spells_link(numbers, sent) {
@@ -114,19 +128,82 @@ fn read_link(numbers: [Int]) -> Opened? {
     }
   }
 
-  if numbers.first() != version_with_setup { return read_plate(numbers, none) }
-  count = try numbers.get(1)
-  if not (0 <= count <= (numbers.size - 2) / 6) { return none }
-  var pendulums = List<Pendulum>()
-  for i in 0..count {
-    invariant every sent: Plate {
-      if spells_link(numbers, sent) { sent.setup is some(all) and pendulums == all[..i] }
-    }
-
-    pendulums.push(try read_pendulum(numbers[2 + 6 * i..8 + 6 * i]))
+  // The plate has the rhythm that the link names, unless that's said to be lost. Then it has none.
+  claim if result is some(opened) {
+    has_rhythm_or_says_so(opened, terms_in(after_setup(numbers)))
   }
 
-  read_plate(numbers[2 + 6 * count..], pendulums)
+  var reader = Reader { numbers }
+  setup = if reader.skip(setup_tag) { some(try read_setup(edit reader)) } else { none }
+  open(try read_contents(reader.unread(), setup))
+}
+
+// Fits the stroke again, and sets the plate as the link says.
+fn open(contents: Contents) -> Opened? {
+  claim every sent: Plate {
+    if describes(contents, sent) {
+      identical(result, some(Opened { plate: sent, has_lost_rhythm: false }))
+    }
+  }
+
+  claim if result is some(opened) { has_rhythm_or_says_so(opened, contents.terms) }
+
+  var plate = Plate(contents.stroke, ink: contents.ink, is_web_only: contents.is_web_only)
+  if contents.setup is some(pendulums) and not plate.set_up(pendulums) {
+    // If the rescue leaves only one pendulum, the plate stays as it was drawn.
+    rescued = try without_false_third(plate, pendulums)
+    _ = plate.set_up(rescued)
+  }
+
+  // A link can only choose from the rhythms that its pendulums are offered.
+  tuning = offer_named(plate, contents.terms)
+  prove every sent: Plate {
+    if describes(contents, sent) { plate.stroke == sent.stroke and plate.offers == sent.offers }
+  }
+
+  prove every sent: Plate {
+    if describes(contents, sent) { tuning == sent.settings.tuning }
+  }
+
+  plate.set(Settings { ..contents.settings, tuning })
+  Opened { plate, has_lost_rhythm: tuning is none and not contents.terms.is_empty() }
+}
+
+fn offer_named(plate: Plate, terms: [Int]) -> Tuning? {
+  claim if result is some(tuning) { plate.offers.has(tuning) and terms_of(tuning) == terms }
+  claim every sent: Plate {
+    if sent.offers == plate.offers and terms_of(sent.settings.tuning) == terms {
+      result == sent.settings.tuning
+    }
+  }
+
+  plate.offers.first_where(tuning => terms_of(tuning) == terms)
+}
+
+fn read_setup(edit reader: Reader) -> List<Pendulum>? {
+  proved require reader.at == 1
+  claim reader.numbers == old reader.numbers
+  claim if result is some(pendulums) {
+    pendulums.size == reader.numbers[1] and reader.at == 2 + 6 * pendulums.size
+  }
+
+  claim every sent: Plate {
+    if spells_link(reader.numbers, sent) and sent.setup is not none { result == sent.setup }
+  }
+
+  var pendulums = List<Pendulum>()
+  for i in 0..try reader.count() {
+    invariant reader.numbers == old reader.numbers
+      and reader.at == 2 + 6 * i
+      and pendulums.size == i
+    invariant every sent: Plate {
+      if spells_link(reader.numbers, sent) and sent.setup is some(all) { pendulums == all[..i] }
+    }
+
+    pendulums.push(try read_pendulum(try reader.several(numbers_per_pendulum)))
+  }
+
+  pendulums
 }
 
 fn read_pendulum(numbers: [Int]) -> Pendulum? {
@@ -146,73 +223,27 @@ fn read_pendulum(numbers: [Int]) -> Pendulum? {
   pendulum
 }
 
-fn read_plate(numbers: [Int], setup: List<Pendulum>?) -> Opened? {
+// Reads all that follows the setup.
+fn read_contents(numbers: [Int], setup: List<Pendulum>?) -> Contents? {
   claim every sent: Plate {
     if spells(numbers, sent) and sent.setup == setup {
-      identical(result, some(Opened { plate: sent, has_lost_rhythm: false }))
+      result is some(contents) and describes(contents, sent)
     }
   }
 
-  // The plate has the rhythm that the link names, unless that's said to be lost. Then it has none.
-  claim if result is some(opened) {
-    named = numbers[6..6 + numbers[5]]
-    tuning = opened.plate.settings.tuning
-    opened.has_lost_rhythm == ((tuning?.rhythm.terms else []).map(term => Int(term)) != named)
-      and (not opened.has_lost_rhythm or tuning is none)
-  }
+  claim if result is some(contents) { contents.terms == terms_in(numbers) }
 
-  if numbers.size < 6 { return none }
-  is_web_only = numbers[0] == version_web_only
-  if numbers[0] != version and not is_web_only { return none }
-  ink = try Ink.all.get(numbers[1])
-  length = try Length.of(numbers[2])
-  drift = try Drift.of(numbers[3])
-  twist = try Twist.of(numbers[4])
-  if not (0 <= numbers[5] <= numbers.size - 6) { return none }
-  terms = numbers[6..6 + numbers[5]]
-  var plate = Plate(try read_stroke(numbers[6 + terms.size..]), ink: ink, is_web_only: is_web_only)
-  if setup is some(pendulums) and not plate.set_up(pendulums) {
-    if not has_false_third(plate, pendulums) { return none }
-
-    // If that leaves only one, the plate stays as it was drawn.
-    _ = plate.set_up(pendulums.filter(pendulum => pendulum.origin != 2))
-  }
-
-  // A link can only choose from the rhythms that its pendulums are offered.
-  tuning = offer_named(plate, terms)
-  prove every sent: Plate {
-    if spells(numbers, sent) and sent.setup == setup {
-      plate.stroke == sent.stroke and plate.offers == sent.offers
-    }
-  }
-
-  prove every sent: Plate {
-    if spells(numbers, sent) and sent.setup == setup {
-      terms == terms_of(sent.settings.tuning) and tuning == sent.settings.tuning
-    }
-  }
-
-  plate.set(Settings { tuning, length, drift, twist })
-  Opened { plate, has_lost_rhythm: tuning is none and not terms.is_empty() }
-}
-
-fn offer_named(plate: Plate, terms: [Int]) -> Tuning? {
-  claim if result is some(tuning) { plate.offers.has(tuning) and terms_of(tuning) == terms }
-  claim every sent: Plate {
-    if sent.offers == plate.offers and terms_of(sent.settings.tuning) == terms {
-      result == sent.settings.tuning
-    }
-  }
-
-  plate.offers.first_where(tuning => terms_of(tuning) == terms)
-}
-
-// An earlier version could take a move at either end for a third pendulum, and its links still
-// open.
-fn has_false_third(plate: Plate, pendulums: [Pendulum]) -> Bool {
-  :fitted(fit) = plate.verdict else return false
-  of_three = Fit { ..fit, swings: List.filled(3, fit.swings[0]) }
-  is_possible(pendulums, of_three) and cut_by_turns(plate.stroke).cut is not none
+  var reader = Reader { numbers }
+  is_web_only = reader.skip(web_only_tag)
+  if not is_web_only and not reader.skip(with_scribble_tag) { return none }
+  ink = try Ink.all.get(try reader.next())
+  length = try Length.of(try reader.next())
+  drift = try Drift.of(try reader.next())
+  twist = try Twist.of(try reader.next())
+  term_count = try reader.count()
+  terms: List<Int> = try reader.several(term_count)
+  stroke = try read_stroke(reader.unread())
+  Contents { stroke, setup, terms, settings: Settings { length, drift, twist }, ink, is_web_only }
 }
 
 fn read_stroke(numbers: [Int]) -> Stroke? {
@@ -220,26 +251,79 @@ fn read_stroke(numbers: [Int]) -> Stroke? {
     if spells_samples(numbers, sent.samples) { result == sent }
   }
 
-  count = try numbers.first()
-  if not (1 <= count <= (numbers.size - 1) / 3) { return none }
+  var reader = Reader { numbers }
+  count = try reader.count()
+  if count == 0 { return none }
 
   // The first sample's gap is always zero.
-  var stroke = Stroke(try spot_after(Spot { x: 0, y: 0 }, numbers[1], numbers[2]))
+  (start, _) = try read_sample(edit reader, Spot { x: 0, y: 0 })
+  var stroke = Stroke(start)
   for i in 1..count {
+    invariant reader.numbers == numbers and reader.at == 1 + 3 * i
     invariant every sent: Stroke {
       if spells_samples(numbers, sent.samples) { stroke.samples == sent.samples[..i] }
     }
 
-    at = 1 + 3 * i
-    stroke.move_to(try spot_after(stroke.end(), numbers[at], numbers[at + 1]), numbers[at + 2])
+    (spot, gap_ms) = try read_sample(edit reader, stroke.end())
+    stroke.move_to(spot, gap_ms)
   }
 
   stroke
 }
 
-fn spot_after(last: Spot, right: Int, down: Int) -> Spot? {
-  Spot { x: try Coordinate.of(last.x + right), y: try Coordinate.of(last.y + down) }
+fn read_sample(edit reader: Reader, last: Spot) -> (Spot, Int)? {
+  x = try Coordinate.of(last.x + try reader.next())
+  y = try Coordinate.of(last.y + try reader.next())
+  (Spot { x, y }, try reader.next())
 }
+
+// Takes a link's numbers in order. Each method gives none if there aren't enough left.
+data Reader { numbers: [Int], at: Int = 0 } where 0 <= at <= numbers.size
+
+fn Reader.unread(self) -> [Int] { @numbers[@at..] }
+
+fn Reader.next(edit self) -> Int? {
+  number = copy try @numbers.get(@at)
+  @at += 1
+  number
+}
+
+// The size in front of a list.
+fn Reader.count(edit self) -> Size? { Size.of(try @next()) }
+
+fn Reader.several(edit self, count: Size) -> List<Int>? {
+  if count > @numbers.size - @at { return none }
+  @at += count
+  @numbers[@at - count..@at]
+}
+
+// Takes the next number only if it's this tag.
+fn Reader.skip(edit self, tag: Int) -> Bool {
+  if @numbers.get(@at) != tag { return false }
+  @at += 1
+  true
+}
+
+spec fn describes(contents: Contents, plate: Plate) -> Bool {
+  contents.stroke == plate.stroke
+    and contents.setup == plate.setup
+    and contents.terms == (plate.settings.tuning?.rhythm.terms else []).map(term => Int(term))
+    and contents.settings == Settings { ..plate.settings, tuning: none }
+    and contents.ink == plate.ink
+    and contents.is_web_only == plate.is_web_only
+}
+
+spec fn has_rhythm_or_says_so(opened: Opened, named: [Int]) -> Bool {
+  tuning = opened.plate.settings.tuning
+  opened.has_lost_rhythm == ((tuning?.rhythm.terms else []).map(term => Int(term)) != named)
+    and (not opened.has_lost_rhythm or tuning is none)
+}
+
+spec fn after_setup(numbers: [Int]) -> [Int] {
+  if numbers[0] == 2 { numbers[2 + 6 * numbers[1]..] } else { numbers }
+}
+
+spec fn terms_in(numbers: [Int]) -> [Int] { numbers[6..6 + numbers[5]] }
 
 // Whether these are the numbers in the link to a plate.
 spec fn spells_link(numbers: [Int], plate: Plate) -> Bool {

@@ -89,9 +89,9 @@ test "links that have been sent stay readable" {
   expect shared.stroke.seconds() == 0.016
 }
 
-test "a link's version says whether Web only is on, and one that's unknown is refused" {
-  (format, is_web_only) = each((0, none), (1, some(false)), (3, some(true)), (4, none))
-  link = codec.base64_url(pack([format, 2, 130, 80, 20, 0, 2, 3, 4, 0, -1, 0, 16]))
+test "a link's tag says whether Web only is on, and one that's unknown is refused" {
+  (tag, is_web_only) = each((0, none), (1, some(false)), (3, some(true)), (4, none))
+  link = codec.base64_url(pack([tag, 2, 130, 80, 20, 0, 2, 3, 4, 0, -1, 0, 16]))
   expect decode(link)?.plate.is_web_only == is_web_only
 }
 

@@ -53,23 +53,29 @@ pub fn pendulums_of(setup: List<Pendulum>?, fit: Fit) -> List<Pendulum> {
   setup else as_fitted(fit)
 }
 
-// Whether these can be reached by setting, adding and removing. So there are two or three, the
-// fitted ones come first and in their own order, and an added one has everything set.
 pub fn is_possible(pendulums: [Pendulum], fit: Fit) -> Bool {
   claim if result {
-    2 <= pendulums.size <= 3 and every pendulum in pendulums { pendulum.suits(fit) }
+    2 <= pendulums.size <= 3 and every pendulum in pendulums { pendulum.suits(fit.swings.size) }
   }
 
+  is_possible_among(pendulums, fit.swings.size)
+}
+
+// Whether these can be reached from this many fitted swings, by setting, adding and removing. So
+// there are two or three, the fitted ones come first and in their own order, and an added one has
+// everything set.
+pub fn is_possible_among(pendulums: [Pendulum], count: Int) -> Bool {
   match pendulums {
-    [a, b] => a.suits(fit) and b.suits(fit) and b.may_follow(a)
+    [a, b] => a.suits(count) and b.suits(count) and b.may_follow(a)
     [a, b, c] =>
-      a.suits(fit) and b.suits(fit) and c.suits(fit) and b.may_follow(a) and c.may_follow(b)
+      a.suits(count) and b.suits(count) and c.suits(count) and b.may_follow(a) and c.may_follow(b)
     else => false
   }
 }
 
-fn Pendulum.suits(self, fit: Fit) -> Bool {
-  if @origin is some(index) { return 0 <= index < fit.swings.size }
+// Whether it began as one of this many fitted swings, or needs none.
+pub fn Pendulum.suits(self, count: Int) -> Bool {
+  if @origin is some(index) { return 0 <= index < count }
   @speed is not none and @size is not none and @timing is not none and @manner is not none
 }
 
