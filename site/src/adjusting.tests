@@ -1,10 +1,10 @@
 // Setting, adding and removing a plate's pendulums.
 import ./example { Example }
-import ./hands { adjusted, circle, draw, steady_circles }
 import ./plate { Artwork, Plate }
 import ./setup { Adjustment, Change }
 import ./sliders { Settings }
 import ./swing { hundredths_in }
+import ./testing/hands { adjusted_plate, circle, draw, steady_circles }
 
 fn labels(plate: Plate) -> List<Text> { plate.choices().map(choice => choice.label) }
 
@@ -17,7 +17,7 @@ fn tune(edit plate: Plate, rhythm: Str) {
 }
 
 test "a size keeps the rhythm, and a speed leaves the other pendulum as it was tidied" {
-  var plate = adjusted(steady_circles(), [:change(0, :speed(100)), :change(1, :speed(145))])
+  var plate = adjusted_plate(steady_circles(), [:change(0, :speed(100)), :change(1, :speed(145))])
   tune(edit plate, "2 : 3")
   plate.adjust(:change(0, :size(30)))
   expect plate.settings.tuning?.rhythm.text() == "2 : 3" and speeds(plate) == [98, 148]
@@ -27,7 +27,7 @@ test "a size keeps the rhythm, and a speed leaves the other pendulum as it was t
 }
 
 test "As set goes back to the speeds that were set, after a rhythm and a size" {
-  var plate = adjusted(steady_circles(), [:change(1, :speed(145))])
+  var plate = adjusted_plate(steady_circles(), [:change(1, :speed(145))])
   tune(edit plate, "2 : 3")
   plate.adjust(:change(0, :size(30)))
   plate.set(Settings { ..plate.settings, tuning: none })
@@ -35,28 +35,29 @@ test "As set goes back to the speeds that were set, after a rhythm and a size" {
 }
 
 test "a third pendulum is twice as fast as the fastest that's shown, up to 8 Hz" {
-  var plate = adjusted(steady_circles(), [:change(0, :speed(145))])
+  var plate = adjusted_plate(steady_circles(), [:change(0, :speed(145))])
   tune(edit plate, "3 : 2")
   plate.adjust(:add)
   expect speeds(plate) == [148, 98, 296]
-  expect speeds(adjusted(steady_circles(), [:change(1, :speed(401)), :add])) == [100, 401, 800]
+  expect speeds(adjusted_plate(steady_circles(), [:change(1, :speed(401)), :add]))
+    == [100, 401, 800]
 }
 
 test "a speed that a rhythm took out of range is kept" {
-  var plate = adjusted(steady_circles(), [:change(0, :speed(800)), :change(1, :speed(800))])
+  var plate = adjusted_plate(steady_circles(), [:change(0, :speed(800)), :change(1, :speed(800))])
   tune(edit plate, "5 : 6")
   plate.adjust(:change(0, :speed(10)))
   expect speeds(plate) == [10, 873]
 }
 
 test "a plate stays set once a pendulum has been added and removed again" {
-  plate = adjusted(steady_circles(), [:add, :remove(2)])
+  plate = adjusted_plate(steady_circles(), [:add, :remove(2)])
   expect labels(plate)[0] == "As set" and plate.readings() == Plate(steady_circles()).readings()
 }
 
 test "a refused stroke has nothing to set or add" (adjustment: Adjustment) {
   stroke = draw(1.0, t => circle(2000.0, t))
-  expect adjusted(stroke, [adjustment, :add]) == Plate(stroke)
+  expect adjusted_plate(stroke, [adjustment, :add]) == Plate(stroke)
 }
 
 type Index = Int where 0 <= it <= 2

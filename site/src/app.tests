@@ -1,10 +1,11 @@
 import test_tabs { css, wait }
 import vectors { vec2 }
-import ./gestures {
-  hand_line, headline, open_page, paper, point_at, scribble, scribble_one_loop, strand, swirl,
-}
-import ./hands { circle, draw_aimlessly, eight, middle }
 import ./spot { Spot }
+import ./testing/gestures {
+  frame_shown, hand_line, headline, open_page, paper, point_at, scribble, scribble_one_loop, strand,
+  swirl,
+}
+import ./testing/hands { circle, draw_aimlessly, eight, middle }
 
 with test_tabs
 
@@ -153,10 +154,8 @@ test "a stroke that runs off the paper is kept whole, and brought into view" {
   tab = open_page()
   scribble(tab, 0.4, t => vec2(20_000.0 * t, 0.0))
   expect ((hand_line(tab).last()?.x else 0) - 13_000).abs() < 20
-  view_box = tab.attribute(css(".dry"), "viewBox") else ""
-  [left, _, size, _] =
-    view_box.split(' ').list().map(word => word.to_int() else 0) else panic("no frame")
-  expect left < 5000 and left + size > 13_000
+  frame = frame_shown(tab)
+  expect frame.left < 5000 and frame.left + frame.size > 13_000
 }
 
 test "the page fits a phone, a tablet and a laptop, with all of the paper on the first screen" {

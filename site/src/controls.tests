@@ -1,6 +1,6 @@
 import test_tabs { BrowserTab, css, open_tab, role, wait }
-import ./gestures { strand }
 import ./spot { Vector }
+import ./testing/gestures { chosen_ink, strand }
 
 with test_tabs
 
@@ -52,7 +52,7 @@ test "another ink recolors the same lines" {
   tab = open_tab("/")
   before = strand(tab, 0)
   tab.click("Ivory")
-  expect tab.texts(css(".inks [aria-pressed=true]")) == ["Ivory"]
+  expect chosen_ink(tab) == "Ivory"
   expect tab.attribute(css(".hand"), "stroke") == "#c2452dff"
   expect tab.attribute(css(".dry path:nth-of-type(2)"), "stroke") == "#1c2f6bff"
   expect strand(tab, 0) == before

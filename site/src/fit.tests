@@ -1,9 +1,9 @@
 import vectors { vec2 }
-import ./hands {
-  Pattern, Loops, Pixel, carry_on, circle, draw, draw_aimlessly, draw_loops, draw_shakily, eight,
-  first_rhythm, speeds_of,
-}
 import ./spot { Spot }
+import ./testing/hands {
+  Loops, Pattern, Pixel, carry_on, circle, draw, draw_aimlessly, draw_loops, draw_shakily, eight,
+  first_rhythm, middle, speeds_of,
+}
 
 fn fit_of(stroke: Stroke) -> Fit {
   :fitted(fit) = judge(stroke) else panic("the stroke was refused")
@@ -110,7 +110,7 @@ test "any steady loops of up to ten seconds are fitted at their own speed and si
   set_time_limit(2m)
   seconds = F64(loop_ms) / 1000.0
   fit = fit_of(draw_loops(loops, seconds, pixel))
-  expect fit.swings.size == 2 and (fit.middle - hands.middle).length() < 200.0
+  expect fit.swings.size == 2 and (fit.middle - middle).length() < 200.0
   for i, (swings, share) in loops.pattern.swings() {
     expect fit.swings[i].hertz.is_near(swings / seconds, 0.02 * swings / seconds)
     expect fit.swings[i].size().is_near(share * loops.radius(), 150.0)

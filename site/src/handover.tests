@@ -2,10 +2,6 @@
 // put there, so only the spots that follow can show a jump.
 import math { tau }
 import vectors { vec2 }
-import ./hands {
-  Pattern, LoopMs, Loops, Pixel, Rest, Trip, adjusted, circle, draw, draw_between, draw_loops,
-  draw_shakily, middle, rested, steady_circles,
-}
 import ./machine { Machine }
 import ./plate { Artwork, Plate }
 import ./setup { Degrees, Hundredths, Percent }
@@ -13,6 +9,10 @@ import ./sliders { Drift, Length, Settings, Twist }
 import ./spot { Spot, Vector, zero }
 import ./stroke { Stroke }
 import ./swing { Manner, sum_at }
+import ./testing/hands {
+  LoopMs, Loops, Pattern, Pixel, Rest, Trip, adjusted_plate, circle, draw, draw_between, draw_loops,
+  draw_shakily, middle, rested, steady_circles,
+}
 
 type Skid = Int where -400 <= it <= 400
 
@@ -222,8 +222,8 @@ test "so it does at the ends of their ranges" {
 }
 
 test "a figure that's set to be much like the hand's is entered at the hand's own speed" {
-  machine =
-    adjusted(steady_circles(), [:change(1, :speed(150))]).machine() else panic("it was refused")
+  machine = adjusted_plate(steady_circles(), [:change(1, :speed(150))]).machine()
+    else panic("it was refused")
   web = pieces(machine.line())
   velocity = web[0] * F64(web.size) / machine.figure.seconds()
   expect (velocity - vec2(0.0, tau * 2500.0)).length() < 0.05 * tau * 2500.0
@@ -251,7 +251,7 @@ test "a flick after slow circles doesn't fling the web out beyond the lift" {
 }
 
 test "a pendulum that's added leaves no stray loop, with Web only on or off" {
-  var plate = adjusted(steady_circles(), [:add, :change(2, :size(35))])
+  var plate = adjusted_plate(steady_circles(), [:add, :change(2, :size(35))])
   web = Artwork.of(plate).web
   expect web[0] == steady_circles().end() and web.all(spot => spot.y <= 9100)
   expect pieces(web)[0].y > 0.98 * pieces(web)[0].length()

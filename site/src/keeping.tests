@@ -3,9 +3,9 @@
 import random
 import test_tabs { BrowserTab, css, open_tab }
 import ./example { Example }
-import ./gestures { chosen_ink, link_to, rack, set }
 import ./ink { Ink }
 import ./sliders { Settings }
+import ./testing/gestures { chosen_ink, chosen_rhythm, link_to, rack, set }
 
 with test_tabs
 
@@ -15,7 +15,7 @@ data Look { pendulums: List<Text>, rhythm: Text, sliders: List<Text>, ink: Text,
 fn look_of(tab: BrowserTab) -> Look {
   Look {
     pendulums: rack(tab),
-    rhythm: tab.texts(css(".choices [aria-pressed=true]")).join(""),
+    rhythm: chosen_rhythm(tab),
     sliders: tab.texts(css(".reading")),
     ink: chosen_ink(tab),
     is_web_only: tab.is_checked("Web only"),

@@ -1,7 +1,9 @@
 // The paper stays in view while the pendulums are set, and the controls stay within reach.
 import test_tabs { BrowserTab, css, open_blank_tab, open_tab, role, wait }
-import ./gestures { hand_line, headline, link_to, paper, scribble_one_loop, shows_hand, strand }
-import ./hands { steady_circles }
+import ./testing/gestures {
+  hand_line, headline, link_to, paper, scribble_one_loop, shows_hand, strand,
+}
+import ./testing/hands { steady_circles }
 
 with test_tabs
 

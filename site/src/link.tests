@@ -1,9 +1,9 @@
 import ./example { Example }
-import ./hands { LoopMs, Loops, Pixel, Rest, circle, draw_loops, middle, rested }
 import ./plate { Artwork }
 import ./setup { Change, Reading }
 import ./spot { Vector }
 import ./stroke { Sample }
+import ./testing/hands { LoopMs, Loops, Pixel, Rest, circle, draw_loops, middle, rested }
 
 fn expect_to_come_back(plate: Plate) {
   expect decode(encode(plate)) == Opened { plate, has_lost_rhythm: false }

@@ -1,9 +1,9 @@
 import vectors { vec2 }
 import ./fit { judge }
-import ./hands { circle, draw, draw_shakily, eight, middle }
 import ./plate { Plate }
 import ./rhythm
 import ./spot { mean }
+import ./testing/hands { circle, draw, draw_shakily, eight, middle }
 
 const exact = Settings { drift: 0, twist: 0, length: 100 }
 

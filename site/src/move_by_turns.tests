@@ -1,5 +1,5 @@
 import ./example { Example }
-import ./hands { circle, draw, draw_shakily, eight }
+import ./testing/hands { carry_on, circle, draw, draw_shakily, eight, middle }
 
 test "loops that have no move at either end aren't cut, whether they're steady or shaky" {
   stroke = each(
@@ -25,7 +25,7 @@ test "a zigzag is cut where a move left it, even along its own line or from a ti
 
 test "a shaky hand's long move is cut, though it's a little bowed" {
   var stroke = draw_shakily(each(0..10), 4.0, t => circle(2500.0, 1.3 * t))
-  from = stroke.end().vector() - hands.middle
-  hands.carry_on(edit stroke, draw(1.0, t => from + vec2(14_000.0 * t, 2000.0 * t * (1.0 - t))))
+  from = stroke.end().vector() - middle
+  carry_on(edit stroke, draw(1.0, t => from + vec2(14_000.0 * t, 2000.0 * t * (1.0 - t))))
   expect cut_by_turns(stroke).cut is some(it) and it.to < -0.2
 }

@@ -2,11 +2,11 @@
 import test_tabs
 import vectors { vec2 }
 import ./fit { judge }
-import ./gestures { expect_figure, open_plate }
-import ./hands { LoopMs, Loops, Trip, circle, draw, draw_between, eight, middle }
 import ./spot { Vector, zero }
 import ./stroke { Stroke }
 import ./swing { sum_at }
+import ./testing/gestures { expect_figure, open_plate }
+import ./testing/hands { LoopMs, Loops, Trip, circle, draw, draw_between, eight, middle }
 import ./verdict { Fit }
 
 fn fit_of(stroke: Stroke) -> Fit {

@@ -1,9 +1,11 @@
 // What the page shows for loops within loops, and for the wavering loops that look like them.
 import math { tau }
-import test_tabs { css }
+import test_tabs
 import vectors { vec2 }
-import ./gestures { expect_figure, manners, numbers, open_page, open_plate, scribble }
-import ./hands { circle, draw }
+import ./testing/gestures {
+  expect_figure, manners, numbers, open_page, open_plate, rhythms, scribble,
+}
+import ./testing/hands { circle, draw }
 
 with test_tabs
 
@@ -53,5 +55,5 @@ test "circles that swell and shrink by a tenth are still plain circles" {
 test "so is a spiral" {
   tab = open_plate(draw(6.0, t => circle(1000.0 + 250.0 * t, 1.5 * t)))
   expect numbers(tab, "speed") == ["1.50 Hz", "1.50 Hz"]
-  expect tab.texts(css(".choices button"))[1] == "1 : 1"
+  expect rhythms(tab)[1] == "1 : 1"
 }

@@ -1,14 +1,14 @@
 // Two or three swings that are drawn steadily, and wavering hands that mustn't be taken for them.
 import vectors { vec2 }
 import ./fit { judge }
-import ./hands {
-  Pixel, Trip, carry_on, circle, draw, draw_aimlessly, draw_between, draw_shakily, eight,
-  first_rhythm, middle,
-}
 import ./rest
 import ./spot { Vector, zero }
 import ./stroke { Stroke }
 import ./swing { sum_at }
+import ./testing/hands {
+  Pixel, Trip, carry_on, circle, draw, draw_aimlessly, draw_between, draw_shakily, eight,
+  first_rhythm, middle, twitch,
+}
 import ./verdict { Fit }
 
 fn fit_of(stroke: Stroke) -> Fit {
@@ -207,7 +207,7 @@ fn nested(seconds: F64) -> Vector { circle(2000.0, seconds) + circle(1500.0, 1.5
 test "loops within loops keep both swings after a move, a rest, a scribble or a journey" {
   set_time_limit(2m)
   var rested = draw(8.0, nested), late = draw_aimlessly(1, 5.0, 3.0)
-  hands.twitch(edit rested, 50, 40)
+  twitch(edit rested, 50, 40)
   carry_on(edit late, draw(6.0, nested))
   stroke = each(
     rested,

@@ -1,9 +1,10 @@
 import test_tabs { BrowserTab, css, open_tab, wait }
-import ./gestures {
-  chosen_ink, chosen_rhythm, finished_circles, manners, numbers, open_page, open_plate, rack,
-  readings, rhythms, scribble, scribble_one_loop, set, set_whole, spots_in, strand, whole_web,
+import ./testing/gestures {
+  chosen_ink, chosen_rhythm, finished_circles, manners, numbers, open_copied_link, open_page,
+  open_plate, rack, readings, rhythms, scribble, scribble_one_loop, set, set_whole, spots_in,
+  strand, whole_web,
 }
-import ./hands { circle, draw }
+import ./testing/hands { circle, draw }
 
 with test_tabs
 
@@ -135,10 +136,9 @@ test "a reload and a link bring back what was set, and Back to my hand covers it
   tab.click("Aurora")
   triangle = (rack(tab), "1 : 2", whole_web(tab))
 
-  tab.click("Copy link")
-  (_, some(plate)) = (tab.copied() else "").cut('#') else panic("no link was copied")
+  friend = open_copied_link(tab)
   tab.reload()
-  for other in [tab, open_tab("/#{plate}", browser: "friend")] {
+  for other in [tab, friend] {
     other.click("Finish")
     expect (rack(other), chosen_rhythm(other), whole_web(other)) == triangle
   }

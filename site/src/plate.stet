@@ -198,7 +198,9 @@ pub fn Plate.choices(self) -> List<Choice> {
 }
 
 pub fn Plate.machine(self) -> Machine? {
-  claim if @settings.tuning is some(tuning) { result is some(machine) and machine.figure.keeps(tuning) }
+  claim if @settings.tuning is some(tuning) {
+    result is some(machine) and machine.figure.keeps(tuning)
+  }
 
   :fitted(fit) = @verdict else return none
   Machine(@stroke, fit, @settings, setup: @setup)

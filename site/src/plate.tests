@@ -1,7 +1,7 @@
 import vectors { vec2 }
 import ./example { Example }
-import ./hands { circle, draw, eight }
 import ./print { Print }
+import ./testing/hands { adjusted_plate, circle, draw, eight }
 
 test "a refused stroke stays as it was drawn, with no web and no rhythms" {
   stroke = draw(1.0, t => circle(2000.0, t))
@@ -58,7 +58,7 @@ test "Web only takes the hand's line out of a file, and leaves the web's as they
 }
 
 test "a tiny web that's shown alone is enlarged no further than any other" {
-  var plate = hands.adjusted(
+  var plate = adjusted_plate(
     draw(5.0, t => circle(if t < 1.0 { 2500.0 } else { 400.0 }, t * 2.0)),
     [:change(0, :size(1)), :change(1, :size(1))],
   )

@@ -1,6 +1,6 @@
-import ./hands { circle, draw }
 import ./plate { Plate }
 import ./sliders { Settings }
+import ./testing/hands { circle, draw }
 
 test "the pendulums follow the hand, at its speed at first and at four beats a second later" {
   // At two beats a second, 100 beats take 50 seconds.

@@ -1,10 +1,12 @@
 // Compares a saved PNG's pixels with the lines on the screen.
-import test_tabs { BrowserTab, becomes_true, css, wait }
+import test_tabs { BrowserTab, becomes_true, wait }
 import vectors { vec2 }
-import ./gestures { finished_circles, hand_line, open_plate, set_largest, shrunken_circles, strand }
-import ./hands { circle, draw }
-import ./pictures { Color, Picture }
 import ./spot { Spot, Vector }
+import ./testing/gestures {
+  finished_circles, frame_shown, hand_line, open_plate, set_largest, shrunken_circles, strand,
+}
+import ./testing/hands { circle, draw }
+import ./testing/pictures { Color, Picture }
 
 with test_tabs
 
@@ -21,10 +23,9 @@ fn save_png(tab: BrowserTab) -> Picture {
 
 // Where the screen's spots should be in the picture.
 fn in_pixels(tab: BrowserTab, spots: [Spot]) -> List<Vector> {
-  view_box = tab.attribute(css(".dry"), "viewBox") else ""
-  [left, top, size, _] =
-    view_box.split(' ').list().map(word => word.to_float() else 0.0) else panic("no frame")
-  spots.map(spot => (spot.vector() - vec2(left, top)) * 2400.0 / size)
+  frame = frame_shown(tab)
+  corner = vec2(F64(frame.left), F64(frame.top))
+  spots.map(spot => (spot.vector() - corner) * 2400.0 / F64(frame.size))
 }
 
 fn color_at(picture: Picture, place: Vector) -> Color {

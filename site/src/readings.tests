@@ -1,12 +1,12 @@
 // Setting the pendulums on the page.
 import test_tabs { BrowserTab, css }
 import vectors { vec2 }
-import ./gestures {
+import ./spot { mean }
+import ./testing/gestures {
   chosen_rhythm, finished_circles, hand_line, headline, link_to, manners, numbers, open_plate, rack,
   rhythms, set, set_manner, strand, whole_web,
 }
-import ./hands { circle, draw, middle, steady_circles }
-import ./spot { mean }
+import ./testing/hands { circle, draw, middle, steady_circles }
 
 with test_tabs
 

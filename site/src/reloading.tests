@@ -1,11 +1,11 @@
 // What a reload brings back, and what the address holds.
 import test_tabs { css, open_tab, wait }
 import ./example { Example }
-import ./gestures {
+import ./testing/gestures {
   chosen_ink, hand_line, headline, link_to, open_page, open_plate, scribble, scribble_circles,
   scribble_one_loop, shows_hand, strand,
 }
-import ./hands { draw, eight }
+import ./testing/hands { draw, eight }
 
 with test_tabs
 

@@ -1,4 +1,4 @@
-import ./hands { circle, draw, eight }
+import ./testing/hands { circle, draw, eight }
 
 fn repetition_of(seconds: F64, hertz: F64, path: fn(F64) -> Vector) -> F64 {
   repetition(Track.of(draw(seconds, path), 10.0), hertz)

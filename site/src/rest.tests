@@ -1,10 +1,12 @@
 import vectors { vec2 }
 import ./example { Example }
-import ./hands { LoopMs, Loops, Rest, carry_on, circle, draw, draw_shakily, eight, rested, twitch }
 import ./plate { Artwork, Plate }
 import ./sliders { Settings }
 import ./spot { Spot, Vector, mean }
 import ./stroke { Stroke }
+import ./testing/hands {
+  LoopMs, Loops, Rest, carry_on, circle, draw, draw_shakily, eight, middle, rested, twitch,
+}
 
 fn web_of(plate: Plate) -> List<Vector> { Artwork.of(plate).web.map(spot => spot.vector()) }
 
@@ -60,7 +62,7 @@ test "a rest's twitches don't fling the web out of the loops" (loop_ms: LoopMs, 
   // Drift would stretch the circles toward their corners.
   plate.set(Settings { ..plate.settings, drift: 0 })
   web = web_of(plate)
-  expect web.size > 0 and web.all(place => (place - hands.middle).length() < 2800.0)
+  expect web.size > 0 and web.all(place => (place - middle).length() < 2800.0)
 }
 
 test "the briefest rests don't add swings to a small zigzag" {

@@ -1,10 +1,13 @@
 // What the page shows when the pen rests before the loops or after them.
-import test_tabs { open_tab, wait }
+import test_tabs { wait }
 import vectors { vec2 }
-import ./gestures { expect_figure, hand_line, open_page, open_plate, point_at, strand, swirl }
-import ./hands { carry_on, circle, draw, eight, middle, twitch }
 import ./path
 import ./stroke { Stroke }
+import ./testing/gestures {
+  expect_figure, hand_line, open_copied_link, open_page, open_plate, point_at, spots_in, strand,
+  swirl,
+}
+import ./testing/hands { carry_on, circle, draw, eight, middle, twitch }
 
 with test_tabs
 
@@ -34,11 +37,9 @@ test "circles outlast a ten-second rest, which is kept in the stroke and in its 
   twitch(edit stroke, 250, 40, size: 50)
   tab = open_plate(stroke)
   expect_figure(tab, circle_pendulums, "1 : 1")
-  expect hand_line(tab) == gestures.spots_in(path.smooth(stroke.spots()))
+  expect hand_line(tab) == spots_in(path.smooth(stroke.spots()))
 
-  tab.click("Copy link")
-  (_, some(plate)) = (tab.copied() else "").cut('#') else panic("no link was copied")
-  friend = open_tab("/#{plate}", browser: "friend")
+  friend = open_copied_link(tab)
   friend.click("Finish")
   expect hand_line(friend) == hand_line(tab) and strand(friend, 50) == strand(tab, 50)
 }

@@ -1,4 +1,4 @@
-import ./hands { uneven_line }
+import ./testing/hands { uneven_line }
 
 test "a retimed stroke goes the same way in four seconds" {
   stroke = uneven_line()

@@ -1,5 +1,5 @@
 import test_tabs { BrowserTab, becomes_true, css, open_tab }
-import ./gestures {
+import ./testing/gestures {
   finished_circles, frame_shown, hand_line, open_page, scribble_one_loop, set_largest,
   shrunken_circles, whole_web,
 }

@@ -37,10 +37,16 @@ pub type Scan {
 pub fn Scan.new(stroke: Stroke, seconds: F64, top_hertz: F64 = fastest_hertz) -> Scan {
   widest = min(stroke.seconds(), longest_seconds)
   track = Track.of(stroke, min(seconds, widest))
-  Scan { swings: find_largest_swings(track, top_hertz), track, seconds: min(seconds, widest), widest }
+  Scan {
+    swings: find_largest_swings(track, top_hertz),
+    track,
+    seconds: min(seconds, widest),
+    widest,
+  }
 }
 
-// A longer track is costly to search, so this looks for nothing much faster than the `wanted` swings.
+// A longer track is costly to search, so this looks for nothing much faster than the `wanted`
+// swings.
 pub fn Scan.widened(self, stroke: Stroke, growth: F64, wanted: [Swing]) -> Scan {
   fastest = wanted.map(swing => swing.hertz).max() else panic("no swing is wanted")
   Scan(stroke, growth * @seconds, top_hertz: min(2.0 * fastest, fastest_hertz))

@@ -1,4 +1,4 @@
-import ./hands { circle, draw, eight }
+import ./testing/hands { circle, draw, eight }
 
 fn found_in(seconds: F64, path: fn(F64) -> Vector) -> Finding {
   find_swings(Track.of(draw(seconds, path), 10.0))

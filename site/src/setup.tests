@@ -1,7 +1,7 @@
 import math { tau }
 import vectors { vec2 }
-import ./hands { circle, middle }
 import ./spot { Vector, zero }
+import ./testing/hands { circle, middle }
 
 // A slanted ellipse that's 40% long and a quarter as wide, and a pendulum that has no size.
 fn ellipse_and_nothing() -> Fit {

@@ -1,11 +1,13 @@
 import codec
 import test_tabs { BrowserTab, css, open_tab, wait }
 import ./example { Example }
-import ./gestures { chosen_ink, chosen_rhythm, headline, hand_line, link_to, set, strand }
-import ./hands { circle, draw, eight, steady_circles }
 import ./packing { pack, unpack }
 import ./sliders { Settings }
 import ./stroke { Stroke }
+import ./testing/gestures {
+  chosen_ink, chosen_rhythm, hand_line, headline, link_to, open_copied_link, set, strand,
+}
+import ./testing/hands { circle, draw, eight, steady_circles }
 
 with test_tabs
 
@@ -16,11 +18,8 @@ test "a friend who opens a copied link sees the same plate being drawn" {
   tab.type("Drift", "15")
   tab.click("Aurora")
   tab.click("Finish")
-  tab.click("Copy link")
+  friend = open_copied_link(tab)
   expect tab.has_text(css(".toasts"), "Copied.")
-
-  (_, some(plate)) = (tab.copied() else "").cut('#') else panic("no link was copied")
-  friend = open_tab("/#{plate}", browser: "friend")
   wait(1s)
   expect headline(friend) == "First, the hand."
   friend.click("Finish")

@@ -1,9 +1,9 @@
 // What the page shows for loops that are drawn slowly, or too fast.
-import test_tabs { BrowserTab, css, wait }
-import ./gestures { expect_figure, hand_line, open_page, open_plate, point_at, spots_in }
-import ./hands { circle, draw, eight, middle, twitch }
+import test_tabs { css, wait }
 import ./path
 import ./stroke { Stroke }
+import ./testing/gestures { expect_figure, hand_line, open_page, open_plate, point_at, spots_in }
+import ./testing/hands { circle, draw, eight, middle, twitch }
 
 with test_tabs
 

@@ -1,10 +1,10 @@
 import random
 import test_tabs { BrowserTab, css, open_tab }
-import ./gestures {
-  chosen_ink, hand_line, headline, link_to, open_page, scribble_circles, scribble_one_loop, strand,
-  swirl,
+import ./testing/gestures {
+  chosen_ink, chosen_rhythm, hand_line, headline, link_to, open_page, scribble_circles,
+  scribble_one_loop, strand, swirl,
 }
-import ./hands { circle, draw, eight }
+import ./testing/hands { circle, draw, eight }
 
 with test_tabs
 
@@ -22,7 +22,7 @@ test "a plate that was drawn over comes back finished, with its rhythm and slide
   loop_line = hand_line(tab)
   tab.click("Earlier plate")
   expect headline(tab) == "The plate is finished." and strand(tab, 40) == web
-  expect tab.texts(css(".choices [aria-pressed=true]")) == ["1 : 2"]
+  expect chosen_rhythm(tab) == "1 : 2"
 
   tab.click("Later plate")
   expect hand_line(tab) == loop_line and tab.is_disabled("Later plate")

@@ -1,5 +1,5 @@
-import ./hands { circle, draw }
 import ./search { find_swings }
+import ./testing/hands { circle, draw }
 
 test "an even beat is left as it is" {
   track = Track.of(draw(4.0, t => circle(2000.0, 1.5 * t)), 10.0)

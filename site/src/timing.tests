@@ -1,11 +1,13 @@
 // A pendulum's timing says where its bob is at the lift.
 import test_tabs { BrowserTab, css, open_tab }
 import vectors { vec2 }
-import ./gestures { hand_line, manners, open_plate, rack, readings, set, set_manner, strand }
-import ./hands { circle, draw, middle }
 import ./setup { Change, Degrees, Percent, adjusted, as_fitted, readings_of }
 import ./spot { Spot, Vector }
 import ./swing { Swing }
+import ./testing/gestures {
+  hand_line, manners, open_plate, rack, readings, set, set_manner, strand,
+}
+import ./testing/hands { circle, draw, middle }
 import ./verdict { Fit }
 
 // A timing is right within 10°, either way round.

@@ -1,5 +1,5 @@
-import ./hands { uneven_line }
 import ./spot { Spot }
+import ./testing/hands { uneven_line }
 
 fn rounded_x(track: Track) -> List<Int> { track.places.map(place => Spot.nearest(place).x) }
 

@@ -1,10 +1,10 @@
 import test_tabs { css, open_blank_tab, open_tab, wait }
 import ./example { Example }
-import ./gestures {
+import ./testing/gestures {
   finished_circles, frame_shown, hand_line, headline, open_page, open_plate, scribble_one_loop,
   set_largest, spots_in, strand, swirl,
 }
-import ./hands { circle, steady_circles }
+import ./testing/hands { circle, steady_circles }
 
 with test_tabs
 

@@ -2,11 +2,11 @@
 import test_tabs { BrowserTab, css, open_tab, wait }
 import vectors { vec2 }
 import ./frame { Frame }
-import ./gestures {
-  chosen_rhythm, finished_circles, frame_shown, hand_line, headline, open_page, open_plate, rack,
-  scribble_one_loop, shows_hand, shrunken_circles, strand, swirl, whole_web,
+import ./testing/gestures {
+  chosen_rhythm, finished_circles, frame_shown, hand_line, headline, open_copied_link, open_page,
+  open_plate, rack, scribble_one_loop, shows_hand, shrunken_circles, strand, swirl, whole_web,
 }
-import ./hands { circle, draw, steady_circles }
+import ./testing/hands { circle, draw, steady_circles }
 
 with test_tabs
 
@@ -125,13 +125,10 @@ test "a refused stroke stays on the paper, and hands the switch on to the next p
 test "a reload, a copied link and Back to my hand all keep it, and the link keeps the scribble" {
   set_time_limit(2m)
   tab = finished_circles()
-  for button in ["Add a pendulum", "1 : 1 : 2", "Aurora", "Web only", "Copy link"] {
-    tab.click(button)
-  }
+  for button in ["Add a pendulum", "1 : 1 : 2", "Aurora", "Web only"] { tab.click(button) }
 
   (web, frame) = (whole_web(tab), frame_shown(tab))
-  (_, some(plate)) = (tab.copied() else "").cut('#') else panic("no link was copied")
-  friend = open_tab("/#{plate}", browser: "friend")
+  friend = open_copied_link(tab)
   tab.reload()
   for each_tab in [tab, friend] {
     each_tab.click("Finish")

@@ -1,13 +1,13 @@
 // Draws on the page's paper as a person would, and reads the ink back.
 import test_tabs { BrowserTab, css, open_tab, role, wait }
-import ./frame { Frame }
+import ../frame { Frame }
+import ../ink { Ink }
+import ../link
+import ../plate { Plate }
+import ../sliders { Settings }
+import ../spot { Spot, Vector, mean }
+import ../stroke { Stroke }
 import ./hands { circle, eight, middle, steady_circles }
-import ./ink { Ink }
-import ./link
-import ./plate { Plate }
-import ./sliders { Settings }
-import ./spot { Spot, Vector, mean }
-import ./stroke { Stroke }
 
 // These tests run in Chromium, where each frame is costly.
 pub fn open_page() -> BrowserTab {
@@ -27,6 +27,13 @@ pub fn open_plate(stroke: Stroke) -> BrowserTab {
   tab = open_tab(link_to(stroke))
   tab.set_frame_rate(5)
   tab
+}
+
+// Presses Copy link, and opens what was copied in another browser.
+pub fn open_copied_link(tab: BrowserTab) -> BrowserTab {
+  tab.click("Copy link")
+  (_, some(plate)) = (tab.copied() else "").cut('#') else panic("no link was copied")
+  open_tab("/#{plate}", browser: "friend")
 }
 
 pub fn paper() -> Text { css("#paper") }
@@ -95,7 +102,7 @@ pub fn expect_figure(tab: BrowserTab, pendulums: [(F64, F64)], rhythm: Str) {
     expect readings(tab, index)[1].is_near(size, 3.0)
   }
 
-  expect tab.texts(css(".choices button"))[1] == rhythm
+  expect rhythms(tab)[1] == rhythm
   expect strand(tab, 0)[0] == hand_line(tab).last()
   core = strand(tab, 62) + strand(tab, 63)
   expect (mean(core.map(spot => spot.vector())) - middle).length() < 200.0

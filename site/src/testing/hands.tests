@@ -2,12 +2,12 @@
 import math { tau }
 import random
 import vectors { vec2 }
-import ./plate { Plate }
-import ./rhythm { Speed }
-import ./setup { Adjustment }
-import ./spot { Spot, Vector, zero }
-import ./stroke { Stroke }
-import ./verdict { Fit }
+import ../plate { Plate }
+import ../rhythm { Speed }
+import ../setup { Adjustment }
+import ../spot { Spot, Vector, zero }
+import ../stroke { Stroke }
+import ../verdict { Fit }
 
 pub const middle = Vector { x: 5000.0, y: 5000.0 }
 
@@ -219,7 +219,7 @@ pub fn first_rhythm(fit: Fit) -> Text {
 // Five clockwise circles, 50% wide, at one a second, which are let go at the far right.
 pub fn steady_circles() -> Stroke { draw(4.992, t => circle(2500.0, t - 4.992)) }
 
-pub fn adjusted(stroke: Stroke, adjustments: [Adjustment]) -> Plate {
+pub fn adjusted_plate(stroke: Stroke, adjustments: [Adjustment]) -> Plate {
   var plate = Plate(stroke)
   for adjustment in adjustments { plate.adjust(adjustment) }
   plate
