@@ -4,7 +4,7 @@ import ./plate { Artwork, Plate }
 import ./setup { Adjustment, Change }
 import ./sliders { Settings }
 import ./swing { hundredths_in }
-import ./testing/hands { adjusted_plate, circle, draw, steady_circles }
+import ./testing/hands { Index, adjusted_plate, circle, draw, steady_circles }
 
 fn labels(plate: Plate) -> List<Text> { plate.choices().map(choice => choice.label) }
 
@@ -60,7 +60,6 @@ test "a refused stroke has nothing to set or add" (adjustment: Adjustment) {
   expect adjusted_plate(stroke, [adjustment, :add]) == Plate(stroke)
 }
 
-type Index = Int where 0 <= it <= 2
 type Step = change(Index, Change) | add | remove(Index) | tune(Index)
 type Steps = List<Step> where it.size <= 12
 

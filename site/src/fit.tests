@@ -1,13 +1,11 @@
 import vectors { vec2 }
 import ./spot { Spot }
-import ./testing/hands {
-  Loops, Pattern, Pixel, carry_on, circle, draw, draw_aimlessly, draw_loops, draw_shakily, eight,
-  first_rhythm, middle, speeds_of,
+import ./testing/fits {
+  Leeway, expect_centered_swings, expect_swings, first_rhythm, fit_of, speeds_of,
 }
-
-fn fit_of(stroke: Stroke) -> Fit {
-  :fitted(fit) = judge(stroke) else panic("the stroke was refused")
-  fit
+import ./testing/hands {
+  LoopMs, Loops, Pattern, Pixel, carry_on, circle, draw, draw_aimlessly, draw_loops, draw_shakily,
+  eight,
 }
 
 test "steady circles are shared between a sideways pendulum and an upright one" {
@@ -100,8 +98,6 @@ test "any stroke gets a verdict, and any fit is made of real numbers" (moves: Li
   expect fit.swings.all(swing => swing.size().is_finite() and 0.0 < swing.hertz <= 8.0)
 }
 
-type LoopMs = Int where 1000 <= it <= 10_000
-
 test "any steady loops of up to ten seconds are fitted at their own speed and size" (
   loops: Loops,
   loop_ms: LoopMs,
@@ -109,12 +105,7 @@ test "any steady loops of up to ten seconds are fitted at their own speed and si
 ) {
   set_time_limit(2m)
   seconds = F64(loop_ms) / 1000.0
-  fit = fit_of(draw_loops(loops, seconds, pixel))
-  expect fit.swings.size == 2 and (fit.middle - middle).length() < 200.0
-  for i, (swings, share) in loops.pattern.swings() {
-    expect fit.swings[i].hertz.is_near(swings / seconds, 0.02 * swings / seconds)
-    expect fit.swings[i].size().is_near(share * loops.radius(), 150.0)
-  }
+  expect_centered_swings(fit_of(draw_loops(loops, seconds, pixel)), loops.swings(seconds))
 }
 
 // The loops take from an eighth of a second to over a minute each.
@@ -198,9 +189,8 @@ test "quick loops are fitted at their own speed and size, unless a swing is too 
   count: ManyLoops,
 ) {
   set_time_limit(2m)
-  swings = loops.pattern.swings()
   fastest = F64(tenths) / 10.0
-  hertz = fastest / swings[1].0
+  hertz = fastest / loops.pattern.swings()[1].0
   verdict = judge(draw(F64(count) / hertz, t => loops.at(hertz * t)))
   :fitted(fit) = verdict else {
     expect fastest > 7.8 and verdict != :refused(:too_few_loops)
@@ -208,11 +198,7 @@ test "quick loops are fitted at their own speed and size, unless a swing is too 
   }
 
   // A pointer is heard from too seldom to show all of a quick swing's width.
-  expect fit.swings.size == 2
-  for i, (turns, share) in swings {
-    expect fit.swings[i].hertz.is_near(turns * hertz, 0.02 * turns * hertz)
-    expect fit.swings[i].size().is_near(share * loops.radius(), 0.15 * loops.radius())
-  }
+  expect_swings(fit, loops.swings(1.0 / hertz), leeway: Leeway { size: 0.15 * F64(loops.width) })
 }
 
 test "a tremor that's too fast to fit doesn't spoil the loops that it rides on" {
@@ -243,7 +229,5 @@ test "any orbit of up to ten seconds is fitted, however many curls go round it" 
     circle(3000.0, t / seconds) + circle(800.0, if is_against { -hertz * t } else { hertz * t })
   })
 
-  [orbit, curl] = fit_of(stroke).swings else panic("there aren't two swings")
-  expect orbit.hertz.is_near(1.0 / seconds, 0.02 / seconds) and orbit.size().is_near(3000.0, 150.0)
-  expect curl.hertz.is_near(hertz, 0.02 * hertz) and curl.size().is_near(800.0, 150.0)
+  expect_swings(fit_of(stroke), [(1.0 / seconds, 60.0), (hertz, 16.0)])
 }

@@ -10,8 +10,8 @@ import ./spot { Spot, Vector, zero }
 import ./stroke { Stroke }
 import ./swing { Manner, sum_at }
 import ./testing/hands {
-  LoopMs, Loops, Pattern, Pixel, Rest, Trip, adjusted_plate, circle, draw, draw_between, draw_loops,
-  draw_shakily, middle, rested, steady_circles,
+  LoopMs, Loops, Move, Moves, Pattern, Pixel, Rest, adjusted_plate, circle, draw, draw_between,
+  draw_loops, draw_shakily, middle, rested, steady_circles,
 }
 
 type Skid = Int where -400 <= it <= 400
@@ -28,8 +28,8 @@ fn Ending.after(self, loops: Stroke) -> Stroke {
   stroke
 }
 
-// No move of the ending is longer than this.
-fn Ending.longest_move(self) -> F64 {
+// No step of the ending is longer than this.
+fn Ending.longest_step(self) -> F64 {
   (x, y) = @skid else (0, 0)
   2.0 * F64(@rest?.reach else 0) + F64(x).hypot(F64(y))
 }
@@ -85,7 +85,7 @@ test "the web never jumps, however slow the loops are and however they end" (
     // circle's two pendulums into step, which is 1.4 times as fast, and a rhythm can add a tenth.
     web = pieces(machine.line())
     hand_piece = loops.top_speed(seconds) * machine.figure.seconds() / F64(web.size)
-    expect longest(web) < 1.7 * hand_piece + 1.5 * (ending.longest_move() + F64(pixel))
+    expect longest(web) < 1.7 * hand_piece + 1.5 * (ending.longest_step() + F64(pixel))
   }
 }
 
@@ -98,7 +98,7 @@ test "nor does a shaky hand's" (seed: u8, loop_ms: LoopMs, ending: Ending, slide
 
 test "slow loops and brisk ones are taken up from the far end of a creeping rest" {
   loops = Loops { pattern: each(Pattern.all), width: 20, more: 50, start: 0 }
-  rest = Rest { stir: :creeps, moves: 100, wait_ms: 40, reach: 100, seed: 0 }
+  rest = Rest { stir: :creeps, stirs: 100, wait_ms: 40, reach: 100, seed: 0 }
   stroke = rested(draw_loops(loops, each(0.7, 9.0), 1), none, rest)
   found = machines(stroke, Sliders { length: 40, drift: 0, twist: 0 })
   expect found.size >= 2
@@ -233,7 +233,7 @@ test "a set web goes on the way that the hand was going before it rested, or all
   slow = Setting { speed: 10, size: 1, timing: 0, manner: :anticlockwise }
   expect_taken_up(Loops { pattern: :zigzag, width: 10, more: 0, start: 32 }, 0.6, [slow, slow])
 
-  rest = Rest { stir: :trembles, moves: 40, wait_ms: 40, reach: 20, seed: 0 }
+  rest = Rest { stir: :trembles, stirs: 40, wait_ms: 40, reach: 20, seed: 0 }
   wide = Setting { ..slow, size: 30 }
   first = pieces(set_machine(rested(steady_circles(), none, rest), [wide, wide]).line())[0]
   expect first.y > 0.866 * first.length()
@@ -295,14 +295,15 @@ fn expect_near_its_figure(plate: Plate) {
 test "on any plate, the web stays within 5% of the box round the stroke and its own figure" (
   loops: Loops,
   loop_ms: LoopMs,
-  trip: Trip?,
+  after: Move?,
   setup: Setup?,
   offer: u8,
   sliders: Sliders,
 ) {
   set_time_limit(5m)
   seconds = F64(loop_ms) / 1000.0
-  stroke = draw_between((none, trip), loops.count() * seconds, t => loops.at(t / seconds))
+  stroke =
+    draw_between(Moves { before: none, after }, loops.count() * seconds, t => loops.at(t / seconds))
   var plate = if setup is some(settings) { set_plate(stroke, settings) } else { Plate(stroke) }
   Sliders { length, drift, twist } = sliders
   plate.set(Settings { tuning: plate.offers.get(Int(offer % 5)), length, drift, twist })

@@ -3,7 +3,7 @@ import ./plate { Artwork }
 import ./setup { Change, Reading }
 import ./spot { Vector }
 import ./stroke { Sample }
-import ./testing/hands { LoopMs, Loops, Pixel, Rest, circle, draw_loops, middle, rested }
+import ./testing/hands { Index, LoopMs, Loops, Pixel, Rest, circle, draw_loops, middle, rested }
 
 fn expect_to_come_back(plate: Plate) {
   expect decode(encode(plate)) == Opened { plate, has_lost_rhythm: false }
@@ -179,8 +179,6 @@ test "a damaged link is refused, or gives a plate that can be drawn" (at: u16, b
   shared = decode(codec.base64_url(bytes))?.plate else return
   expect shared.machine()?.figure.bare_line().size != 0
 }
-
-type Index = Int where 0 <= it <= 2
 
 test "a link brings back whatever was set, with any rhythm" (
   steps: List<(Index, Change?, Bool, Index?)>,

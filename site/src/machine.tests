@@ -1,16 +1,11 @@
 import vectors { vec2 }
-import ./fit { judge }
 import ./plate { Plate }
 import ./rhythm
 import ./spot { mean }
+import ./testing/fits { fit_of }
 import ./testing/hands { circle, draw, draw_shakily, eight, middle }
 
 const exact = Settings { drift: 0, twist: 0, length: 100 }
-
-fn fit_of(stroke: Stroke) -> Fit {
-  :fitted(fit) = judge(stroke) else panic("the stroke was refused")
-  fit
-}
 
 fn machine_for(stroke: Stroke, settings: Settings) -> Machine {
   Machine(stroke, fit_of(stroke), settings)

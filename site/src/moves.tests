@@ -1,17 +1,11 @@
 // Strokes that do something else before their loops, or after them.
 import test_tabs
 import vectors { vec2 }
-import ./fit { judge }
-import ./spot { Vector, zero }
-import ./stroke { Stroke }
 import ./swing { sum_at }
+import ./testing/fits { after_a_move, expect_centered_swings, fit_of }
 import ./testing/gestures { expect_figure, open_plate }
-import ./testing/hands { LoopMs, Loops, Trip, circle, draw, draw_between, eight, middle }
-import ./verdict { Fit }
-
-fn fit_of(stroke: Stroke) -> Fit {
-  :fitted(fit) = judge(stroke) else panic("the stroke was refused")
-  fit
+import ./testing/hands {
+  LoopMs, Loops, Moves, circle, draw, draw_between, draw_between_short, eight, middle,
 }
 
 test "circles that begin with a move out from their middle keep their speed and size" {
@@ -25,58 +19,22 @@ test "circles that begin with a move out from their middle keep their speed and 
   }
 }
 
-type Percent = Int where 0 <= it <= 100
-
-// A straight move of up to the figure's width, which takes up to two loops' time, and is no faster
-// than the loops.
-data Stray { heading: Percent, length: Percent, slowness: Percent }
-
-fn Stray.share(self) -> F64 { 0.25 + 0.0075 * F64(@length) }
-
-fn Stray.turns(self) -> F64 { @share() / 3.0 * (1.0 + 0.05 * F64(@slowness)) }
-
-// How far from the loops the pen is, this many loops' time away from them.
-fn Stray.offset(self, loops: Loops, turns: F64) -> Vector {
-  circle(2.0 * loops.radius() * @share(), F64(@heading) / 100.0) * max(turns, 0.0) / @turns()
-}
-
-// A move that runs along the loops is partly read as more of them.
-fn expect_loops(fit: Fit, loops: Loops, seconds_each: F64) {
-  expect fit.swings.size == 2 and (fit.middle - middle).length() < 200.0
-  for i, (swings, share) in loops.pattern.swings() {
-    expect fit.swings[i].hertz.is_near(swings / seconds_each, 0.04 * swings / seconds_each)
-    expect fit.swings[i].size().is_near(share * loops.radius(), 250.0)
-  }
-}
-
-test "no straight move into any loops or out of them changes their pendulums" (
+test "no short, straight move into any loops or out of them changes their pendulums" (
   loops: Loops,
   loop_ms: LoopMs,
-  before: Stray?,
-  after: Stray?,
+  moves: Moves,
 ) {
   set_time_limit(2m)
   seconds = F64(loop_ms) / 1000.0
-  (lead, count) = (before?.turns() else 0.0, loops.count() + 1.0)
-  stroke = draw((lead + count + (after?.turns() else 0.0)) * seconds, t => {
-    turns = t / seconds - lead
-    loops.at(turns.clamp(0.0, count))
-      + (before?.offset(loops, -turns) else zero)
-      + (after?.offset(loops, turns - count) else zero)
-  })
-
-  expect_loops(fit_of(stroke), loops, seconds)
+  stroke = draw_between_short(moves, loops, seconds)
+  expect_centered_swings(fit_of(stroke), loops.swings(seconds), leeway: after_a_move)
 }
 
-test "nor does a move of any length and speed" (
-  loops: Loops,
-  loop_ms: LoopMs,
-  trips: (Trip?, Trip?),
-) {
+test "nor does a move of any length and speed" (loops: Loops, loop_ms: LoopMs, moves: Moves) {
   set_time_limit(2m)
   seconds = F64(loop_ms) / 1000.0
-  stroke = draw_between(trips, loops.count() * seconds, t => loops.at(t / seconds))
-  expect_loops(fit_of(stroke), loops, seconds)
+  stroke = draw_between(moves, loops.count() * seconds, t => loops.at(t / seconds))
+  expect_centered_swings(fit_of(stroke), loops.swings(seconds), leeway: after_a_move)
 }
 
 test "a hand that coasts to a stop keeps its circles, and the pendulums start from that stop" {

@@ -5,31 +5,16 @@ import ./rest
 import ./spot { Vector, zero }
 import ./stroke { Stroke }
 import ./swing { sum_at }
+import ./testing/fits { after_a_move, expect_centered_swings, expect_swings, first_rhythm, fit_of }
 import ./testing/hands {
-  Pixel, Trip, carry_on, circle, draw, draw_aimlessly, draw_between, draw_shakily, eight,
-  first_rhythm, middle, twitch,
-}
-import ./verdict { Fit }
-
-fn fit_of(stroke: Stroke) -> Fit {
-  :fitted(fit) = judge(stroke) else panic("the stroke was refused")
-  fit
+  Moves, Pixel, Share, carry_on, circle, draw, draw_aimlessly, draw_between, draw_shakily, eight,
+  twitch,
 }
 
-// Checks the speeds in hertz to 2%, and the widths in percent to 3 points.
-fn expect_swings(fit: Fit, swings: [(F64, F64)]) {
-  expect fit.swings.size == swings.size
-  for i, (hertz, width) in swings {
-    expect fit.swings[i].hertz.is_near(hertz, 0.02 * hertz)
-    expect fit.swings[i].size().is_near(50.0 * width, 150.0)
-  }
-}
-
-type Percent = Int where 0 <= it <= 100
-type Width = Int where 10 <= it <= 55
+type PairWidth = Int where 10 <= it <= 55
 
 // An ellipse, which goes from an anticlockwise circle through a line to a clockwise circle.
-data Shape { roundness: Percent, slant: Percent }
+data Shape { roundness: Share, slant: Share }
 
 fn Shape.at(self, width: F64, turns: F64) -> Vector {
   round = circle(50.0 * width, turns)
@@ -45,13 +30,13 @@ const rhythms = [
 // With no `other_shape`, the two go the same way round the same ellipse.
 data Swings {
   rhythm: u8,
-  pace: Percent,
-  larger_width: Width,
-  smaller_share: Percent,
+  pace: Share,
+  larger_width: PairWidth,
+  smaller_share: Share,
   is_slower_larger: Bool,
   shape: Shape,
   other_shape: Shape?,
-  starts: (Percent, Percent),
+  starts: (Share, Share),
 }
 
 // One swing of a drawing. `start` is in turns.
@@ -93,6 +78,8 @@ fn Drawing.at(self, seconds: F64) -> Vector {
   place
 }
 
+fn Drawing.swings(self) -> List<(F64, F64)> { @parts.map(part => (part.hertz, part.width)) }
+
 // Three figures, and this many hundredths more.
 fn Drawing.seconds(self, more: u8) -> F64 { (3.0 + F64(more) / 100.0) * @figure_seconds }
 
@@ -100,8 +87,7 @@ fn expect_all_found(drawing: Drawing, more: u8, pixel: Pixel) {
   stroke =
     draw(drawing.seconds(more), t => (drawing.at(t) / F64(pixel)).map(F64.round) * F64(pixel))
   fit = fit_of(stroke)
-  expect_swings(fit, drawing.parts.map(part => (part.hertz, part.width)))
-  expect (fit.middle - middle).length() < 200.0
+  expect_centered_swings(fit, drawing.swings())
 
   // The pendulums go on as the hand would have.
   expect (fit.middle + sum_at(fit.swings, 0.0) - stroke.end().vector()).length() < 300.0
@@ -115,13 +101,9 @@ fn expect_all_found(drawing: Drawing, more: u8, pixel: Pixel) {
   }
 }
 
-fn expect_to_outlast(trips: (Trip?, Trip?), drawing: Drawing, more: u8) {
-  fit = fit_of(draw_between(trips, drawing.seconds(more), t => drawing.at(t)))
-  expect fit.swings.size == drawing.parts.size and (fit.middle - middle).length() < 200.0
-  for i, part in drawing.parts {
-    expect fit.swings[i].hertz.is_near(part.hertz, 0.04 * part.hertz)
-    expect fit.swings[i].size().is_near(50.0 * part.width, 250.0)
-  }
+fn expect_to_outlast(moves: Moves, drawing: Drawing, more: u8) {
+  fit = fit_of(draw_between(moves, drawing.seconds(more), t => drawing.at(t)))
+  expect_centered_swings(fit, drawing.swings(), leeway: after_a_move)
 }
 
 test "any two large, steady swings are both pendulums" (swings: Swings, more: u8, pixel: Pixel) {
@@ -129,9 +111,9 @@ test "any two large, steady swings are both pendulums" (swings: Swings, more: u8
   expect_all_found(swings.drawing(), more, pixel)
 }
 
-test "so they are between any straight moves" (swings: Swings, more: u8, trips: (Trip?, Trip?)) {
+test "so they are between any straight moves" (swings: Swings, more: u8, moves: Moves) {
   set_time_limit(5m)
-  expect_to_outlast(trips, swings.drawing(), more)
+  expect_to_outlast(moves, swings.drawing(), more)
 }
 
 // The swings that each of three makes in a whole figure, from 1.3 times the last to twelve times
@@ -144,8 +126,8 @@ const triple_rhythms = [
 type TripleWidth = Int where 10 <= it <= 33
 
 // With no shape of its own, a swing goes the same way round the same ellipse as the others.
-data Member { share: Percent, shape: Shape?, start: Percent }
-data Triple { rhythm: u8, pace: Percent, width: TripleWidth, shape: Shape, members: [Member; 3] }
+data Member { share: Share, shape: Shape?, start: Share }
+data Triple { rhythm: u8, pace: Share, width: TripleWidth, shape: Shape, members: [Member; 3] }
 
 fn Triple.drawing(self) -> Drawing {
   (slowest, second, fastest) = triple_rhythms[Int(@rhythm) % triple_rhythms.size]
@@ -165,9 +147,9 @@ test "any three large, steady swings are all pendulums" (triple: Triple, more: u
   expect_all_found(triple.drawing(), more, pixel)
 }
 
-test "so are three between any straight moves" (triple: Triple, more: u8, trips: (Trip?, Trip?)) {
+test "so are three between any straight moves" (triple: Triple, more: u8, moves: Moves) {
   set_time_limit(5m)
-  expect_to_outlast(trips, triple.drawing(), more)
+  expect_to_outlast(moves, triple.drawing(), more)
 }
 
 test "two slow swings that all but cancel at the end outlast a short move from a third" {
@@ -233,7 +215,7 @@ test "loops within loops that give way to plain circles are fitted to those" {
 
 type Tenths = Int where 3 <= it <= 25
 
-test "a spiral is never taken for two swings" (tenths: Tenths, more: Percent, start: Percent) {
+test "a spiral is never taken for two swings" (tenths: Tenths, more: Share, start: Share) {
   set_time_limit(2m)
   hertz = F64(tenths) / 10.0
   seconds = (4.0 + F64(more) / 10.0) / hertz

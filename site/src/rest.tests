@@ -4,6 +4,7 @@ import ./plate { Artwork, Plate }
 import ./sliders { Settings }
 import ./spot { Spot, Vector, mean }
 import ./stroke { Stroke }
+import ./testing/fits { expect_swings }
 import ./testing/hands {
   LoopMs, Loops, Rest, carry_on, circle, draw, draw_shakily, eight, middle, rested, twitch,
 }
@@ -23,12 +24,7 @@ fn expect_same_figure(stroke: Stroke, plain_stroke: Stroke) {
   }
 
   expect plate.offers.first()?.rhythm == plain.offers.first()?.rhythm
-  expect fit.swings.size == plain_fit.swings.size
-  for i, swing in plain_fit.swings {
-    expect fit.swings[i].hertz.is_near(swing.hertz, 0.02 * swing.hertz)
-    expect fit.swings[i].size().is_near(swing.size(), 150.0)
-  }
-
+  expect_swings(fit, plain_fit.swings.map(swing => (swing.hertz, swing.size() / 50.0)))
   expect (middle_of(plate) - middle_of(plain)).length() < 200.0
 }
 
@@ -57,7 +53,7 @@ test "nor does one change a shaky hand's figure" (seed: u8, before: Rest?, after
 test "a rest's twitches don't fling the web out of the loops" (loop_ms: LoopMs, rest: Rest) {
   seconds = F64(loop_ms) / 1000.0
   plain = draw(4.0 * seconds, t => circle(2500.0, t / seconds))
-  var plate = Plate(rested(plain, none, Rest { ..rest, moves: max(rest.moves, 100) }))
+  var plate = Plate(rested(plain, none, Rest { ..rest, stirs: max(rest.stirs, 100) }))
 
   // Drift would stretch the circles toward their corners.
   plate.set(Settings { ..plate.settings, drift: 0 })
@@ -67,7 +63,7 @@ test "a rest's twitches don't fling the web out of the loops" (loop_ms: LoopMs, 
 
 test "the briefest rests don't add swings to a small zigzag" {
   plain = draw(5.9, t => vec2(circle(500.0, t / 1.97).y, 0.0))
-  rest = Rest { stir: :trembles, moves: 10, wait_ms: 10, reach: 3, seed: 0 }
+  rest = Rest { stir: :trembles, stirs: 10, wait_ms: 10, reach: 3, seed: 0 }
   expect_same_figure(rested(plain, rest, rest), plain)
 }
 

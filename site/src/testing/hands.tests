@@ -3,11 +3,9 @@ import math { tau }
 import random
 import vectors { vec2 }
 import ../plate { Plate }
-import ../rhythm { Speed }
 import ../setup { Adjustment }
 import ../spot { Spot, Vector, zero }
 import ../stroke { Stroke }
-import ../verdict { Fit }
 
 pub const middle = Vector { x: 5000.0, y: 5000.0 }
 
@@ -84,7 +82,7 @@ pub fn twitch(edit stroke: Stroke, count: Int, gap_ms: Int, size: Int = 15) {
   }
 }
 
-// Goes on to draw the moves of another stroke.
+// Goes on to draw the samples of another stroke.
 pub fn carry_on(edit stroke: Stroke, more: Stroke) {
   for sample in more.samples[1..] { stroke.move_to(sample.spot, sample.gap_ms) }
 }
@@ -101,15 +99,22 @@ pub table Pattern.swings(self) -> [(F64, F64)] {
   :petals   => [(1.0, 0.5), (4.0, 0.5)]
 }
 
-type Percent = Int where 0 <= it <= 100
+// A share of some range, in hundredths.
+pub type Share = Int where 0 <= it <= 100
+
 type Width = Int where 10 <= it <= 90
 
 // From three to six steady loops, which may start anywhere in the figure. `width` is in percent.
-pub data Loops { pattern: Pattern, width: Width, more: Percent, start: Percent }
+pub data Loops { pattern: Pattern, width: Width, more: Share, start: Share }
 
 pub fn Loops.count(self) -> F64 { 3.0 + 0.03 * F64(@more) }
 
 pub fn Loops.radius(self) -> F64 { 50.0 * F64(@width) }
+
+// Each swing's speed in hertz and width in percent, when one loop takes this long.
+pub fn Loops.swings(self, seconds_each: F64) -> List<(F64, F64)> {
+  @pattern.swings().map(((swings, share)) => (swings / seconds_each, share * F64(@width)))
+}
 
 pub fn Loops.at(self, turns: F64) -> Vector {
   [first, second] = @pattern.swings().map(((swings, share)) => {
@@ -137,23 +142,58 @@ pub fn draw_loops(loops: Loops, seconds_each: F64, pixel: Pixel) -> Stroke {
   })
 }
 
-// A straight move from 1% of the paper up to its diagonal, which takes from a twentieth of a second
-// to fifteen, at one speed or starting and stopping gently.
-pub data Trip { heading: Percent, length: Percent, slowness: Percent, is_eased: Bool }
+// A straight move, at one speed or starting and stopping gently. What its length and slowness are
+// shares of depends on which function draws it.
+pub data Move { heading: Share, length: Share, slowness: Share, is_eased: Bool }
 
-fn Trip.seconds(self) -> F64 { 0.05 * F64(300.0).pow(F64(@slowness) / 100.0) }
+// The moves before some loops and after them.
+pub data Moves { before: Move?, after: Move? }
 
-// How far from the loops the pen is, this long away from them.
-fn Trip.offset(self, seconds: F64) -> Vector {
-  share = (seconds / @seconds()).clamp(0.0, 1.0)
-  circle(100.0 + 140.0 * F64(@length), F64(@heading) / 100.0)
-    * if @is_eased { share * share * (3.0 - 2.0 * share) } else { share }
+// Each move is from 1% of the paper up to its diagonal, and takes from a twentieth of a second to
+// fifteen.
+pub fn draw_between(moves: Moves, seconds: F64, path: fn(F64) -> Vector) -> Stroke {
+  draw_with_legs(moves, seconds, path, move => {
+    move.leg(100.0 + 140.0 * F64(move.length), 0.05 * F64(300.0).pow(F64(move.slowness) / 100.0))
+  })
 }
 
-pub fn draw_between(trips: (Trip?, Trip?), seconds: F64, path: fn(F64) -> Vector) -> Stroke {
-  (before, after) = trips
-  lead = before?.seconds() else 0.0
-  draw(lead + seconds + (after?.seconds() else 0.0), t => {
+// Each move is up to the figure's width, takes up to two loops' time, and on average is no faster
+// than the loops. There's one more of those than usual.
+pub fn draw_between_short(moves: Moves, loops: Loops, seconds_each: F64) -> Stroke {
+  draw_with_legs(
+    moves,
+    (loops.count() + 1.0) * seconds_each,
+    t => loops.at(t / seconds_each),
+    move => {
+      widths = 0.25 + 0.0075 * F64(move.length)
+      turns = widths / 3.0 * (1.0 + 0.05 * F64(move.slowness))
+      move.leg(2.0 * loops.radius() * widths, turns * seconds_each)
+    },
+  )
+}
+
+// A move that has been given its size. Its far `end` is measured from the loops.
+data Leg { end: Vector, seconds: F64, is_eased: Bool }
+
+fn Move.leg(self, distance: F64, seconds: F64) -> Leg {
+  Leg { end: circle(distance, F64(@heading) / 100.0), seconds, is_eased: @is_eased }
+}
+
+// How far from the loops the pen is, this long away from them.
+fn Leg.offset(self, seconds: F64) -> Vector {
+  share = (seconds / @seconds).clamp(0.0, 1.0)
+  @end * if @is_eased { share * share * (3.0 - 2.0 * share) } else { share }
+}
+
+fn draw_with_legs(
+  moves: Moves,
+  seconds: F64,
+  path: fn(F64) -> Vector,
+  leg_of: fn(Move) -> Leg,
+) -> Stroke {
+  (before, after) = (moves.before.map(move => leg_of(move)), moves.after.map(move => leg_of(move)))
+  lead = before?.seconds else 0.0
+  draw(lead + seconds + (after?.seconds else 0.0), t => {
     path((t - lead).clamp(0.0, seconds))
       + (before?.offset(lead - t) else zero)
       + (after?.offset(t - lead - seconds) else zero)
@@ -161,22 +201,22 @@ pub fn draw_between(trips: (Trip?, Trip?), seconds: F64, path: fn(F64) -> Vector
 }
 
 pub type Stir = trembles | creeps | swings
-type Moves = Int where 1 <= it <= 600
+type Stirs = Int where 1 <= it <= 600
 type Wait = Int where 4 <= it <= 3000
 type Reach = Int where 1 <= it <= 100
 
-// The pen moves this many times, this far apart, and stays within `reach` of one place.
-pub data Rest { stir: Stir, moves: Moves, wait_ms: Wait, reach: Reach, seed: u8 }
+// The pen stirs this many times, this far apart, and stays within `reach` of one place.
+pub data Rest { stir: Stir, stirs: Stirs, wait_ms: Wait, reach: Reach, seed: u8 }
 
 // The pen starts on the edge of that place, and ends wherever it happens to.
 fn Rest.offsets(self) -> List<Vector> {
   var rng = random.new(Int(@seed)), offsets = List<Vector>()
   edge = circle(F64(@reach), rng.float())
-  for i in 1..=@moves {
+  for i in 1..=@stirs {
     offsets.push(
       edge + match @stir {
         :trembles => circle(F64(@reach) * rng.float(), rng.float())
-        :creeps => edge * (2.0 * F64(i) / F64(@moves) - 1.0)
+        :creeps => edge * (2.0 * F64(i) / F64(@stirs) - 1.0)
         :swings => circle(F64(@reach), F64(i) / 7.0)
       }
     )
@@ -186,8 +226,8 @@ fn Rest.offsets(self) -> List<Vector> {
 }
 
 // The hand has stopped before it stirs. One that moved on at once would only be ending its loop.
-fn Rest.wait_before(self, move: Int) -> Int {
-  if move == 0 { max(@wait_ms, 100) } else { @wait_ms }
+fn Rest.wait_before(self, index: Int) -> Int {
+  if index == 0 { max(@wait_ms, 100) } else { @wait_ms }
 }
 
 pub fn rested(loops: Stroke, before: Rest?, after: Rest?) -> Stroke {
@@ -209,15 +249,11 @@ pub fn rested(loops: Stroke, before: Rest?, after: Rest?) -> Stroke {
   stroke
 }
 
-pub fn speeds_of(fit: Fit) -> List<Speed> { fit.swings.map(swing => swing.speed()) }
-
-// A fit's pendulums run from the slowest to the fastest.
-pub fn first_rhythm(fit: Fit) -> Text {
-  rhythm.offers(speeds_of(fit), List.filled_by(fit.swings.size, i => i))[0].rhythm.text()
-}
-
 // Five clockwise circles, 50% wide, at one a second, which are let go at the far right.
 pub fn steady_circles() -> Stroke { draw(4.992, t => circle(2500.0, t - 4.992)) }
+
+// Which of up to three pendulums, or of the first three rhythms.
+pub type Index = Int where 0 <= it <= 2
 
 pub fn adjusted_plate(stroke: Stroke, adjustments: [Adjustment]) -> Plate {
   var plate = Plate(stroke)
