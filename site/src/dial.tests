@@ -12,7 +12,7 @@ test "a number can be typed in any plain way" {
   expect Dial.timing.read("0") == Change.timing(0)
 }
 
-test "anything else is refused" {
+test "what's typed is refused unless it's a number that's in range and on a step" {
   expect Dial.speed.read(each("0", "0.09", "8.01", "1.234", "-1", "fast", "", "1,000", "1.5%"))
     is none
   expect Dial.size.read(each("0", "101", "20.5", "2 0", "99999999999999999999")) is none

@@ -89,7 +89,12 @@ test "the web never jumps, however slow the loops are and however they end" (
   }
 }
 
-test "nor does a shaky hand's" (seed: u8, loop_ms: LoopMs, ending: Ending, sliders: Sliders) {
+test "a shaky hand's web never jumps, however its loops end" (
+  seed: u8,
+  loop_ms: LoopMs,
+  ending: Ending,
+  sliders: Sliders,
+) {
   set_time_limit(2m)
   seconds = F64(loop_ms) / 1000.0
   loops = draw_shakily(Int(seed), 4.5 * seconds, t => circle(3000.0, t / seconds))
@@ -127,7 +132,7 @@ test "the web leaves a moving hand at its velocity, at any pace and any point of
 }
 
 // Steady loops would pass the test above even if the pendulums took no notice of the hand.
-test "it follows a hand that veers off its loops, at any pace" (loop_ms: LoopMs, start: u8) {
+test "the web follows a hand that veers off its loops, at any pace" (loop_ms: LoopMs, start: u8) {
   seconds = F64(loop_ms) / 1000.0
   last_turn = 4.0 + F64(start) / 256.0
   veer = circle(9000.0, last_turn + 0.5)
@@ -213,7 +218,7 @@ test "however the pendulums are set, the web goes the hand's way and settles in 
   expect_taken_up(loops, F64(loop_ms) / 1000.0, setup)
 }
 
-test "so it does at the ends of their ranges" {
+test "at the ends of the pendulums' ranges, the web goes the hand's way and settles in two beats" {
   set_time_limit(2m)
   loops = Loops { pattern: :circles, width: each(10, 90), more: 50, start: 0 }
   setting = Setting { speed: each(10, 800), size: each(1, 100), timing: 90, manner: :anticlockwise }

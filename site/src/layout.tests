@@ -118,7 +118,7 @@ test "one number's tip doesn't keep the mouse from the next" {
   expect tab.is_focused("Pendulum 1 size")
 }
 
-test "nor does it hide the range, when Tab leaves a number that was refused" {
+test "a tip doesn't hide the range, when Tab leaves a number that was refused" {
   set_time_limit(2m)
   tab = open_circles(1280)
   size = each("30", "0")

@@ -36,13 +36,13 @@ fn web_only(take plate: Plate) -> Plate {
   plate
 }
 
-test "it brings back Web only too, with pendulums set or not, or on a refused stroke" {
+test "a link brings back Web only, with pendulums set or not, or on a refused stroke" {
   expect_to_come_back(
     web_only(each(tuned_eight(), set_eight(), Plate(Stroke(Spot { x: 3, y: 4 }))))
   )
 }
 
-test "any stroke comes back as it was" (start: Spot, moves: List<(Spot, u8)>, ink: Ink) {
+test "a link brings back any stroke as it was" (start: Spot, moves: List<(Spot, u8)>, ink: Ink) {
   var stroke = Stroke(start)
   for (spot, gap) in moves { stroke.move_to(spot, gap) }
   expect_to_come_back(Plate(stroke, ink: ink))
@@ -52,7 +52,9 @@ type Step = Int where -80 <= it <= 80
 type Wait = Int where -10 <= it <= 1500
 
 // How long a gap may be depends on the step's length, and on the gaps before it.
-test "so does one of small steps and long waits" (moves: List<(Step, Step, Wait)>) {
+test "a stroke of small steps and long waits comes back as it was" (
+  moves: List<(Step, Step, Wait)>,
+) {
   var stroke = Stroke(Spot { x: 0, y: 0 })
   for (x, y, wait) in moves {
     stroke.move_to(Spot { x: stroke.end().x + x, y: stroke.end().y + y }, wait)
@@ -61,7 +63,7 @@ test "so does one of small steps and long waits" (moves: List<(Step, Step, Wait)
   expect_to_come_back(Plate(stroke, ink: :ivory))
 }
 
-test "so do slow loops and their rests, with each of their rhythms" (
+test "slow loops and their rests come back as they were, with each of their rhythms" (
   loops: Loops,
   loop_ms: LoopMs,
   pixel: Pixel,
@@ -130,7 +132,7 @@ test "a link that was sent keeps its rhythm, though that isn't the first on offe
   expect_sent(two_pendulums, samples, :ivory, "3 : 7", [969, 2261])
 }
 
-test "so does one of three pendulums" {
+test "a link that was sent with three pendulums keeps its rhythm" {
   samples = samples_along(List.filled(80, 50), t => {
     circle(2000.0, t) + circle(900.0, -2.0 * t) + circle(600.0, 3.0 * t)
   })
@@ -236,7 +238,7 @@ test "a link is refused if a pendulum's number is impossible" {
   expect decode(link_setting([first, pendulum], Example.eight.stroke())) is none
 }
 
-test "so is one with too few pendulums or too many, swapped ones, or any for a refused stroke" {
+test "a link is refused with too few pendulums, too many, swapped ones, or any for a refused stroke" {
   impossible: List<List<[Int; 6]>> = [
     [],
     [first],

@@ -91,7 +91,7 @@ fn drifters(hertz: [F64]) -> List<Bool> {
   List.filled_by(hertz.size, i => drifting.figure.bob_at(i, 0.9) != plain.figure.bob_at(i, 0.9))
 }
 
-test "it does so wherever the fastest hangs, and takes the later of two that read the same" {
+test "drift hurries the fastest wherever it hangs, and the later of two that read the same" {
   expect drifters([1.5, 1.0]) == [true, false]
   expect drifters([1.0, 3.0, 2.0]) == [false, true, false]
   expect drifters([2.0, 2.0, 1.0]) == [false, true, false]
@@ -120,7 +120,7 @@ test "a full drift brings a tidy figure round to its first shape" {
   expect (drifting.figure.bob_at(1, 1.0) + plain.figure.bob_at(1, 1.0)).length() < 0.01
 }
 
-test "so it does if the faster pendulum hangs first" {
+test "a full drift brings a tidy figure round if the faster pendulum hangs first" {
   stroke = draw(5.0, t => circle(1500.0, 1.0 * t) + circle(1000.0, -1.5 * t))
   fit = Fit { swings: fit_of(stroke).swings.reversed(), middle }
   tuning = rhythm.offers([1500, 1000], [150, 100])[0]

@@ -30,7 +30,11 @@ test "no short, straight move into any loops or out of them changes their pendul
   expect_centered_swings(fit_of(stroke), loops.swings(seconds), leeway: after_a_move)
 }
 
-test "nor does a move of any length and speed" (loops: Loops, loop_ms: LoopMs, moves: Moves) {
+test "no straight move of any length and speed changes any loops' pendulums" (
+  loops: Loops,
+  loop_ms: LoopMs,
+  moves: Moves,
+) {
   set_time_limit(2m)
   seconds = F64(loop_ms) / 1000.0
   stroke = draw_between(moves, loops.count() * seconds, t => loops.at(t / seconds))

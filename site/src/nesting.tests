@@ -23,7 +23,7 @@ test "two clockwise circles at 3 : 4 are both pendulums" {
   expect manners(tab) == ["Clockwise", "Clockwise"]
 }
 
-test "so are two anticlockwise ones at 3 : 5, of which the faster is the larger" {
+test "two anticlockwise circles at 3 : 5 are both pendulums, though the faster is the larger" {
   tab = open_plate(draw(15.0, t => circle(1500.0, -0.6 * t) + circle(2000.0, -t)))
   expect_figure(tab, [(0.6, 30.0), (1.0, 40.0)], "3 : 5")
   expect manners(tab) == ["Anticlockwise", "Anticlockwise"]
@@ -38,7 +38,7 @@ test "three clockwise circles at 2 : 3 : 4 are all pendulums" {
   expect manners(tab) == ["Clockwise", "Clockwise", "Clockwise"]
 }
 
-test "so are three level swings at 2 : 3 : 5" {
+test "three level swings at 2 : 3 : 5 are all pendulums" {
   tab = open_plate(draw(8.0, t => {
     vec2((circle(1150.0, t) + circle(1000.0, 1.5 * t) + circle(1150.0, 2.5 * t)).x, 0.0)
   }))
@@ -52,7 +52,7 @@ test "circles that swell and shrink by a tenth are still plain circles" {
   expect_figure(tab, [(1.0, 50.0), (1.0, 50.0)], "1 : 1")
 }
 
-test "so is a spiral" {
+test "a spiral is still plain circles" {
   tab = open_plate(draw(6.0, t => circle(1000.0 + 250.0 * t, 1.5 * t)))
   expect numbers(tab, "speed") == ["1.50 Hz", "1.50 Hz"]
   expect rhythms(tab)[1] == "1 : 1"

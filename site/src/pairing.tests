@@ -111,7 +111,11 @@ test "any two large, steady swings are both pendulums" (swings: Swings, more: u8
   expect_all_found(swings.drawing(), more, pixel)
 }
 
-test "so they are between any straight moves" (swings: Swings, more: u8, moves: Moves) {
+test "any two large, steady swings outlast any straight moves" (
+  swings: Swings,
+  more: u8,
+  moves: Moves,
+) {
   set_time_limit(5m)
   expect_to_outlast(moves, swings.drawing(), more)
 }
@@ -147,7 +151,11 @@ test "any three large, steady swings are all pendulums" (triple: Triple, more: u
   expect_all_found(triple.drawing(), more, pixel)
 }
 
-test "so are three between any straight moves" (triple: Triple, more: u8, moves: Moves) {
+test "any three large, steady swings outlast any straight moves" (
+  triple: Triple,
+  more: u8,
+  moves: Moves,
+) {
   set_time_limit(5m)
   expect_to_outlast(moves, triple.drawing(), more)
 }
@@ -203,7 +211,7 @@ test "loops within loops keep both swings after a move, a rest, a scribble or a 
   expect_swings(fit_of(stroke), [(1.0, 40.0), (1.5, 30.0)])
 }
 
-test "they keep both beside a third swing too" {
+test "loops within loops keep both swings beside a third" {
   fit = fit_of(draw(8.0, t => nested(t) + circle(700.0, -3.5 * t)))
   expect_swings(fit, [(1.0, 40.0), (1.5, 30.0), (3.5, 14.0)])
 }

@@ -82,7 +82,7 @@ test "the browser's Back and Forward show each plate as it was left" {
 }
 
 // A browser may put a checkbox back as it was, which mustn't switch the plate that's being left.
-test "nor do they carry Web only from one plate to another" {
+test "the browser's Back and Forward don't carry Web only from one plate to another" {
   set_time_limit(2m)
   tab = open_page()
   tab.click("Web only")

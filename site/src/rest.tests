@@ -44,7 +44,11 @@ test "no rest before or after any loops changes the figure" (
   expect_same_figure(rested(plain, rests[0], rests[1]), plain)
 }
 
-test "nor does one change a shaky hand's figure" (seed: u8, before: Rest?, after: Rest?) {
+test "no rest before or after a shaky hand's loops changes the figure" (
+  seed: u8,
+  before: Rest?,
+  after: Rest?,
+) {
   set_time_limit(2m)
   plain = draw_shakily(Int(seed), 4.0, t => circle(2500.0, 1.2 * t))
   expect_same_figure(rested(plain, before, after), plain)

@@ -74,7 +74,7 @@ test "any link either opens in the rhythm that it names, or says that it hasn't"
   }
 }
 
-test "that notice stays with its plate, until a rhythm is chosen or another plate is shown" {
+test "the notice of a lost rhythm stays until a rhythm is chosen or another plate is shown" {
   tab = open_tab(link_naming([2, 7], draw(4.0, eight)))
   tab.click("Finish")
   tab.click("Aurora")

@@ -31,7 +31,7 @@ test "slow eights are fitted at their own speed and size" {
   expect_figure(tab, [(0.2, 60.0), (0.4, 30.0)], "1 : 2")
 }
 
-test "so are slow circles from a pointer that's heard from five times a second" {
+test "slow circles are fitted from a pointer that's heard from five times a second" {
   set_time_limit(2m)
   tab = open_page()
   point_at(tab, middle + circle(3500.0, 0.0))

@@ -106,7 +106,7 @@ test "no plate is lost, in whatever order they're made and gone through" {
   expect lengths_kept(tab).sorted() == made.sorted()
 }
 
-test "nor however many are made after it" {
+test "no plate is lost, however many are made after it" {
   set_time_limit(2m)
   tab = open_tab("/")
   make_plate(tab, "45")

@@ -22,7 +22,7 @@ fn margins(tab: BrowserTab) -> [F64; 4] {
 
 fn span(tab: BrowserTab) -> F64 { 1.0 - margins(tab)[..2].sum() }
 
-test "it takes the scribble off the paper and changes nothing else, and puts it back" {
+test "Web only takes the scribble off the paper and changes nothing else, and puts it back" {
   tab = open_tab("/")
   expect not tab.is_checked("Web only")
   tab.click("3 : 4")
@@ -39,7 +39,7 @@ test "it takes the scribble off the paper and changes nothing else, and puts it 
   expect (hand_line(tab), frame_shown(tab), tab.address()) == (hand, frame, address)
 }
 
-test "the picture is framed round the web alone" {
+test "with Web only, the picture is framed round the web alone" {
   tab = shrunken_circles()
   expect span(tab).is_near(0.58, 0.02)
   tab.click("Web only")
@@ -48,7 +48,7 @@ test "the picture is framed round the web alone" {
   expect left.is_near(right, 0.001) and above.is_near(below, 0.001)
 }
 
-test "a move into the loops goes too, and a small web is enlarged only as far as ever" {
+test "Web only hides a move into the loops, and enlarges a small web only as far as ever" {
   tab = open_plate(draw(5.6, t => {
     if t < 0.6 {
       vec2(-4200.0, -4200.0).mix(circle(1000.0, 0.0), t / 0.6)
@@ -63,7 +63,7 @@ test "a move into the loops goes too, and a small web is enlarged only as far as
   expect not shows_hand(tab) and span(tab).is_near(0.8, 0.03) and frame_shown(tab).size == 2500
 }
 
-test "playback keeps its place, and a replay still traces the hand's line" {
+test "Web only keeps playback's place, and a replay still traces the hand's line" {
   tab = open_plate(steady_circles())
   tab.type("Progress", "500")
   half = List.filled_by(32, index => strand(tab, index))
@@ -86,7 +86,7 @@ test "playback keeps its place, and a replay still traces the hand's line" {
 
 fn swirl_circles(tab: BrowserTab) { swirl(tab, 5.0, t => circle(2500.0, t)) }
 
-test "each plate has its own switch, and a new scribble starts with the one that it covers" {
+test "each plate has its own Web only, and a new scribble starts with the one that it covers" {
   set_time_limit(3m)
   tab = open_page()
   swirl_circles(tab)
@@ -109,7 +109,7 @@ test "each plate has its own switch, and a new scribble starts with the one that
   expect hand_line(tab) == first_circles and not tab.is_checked("Web only")
 }
 
-test "a refused stroke stays on the paper, and hands the switch on to the next plate" {
+test "a refused stroke stays on the paper with Web only, and hands that on to the next plate" {
   set_time_limit(2m)
   tab = open_page()
   tab.click("Web only")
@@ -122,7 +122,7 @@ test "a refused stroke stays on the paper, and hands the switch on to the next p
   expect tab.is_checked("Web only") and not shows_hand(tab)
 }
 
-test "a reload, a copied link and Back to my hand all keep it, and the link keeps the scribble" {
+test "a reload, a link and Back to my hand all keep Web only, and the link keeps the scribble" {
   set_time_limit(2m)
   tab = finished_circles()
   for button in ["Add a pendulum", "1 : 1 : 2", "Aurora", "Web only"] { tab.click(button) }
@@ -146,7 +146,7 @@ test "a reload, a copied link and Back to my hand all keep it, and the link keep
 
 const old_link: Str = embed "sent_links/set_pendulums.txt"
 
-test "an old link opens with it off, even over a plate that has it on" {
+test "an old link opens with Web only off, even over a plate that has it on" {
   tab = open_tab("/#{old_link.trim()}")
   for _ in 0..2 {
     tab.click("Finish")
@@ -157,7 +157,7 @@ test "an old link opens with it off, even over a plate that has it on" {
   }
 }
 
-test "the keys for the plates still work while the switch has the focus" {
+test "the keys for the plates still work while Web only has the focus" {
   tab = open_tab("/")
   tab.click("Loops")
   tab.press_in("Web only", "space")
