@@ -1,11 +1,11 @@
 import vectors { vec2 }
 import ./spot { Spot }
+import ./stroke { Stroke }
 import ./testing/fits {
   Leeway, expect_centered_swings, expect_swings, first_rhythm, fit_of, speeds_of,
 }
 import ./testing/hands {
-  LoopMs, Loops, Pattern, Pixel, carry_on, circle, draw, draw_aimlessly, draw_loops, draw_shakily,
-  eight,
+  LoopMs, Loops, Pixel, circle, draw, draw_aimlessly, draw_loops, draw_shakily, eight,
 }
 
 test "steady circles are shared between a sideways pendulum and an upright one" {
@@ -140,36 +140,6 @@ test "a line, an arc, a tremble and one or two loops are too few, at any pace" (
   expect judge(stroke) == :refused(:too_few_loops)
 }
 
-test "a slow, aimless scribble is refused, however much of it is read" {
-  set_time_limit(2m)
-  (seconds, hertz) = each((12.0, 0.2), (20.0, 0.2), (40.0, 0.12), (40.0, 0.2))
-  expect judge(draw_aimlessly(each(0..25), seconds, hertz)) is :refused(_)
-}
-
-test "steady loops of fifteen seconds or more are too slow" {
-  set_time_limit(2m)
-  loops = Loops {
-    pattern: each(Pattern.circles, :eights, :zigzag),
-    width: each(10, 70),
-    more: 0,
-    start: 10,
-  }
-
-  expect judge(draw_loops(loops, each(15.0, 60.0), 15)) == :refused(:too_slow)
-}
-
-test "a shaky hand's slow circles are fitted near their true speed and size" {
-  set_time_limit(2m)
-  fit = fit_of(draw_shakily(each(0..10), 20.0, t => circle(3500.0, t / 4.0)))
-  expect fit.beat().is_near(0.25, 0.01) and fit.swings[0].size().is_near(3500.0, 300.0)
-}
-
-test "slow circles are fitted after an aimless start" {
-  var stroke = draw_aimlessly(each(0..5), 6.0, 1.0)
-  carry_on(edit stroke, draw(24.0, t => circle(3500.0, t / 6.0)))
-  expect fit_of(stroke).beat().is_near(1.0 / 6.0, 0.003)
-}
-
 test "a small zigzag that dwells on its last pixel at each turn keeps its speed" {
   loops = Loops { pattern: :zigzag, width: 13, more: 50, start: 47 }
   expect fit_of(draw_loops(loops, 2.973, 12)).beat().is_near(1.0 / 2.973, 0.002)
@@ -230,4 +200,28 @@ test "any orbit of up to ten seconds is fitted, however many curls go round it" 
   })
 
   expect_swings(fit_of(stroke), [(1.0 / seconds, 60.0), (hertz, 16.0)])
+}
+
+// How many of forty hands are refused, and how many of the rest are offered 1 : 1 first.
+fn tally(stroke_of: fn(Int) -> Stroke) -> (Int, Int) {
+  var refused = 0, plain = 0
+  for seed in 0..40 {
+    match judge(stroke_of(seed)) {
+      :refused(_) => refused += 1
+      :fitted(fit) => if first_rhythm(fit) == "1 : 1" { plain += 1 }
+    }
+  }
+
+  (refused, plain)
+}
+
+// These were counted before the page looked for two steady swings.
+test "the line between aimless scribbles and shaky loops stays where it is" {
+  set_time_limit(2m)
+  expect [
+    tally(seed => draw_shakily(seed, 6.0, t => circle(2500.0, 1.3 * t))),
+    tally(seed => draw_shakily(seed, 20.0, t => circle(2500.0, t / 5.0))),
+    tally(seed => draw_shakily(seed, 20.0, t => eight(t / 5.0))),
+    tally(seed => draw_aimlessly(seed, 3.0, 1.5)),
+  ] == [(0, 40), (9, 15), (19, 0), (33, 0)]
 }

@@ -1,10 +1,10 @@
 // Setting the pendulums on the page.
-import test_tabs { BrowserTab, css }
+import test_tabs { BrowserTab, css, open_tab }
 import vectors { vec2 }
-import ./spot { mean }
+import ./spot { Spot, Vector, mean }
 import ./testing/gestures {
   chosen_rhythm, finished_circles, hand_line, headline, link_to, manners, numbers, open_plate, rack,
-  rhythms, set, set_manner, strand, whole_web,
+  readings, rhythms, set, set_manner, strand, whole_web,
 }
 import ./testing/hands { circle, draw, middle, steady_circles }
 
@@ -218,4 +218,62 @@ test "a press that opens a menu doesn't leave a number held" {
   tab.fire_event("Pendulum 1 size", "contextmenu")
   tab.point_at("Pendulum 1 size", 10.0, 10.0)
   expect tab.value("Pendulum 1 size") == "50%"
+}
+
+// A timing is right within 10°, either way round.
+fn is_about(degrees: F64, wanted: F64) -> Bool {
+  (degrees - wanted + 10.0).floor_mod(360.0) <= 20.0
+}
+
+fn expect_timings(tab: BrowserTab, timings: [F64]) {
+  expect manners(tab) == ["Clockwise", "Anticlockwise"]
+  for index, timing in timings { expect is_about(readings(tab, index)[2], timing) }
+}
+
+// How far the spots get from the line that these others are on, on average.
+fn distance_from(spots: [Spot], line: [Spot]) -> F64 {
+  spots.sum(spot => line.map(other => spot.distance_to(other)).min() else 0.0) / F64(spots.size)
+}
+
+test "two circles read how far they had gone from their far right" {
+  turns = each(0.0, 0.25)
+  tab = open_plate(draw(6.0, t => circle(2000.0, t + turns) + circle(1500.0, -1.5 * t - turns)))
+  expect_timings(tab, [360.0 * turns, 360.0 * turns])
+}
+
+test "choosing the manners that Petals reads leaves its web on the scribble" {
+  tab = open_tab("/")
+  tab.click("Petals")
+  tab.click("Finish")
+  expect_timings(tab, [100.0, 329.0])
+  shown = rack(tab)
+  set_manner(tab, 1, "Clockwise")
+  set_manner(tab, 2, "Anticlockwise")
+  expect rack(tab) == shown
+  expect distance_from(strand(tab, 0), hand_line(tab)) < 200.0
+}
+
+// Where the first pendulum's bob is at the lift, on the paper.
+fn first_bob(tab: BrowserTab) -> Vector {
+  tab.type("Progress", "0")
+  [x1, y1, x2, y2] = ["x1", "y1", "x2", "y2"].map(name => {
+    tab.attribute(css(".linkage .pendulum-0 .arm"), name)?.to_float() else panic("no {name}")
+  }) else panic("an arm has two ends")
+
+  vec2(x2 - x1, y2 - y1)
+}
+
+test "an upright ellipse is timed from its far right too, whether it's read or set" {
+  tab = open_plate(draw(4.992, t => {
+    circle(1000.0, t - 4.992) * vec2(1.0, 2.0) + circle(1200.0, -2.0 * (t - 4.992))
+  }))
+
+  tab.click("Finish")
+  expect_timings(tab, [0.0, 0.0])
+  before = strand(tab, 1)
+  set(tab, "1 timing", "0")
+  expect distance_from(strand(tab, 1), before) < 50.0
+  expect (first_bob(tab) - vec2(1000.0, 0.0)).length() < 30.0
+  set(tab, "1 timing", "90")
+  expect (first_bob(tab) - vec2(0.0, 2000.0)).length() < 30.0
 }

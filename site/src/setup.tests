@@ -1,7 +1,9 @@
 import math { tau }
 import vectors { vec2 }
 import ./spot { Vector, zero }
+import ./swing { Swing }
 import ./testing/hands { circle, middle }
+import ./verdict { Fit }
 
 // A slanted ellipse that's 40% long and a quarter as wide, and a pendulum that has no size.
 fn ellipse_and_nothing() -> Fit {
@@ -76,4 +78,33 @@ test "choosing the manner that it already reads makes it a true circle" {
 test "a pendulum with no size grows in the manner that it reads" {
   expect_path(after(1, [:timing(90), :manner(:clockwise)]), 1.2, _ => zero)
   expect_path(after(1, [:size(20)]), 1.2, turns => vec2(circle(1000.0, turns + 0.5).x, 0.0))
+}
+
+// From just too round to read as a line, up to a circle.
+type Roundness = Int where 21 <= it <= 100
+data Ellipse { size: Percent, roundness: Roundness, slant: Degrees, is_clockwise: Bool }
+
+fn Ellipse.swing(self) -> Swing {
+  long = circle(50.0 * F64(@size), F64(@slant) / 360.0)
+  short = vec2(-long.y, long.x) * F64(@roundness) / 100.0
+  Swing { hertz: 1.0, start: long, quarter: if @is_clockwise { short } else { -short } }
+}
+
+test "any round pendulum was at its far right as long ago as it reads, whatever has been set" (
+  ellipse: Ellipse,
+  lift: Degrees,
+  changes: List<Change>,
+) {
+  swing = ellipse.swing().wound_on(F64(lift) / 360.0)
+  fit = Fit { swings: [swing, swing], middle }
+  var pendulums = as_fitted(fit)
+  for change in [Change.speed(100)] + changes {
+    pendulums = adjusted(pendulums, fit, :change(0, change)) else panic("there's no pendulum")
+    reading = readings_of(pendulums, fit)[0]
+    if reading.manner is :side_to_side | :up_and_down { continue }
+    swinging = pendulums[0].swing(fit)
+    across = List.filled_by(360, ago => swinging.at(-F64(ago) / 360.0 / swinging.hertz).x)
+    far_right = across.find(across.max() else 0.0) else panic("it has no far right")
+    expect (far_right - reading.timing + 1).floor_mod(360) <= 2
+  }
 }

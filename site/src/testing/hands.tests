@@ -252,6 +252,11 @@ pub fn rested(loops: Stroke, before: Rest?, after: Rest?) -> Stroke {
 // Five clockwise circles, 50% wide, at one a second, which are let go at the far right.
 pub fn steady_circles() -> Stroke { draw(4.992, t => circle(2500.0, t - 4.992)) }
 
+// Clockwise circles, 70% wide.
+pub fn wide_circles(count: F64, seconds_each: F64) -> Stroke {
+  draw(count * seconds_each, t => circle(3500.0, t / seconds_each))
+}
+
 // Which of up to three pendulums, or of the first three rhythms.
 pub type Index = Int where 0 <= it <= 2
 

@@ -1,14 +1,16 @@
 // Two or three swings that are drawn steadily, and wavering hands that mustn't be taken for them.
+import math { tau }
+import test_tabs
 import vectors { vec2 }
-import ./fit { judge }
 import ./rest
 import ./spot { Vector, zero }
-import ./stroke { Stroke }
 import ./swing { sum_at }
-import ./testing/fits { after_a_move, expect_centered_swings, expect_swings, first_rhythm, fit_of }
+import ./testing/fits { after_a_move, expect_centered_swings, expect_swings, fit_of }
+import ./testing/gestures {
+  expect_figure, manners, numbers, open_page, open_plate, rhythms, scribble,
+}
 import ./testing/hands {
-  Moves, Pixel, Share, carry_on, circle, draw, draw_aimlessly, draw_between, draw_shakily, eight,
-  twitch,
+  Moves, Pixel, Share, carry_on, circle, draw, draw_aimlessly, draw_between, twitch,
 }
 
 type PairWidth = Int where 10 <= it <= 55
@@ -23,7 +25,7 @@ fn Shape.at(self, width: F64, turns: F64) -> Vector {
 }
 
 // The swings that each makes in a whole figure.
-const rhythms = [
+const pair_rhythms = [
   (2, 3), (3, 4), (3, 5), (10, 13), (5, 7), (5, 8), (4, 7), (1, 2), (4, 9), (1, 3), (1, 6), (1, 12),
 ]
 
@@ -46,7 +48,7 @@ data Part { hertz: F64, width: F64, shape: Shape, start: F64 }
 data Drawing { parts: List<Part>, figure_seconds: F64 }
 
 fn Swings.drawing(self) -> Drawing {
-  (slow_turns, fast_turns) = rhythms[Int(@rhythm) % rhythms.size]
+  (slow_turns, fast_turns) = pair_rhythms[Int(@rhythm) % pair_rhythms.size]
   ratio = F64(fast_turns) / F64(slow_turns)
 
   // From ten seconds for the slower swing, up to five a second for the faster.
@@ -232,26 +234,52 @@ test "a spiral is never taken for two swings" (tenths: Tenths, more: Share, star
   expect fit.swings.all(swing => swing.hertz.is_near(hertz, 0.02 * hertz))
 }
 
-// How many of forty hands are refused, and how many of the rest are offered 1 : 1 first.
-fn tally(stroke_of: fn(Int) -> Stroke) -> (Int, Int) {
-  var refused = 0, plain = 0
-  for seed in 0..40 {
-    match judge(stroke_of(seed)) {
-      :refused(_) => refused += 1
-      :fitted(fit) => if first_rhythm(fit) == "1 : 1" { plain += 1 }
-    }
-  }
-
-  (refused, plain)
+test "a big loop with a small one inside it is two pendulums at 2 : 3" with test_tabs {
+  set_time_limit(2m)
+  tab = open_page()
+  scribble(tab, 8.0, t => circle(2000.0, t) + circle(1500.0, 1.5 * t))
+  expect_figure(tab, [(1.0, 40.0), (1.5, 30.0)], "2 : 3")
+  expect manners(tab) == ["Clockwise", "Clockwise"]
 }
 
-// These were counted before the page looked for two steady swings.
-test "the line between aimless scribbles and shaky loops stays where it is" {
-  set_time_limit(2m)
-  expect [
-    tally(seed => draw_shakily(seed, 6.0, t => circle(2500.0, 1.3 * t))),
-    tally(seed => draw_shakily(seed, 20.0, t => circle(2500.0, t / 5.0))),
-    tally(seed => draw_shakily(seed, 20.0, t => eight(t / 5.0))),
-    tally(seed => draw_aimlessly(seed, 3.0, 1.5)),
-  ] == [(0, 40), (9, 15), (19, 0), (33, 0)]
+test "two clockwise circles at 3 : 4 are both pendulums" with test_tabs {
+  tab = open_plate(draw(10.0, t => circle(2000.0, 0.9 * t) + circle(1200.0, 1.2 * t)))
+  expect_figure(tab, [(0.9, 40.0), (1.2, 24.0)], "3 : 4")
+  expect manners(tab) == ["Clockwise", "Clockwise"]
+}
+
+test "two anticlockwise circles at 3 : 5 are both pendulums, though the faster is the larger"
+    with test_tabs {
+  tab = open_plate(draw(15.0, t => circle(1500.0, -0.6 * t) + circle(2000.0, -t)))
+  expect_figure(tab, [(0.6, 30.0), (1.0, 40.0)], "3 : 5")
+  expect manners(tab) == ["Anticlockwise", "Anticlockwise"]
+}
+
+test "three clockwise circles at 2 : 3 : 4 are all pendulums" with test_tabs {
+  tab = open_plate(
+    draw(8.0, t => circle(1250.0, t) + circle(1500.0, 1.5 * t) + circle(1250.0, 2.0 * t))
+  )
+
+  expect_figure(tab, [(1.0, 25.0), (1.5, 30.0), (2.0, 25.0)], "2 : 3 : 4")
+  expect manners(tab) == ["Clockwise", "Clockwise", "Clockwise"]
+}
+
+test "three level swings at 2 : 3 : 5 are all pendulums" with test_tabs {
+  tab = open_plate(draw(8.0, t => {
+    vec2((circle(1150.0, t) + circle(1000.0, 1.5 * t) + circle(1150.0, 2.5 * t)).x, 0.0)
+  }))
+
+  expect_figure(tab, [(1.0, 23.0), (1.5, 20.0), (2.5, 23.0)], "2 : 3 : 5")
+  expect manners(tab) == ["Side to side", "Side to side", "Side to side"]
+}
+
+test "circles that swell and shrink by a tenth are still plain circles" with test_tabs {
+  tab = open_plate(draw(8.0, t => circle(2500.0 + 250.0 * (tau * t / 2.0).sin(), t)))
+  expect_figure(tab, [(1.0, 50.0), (1.0, 50.0)], "1 : 1")
+}
+
+test "a spiral is still plain circles" with test_tabs {
+  tab = open_plate(draw(6.0, t => circle(1000.0 + 250.0 * t, 1.5 * t)))
+  expect numbers(tab, "speed") == ["1.50 Hz", "1.50 Hz"]
+  expect rhythms(tab)[1] == "1 : 1"
 }
