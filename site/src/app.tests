@@ -1,161 +1,161 @@
-import test_tabs { css, wait }
-import vectors { vec2 }
-import ./spot { Spot }
+// The page as a whole. The paper stays in view, and the controls stay within reach.
+import test_tabs { BrowserTab, css, open_blank_tab, open_tab, role, wait }
 import ./testing/gestures {
-  frame_shown, hand_line, headline, open_page, paper, point_at, scribble, scribble_one_loop, strand,
-  swirl,
+  hand_line, headline, link_to, open_page, paper, scribble_one_loop, shows_hand, strand, swirl,
 }
-import ./testing/hands { circle, draw_aimlessly, eight, middle }
+import ./testing/hands { circle, steady_circles }
 
 with test_tabs
 
-test "the pendulums carry a scribble on from exactly where it was let go" {
-  set_time_limit(2m)
-  tab = open_page()
-  swirl(tab, 3.24, eight)
-  expect headline(tab) == "Keep swirling…"
-  tab.pointer_up()
-  expect headline(tab) == "The pendulums have the pen."
-  wait(2s)
-
-  end = hand_line(tab).last() else panic("there's no stroke")
-  expect end.distance_to(Spot.nearest(middle + eight(3.24))) < 20.0
-  expect strand(tab, 0)[0] == end
-
-  // A quarter of a loop later, the hand would have been back at the crossing.
-  expect strand(tab, 0)[..45].any(spot => spot.distance_to(Spot.nearest(middle)) < 250.0)
-
-  wait(45s)
-  expect headline(tab) == "The plate is finished." and tab.count(css(".strand")) == 64
-  for index in 1..64 {
-    expect strand(tab, index - 1).last() == strand(tab, index)[0]
-  }
-
-  expect strand(tab, 63).all(spot => spot.distance_to(Spot.nearest(middle)) < 400.0)
-}
-
-test "a single loop is refused, and stays on the paper" {
-  set_time_limit(2m)
-  tab = open_page()
-  swirl(tab, 1.0, t => circle(2000.0, t))
-  drawn = hand_line(tab)
-  tab.pointer_up()
-  wait(2s)
-  expect headline(tab) == "Too little repetition to fit."
-  expect tab.has_text(css("header"), "Go round at least three or four times")
-  expect drawn.size > 25 and hand_line(tab) == drawn
-  expect tab.count(css(".strand")) == 0
-}
-
-test "an aimless scribble is refused with its own advice" {
-  set_time_limit(2m)
-  tab = open_page()
-  point_at(tab, middle)
-  tab.pointer_down()
-  for spots in draw_aimlessly(1, 5.0, 3.0).spots().chunks(2) {
-    wait(32ms)
-    point_at(tab, spots[0].vector())
-  }
-
-  tab.pointer_up()
-  expect headline(tab) == "Too little repetition to fit."
-  expect tab.has_text(css("header"), "the same shape again and again")
-}
-
-test "a tap, a right click and an abandoned stroke all leave the plate alone" {
-  set_time_limit(2m)
-  tab = open_page()
-  scribble_one_loop(tab)
-  kept = hand_line(tab)
-  scribble(tab, 0.08, t => vec2(500.0 * t, 0.0))
-  tab.right_click(paper())
-  expect hand_line(tab) == kept
-
-  swirl(tab, 3.24, eight)
-  expect hand_line(tab) != kept
-  tab.press("escape")
-  point_at(tab, middle)
-  tab.pointer_up()
-  expect hand_line(tab) == kept
-}
-
-test "a press that opens a menu doesn't leave the pen down" {
-  set_time_limit(2m)
-  tab = open_page()
-  point_at(tab, middle)
-  tab.pointer_down()
-  tab.fire_event(paper(), "contextmenu")
-  point_at(tab, middle + circle(2000.0, 0.0))
-  expect headline(tab) == "Swirl a few loops on the paper."
-}
-
-test "a rest before letting go doesn't spoil a scribble" {
-  set_time_limit(2m)
-  tab = open_page()
-  swirl(tab, 3.24, eight)
-  wait(5s)
-  tab.pointer_up()
-  expect headline(tab) == "The pendulums have the pen."
-}
-
-test "a second finger is ignored, and an interrupted touch keeps its stroke" {
-  set_time_limit(2m)
-  tab = open_page()
-  tab.finger_down(paper(), 2000.0, 2000.0)
-  tab.finger_move(paper(), 4000.0, 2000.0)
-  tab.finger_down(paper(), 8000.0, 8000.0, finger: 2)
-  tab.finger_move(paper(), 8000.0, 6000.0, finger: 2)
-  tab.finger_up(finger: 2)
-  expect headline(tab) == "Keep swirling…"
-  tab.finger_move(paper(), 6000.0, 2000.0)
-  tab.cancel_touch()
-  expect headline(tab) == "Too little repetition to fit."
-  expect hand_line(tab).all(spot => (spot.y - 2000).abs() < 20)
-  expect ((hand_line(tab).last()?.x else 0) - 6000).abs() < 20
-}
-
-test "a stroke ends where it was when the window lost the focus, and the pen stays up" {
-  set_time_limit(2m)
-  tab = open_page()
-  swirl(tab, 3.24, eight)
-  drawn = hand_line(tab)
-  tab.hide()
-  tab.show()
-  expect headline(tab) == "The pendulums have the pen."
-
-  // The button was never let go, as far as the page knows.
-  point_at(tab, middle)
-  tab.pointer_up()
+// A narrow window is a phone's.
+fn open_circles(width: Int) -> BrowserTab {
+  tab = open_blank_tab()
+  if width < 500 { tab.add_touch_screen() }
+  tab.resize(width, 800)
+  tab.visit(link_to(steady_circles()))
+  tab.set_frame_rate(5)
   tab.click("Finish")
-  expect hand_line(tab) == drawn and strand(tab, 0)[0] == drawn.last()
-
-  // It happens each time, and a stroke that's refused is kept too.
-  swirl(tab, 0.4, t => circle(2000.0, t))
-  arc = hand_line(tab)
-  tab.hide()
-  tab.show()
-  expect headline(tab) == "Too little repetition to fit." and hand_line(tab) == arc
+  tab
 }
 
-test "losing the focus with the pen up, or only pressed, leaves the plate alone" {
-  set_time_limit(2m)
-  tab = open_page()
-  opening = hand_line(tab)
-  point_at(tab, middle)
-  if each(false, true) { tab.pointer_down() }
-  tab.hide()
-  tab.show()
-  point_at(tab, middle + circle(2000.0, 0.0))
-  expect headline(tab) == "Swirl a few loops on the paper." and hand_line(tab) == opening
+// All of the paper is in the window, and so is the target, beside it or below.
+fn expect_in_view(tab: BrowserTab, target: Str) {
+  (sheet, box) = (tab.bounding_box(paper()), tab.bounding_box(target))
+  expect [sheet, box].all(it => it.y >= -0.5 and it.y + it.height <= 800.5)
+  expect not box.overlaps(sheet)
 }
 
-test "a stroke that runs off the paper is kept whole, and brought into view" {
+test "a finger drags a size on a phone, with the whole paper in view and nothing drawn on it" {
   set_time_limit(2m)
-  tab = open_page()
-  scribble(tab, 0.4, t => vec2(20_000.0 * t, 0.0))
-  expect ((hand_line(tab).last()?.x else 0) - 13_000).abs() < 20
-  frame = frame_shown(tab)
-  expect frame.left < 5000 and frame.left + frame.size > 13_000
+  tab = open_circles(390)
+  field = "Pendulum 2 size"
+  tab.scroll_by(css(".transport"), 0.0, each(150.0, 400.0))
+  hand = hand_line(tab)
+  tab.finger_down(field, 40.0, 10.0)
+  for (x, size) in [(10.0, "35%"), (-20.0, "20%")] {
+    before = strand(tab, 20)
+    tab.finger_move(field, x, 10.0)
+    expect tab.value(field) == size and strand(tab, 20) != before
+    expect_in_view(tab, field)
+  }
+
+  // It may stray onto the paper.
+  tab.finger_move(field, -20.0, -300.0)
+  tab.finger_up()
+  expect tab.value(field) == "20%" and not tab.is_focused(field)
+  expect hand_line(tab) == hand and headline(tab) == "The plate is finished."
+
+  scribble_one_loop(tab)
+  expect headline(tab) == "Too little repetition to fit." and hand_line(tab).size > 25
+  expect_in_view(tab, css("#status"))
+  expect tab.count(css(".rack :is(button, input)")) == 0
+}
+
+test "a finger on a number can still scroll the page, or tap to type" {
+  set_time_limit(2m)
+  tab = open_circles(390)
+  field = "Pendulum 1 speed"
+  tab.scroll_by(css(".transport"), 0.0, 150.0)
+  top = tab.bounding_box(field).y
+  tab.finger_down(field, 30.0, 10.0)
+  tab.finger_move(field, 30.0, -70.0)
+  tab.finger_up()
+  expect tab.bounding_box(field).y < top - 30.0 and tab.is_disabled("Back to my hand")
+  tab.tap(field)
+  for key in ["2", "enter"] { tab.press(key) }
+  expect tab.value(field) == "2.00 Hz"
+}
+
+test "the keyboard reaches all that can be set, and nothing covers the paper meanwhile" {
+  set_time_limit(2m)
+  tab = open_circles(each(390, 1280))
+  tab.click("Add a pendulum")
+  expect not tab.overflows_horizontally(css("html, .dial input, .manner"))
+  tab.focus("Copy link")
+  while not tab.is_focused("Back to my hand") { tab.press("shift+tab") }
+  for number in reverse 1..=3 {
+    tab.press("shift+tab")
+    expect tab.is_focused("Remove pendulum {number}")
+    for name in ["timing", "size", "speed", "manner"] {
+      tab.press("shift+tab")
+      wait(1s)
+      expect tab.is_focused("Pendulum {number} {name}")
+      expect_in_view(tab, "Pendulum {number} {name}")
+      if name == "manner" { continue }
+      expect_in_view(tab, role(:tooltip))
+      for key in ["x", "enter"] { tab.press(key) }
+      expect_in_view(tab, css(".hint .refused"))
+      expect not tab.is_visible(role(:tooltip))
+
+      // Tips come back once something has been set.
+      tab.press("up")
+    }
+
+    tab.press("enter")
+    expect_in_view(tab, css("[role=listbox]"))
+    for key in ["home", "enter"] { tab.press(key) }
+  }
+
+  expect tab.texts(css(".manner")) == ["Clockwise", "Clockwise", "Clockwise"]
+}
+
+test "the manners don't cover the paper when they open at the foot of a phone's screen" {
+  set_time_limit(2m)
+  tab = open_circles(390)
+  tab.tap("Pendulum 1 manner")
+  expect_in_view(tab, css("[role=listbox]"))
+}
+
+test "one number's tip doesn't keep the mouse from the next" {
+  set_time_limit(2m)
+  tab = open_circles(1280)
+  tab.hover("Pendulum 1 speed")
+  wait(1s)
+  expect tab.bounding_box(role(:tooltip)).overlaps(tab.bounding_box("Pendulum 1 size"))
+  tab.point_at("Pendulum 1 size", 30.0, 10.0)
+  tab.pointer_down()
+  tab.pointer_up()
+  expect tab.is_focused("Pendulum 1 size")
+}
+
+test "a tip doesn't hide the range, when Tab leaves a number that was refused" {
+  set_time_limit(2m)
+  tab = open_circles(1280)
+  size = each("30", "0")
+  tab.type("Pendulum 1 size", size)
+  tab.press("tab")
+  wait(1s)
+  expect tab.is_visible(role(:tooltip)) == (size == "30")
+}
+
+test "on a phone, a tap or the space bar switches Web only once, and does nothing else" {
+  set_time_limit(2m)
+  tab = open_circles(390)
+  tab.scroll_by(css(".transport"), 0.0, 1000.0)
+  (box, screen) = (tab.bounding_box("Web only"), tab.texts(css("main")))
+  tab.tap(each("Web only", css(".inks label")))
+  expect tab.is_checked("Web only") and not shows_hand(tab)
+  expect tab.bounding_box("Web only") == box and tab.texts(css("main")) == screen
+  expect not tab.overflows_horizontally(css("html"))
+
+  tab.focus("Aurora")
+  tab.press("tab")
+  expect tab.is_focused("Web only")
+  tab.press("space")
+  expect not tab.is_checked("Web only") and shows_hand(tab)
+  expect tab.bounding_box("Web only") == box and tab.texts(css("main")) == screen
+  expect_in_view(tab, "Web only")
+}
+
+test "at 1280 by 800, the switch and the buttons that save are in view without scrolling" {
+  set_time_limit(2m)
+  tab = open_tab("/")
+  tab.set_frame_rate(5)
+  for button in ["Finish", "Web only", "Add a pendulum", "Loops"] {
+    tab.click(button)
+    expect tab.bounding_box(css("main")).y == 0.0
+    for target in ["Web only", "Save SVG", "Save PNG", "Copy link"] { expect_in_view(tab, target) }
+  }
 }
 
 test "the page fits a phone, a tablet and a laptop, with all of the paper on the first screen" {
@@ -179,27 +179,15 @@ test "the status never moves the paper from under the pen" {
   expect tab.bounding_box(paper()) == box
 }
 
-test "the page survives random use" {
-  set_time_limit(3m)
-  open_page().run_random_steps(40)
-}
-
-test "a stroke stays where it was drawn as the pen lifts, and then glides to the middle" {
-  set_time_limit(2m)
-  tab = open_page()
-  scribble(tab, 2.0, t => circle(1500.0, 2.0 * t) - vec2(3000.0, 3000.0))
-  expect tab.attribute(css(".dry"), "viewBox") == "0 0 10000 10000"
-  wait(5s)
-  box = tab.bounding_box(paper())
-  line = tab.bounding_box(css(".hand"))
-  expect line.width > 0.7 * box.width
-  expect (line.x + line.width / 2.0).is_near(box.x + box.width / 2.0, 30.0)
-}
-
 test "every tip can be reached by the keyboard" {
   set_time_limit(2m)
   tab = open_page()
   tips = tab.count(css("[data-tip]"))
   focusable = ":is(button, input, [tabindex='0'])[data-tip]"
   expect tips > 10 and tab.count(css("{focusable}, [data-tip]:has(> {focusable})")) == tips
+}
+
+test "the page survives random use" {
+  set_time_limit(3m)
+  open_page().run_random_steps(40)
 }

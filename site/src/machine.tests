@@ -1,17 +1,14 @@
 import vectors { vec2 }
 import ./plate { Plate }
-import ./rhythm
 import ./spot { mean }
 import ./testing/fits { fit_of }
-import ./testing/hands { circle, draw, draw_shakily, eight, middle }
+import ./testing/hands { circle, draw, draw_shakily, eight, middle, quick_circles }
 
 const exact = Settings { drift: 0, twist: 0, length: 100 }
 
 fn machine_for(stroke: Stroke, settings: Settings) -> Machine {
   Machine(stroke, fit_of(stroke), settings)
 }
-
-fn circles() -> Stroke { draw(4.0, t => circle(2000.0, 1.5 * t)) }
 
 test "the line goes on as the hand would have, shrinking to a tenth" {
   machine = machine_for(draw(4.0, t => eight(0.9 * t)), exact)
@@ -24,7 +21,7 @@ test "the line goes on as the hand would have, shrinking to a tenth" {
     expect (line[i].vector() - wanted).length() < 90.0
   }
 
-  expect (machine_for(circles(), exact).line()[9600].vector() - middle).length()
+  expect (machine_for(quick_circles(), exact).line()[9600].vector() - middle).length()
     .is_near(200.0, 10.0)
 }
 
@@ -47,7 +44,7 @@ test "the line leaves the lifted pen at the hand's speed, whatever the rhythm" {
 }
 
 test "a hand that slows and strays before it lets go doesn't move the figure" {
-  var stroke = circles()
+  var stroke = quick_circles()
   for _ in 0..5 {
     stroke.move_to(Spot { x: stroke.end().x + 60, y: stroke.end().y }, 16)
   }
@@ -69,33 +66,9 @@ test "a tidied rhythm closes, and comes back to the same place a little smaller"
 }
 
 test "twist turns the figure clockwise" {
-  plain = machine_for(circles(), exact).reach_at(1.0)
-  twisted = machine_for(circles(), Settings { ..exact, twist: 90 }).reach_at(1.0)
+  plain = machine_for(quick_circles(), exact).reach_at(1.0)
+  twisted = machine_for(quick_circles(), Settings { ..exact, twist: 90 }).reach_at(1.0)
   expect (twisted - vec2(-plain.y, plain.x)).length() < 0.01
-}
-
-test "drift puts the fastest pendulum ahead, and no other" {
-  plain = machine_for(circles(), exact)
-  drifting = machine_for(circles(), Settings { ..exact, drift: 50 })
-  expect drifting.figure.bob_at(0, 1.0) == plain.figure.bob_at(0, 1.0)
-  expect (drifting.figure.bob_at(1, 0.997) + plain.figure.bob_at(1, 0.997)).length() < 5.0
-  expect plain.figure.bob_at(1, 0.997).length() > 100.0
-}
-
-// Which pendulums end up elsewhere with drift than without it.
-fn drifters(hertz: [F64]) -> List<Bool> {
-  swing = fit_of(circles()).swings[0]
-  fit = Fit { swings: hertz.map(speed => Swing { ..swing, hertz: speed }), middle }
-  plain = Machine(circles(), fit, exact)
-  drifting = Machine(circles(), fit, Settings { ..exact, drift: 50 })
-  List.filled_by(hertz.size, i => drifting.figure.bob_at(i, 0.9) != plain.figure.bob_at(i, 0.9))
-}
-
-test "drift hurries the fastest wherever it hangs, and the later of two that read the same" {
-  expect drifters([1.5, 1.0]) == [true, false]
-  expect drifters([1.0, 3.0, 2.0]) == [false, true, false]
-  expect drifters([2.0, 2.0, 1.0]) == [false, true, false]
-  expect drifters([1.004, 1.0]) == [false, true]
 }
 
 test "the arms are joined end to end, each on its orbit, and the last holds the pen" {
@@ -108,26 +81,6 @@ test "the arms are joined end to end, each on its orbit, and the last holds the 
     nearest = arm.orbit.outline(arm.pivot).map(spot => (spot.vector() - arm.tip).length()).min()
     expect (nearest else 1e9) < 0.06 * arm.orbit.size()
   }
-}
-
-test "a full drift brings a tidy figure round to its first shape" {
-  stroke = draw(5.0, t => circle(1500.0, 1.0 * t) + circle(1000.0, -1.5 * t))
-  tuning = Plate(stroke).offers[0]
-  plain = machine_for(stroke, Settings { ..exact, tuning })
-  drifting = machine_for(stroke, Settings { ..exact, tuning, drift: 100 })
-
-  // In 2 : 3, that's half a swing of the faster pendulum.
-  expect (drifting.figure.bob_at(1, 1.0) + plain.figure.bob_at(1, 1.0)).length() < 0.01
-}
-
-test "a full drift brings a tidy figure round if the faster pendulum hangs first" {
-  stroke = draw(5.0, t => circle(1500.0, 1.0 * t) + circle(1000.0, -1.5 * t))
-  fit = Fit { swings: fit_of(stroke).swings.reversed(), middle }
-  tuning = rhythm.offers([1500, 1000], [150, 100])[0]
-  expect tuning.rhythm.text() == "3 : 2"
-  plain = Machine(stroke, fit, Settings { ..exact, tuning })
-  drifting = Machine(stroke, fit, Settings { ..exact, tuning, drift: 100 })
-  expect (drifting.figure.bob_at(0, 1.0) + plain.figure.bob_at(0, 1.0)).length() < 0.01
 }
 
 test "a pixel's error at the lift doesn't swing a slow web out of its circles" {

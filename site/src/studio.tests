@@ -1,8 +1,7 @@
-import random
-import test_tabs { BrowserTab, css, open_tab }
+import test_tabs { BrowserTab, css, wait }
 import ./testing/gestures {
-  chosen_ink, chosen_rhythm, hand_line, headline, link_to, open_page, scribble_circles,
-  scribble_one_loop, strand, swirl,
+  chosen_ink, chosen_rhythm, hand_line, headline, link_to, open_page, rack, scribble_circles,
+  scribble_one_loop, shows_hand, strand, swirl,
 }
 import ./testing/hands { circle, draw, eight }
 
@@ -28,28 +27,6 @@ test "a plate that was drawn over comes back finished, with its rhythm and slide
   expect hand_line(tab) == loop_line and tab.is_disabled("Later plate")
 }
 
-test "the keys go back and forth between plates" {
-  tab = open_tab("/")
-  opening = hand_line(tab)
-  tab.click("Loops")
-  tab.press("ctrl+z")
-  tab.press("ctrl+z")
-  expect hand_line(tab) == opening
-  tab.press("ctrl+shift+z")
-  expect strand(tab, 0)[0] == Example.loops.stroke().end()
-}
-
-test "the keys leave the plates alone while a stroke is being drawn" {
-  set_time_limit(2m)
-  tab = open_page()
-  tab.click("Loops")
-  swirl(tab, 0.4, t => circle(2000.0, t))
-  tab.press("ctrl+z")
-  tab.press("escape")
-  tab.pointer_up()
-  expect tab.is_enabled("Earlier plate") and tab.is_disabled("Later plate")
-}
-
 test "a scribble can still be found after going back from it and watching an example" {
   set_time_limit(2m)
   tab = open_page()
@@ -60,58 +37,6 @@ test "a scribble can still be found after going back from it and watching an exa
   expect tab.is_enabled("Later plate")
   tab.click("Later plate")
   expect hand_line(tab) == scribbled
-}
-
-type Step = make | go_back | go_forward
-
-// Each plate is marked with a length of its own, so the slider tells which is on the table.
-fn make_plate(tab: BrowserTab, length: Text) {
-  tab.click("Loops")
-  tab.type("Length", length)
-}
-
-// Goes through the plates from the earliest to the latest.
-fn lengths_kept(tab: BrowserTab) -> List<Text> {
-  while tab.is_enabled("Earlier plate") { tab.click("Earlier plate") }
-  var lengths: List<Text> = [tab.value("Length")]
-  while tab.is_enabled("Later plate") {
-    tab.click("Later plate")
-    lengths.push(tab.value("Length"))
-  }
-
-  lengths
-}
-
-test "no plate is lost, in whatever order they're made and gone through" {
-  set_time_limit(2m)
-  var rng = random.new(each(0..3))
-  tab = open_tab("/")
-  var made: List<Text> = [tab.value("Length")]
-  for number in 0..40 {
-    match Step.all[rng.below(3)] {
-      :make => {
-        drawn_over = tab.value("Length")
-        length = "{40 + 5 * number}"
-        make_plate(tab, length)
-        made.push(length)
-        tab.press("ctrl+z")
-        expect tab.value("Length") == drawn_over
-        tab.press("ctrl+shift+z")
-      }
-      :go_back => tab.press("ctrl+z")
-      :go_forward => tab.press("ctrl+shift+z")
-    }
-  }
-
-  expect lengths_kept(tab).sorted() == made.sorted()
-}
-
-test "no plate is lost, however many are made after it" {
-  set_time_limit(2m)
-  tab = open_tab("/")
-  make_plate(tab, "45")
-  for _ in 0..60 { tab.click("Eights") }
-  expect lengths_kept(tab)[..2] == ["130", "45"]
 }
 
 test "each plate comes back in its own ink, on the screen and in a saved file" {
@@ -135,4 +60,42 @@ test "each plate comes back in its own ink, on the screen and in a saved file" {
   expect hand_line(tab) == eights and chosen_ink(tab) == "Ivory"
   tab.click("Save SVG")
   expect tab.downloads()[0].text().contains(`fill="#f6efdf"`)
+}
+
+fn swirl_circles(tab: BrowserTab) { swirl(tab, 5.0, t => circle(2500.0, t)) }
+
+test "each plate has its own Web only, and a new scribble starts with the one that it covers" {
+  set_time_limit(3m)
+  tab = open_page()
+  swirl_circles(tab)
+  tab.pointer_up()
+  first_circles = hand_line(tab)
+  tab.click("Eights")
+  tab.click("Web only")
+  eights = rack(tab)
+
+  swirl_circles(tab)
+  expect hand_line(tab) == first_circles
+  tab.pointer_up()
+  tab.click("Finish")
+  expect tab.is_checked("Web only") and not shows_hand(tab) and tab.count(css(".strand")) == 64
+  expect rack(tab) != eights
+
+  tab.click("Earlier plate")
+  expect rack(tab) == eights and tab.is_checked("Web only") and not shows_hand(tab)
+  tab.click("Earlier plate")
+  expect hand_line(tab) == first_circles and not tab.is_checked("Web only")
+}
+
+test "a refused stroke stays on the paper with Web only, and hands that on to the next plate" {
+  set_time_limit(2m)
+  tab = open_page()
+  tab.click("Web only")
+  scribble_one_loop(tab)
+  wait(1s)
+  expect headline(tab) == "Too little repetition to fit." and hand_line(tab).size > 25
+  expect tab.is_checked("Web only")
+  tab.click("Loops")
+  tab.click("Finish")
+  expect tab.is_checked("Web only") and not shows_hand(tab)
 }

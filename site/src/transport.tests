@@ -2,7 +2,7 @@ import test_tabs { css, open_blank_tab, open_tab, wait }
 import ./example { Example }
 import ./testing/gestures {
   finished_circles, frame_shown, hand_line, headline, open_page, open_plate, scribble_one_loop,
-  set_largest, spots_in, strand, swirl,
+  set_largest, shows_hand, spots_in, strand, swirl,
 }
 import ./testing/hands { circle, steady_circles }
 
@@ -103,4 +103,25 @@ test "a figure that's set larger than the sheet is in view from its first moment
     expect spots_in(tab.attribute(css("#paper .strand"), "d") else "")
       .all(spot => frame.holds(spot))
   }
+}
+
+test "Web only keeps playback's place, and a replay still traces the hand's line" {
+  tab = open_plate(steady_circles())
+  tab.type("Progress", "500")
+  half = List.filled_by(32, index => strand(tab, index))
+  tab.click("Web only")
+  wait(1s)
+  expect headline(tab) == "The pendulums are waiting." and tab.value("Progress") == "500"
+  expect tab.count(css(".dry .strand")) == 32 and not shows_hand(tab)
+  expect List.filled_by(32, index => strand(tab, index)) == half
+
+  tab.click("Finish")
+  tab.click("Replay")
+  wait(2s)
+  expect headline(tab) == "First, the hand." and 200 < hand_line(tab).size < 260
+  wait(4s)
+  expect headline(tab) == "The pendulums have the pen." and not shows_hand(tab)
+  wait(45s)
+  expect headline(tab) == "The plate is finished."
+  expect tab.count(css(".strand")) == 64 and not shows_hand(tab)
 }

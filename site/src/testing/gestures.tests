@@ -184,3 +184,22 @@ pub fn chosen_rhythm(tab: BrowserTab) -> Text {
 pub fn whole_web(tab: BrowserTab) -> List<Spot> {
   List.filled_by(64, index => strand(tab, index)).flat_map(spots => spots)
 }
+
+// What the page shows of a plate. The examples all have different readings.
+pub data Look {
+  pendulums: List<Text>,
+  rhythm: Text,
+  sliders: List<Text>,
+  ink: Text,
+  is_web_only: Bool,
+}
+
+pub fn look_of(tab: BrowserTab) -> Look {
+  Look {
+    pendulums: rack(tab),
+    rhythm: chosen_rhythm(tab),
+    sliders: tab.texts(css(".reading")),
+    ink: chosen_ink(tab),
+    is_web_only: tab.is_checked("Web only"),
+  }
+}

@@ -252,6 +252,9 @@ pub fn rested(loops: Stroke, before: Rest?, after: Rest?) -> Stroke {
 // Five clockwise circles, 50% wide, at one a second, which are let go at the far right.
 pub fn steady_circles() -> Stroke { draw(4.992, t => circle(2500.0, t - 4.992)) }
 
+// Six clockwise circles, 40% wide, at 1.5 a second.
+pub fn quick_circles() -> Stroke { draw(4.0, t => circle(2000.0, 1.5 * t)) }
+
 // Clockwise circles, 70% wide.
 pub fn wide_circles(count: F64, seconds_each: F64) -> Stroke {
   draw(count * seconds_each, t => circle(3500.0, t / seconds_each))

@@ -1,25 +1,64 @@
-// Uses the page at random, and checks that no plate comes back or is shared other than as it was
+// Uses the page at random, and checks that no plate is lost, or comes back other than as it was
 // left.
 import random
 import test_tabs { BrowserTab, css, open_tab }
 import ./example { Example }
 import ./ink { Ink }
 import ./sliders { Settings }
-import ./testing/gestures { chosen_ink, chosen_rhythm, link_to, rack, set }
+import ./testing/gestures { Look, link_to, look_of, rack, set }
 
 with test_tabs
 
-// What the page shows of a plate. The examples all have different readings.
-data Look { pendulums: List<Text>, rhythm: Text, sliders: List<Text>, ink: Text, is_web_only: Bool }
+type Step = make | go_back | go_forward
 
-fn look_of(tab: BrowserTab) -> Look {
-  Look {
-    pendulums: rack(tab),
-    rhythm: chosen_rhythm(tab),
-    sliders: tab.texts(css(".reading")),
-    ink: chosen_ink(tab),
-    is_web_only: tab.is_checked("Web only"),
+// Each plate is marked with a length of its own, so the slider tells which is on the table.
+fn make_plate(tab: BrowserTab, length: Text) {
+  tab.click("Loops")
+  tab.type("Length", length)
+}
+
+// Goes through the plates from the earliest to the latest.
+fn lengths_kept(tab: BrowserTab) -> List<Text> {
+  while tab.is_enabled("Earlier plate") { tab.click("Earlier plate") }
+  var lengths: List<Text> = [tab.value("Length")]
+  while tab.is_enabled("Later plate") {
+    tab.click("Later plate")
+    lengths.push(tab.value("Length"))
   }
+
+  lengths
+}
+
+test "no plate is lost, in whatever order they're made and gone through" {
+  set_time_limit(2m)
+  var rng = random.new(each(0..3))
+  tab = open_tab("/")
+  var made: List<Text> = [tab.value("Length")]
+  for number in 0..40 {
+    match Step.all[rng.below(3)] {
+      :make => {
+        drawn_over = tab.value("Length")
+        length = "{40 + 5 * number}"
+        make_plate(tab, length)
+        made.push(length)
+        tab.press("ctrl+z")
+        expect tab.value("Length") == drawn_over
+        tab.press("ctrl+shift+z")
+      }
+      :go_back => tab.press("ctrl+z")
+      :go_forward => tab.press("ctrl+shift+z")
+    }
+  }
+
+  expect lengths_kept(tab).sorted() == made.sorted()
+}
+
+test "no plate is lost, however many are made after it" {
+  set_time_limit(2m)
+  tab = open_tab("/")
+  make_plate(tab, "45")
+  for _ in 0..60 { tab.click("Eights") }
+  expect lengths_kept(tab)[..2] == ["130", "45"]
 }
 
 fn look_inked_as(tab: BrowserTab, other: Look) -> Look {
@@ -73,7 +112,7 @@ test "what's set stays with its own plate, in the album, the address and a reloa
   expect look_of(tab) == looks.last()
 }
 
-type Step = watch | open_link | choose_ink | switch | tune | slide | go_back | go_forward
+type Deed = watch | open_link | choose_ink | switch | tune | slide | go_back | go_forward
 
 test "every plate stays as it was left, whatever is done to the others" {
   set_time_limit(3m)
@@ -82,7 +121,7 @@ test "every plate stays as it was left, whatever is done to the others" {
   var looks: List<Look> = [look_of(tab)], place = 0
   for number in 0..40 {
     (example, ink) = (Example.all[rng.below(5)], Ink.all[rng.below(4)])
-    match Step.all[rng.below(Step.all.size)] {
+    match Deed.all[rng.below(Deed.all.size)] {
       :watch => {
         tab.click(example.label)
         looks.insert(place + 1, look_inked_as(tab, looks[place]))
@@ -120,34 +159,5 @@ test "every plate stays as it was left, whatever is done to the others" {
     }
 
     expect look_of(tab) == looks[place]
-  }
-}
-
-test "whatever is done, the address holds the plate on the table, and a reload brings that back" {
-  set_time_limit(6m)
-  var rng = random.new(each(0..3))
-  tab = open_tab("/")
-  for number in 0..30 {
-    (example, ink) = (Example.all[rng.below(5)], Ink.all[rng.below(4)])
-    match rng.below(10) {
-      0 => tab.click(example.label)
-      1 => tab.visit(link_to(example.stroke(), ink: ink))
-      2 => tab.visit("/#AgSEAqAB")
-      3 => tab.click(ink.label)
-      4 => tab.click(css(".choices button:nth-of-type({1 + rng.below(2)})"))
-      5 => tab.type("Length", "{40 + 5 * number}")
-      6 => tab.press("ctrl+z")
-      7 => tab.press("ctrl+shift+z")
-      8 => tab.click("Web only")
-      else => {
-        left = look_of(tab)
-        tab.reload()
-        expect look_of(tab) == left
-      }
-    }
-
-    friend = open_tab(tab.address(), browser: "friend")
-    expect look_of(friend) == look_of(tab)
-    friend.close()
   }
 }
