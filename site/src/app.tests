@@ -1,9 +1,10 @@
 // The page as a whole. The paper stays in view, and the controls stay within reach.
 import test_tabs { BrowserTab, css, open_blank_tab, open_tab, role, wait }
 import ./testing/gestures {
-  hand_line, headline, link_to, open_page, paper, scribble_one_loop, shows_hand, strand, swirl,
+  hand_line, headline, link_to, open_page, paper, scribble, scribble_one_loop, shows_hand, strand,
+  swirl,
 }
-import ./testing/hands { circle, steady_circles }
+import ./testing/hands { circle, eight, steady_circles }
 
 with test_tabs
 
@@ -185,6 +186,14 @@ test "every tip can be reached by the keyboard" {
   tips = tab.count(css("[data-tip]"))
   focusable = ":is(button, input, [tabindex='0'])[data-tip]"
   expect tips > 10 and tab.count(css("{focusable}, [data-tip]:has(> {focusable})")) == tips
+}
+
+test "README.md's first plate is made and saved as it says, from a scribble or the example" {
+  set_time_limit(2m)
+  tab = open_page()
+  if each(false, true) { tab.click("Eights") } else { scribble(tab, 4.5, eight) }
+  for button in ["Finish", "1 : 2", "Aurora", "Save SVG"] { tab.click(button) }
+  expect tab.downloads().map(file => file.name) == ["pendulum-plate-1-2.svg"]
 }
 
 test "the page survives random use" {

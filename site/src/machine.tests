@@ -43,7 +43,7 @@ test "the line leaves the lifted pen at the hand's speed, whatever the rhythm" {
   }
 }
 
-test "a hand that slows and strays before it lets go doesn't move the figure" {
+test "a hand that slows and wanders off before it lets go doesn't move the figure" {
   var stroke = quick_circles()
   for _ in 0..5 {
     stroke.move_to(Spot { x: stroke.end().x + 60, y: stroke.end().y }, 16)
