@@ -161,10 +161,6 @@ fn open(contents: Contents) -> Opened? {
     if describes(contents, sent) { plate.stroke == sent.stroke and plate.offers == sent.offers }
   }
 
-  prove every sent: Plate {
-    if describes(contents, sent) { tuning == sent.settings.tuning }
-  }
-
   plate.set(Settings { ..contents.settings, tuning })
   Opened { plate, has_lost_rhythm: tuning is none and not contents.terms.is_empty() }
 }
